@@ -1,0 +1,66 @@
+// Who is connected, and what each has yet to be sent. Only a client's own task writes to its
+// socket, so one that stops reading holds nobody else up.
+import tasks
+import ./sound { Frame }
+
+const max_outbox_size = 500  // Ten seconds of sound. A client that's further behind is cut off.
+const output_added = tasks.Notify.new()
+
+pub type ClientId = Size
+pub type Role = transmitter
+pub type Message = sound(Frame)
+
+// If `is_last` is set, the connection ends once the messages have been sent.
+pub data Outbox { messages: List<Message> = [], is_last: Bool = false }
+
+data Client { role: Role, outbox: Outbox = Outbox {} }
+
+pub type Clients { by_id: Map<ClientId, Client> = Map(), last_id: ClientId = 0 }
+
+pub fn Clients.new() -> Clients { Clients {} }
+
+// Is woken when the client's outbox changes.
+pub fn output_signal(id: ClientId) -> tasks.Notify { output_added.derive(id) }
+
+pub fn Clients.add(edit self, role: Role) -> ClientId {
+  @last_id += 1
+  @by_id[@last_id] = Client { role }
+  @last_id
+}
+
+pub fn Clients.remove(edit self, id: ClientId) { @by_id.retain((other, _) => other != id) }
+
+pub fn Clients.send_to_all(edit self, role: Role, message: Message) {
+  for id, edit client in @by_id {
+    if client.role == role { client.outbox.add(id, message) }
+  }
+}
+
+pub fn Clients.has_output(self, id: ClientId) -> Bool {
+  @by_id.get(id) is some(client) and (client.outbox.is_last or client.outbox.messages.size > 0)
+}
+
+pub fn Clients.take_output(edit self, id: ClientId) -> Outbox {
+  edit client = @by_id.get(id) else return Outbox { is_last: true }
+  Outbox { messages: replace(edit client.outbox.messages, []), is_last: client.outbox.is_last }
+}
+
+// A full outbox ends the connection, since skipping a frame would leave a hole that nobody saw.
+fn Outbox.add(edit self, owner: ClientId, message: Message) {
+  if @messages.size >= max_outbox_size { @is_last = true }
+  if not @is_last { @messages.push(message) }
+  output_signal(owner).wake_all()
+}
+
+test "a client that falls too far behind is cut off, and the others carry on" {
+  var clients = Clients()
+  slow = clients.add(:transmitter)
+  quick = clients.add(:transmitter)
+  for _ in 0..=max_outbox_size {
+    clients.send_to_all(:transmitter, :sound(sound.silence))
+    expect clients.take_output(quick) == Outbox { messages: [:sound(sound.silence)] }
+  }
+
+  outbox = clients.take_output(slow)
+  expect outbox.is_last and outbox.messages.size == max_outbox_size
+}

@@ -1,0 +1,40 @@
+// A phone-in relay that holds a conversation briefly before broadcast. README.md has the protocol.
+import cli
+import net
+import tasks
+import server/config
+import server/listener
+import ./session
+import ./sound
+import ./studio { Relay, Studio }
+
+data Options is cli.Cli {
+  listen: net.Address,  // where clients connect
+}
+
+// The exit code is 2 for a bad option or setting, and 1 for any other failure.
+fn main() {
+  Options { listen: address } = cli.read<Options>("relay")
+  tokens = config.tokens_from_env("TOKENS")
+  with Relay = Studio() {
+    has_listened = listener.serve(
+      address.host,
+      address.port,
+      session.options,
+      port => Console.line("listening on {address.line_with_port(port)}"),
+      connection => session.handle_connection(edit connection, tokens),
+      (_, _) => {},  // There's no goodbye, since a client might play the words as sound.
+      background: run_clock,
+    )
+    if not has_listened { tasks.quit(1) }
+  }
+}
+
+// Each tick is due at a fixed time from the start, so a late one is made up and none is lost.
+fn run_clock() {
+  var due = Clock.monotonic() + sound.tick
+  while tasks.sleep(max(due - Clock.monotonic(), 0s)) is :woke {
+    Relay.tick()
+    due += sound.tick
+  }
+}

@@ -1,0 +1,60 @@
+// Handles one connection: it signs the client in, and then carries its traffic.
+import net
+import tasks
+import server/auth_throttle
+import server/config
+import server/listener { Connection }
+import ./clients { ClientId }
+import ./protocol { SignIn }
+import ./studio { Relay }
+
+pub const options: listener.Options = listener.Options {
+  idle_timeout: 10s,  // This is the time to sign in. After that, a client may stay silent.
+  request_read_timeout: 10s,
+  write_timeout: 10s,
+  shutdown_timeout: 4s,
+  limits: tasks.Limits { cpu: :per_slice(10s), memory: 4 << 20 },
+  files_per_connection: 0,
+  memory_per_connection: 512 << 10,
+}
+
+// However the connection ends, its Member is dropped, and the client leaves the studio.
+unique type Member { id: ClientId } cleanup Relay.leave(id)
+
+pub fn handle_connection(edit connection: Connection, tokens: config.Tokens) {
+  connection.mark_idle()
+  line = connection.read_line(protocol.max_line_size)
+  sign_in = protocol.parse_sign_in(line) else return connection.send("error bad-sign-in\n")
+  if not is_allowed(connection.socket, sign_in, tokens) { return connection.send("error denied\n") }
+
+  member = Member { id: Relay.join(sign_in.role) }
+  connection.idle_timeout = forever
+  connection.send("ok\n")
+  carry_sound(edit connection, member)
+}
+
+// A token opens only the role that it's named after.
+fn is_allowed(socket: net.Conn, sign_in: SignIn, tokens: config.Tokens) -> Bool {
+  auth_throttle.verify_token_text(socket, sign_in.token, tokens) is :valid(owner)
+    and owner == sign_in.role.name
+}
+
+fn carry_sound(edit connection: Connection, member: Member) {
+  while send_output(edit connection, member) {
+    _ = connection.wait_for_more_input_or(
+      clients.output_signal(member.id),
+      forever,
+      () => Relay.has_output(member.id),
+    )
+    connection.skip(connection.buffered_size())
+  }
+}
+
+// Returns false if that was the last of the client's output.
+fn send_output(edit connection: Connection, member: Member) -> Bool {
+  outbox = Relay.take_output(member.id)
+  connection.send(outbox.messages.flat_map(protocol.encode))
+  connection.mark_idle()
+  if listener.is_draining() { fail listener.EndReason.draining }
+  not outbox.is_last
+}
