@@ -7,7 +7,7 @@ const max_outbox_size = 500  // Ten seconds of sound. A client that's further be
 const output_added = tasks.Notify.new()
 
 pub type ClientId = Size
-pub type Role = transmitter
+pub type Role = host | transmitter
 pub type Message = sound(Frame)
 
 // If `is_last` is set, the connection ends once the messages have been sent.
@@ -29,6 +29,13 @@ pub fn Clients.add(edit self, role: Role) -> ClientId {
 }
 
 pub fn Clients.remove(edit self, id: ClientId) { @by_id.retain((other, _) => other != id) }
+
+// Ends the client's connection, once it has been sent what's in its outbox.
+pub fn Clients.hang_up(edit self, id: ClientId) {
+  edit client = @by_id.get(id) else return
+  client.outbox.is_last = true
+  output_signal(id).wake_all()
+}
 
 pub fn Clients.send_to_all(edit self, role: Role, message: Message) {
   for id, edit client in @by_id {

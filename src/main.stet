@@ -8,15 +8,18 @@ import ./session
 import ./sound
 import ./studio { Relay, Studio }
 
+type DelaySeconds = Int where 1 <= it <= 60
+
 data Options is cli.Cli {
-  listen: net.Address,  // where clients connect
+  listen: net.Address,      // where clients connect
+  delay: DelaySeconds = 7,  // how many seconds the conversation is held
 }
 
 // The exit code is 2 for a bad option or setting, and 1 for any other failure.
 fn main() {
-  Options { listen: address } = cli.read<Options>("relay")
+  Options { listen: address, delay } = cli.read<Options>("relay")
   tokens = config.tokens_from_env("TOKENS")
-  with Relay = Studio() {
+  with Relay = Studio(delay * sound.ticks_per_second) {
     has_listened = listener.serve(
       address.host,
       address.port,

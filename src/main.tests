@@ -1,5 +1,7 @@
 // These tests run the real main on a simulated network and clock.
-import server/scenarios { checkpoint, send_sigterm, write_bytes_until }
+import tasks
+import server/scenarios { checkpoint, send_sigterm, wait, write_bytes_until }
+import ./samples { from_bytes, quiet, speech, to_bytes }
 
 with scenarios
 
@@ -12,9 +14,13 @@ fn with_server(scene: fn()) {
   scenarios.run(main, settings: ["--listen", "127.0.0.1:8090", "TOKENS={tokens}"], scene)
 }
 
-// Sends bytes, and returns all that arrives in that time. A scene reads on for an extra 100 ms.
+// Sends bytes, and returns what arrived, exactly `time` later. A scene reads on for 100 ms past its
+// timeout, but only if bytes are still arriving.
 fn exchange(connection: Str, bytes: [u8], time: Duration) -> List<u8> {
-  write_bytes_until(connection, bytes, time - 100ms, _ => false).bytes()
+  end = Clock.now() + time
+  reply = write_bytes_until(connection, bytes, time - 100ms, _ => false)
+  if Clock.now() < end { wait(end - Clock.now()) }
+  reply.bytes()
 }
 
 // Signs in on a connection that's named after the role, and returns the sound that follows.
@@ -24,10 +30,62 @@ fn sign_in(role: Str, time: Duration = 200ms) -> ignorable List<u8> {
   reply[3..]
 }
 
+// Sends frames in real time, in bursts of 200 ms, and returns what the speaker heard meanwhile.
+fn say(speaker: Str, samples: [Int]) -> ignorable List<Int> {
+  var heard = List<u8>()
+  for burst in samples.chunks(10) { heard.extend(exchange(speaker, to_bytes(burst), 200ms)) }
+  from_bytes(heard)
+}
+
+// Runs the show while a transmitter listens, and returns the frames of those first seconds. The
+// show and the recording both start between two ticks.
+fn record(seconds: Int, show: concurrent fn()) -> List<Int> {
+  wait(sound.tick / 2)
+  (aired, _) = tasks.all(() => sign_in("transmitter", seconds * 1s), () => show())
+  expect aired.size == seconds * sound.ticks_per_second * sound.bytes_per_frame
+  from_bytes(aired)
+}
+
 test "the transmitter gets one frame per tick" {
   with_server(() => {
     aired = sign_in("transmitter", 10s + sound.tick / 2)  // This ends between two ticks.
     expect aired == List.filled(500 * sound.bytes_per_frame, u8(0))
+  })
+}
+
+test "the host airs seven seconds late" {
+  with_server(() => {
+    aired = record(9, () => {
+      sign_in("host")  // This takes ten ticks.
+      say("host", speech(1000, 50))
+    })
+
+    expect aired == quiet(10 + 350) + speech(1000, 50) + quiet(40)
+  })
+}
+
+test "a frame that arrives in pieces airs once it's whole" {
+  with_server(() => {
+    bytes = to_bytes([1000, 2000])
+    aired = record(8, () => {
+      sign_in("host")
+      for piece in [bytes[..1], bytes[1..321], bytes[321..]] { _ = exchange("host", piece, 200ms) }
+    })
+
+    expect aired == quiet(20 + 350) + [1000] + quiet(9) + [2000] + quiet(19)
+  })
+}
+
+test "a host who reconnects replaces the old connection" {
+  with_server(() => {
+    aired = record(8, () => {
+      sign_in("host")
+      expect exchange("new host", "host {token("host")}\n", 200ms) == "ok\n".bytes
+      say("new host", speech(1000, 10))
+      expect write_bytes_until("host", [], 1s, _ => false).is_closed()
+    })
+
+    expect aired == quiet(20 + 350) + speech(1000, 10) + quiet(20)
   })
 }
 

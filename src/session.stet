@@ -6,6 +6,7 @@ import server/config
 import server/listener { Connection }
 import ./clients { ClientId }
 import ./protocol { SignIn }
+import ./sound
 import ./studio { Relay }
 
 pub const options: listener.Options = listener.Options {
@@ -46,7 +47,10 @@ fn carry_sound(edit connection: Connection, member: Member) {
       forever,
       () => Relay.has_output(member.id),
     )
-    connection.skip(connection.buffered_size())
+    while connection.buffered().slice(0, sound.bytes_per_frame) is some(bytes) {
+      Relay.hear(member.id, sound.decode(bytes))
+      connection.skip(sound.bytes_per_frame)
+    }
   }
 }
 
