@@ -1,14 +1,15 @@
 // Who is connected, and what each has yet to be sent. Only a client's own task writes to its
 // socket, so one that stops reading holds nobody else up.
 import tasks
+import ./desk { Notice }
 import ./sound { Frame }
 
 const max_outbox_size = 500  // Ten seconds of sound. A client that's further behind is cut off.
 const output_added = tasks.Notify.new()
 
 pub type ClientId = Size
-pub type Role = host | transmitter
-pub type Message = sound(Frame)
+pub type Role = host | caller | producer | transmitter
+pub type Message = sound(Frame) | notice(Notice)
 
 // If `is_last` is set, the connection ends once the messages have been sent.
 pub data Outbox { messages: List<Message> = [], is_last: Bool = false }
@@ -35,6 +36,10 @@ pub fn Clients.hang_up(edit self, id: ClientId) {
   edit client = @by_id.get(id) else return
   client.outbox.is_last = true
   output_signal(id).wake_all()
+}
+
+pub fn Clients.send(edit self, id: ClientId, message: Message) {
+  if edit @by_id.get(id) is some(client) { client.outbox.add(id, message) }
 }
 
 pub fn Clients.send_to_all(edit self, role: Role, message: Message) {

@@ -1,6 +1,6 @@
 // These tests run the real main on a simulated network and clock.
 import tasks
-import server/scenarios { checkpoint, send_sigterm, wait, write_bytes_until }
+import server/scenarios { checkpoint, close, send_sigterm, wait, write_bytes_until }
 import ./samples { from_bytes, quiet, speech, to_bytes }
 
 with scenarios
@@ -86,6 +86,82 @@ test "a host who reconnects replaces the old connection" {
     })
 
     expect aired == quiet(20 + 350) + speech(1000, 10) + quiet(20)
+  })
+}
+
+// Sends a producer's command, and returns all that the producer has been told since the last one.
+fn command(line: Str) -> Text { exchange("producer", "{line}\n", 200ms).utf8_lossy() }
+
+fn call_in(name: Str) {
+  expect exchange(name, "caller {token("caller")} {name}\n", 200ms) == "ok\n"
+}
+
+test "host and caller hear each other at once, and air together seven seconds later" {
+  with_server(() => {
+    aired = record(9, () => {
+      sign_in("host")
+      sign_in("producer")
+      call_in("ann")
+      expect command("take 4") == "waiting 4 ann\non-air 4 ann\nok\n"
+      heard = tasks.all(() => say("host", speech(1000, 10)), () => say("ann", speech(5000, 5)))
+      expect heard == (speech(5000, 5), speech(1000, 10))
+    })
+
+    together = [6000, 6002, 6004, 6006, 6008] + speech(1005, 5)
+    expect aired == quiet(40 + 350) + together + quiet(50)
+  })
+}
+
+test "a caller on hold hears nothing, and is heard by nobody" {
+  with_server(() => {
+    aired = record(9, () => {
+      sign_in("host")
+      call_in("ann")
+      say("ann", speech(5000, 10))
+      expect say("host", speech(1000, 10)) == []
+      expect say("ann", speech(5010, 10)) == []
+    })
+
+    expect aired == quiet(30 + 350) + speech(1000, 10) + quiet(60)
+  })
+}
+
+test "the producer sees calls come and go" {
+  with_server(() => {
+    call_in("ann")
+    call_in("bo")
+    sign_in("producer")
+    expect command("take 2") == "on-air 2 bo\nok\n"
+    expect command("take 1") == "error caller-on-air\n"
+    expect command("status") == "waiting 1 ann\non-air 2 bo\nok\n"
+
+    expect command("drop 2") == "gone 2\nok\n"
+    expect write_bytes_until("bo", [], 1s, _ => false).is_closed()
+    close("ann")
+    wait(100ms)
+    expect command("take 1") == "gone 1\nerror no-such-caller\n"
+    expect command("drop 3") == "error no-such-caller\n"
+  })
+}
+
+test "a bad command doesn't cost the producer the connection" {
+  with_server(() => {
+    sign_in("producer")
+    expect command(each("dupm", "", "x".repeat(1000))) == "error bad-command\n"
+    expect command("drop 7") == "error no-such-caller\n"
+  })
+}
+
+test "of two producers who take different callers at once, only one succeeds" {
+  with_server(() => {
+    call_in("ann")
+    call_in("bo")
+    replies = simulate(only: [], () => tasks.map_index(2, i => {
+      exchange("producer {i}", "producer {token("producer")}\ntake {i + 1}\n", 1s).utf8_lossy()
+    }))
+
+    expect replies.count(reply => reply.ends_with("\nok\n")) == 1
+    expect replies.count(reply => reply.ends_with("error caller-on-air\n")) == 1
   })
 }
 

@@ -1,21 +1,56 @@
 // The lines that clients send, and the bytes that they're sent. README.md describes both.
-import ./clients { Message, Role }
+import ./clients { ClientId, Message }
+import ./desk { CallerName, Command, Notice }
 import ./sound
+import ./studio { Arrival }
 
 pub const max_line_size = 256
 
-pub data SignIn { role: Role, token: Text }
+pub data SignIn { arrival: Arrival, token: Text }
 
 pub fn parse_sign_in(line: [u8]) -> SignIn? {
-  [role, token] = (try line.utf8()).words().list() else return none
-  SignIn { role: try Role.from_name(role), token }
+  match (try line.utf8()).words().list() {
+    ["host", token] => SignIn { arrival: :host, token }
+    ["caller", token, name] => SignIn { arrival: :caller(try CallerName.of(name)), token }
+    ["producer", token] => SignIn { arrival: :producer, token }
+    ["transmitter", token] => SignIn { arrival: :transmitter, token }
+    else => none
+  }
 }
+
+pub fn parse_command(line: [u8]) -> Command? {
+  match (try line.utf8()).words().list() {
+    ["take", id] => :put_on_air(try parse_id(id))
+    ["drop", id] => :drop(try parse_id(id))
+    ["status"] => :status
+    else => none
+  }
+}
+
+fn parse_id(word: Str) -> ClientId? { ClientId.of(try word.parse_digits(10)) }
 
 pub fn encode(message: Message) -> List<u8> {
   match message {
     :sound(frame) => sound.encode(frame)
+    :notice(notice) => "{describe(notice)}\n".into_bytes()
   }
 }
 
-expect parse_sign_in("transmitter abc") == SignIn { role: :transmitter, token: "abc" }
+fn describe(notice: Notice) -> Text {
+  match notice {
+    :ok => "ok"
+    :refused(refusal) => "error {refusal.name.replace("_", "-")}"
+    :waiting(id, name) => "waiting {id} {name}"
+    :on_air(id, name) => "on-air {id} {name}"
+    :gone(id) => "gone {id}"
+  }
+}
+
+expect parse_sign_in("transmitter abc") == SignIn { arrival: :transmitter, token: "abc" }
+expect parse_sign_in("caller abc Ann") == SignIn { arrival: :caller("Ann"), token: "abc" }
 expect parse_sign_in(each("", "transmitter", "listener abc", "transmitter abc def")) is none
+
+expect parse_sign_in(each("caller abc", "caller abc \u{1b}[2J", "caller abc {"n".repeat(33)}"))
+  is none
+
+expect parse_command(each("take", "take -1", "take 99999999999999999999", "status 1")) is none

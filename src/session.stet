@@ -28,16 +28,20 @@ pub fn handle_connection(edit connection: Connection, tokens: config.Tokens) {
   sign_in = protocol.parse_sign_in(line) else return connection.send("error bad-sign-in\n")
   if not is_allowed(connection.socket, sign_in, tokens) { return connection.send("error denied\n") }
 
-  member = Member { id: Relay.join(sign_in.role) }
+  id = Relay.join(sign_in.arrival) else return connection.send("error lines-full\n")
+  member = Member { id }
   connection.idle_timeout = forever
   connection.send("ok\n")
-  carry_sound(edit connection, member)
+  match sign_in.arrival {
+    :host | :caller(_) | :transmitter => carry_sound(edit connection, member)
+    :producer => carry_commands(edit connection, member)
+  }
 }
 
 // A token opens only the role that it's named after.
 fn is_allowed(socket: net.Conn, sign_in: SignIn, tokens: config.Tokens) -> Bool {
   auth_throttle.verify_token_text(socket, sign_in.token, tokens) is :valid(owner)
-    and owner == sign_in.role.name
+    and owner == sign_in.arrival.role().name
 }
 
 fn carry_sound(edit connection: Connection, member: Member) {
@@ -51,6 +55,23 @@ fn carry_sound(edit connection: Connection, member: Member) {
       Relay.hear(member.id, sound.decode(bytes))
       connection.skip(sound.bytes_per_frame)
     }
+  }
+}
+
+// A bad line doesn't end the connection, or a typing slip would cost the producer the dump button.
+fn carry_commands(edit connection: Connection, member: Member) {
+  while send_output(edit connection, member) {
+    line = connection.read_line_or(
+      protocol.max_line_size,
+      clients.output_signal(member.id),
+      () => Relay.has_output(member.id),
+    ) catch :too_long {
+      connection.skip_line()
+      Relay.obey(member.id, none)
+      continue
+    }
+
+    if line is some(bytes) { Relay.obey(member.id, protocol.parse_command(bytes)) }
   }
 }
 

@@ -10,6 +10,16 @@ pub type Frame = [i16; samples_per_frame]
 
 pub const silence: Frame = [0; samples_per_frame]
 
+// Two loud voices clip, as they would on a mixing desk.
+pub fn mix(first: Frame, second: Frame) -> Frame {
+  var frame = silence
+  for i in 0..samples_per_frame {
+    frame[i] = i16((Int(first[i]) + Int(second[i])).clamp(-32_768, 32_767))
+  }
+
+  frame
+}
+
 pub fn encode(frame: Frame) -> List<u8> {
   var bytes = List<u8>()
   for sample in frame { bytes.put_le16(u16.wrap(sample)) }
@@ -27,6 +37,9 @@ pub fn decode(bytes: [u8]) -> Frame {
   frame
 }
 
+expect mix([1000; samples_per_frame], [-300; samples_per_frame])[0] == 700
+expect mix([30_000; samples_per_frame], [30_000; samples_per_frame])[0] == 32_767
+expect mix([-30_000; samples_per_frame], [-30_000; samples_per_frame])[0] == -32_768
 expect encode([-2; samples_per_frame])[..4] == [0xfe, 0xff, 0xfe, 0xff]
 
 test "a frame reads back the same" (frame: Frame) { expect decode(encode(frame)) == frame }

@@ -4,45 +4,122 @@ must only panic explicitly
 
 import ./clients { ClientId, Clients, Outbox, Role }
 import ./delay_line { Delay, DelayLine }
+import ./desk { CallerName, Command, Notice, Refusal }
 import ./microphone { Microphone }
 import ./sound { Frame }
 
-pub shared port Relay = Studio { join, leave, hear, tick, has_output, take_output }
+const max_callers = 100
+
+pub shared port Relay = Studio { join, leave, hear, tick, obey, has_output, take_output }
+
+pub type Arrival = host | caller(CallerName) | producer | transmitter
+
+pub fn Arrival.role(self) -> Role {
+  match self {
+    :host => :host
+    :caller(_) => :caller
+    :producer => :producer
+    :transmitter => :transmitter
+  }
+}
 
 pub type Studio {
   line: DelayLine,
   clients: Clients = Clients(),
   host: ClientId? = none,
+  callers: Map<ClientId, CallerName> = Map(),  // All but the one in `on_air` are on hold.
+  on_air: ClientId? = none,
   host_microphone: Microphone = Microphone(),
+  caller_microphone: Microphone = Microphone(),
 }
 
 pub fn Studio.new(delay: Delay) -> Studio { Studio { line: DelayLine(delay) } }
 
-pub fn Studio.join(edit self, role: Role) -> ClientId {
-  id = @clients.add(role)
-
-  // A host who reconnects can't wait for the dead connection to time out.
-  if role is :host {
-    if @host is some(previous) { @clients.hang_up(previous) }
-    @host = id
+// Returns none for a caller who finds every line taken.
+pub fn Studio.join(edit self, arrival: Arrival) -> ClientId? {
+  if arrival is :caller(_) and @callers.size >= max_callers { return none }
+  id = @clients.add(arrival.role())
+  match arrival {
+    :host => {
+      // A host who reconnects can't wait for the dead connection to time out.
+      if @host is some(previous) { @clients.hang_up(previous) }
+      @host = id
+    }
+    :caller(name) => {
+      @callers[id] = name
+      @announce(:waiting(id, name))
+    }
+    :producer | :transmitter => {}
   }
 
   id
 }
 
 pub fn Studio.leave(edit self, id: ClientId) {
-  @clients.remove(id)
   if @host == id { @host = none }
+  if @callers.has(id) { @end_call(id) }
+  @clients.remove(id)
 }
 
+// The other speaker hears a frame at once, and only if it's also on its way to the air. So one who
+// sends too fast can't flood the other.
 pub fn Studio.hear(edit self, speaker: ClientId, frame: Frame) {
-  if @host == speaker { @host_microphone.add(frame) }
+  listener = if @host == speaker and @host_microphone.add(frame) {
+    @on_air
+  } else if @on_air == speaker and @caller_microphone.add(frame) {
+    @host
+  } else {
+    none
+  }
+
+  if listener is some(id) { @clients.send(id, :sound(frame)) }
 }
 
 pub fn Studio.tick(edit self) {
-  aired = @line.tick(@host_microphone.next_frame())
-  @clients.send_to_all(:transmitter, :sound(aired))
+  live = sound.mix(@host_microphone.next_frame(), @caller_microphone.next_frame())
+  @clients.send_to_all(:transmitter, :sound(@line.tick(live)))
 }
+
+// `command` is none for a line that wasn't understood.
+pub fn Studio.obey(edit self, producer: ClientId, command: Command?) {
+  @carry_out(producer, command) catch refusal { return @tell(producer, :refused(refusal)) }
+  @tell(producer, :ok)
+}
+
+fn Studio.carry_out(edit self, producer: ClientId, command: Command?) fails Refusal {
+  match command else fail Refusal.bad_command {
+    :put_on_air(id) => @put_on_air(id)
+    :drop(id) => if @callers.has(id) { @end_call(id) } else { fail Refusal.no_such_caller }
+    :status => @report_status(producer)
+  }
+}
+
+fn Studio.put_on_air(edit self, id: ClientId) fails Refusal {
+  name = @callers.get(id) else fail Refusal.no_such_caller
+  if @on_air is not none { fail Refusal.caller_on_air }
+  @on_air = id
+  @announce(:on_air(id, name))
+}
+
+fn Studio.end_call(edit self, id: ClientId) {
+  @callers.retain((other, _) => other != id)
+  if @on_air == id { @on_air = none }
+  @clients.hang_up(id)
+  @announce(:gone(id))
+}
+
+fn Studio.report_status(edit self, producer: ClientId) {
+  for id, name in @callers {
+    notice: Notice = if @on_air == id { :on_air(id, name) } else { :waiting(id, name) }
+    @clients.send(producer, :notice(notice))
+  }
+}
+
+fn Studio.tell(edit self, producer: ClientId, notice: Notice) {
+  @clients.send(producer, :notice(notice))
+}
+
+fn Studio.announce(edit self, notice: Notice) { @clients.send_to_all(:producer, :notice(notice)) }
 
 pub fn Studio.has_output(self, id: ClientId) -> Bool { @clients.has_output(id) }
 
