@@ -1,11 +1,12 @@
 // What a producer can ask for, and what producers are told.
 import ./clients { ClientId }
+import ./delay_line { Dump }
 
 pub type CallerName = Text where 1 <= it.size <= 32 and it.bytes.all(byte => byte is '!'..='~')
 
-pub type Command = put_on_air(ClientId) | drop(ClientId) | status
+pub type Command = put_on_air(ClientId) | drop(ClientId) | dump | resume | status
 
-pub type Refusal = bad_command | no_such_caller | caller_on_air
+pub type Refusal = bad_command | no_such_caller | caller_on_air | not_muted
 
 // Every command is answered by `ok` or `refused`, after any notices that it causes.
 pub type Notice =
@@ -14,3 +15,4 @@ pub type Notice =
   | waiting(id: ClientId, name: CallerName)
   | on_air(id: ClientId, name: CallerName)
   | gone(ClientId)
+  | dumped(Dump)

@@ -11,15 +11,16 @@ import ./studio { Relay, Studio }
 type DelaySeconds = Int where 1 <= it <= 60
 
 data Options is cli.Cli {
-  listen: net.Address,      // where clients connect
-  delay: DelaySeconds = 7,  // how many seconds the conversation is held
+  listen: net.Address,              // where clients connect
+  delay: DelaySeconds = 7,          // how many seconds the conversation is held
+  speech_level: sound.Level = 200,  // the mean sample size from which a frame counts as speech
 }
 
 // The exit code is 2 for a bad option or setting, and 1 for any other failure.
 fn main() {
-  Options { listen: address, delay } = cli.read<Options>("relay")
+  Options { listen: address, delay, speech_level } = cli.read<Options>("relay")
   tokens = config.tokens_from_env("TOKENS")
-  with Relay = Studio(delay * sound.ticks_per_second) {
+  with Relay = Studio(delay * sound.ticks_per_second, speech_level) {
     has_listened = listener.serve(
       address.host,
       address.port,

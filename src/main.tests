@@ -17,9 +17,9 @@ fn with_server(scene: fn()) {
 // Sends bytes, and returns what arrived, exactly `time` later. A scene reads on for 100 ms past its
 // timeout, but only if bytes are still arriving.
 fn exchange(connection: Str, bytes: [u8], time: Duration) -> List<u8> {
-  end = Clock.now() + time
+  end = Clock.monotonic() + time
   reply = write_bytes_until(connection, bytes, time - 100ms, _ => false)
-  if Clock.now() < end { wait(end - Clock.now()) }
+  if Clock.monotonic() < end { _ = tasks.sleep(end - Clock.monotonic()) }
   reply.bytes()
 }
 
@@ -162,6 +162,52 @@ test "of two producers who take different callers at once, only one succeeds" {
 
     expect replies.count(reply => reply.ends_with("\nok\n")) == 1
     expect replies.count(reply => reply.ends_with("error caller-on-air\n")) == 1
+  })
+}
+
+test "a dumped remark never airs, even the part that was still waiting for its tick" {
+  with_server(() => {
+    aired = record(10, () => {
+      sign_in("host")
+      sign_in("producer")
+      say("host", speech(1000, 10) + quiet(20))
+      _ = exchange("host", to_bytes(speech(6000, 25)), 200ms)
+      expect command("dump") == "dumped removed=200 aired=0\nok\n"
+      wait(1s)
+      say("host", speech(2000, 10))
+    })
+
+    expect aired.filter(sample => sample != 0) == speech(1000, 10) + speech(2000, 10)
+  })
+}
+
+test "every producer is told how much of a long remark had aired" {
+  with_server(() => {
+    aired = record(10, () => {
+      sign_in("host")
+      sign_in("producer")
+      _ = exchange("assistant", "producer {token("producer")}\n", 200ms)
+      say("host", speech(1000, 400))
+      expect command("dump") == "dumped removed=7000 aired=1000\nok\n"
+      expect exchange("assistant", [], 200ms) == "dumped removed=7000 aired=1000\n"
+    })
+
+    expect aired.filter(sample => sample != 0) == speech(1000, 50)
+  })
+}
+
+test "a resume airs the host again, but nothing that was said before it" {
+  with_server(() => {
+    aired = record(9, () => {
+      sign_in("host")
+      sign_in("producer")
+      expect command("resume") == "error not-muted\n"
+      _ = exchange("host", to_bytes(speech(6000, 25)), 200ms)
+      expect command("dump\nresume") == "dumped removed=200 aired=0\nok\nok\n"
+      say("host", speech(2000, 10))
+    })
+
+    expect aired.filter(sample => sample != 0) == speech(2000, 10)
   })
 }
 

@@ -16,3 +16,7 @@ pub fn Microphone.add(edit self, frame: Frame) -> ignorable Bool {
 
 // A speaker who has sent nothing is silent.
 pub fn Microphone.next_frame(edit self) -> Frame { @waiting.pop_front() else sound.silence }
+
+pub fn Microphone.backlog(self) -> Size { @waiting.size }
+
+pub fn Microphone.clear(edit self) { @waiting.clear() }

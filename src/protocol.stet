@@ -22,6 +22,8 @@ pub fn parse_command(line: [u8]) -> Command? {
   match (try line.utf8()).words().list() {
     ["take", id] => :put_on_air(try parse_id(id))
     ["drop", id] => :drop(try parse_id(id))
+    ["dump"] => :dump
+    ["resume"] => :resume
     ["status"] => :status
     else => none
   }
@@ -43,8 +45,11 @@ fn describe(notice: Notice) -> Text {
     :waiting(id, name) => "waiting {id} {name}"
     :on_air(id, name) => "on-air {id} {name}"
     :gone(id) => "gone {id}"
+    :dumped(dump) => "dumped removed={to_ms(dump.removed)} aired={to_ms(dump.aired)}"
   }
 }
+
+fn to_ms(ticks: Int) -> Int { ticks * sound.tick_ms }
 
 expect parse_sign_in("transmitter abc") == SignIn { arrival: :transmitter, token: "abc" }
 expect parse_sign_in("caller abc Ann") == SignIn { arrival: :caller("Ann"), token: "abc" }

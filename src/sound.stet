@@ -10,6 +10,13 @@ pub type Frame = [i16; samples_per_frame]
 
 pub const silence: Frame = [0; samples_per_frame]
 
+pub type Level = Int where 1 <= it <= 32_767
+
+// Compares the mean size of the samples, so that one click on the line isn't taken for speech.
+pub fn is_speech(frame: Frame, level: Level) -> Bool {
+  frame.sum(sample => Int(sample).abs()) >= level * samples_per_frame
+}
+
 // Two loud voices clip, as they would on a mixing desk.
 pub fn mix(first: Frame, second: Frame) -> Frame {
   var frame = silence
@@ -37,6 +44,7 @@ pub fn decode(bytes: [u8]) -> Frame {
   frame
 }
 
+expect is_speech([-200; samples_per_frame], 200) and not is_speech([199; samples_per_frame], 200)
 expect mix([1000; samples_per_frame], [-300; samples_per_frame])[0] == 700
 expect mix([30_000; samples_per_frame], [30_000; samples_per_frame])[0] == 32_767
 expect mix([-30_000; samples_per_frame], [-30_000; samples_per_frame])[0] == -32_768

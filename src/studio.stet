@@ -6,7 +6,7 @@ import ./clients { ClientId, Clients, Outbox, Role }
 import ./delay_line { Delay, DelayLine }
 import ./desk { CallerName, Command, Notice, Refusal }
 import ./microphone { Microphone }
-import ./sound { Frame }
+import ./sound { Frame, Level }
 
 const max_callers = 100
 
@@ -25,6 +25,7 @@ pub fn Arrival.role(self) -> Role {
 
 pub type Studio {
   line: DelayLine,
+  speech_level: Level,
   clients: Clients = Clients(),
   host: ClientId? = none,
   callers: Map<ClientId, CallerName> = Map(),  // All but the one in `on_air` are on hold.
@@ -33,7 +34,9 @@ pub type Studio {
   caller_microphone: Microphone = Microphone(),
 }
 
-pub fn Studio.new(delay: Delay) -> Studio { Studio { line: DelayLine(delay) } }
+pub fn Studio.new(delay: Delay, speech_level: Level) -> Studio {
+  Studio { line: DelayLine(delay), speech_level }
+}
 
 // Returns none for a caller who finds every line taken.
 pub fn Studio.join(edit self, arrival: Arrival) -> ClientId? {
@@ -77,7 +80,8 @@ pub fn Studio.hear(edit self, speaker: ClientId, frame: Frame) {
 
 pub fn Studio.tick(edit self) {
   live = sound.mix(@host_microphone.next_frame(), @caller_microphone.next_frame())
-  @clients.send_to_all(:transmitter, :sound(@line.tick(live)))
+  aired = @line.tick(live, sound.is_speech(live, @speech_level))
+  @clients.send_to_all(:transmitter, :sound(aired))
 }
 
 // `command` is none for a line that wasn't understood.
@@ -90,6 +94,8 @@ fn Studio.carry_out(edit self, producer: ClientId, command: Command?) fails Refu
   match command else fail Refusal.bad_command {
     :put_on_air(id) => @put_on_air(id)
     :drop(id) => if @callers.has(id) { @end_call(id) } else { fail Refusal.no_such_caller }
+    :dump => @dump()
+    :resume => @resume()
     :status => @report_status(producer)
   }
 }
@@ -106,6 +112,21 @@ fn Studio.end_call(edit self, id: ClientId) {
   if @on_air == id { @on_air = none }
   @clients.hang_up(id)
   @announce(:gone(id))
+}
+
+fn Studio.dump(edit self) {
+  in_transit = max(@host_microphone.backlog(), @caller_microphone.backlog())
+  dump = @line.dump(in_transit)
+  @announce(:dumped(dump))
+}
+
+fn Studio.resume(edit self) fails Refusal {
+  if not @line.is_muted() { fail Refusal.not_muted }
+
+  // What's waiting was said while the line was muted.
+  @host_microphone.clear()
+  @caller_microphone.clear()
+  @line.resume()
 }
 
 fn Studio.report_status(edit self, producer: ClientId) {

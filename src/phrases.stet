@@ -1,0 +1,41 @@
+// Finds where phrases begin and end. A phrase is known by the tick of its first frame.
+import ./sound
+
+// A silence that's shorter than this is a gap between words, and doesn't end the phrase.
+pub const max_gap = 300 / sound.tick_ms
+
+// Each silence begins as a gap, so that shortening a pause can't run two phrases together.
+pub type Part = speech(phrase: Size) | gap | pause
+
+type GapLength = Int where 0 <= it <= max_gap
+
+pub type PhraseFinder { start: Size = 0, quiet_ticks: GapLength = max_gap }
+
+pub fn PhraseFinder.new() -> PhraseFinder { PhraseFinder {} }
+
+pub fn PhraseFinder.is_in_phrase(self) -> Bool { @quiet_ticks < max_gap }
+
+// Says which part of the conversation the frame at tick `now` is.
+pub fn PhraseFinder.hear(edit self, now: Size, is_speech: Bool) -> Part {
+  if is_speech {
+    if not @is_in_phrase() { @start = now }
+    @quiet_ticks = 0
+    :speech(@start)
+  } else if @quiet_ticks < max_gap {
+    @quiet_ticks += 1
+    :gap
+  } else {
+    :pause
+  }
+}
+
+test "it takes 300 ms of quiet to end a phrase" {
+  var finder = PhraseFinder()
+  expect finder.hear(1, false) == :pause
+  expect finder.hear(2, true) == :speech(2)
+  for now in 3..17 { expect finder.hear(now, false) == :gap }
+  expect finder.hear(17, true) == :speech(2)
+  for now in 18..33 { expect finder.hear(now, false) == :gap }
+  if each(true, false) { expect finder.hear(33, false) == :pause }
+  expect finder.hear(34, true) == :speech(34)
+}
