@@ -1,4 +1,7 @@
 // Holds the conversation on its way to the air. All times here are counted in ticks.
+//
+// Exactly one frame leaves at each tick, and the delay is changed only where frames come in. So the
+// line's length is exactly how long the producer has to dump what's being said now.
 import ./phrases { Part, PhraseFinder }
 import ./sound { Frame }
 
@@ -33,6 +36,8 @@ pub fn DelayLine.new(full_delay: Delay) -> DelayLine {
 // How long a frame that's said now will be held.
 pub fn DelayLine.delay(self) -> Size { @held.size }
 
+pub fn DelayLine.has_margin(self) -> Bool { @held.size == @full_delay }
+
 pub fn DelayLine.is_muted(self) -> Bool { @intake is not :open }
 
 // Takes in what's being said now, and returns what goes on air now.
@@ -40,7 +45,11 @@ pub fn DelayLine.tick(edit self, frame: Frame, is_speech: Bool) -> Frame {
   if @intake is :dumping(until) and @now >= until and not @finder.is_in_phrase() { @intake = :open }
   @now += 1
   part = @finder.hear(@now, is_speech)
-  @held.push_back(@slot_for(frame, part))
+  slot = @slot_for(frame, part)
+  @held.push_back(slot)
+
+  // Repeating each frame doubles the pause at most, and keeps the sound of the room.
+  if part is :pause and @held.size <= @full_delay { @held.push_back(slot) }
 
   aired = @held.remove(0)
   if aired.phrase is some(phrase) {

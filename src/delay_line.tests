@@ -79,3 +79,27 @@ test "what's said after a resume is a new phrase" {
   expect line.play(speech(2000, 3)) == speech(2000, 3)
   expect line.dump(0) == Dump { removed: 0, aired: 3 }
 }
+
+test "later pauses are doubled until the delay is back, and speech and gaps are left alone" {
+  var line = DelayLine(100)
+  line.play(speech(1000, 30))
+  expect line.dump(0).removed == 30
+  line.play(quiet(15))
+
+  first = speech(2000, 5) + quiet(15) + speech(2005, 5)
+  var aired = line.play(first + quiet(15) + List.filled(20, 7) + [3000])
+  expect line.delay() == 90 and not line.has_margin()
+  aired += line.play(quiet(15) + List.filled(20, 8) + [4000])
+  expect line.has_margin()
+
+  aired += line.play(quiet(100))
+  expect aired
+    == quiet(70)
+      + first
+      + quiet(15)
+      + List.filled(40, 7)
+      + [3000]
+      + quiet(15)
+      + List.filled(30, 8)
+      + [4000]
+}

@@ -1,12 +1,15 @@
 // What a producer can ask for, and what producers are told.
 import ./clients { ClientId }
-import ./delay_line { Dump }
+import ./delay_line { Delay, Dump }
 
 pub type CallerName = Text where 1 <= it.size <= 32 and it.bytes.all(byte => byte is '!'..='~')
 
 pub type Command = put_on_air(ClientId) | drop(ClientId) | dump | resume | status
 
-pub type Refusal = bad_command | no_such_caller | caller_on_air | not_muted
+pub type Refusal = bad_command | no_such_caller | caller_on_air | no_margin | not_muted
+
+// The times are in ticks.
+pub data Status { delay: Size, full_delay: Delay, is_muted: Bool }
 
 // Every command is answered by `ok` or `refused`, after any notices that it causes.
 pub type Notice =
@@ -16,3 +19,6 @@ pub type Notice =
   | on_air(id: ClientId, name: CallerName)
   | gone(ClientId)
   | dumped(Dump)
+  | margin_lost
+  | margin_restored
+  | status(Status)

@@ -133,7 +133,13 @@ test "the producer sees calls come and go" {
     sign_in("producer")
     expect command("take 2") == "on-air 2 bo\nok\n"
     expect command("take 1") == "error caller-on-air\n"
-    expect command("status") == "waiting 1 ann\non-air 2 bo\nok\n"
+    expect command("status") == """
+      status delay=7000 full=7000 muted=no
+      waiting 1 ann
+      on-air 2 bo
+      ok
+
+      """
 
     expect command("drop 2") == "gone 2\nok\n"
     expect write_bytes_until("bo", [], 1s, _ => false).is_closed()
@@ -172,7 +178,7 @@ test "a dumped remark never airs, even the part that was still waiting for its t
       sign_in("producer")
       say("host", speech(1000, 10) + quiet(20))
       _ = exchange("host", to_bytes(speech(6000, 25)), 200ms)
-      expect command("dump") == "dumped removed=200 aired=0\nok\n"
+      expect command("dump") == "dumped removed=200 aired=0\nmargin lost\nok\n"
       wait(1s)
       say("host", speech(2000, 10))
     })
@@ -188,8 +194,8 @@ test "every producer is told how much of a long remark had aired" {
       sign_in("producer")
       _ = exchange("assistant", "producer {token("producer")}\n", 200ms)
       say("host", speech(1000, 400))
-      expect command("dump") == "dumped removed=7000 aired=1000\nok\n"
-      expect exchange("assistant", [], 200ms) == "dumped removed=7000 aired=1000\n"
+      expect command("dump") == "dumped removed=7000 aired=1000\nmargin lost\nok\n"
+      expect exchange("assistant", [], 200ms) == "dumped removed=7000 aired=1000\nmargin lost\n"
     })
 
     expect aired.filter(sample => sample != 0) == speech(1000, 50)
@@ -203,11 +209,44 @@ test "a resume airs the host again, but nothing that was said before it" {
       sign_in("producer")
       expect command("resume") == "error not-muted\n"
       _ = exchange("host", to_bytes(speech(6000, 25)), 200ms)
-      expect command("dump\nresume") == "dumped removed=200 aired=0\nok\nok\n"
+      expect command("dump\nresume") == "dumped removed=200 aired=0\nmargin lost\nok\nok\n"
       say("host", speech(2000, 10))
     })
 
     expect aired.filter(sample => sample != 0) == speech(2000, 10)
+  })
+}
+
+test "no new caller goes on air until the margin is restored" {
+  with_server(() => {
+    call_in("ann")
+    sign_in("host")
+    sign_in("producer")
+    say("host", speech(1000, 100))
+    expect command("dump") == "dumped removed=2000 aired=0\nmargin lost\nok\n"
+
+    // Talk without a pause gives nothing back, however long it goes on.
+    say("host", speech(2000, 400))
+    expect command("take 1") == "error no-margin\n"
+
+    // It takes 300 ms to end the phrase, and then two seconds of pause. This asks 100 ms too soon.
+    wait(2s)
+    expect command("take 1") == "error no-margin\nmargin restored\n"
+    expect command("take 1") == "on-air 1 ann\nok\n"
+  })
+}
+
+test "a take that races with a dump is either before it or refused" {
+  with_server(() => {
+    call_in("ann")
+    sign_in("producer")
+    _ = exchange("assistant", "producer {token("producer")}\n", 200ms)
+    (told, _) = simulate(
+      only: [],
+      () => tasks.all(() => command("take 1"), () => exchange("assistant", "dump\n", 200ms)),
+    )
+    dumped = "dumped removed=7000 aired=0\nmargin lost\n"
+    expect told == "on-air 1 ann\nok\n{dumped}" or told == "{dumped}error no-margin\n"
   })
 }
 

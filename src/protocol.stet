@@ -1,6 +1,6 @@
 // The lines that clients send, and the bytes that they're sent. README.md describes both.
 import ./clients { ClientId, Message }
-import ./desk { CallerName, Command, Notice }
+import ./desk { CallerName, Command, Notice, Status }
 import ./sound
 import ./studio { Arrival }
 
@@ -46,7 +46,15 @@ fn describe(notice: Notice) -> Text {
     :on_air(id, name) => "on-air {id} {name}"
     :gone(id) => "gone {id}"
     :dumped(dump) => "dumped removed={to_ms(dump.removed)} aired={to_ms(dump.aired)}"
+    :margin_lost => "margin lost"
+    :margin_restored => "margin restored"
+    :status(status) => describe_status(status)
   }
+}
+
+fn describe_status(status: Status) -> Text {
+  muted = if status.is_muted { "yes" } else { "no" }
+  "status delay={to_ms(status.delay)} full={to_ms(status.full_delay)} muted={muted}"
 }
 
 fn to_ms(ticks: Int) -> Int { ticks * sound.tick_ms }

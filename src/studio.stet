@@ -4,7 +4,7 @@ must only panic explicitly
 
 import ./clients { ClientId, Clients, Outbox, Role }
 import ./delay_line { Delay, DelayLine }
-import ./desk { CallerName, Command, Notice, Refusal }
+import ./desk { CallerName, Command, Notice, Refusal, Status }
 import ./microphone { Microphone }
 import ./sound { Frame, Level }
 
@@ -32,6 +32,7 @@ pub type Studio {
   on_air: ClientId? = none,
   host_microphone: Microphone = Microphone(),
   caller_microphone: Microphone = Microphone(),
+  had_margin: Bool = true,  // what the producers were last told
 }
 
 pub fn Studio.new(delay: Delay, speech_level: Level) -> Studio {
@@ -82,11 +83,13 @@ pub fn Studio.tick(edit self) {
   live = sound.mix(@host_microphone.next_frame(), @caller_microphone.next_frame())
   aired = @line.tick(live, sound.is_speech(live, @speech_level))
   @clients.send_to_all(:transmitter, :sound(aired))
+  @announce_margin()
 }
 
 // `command` is none for a line that wasn't understood.
 pub fn Studio.obey(edit self, producer: ClientId, command: Command?) {
   @carry_out(producer, command) catch refusal { return @tell(producer, :refused(refusal)) }
+  @announce_margin()
   @tell(producer, :ok)
 }
 
@@ -103,6 +106,7 @@ fn Studio.carry_out(edit self, producer: ClientId, command: Command?) fails Refu
 fn Studio.put_on_air(edit self, id: ClientId) fails Refusal {
   name = @callers.get(id) else fail Refusal.no_such_caller
   if @on_air is not none { fail Refusal.caller_on_air }
+  if not @line.has_margin() { fail Refusal.no_margin }
   @on_air = id
   @announce(:on_air(id, name))
 }
@@ -130,10 +134,18 @@ fn Studio.resume(edit self) fails Refusal {
 }
 
 fn Studio.report_status(edit self, producer: ClientId) {
+  status = Status { delay: @line.delay(), full_delay: @line.full_delay, is_muted: @line.is_muted() }
+  @tell(producer, :status(status))
   for id, name in @callers {
     notice: Notice = if @on_air == id { :on_air(id, name) } else { :waiting(id, name) }
     @clients.send(producer, :notice(notice))
   }
+}
+
+fn Studio.announce_margin(edit self) {
+  if @had_margin == @line.has_margin() { return }
+  @had_margin = @line.has_margin()
+  @announce(if @had_margin { :margin_restored } else { :margin_lost })
 }
 
 fn Studio.tell(edit self, producer: ClientId, notice: Notice) {
