@@ -2,6 +2,7 @@
 //
 // Exactly one frame leaves at each tick, and the delay is changed only where frames come in. So the
 // line's length is exactly how long the producer has to dump what's being said now.
+import ./countdown { Countdown }
 import ./phrases { Part, PhraseFinder }
 import ./sound { Frame }
 
@@ -14,7 +15,11 @@ data Slot { frame: Frame, said_at: Size, phrase: Size? = none }
 data AiredPhrase { phrase: Size, length: Int }
 
 // While it's `dumping`, the line takes in silence, until the first pause from that tick on.
-type Intake = open | dumping(until: Size)
+// While it's `closed` for the news, it takes in silence until it's resumed.
+type Intake = open | dumping(until: Size) | closed
+
+// What's done with a frame as it comes in.
+type Pacing = keep | repeat | skip | merge
 
 pub data Dump { removed: Int, aired: Int }
 
@@ -25,7 +30,9 @@ pub type DelayLine {
   finder: PhraseFinder = PhraseFinder(),
   intake: Intake = :open,
   last_aired: AiredPhrase? = none,
+  countdown: Countdown? = none,
 }
+  claim if @countdown is some(left) { left.ticks_left > 0 }
 
 // The line starts full of silence, so even the show's first words are held for the full delay.
 pub fn DelayLine.new(full_delay: Delay) -> DelayLine {
@@ -36,24 +43,34 @@ pub fn DelayLine.new(full_delay: Delay) -> DelayLine {
 // How long a frame that's said now will be held.
 pub fn DelayLine.delay(self) -> Size { @held.size }
 
-pub fn DelayLine.has_margin(self) -> Bool { @held.size == @full_delay }
+// A margin that's about to be given up for the news doesn't count.
+pub fn DelayLine.has_margin(self) -> Bool {
+  @held.size == @full_delay and wanted_delay(@full_delay, @countdown) == @full_delay
+}
 
 pub fn DelayLine.is_muted(self) -> Bool { @intake is not :open }
+
+pub fn DelayLine.ticks_to_news(self) -> Size? { @countdown?.ticks_left }
 
 // Takes in what's being said now, and returns what goes on air now.
 pub fn DelayLine.tick(edit self, frame: Frame, is_speech: Bool) -> Frame {
   if @intake is :dumping(until) and @now >= until and not @finder.is_in_phrase() { @intake = :open }
   @now += 1
-  part = @finder.hear(@now, is_speech)
+  part = @finder.hear(@now, is_speech and @intake is not :closed)
   slot = @slot_for(frame, part)
-  @held.push_back(slot)
-
-  // Repeating each frame doubles the pause at most, and keeps the sound of the room.
-  if part is :pause and @held.size <= @full_delay { @held.push_back(slot) }
+  left = @countdown.map(before => before.after_tick())
+  take_in(edit @held, slot, choose_pacing(part, @held.size, @full_delay, left))
 
   aired = @held.remove(0)
   if aired.phrase is some(phrase) {
     @last_aired = AiredPhrase { phrase, length: aired.said_at - phrase + 1 }
+  }
+
+  if left?.ticks_left == 0 {
+    @countdown = none
+    @intake = :closed
+  } else {
+    @countdown = left
   }
 
   aired.frame
@@ -64,13 +81,46 @@ fn DelayLine.slot_for(self, frame: Frame, part: Part) -> Slot {
   Slot { frame, said_at: @now, phrase: if part is :speech(phrase) { phrase } else { none } }
 }
 
+// The delay that pauses are lengthened or cut to reach.
+fn wanted_delay(full_delay: Delay, news: Countdown?) -> Size {
+  min(news?.wanted_delay() else full_delay, full_delay)
+}
+
+fn choose_pacing(part: Part, delay: Size, full_delay: Delay, news: Countdown?) -> Pacing {
+  wanted = wanted_delay(full_delay, news)
+  match part {
+    :pause if delay < wanted => :repeat
+    :pause if delay > wanted => :skip
+    :speech(_) | :gap if news is some(left) and delay > left.max_delay() => :merge
+    :speech(_) | :gap | :pause => :keep
+  }
+}
+
+fn take_in(edit held: Deque<Slot>, slot: Slot, pacing: Pacing) {
+  match pacing {
+    :keep => held.push_back(slot)
+
+    // Repeating each frame doubles the pause at most, and keeps the sound of the room.
+    :repeat => {
+      held.push_back(slot)
+      held.push_back(slot)
+    }
+    :skip => {}
+    :merge => {
+      previous = held.remove(held.size - 1)
+      frame = sound.crossfade(previous.frame, slot.frame)
+      held.push_back(Slot { ..slot, frame, phrase: slot.phrase else previous.phrase })
+    }
+  }
+}
+
 // Removes everything from the start of the latest phrase on. It also mutes the next `in_transit`
 // frames, which have been said but haven't got here yet, and whatever is still to come of a phrase.
 pub fn DelayLine.dump(edit self, in_transit: Size) -> Dump {
   delay_before = @held.size
   phrase = @latest_phrase()
-  while @held.last() is some(slot) and slot.said_at >= phrase { @held.pop_back() }
-  @intake = :dumping(@now + in_transit)
+  @held.retain(slot => slot.said_at < phrase)
+  if @intake is not :closed { @intake = :dumping(@now + in_transit) }
 
   aired = if @last_aired is some(last) and last.phrase == phrase { last.length } else { 0 }
   Dump { removed: delay_before - @held.size, aired }
@@ -86,9 +136,19 @@ fn DelayLine.latest_phrase(self) -> Size {
   @last_aired?.phrase else 0
 }
 
-// Stops muting without waiting for a pause. What's said from now on is a new phrase.
+// Stops muting, after the news or without waiting for a pause. What's said from now on is a new
+// phrase.
 pub fn DelayLine.resume(edit self) {
   if not @is_muted() { return }
   @intake = :open
   @finder = PhraseFinder()
 }
+
+// Winds the delay down to nothing over that many ticks, and then closes the line. Returns false,
+// and changes nothing, if that's too soon.
+pub fn DelayLine.schedule_news(edit self, ticks: Size) -> Bool {
+  @countdown = countdown.start(ticks, @held.size) else return false
+  true
+}
+
+pub fn DelayLine.cancel_news(edit self) { @countdown = none }

@@ -103,3 +103,60 @@ test "later pauses are doubled until the delay is back, and speech and gaps are 
       + List.filled(30, 8)
       + [4000]
 }
+
+test "where there are pauses, they pay for the news and no speech is touched" {
+  var line = DelayLine(350), said = List<Int>()
+  for i in 0..50 { said += speech(1000 + 150 * i, 150) + quiet(50) }
+  said += speech(9000, 5)
+  expect line.schedule_news(said.size)
+
+  aired = line.play(said)
+  expect aired.filter(sample => sample != 0) == said.filter(sample => sample != 0)
+  expect aired.last() == 9004 and line.delay() == 0
+}
+
+test "where there are none, speech is sped up evenly and the last word still airs" {
+  (ticks, pace) = each((10_000, 10), (3500, 10), (3499, 9), (700, 2))
+  var line = DelayLine(350)
+  line.play(speech(1000, 350))
+  expect line.schedule_news(ticks)
+  aired = line.play(speech(1350, ticks))
+  expect aired.first() == 1000 and aired.last() == 1350 + ticks - 1
+
+  // A merged frame begins as the first of its two, so the next one's number is 2 higher.
+  steps = List.filled_by(aired.size - 1, i => i + 1)
+  expect steps.all(i => 1 <= aired[i] - aired[i - 1] <= 2)
+  merges = steps.filter(i => aired[i] - aired[i - 1] == 2)
+  expect List.filled_by(merges.size - 1, i => i + 1).all(i => merges[i] - merges[i - 1] == pace - 1)
+}
+
+test "the full delay is kept until the news is near" {
+  var line = DelayLine(350)
+  expect line.schedule_news(10_000)
+  line.play(quiet(2500))
+  expect line.has_margin()
+  line.play(quiet(1))
+  expect not line.has_margin()
+
+  line.cancel_news()
+  line.play(quiet(1))
+  expect line.has_margin()
+}
+
+test "news that's too soon is refused, and the earlier time stands" {
+  var line = DelayLine(350)
+  expect line.schedule_news(10_000) and not line.schedule_news(each(0, 350, 699))
+  expect line.ticks_to_news() == 10_000
+}
+
+test "nothing airs during the news, even after a dump, and the delay is rebuilt meanwhile" {
+  var line = DelayLine(50)
+  expect line.schedule_news(100)
+  line.play(speech(1000, 100))
+  _ = line.dump(0)
+  expect line.play(speech(2000, 100) + quiet(50) + speech(3000, 100)) == quiet(250)
+  expect line.has_margin()
+
+  line.resume()
+  expect line.play(speech(4000, 55)) == quiet(50) + speech(4000, 5)
+}

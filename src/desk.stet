@@ -4,12 +4,21 @@ import ./delay_line { Delay, Dump }
 
 pub type CallerName = Text where 1 <= it.size <= 32 and it.bytes.all(byte => byte is '!'..='~')
 
-pub type Command = put_on_air(ClientId) | drop(ClientId) | dump | resume | status
+pub type NewsSeconds = Int where 0 <= it <= 24 * 60 * 60
 
-pub type Refusal = bad_command | no_such_caller | caller_on_air | no_margin | not_muted
+pub type Command =
+  | put_on_air(ClientId)
+  | drop(ClientId)
+  | dump
+  | resume
+  | schedule_news(NewsSeconds)
+  | cancel_news
+  | status
+
+pub type Refusal = bad_command | no_such_caller | caller_on_air | no_margin | not_muted | too_soon
 
 // The times are in ticks.
-pub data Status { delay: Size, full_delay: Delay, is_muted: Bool }
+pub data Status { delay: Size, full_delay: Delay, is_muted: Bool, to_news: Size? }
 
 // Every command is answered by `ok` or `refused`, after any notices that it causes.
 pub type Notice =
@@ -21,4 +30,5 @@ pub type Notice =
   | dumped(Dump)
   | margin_lost
   | margin_restored
+  | news_started
   | status(Status)

@@ -1,6 +1,6 @@
 // The lines that clients send, and the bytes that they're sent. README.md describes both.
 import ./clients { ClientId, Message }
-import ./desk { CallerName, Command, Notice, Status }
+import ./desk { CallerName, Command, NewsSeconds, Notice, Status }
 import ./sound
 import ./studio { Arrival }
 
@@ -24,6 +24,8 @@ pub fn parse_command(line: [u8]) -> Command? {
     ["drop", id] => :drop(try parse_id(id))
     ["dump"] => :dump
     ["resume"] => :resume
+    ["news", "off"] => :cancel_news
+    ["news", seconds] => :schedule_news(try NewsSeconds.of(try seconds.parse_digits(10)))
     ["status"] => :status
     else => none
   }
@@ -48,13 +50,15 @@ fn describe(notice: Notice) -> Text {
     :dumped(dump) => "dumped removed={to_ms(dump.removed)} aired={to_ms(dump.aired)}"
     :margin_lost => "margin lost"
     :margin_restored => "margin restored"
+    :news_started => "news started"
     :status(status) => describe_status(status)
   }
 }
 
 fn describe_status(status: Status) -> Text {
   muted = if status.is_muted { "yes" } else { "no" }
-  "status delay={to_ms(status.delay)} full={to_ms(status.full_delay)} muted={muted}"
+  news = if status.to_news is some(ticks) { "{to_ms(ticks)}" } else { "off" }
+  "status delay={to_ms(status.delay)} full={to_ms(status.full_delay)} muted={muted} news={news}"
 }
 
 fn to_ms(ticks: Int) -> Int { ticks * sound.tick_ms }
@@ -66,4 +70,5 @@ expect parse_sign_in(each("", "transmitter", "listener abc", "transmitter abc de
 expect parse_sign_in(each("caller abc", "caller abc \u{1b}[2J", "caller abc {"n".repeat(33)}"))
   is none
 
-expect parse_command(each("take", "take -1", "take 99999999999999999999", "status 1")) is none
+expect parse_command(each("take", "take -1", "take 99999999999999999999", "status 1", "news 86401"))
+  is none

@@ -27,6 +27,18 @@ pub fn mix(first: Frame, second: Frame) -> Frame {
   frame
 }
 
+// Fits two frames into the time of one. It begins as the first and ends as the second, so there's
+// no click at either edge.
+pub fn crossfade(first: Frame, second: Frame) -> Frame {
+  last = samples_per_frame - 1
+  var frame = silence
+  for i in 0..=last {
+    frame[i] = i16((Int(first[i]) * (last - i) + Int(second[i]) * i) / last)
+  }
+
+  frame
+}
+
 pub fn encode(frame: Frame) -> List<u8> {
   var bytes = List<u8>()
   for sample in frame { bytes.put_le16(u16.wrap(sample)) }
@@ -51,3 +63,8 @@ expect mix([-30_000; samples_per_frame], [-30_000; samples_per_frame])[0] == -32
 expect encode([-2; samples_per_frame])[..4] == [0xfe, 0xff, 0xfe, 0xff]
 
 test "a frame reads back the same" (frame: Frame) { expect decode(encode(frame)) == frame }
+
+test "a crossfade joins up with the frames on both sides" (first: Frame, second: Frame) {
+  faded = crossfade(first, second)
+  expect faded.first() == first.first() and faded.last() == second.last()
+}

@@ -81,9 +81,16 @@ pub fn Studio.hear(edit self, speaker: ClientId, frame: Frame) {
 
 pub fn Studio.tick(edit self) {
   live = sound.mix(@host_microphone.next_frame(), @caller_microphone.next_frame())
+  is_last_before_news = @line.ticks_to_news() == 1
   aired = @line.tick(live, sound.is_speech(live, @speech_level))
   @clients.send_to_all(:transmitter, :sound(aired))
+  if is_last_before_news { @end_show() }
   @announce_margin()
+}
+
+fn Studio.end_show(edit self) {
+  if @on_air is some(caller) { @end_call(caller) }
+  @announce(:news_started)
 }
 
 // `command` is none for a line that wasn't understood.
@@ -99,6 +106,10 @@ fn Studio.carry_out(edit self, producer: ClientId, command: Command?) fails Refu
     :drop(id) => if @callers.has(id) { @end_call(id) } else { fail Refusal.no_such_caller }
     :dump => @dump()
     :resume => @resume()
+    :schedule_news(seconds) => {
+      if not @line.schedule_news(seconds * sound.ticks_per_second) { fail Refusal.too_soon }
+    }
+    :cancel_news => @line.cancel_news()
     :status => @report_status(producer)
   }
 }
@@ -134,7 +145,13 @@ fn Studio.resume(edit self) fails Refusal {
 }
 
 fn Studio.report_status(edit self, producer: ClientId) {
-  status = Status { delay: @line.delay(), full_delay: @line.full_delay, is_muted: @line.is_muted() }
+  status = Status {
+    delay: @line.delay(),
+    full_delay: @line.full_delay,
+    is_muted: @line.is_muted(),
+    to_news: @line.ticks_to_news(),
+  }
+
   @tell(producer, :status(status))
   for id, name in @callers {
     notice: Notice = if @on_air == id { :on_air(id, name) } else { :waiting(id, name) }
