@@ -1,9 +1,12 @@
 // Frames cross the network unevenly, so each speaker's wait here to be taken one per tick.
-import ./sound { Frame }
+import ./sound { Frame, Level }
 
 const max_waiting = sound.ticks_per_second / 2
 
-pub type Microphone { waiting: Deque<Frame> = Deque() }
+// A backlog that hasn't gone under this many frames for a second isn't needed to even out jitter.
+const standing_backlog = 3
+
+pub type Microphone { waiting: Deque<Frame> = Deque(), ticks_behind: Size = 0 }
 
 pub fn Microphone.new() -> Microphone { Microphone {} }
 
@@ -14,8 +17,17 @@ pub fn Microphone.add(edit self, frame: Frame) -> ignorable Bool {
   true
 }
 
-// A speaker who has sent nothing is silent.
-pub fn Microphone.next_frame(edit self) -> Frame { @waiting.pop_front() else sound.silence }
+// A speaker who has sent nothing is silent. One who stays behind, after a stall or because their
+// clock is fast, catches up by one quiet frame a second.
+pub fn Microphone.next_frame(edit self, speech_level: Level) -> Frame {
+  @ticks_behind = if @waiting.size >= standing_backlog { @ticks_behind + 1 } else { 0 }
+  if @ticks_behind >= sound.ticks_per_second and not sound.is_speech(@waiting[0], speech_level) {
+    @waiting.pop_front()
+    @ticks_behind = 0
+  }
+
+  @waiting.pop_front() else sound.silence
+}
 
 pub fn Microphone.backlog(self) -> Size { @waiting.size }
 

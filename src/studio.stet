@@ -80,7 +80,10 @@ pub fn Studio.hear(edit self, speaker: ClientId, frame: Frame) {
 }
 
 pub fn Studio.tick(edit self) {
-  live = sound.mix(@host_microphone.next_frame(), @caller_microphone.next_frame())
+  live = sound.mix(
+    @host_microphone.next_frame(@speech_level),
+    @caller_microphone.next_frame(@speech_level),
+  )
   is_last_before_news = @line.ticks_to_news() == 1
   aired = @line.tick(live, sound.is_speech(live, @speech_level))
   @clients.send_to_all(:transmitter, :sound(aired))
