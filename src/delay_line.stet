@@ -32,7 +32,8 @@ pub type DelayLine {
   last_aired: AiredPhrase? = none,
   countdown: Countdown? = none,
 }
-  claim if @countdown is some(left) { left.ticks_left > 0 }
+  claim @held.size <= @full_delay
+  claim if @countdown is some(left) { left.ticks_left > 0 and @held.size <= left.max_delay() }
 
 // The line starts full of silence, so even the show's first words are held for the full delay.
 pub fn DelayLine.new(full_delay: Delay) -> DelayLine {
@@ -54,6 +55,29 @@ pub fn DelayLine.ticks_to_news(self) -> Size? { @countdown?.ticks_left }
 
 // Takes in what's being said now, and returns what goes on air now.
 pub fn DelayLine.tick(edit self, frame: Frame, is_speech: Bool) -> Frame {
+  spec is_silenced = old @stays_muted()
+  spec heard = if is_silenced { sound.silence } else { frame }
+
+  // Frames air in order. Only a quiet one is repeated or skipped, and two are merged only before
+  // the news.
+  claim is_paced(
+    before: old @frames(),
+    after: [result] + @frames(),
+    heard,
+    is_quiet: is_silenced or not is_speech,
+    is_news_due: old @countdown is not none,
+  )
+
+  // The news comes at its tick, and finds nothing left to air.
+  claim match old @ticks_to_news() {
+    none => @ticks_to_news() is none
+    some(1) => @ticks_to_news() is none and @held.is_empty() and @intake is :closed
+    some(ticks) => @ticks_to_news() == ticks - 1
+  }
+
+  claim @is_muted() == (is_silenced or old @ticks_to_news() == 1)
+  claim if old @intake is :closed { @intake is :closed }
+
   if @intake is :dumping(until) and @now >= until and not @finder.is_in_phrase() { @intake = :open }
   @now += 1
   part = @finder.hear(@now, is_speech and @intake is not :closed)
@@ -147,8 +171,37 @@ pub fn DelayLine.resume(edit self) {
 // Winds the delay down to nothing over that many ticks, and then closes the line. Returns false,
 // and changes nothing, if that's too soon.
 pub fn DelayLine.schedule_news(edit self, ticks: Size) -> Bool {
+  claim result == (ticks > 0 and ticks >= 2 * @delay())
+  claim @ticks_to_news() == if result { ticks } else { old @ticks_to_news() }
+
   @countdown = countdown.start(ticks, @held.size) else return false
   true
 }
 
 pub fn DelayLine.cancel_news(edit self) { @countdown = none }
+
+// The sound that's held, from the next frame to air.
+spec fn DelayLine.frames(self) -> [Frame] { @held.items().map(slot => slot.frame) }
+
+// Whether the next frame to come in is replaced by silence.
+spec fn DelayLine.stays_muted(self) -> Bool {
+  match @intake {
+    :open => false
+    :dumping(until) => @now < until or @finder.is_in_phrase()
+    :closed => true
+  }
+}
+
+// Whether `after` is `before` with `heard` added in one of the ways that are allowed.
+spec fn is_paced(
+  before: [Frame],
+  after: [Frame],
+  heard: Frame,
+  is_quiet: Bool,
+  is_news_due: Bool,
+) -> Bool {
+  if after == before + [heard] { return true }
+  if is_quiet and (after == before or after == before + [heard, heard]) { return true }
+  last = before.last() else return false
+  is_news_due and after == before[..before.size - 1] + [sound.crossfade(last, heard)]
+}
