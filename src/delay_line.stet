@@ -31,7 +31,26 @@ pub type DelayLine {
   intake: Intake = :open,
   last_aired: AiredPhrase? = none,
   countdown: Countdown? = none,
+  dumped_ticks: ProofOnly<List<Size>> = proof_only([]),  // when each dumped frame was said
+  aired_speech: ProofOnly<List<Slot>> = proof_only([]),
 }
+  // A frame that was dumped is never in the line again.
+  claim every tick in @dumped_ticks {
+    tick <= @now and every slot in @held { slot.said_at != tick }
+  }
+
+  // Frames and phrases go through in order, so `last_aired` is all that a dump needs of the past.
+  claim every i, slot in @held {
+    every j in i..@held.size { is_in_order(slot, @held[j]) }
+  }
+  claim every slot in @held {
+    @is_past(slot) and every aired in @aired_speech { is_in_order(aired, slot) }
+  }
+  claim every aired in @aired_speech { @is_past(aired) and is_covered_by(aired, @last_aired) }
+  claim @last_aired == if @aired_speech.last() is some(aired) { progress(aired) } else { none }
+  claim @finder.start <= @now
+
+  // The delay is never more than its setting, or than the time to the news leaves room for.
   claim @held.size <= @full_delay
   claim if @countdown is some(left) { left.ticks_left > 0 and @held.size <= left.max_delay() }
 
@@ -88,6 +107,7 @@ pub fn DelayLine.tick(edit self, frame: Frame, is_speech: Bool) -> Frame {
   aired = @held.remove(0)
   if aired.phrase is some(phrase) {
     @last_aired = AiredPhrase { phrase, length: aired.said_at - phrase + 1 }
+    @aired_speech = proof_only(@aired_speech + [aired])
   }
 
   if left?.ticks_left == 0 {
@@ -141,9 +161,35 @@ fn take_in(edit held: Deque<Slot>, slot: Slot, pacing: Pacing) {
 // Removes everything from the start of the latest phrase on. It also mutes the next `in_transit`
 // frames, which have been said but haven't got here yet, and whatever is still to come of a phrase.
 pub fn DelayLine.dump(edit self, in_transit: Size) -> Dump {
+  spec before = old @held.items()
+  spec latest = old @latest_phrase()
+
+  // Nothing of the latest phrase is left, and all that came before it is.
+  claim @held.size <= before.size and @held.items() == before[..@held.size]
+  claim every i, slot in before { (i < @held.size) == (slot.said_at < latest) }
+  claim every slot in @held { slot.phrase != latest }
+  claim result.removed == before.size - @held.size
+  claim @is_muted()
+
+  // The producer is told exactly how far into that phrase the last of it to air was.
+  claim every aired in @aired_speech {
+    if aired.phrase == latest { aired.said_at < latest + result.aired }
+  }
+
+  claim result.aired == 0 or any aired in @aired_speech {
+    aired.phrase == latest and aired.said_at + 1 == latest + result.aired
+  }
+
   delay_before = @held.size
   phrase = @latest_phrase()
-  @held.retain(slot => slot.said_at < phrase)
+  while @held.last() is some(slot) and slot.said_at >= phrase {
+    invariant @held.size <= before.size and @held.items() == before[..@held.size]
+    invariant every i in @held.size..before.size { before[i].said_at >= phrase }
+
+    @held.pop_back()
+  }
+
+  @dumped_ticks = proof_only(@dumped_ticks + before[@held.size..].map(slot => slot.said_at))
   if @intake is not :closed { @intake = :dumping(@now + in_transit) }
 
   aired = if @last_aired is some(last) and last.phrase == phrase { last.length } else { 0 }
@@ -153,6 +199,9 @@ pub fn DelayLine.dump(edit self, in_transit: Size) -> Dump {
 // With no speech held, the producer is too late, and the phrase is the one that aired last. If
 // there has been none, it's 0, so a dump still removes whatever was too soft to count as speech.
 fn DelayLine.latest_phrase(self) -> Size {
+  claim every slot in @held.items() + @aired_speech { (slot.phrase else 0) <= result }
+  claim result == 0 or any slot in @held.items() + @aired_speech { slot.phrase == result }
+
   for i in reverse 0..@held.size {
     if @held[i].phrase is some(phrase) { return phrase }
   }
@@ -204,4 +253,29 @@ spec fn is_paced(
   if is_quiet and (after == before or after == before + [heard, heard]) { return true }
   last = before.last() else return false
   is_news_due and after == before[..before.size - 1] + [sound.crossfade(last, heard)]
+}
+
+spec fn is_in_order(first: Slot, second: Slot) -> Bool {
+  first.said_at <= second.said_at
+    and if first.phrase is some(earlier) and second.phrase is some(later) { earlier <= later }
+}
+
+// Whether the frame has been said, in a phrase that had begun by then and isn't after the open one.
+spec fn DelayLine.is_past(self, slot: Slot) -> Bool {
+  slot.said_at <= @now
+    and if slot.phrase is some(phrase) {
+      phrase <= slot.said_at and if @finder.is_in_phrase() { phrase <= @finder.start }
+    }
+}
+
+spec fn is_covered_by(aired: Slot, last: AiredPhrase?) -> Bool {
+  last is some(known)
+    and aired.phrase is some(phrase)
+    and phrase <= known.phrase
+    and aired.said_at < known.phrase + known.length
+}
+
+spec fn progress(aired: Slot) -> AiredPhrase? {
+  phrase = try aired.phrase
+  AiredPhrase { phrase, length: aired.said_at - phrase + 1 }
 }

@@ -9,7 +9,7 @@ pub type Part = speech(phrase: Size) | gap | pause
 
 type GapLength = Int where 0 <= it <= max_gap
 
-pub type PhraseFinder { start: Size = 0, quiet_ticks: GapLength = max_gap }
+pub type PhraseFinder { pub readonly start: Size = 0, quiet_ticks: GapLength = max_gap }
 
 pub fn PhraseFinder.new() -> PhraseFinder { PhraseFinder {} }
 
