@@ -43,6 +43,15 @@ pub fn Clients.send(edit self, id: ClientId, message: Message) {
 }
 
 pub fn Clients.send_to_all(edit self, role: Role, message: Message) {
+  claim every id: ClientId {
+    @role_of(id) == old @role_of(id)
+      and if old @role_of(id) != role { @queued(id) == old @queued(id) }
+  }
+
+  claim every id: ClientId {
+    if old @is_keeping_up(id, role) { @queued(id) == old @queued(id) + [message] }
+  }
+
   for id, edit client in @by_id {
     if client.role == role { client.outbox.add(id, message) }
   }
@@ -55,6 +64,19 @@ pub fn Clients.has_output(self, id: ClientId) -> Bool {
 pub fn Clients.take_output(edit self, id: ClientId) -> Outbox {
   edit client = @by_id.get(id) else return Outbox { is_last: true }
   Outbox { messages: replace(edit client.outbox.messages, []), is_last: client.outbox.is_last }
+}
+
+pub spec fn Clients.role_of(self, id: ClientId) -> Role? { @by_id.get(id)?.role }
+
+pub spec fn Clients.queued(self, id: ClientId) -> [Message] {
+  if @by_id.get(id) is some(client) { client.outbox.messages } else { [] }
+}
+
+pub spec fn Clients.is_keeping_up(self, id: ClientId, role: Role) -> Bool {
+  @by_id.get(id) is some(client)
+    and client.role == role
+    and not client.outbox.is_last
+    and client.outbox.messages.size < max_outbox_size
 }
 
 // A full outbox ends the connection, since skipping a frame would leave a hole that nobody saw.

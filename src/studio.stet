@@ -2,7 +2,7 @@
 // take the station off the air, so its guards are proved.
 must only panic explicitly
 
-import ./clients { ClientId, Clients, Outbox, Role }
+import ./clients { ClientId, Clients, Message, Outbox, Role }
 import ./delay_line { Delay, DelayLine }
 import ./desk { CallerName, Command, Notice, Refusal, Status }
 import ./microphone { Microphone }
@@ -34,6 +34,10 @@ pub type Studio {
   caller_microphone: Microphone = Microphone(),
   had_margin: Bool = true,  // what the producers were last told
 }
+  // No new caller goes on air without the whole delay.
+  claim every method {
+    if @on_air is not none and @on_air != old @on_air { old @line.delay() == old @line.full_delay }
+  }
 
 pub fn Studio.new(delay: Delay, speech_level: Level) -> Studio {
   Studio { line: DelayLine(delay), speech_level }
@@ -68,6 +72,9 @@ pub fn Studio.leave(edit self, id: ClientId) {
 // The other speaker hears a frame at once, and only if it's also on its way to the air. So one who
 // sends too fast can't flood the other.
 pub fn Studio.hear(edit self, speaker: ClientId, frame: Frame) {
+  // Nobody else is heard, on air or off.
+  claim if old @host != speaker and old @on_air != speaker { identical(self, old self) }
+
   listener = if @host == speaker and @host_microphone.add(frame) {
     @on_air
   } else if @on_air == speaker and @caller_microphone.add(frame) {
@@ -80,6 +87,13 @@ pub fn Studio.hear(edit self, speaker: ClientId, frame: Frame) {
 }
 
 pub fn Studio.tick(edit self) {
+  // Each transmitter that's keeping up is given one frame, and nothing else.
+  claim every id: ClientId {
+    if old @clients.is_keeping_up(id, :transmitter) {
+      is_one_frame_more(old @clients.queued(id), @clients.queued(id))
+    }
+  }
+
   live = sound.mix(
     @host_microphone.next_frame(@speech_level),
     @caller_microphone.next_frame(@speech_level),
@@ -92,6 +106,8 @@ pub fn Studio.tick(edit self) {
 }
 
 fn Studio.end_show(edit self) {
+  claim spares_transmitters(old @clients, @clients)
+
   if @on_air is some(caller) { @end_call(caller) }
   @announce(:news_started)
 }
@@ -126,6 +142,8 @@ fn Studio.put_on_air(edit self, id: ClientId) fails Refusal {
 }
 
 fn Studio.end_call(edit self, id: ClientId) {
+  claim spares_transmitters(old @clients, @clients)
+
   @callers.retain((other, _) => other != id)
   if @on_air == id { @on_air = none }
   @clients.hang_up(id)
@@ -163,6 +181,8 @@ fn Studio.report_status(edit self, producer: ClientId) {
 }
 
 fn Studio.announce_margin(edit self) {
+  claim spares_transmitters(old @clients, @clients)
+
   if @had_margin == @line.has_margin() { return }
   @had_margin = @line.has_margin()
   @announce(if @had_margin { :margin_restored } else { :margin_lost })
@@ -177,3 +197,17 @@ fn Studio.announce(edit self, notice: Notice) { @clients.send_to_all(:producer, 
 pub fn Studio.has_output(self, id: ClientId) -> Bool { @clients.has_output(id) }
 
 pub fn Studio.take_output(edit self, id: ClientId) -> Outbox { @clients.take_output(id) }
+
+spec fn is_one_frame_more(before: [Message], after: [Message]) -> Bool {
+  after.size == before.size + 1
+    and after[..before.size] == before
+    and after[before.size] is :sound(_)
+}
+
+spec fn spares_transmitters(before: Clients, after: Clients) -> Bool {
+  every id: ClientId {
+    if before.role_of(id) == :transmitter {
+      after.role_of(id) == :transmitter and after.queued(id) == before.queued(id)
+    }
+  }
+}
