@@ -152,8 +152,10 @@ fn take_in(edit held: Deque<Slot>, slot: Slot, pacing: Pacing) {
     :skip => {}
     :merge => {
       previous = held.remove(held.size - 1)
-      frame = sound.crossfade(previous.frame, slot.frame)
-      held.push_back(Slot { ..slot, frame, phrase: slot.phrase else previous.phrase })
+
+      // The merged frame counts as the later of its words, if it has any.
+      identity = if slot.phrase is none { previous } else { slot }
+      held.push_back(Slot { ..identity, frame: sound.crossfade(previous.frame, slot.frame) })
     }
   }
 }

@@ -1,0 +1,175 @@
+// Plays generated shows in a studio, and checks what airs against a model that knows nothing of the
+// delay line: it only keeps a script of the words that ought to air, in order.
+import ./samples
+
+const delay = 40
+
+type Length = Int where 1 <= it <= 60
+
+type Step =
+  | host_talks(Length)
+  | caller_talks(Length)
+  | pause(Length)
+  | dump
+  | resume
+  | take_caller
+  | caller_redials
+  | news(seconds: u8)
+
+// One frame of speech. Its sample is 1000 more than the tick at which it was said.
+data Word { said_at: Int, phrase_start: Int }
+
+type Mute = open | until_pause | for_news
+
+type Model {
+  now: Int = 0,
+  script: List<Word> = [],
+  aired_count: Int = 0,
+  last_spoke_at: Int = -100,
+  phrase_start: Int = 0,
+  mute: Mute = :open,
+  news_at: Int? = none,
+}
+
+fn Model.tick(edit self, is_speech: Bool) {
+  @now += 1
+  has_paused = @now - @last_spoke_at > 15
+  if has_paused and @mute is :until_pause { @mute = :open }
+  if is_speech {
+    if has_paused { @phrase_start = @now }
+    @last_spoke_at = @now
+    if @mute is :open {
+      @script.push(Word { said_at: @now, phrase_start: @phrase_start })
+    }
+  }
+}
+
+// A merged frame has one word at each end.
+fn Model.check_aired(edit self, frame: Frame) {
+  for sample in Set.of([frame[0], frame[frame.size - 1]]) {
+    if sample == 0 { continue }
+    expect @script.get(@aired_count)?.said_at == Int(sample) - 1000
+    @aired_count += 1
+  }
+
+  if @news_at == @now {
+    expect @aired_count == @script.size
+    @news_at = none
+    @mute = :for_news
+  }
+}
+
+// Returns how many ticks of the phrase had aired.
+fn Model.dump(edit self) -> Int {
+  if @mute is :open { @mute = :until_pause }
+  start = @script.last()?.phrase_start else return 0
+  while @script.size > @aired_count and @script.last()?.phrase_start == start { @script.pop() }
+  if @script.last() is some(word) and word.phrase_start == start {
+    word.said_at - start + 1
+  } else {
+    0
+  }
+}
+
+type Show {
+  studio: Studio,
+  model: Model,
+  host: ClientId,
+  caller: ClientId,
+  producer: ClientId,
+  transmitter: ClientId,
+  is_caller_on_air: Bool = false,
+}
+
+fn Studio.admit(edit self, arrival: Arrival) -> ClientId { @join(arrival) else panic("it's full") }
+
+fn Show.new() -> Show {
+  var studio = Studio(delay, 200)
+  (host, caller) = (studio.admit(:host), studio.admit(:caller("ann")))
+  (producer, transmitter) = (studio.admit(:producer), studio.admit(:transmitter))
+  Show { studio, model: Model {}, host, caller, producer, transmitter }
+}
+
+fn Show.messages(edit self, id: ClientId) -> List<Message> { @studio.take_output(id).messages }
+
+fn Show.command(edit self, command: Command) -> List<Message> {
+  _ = @messages(@producer)
+  @studio.obey(@producer, command)
+  @messages(@producer)
+}
+
+fn Show.is_accepted(edit self, command: Command) -> Bool {
+  @command(command).last() == :notice(:ok)
+}
+
+fn Show.tick(edit self, speaker: ClientId?) {
+  frame = samples.frame(1000 + @model.now + 1)
+  if speaker is some(id) { @studio.hear(id, frame) }
+
+  // Host and caller hear each other before the clock has moved.
+  for (id, other) in [(@host, @caller), (@caller, @host)] {
+    expect @messages(id)
+      == if @is_caller_on_air and speaker == other { [:sound(frame)] } else { [] }
+  }
+
+  @studio.tick()
+  @model.tick(speaker == @host or (speaker == @caller and @is_caller_on_air))
+  if @model.news_at == @model.now { @is_caller_on_air = false }
+  [:sound(aired)] = @messages(@transmitter) else panic("the tick didn't send exactly one frame")
+  @model.check_aired(aired)
+}
+
+fn Show.play(edit self, step: Step) {
+  match step {
+    :host_talks(length) => for _ in 0..length { @tick(@host) }
+    :caller_talks(length) => for _ in 0..length { @tick(@caller) }
+    :pause(length) => for _ in 0..length { @tick(none) }
+    :dump => {
+      [:notice(:dumped(dump)), ..] = @command(:dump) else panic("the dump wasn't reported")
+      expect dump.aired == @model.dump()
+    }
+    :resume => {
+      expect @is_accepted(:resume) == (@model.mute is not :open)
+      if @model.mute is not :open { @model.last_spoke_at = -100 }
+      @model.mute = :open
+    }
+    :take_caller => if @is_accepted(:put_on_air(@caller)) { @is_caller_on_air = true }
+    :caller_redials => {
+      @studio.leave(@caller)
+      @caller = @studio.admit(:caller("ann"))
+      @is_caller_on_air = false
+    }
+    :news(seconds) => if @model.news_at is none and @is_accepted(:schedule_news(seconds % 16)) {
+      @model.news_at = @model.now + Int(seconds % 16) * 50
+    }
+  }
+}
+
+test "whatever happens in a show, just the words that weren't dumped air" (steps: List<Step>) {
+  var show = Show()
+  for step in steps { show.play(step) }
+  show.play(:pause(delay))
+  expect show.model.aired_count == show.model.script.size
+}
+
+test "a dump is exact about a word that was merged with the gap after it" {
+  var show = Show()
+  for step in [Step.news(2), :host_talks(each(1..=20)), :pause(60), :dump] { show.play(step) }
+}
+
+test "a caller who floods the line doesn't flood the host" {
+  var show = Show()
+  show.play(:take_caller)
+  for _ in 0..1000 { show.studio.hear(show.caller, samples.frame(1000)) }
+  expect show.messages(show.host).size == 25
+}
+
+test "when every line is taken, callers are turned away and the studio isn't" {
+  var show = Show()
+  for _ in 1..max_callers { _ = show.studio.admit(:caller("bo")) }
+  expect show.studio.join(:caller("cy")) is none
+  expect show.studio.join(each(Arrival.host, :producer, :transmitter)) is not none
+
+  expect show.is_accepted(:drop(show.caller))
+  expect show.studio.join(:caller("cy")) is not none
+}
