@@ -281,6 +281,34 @@ test "no new caller goes on air while the delay is winding down" {
   })
 }
 
+test "a host whose packets never end with a whole frame isn't timed out" {
+  with_server(() => {
+    bytes = to_bytes(speech(1000, 750))
+    aired = record(23, () => {
+      sign_in("host")
+      _ = exchange("host", bytes[..1], 200ms)
+      for packet in bytes[1..].chunks(10 * sound.bytes_per_frame) {
+        _ = exchange("host", packet, 200ms)
+      }
+    })
+
+    expect aired.filter(sample => sample != 0) == speech(1000, 750)
+  })
+}
+
+test "a transmitter that stops reading is cut off, and silent clients aren't" {
+  with_server(() => {
+    _ = record(70, () => {
+      _ = exchange("stalled", "transmitter {token("transmitter")}\n", 200ms)
+      call_in("ann")
+      sign_in("producer")
+    })
+
+    expect write_bytes_until("stalled", [], 1s, _ => false).is_closed()
+    expect command("take 3") == "on-air 3 ann\nok\n"
+  })
+}
+
 test "a role needs its own token" {
   with_server(() => {
     (line, answer) = each(

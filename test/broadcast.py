@@ -1,0 +1,129 @@
+#!/usr/bin/env python3
+"""Runs the built relay on real sockets and a real clock, with every phone line taken.
+
+Two relays run side by side: one plays a show with a dump, and one holds the longest delay.
+"""
+import os
+import signal
+import socket
+import struct
+import subprocess
+import threading
+import time
+from concurrent.futures import ThreadPoolExecutor
+from contextlib import contextmanager
+
+ROLES = ["host", "caller", "producer", "transmitter"]
+FRAME_SIZE = 320
+TICK = 0.02
+
+
+def token(role):
+    return f"the-secret-of-the-{role}"
+
+
+def frames(samples):
+    return b"".join(struct.pack("<h", sample) * 160 for sample in samples)
+
+
+class Client:
+    def __init__(self, port, role, name="", answer="ok"):
+        self.socket = socket.create_connection(("127.0.0.1", port), timeout=30)
+        self.input = self.socket.makefile("rb")
+        self.socket.sendall(f"{role} {token(role)} {name}\n".encode())
+        assert self.line() == answer
+
+    def line(self):
+        line = self.input.readline()
+        assert line, "the relay hung up"
+        return line.decode().strip()
+
+    def command(self, text):
+        """Returns every line up to the command's answer."""
+        self.socket.sendall(f"{text}\n".encode())
+        lines = [self.line()]
+        while lines[-1].split()[0] not in ("ok", "error"):
+            lines.append(self.line())
+        return lines
+
+    def hear(self, count):
+        return [struct.unpack_from("<h", self.input.read(FRAME_SIZE))[0] for _ in range(count)]
+
+    def flood(self, until):
+        while not until.is_set():
+            self.socket.sendall(frames([9999]) * 200)
+
+
+@contextmanager
+def relay(port, *options):
+    process = subprocess.Popen(
+        [os.environ["PROGRAM"], "--listen", f"127.0.0.1:{port}", *options],
+        env={**os.environ, "TOKENS": ",".join(f"{role}:{token(role)}" for role in ROLES)},
+        stdout=subprocess.PIPE,
+    )
+    try:
+        assert process.stdout.readline().startswith(b"listening")
+        yield process
+        process.terminate()
+        assert process.wait(10) == 0
+    finally:
+        process.kill()
+
+
+def play_show(port):
+    started = time.monotonic()
+    with relay(port) as process:
+        callers = [Client(port, "caller", f"caller{i}") for i in range(100)]
+        Client(port, "caller", "late", answer="error lines-full")
+        host, producer = Client(port, "host"), Client(port, "producer")
+        transmitter = Client(port, "transmitter")
+        connected = time.monotonic()
+        assert producer.command("take 1") == ["on-air 1 caller0", "ok"]
+
+        done = threading.Event()
+        flooders = [threading.Thread(target=c.flood, args=[done], daemon=True) for c in callers[90:]]
+        for flooder in flooders:
+            flooder.start()
+
+        greeting, insult = list(range(1000, 1020)), list(range(6000, 6020))
+        host.socket.sendall(frames(greeting))
+        assert callers[0].hear(20) == greeting
+        aired = transmitter.hear(100)
+
+        callers[0].socket.sendall(frames(insult))
+        assert host.hear(20) == insult
+        aired += transmitter.hear(50)
+        told = producer.command("dump")
+        assert told[0].endswith(" aired=0") and told[1:] == ["margin lost", "ok"], told
+        done.set()
+        for flooder in flooders:
+            flooder.join()
+
+        # The ticks that are missed while the process is stopped have to be made up.
+        process.send_signal(signal.SIGSTOP)
+        time.sleep(3)
+        process.send_signal(signal.SIGCONT)
+        assert producer.line() == "margin restored"
+        aired += transmitter.hear(450)
+        assert [sample for sample in aired if sample != 0] == greeting
+
+        ended = time.monotonic()
+        assert ended - started >= len(aired) * TICK, "frames came faster than the clock"
+        assert ended - connected < len(aired) * TICK + 2, "frames were lost"
+
+
+def hold_longest_delay(port):
+    with relay(port, "--delay", "60"):
+        producer = Client(port, "producer")
+        assert producer.command("status")[0] == "status delay=60000 full=60000 muted=no news=off"
+        assert producer.command("news 119") == ["error too-soon"]
+        assert producer.command("news 86400") == ["ok"]
+        assert producer.command("dump") == ["dumped removed=60000 aired=0", "margin lost", "ok"]
+        assert producer.command("news 2") == ["ok"]
+        assert producer.line() == "news started"
+
+
+with ThreadPoolExecutor() as pool:
+    port = int(os.environ["PORT"])
+    for job in [pool.submit(play_show, port), pool.submit(hold_longest_delay, port + 1)]:
+        job.result()
