@@ -14,3 +14,18 @@
 5. The show ends on time: when the news starts, nothing is left in the delay.
 6. Speech that I didn't dump airs in order and unbroken. Only pauses are lengthened.
 7. Host and caller hear each other at once, and a caller on hold is heard by nobody.
+
+## Other rules
+- A phrase ends after 300 ms in which the mix of both voices is quiet. Only quiet beyond that counts as a pause.
+- A pause is lengthened by playing each of its frames twice, so it's at most doubled.
+- The safety margin is the whole delay. The relay starts with it, filled with silence.
+- A dump with no speech left in the delay empties the delay, in case of a whisper, and reports the phrase that aired last.
+- A frame counts as aired once it has left the delay, whether or not a transmitter has read it or is connected.
+- The wind-down starts 20 times the delay plus ten seconds before the news, which is 150 s by default. From then on no new caller goes on air.
+- It cuts pauses first. If they aren't enough, it merges two frames into one, saving at most one tick in ten. With less notice than ten times the delay it merges more often, up to one tick in two.
+- When the news starts, the caller on air is hung up on, and those on hold stay. The delay is rebuilt during the news, so send `resume` that long before the show should be heard again.
+- There's one host, and a new host connection replaces the old one. There may be several producers and transmitters, and 100 callers, of whom one is on air. A caller on hold hears nothing.
+- A caller's name is 1 to 32 printable ASCII characters, with no spaces.
+- A speaker may be half a second ahead of the clock, and frames beyond that are heard by nobody. One who stays ahead loses one quiet frame a second until level. Frames still waiting for their tick when the news starts don't air.
+- A client is cut off if it takes ten seconds to sign in or to finish a frame or a line, if ten seconds of sound are waiting for it, or if it closes its sending side.
+- If the relay is held up, it makes up the missed ticks at once. When it's stopped, what's in the delay is discarded.
