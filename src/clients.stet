@@ -1,5 +1,7 @@
 // Who is connected, and what each has yet to be sent. Only a client's own task writes to its
 // socket, so one that stops reading holds nobody else up.
+must only panic explicitly
+
 import tasks
 import ./desk { Notice }
 import ./sound { Frame }

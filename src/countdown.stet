@@ -1,4 +1,6 @@
 // The time left until the news, and how much delay it leaves room for. All times are in ticks.
+must only panic explicitly
+
 import ./sound
 
 // The delay is brought down along two slopes. Pauses are cut to follow the lower one, which gives

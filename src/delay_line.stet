@@ -2,6 +2,8 @@
 //
 // Exactly one frame leaves at each tick, and the delay is changed only where frames come in. So the
 // line's length is exactly how long the producer has to dump what's being said now.
+must only panic explicitly
+
 import ./countdown { Countdown }
 import ./phrases { Part, PhraseFinder }
 import ./sound { Frame }
@@ -16,7 +18,7 @@ data AiredPhrase { phrase: Size, length: Int }
 
 // While it's `dumping`, the line takes in silence, until the first pause from that tick on.
 // While it's `closed` for the news, it takes in silence until it's resumed.
-type Intake = open | dumping(until: Size) | closed
+type Intake = open | dumping(until: Int) | closed
 
 // What's done with a frame as it comes in.
 type Pacing = keep | repeat | skip | merge
@@ -53,6 +55,10 @@ pub type DelayLine {
   // The delay is never more than its setting, or than the time to the news leaves room for.
   claim @held.size <= @full_delay
   claim if @countdown is some(left) { left.ticks_left > 0 and @held.size <= left.max_delay() }
+
+  // Nothing else touches the sound that's held, or moves the news.
+  claim every method except [tick, dump] { @held == old @held }
+  claim every method except [tick, schedule_news, cancel_news] { @countdown == old @countdown }
 
 // The line starts full of silence, so even the show's first words are held for the full delay.
 pub fn DelayLine.new(full_delay: Delay) -> DelayLine {
@@ -141,6 +147,8 @@ fn choose_pacing(part: Part, delay: Size, full_delay: Delay, news: Countdown?) -
 }
 
 fn take_in(edit held: Deque<Slot>, slot: Slot, pacing: Pacing) {
+  proved require if pacing is :merge { held.size > 0 }
+
   match pacing {
     :keep => held.push_back(slot)
 

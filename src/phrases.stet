@@ -1,4 +1,6 @@
 // Finds where phrases begin and end. A phrase is known by the tick of its first frame.
+must only panic explicitly
+
 import ./sound
 
 // A silence that's shorter than this is a gap between words, and doesn't end the phrase.

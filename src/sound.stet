@@ -1,4 +1,5 @@
 // Telephone sound: 8,000 samples a second, each 16 bits and little-endian, in frames of one tick.
+must only panic explicitly
 
 pub const tick_ms = 20
 pub const tick: Duration = Duration.from_ms(tick_ms)
