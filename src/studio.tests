@@ -1,8 +1,54 @@
-// Plays generated shows in a studio, and checks what airs against a model that knows nothing of the
-// delay line: it only keeps a script of the words that ought to air, in order.
+// Plays generated shows in a studio, and checks them in two ways. Every client has to be sent
+// exactly what the plain studio in model.tests sends it. What airs also has to follow a model that
+// knows nothing of the delay line: it only keeps a script of the words that ought to air, in order.
+import ./model { PlainStudio }
 import ./samples
 
 const delay = 40
+
+// The real studio and the plain one, which are given the same events.
+type Twins {
+  real: Studio = Studio(delay, model.speech_level),
+  plain: PlainStudio = PlainStudio(delay),
+}
+
+fn Twins.admit(edit self, arrival: Arrival) -> ClientId {
+  id = @real.join(arrival) else panic("it's full")
+  @plain.join(id, arrival)
+  id
+}
+
+fn Twins.leave(edit self, id: ClientId) {
+  @real.leave(id)
+  @plain.leave(id)
+}
+
+fn Twins.hear(edit self, speaker: ClientId, sample: Int) {
+  @real.hear(speaker, samples.frame(sample))
+  @plain.hear(speaker, sample)
+}
+
+fn Twins.tick(edit self) {
+  @real.tick()
+  @plain.tick()
+}
+
+fn Twins.obey(edit self, producer: ClientId, command: Command) {
+  @real.obey(producer, command)
+  @plain.obey(producer, command)
+}
+
+// Returns what the client has been sent, which has to be the same in both.
+fn Twins.messages(edit self, id: ClientId) -> ignorable List<Message> {
+  expected = @plain.take_output(id)
+  expect @real.has_output(id) == (expected != Outbox {})
+  expect @real.take_output(id) == expected
+  expected.messages
+}
+
+fn Twins.compare_all(edit self) {
+  for id in @plain.clients() { @messages(id) }
+}
 
 type Length = Int where 1 <= it <= 60
 
@@ -21,9 +67,9 @@ data Word { said_at: Int, phrase_start: Int }
 
 type Mute = open | until_pause | for_news
 
-type Model {
+type Script {
   now: Int = 0,
-  script: List<Word> = [],
+  words: List<Word> = [],
   aired_count: Int = 0,
   last_spoke_at: Int = -100,
   phrase_start: Int = 0,
@@ -31,7 +77,7 @@ type Model {
   news_at: Int? = none,
 }
 
-fn Model.tick(edit self, is_speech: Bool) {
+fn Script.tick(edit self, is_speech: Bool) {
   @now += 1
   has_paused = @now - @last_spoke_at > 15
   if has_paused and @mute is :until_pause { @mute = :open }
@@ -39,32 +85,32 @@ fn Model.tick(edit self, is_speech: Bool) {
     if has_paused { @phrase_start = @now }
     @last_spoke_at = @now
     if @mute is :open {
-      @script.push(Word { said_at: @now, phrase_start: @phrase_start })
+      @words.push(Word { said_at: @now, phrase_start: @phrase_start })
     }
   }
 }
 
 // A merged frame has one word at each end.
-fn Model.check_aired(edit self, frame: Frame) {
+fn Script.check_aired(edit self, frame: Frame) {
   for sample in Set.of([frame[0], frame[frame.size - 1]]) {
     if sample == 0 { continue }
-    expect @script.get(@aired_count)?.said_at == Int(sample) - 1000
+    expect @words.get(@aired_count)?.said_at == Int(sample) - 1000
     @aired_count += 1
   }
 
   if @news_at == @now {
-    expect @aired_count == @script.size
+    expect @aired_count == @words.size
     @news_at = none
     @mute = :for_news
   }
 }
 
 // Returns how many ticks of the phrase had aired.
-fn Model.dump(edit self) -> Int {
+fn Script.dump(edit self) -> Int {
   if @mute is :open { @mute = :until_pause }
-  start = @script.last()?.phrase_start else return 0
-  while @script.size > @aired_count and @script.last()?.phrase_start == start { @script.pop() }
-  if @script.last() is some(word) and word.phrase_start == start {
+  start = @words.last()?.phrase_start else return 0
+  while @words.size > @aired_count and @words.last()?.phrase_start == start { @words.pop() }
+  if @words.last() is some(word) and word.phrase_start == start {
     word.said_at - start + 1
   } else {
     0
@@ -72,8 +118,8 @@ fn Model.dump(edit self) -> Int {
 }
 
 type Show {
-  studio: Studio,
-  model: Model,
+  studio: Twins,
+  script: Script,
   host: ClientId,
   caller: ClientId,
   producer: ClientId,
@@ -81,19 +127,17 @@ type Show {
   is_caller_on_air: Bool = false,
 }
 
-fn Studio.admit(edit self, arrival: Arrival) -> ClientId { @join(arrival) else panic("it's full") }
-
 fn Show.new() -> Show {
-  var studio = Studio(delay, 200)
+  var studio = Twins {}
   (host, caller) = (studio.admit(:host), studio.admit(:caller("ann")))
   (producer, transmitter) = (studio.admit(:producer), studio.admit(:transmitter))
-  Show { studio, model: Model {}, host, caller, producer, transmitter }
+  Show { studio, script: Script {}, host, caller, producer, transmitter }
 }
 
-fn Show.messages(edit self, id: ClientId) -> List<Message> { @studio.take_output(id).messages }
+fn Show.messages(edit self, id: ClientId) -> ignorable List<Message> { @studio.messages(id) }
 
 fn Show.command(edit self, command: Command) -> List<Message> {
-  _ = @messages(@producer)
+  @messages(@producer)
   @studio.obey(@producer, command)
   @messages(@producer)
 }
@@ -103,20 +147,21 @@ fn Show.is_accepted(edit self, command: Command) -> Bool {
 }
 
 fn Show.tick(edit self, speaker: ClientId?) {
-  frame = samples.frame(1000 + @model.now + 1)
-  if speaker is some(id) { @studio.hear(id, frame) }
+  sample = 1000 + @script.now + 1
+  if speaker is some(id) { @studio.hear(id, sample) }
 
   // Host and caller hear each other before the clock has moved.
   for (id, other) in [(@host, @caller), (@caller, @host)] {
     expect @messages(id)
-      == if @is_caller_on_air and speaker == other { [:sound(frame)] } else { [] }
+      == if @is_caller_on_air and speaker == other { [:sound(samples.frame(sample))] } else { [] }
   }
 
   @studio.tick()
-  @model.tick(speaker == @host or (speaker == @caller and @is_caller_on_air))
-  if @model.news_at == @model.now { @is_caller_on_air = false }
+  @script.tick(speaker == @host or (speaker == @caller and @is_caller_on_air))
+  if @script.news_at == @script.now { @is_caller_on_air = false }
   [:sound(aired)] = @messages(@transmitter) else panic("the tick didn't send exactly one frame")
-  @model.check_aired(aired)
+  @script.check_aired(aired)
+  @messages(@producer)
 }
 
 fn Show.play(edit self, step: Step) {
@@ -126,12 +171,12 @@ fn Show.play(edit self, step: Step) {
     :pause(length) => for _ in 0..length { @tick(none) }
     :dump => {
       [:notice(:dumped(dump)), ..] = @command(:dump) else panic("the dump wasn't reported")
-      expect dump.aired == @model.dump()
+      expect dump.aired == @script.dump()
     }
     :resume => {
-      expect @is_accepted(:resume) == (@model.mute is not :open)
-      if @model.mute is not :open { @model.last_spoke_at = -100 }
-      @model.mute = :open
+      expect @is_accepted(:resume) == (@script.mute is not :open)
+      if @script.mute is not :open { @script.last_spoke_at = -100 }
+      @script.mute = :open
     }
     :take_caller => if @is_accepted(:put_on_air(@caller)) { @is_caller_on_air = true }
     :caller_redials => {
@@ -139,17 +184,21 @@ fn Show.play(edit self, step: Step) {
       @caller = @studio.admit(:caller("ann"))
       @is_caller_on_air = false
     }
-    :news(seconds) => if @model.news_at is none and @is_accepted(:schedule_news(seconds % 16)) {
-      @model.news_at = @model.now + Int(seconds % 16) * 50
+    :news(seconds) => if @script.news_at is none and @is_accepted(:schedule_news(seconds % 16)) {
+      @script.news_at = @script.now + Int(seconds % 16) * 50
     }
   }
 }
 
 test "whatever happens in a show, just the words that weren't dumped air" (steps: List<Step>) {
   var show = Show()
-  for step in steps { show.play(step) }
+  for step in steps {
+    show.play(step)
+    show.studio.compare_all()
+  }
+
   show.play(:pause(delay))
-  expect show.model.aired_count == show.model.script.size
+  expect show.script.aired_count == show.script.words.size
 }
 
 test "a dump is exact about a word that was merged with the gap after it" {
@@ -157,19 +206,25 @@ test "a dump is exact about a word that was merged with the gap after it" {
   for step in [Step.news(2), :host_talks(each(1..=20)), :pause(60), :dump] { show.play(step) }
 }
 
+test "a producer who reads nothing is cut off after 500 notices" {
+  var show = Show()
+  for _ in 0..251 { show.play(:caller_redials) }
+  expect show.messages(show.producer).size == 500
+}
+
 test "a caller who floods the line doesn't flood the host" {
   var show = Show()
   show.play(:take_caller)
-  for _ in 0..1000 { show.studio.hear(show.caller, samples.frame(1000)) }
+  for _ in 0..1000 { show.studio.hear(show.caller, 1000) }
   expect show.messages(show.host).size == 25
 }
 
 test "when every line is taken, callers are turned away and the studio isn't" {
   var show = Show()
   for _ in 1..max_callers { _ = show.studio.admit(:caller("bo")) }
-  expect show.studio.join(:caller("cy")) is none
-  expect show.studio.join(each(Arrival.host, :producer, :transmitter)) is not none
+  expect show.studio.real.join(:caller("cy")) is none
+  expect show.studio.real.join(each(Arrival.host, :producer, :transmitter)) is not none
 
   expect show.is_accepted(:drop(show.caller))
-  expect show.studio.join(:caller("cy")) is not none
+  expect show.studio.real.join(:caller("cy")) is not none
 }

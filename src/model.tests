@@ -1,0 +1,239 @@
+// A slow, plain studio, written from README.md and NOTES.md, that says exactly what every client is
+// sent. It shares no rule or constant with the real one. It marks no phrases either: it keeps all
+// that was said, and looks back through that at each dump.
+import ./clients { ClientId, Message, Outbox }
+import ./delay_line { Dump }
+import ./desk { CallerName, Command, Notice, Refusal, Status }
+import ./samples
+import ./sound { Frame }
+import ./studio { Arrival }
+
+pub const speech_level = 200
+
+fn is_loud(sample: Int) -> Bool { sample.abs() >= speech_level }
+
+// `backed_up` is how many ticks in a row have found three frames or more waiting.
+type Voice { waiting: List<Int> = [], backed_up: Int = 0 }
+
+fn Voice.next(edit self) -> Int {
+  @backed_up = if @waiting.size >= 3 { @backed_up + 1 } else { 0 }
+  if @backed_up >= 50 and not is_loud(@waiting[0]) {
+    @waiting.remove(0)
+    @backed_up = 0
+  }
+
+  if @waiting.is_empty() { 0 } else { @waiting.remove(0) }
+}
+
+// A frame in the delay, and the ticks whose sound is in it.
+data Held { frame: Frame, ticks: List<Int> }
+
+data News { at: Int, pace: Int }
+
+type Mute = open | dumped(waiting_until: Int) | for_news
+
+pub type PlainStudio {
+  full_delay: Int,
+  held: List<Held>,
+  now: Int = 0,
+  spoken: List<Int> = [],  // the ticks with speech since the last resume, muted or not
+  words: List<Int> = [],   // the ticks with speech that was let in and hasn't been dumped
+  resumes: List<Int> = [],
+  mute: Mute = :open,
+  news: News? = none,
+  host_voice: Voice = Voice {},
+  caller_voice: Voice = Voice {},
+  arrivals: Map<ClientId, Arrival> = Map(),
+  outboxes: Map<ClientId, Outbox> = Map(),
+  host: ClientId? = none,
+  on_air: ClientId? = none,
+}
+
+pub fn PlainStudio.new(full_delay: Int) -> PlainStudio {
+  PlainStudio {
+    full_delay,
+    held: List.filled(full_delay, Held { frame: samples.frame(0), ticks: [0] }),
+  }
+}
+
+pub fn PlainStudio.clients(self) -> List<ClientId> { @outboxes.keys() }
+
+pub fn PlainStudio.take_output(edit self, id: ClientId) -> Outbox {
+  edit outbox = @outboxes.get(id) else panic("that client has left")
+  Outbox { messages: replace(edit outbox.messages, []), is_last: outbox.is_last }
+}
+
+fn PlainStudio.send(edit self, id: ClientId?, message: Message) {
+  edit outbox = @outboxes.get(id else return) else return
+  if outbox.messages.size == 500 { outbox.is_last = true }
+  if not outbox.is_last { outbox.messages.push(message) }
+}
+
+fn PlainStudio.send_to_all(edit self, arrival: Arrival, message: Message) {
+  for id in @arrivals.keys() {
+    if @arrivals[id] == arrival { @send(id, message) }
+  }
+}
+
+fn PlainStudio.announce(edit self, notice: Notice) { @send_to_all(:producer, :notice(notice)) }
+
+fn PlainStudio.caller_name(self, id: ClientId) -> CallerName? {
+  if @arrivals.get(id) is some(:caller(name)) { name } else { none }
+}
+
+fn PlainStudio.hang_up(edit self, id: ClientId) {
+  if @caller_name(id) is not none { @announce(:gone(id)) }
+  if @host == id { @host = none }
+  if @on_air == id { @on_air = none }
+  @arrivals.retain((other, _) => other != id)
+  @outboxes[id].is_last = true
+}
+
+pub fn PlainStudio.join(edit self, id: ClientId, arrival: Arrival) {
+  expect not @outboxes.has(id)
+  @arrivals[id] = arrival
+  @outboxes[id] = Outbox {}
+  if arrival is :caller(name) { @announce(:waiting(id, name)) }
+  if arrival is :host {
+    if @host is some(previous) { @hang_up(previous) }
+    @host = id
+  }
+}
+
+pub fn PlainStudio.leave(edit self, id: ClientId) {
+  @hang_up(id)
+  @outboxes.swap_remove(id)
+}
+
+pub fn PlainStudio.hear(edit self, speaker: ClientId, sample: Int) {
+  if speaker != @host and speaker != @on_air { return }
+  edit voice = if speaker == @host { @host_voice } else { @caller_voice }
+  if voice.waiting.size == 25 { return }
+  voice.waiting.push(sample)
+  @send(if speaker == @host { @on_air } else { @host }, :sound(samples.frame(sample)))
+}
+
+fn PlainStudio.wanted_delay(self) -> Int {
+  news = @news else return @full_delay
+  ((news.at - @now - 500) / 20).clamp(0, @full_delay)
+}
+
+fn PlainStudio.has_margin(self) -> Bool {
+  @held.size == @full_delay and @wanted_delay() == @full_delay
+}
+
+fn PlainStudio.announce_margin(edit self, had_margin: Bool) {
+  if had_margin and not @has_margin() { @announce(:margin_lost) }
+  if @has_margin() and not had_margin { @announce(:margin_restored) }
+}
+
+pub fn PlainStudio.tick(edit self) {
+  had_margin = @has_margin()
+  @now += 1
+  live = (@host_voice.next() + @caller_voice.next()).clamp(-32_768, 32_767)
+  has_paused = @now - (@spoken.last() else -100) > 15
+  if @mute is :dumped(until) and @now > until and has_paused { @mute = :open }
+
+  is_speech = is_loud(live) and @mute is not :for_news
+  if is_speech { @spoken.push(@now) }
+  if is_speech and @mute is :open { @words.push(@now) }
+  @take_in(if @mute is :open { live } else { 0 }, is_pause: has_paused and not is_speech)
+  @send_to_all(:transmitter, :sound(@held.remove(0).frame))
+
+  if @news?.at == @now {
+    expect @held.is_empty()
+    (@news, @mute) = (none, :for_news)
+    if @on_air is some(caller) { @hang_up(caller) }
+    @announce(:news_started)
+  }
+
+  @announce_margin(had_margin)
+}
+
+fn PlainStudio.take_in(edit self, sample: Int, is_pause: Bool) {
+  fresh = Held { frame: samples.frame(sample), ticks: [@now] }
+  if is_pause and @held.size > @wanted_delay() { return }
+  if is_pause and @held.size < @wanted_delay() { @held.push(fresh) }
+  if not is_pause and @news is some(news) and @held.size * news.pace > news.at - @now {
+    last = @held.remove(@held.size - 1)
+    @held.push(Held { frame: sound.crossfade(last.frame, fresh.frame), ticks: last.ticks + [@now] })
+  } else {
+    @held.push(fresh)
+  }
+}
+
+pub fn PlainStudio.obey(edit self, producer: ClientId, command: Command) {
+  had_margin = @has_margin()
+  refusal = @carry_out(producer, command)
+  @announce_margin(had_margin)
+  @send(producer, :notice(if refusal is some(reason) { :refused(reason) } else { :ok }))
+}
+
+fn PlainStudio.carry_out(edit self, producer: ClientId, command: Command) -> Refusal? {
+  match command {
+    :put_on_air(id) => {
+      name = @caller_name(id) else return :no_such_caller
+      if @on_air is not none { return :caller_on_air }
+      if not @has_margin() { return :no_margin }
+      @on_air = id
+      @announce(:on_air(id, name))
+    }
+    :drop(id) => if @caller_name(id) is none { return :no_such_caller } else { @hang_up(id) }
+    :dump => @dump()
+    :resume => {
+      if @mute is :open { return :not_muted }
+      (@mute, @spoken) = (:open, [])
+      (@host_voice.waiting, @caller_voice.waiting) = ([], [])
+      @resumes.push(@now)
+    }
+    :schedule_news(seconds) => {
+      ticks = seconds * 50
+      if ticks == 0 or ticks < 2 * @held.size { return :too_soon }
+      @news = News { at: @now + ticks, pace: min(ticks / max(@held.size, 1), 10) }
+    }
+    :cancel_news => @news = none
+    :status => @report_status(producer)
+  }
+
+  none
+}
+
+fn PlainStudio.dump(edit self) {
+  start = @latest_phrase_start()
+  removed = @held.filter(held => held.ticks.any(tick => tick >= start))
+  @held.retain(held => held.ticks.all(tick => tick < start))
+  @words.retain(tick => not removed.any(held => held.ticks.has(tick)))
+
+  // Whatever is left of the phrase has aired.
+  aired = if @words.last() is some(last) and last >= start { last - start + 1 } else { 0 }
+  @announce(:dumped(Dump { removed: removed.size, aired }))
+  if @mute is not :for_news {
+    @mute = :dumped(@now + max(@host_voice.waiting.size, @caller_voice.waiting.size))
+  }
+}
+
+// Goes back from the last word until there's 300 ms of quiet, or a resume.
+fn PlainStudio.latest_phrase_start(self) -> Int {
+  var start = @words.last() else return 0
+  for _, earlier in reverse @words {
+    if start - earlier > 15 or @resumes.any(tick => earlier <= tick < start) { break }
+    start = earlier
+  }
+
+  start
+}
+
+fn PlainStudio.report_status(edit self, producer: ClientId) {
+  status = Status {
+    delay: @held.size,
+    full_delay: @full_delay,
+    is_muted: @mute is not :open,
+    to_news: @news.map(news => Size(news.at - @now)),
+  }
+
+  @send(producer, :notice(:status(status)))
+  for id in @arrivals.keys() {
+    name = @caller_name(id) else continue
+    @send(producer, :notice(if id == @on_air { :on_air(id, name) } else { :waiting(id, name) }))
+  }
+}
