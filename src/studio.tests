@@ -228,3 +228,145 @@ test "when every line is taken, callers are turned away and the studio isn't" {
   expect show.is_accepted(:drop(show.caller))
   expect show.studio.real.join(:caller("cy")) is not none
 }
+
+// A rehearsal is a wilder show, in which anyone does anything. Only the plain studio judges it.
+type Speaker = host | ann | bo
+
+// Each murmur is too soft to be speech, but some pairs of them aren't. Two shouts clip.
+type Voice = nothing | silence | murmur | speech | shout
+
+// The wind-down takes 26 s, so this reaches to either side of it.
+type SecondsToNews = Int where 0 <= it <= 28
+
+type Cue =
+  | talk(host: Voice, callers: Voice, Length)
+  | talk_in_bursts(Speaker, Voice, Length)  // Each burst is as late as it's long.
+  | send_ahead(Speaker, Voice, Length)
+  | long_pause
+  | hang_up(Speaker)
+  | redial(Speaker)
+  | put_on_air(Speaker)
+  | drop(Speaker)
+  | dump
+  | resume
+  | news(SecondsToNews)
+  | news_off
+  | status
+
+type Rehearsal {
+  studio: Twins = Twins {},
+  speakers: Map<Speaker, ClientId> = Map(),  // each one's latest connection, even if it has ended
+  producers: List<ClientId> = [],
+  transmitters: List<ClientId> = [],
+  frames_sent: Int = 0,
+}
+
+fn Rehearsal.new() -> Rehearsal {
+  var rehearsal = Rehearsal {}
+  for _ in 0..2 {
+    rehearsal.producers.push(rehearsal.studio.admit(:producer))
+    rehearsal.transmitters.push(rehearsal.studio.admit(:transmitter))
+  }
+
+  for speaker in Speaker.all { rehearsal.play(:redial(speaker)) }
+  rehearsal
+}
+
+fn Rehearsal.say(edit self, speaker: Speaker, voice: Voice) {
+  @frames_sent += 1
+  sample = match voice {
+    :nothing => return
+    :silence => 0
+    :murmur => 199 - @frames_sent % 197
+    :speech => 200 + @frames_sent % 997
+    :shout => -20_000 - @frames_sent % 997
+  }
+
+  @studio.hear(@speakers[speaker], sample)
+}
+
+fn Rehearsal.tick(edit self) {
+  @studio.compare_all()
+  @studio.hear(@transmitters[0], 9999)  // A transmitter can send sound too.
+  @studio.tick()
+}
+
+fn Rehearsal.command(edit self, command: Command) {
+  @producers.reverse()
+  @studio.obey(@producers[0], command)
+}
+
+fn Rehearsal.play(edit self, cue: Cue) {
+  match cue {
+    :talk(host, callers, length) => for _ in 0..length {
+      for speaker in Speaker.all {
+        @say(speaker, if speaker is :host { host } else { callers })
+      }
+
+      @tick()
+    }
+    :talk_in_bursts(speaker, voice, length) => for _ in 0..3 {
+      for _ in 0..length { @tick() }
+      for _ in 0..length { @say(speaker, voice) }
+    }
+    :send_ahead(speaker, voice, length) => for _ in 0..length { @say(speaker, voice) }
+    :long_pause => for _ in 0..100 { @tick() }
+    :hang_up(speaker) => if @studio.plain.clients().has(@speakers[speaker]) {
+      @studio.leave(@speakers[speaker])
+    }
+    :redial(:host) => @speakers[:host] = @studio.admit(:host)
+    :redial(caller) => @speakers[caller] = @studio.admit(:caller(CallerName(caller.name)))
+    :put_on_air(speaker) => @command(:put_on_air(@speakers[speaker]))
+    :drop(speaker) => @command(:drop(@speakers[speaker]))
+    :dump => @command(:dump)
+    :resume => @command(:resume)
+    :news(seconds) => @command(:schedule_news(seconds))
+    :news_off => @command(:cancel_news)
+    :status => @command(:status)
+  }
+
+  @studio.compare_all()
+}
+
+fn rehearse(cues: [Cue]) {
+  var rehearsal = Rehearsal()
+  for cue in cues { rehearsal.play(cue) }
+  rehearsal.play(:status)
+  rehearsal.play(:long_pause)
+}
+
+// Few generated shows would get a caller on air before they lost the margin, so half start there.
+test "whatever anyone does, each client is sent just what the plain studio sends" (
+  cues: List<Cue>,
+) {
+  opening: List<Cue> = each([], [Cue.put_on_air(:ann)])
+  rehearse(opening + cues)
+}
+
+test "a take is accepted up to the very tick at which the wind-down starts" {
+  for ticks in 49..=51 {
+    rehearse([:news(27), :talk(:speech, :nothing, ticks), :put_on_air(:ann)])
+  }
+}
+
+test "a take is accepted from the very tick at which the margin is back" {
+  for ticks in 54..=56 {
+    rehearse([
+      :talk(:speech, :nothing, 60),
+      :dump,
+      :talk(:murmur, :nothing, ticks),
+      :put_on_air(:ann),
+    ])
+  }
+}
+
+test "a dump mutes what's waiting in the fuller microphone, wherever the speech is in it" {
+  (ahead, other) = each((Speaker.host, Speaker.ann), (Speaker.ann, Speaker.host))
+  rehearse([
+    :put_on_air(:ann),
+    :send_ahead(ahead, :murmur, each(1, 15, 24)),
+    :send_ahead(ahead, :speech, 1),
+    :send_ahead(other, :murmur, 2),
+    :dump,
+  ])
+}
