@@ -28,4 +28,5 @@
 - A caller's name is 1 to 32 printable ASCII characters, with no spaces.
 - A speaker may be half a second ahead of the clock, and frames beyond that are heard by nobody. One who stays ahead loses one quiet frame a second until level. Frames still waiting for their tick when the news starts don't air.
 - A client is cut off if it takes ten seconds to sign in or to finish a frame or a line, if ten seconds of sound are waiting for it, or if it closes its sending side.
-- If the relay is held up, it makes up the missed ticks at once. When it's stopped, what's in the delay is discarded.
+- If the relay is held up, it makes up the missed ticks at once, and keeps only half a second of what each speaker said meanwhile. A phrase that's under way can't end in a hold-up of 300 ms or more, and the time counts as part of it.
+- When it's stopped, what's in the delay is discarded.

@@ -76,6 +76,8 @@ pub fn DelayLine.has_margin(self) -> Bool {
 
 pub fn DelayLine.is_muted(self) -> Bool { @intake is not :open }
 
+pub fn DelayLine.is_in_phrase(self) -> Bool { @finder.is_in_phrase() }
+
 pub fn DelayLine.ticks_to_news(self) -> Size? { @countdown?.ticks_left }
 
 // Takes in what's being said now, and returns what goes on air now.

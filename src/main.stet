@@ -4,6 +4,7 @@ import net
 import tasks
 import server/config
 import server/listener
+import ./phrases
 import ./session
 import ./sound
 import ./studio { Relay, Studio }
@@ -36,9 +37,12 @@ fn main() {
 
 // Each tick is due at a fixed time from the start, so a late one is made up and none is lost.
 fn run_clock() {
-  var due = Clock.monotonic() + sound.tick
+  var held_up_until = Clock.monotonic(), due = held_up_until + sound.tick
   while tasks.sleep(max(due - Clock.monotonic(), 0s)) is :woke {
-    Relay.tick()
+    // A shorter hold-up loses no sound, and can't pass for a pause.
+    now = Clock.monotonic()
+    if now - due >= sound.tick * phrases.max_gap { held_up_until = now }
+    Relay.tick(was_held_up: due <= held_up_until)
     due += sound.tick
   }
 }

@@ -127,14 +127,14 @@ fn PlainStudio.announce_margin(edit self, had_margin: Bool) {
   if @has_margin() and not had_margin { @announce(:margin_restored) }
 }
 
-pub fn PlainStudio.tick(edit self) {
+pub fn PlainStudio.tick(edit self, was_held_up: Bool) {
   had_margin = @has_margin()
   @now += 1
   live = (@host_voice.next() + @caller_voice.next()).clamp(-32_768, 32_767)
   has_paused = @now - (@spoken.last() else -100) > 15
   if @mute is :dumped(until) and @now > until and has_paused { @mute = :open }
 
-  is_speech = is_loud(live) and @mute is not :for_news
+  is_speech = (is_loud(live) or (was_held_up and not has_paused)) and @mute is not :for_news
   if is_speech { @spoken.push(@now) }
   if is_speech and @mute is :open { @words.push(@now) }
   @take_in(if @mute is :open { live } else { 0 }, is_pause: has_paused and not is_speech)

@@ -86,7 +86,9 @@ pub fn Studio.hear(edit self, speaker: ClientId, frame: Frame) {
   if listener is some(id) { @clients.send(id, :sound(frame)) }
 }
 
-pub fn Studio.tick(edit self) {
+// A microphone holds only half a second of what was said while the relay was held up. So the quiet
+// in a tick that `was_held_up` may be lost speech, and doesn't end a phrase.
+pub fn Studio.tick(edit self, was_held_up: Bool) {
   // Each transmitter that's keeping up is given one frame, and nothing else.
   claim every id: ClientId {
     if old @clients.is_keeping_up(id, :transmitter) {
@@ -99,7 +101,8 @@ pub fn Studio.tick(edit self) {
     @caller_microphone.next_frame(@speech_level),
   )
   is_last_before_news = @line.ticks_to_news() == 1
-  aired = @line.tick(live, sound.is_speech(live, @speech_level))
+  is_speech = sound.is_speech(live, @speech_level) or (was_held_up and @line.is_in_phrase())
+  aired = @line.tick(live, is_speech)
   @clients.send_to_all(:transmitter, :sound(aired))
   if is_last_before_news { @end_show() }
   @announce_margin()

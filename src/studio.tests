@@ -28,9 +28,9 @@ fn Twins.hear(edit self, speaker: ClientId, sample: Int) {
   @plain.hear(speaker, sample)
 }
 
-fn Twins.tick(edit self) {
-  @real.tick()
-  @plain.tick()
+fn Twins.tick(edit self, was_held_up: Bool = false) {
+  @real.tick(was_held_up)
+  @plain.tick(was_held_up)
 }
 
 fn Twins.obey(edit self, producer: ClientId, command: Command) {
@@ -242,6 +242,7 @@ type Cue =
   | talk(host: Voice, callers: Voice, Length)
   | talk_in_bursts(Speaker, Voice, Length)  // Each burst is as late as it's long.
   | send_ahead(Speaker, Voice, Length)
+  | hold_up(Voice, Length)  // The relay wakes to find that much of the host's sound waiting.
   | long_pause
   | hang_up(Speaker)
   | redial(Speaker)
@@ -285,10 +286,10 @@ fn Rehearsal.say(edit self, speaker: Speaker, voice: Voice) {
   @studio.hear(@speakers[speaker], sample)
 }
 
-fn Rehearsal.tick(edit self) {
+fn Rehearsal.tick(edit self, was_held_up: Bool = false) {
   @studio.compare_all()
   @studio.hear(@transmitters[0], 9999)  // A transmitter can send sound too.
-  @studio.tick()
+  @studio.tick(was_held_up)
 }
 
 fn Rehearsal.command(edit self, command: Command) {
@@ -310,6 +311,10 @@ fn Rehearsal.play(edit self, cue: Cue) {
       for _ in 0..length { @say(speaker, voice) }
     }
     :send_ahead(speaker, voice, length) => for _ in 0..length { @say(speaker, voice) }
+    :hold_up(voice, length) => {
+      for _ in 0..length { @say(:host, voice) }
+      for _ in 0..length { @tick(was_held_up: true) }
+    }
     :long_pause => for _ in 0..100 { @tick() }
     :hang_up(speaker) => if @studio.plain.clients().has(@speakers[speaker]) {
       @studio.leave(@speakers[speaker])
@@ -369,4 +374,26 @@ test "a dump mutes what's waiting in the fuller microphone, wherever the speech 
     :send_ahead(other, :murmur, 2),
     :dump,
   ])
+}
+
+test "a hold-up neither splits a remark, nor lets the rest of a dumped one out" {
+  var studio = Twins {}
+  (host, producer) = (studio.admit(:host), studio.admit(:producer))
+  transmitter = studio.admit(:transmitter)
+  dump_at = each(5, 75)
+  for now in 0..80 {
+    // All that's said in the hold-up arrives as it ends, and only 25 frames of that fit.
+    was_held_up = 10 <= now < 70
+    count = if now == 10 { 60 } else if was_held_up { 0 } else { 1 }
+    for _ in 0..count { studio.hear(host, 6000) }
+    if now == dump_at { studio.obey(producer, :dump) }
+    studio.tick(was_held_up)
+  }
+
+  for _ in 0..delay { studio.tick() }
+  aired = max(dump_at - delay, 0)
+  expect studio.messages(producer)[0]
+    == :notice(:dumped(delay_line.Dump { removed: dump_at - aired, aired }))
+  expect studio.messages(transmitter).count(message => message == :sound(samples.frame(6000)))
+    == aired
 }

@@ -1,7 +1,8 @@
 #!/usr/bin/env python3
 """Runs the built relay on real sockets and a real clock, with every phone line taken.
 
-Two relays run side by side: one plays a show with a dump, and one holds the longest delay.
+Three relays run side by side: one plays a show with a dump, one is held up in the middle of a
+remark, and one holds the longest delay.
 """
 import os
 import signal
@@ -112,6 +113,22 @@ def play_show(port):
         assert ended - connected < len(aired) * TICK + 2, "frames were lost"
 
 
+def hold_up_a_remark(port):
+    """The relay is stopped for longer than a transmitter's outbox lasts."""
+    with relay(port, "--delay", "1") as process:
+        host, producer = Client(port, "host"), Client(port, "producer")
+        transmitter = Client(port, "transmitter")
+        while transmitter.hear(1) != [6000]:
+            host.socket.sendall(frames([6000] * 2))
+
+        process.send_signal(signal.SIGSTOP)
+        time.sleep(11)
+        process.send_signal(signal.SIGCONT)
+        transmitter.hear(650)
+        told = producer.command("dump")
+        assert int(told[0].split("aired=")[1]) >= 11_000, f"the hold-up ended the phrase: {told}"
+
+
 def hold_longest_delay(port):
     with relay(port, "--delay", "60"):
         producer = Client(port, "producer")
@@ -125,5 +142,6 @@ def hold_longest_delay(port):
 
 with ThreadPoolExecutor() as pool:
     port = int(os.environ["PORT"])
-    for job in [pool.submit(play_show, port), pool.submit(hold_longest_delay, port + 1)]:
+    shows = [play_show, hold_up_a_remark, hold_longest_delay]
+    for job in [pool.submit(show, port + i) for i, show in enumerate(shows)]:
         job.result()
