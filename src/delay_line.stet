@@ -56,6 +56,8 @@ pub type DelayLine {
   claim @held.size <= @full_delay
   claim if @countdown is some(left) { left.ticks_left > 0 and @held.size <= left.max_delay() }
 
+  claim every method { @full_delay == old @full_delay }
+
   // Nothing else touches the sound that's held, or moves the news.
   claim every method except [tick, dump] { @held == old @held }
   claim every method except [tick, schedule_news, cancel_news] { @countdown == old @countdown }
@@ -71,6 +73,8 @@ pub fn DelayLine.delay(self) -> Size { @held.size }
 
 // A margin that's about to be given up for the news doesn't count.
 pub fn DelayLine.has_margin(self) -> Bool {
+  claim result == @is_safe_for_new_caller()
+
   @held.size == @full_delay and wanted_delay(@full_delay, @countdown) == @full_delay
 }
 
@@ -84,16 +88,21 @@ pub fn DelayLine.ticks_to_news(self) -> Size? { @countdown?.ticks_left }
 pub fn DelayLine.tick(edit self, frame: Frame, is_speech: Bool) -> Frame {
   spec is_silenced = old @stays_muted()
   spec heard = if is_silenced { sound.silence } else { frame }
+  spec is_pause = not old @is_in_phrase() and (not is_speech or old @intake is :closed)
+  spec target = target_delay(old @full_delay, old @ticks_to_news())
 
-  // Frames air in order. Only a quiet one is repeated or skipped, and two are merged only before
-  // the news.
+  // Frames air in order. Only one in a pause is repeated or skipped, and two are merged only when
+  // the news is at most ten times the delay away.
   claim is_paced(
     before: old @frames(),
     after: [result] + @frames(),
     heard,
-    is_quiet: is_silenced or not is_speech,
-    is_news_due: old @countdown is not none,
+    is_pause,
+    is_news_near: old @ticks_to_news() is some(ticks) and ticks <= 10 * old @delay(),
   )
+
+  // Every tick of a pause brings the delay one tick closer to its target.
+  claim if is_pause { @delay() == old @delay() + (target - old @delay()).sign() }
 
   // The news comes at its tick, and finds nothing left to air.
   claim match old @ticks_to_news() {
@@ -104,6 +113,9 @@ pub fn DelayLine.tick(edit self, frame: Frame, is_speech: Bool) -> Frame {
 
   claim @is_muted() == (is_silenced or old @ticks_to_news() == 1)
   claim if old @intake is :closed { @intake is :closed }
+  claim if not is_speech {
+    @finder.ticks_to_pause() == max(old @finder.ticks_to_pause() - 1, 0)
+  }
 
   if @intake is :dumping(until) and @now >= until and not @finder.is_in_phrase() { @intake = :open }
   @now += 1
@@ -239,7 +251,44 @@ pub fn DelayLine.schedule_news(edit self, ticks: Size) -> Bool {
   true
 }
 
-pub fn DelayLine.cancel_news(edit self) { @countdown = none }
+pub fn DelayLine.cancel_news(edit self) {
+  claim @ticks_to_news() is none
+
+  @countdown = none
+}
+
+// The whole delay is there, and the wind-down hasn't begun. That takes 20 times the delay plus ten
+// seconds.
+pub spec fn DelayLine.is_safe_for_new_caller(self) -> Bool {
+  @held.size == @full_delay
+    and if @ticks_to_news() is some(ticks) { ticks >= 20 * @full_delay + 500 }
+}
+
+// The delay that's aimed for in the coming tick.
+spec fn target_delay(full_delay: Int, ticks_to_news: Size?) -> Int {
+  ticks = ticks_to_news else return full_delay
+  min(max(ticks - 1 - 500, 0) / 20, full_delay)
+}
+
+// Unless the news is scheduled, 300 ms of quiet and then as much again as the delay is short always
+// bring the margin back. Nothing calls this: it's here to be proved.
+pub fn quiet_restores_margin(edit line: DelayLine, quiet: [Frame]) -> Bool {
+  claim result
+
+  if line.ticks_to_news() is not none or quiet.size < 15 + line.full_delay - line.delay() {
+    return true
+  }
+
+  for done, frame in quiet {
+    invariant line.ticks_to_news() is none and line.full_delay == old line.full_delay
+    invariant line.finder.ticks_to_pause() <= max(15 - done, 0)
+    invariant line.delay() >= min(old line.delay() + max(done - 15, 0), line.full_delay)
+
+    _ = line.tick(frame, is_speech: false)
+  }
+
+  line.has_margin()
+}
 
 // The sound that's held, from the next frame to air.
 spec fn DelayLine.frames(self) -> [Frame] { @held.items().map(slot => slot.frame) }
@@ -258,13 +307,13 @@ spec fn is_paced(
   before: [Frame],
   after: [Frame],
   heard: Frame,
-  is_quiet: Bool,
-  is_news_due: Bool,
+  is_pause: Bool,
+  is_news_near: Bool,
 ) -> Bool {
   if after == before + [heard] { return true }
-  if is_quiet and (after == before or after == before + [heard, heard]) { return true }
+  if is_pause and (after == before or after == before + [heard, heard]) { return true }
   last = before.last() else return false
-  is_news_due and after == before[..before.size - 1] + [sound.crossfade(last, heard)]
+  is_news_near and after == before[..before.size - 1] + [sound.crossfade(last, heard)]
 }
 
 spec fn is_in_order(first: Slot, second: Slot) -> Bool {

@@ -17,6 +17,8 @@ pub fn PhraseFinder.new() -> PhraseFinder { PhraseFinder {} }
 
 pub fn PhraseFinder.is_in_phrase(self) -> Bool { @quiet_ticks < max_gap }
 
+pub spec fn PhraseFinder.ticks_to_pause(self) -> Int { max_gap - @quiet_ticks }
+
 // Says which part of the conversation the frame at tick `now` is.
 pub fn PhraseFinder.hear(edit self, now: Size, is_speech: Bool) -> Part {
   if is_speech {

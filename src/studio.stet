@@ -34,9 +34,9 @@ pub type Studio {
   caller_microphone: Microphone = Microphone(),
   had_margin: Bool = true,  // what the producers were last told
 }
-  // No new caller goes on air without the whole delay.
+  // No new caller goes on air without the whole delay, or once the wind-down has begun.
   claim every method {
-    if @on_air is not none and @on_air != old @on_air { old @line.delay() == old @line.full_delay }
+    if @on_air is not none and @on_air != old @on_air { old @line.is_safe_for_new_caller() }
   }
 
 pub fn Studio.new(delay: Delay, speech_level: Level) -> Studio {
@@ -117,6 +117,13 @@ fn Studio.end_show(edit self) {
 
 // `command` is none for a line that wasn't understood.
 pub fn Studio.obey(edit self, producer: ClientId, command: Command?) {
+  // Only a `take` puts a caller on air, and it always does if it may.
+  claim if command is some(:put_on_air(id)) and old @may_take(id) {
+    @on_air == id
+  } else {
+    @on_air == old @on_air or (command is some(:drop(id)) and old @on_air == id and @on_air is none)
+  }
+
   @carry_out(producer, command) catch refusal { return @tell(producer, :refused(refusal)) }
   @announce_margin()
   @tell(producer, :ok)
@@ -200,6 +207,10 @@ fn Studio.announce(edit self, notice: Notice) { @clients.send_to_all(:producer, 
 pub fn Studio.has_output(self, id: ClientId) -> Bool { @clients.has_output(id) }
 
 pub fn Studio.take_output(edit self, id: ClientId) -> Outbox { @clients.take_output(id) }
+
+spec fn Studio.may_take(self, id: ClientId) -> Bool {
+  @callers.has(id) and @on_air is none and @line.is_safe_for_new_caller()
+}
 
 spec fn is_one_frame_more(before: [Message], after: [Message]) -> Bool {
   after.size == before.size + 1
