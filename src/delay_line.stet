@@ -7,6 +7,7 @@ must only panic explicitly
 import ./countdown { Countdown }
 import ./phrases { Part, PhraseFinder }
 import ./sound { Frame }
+import ./transcript { Transcript }
 
 pub type Delay = Int where 1 <= it <= 60 * sound.ticks_per_second
 
@@ -33,6 +34,7 @@ pub type DelayLine {
   intake: Intake = :open,
   last_aired: AiredPhrase? = none,
   countdown: Countdown? = none,
+  said: ProofOnly<Transcript> = proof_only(Transcript()),
   dumped_ticks: ProofOnly<List<Size>> = proof_only([]),  // when each dumped frame was said
   aired_speech: ProofOnly<List<Slot>> = proof_only([]),
 }
@@ -41,10 +43,13 @@ pub type DelayLine {
     tick <= @now and every slot in @held { slot.said_at != tick }
   }
 
+  // Just the words are marked as speech, and each with the phrase that it was said in.
+  claim @said.now() == @now and @finder.agrees_with(@said)
+  claim every slot in @held { is_marked_truly(slot, @said) }
+  claim every aired in @aired_speech { is_marked_truly(aired, @said) }
+
   // Frames and phrases go through in order, so `last_aired` is all that a dump needs of the past.
-  claim every i, slot in @held {
-    every j in i..@held.size { is_in_order(slot, @held[j]) }
-  }
+  claim are_in_order(@held.items())
   claim every slot in @held {
     @is_past(slot) and every aired in @aired_speech { is_in_order(aired, slot) }
   }
@@ -60,6 +65,7 @@ pub type DelayLine {
 
   // Nothing else touches the sound that's held, or moves the news.
   claim every method except [tick, dump] { @held == old @held }
+  claim every method except [tick, resume] { @said == old @said }
   claim every method except [tick, schedule_news, cancel_news] { @countdown == old @countdown }
 
 // The line starts full of silence, so even the show's first words are held for the full delay.
@@ -88,8 +94,11 @@ pub fn DelayLine.ticks_to_news(self) -> Size? { @countdown?.ticks_left }
 pub fn DelayLine.tick(edit self, frame: Frame, is_speech: Bool) -> Frame {
   spec is_silenced = old @stays_muted()
   spec heard = if is_silenced { sound.silence } else { frame }
-  spec is_pause = not old @is_in_phrase() and (not is_speech or old @intake is :closed)
+  spec is_spoken = is_speech and old @intake is not :closed
+  spec is_pause = not is_spoken and not old @said.is_in_phrase()
   spec target = target_delay(old @full_delay, old @ticks_to_news())
+
+  claim @said == (old @said).after_tick(is_spoken, is_muted: is_silenced)
 
   // Frames air in order. Only one in a pause is repeated or skipped, and two are merged only when
   // the news is at most ten times the delay away.
@@ -119,6 +128,7 @@ pub fn DelayLine.tick(edit self, frame: Frame, is_speech: Bool) -> Frame {
 
   if @intake is :dumping(until) and @now >= until and not @finder.is_in_phrase() { @intake = :open }
   @now += 1
+  @said = proof_only(@said.after_tick(is_spoken, is_muted: is_silenced))
   part = @finder.hear(@now, is_speech and @intake is not :closed)
   slot = @slot_for(frame, part)
   left = @countdown.map(before => before.after_tick())
@@ -162,6 +172,8 @@ fn choose_pacing(part: Part, delay: Size, full_delay: Delay, news: Countdown?) -
 
 fn take_in(edit held: Deque<Slot>, slot: Slot, pacing: Pacing) {
   proved require if pacing is :merge { held.size > 0 }
+  proved require are_in_order(held.items()), every earlier in held { is_in_order(earlier, slot) }
+  claim are_in_order(held.items())
 
   match pacing {
     :keep => held.push_back(slot)
@@ -236,9 +248,13 @@ fn DelayLine.latest_phrase(self) -> Size {
 // Stops muting, after the news or without waiting for a pause. What's said from now on is a new
 // phrase.
 pub fn DelayLine.resume(edit self) {
+  claim @said == if old @is_muted() { (old @said).after_resume() } else { old @said }
+  claim not @is_muted()
+
   if not @is_muted() { return }
   @intake = :open
   @finder = PhraseFinder()
+  @said = proof_only(@said.after_resume())
 }
 
 // Winds the delay down to nothing over that many ticks, and then closes the line. Returns false,
@@ -297,7 +313,7 @@ spec fn DelayLine.frames(self) -> [Frame] { @held.items().map(slot => slot.frame
 spec fn DelayLine.stays_muted(self) -> Bool {
   match @intake {
     :open => false
-    :dumping(until) => @now < until or @finder.is_in_phrase()
+    :dumping(until) => @now < until or @said.is_in_phrase()
     :closed => true
   }
 }
@@ -314,6 +330,20 @@ spec fn is_paced(
   if is_pause and (after == before or after == before + [heard, heard]) { return true }
   last = before.last() else return false
   is_news_near and after == before[..before.size - 1] + [sound.crossfade(last, heard)]
+}
+
+spec fn is_marked_truly(slot: Slot, said: Transcript) -> Bool {
+  if said.is_word(slot.said_at) {
+    slot.phrase == said.phrase_at(slot.said_at)
+  } else {
+    slot.phrase is none
+  }
+}
+
+spec fn are_in_order(slots: [Slot]) -> Bool {
+  every i, slot in slots {
+    every j in i..slots.size { is_in_order(slot, slots[j]) }
+  }
 }
 
 spec fn is_in_order(first: Slot, second: Slot) -> Bool {

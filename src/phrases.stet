@@ -2,6 +2,7 @@
 must only panic explicitly
 
 import ./sound
+import ./transcript { Transcript }
 
 // A silence that's shorter than this is a gap between words, and doesn't end the phrase.
 pub const max_gap = 300 / sound.tick_ms
@@ -17,8 +18,6 @@ pub fn PhraseFinder.new() -> PhraseFinder { PhraseFinder {} }
 
 pub fn PhraseFinder.is_in_phrase(self) -> Bool { @quiet_ticks < max_gap }
 
-pub spec fn PhraseFinder.ticks_to_pause(self) -> Int { max_gap - @quiet_ticks }
-
 // Says which part of the conversation the frame at tick `now` is.
 pub fn PhraseFinder.hear(edit self, now: Size, is_speech: Bool) -> Part {
   if is_speech {
@@ -31,6 +30,23 @@ pub fn PhraseFinder.hear(edit self, now: Size, is_speech: Bool) -> Part {
   } else {
     :pause
   }
+}
+
+pub spec fn PhraseFinder.ticks_to_pause(self) -> Int { max_gap - @quiet_ticks }
+
+// Whether the finder's count and its start are what looking back through the transcript gives.
+pub spec fn PhraseFinder.agrees_with(self, said: Transcript) -> Bool {
+  last_speech = said.now() - @quiet_ticks
+  is_quiet_since = every at in max(last_speech, said.last_resume) + 1..said.entries.size {
+    not said.entries[at].is_speech
+  }
+
+  is_quiet_since
+    and if @is_in_phrase() {
+      last_speech > said.last_resume
+        and said.entries[last_speech].is_speech
+        and @start == said.phrase_at(said.now())
+    }
 }
 
 test "it takes 300 ms of quiet to end a phrase" {
