@@ -11,8 +11,9 @@ import ./transcript { Transcript }
 
 pub type Delay = Int where 1 <= it <= 60 * sound.ticks_per_second
 
-// A frame, the tick at which it was said, and its phrase if it's speech.
-data Slot { frame: Frame, said_at: Size, phrase: Size? = none }
+// A frame, the tick at which it was said, and its phrase if it's speech. `ends_at` is the last tick
+// whose sound is in it, which is later if it has been merged with a quiet frame.
+data Slot { frame: Frame, said_at: Size, phrase: Size? = none, ends_at: ProofOnly<Size> }
 
 // The latest phrase to have reached the air, and how much of it has, up to its last word so far.
 data AiredPhrase { phrase: Size, length: Int }
@@ -37,6 +38,7 @@ pub type DelayLine {
   said: ProofOnly<Transcript> = proof_only(Transcript()),
   dumped_ticks: ProofOnly<List<Size>> = proof_only([]),  // when each dumped frame was said
   aired_speech: ProofOnly<List<Slot>> = proof_only([]),
+  on_air: ProofOnly<Slot>,  // what left at the last tick
 }
   // A frame that was dumped is never in the line again.
   claim every tick in @dumped_ticks {
@@ -56,6 +58,7 @@ pub type DelayLine {
   claim every aired in @aired_speech { @is_past(aired) and is_covered_by(aired, @last_aired) }
   claim @last_aired == if @aired_speech.last() is some(aired) { progress(aired) } else { none }
   claim @finder.start <= @now
+  claim if @is_taking_in_phrase() and @held.last() is some(last) { last.said_at >= @finder.start }
 
   // The delay is never more than its setting, or than the time to the news leaves room for.
   claim @held.size <= @full_delay
@@ -65,13 +68,21 @@ pub type DelayLine {
 
   // Nothing else touches the sound that's held, or moves the news.
   claim every method except [tick, dump] { @held == old @held }
-  claim every method except [tick, resume] { @said == old @said }
   claim every method except [tick, schedule_news, cancel_news] { @countdown == old @countdown }
+
+  // Nor does anything else rewrite the past.
+  claim every method except [tick, resume] { @said == old @said }
+  claim every method except [tick] { @aired_speech == old @aired_speech }
+  claim every method except [dump] { @dumped_ticks == old @dumped_ticks }
 
 // The line starts full of silence, so even the show's first words are held for the full delay.
 pub fn DelayLine.new(full_delay: Delay) -> DelayLine {
-  blank = Slot { frame: sound.silence, said_at: 0 }
-  DelayLine { full_delay, held: Deque.of(List.filled(full_delay, blank)) }
+  blank = Slot { frame: sound.silence, said_at: 0, ends_at: proof_only(0) }
+  DelayLine {
+    full_delay,
+    held: Deque.of(List.filled(full_delay, blank)),
+    on_air: proof_only(blank),
+  }
 }
 
 // How long a frame that's said now will be held.
@@ -98,7 +109,14 @@ pub fn DelayLine.tick(edit self, frame: Frame, is_speech: Bool) -> Frame {
   spec is_pause = not is_spoken and not old @said.is_in_phrase()
   spec target = target_delay(old @full_delay, old @ticks_to_news())
 
+  // The record that a dump's claims go by is a true one.
   claim @said == (old @said).after_tick(is_spoken, is_muted: is_silenced)
+  claim is_timed(before: old @held.items(), after: [@on_air] + @held.items(), said: @said)
+  claim @aired_speech
+    == old @aired_speech + if @said.is_word(@on_air.said_at) { [@on_air] } else { [] }
+
+  // What airs was never dumped.
+  claim result == @on_air.frame and not @dumped_ticks.has(@on_air.said_at)
 
   // Frames air in order. Only one in a pause is repeated or skipped, and two are merged only when
   // the news is at most ten times the delay away.
@@ -130,11 +148,12 @@ pub fn DelayLine.tick(edit self, frame: Frame, is_speech: Bool) -> Frame {
   @now += 1
   @said = proof_only(@said.after_tick(is_spoken, is_muted: is_silenced))
   part = @finder.hear(@now, is_speech and @intake is not :closed)
-  slot = @slot_for(frame, part)
+  slot = slot_for(frame, part, @now, is_muted: @intake is not :open)
   left = @countdown.map(before => before.after_tick())
   take_in(edit @held, slot, choose_pacing(part, @held.size, @full_delay, left))
 
   aired = @held.remove(0)
+  @on_air = proof_only(aired)
   if aired.phrase is some(phrase) {
     @last_aired = AiredPhrase { phrase, length: aired.said_at - phrase + 1 }
     @aired_speech = proof_only(@aired_speech + [aired])
@@ -150,9 +169,10 @@ pub fn DelayLine.tick(edit self, frame: Frame, is_speech: Bool) -> Frame {
   aired.frame
 }
 
-fn DelayLine.slot_for(self, frame: Frame, part: Part) -> Slot {
-  if @is_muted() { return Slot { frame: sound.silence, said_at: @now } }
-  Slot { frame, said_at: @now, phrase: if part is :speech(phrase) { phrase } else { none } }
+fn slot_for(frame: Frame, part: Part, now: Size, is_muted: Bool) -> Slot {
+  blank = Slot { frame: sound.silence, said_at: now, ends_at: proof_only(now) }
+  if is_muted { return blank }
+  Slot { ..blank, frame, phrase: if part is :speech(phrase) { phrase } else { none } }
 }
 
 // The delay that pauses are lengthened or cut to reach.
@@ -173,6 +193,7 @@ fn choose_pacing(part: Part, delay: Size, full_delay: Delay, news: Countdown?) -
 fn take_in(edit held: Deque<Slot>, slot: Slot, pacing: Pacing) {
   proved require if pacing is :merge { held.size > 0 }
   proved require are_in_order(held.items()), every earlier in held { is_in_order(earlier, slot) }
+  proved require every word in held.items() + [slot] { (word.phrase else 0) <= word.said_at }
   claim are_in_order(held.items())
 
   match pacing {
@@ -189,7 +210,8 @@ fn take_in(edit held: Deque<Slot>, slot: Slot, pacing: Pacing) {
 
       // The merged frame counts as the later of its words, if it has any.
       identity = if slot.phrase is none { previous } else { slot }
-      held.push_back(Slot { ..identity, frame: sound.crossfade(previous.frame, slot.frame) })
+      frame = sound.crossfade(previous.frame, slot.frame)
+      held.push_back(Slot { ..identity, frame, ends_at: slot.ends_at })
     }
   }
 }
@@ -198,23 +220,31 @@ fn take_in(edit held: Deque<Slot>, slot: Slot, pacing: Pacing) {
 // frames, which have been said but haven't got here yet, and whatever is still to come of a phrase.
 pub fn DelayLine.dump(edit self, in_transit: Size) -> Dump {
   spec before = old @held.items()
-  spec latest = old @latest_phrase()
+  spec start = old @latest_phrase()
 
-  // Nothing of the latest phrase is left, and all that came before it is.
+  // `start` is when the phrase of the latest word began, among those that are held or have aired.
+  claim is_latest_phrase(start, before + @aired_speech, @said)
+
+  // No sound from then on is left, and all that came before is.
   claim @held.size <= before.size and @held.items() == before[..@held.size]
-  claim every i, slot in before { (i < @held.size) == (slot.said_at < latest) }
-  claim every slot in @held { slot.phrase != latest }
+  claim every i, slot in before { (i < @held.size) == (slot.said_at < start) }
+  claim every slot in @held { slot.ends_at < start }
+  claim @dumped_ticks == old @dumped_ticks + before[@held.size..].map(slot => slot.said_at)
   claim result.removed == before.size - @held.size
   claim @is_muted()
 
-  // The producer is told exactly how far into that phrase the last of it to air was.
-  claim every aired in @aired_speech {
-    if aired.phrase == latest { aired.said_at < latest + result.aired }
+  // A dump never cuts between two words that were said within 300 ms of each other.
+  claim every kept in @held {
+    every gone in before[@held.size..] {
+      if @said.is_word(kept.said_at) and @said.is_word(gone.said_at) {
+        not @said.is_close(kept.said_at, gone.said_at)
+      }
+    }
   }
 
-  claim result.aired == 0 or any aired in @aired_speech {
-    aired.phrase == latest and aired.said_at + 1 == latest + result.aired
-  }
+  // The producer is told exactly how far into that phrase the last word to air was.
+  claim result.aired == old @aired_of_latest_phrase()
+  claim every aired in @aired_speech { aired.said_at < start + result.aired }
 
   delay_before = @held.size
   phrase = @latest_phrase()
@@ -225,6 +255,8 @@ pub fn DelayLine.dump(edit self, in_transit: Size) -> Dump {
     @held.pop_back()
   }
 
+  prove @said.phrase_at(start) == start
+  prove every gone in before[@held.size..] { @said.phrase_at(gone.said_at) >= start }
   @dumped_ticks = proof_only(@dumped_ticks + before[@held.size..].map(slot => slot.said_at))
   if @intake is not :closed { @intake = :dumping(@now + in_transit) }
 
@@ -235,8 +267,7 @@ pub fn DelayLine.dump(edit self, in_transit: Size) -> Dump {
 // With no speech held, the producer is too late, and the phrase is the one that aired last. If
 // there has been none, it's 0, so a dump still removes whatever was too soft to count as speech.
 fn DelayLine.latest_phrase(self) -> Size {
-  claim every slot in @held.items() + @aired_speech { (slot.phrase else 0) <= result }
-  claim result == 0 or any slot in @held.items() + @aired_speech { slot.phrase == result }
+  claim is_latest_phrase(result, @held.items() + @aired_speech, @said)
 
   for i in reverse 0..@held.size {
     if @held[i].phrase is some(phrase) { return phrase }
@@ -340,6 +371,44 @@ spec fn is_marked_truly(slot: Slot, said: Transcript) -> Bool {
   }
 }
 
+// Whether each frame is as it was, or else bears the time of the sound that has just gone into it.
+spec fn is_timed(before: [Slot], after: [Slot], said: Transcript) -> Bool {
+  now = said.now()
+  every i, slot in after {
+    if before.get(i) is some(earlier) {
+      slot == earlier
+        or (slot.ends_at == now
+          and slot.said_at == if said.is_word(now) { now } else { earlier.said_at })
+    } else {
+      slot.said_at == now and slot.ends_at == now
+    }
+  }
+}
+
+spec fn is_latest_phrase(start: Int, slots: [Slot], said: Transcript) -> Bool {
+  is_last = every slot in slots {
+    if said.is_word(slot.said_at) { said.phrase_at(slot.said_at) <= start }
+  }
+
+  is_last
+    and (start == 0 or any slot in slots {
+      said.is_word(slot.said_at) and said.phrase_at(slot.said_at) == start
+    })
+}
+
+// The time from the start of the latest phrase to the end of the last word that aired.
+pub spec fn DelayLine.aired_of_latest_phrase(self) -> Int {
+  last = @aired_speech.last() else return 0
+  max(last.said_at + 1 - @latest_phrase(), 0)
+}
+
+spec fn DelayLine.is_taking_in_phrase(self) -> Bool { @intake is :open and @finder.is_in_phrase() }
+
+// Whether the frame is wholly before that tick, if it counts as before it.
+spec fn is_on_one_side(slot: Slot, tick: Int) -> Bool {
+  slot.said_at >= tick or slot.ends_at < tick
+}
+
 spec fn are_in_order(slots: [Slot]) -> Bool {
   every i, slot in slots {
     every j in i..slots.size { is_in_order(slot, slots[j]) }
@@ -348,12 +417,14 @@ spec fn are_in_order(slots: [Slot]) -> Bool {
 
 spec fn is_in_order(first: Slot, second: Slot) -> Bool {
   first.said_at <= second.said_at
+    and (if second.phrase is some(start) { is_on_one_side(first, start) })
     and if first.phrase is some(earlier) and second.phrase is some(later) { earlier <= later }
 }
 
 // Whether the frame has been said, in a phrase that had begun by then and isn't after the open one.
 spec fn DelayLine.is_past(self, slot: Slot) -> Bool {
-  slot.said_at <= @now
+  slot.said_at <= slot.ends_at <= @now
+    and (if @is_taking_in_phrase() { is_on_one_side(slot, @finder.start) })
     and if slot.phrase is some(phrase) {
       phrase <= slot.said_at and if @finder.is_in_phrase() { phrase <= @finder.start }
     }

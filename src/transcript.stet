@@ -10,6 +10,7 @@ pub spec type Transcript { pub readonly entries: List<Entry>, pub readonly last_
   claim every at, entry in @entries {
     0 <= entry.phrase <= at and entry.last_resume <= @last_resume
   }
+  claim every entry in @entries { @entries.get(entry.phrase)?.phrase == entry.phrase }
   claim every later, entry in @entries {
     every earlier in 0..later { @entries[earlier].phrase <= entry.phrase }
   }
