@@ -338,7 +338,7 @@ pub fn quiet_restores_margin(edit line: DelayLine, quiet: [Frame]) -> Bool {
 }
 
 // The sound that's held, from the next frame to air.
-spec fn DelayLine.frames(self) -> [Frame] { @held.items().map(slot => slot.frame) }
+pub spec fn DelayLine.frames(self) -> [Frame] { @held.items().map(slot => slot.frame) }
 
 // Whether the next frame to come in is replaced by silence.
 spec fn DelayLine.stays_muted(self) -> Bool {

@@ -34,6 +34,18 @@ pub type Studio {
   caller_microphone: Microphone = Microphone(),
   had_margin: Bool = true,  // what the producers were last told
 }
+  claim if @host is some(id) { @clients.role_of(id) == :host }
+  claim every id, _ in @callers { @clients.role_of(id) == :caller }
+  claim if @on_air is some(id) { @callers.has(id) }
+
+  // The five that are left out each claim what they do instead.
+  claim every method except [join, leave, hear, tick, take_output] {
+    every id: ClientId { only_tells_producers(old @clients, @clients, id) }
+  }
+
+  // Sound enters and leaves the delay only at a tick, or by a dump.
+  claim every method except [tick, obey, carry_out, dump] { @line.frames() == old @line.frames() }
+
   // No new caller goes on air without the whole delay, or once the wind-down has begun.
   claim every method {
     if @on_air is not none and @on_air != old @on_air { old @line.is_safe_for_new_caller() }
@@ -45,6 +57,14 @@ pub fn Studio.new(delay: Delay, speech_level: Level) -> Studio {
 
 // Returns none for a caller who finds every line taken.
 pub fn Studio.join(edit self, arrival: Arrival) -> ClientId? {
+  claim if result is some(id) {
+    @clients.role_of(id) == arrival.role() and @clients.queued(id) == []
+  }
+
+  claim every id: ClientId {
+    id == result or only_tells_producers(old @clients, @clients, id)
+  }
+
   if arrival is :caller(_) and @callers.size >= max_callers { return none }
   id = @clients.add(arrival.role())
   match arrival {
@@ -64,6 +84,11 @@ pub fn Studio.join(edit self, arrival: Arrival) -> ClientId? {
 }
 
 pub fn Studio.leave(edit self, id: ClientId) {
+  claim @clients.role_of(id) is none
+  claim every other: ClientId {
+    other == id or only_tells_producers(old @clients, @clients, other)
+  }
+
   if @host == id { @host = none }
   if @callers.has(id) { @end_call(id) }
   @clients.remove(id)
@@ -74,6 +99,11 @@ pub fn Studio.leave(edit self, id: ClientId) {
 pub fn Studio.hear(edit self, speaker: ClientId, frame: Frame) {
   // Nobody else is heard, on air or off.
   claim if old @host != speaker and old @on_air != speaker { identical(self, old self) }
+
+  // A transmitter is never given a frame as it's said.
+  claim every id: ClientId {
+    if id != @host and id != @on_air { @clients.is_as_in(old @clients, id) }
+  }
 
   listener = if @host == speaker and @host_microphone.add(frame) {
     @on_air
@@ -89,11 +119,28 @@ pub fn Studio.hear(edit self, speaker: ClientId, frame: Frame) {
 // A microphone holds only half a second of what was said while the relay was held up. So the quiet
 // in a tick that `was_held_up` may be lost speech, and doesn't end a phrase.
 pub fn Studio.tick(edit self, was_held_up: Bool) {
-  // Each transmitter that's keeping up is given one frame, and nothing else.
-  claim every id: ClientId {
-    if old @clients.is_keeping_up(id, :transmitter) {
-      is_one_frame_more(old @clients.queued(id), @clients.queued(id))
+  // The delay moves on once, and each transmitter is given the frame that left it, and nothing
+  // else.
+  claim DelayLine.tick.calls.size == 1
+  claim before DelayLine.tick(line, _, _) { identical(line, old @line) }
+  claim every DelayLine.tick(line, _, _) returned aired {
+    identical(line, @line) and every id: ClientId {
+      if old @clients.role_of(id) == :transmitter {
+        @clients.was_sent(old @clients, id, :sound(aired))
+      }
     }
+  }
+
+  // That's never the live frame, unless the delay is used up.
+  claim every id: ClientId {
+    if old @clients.is_keeping_up(id, :transmitter) and old @line.delay() > 1 {
+      @clients.queued(id) == old @clients.queued(id) + [:sound((old @line.frames())[0])]
+    }
+  }
+
+  // The speakers are sent nothing.
+  claim every id: ClientId {
+    old @clients.role_of(id) == :transmitter or only_tells_producers(old @clients, @clients, id)
   }
 
   live = sound.mix(
@@ -109,27 +156,33 @@ pub fn Studio.tick(edit self, was_held_up: Bool) {
 }
 
 fn Studio.end_show(edit self) {
-  claim spares_transmitters(old @clients, @clients)
-
   if @on_air is some(caller) { @end_call(caller) }
   @announce(:news_started)
 }
 
 // `command` is none for a line that wasn't understood.
 pub fn Studio.obey(edit self, producer: ClientId, command: Command?) {
+  spec is_producer = old @clients.role_of(producer) == :producer
+
+  claim is_producer or identical(self, old self)
+  claim command == :dump or @line.frames() == old @line.frames()
+
   // Only a `take` puts a caller on air, and it always does if it may.
-  claim if command is some(:put_on_air(id)) and old @may_take(id) {
+  claim if is_producer and command is some(:put_on_air(id)) and old @may_take(id) {
     @on_air == id
   } else {
     @on_air == old @on_air or (command is some(:drop(id)) and old @on_air == id and @on_air is none)
   }
 
+  if @clients.role_of(producer) != :producer { return }
   @carry_out(producer, command) catch refusal { return @tell(producer, :refused(refusal)) }
   @announce_margin()
   @tell(producer, :ok)
 }
 
 fn Studio.carry_out(edit self, producer: ClientId, command: Command?) fails Refusal {
+  proved require @clients.role_of(producer) == :producer
+
   match command else fail Refusal.bad_command {
     :put_on_air(id) => @put_on_air(id)
     :drop(id) => if @callers.has(id) { @end_call(id) } else { fail Refusal.no_such_caller }
@@ -152,7 +205,7 @@ fn Studio.put_on_air(edit self, id: ClientId) fails Refusal {
 }
 
 fn Studio.end_call(edit self, id: ClientId) {
-  claim spares_transmitters(old @clients, @clients)
+  proved require @callers.has(id)
 
   @callers.retain((other, _) => other != id)
   if @on_air == id { @on_air = none }
@@ -176,6 +229,8 @@ fn Studio.resume(edit self) fails Refusal {
 }
 
 fn Studio.report_status(edit self, producer: ClientId) {
+  proved require @clients.role_of(producer) == :producer
+
   status = Status {
     delay: @line.delay(),
     full_delay: @line.full_delay,
@@ -191,14 +246,14 @@ fn Studio.report_status(edit self, producer: ClientId) {
 }
 
 fn Studio.announce_margin(edit self) {
-  claim spares_transmitters(old @clients, @clients)
-
   if @had_margin == @line.has_margin() { return }
   @had_margin = @line.has_margin()
   @announce(if @had_margin { :margin_restored } else { :margin_lost })
 }
 
 fn Studio.tell(edit self, producer: ClientId, notice: Notice) {
+  proved require @clients.role_of(producer) == :producer
+
   @clients.send(producer, :notice(notice))
 }
 
@@ -206,22 +261,22 @@ fn Studio.announce(edit self, notice: Notice) { @clients.send_to_all(:producer, 
 
 pub fn Studio.has_output(self, id: ClientId) -> Bool { @clients.has_output(id) }
 
-pub fn Studio.take_output(edit self, id: ClientId) -> Outbox { @clients.take_output(id) }
+pub fn Studio.take_output(edit self, id: ClientId) -> Outbox {
+  // Each message is handed over once, and to the client that it was for.
+  claim result.messages == old @clients.queued(id) and @clients.queued(id) == []
+  claim result.is_last == old @clients.is_ending(id) and @clients.is_ending(id) == result.is_last
+  claim every other: ClientId { other == id or @clients.is_as_in(old @clients, other) }
+
+  @clients.take_output(id)
+}
 
 spec fn Studio.may_take(self, id: ClientId) -> Bool {
   @callers.has(id) and @on_air is none and @line.is_safe_for_new_caller()
 }
 
-spec fn is_one_frame_more(before: [Message], after: [Message]) -> Bool {
-  after.size == before.size + 1
-    and after[..before.size] == before
-    and after[before.size] is :sound(_)
-}
-
-spec fn spares_transmitters(before: Clients, after: Clients) -> Bool {
-  every id: ClientId {
-    if before.role_of(id) == :transmitter {
-      after.role_of(id) == :transmitter and after.queued(id) == before.queued(id)
-    }
-  }
+// Nobody but a producer has been sent anything, and no transmitter has been hung up on.
+spec fn only_tells_producers(before: Clients, after: Clients, id: ClientId) -> Bool {
+  after.role_of(id) == before.role_of(id)
+    and (after.role_of(id) == :producer or after.queued(id) == before.queued(id))
+    and if after.role_of(id) == :transmitter { after.is_as_in(before, id) }
 }

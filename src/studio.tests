@@ -397,3 +397,9 @@ test "a hold-up neither splits a remark, nor lets the rest of a dumped one out" 
   expect studio.messages(transmitter).count(message => message == :sound(samples.frame(6000)))
     == aired
 }
+
+test "only a producer is obeyed" {
+  var show = Show()
+  show.studio.real.obey(each(show.host, show.caller, show.transmitter), :dump)
+  show.studio.compare_all()
+}
