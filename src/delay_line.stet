@@ -140,6 +140,7 @@ pub fn DelayLine.tick(edit self, frame: Frame, is_speech: Bool) -> Frame {
 
   claim @is_muted() == (is_silenced or old @ticks_to_news() == 1)
   claim if old @intake is :closed { @intake is :closed }
+  claim if is_silenced and @intake is not :closed { @intake == old @intake }
   claim if not is_speech {
     @finder.ticks_to_pause() == max(old @finder.ticks_to_pause() - 1, 0)
   }
@@ -231,7 +232,8 @@ pub fn DelayLine.dump(edit self, in_transit: Size) -> Dump {
   claim every slot in @held { slot.ends_at < start }
   claim @dumped_ticks == old @dumped_ticks + before[@held.size..].map(slot => slot.said_at)
   claim result.removed == before.size - @held.size
-  claim @is_muted()
+  claim @is_muted() and @mutes_next(in_transit)
+  claim if old @intake is :closed { @intake is :closed }
 
   // A dump never cuts between two words that were said within 300 ms of each other.
   claim every kept in @held {
@@ -341,12 +343,19 @@ pub fn quiet_restores_margin(edit line: DelayLine, quiet: [Frame]) -> Bool {
 pub spec fn DelayLine.frames(self) -> [Frame] { @held.items().map(slot => slot.frame) }
 
 // Whether the next frame to come in is replaced by silence.
-spec fn DelayLine.stays_muted(self) -> Bool {
+pub spec fn DelayLine.stays_muted(self) -> Bool {
   match @intake {
     :open => false
     :dumping(until) => @now < until or @said.is_in_phrase()
     :closed => true
   }
+}
+
+pub spec fn DelayLine.was_last_tick_muted(self) -> Bool { @said.entries[@now].is_muted }
+
+// Whether that many more frames are sure to be replaced by silence, unless the line is resumed.
+pub spec fn DelayLine.mutes_next(self, count: Int) -> Bool {
+  count == 0 or @intake is :closed or (@intake is :dumping(until) and @now + count <= until)
 }
 
 // Whether `after` is `before` with `heard` added in one of the ways that are allowed.

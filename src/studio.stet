@@ -38,6 +38,14 @@ pub type Studio {
   claim every id, _ in @callers { @clients.role_of(id) == :caller }
   claim if @on_air is some(id) { @callers.has(id) }
 
+  // What was waiting in a microphone at a dump is muted for as long as it's there.
+  claim @line.mutes_next(@host_microphone.dumped) and @line.mutes_next(@caller_microphone.dumped)
+
+  // Frames enter a microphone only when they're heard, and leave only at a tick or a resume.
+  claim every method except [hear, tick, obey, carry_out, dump, resume] {
+    @has_microphones_of(old self)
+  }
+
   // The five that are left out each claim what they do instead.
   claim every method except [join, leave, hear, tick, take_output] {
     every id: ClientId { only_tells_producers(old @clients, @clients, id) }
@@ -131,7 +139,22 @@ pub fn Studio.tick(edit self, was_held_up: Bool) {
     }
   }
 
-  // That's never the live frame, unless the delay is used up.
+  // What enters is the mix of each microphone's next frame, and the line mutes it if either was
+  // dumped.
+  claim @host_microphone.follows(old @host_microphone, @speech_level)
+  claim @caller_microphone.follows(old @caller_microphone, @speech_level)
+  claim every DelayLine.tick(_, frame, is_speech) returned _ {
+    from_host = @host_microphone.taken_since(old @host_microphone)
+    frame == sound.mix(from_host, @caller_microphone.taken_since(old @caller_microphone))
+      and is_speech
+        == (sound.is_speech(frame, @speech_level) or (was_held_up and old @line.is_in_phrase()))
+  }
+
+  claim if old @host_microphone.dumped + old @caller_microphone.dumped > 0 {
+    @line.was_last_tick_muted()
+  }
+
+  // A transmitter never gets the live frame, unless the delay is used up.
   claim every id: ClientId {
     if old @clients.is_keeping_up(id, :transmitter) and old @line.delay() > 1 {
       @clients.queued(id) == old @clients.queued(id) + [:sound((old @line.frames())[0])]
@@ -166,6 +189,16 @@ pub fn Studio.obey(edit self, producer: ClientId, command: Command?) {
 
   claim is_producer or identical(self, old self)
   claim command == :dump or @line.frames() == old @line.frames()
+
+  // A dump covers all that's waiting in the microphones, and a resume discards it.
+  claim if is_producer and command == :dump {
+    @host_microphone.is_dumped(old @host_microphone)
+      and @caller_microphone.is_dumped(old @caller_microphone)
+  } else if is_producer and command == :resume and old @line.is_muted() {
+    @host_microphone.backlog() == 0 and @caller_microphone.backlog() == 0 and not @line.is_muted()
+  } else {
+    @has_microphones_of(old self) and @line.stays_muted() == old @line.stays_muted()
+  }
 
   // Only a `take` puts a caller on air, and it always does if it may.
   claim if is_producer and command is some(:put_on_air(id)) and old @may_take(id) {
@@ -214,8 +247,13 @@ fn Studio.end_call(edit self, id: ClientId) {
 }
 
 fn Studio.dump(edit self) {
+  claim @host_microphone.is_dumped(old @host_microphone)
+  claim @caller_microphone.is_dumped(old @caller_microphone)
+
   in_transit = max(@host_microphone.backlog(), @caller_microphone.backlog())
   dump = @line.dump(in_transit)
+  @host_microphone.note_dump()
+  @caller_microphone.note_dump()
   @announce(:dumped(dump))
 }
 
@@ -268,6 +306,11 @@ pub fn Studio.take_output(edit self, id: ClientId) -> Outbox {
   claim every other: ClientId { other == id or @clients.is_as_in(old @clients, other) }
 
   @clients.take_output(id)
+}
+
+spec fn Studio.has_microphones_of(self, before: Studio) -> Bool {
+  identical(@host_microphone, before.host_microphone)
+    and identical(@caller_microphone, before.caller_microphone)
 }
 
 spec fn Studio.may_take(self, id: ClientId) -> Bool {
