@@ -227,9 +227,7 @@ pub fn DelayLine.dump(edit self, in_transit: Size) -> Dump {
   claim is_latest_phrase(start, before + @aired_speech, @said)
 
   // No sound from then on is left, and all that came before is.
-  claim @held.size <= before.size and @held.items() == before[..@held.size]
-  claim every i, slot in before { (i < @held.size) == (slot.said_at < start) }
-  claim every slot in @held { slot.ends_at < start }
+  claim @has_dumped(old self)
   claim @dumped_ticks == old @dumped_ticks + before[@held.size..].map(slot => slot.said_at)
   claim result.removed == before.size - @held.size
   claim @is_muted() and @mutes_next(in_transit)
@@ -392,6 +390,14 @@ spec fn is_timed(before: [Slot], after: [Slot], said: Transcript) -> Bool {
       slot.said_at == now and slot.ends_at == now
     }
   }
+}
+
+// Just the frames from before the latest phrase are left, and they hold none of its sound.
+pub spec fn DelayLine.has_dumped(self, before: DelayLine) -> Bool {
+  start = before.latest_phrase()
+  @held.items().is_prefix_of(before.held.items())
+    and (every i, slot in before.held { (i < @held.size) == (slot.said_at < start) })
+    and every slot in @held { slot.ends_at < start }
 }
 
 spec fn is_latest_phrase(start: Int, slots: [Slot], said: Transcript) -> Bool {

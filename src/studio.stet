@@ -51,8 +51,8 @@ pub type Studio {
     every id: ClientId { only_tells_producers(old @clients, @clients, id) }
   }
 
-  // Sound enters and leaves the delay only at a tick, or by a dump.
-  claim every method except [tick, obey, carry_out, dump] { @line.frames() == old @line.frames() }
+  // Only a tick or a command changes the delay line.
+  claim every method except [tick, obey, carry_out, dump, resume] { identical(@line, old @line) }
 
   // No new caller goes on air without the whole delay, or once the wind-down has begun.
   claim every method {
@@ -105,12 +105,24 @@ pub fn Studio.leave(edit self, id: ClientId) {
 // The other speaker hears a frame at once, and only if it's also on its way to the air. So one who
 // sends too fast can't flood the other.
 pub fn Studio.hear(edit self, speaker: ClientId, frame: Frame) {
+  spec from_host = old @host == speaker and old @host_microphone.backlog() < 25
+  spec from_caller = old @on_air == speaker and old @caller_microphone.backlog() < 25
+
   // Nobody else is heard, on air or off.
   claim if old @host != speaker and old @on_air != speaker { identical(self, old self) }
 
-  // A transmitter is never given a frame as it's said.
+  // A speaker's frame goes to their microphone and to the other speaker, unless they're half a
+  // second ahead. It goes to nobody else.
+  claim @host_microphone.frames()
+    == old @host_microphone.frames() + if from_host { [frame] } else { [] }
+  claim @caller_microphone.frames()
+    == old @caller_microphone.frames() + if from_caller { [frame] } else { [] }
   claim every id: ClientId {
-    if id != @host and id != @on_air { @clients.is_as_in(old @clients, id) }
+    if (from_host and @on_air == id) or (from_caller and @host == id) {
+      @clients.was_sent(old @clients, id, :sound(frame))
+    } else {
+      @clients.is_as_in(old @clients, id)
+    }
   }
 
   listener = if @host == speaker and @host_microphone.add(frame) {
@@ -161,6 +173,8 @@ pub fn Studio.tick(edit self, was_held_up: Bool) {
     }
   }
 
+  claim @on_air == if old @line.ticks_to_news() == 1 { none } else { old @on_air }
+
   // The speakers are sent nothing.
   claim every id: ClientId {
     old @clients.role_of(id) == :transmitter or only_tells_producers(old @clients, @clients, id)
@@ -179,6 +193,8 @@ pub fn Studio.tick(edit self, was_held_up: Bool) {
 }
 
 fn Studio.end_show(edit self) {
+  claim @on_air is none
+
   if @on_air is some(caller) { @end_call(caller) }
   @announce(:news_started)
 }
@@ -188,7 +204,20 @@ pub fn Studio.obey(edit self, producer: ClientId, command: Command?) {
   spec is_producer = old @clients.role_of(producer) == :producer
 
   claim is_producer or identical(self, old self)
-  claim command == :dump or @line.frames() == old @line.frames()
+  claim if is_producer and command == :dump {
+    @has_dumped(old self)
+  } else {
+    @line.frames() == old @line.frames()
+  }
+
+  // The news is set for just the time that was asked, unless that's too soon.
+  claim match command {
+    some(:schedule_news(seconds)) if is_producer and old @is_in_time(seconds) => {
+      @line.ticks_to_news() == seconds * 50
+    }
+    some(:cancel_news) if is_producer => @line.ticks_to_news() is none
+    else => @line.ticks_to_news() == old @line.ticks_to_news()
+  }
 
   // A dump covers all that's waiting in the microphones, and a resume discards it.
   claim if is_producer and command == :dump {
@@ -247,6 +276,7 @@ fn Studio.end_call(edit self, id: ClientId) {
 }
 
 fn Studio.dump(edit self) {
+  claim @has_dumped(old self)
   claim @host_microphone.is_dumped(old @host_microphone)
   claim @caller_microphone.is_dumped(old @caller_microphone)
 
@@ -313,13 +343,30 @@ spec fn Studio.has_microphones_of(self, before: Studio) -> Bool {
     and identical(@caller_microphone, before.caller_microphone)
 }
 
+spec fn Studio.is_in_time(self, seconds_to_news: Int) -> Bool {
+  seconds_to_news > 0 and seconds_to_news * 50 >= 2 * @line.delay()
+}
+
 spec fn Studio.may_take(self, id: ClientId) -> Bool {
   @callers.has(id) and @on_air is none and @line.is_safe_for_new_caller()
+}
+
+// The latest phrase is gone, and the first thing that each producer has been told since is how much
+// was removed, and how much of it had aired.
+spec fn Studio.has_dumped(self, before: Studio) -> Bool {
+  @line.has_dumped(before.line) and every id: ClientId {
+    if before.clients.is_keeping_up(id, :producer) {
+      @clients.queued(id).get(before.clients.queued(id).size) is some(:notice(:dumped(dump)))
+        and dump.removed == before.line.delay() - @line.delay()
+        and dump.aired == before.line.aired_of_latest_phrase()
+    }
+  }
 }
 
 // Nobody but a producer has been sent anything, and no transmitter has been hung up on.
 spec fn only_tells_producers(before: Clients, after: Clients, id: ClientId) -> Bool {
   after.role_of(id) == before.role_of(id)
+    and before.queued(id).is_prefix_of(after.queued(id))
     and (after.role_of(id) == :producer or after.queued(id) == before.queued(id))
     and if after.role_of(id) == :transmitter { after.is_as_in(before, id) }
 }
