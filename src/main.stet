@@ -9,6 +9,9 @@ import ./session
 import ./sound
 import ./studio { Relay, Studio }
 
+// Nothing that a client does can add a tick.
+claim never uses Relay.tick except [run_clock]
+
 type DelaySeconds = Int where 1 <= it <= 60
 
 data Options is cli.Cli {

@@ -34,6 +34,8 @@ pub fn parse_command(line: [u8]) -> Command? {
 fn parse_id(word: Str) -> ClientId? { ClientId.of(try word.parse_digits(10)) }
 
 pub fn encode(message: Message) -> List<u8> {
+  claim if message is :sound(frame) { sound.is_encoding(result, frame) }
+
   match message {
     :sound(frame) => sound.encode(frame)
     :notice(notice) => "{describe(notice)}\n".into_bytes()

@@ -23,6 +23,15 @@ pub const options: listener.Options = listener.Options {
 unique type Member { id: ClientId } cleanup Relay.leave(id)
 
 pub fn handle_connection(edit connection: Connection, tokens: config.Tokens) {
+  // A client joins only in a role that its token opens, and then acts only as itself.
+  claim before Relay.join(arrival) {
+    any is_allowed(_, asked, _) returned true { asked.arrival == arrival }
+  }
+
+  claim before Relay.hear(id, _) { Relay.join returned some(id) }
+  claim before Relay.obey(id, _) { Relay.join returned some(id) }
+  claim before Relay.take_output(id) { Relay.join returned some(id) }
+
   connection.mark_idle()
   line = connection.read_line(protocol.max_line_size)
   sign_in = protocol.parse_sign_in(line) else return connection.send("error bad-sign-in\n")
@@ -40,11 +49,18 @@ pub fn handle_connection(edit connection: Connection, tokens: config.Tokens) {
 
 // A token opens only the role that it's named after.
 fn is_allowed(socket: net.Conn, sign_in: SignIn, tokens: config.Tokens) -> Bool {
+  claim result == any auth_throttle.verify_token_text(_, token, _) returned outcome {
+    token == sign_in.token and outcome is :valid(owner) and owner == sign_in.arrival.role().name
+  }
+
   auth_throttle.verify_token_text(socket, sign_in.token, tokens) is :valid(owner)
     and owner == sign_in.arrival.role().name
 }
 
 fn carry_sound(edit connection: Connection, member: Member) {
+  claim never uses Connection.send except [send_output]
+  claim never uses Relay.take_output except [send_output]
+
   while send_output(edit connection, member) {
     _ = connection.wait_for_more_input_or(
       clients.output_signal(member.id),
@@ -77,6 +93,13 @@ fn carry_commands(edit connection: Connection, member: Member) {
 
 // Returns false if that was the last of the client's output.
 fn send_output(edit connection: Connection, member: Member) -> Bool {
+  // What's taken from the outbox is sent once, as it is.
+  claim Relay.take_output.calls.size == 1 and Connection.send.calls.size == 1
+  claim before Connection.send(_, bytes) {
+    last Relay.take_output(member.id) returned taken
+      and bytes == taken.messages.flat_map(protocol.encode)
+  }
+
   outbox = Relay.take_output(member.id)
   connection.send(outbox.messages.flat_map(protocol.encode))
   connection.mark_idle()

@@ -20,6 +20,8 @@ pub fn is_speech(frame: Frame, level: Level) -> Bool {
 
 // Two loud voices clip, as they would on a mixing desk.
 pub fn mix(first: Frame, second: Frame) -> Frame {
+  claim every i, sample in result { sample == min(max(first[i] + second[i], -32_768), 32_767) }
+
   var frame = silence
   for i in 0..samples_per_frame {
     frame[i] = i16((Int(first[i]) + Int(second[i])).clamp(-32_768, 32_767))
@@ -31,6 +33,11 @@ pub fn mix(first: Frame, second: Frame) -> Frame {
 // Fits two frames into the time of one. It begins as the first and ends as the second, so there's
 // no click at either edge.
 pub fn crossfade(first: Frame, second: Frame) -> Frame {
+  claim result.first() == first.first() and result.last() == second.last()
+  claim every i, sample in result {
+    min(first[i], second[i]) <= sample <= max(first[i], second[i])
+  }
+
   last = samples_per_frame - 1
   var frame = silence
   for i in 0..=last {
@@ -41,6 +48,8 @@ pub fn crossfade(first: Frame, second: Frame) -> Frame {
 }
 
 pub fn encode(frame: Frame) -> List<u8> {
+  claim is_encoding(result, frame)
+
   var bytes = List<u8>()
   for sample in frame { bytes.put_le16(u16.wrap(sample)) }
   bytes
@@ -48,6 +57,7 @@ pub fn encode(frame: Frame) -> List<u8> {
 
 pub fn decode(bytes: [u8]) -> Frame {
   require bytes.size == bytes_per_frame
+  claim is_encoding(bytes, result)
 
   var frame = silence
   for i in 0..samples_per_frame {
@@ -55,6 +65,12 @@ pub fn decode(bytes: [u8]) -> Frame {
   }
 
   frame
+}
+
+pub spec fn is_encoding(bytes: [u8], frame: Frame) -> Bool {
+  bytes.size == 320 and every i, sample in frame {
+    bytes[2 * i] + 256 * bytes[2 * i + 1] == if sample < 0 { sample + 65_536 } else { sample }
+  }
 }
 
 expect is_speech([-200; samples_per_frame], 200) and not is_speech([199; samples_per_frame], 200)
