@@ -321,6 +321,47 @@ test "a role needs its own token" {
   })
 }
 
+test "a refusal gives away nothing about the tokens" {
+  with_server(() => {
+    role = roles[each(0..roles.size)]
+    own = token(role)
+    near_misses: List<Text> = [own[..own.size - 1], "{own}x", own.upper_ascii()]
+    for i, guess in near_misses + roles.filter(other => other != role).map(other => token(other)) {
+      name = if role == "caller" { "ann" } else { "" }
+      reply = write_bytes_until("stranger {i}", "{role} {guess} {name}\n", 5s, _ => false)
+      expect reply.bytes() == "error denied\n".bytes and reply.is_closed()
+    }
+  })
+}
+
+test "the caller carries on when the host's line drops, and a new host hears them" {
+  with_server(() => {
+    aired = record(9, () => {
+      sign_in("host")
+      sign_in("producer")
+      call_in("ann")
+      _ = command("take 4")
+      close("host")
+      say("ann", speech(5000, 10))
+      expect sign_in("host") == []
+      say("ann", speech(5010, 10))
+      expect say("host", quiet(1)) == speech(5010, 10)
+    })
+
+    expect aired.filter(sample => sample != 0) == speech(5000, 20)
+  })
+}
+
+test "the status counts down to the news" {
+  with_server(() => {
+    sign_in("producer")
+    wait(sound.tick / 2)
+    expect command("news 200") == "ok\n"
+    expect command("status") == "status delay=7000 full=7000 muted=no news=199800\nok\n"
+    expect command("news off\nstatus") == "ok\nstatus delay=7000 full=7000 muted=no news=off\nok\n"
+  })
+}
+
 test "a shutdown doesn't wait for the clients" {
   with_server(() => {
     sign_in("transmitter")

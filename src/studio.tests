@@ -403,3 +403,21 @@ test "only a producer is obeyed" {
   show.studio.real.obey(each(show.host, show.caller, show.transmitter), :dump)
   show.studio.compare_all()
 }
+
+// The relay can't tell a longer stall from a pause. NOTES.md has that as an open question.
+test "a remark that stalls on the network is one phrase, if the stall is under 300 ms" {
+  (stall, dumps_needed) = each((14, 1), (15, 2))
+  var studio = Twins {}
+  (host, producer) = (studio.admit(:host), studio.admit(:producer))
+  transmitter = studio.admit(:transmitter)
+  for (burst, ticks) in [(5, 5 + stall), (stall, 5)] {
+    for _ in 0..burst { studio.hear(host, 6000) }
+    for _ in 0..ticks { studio.tick() }
+  }
+
+  dumps = each(1, 2)
+  for _ in 0..dumps { studio.obey(producer, :dump) }
+  for _ in 0..delay { studio.tick() }
+  aired = studio.messages(transmitter).count(message => message != :sound(sound.silence))
+  expect aired == if dumps < dumps_needed { 5 } else { 0 }
+}
