@@ -89,6 +89,10 @@ fn PlainStudio.hang_up(edit self, id: ClientId) {
   @outboxes[id].is_last = true
 }
 
+pub fn PlainStudio.has_room_for(self, arrival: Arrival) -> Bool {
+  arrival is not :caller(_) or @arrivals.count((_, other) => other is :caller(_)) < 100
+}
+
 pub fn PlainStudio.join(edit self, id: ClientId, arrival: Arrival) {
   expect not @outboxes.has(id)
   @arrivals[id] = arrival

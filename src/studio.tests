@@ -12,11 +12,14 @@ type Twins {
   plain: PlainStudio = PlainStudio(delay),
 }
 
-fn Twins.admit(edit self, arrival: Arrival) -> ClientId {
-  id = @real.join(arrival) else panic("it's full")
-  @plain.join(id, arrival)
-  id
+fn Twins.join(edit self, arrival: Arrival) -> ClientId? {
+  joined = @real.join(arrival)
+  expect (joined is not none) == @plain.has_room_for(arrival)
+  if joined is some(id) { @plain.join(id, arrival) }
+  joined
 }
+
+fn Twins.admit(edit self, arrival: Arrival) -> ClientId { @join(arrival) else panic("it's full") }
 
 fn Twins.leave(edit self, id: ClientId) {
   @real.leave(id)
@@ -222,11 +225,11 @@ test "a caller who floods the line doesn't flood the host" {
 test "when every line is taken, callers are turned away and the studio isn't" {
   var show = Show()
   for _ in 1..max_callers { _ = show.studio.admit(:caller("bo")) }
-  expect show.studio.real.join(:caller("cy")) is none
-  expect show.studio.real.join(each(Arrival.host, :producer, :transmitter)) is not none
+  expect show.studio.join(:caller("cy")) is none
+  expect show.studio.join(each(Arrival.host, :producer, :transmitter)) is not none
 
   expect show.is_accepted(:drop(show.caller))
-  expect show.studio.real.join(:caller("cy")) is not none
+  expect show.studio.join(:caller("cy")) is not none
 }
 
 // A rehearsal is a wilder show, in which anyone does anything. Only the plain studio judges it.
@@ -320,7 +323,9 @@ fn Rehearsal.play(edit self, cue: Cue) {
       @studio.leave(@speakers[speaker])
     }
     :redial(:host) => @speakers[:host] = @studio.admit(:host)
-    :redial(caller) => @speakers[caller] = @studio.admit(:caller(CallerName(caller.name)))
+    :redial(caller) => if @studio.join(:caller(CallerName(caller.name))) is some(id) {
+      @speakers[caller] = id
+    }
     :put_on_air(speaker) => @command(:put_on_air(@speakers[speaker]))
     :drop(speaker) => @command(:drop(@speakers[speaker]))
     :dump => @command(:dump)
@@ -347,6 +352,8 @@ test "whatever anyone does, each client is sent just what the plain studio sends
   opening: List<Cue> = each([], [Cue.put_on_air(:ann)])
   rehearse(opening + cues)
 }
+
+test "callers who keep redialing fill the lines" { rehearse(List.filled(99, Cue.redial(:bo))) }
 
 test "a take is accepted up to the very tick at which the wind-down starts" {
   for ticks in 49..=51 {
