@@ -383,6 +383,20 @@ test "a dump mutes what's waiting in the fuller microphone, wherever the speech 
   ])
 }
 
+test "a resume discards what's waiting in either microphone" {
+  rehearse([:put_on_air(:ann), :send_ahead(each(Speaker.host, :ann), :speech, 20), :dump, :resume])
+}
+
+test "a dump takes a phrase's first word, even if it was merged with the quiet before it" {
+  rehearse([
+    :news(2),
+    :talk(:speech, :nothing, each(10, 11)),
+    :talk(:murmur, :nothing, 15),
+    :talk(:speech, :nothing, 5),
+    :dump,
+  ])
+}
+
 test "a hold-up neither splits a remark, nor lets the rest of a dumped one out" {
   var studio = Twins {}
   (host, producer) = (studio.admit(:host), studio.admit(:producer))
