@@ -230,8 +230,7 @@ pub fn DelayLine.dump(edit self, in_transit: Size) -> Dump {
   claim @has_dumped(old self)
   claim @dumped_ticks == old @dumped_ticks + before[@held.size..].map(slot => slot.said_at)
   claim result.removed == before.size - @held.size
-  claim @is_muted() and @mutes_next(in_transit)
-  claim if old @intake is :closed { @intake is :closed }
+  claim @is_muted_for(in_transit) and (@intake is :closed) == (old @intake is :closed)
 
   // A dump never cuts between two words that were said within 300 ms of each other.
   claim every kept in @held {
@@ -350,6 +349,12 @@ pub spec fn DelayLine.stays_muted(self) -> Bool {
 }
 
 pub spec fn DelayLine.was_last_tick_muted(self) -> Bool { @said.entries[@now].is_muted }
+
+// Whether the line is muted for just that many frames and the rest of their phrase, or for the
+// news.
+pub spec fn DelayLine.is_muted_for(self, count: Int) -> Bool {
+  @intake is :closed or (@intake is :dumping(until) and until == @now + count)
+}
 
 // Whether that many more frames are sure to be replaced by silence, unless the line is resumed.
 pub spec fn DelayLine.mutes_next(self, count: Int) -> Bool {

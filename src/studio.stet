@@ -65,6 +65,11 @@ pub fn Studio.new(delay: Delay, speech_level: Level) -> Studio {
 
 // Returns none for a caller who finds every line taken.
 pub fn Studio.join(edit self, arrival: Arrival) -> ClientId? {
+  claim (result is none) == (arrival is :caller(_) and old @callers.size >= 100)
+  claim if result is some(id) {
+    (@host == id) == (arrival is :host) and @callers.has(id) == (arrival is :caller(_))
+  }
+
   claim if result is some(id) {
     @clients.role_of(id) == arrival.role() and @clients.queued(id) == []
   }
@@ -351,10 +356,11 @@ spec fn Studio.may_take(self, id: ClientId) -> Bool {
   @callers.has(id) and @on_air is none and @line.is_safe_for_new_caller()
 }
 
-// The latest phrase is gone, and the first thing that each producer has been told since is how much
-// was removed, and how much of it had aired.
+// The latest phrase is gone and its rest is muted. The first thing that each producer has been told
+// since is how much was removed, and how much of it had aired.
 spec fn Studio.has_dumped(self, before: Studio) -> Bool {
-  @line.has_dumped(before.line) and every id: ClientId {
+  waiting = max(before.host_microphone.backlog(), before.caller_microphone.backlog())
+  @line.has_dumped(before.line) and @line.is_muted_for(waiting) and every id: ClientId {
     if before.clients.is_keeping_up(id, :producer) {
       @clients.queued(id).get(before.clients.queued(id).size) is some(:notice(:dumped(dump)))
         and dump.removed == before.line.delay() - @line.delay()
