@@ -1,6 +1,7 @@
 # Notes
 
 ## Open questions
+- **Should frames say when they were spoken?** They carry no time, and a silent speaker may send nothing, so a network stall of 300 ms looks just like a pause. It splits a remark in two: one `dump` then takes only the second half and reports only on that, and a stall after a dump ends the muting. A second `dump` takes the first half. Mending this would change the protocol, so it's left as it is.
 - **Should a dump also remove what is still to be said of the remark?** The spec only says "back to the start of the phrase". A producer who is quick would then air the second half of the insult, so the relay keeps the microphones off the air until the next pause. `resume` ends that sooner.
 - **What should give when there are too few pauses before the news?** The relay speeds the speech up a little, so that it neither overruns nor cuts the goodbye.
 - **Should a caller who is already on air stay there when the margin is lost,** by a dump or before the news? The spec only keeps new callers off, so they stay, and the producer is told that the margin is gone.
@@ -20,6 +21,7 @@
 - A pause is lengthened by playing each of its frames twice, so it's at most doubled.
 - The safety margin is the whole delay. The relay starts with it, filled with silence.
 - A dump with no speech left in the delay empties the delay, in case of a whisper, and reports the phrase that aired last.
+- A dump also mutes both speakers for as long as the fuller microphone's frames take to come through. A phrase that begins in that time is muted to its end.
 - A frame counts as aired once it has left the delay, whether or not a transmitter has read it or is connected.
 - The wind-down starts 20 times the delay plus ten seconds before the news, which is 150 s by default. From then on no new caller goes on air.
 - It cuts pauses first. If they aren't enough, it merges two frames into one, saving at most one tick in ten. With less notice than ten times the delay it merges more often, up to one tick in two.
@@ -27,6 +29,7 @@
 - There's one host, and a new host connection replaces the old one. There may be several producers and transmitters, and 100 callers, of whom one is on air. A caller on hold hears nothing.
 - A caller's name is 1 to 32 printable ASCII characters, with no spaces.
 - A speaker may be half a second ahead of the clock, and frames beyond that are heard by nobody. One who stays ahead loses one quiet frame a second until level. Frames still waiting for their tick when the news starts don't air.
+- Frames that are waiting when their speaker hangs up or is dropped still air, and count toward the next speaker's half second.
 - A client is cut off if it takes ten seconds to sign in or to finish a frame or a line, if ten seconds of sound are waiting for it, or if it closes its sending side.
 - If the relay is held up, it makes up the missed ticks at once, and keeps only half a second of what each speaker said meanwhile. A phrase that's under way can't end in a hold-up of 300 ms or more, and the time counts as part of it.
 - When it's stopped, what's in the delay is discarded.

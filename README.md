@@ -39,7 +39,7 @@ A client connects over TCP and sends one line: `host TOKEN`, `caller TOKEN NAME`
 | `take ID` | Puts a waiting caller on air | `no-such-caller`, `caller-on-air`, `no-margin` |
 | `drop ID` | Hangs up on a caller. It dumps nothing | `no-such-caller` |
 | `dump` | Removes everything from the start of the latest phrase, and mutes the rest of that phrase. Each further `dump` goes back one more | |
-| `news SECONDS` | Ends the show that long from now, up to a day | `too-soon`, if that's under twice the present delay |
+| `news SECONDS` | Ends the show that long from now, up to a day | `too-soon`, if that's 0 or under twice the present delay |
 | `news off` | Cancels that | |
 | `resume` | Stops muting, after the news or in the middle of a dumped phrase | `not-muted` |
 | `status` | Gives the `status` line above, and a `waiting` or `on-air` line for each caller | |
@@ -55,17 +55,35 @@ Every producer gets these notices as they happen. Times in notices and in `statu
 
 ## What's proved
 
-- A dump leaves nothing of the latest phrase in the delay, and removes nothing that was said before it. A frame that it removed never comes back.
-- The dump reports exactly how much of that phrase had left for the transmitter.
-- Apart from dumps and muting, frames leave the delay in the order they entered. Only quiet ones are repeated or skipped, and two are merged only while the news is scheduled.
-- The news starts at the tick that was set, with nothing left in the delay.
-- A caller is put on air only when the delay is at its full length.
-- Each tick queues exactly one frame for each transmitter that's keeping up.
-- Sound from a caller on hold changes nothing.
-- No input can make the shared state panic, short of overflowing a counter of ticks or clients.
+Here a *word* is a frame that counts as speech, and a phrase runs on until there's 300 ms without one, or a `resume`. The proofs go by the tick at which a frame leaves its microphone, and they're about clients that aren't ten seconds behind.
+
+**Dumps**
+- A dump leaves no sound from the latest phrase in the delay, and never cuts between two words that are within 300 ms. It removes nothing from before that phrase, except for sound that the wind-down had merged into its first frame. A frame that it removed never airs.
+- What's waiting in either microphone at a dump is muted, or discarded by a `resume`. So is the rest of the phrase until a `resume`, and the muting then ends, unless the news has started.
+- The next thing that each producer is told is exactly how much was removed, and how much of that phrase had left the delay.
+
+**The air**
+- Each tick puts the mix of the two microphones' next frames into the delay, or silence while it's muted. It queues one frame for each transmitter, which is the one that left the delay. Nothing else gives a transmitter anything, and only the clock can cause a tick.
+- Frames leave the microphones and the delay in order. The delay repeats or skips a frame only in a pause, and merges two only when the news is at most ten times the delay away. Apart from a `resume`, a microphone skips only a frame that's too soft to be speech.
+- The news starts at the tick that was asked for, with nothing left in the delay and no caller on air. `news` is refused only if it's too soon.
+
+**The margin**
+- `take` puts a waiting caller on air exactly when nobody is on air, the delay is full and the wind-down hasn't begun. Nothing else puts anyone on air.
+- Each tick of a pause gives one tick of delay back, until the wind-down. With no news scheduled, quiet for 300 ms and then for as long as the delay is short always restores the margin.
+
+**Who hears what**
+- A frame from the host or the caller on air is queued at once for the other, unless its microphone already holds half a second. Speakers are sent nothing else, so a caller on hold hears nothing, and only producers get notices or callers' names.
+- Sound from a caller on hold changes nothing, and nor does a command from anyone but a producer.
+- A client joins only in the role that Stet's token check gave, and sends sound and commands only under its own id. Its connection is handed just what was queued for it, and a frame's bytes are its samples.
+
+No input can make the shared state panic, short of overflowing a counter of ticks or clients.
 
 ## What's only tested
 
-Telling speech from quiet and finding where phrases begin, muting the rest of a dumped phrase, that pauses do bring the delay back, and how evenly speech is sped up. So are the mixing, the instant path between host and caller, sign-in, the wording of notices, that ticks keep to the clock, and that the bytes on a transmitter's socket are the delay's frames and nothing else.
+- Telling speech from quiet, and noticing that the relay was held up. The proofs take both as given.
+- That ticks keep to the clock, that sessions wake up and read frames whole, and that what's handed to a connection reaches the other end.
+- Reading and wording the lines, the `ok` or `error` that answers a command, and all notices but `dumped`.
+- How evenly speech is sped up, and how quickly a speaker who is behind catches up.
+- That a refused sign-in gives away nothing about the tokens. How long it takes isn't tested.
 
-The tests play generated shows against a plain model, run the whole server on a simulated network and clock, and run the built program with all 100 phone lines taken. They use made-up frames, and no recorded voices.
+The tests play generated shows, and compare all that every client is sent with a plain model. They also run the whole server on a simulated network and clock, and run the built program with all 100 phone lines taken, and stopped for 11 seconds. They use made-up frames, and no recorded voices.
