@@ -69,12 +69,12 @@ Here a *word* is a frame that counts as speech, and a phrase runs on until there
 
 **The margin**
 - `take` puts a waiting caller on air exactly when nobody is on air, the delay is full and the wind-down hasn't begun. Nothing else puts anyone on air.
-- Each tick of a pause gives one tick of delay back, until the wind-down. With no news scheduled, quiet for 300 ms and then for as long as the delay is short always restores the margin.
+- Each tick of a pause gives one tick of delay back, until it's full or the wind-down begins. With no news scheduled, quiet for 300 ms and then for as long as the delay is short always restores the margin.
 
 **Who hears what**
 - A frame from the host or the caller on air is queued at once for the other, unless its microphone already holds half a second. Speakers are sent nothing else, so a caller on hold hears nothing, and only producers get notices or callers' names.
 - Sound from a caller on hold changes nothing, and nor does a command from anyone but a producer.
-- A client joins only in the role that Stet's token check gave, and sends sound and commands only under its own id. Its connection is handed just what was queued for it, and a frame's bytes are its samples.
+- A client joins only in the role that Stet's token check gave, and sends sound and commands only under its own id. Once it's signed in, its connection is handed just what was queued for it, and a frame's bytes are its samples.
 
 No input can make the shared state panic, short of overflowing a counter of ticks or clients.
 

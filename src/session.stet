@@ -76,6 +76,9 @@ fn carry_sound(edit connection: Connection, member: Member) {
 
 // A bad line doesn't end the connection, or a typing slip would cost the producer the dump button.
 fn carry_commands(edit connection: Connection, member: Member) {
+  claim never uses Connection.send except [send_output]
+  claim never uses Relay.take_output except [send_output]
+
   while send_output(edit connection, member) {
     line = connection.read_line_or(
       protocol.max_line_size,
