@@ -1,10 +1,11 @@
 #!/usr/bin/env python3
 """Runs the built relay on real sockets and a real clock, with every phone line taken.
 
-Three relays run side by side: one plays a show with a dump, one is held up in the middle of a
-remark, and one holds the longest delay.
+Several relays run side by side: one plays a show with a dump, one is held up in the middle of a
+remark, one holds the longest delay, and one has a transmitter that stalls.
 """
 import os
+import select
 import signal
 import socket
 import struct
@@ -28,8 +29,12 @@ def frames(samples):
 
 
 class Client:
-    def __init__(self, port, role, name="", answer="ok"):
-        self.socket = socket.create_connection(("127.0.0.1", port), timeout=30)
+    def __init__(self, port, role, name="", answer="ok", receive_buffer=None):
+        self.socket = socket.socket()
+        self.socket.settimeout(30)
+        if receive_buffer:
+            self.socket.setsockopt(socket.SOL_SOCKET, socket.SO_RCVBUF, receive_buffer)
+        self.socket.connect(("127.0.0.1", port))
         self.input = self.socket.makefile("rb")
         self.socket.sendall(f"{role} {token(role)} {name}\n".encode())
         assert self.line() == answer
@@ -49,6 +54,12 @@ class Client:
 
     def hear(self, count):
         return [struct.unpack_from("<h", self.input.read(FRAME_SIZE))[0] for _ in range(count)]
+
+    def is_reset_within(self, seconds):
+        """Reads nothing. A plain close doesn't count, since stale sound would still arrive."""
+        poll = select.poll()
+        poll.register(self.socket, select.POLLERR)
+        return bool(poll.poll(seconds * 1000))
 
     def flood(self, until):
         while not until.is_set():
@@ -140,8 +151,15 @@ def hold_longest_delay(port):
         assert producer.line() == "news started"
 
 
-with ThreadPoolExecutor() as pool:
+def stall_a_transmitter(port):
+    with relay(port):
+        transmitter = Client(port, "transmitter", receive_buffer=4096)
+        assert not transmitter.is_reset_within(8), "it was cut off too soon"
+        assert transmitter.is_reset_within(8), "it would air 16 seconds late"
+
+
+shows = [play_show, hold_up_a_remark, hold_longest_delay, stall_a_transmitter]
+with ThreadPoolExecutor(len(shows)) as pool:
     port = int(os.environ["PORT"])
-    shows = [play_show, hold_up_a_remark, hold_longest_delay]
     for job in [pool.submit(show, port + i) for i, show in enumerate(shows)]:
         job.result()
