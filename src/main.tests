@@ -309,6 +309,27 @@ test "a transmitter that stops reading is cut off, and silent clients aren't" {
   })
 }
 
+test "a listener in any role loses nothing in a short stall, and is cut off in a long one" {
+  (listener, speaker) = each(("transmitter", "host"), ("ann", "host"), ("host", "ann"))
+  seconds = each(1, 9, 14)  // The simulated client's own machine accepts two seconds of that.
+  with_server(() => {
+    call_in("ann")
+    sign_in("host")
+    sign_in("producer")
+    _ = command("take 1")
+    if listener == "transmitter" { sign_in(listener) }
+
+    said = speech(1000, seconds * sound.ticks_per_second)
+    say(speaker, said)
+    reply = write_bytes_until(listener, [], 200ms, _ => false)
+    expect reply.is_closed() == (seconds > 10)
+    if seconds <= 10 {
+      heard = from_bytes(reply.bytes())
+      expect heard.size >= said.size and said.starts_with(heard.filter(sample => sample != 0))
+    }
+  })
+}
+
 test "a role needs its own token" {
   with_server(() => {
     (line, answer) = each(

@@ -2,7 +2,7 @@
 """Runs the built relay on real sockets and a real clock, with every phone line taken.
 
 Several relays run side by side: one plays a show with a dump, one is held up in the middle of a
-remark, one holds the longest delay, and one has a transmitter that stalls.
+remark, one holds the longest delay, and the rest each have a listener who falls behind.
 """
 import os
 import select
@@ -13,7 +13,8 @@ import subprocess
 import threading
 import time
 from concurrent.futures import ThreadPoolExecutor
-from contextlib import contextmanager
+from contextlib import contextmanager, suppress
+from functools import partial
 
 ROLES = ["host", "caller", "producer", "transmitter"]
 FRAME_SIZE = 320
@@ -158,7 +159,31 @@ def stall_a_transmitter(port):
         assert transmitter.is_reset_within(8), "it would air 16 seconds late"
 
 
-shows = [play_show, hold_up_a_remark, hold_longest_delay, stall_a_transmitter]
+def fall_behind(port, role, reads_in_five):
+    """The listener reads only that many of every five frames, while the speakers talk."""
+    with relay(port):
+        clients = {
+            each: Client(port, each, name, receive_buffer=4096 if each == role else None)
+            for each, name in [("caller", "ann"), ("host", ""), ("transmitter", "")]
+        }
+        assert Client(port, "producer").command("take 1")[-1] == "ok"
+        listener, speaker = clients[role], clients["caller" if role == "host" else "host"]
+        clock = Client(port, "transmitter")
+        behind = 0
+        with suppress(ConnectionResetError):
+            while not listener.is_reset_within(0):
+                assert behind < 16, f"the {role} is 16 seconds behind"
+                speaker.socket.sendall(frames([1000] * 5))
+                clock.hear(5)
+                listener.hear(reads_in_five)
+                behind += (5 - reads_in_five) * TICK
+        assert behind > 8, f"the {role} was cut off too soon"
+
+
+shows = [play_show, hold_up_a_remark, hold_longest_delay, stall_a_transmitter] + [
+    partial(fall_behind, role=role, reads_in_five=reads)
+    for role, reads in [("transmitter", 1), ("host", 0), ("caller", 1)]
+]
 with ThreadPoolExecutor(len(shows)) as pool:
     port = int(os.environ["PORT"])
     for job in [pool.submit(show, port + i) for i, show in enumerate(shows)]:
