@@ -32,6 +32,8 @@ A client connects over TCP and sends one line: `host TOKEN`, `caller TOKEN NAME`
 
 **Host, callers and transmitters** then carry nothing but sound: mono, 8,000 samples a second, signed 16-bit little-endian. A frame is 320 bytes, which is one tick of 20 ms. Speakers send in real time, and may send nothing while they're silent. The host and the caller on air each get the other's frames as they arrive. A transmitter gets one frame per tick.
 
+A listener that falls ten seconds behind is cut off, and is on time again when it reconnects. The relay can't see sound that the listener's own machine has accepted, and Linux may accept minutes of it. So give a transmitter's socket a small receive buffer, such as 16 KB (`SO_RCVBUF`).
+
 **A producer** sends lines. Each is answered by `ok` or `error REASON`, after the notices that it causes. An unknown line gets `error bad-command`.
 
 | Command | What it does | Errors |

@@ -1,5 +1,5 @@
 // Handles one connection: it signs the client in, and then carries its traffic.
-import net
+import net { Net }
 import tasks
 import server/auth_throttle
 import server/config
@@ -18,6 +18,11 @@ pub const options: listener.Options = listener.Options {
   files_per_connection: 0,
   memory_per_connection: 512 << 10,
 }
+
+// A listener is cut off once that much sound has been waiting for it. It has a moment to catch up
+// first, since a relay that was held up sends all the missed frames at once.
+const max_lag = 10s
+const time_to_catch_up = 1s
 
 // However the connection ends, its Member is dropped, and the client leaves the studio.
 unique type Member { id: ClientId } cleanup Relay.leave(id)
@@ -61,7 +66,16 @@ fn carry_sound(edit connection: Connection, member: Member) {
   claim never uses Connection.send except [send_output]
   claim never uses Relay.take_output except [send_output]
 
+  var kept_up_at = Clock.monotonic()
   while send_output(edit connection, member) {
+    // A late transmitter would run over the news. Aborting also discards what it hasn't received.
+    lag = lag_of(connection.socket)
+    if lag < max_lag { kept_up_at = Clock.monotonic() }
+    if Clock.monotonic() - kept_up_at > time_to_catch_up { fail listener.EndReason.aborted }
+
+    // If the system's buffer is smaller than that, a write waits while the lag goes on growing.
+    connection.write_timeout = max(max_lag - lag, 0s) + time_to_catch_up
+
     _ = connection.wait_for_more_input_or(
       clients.output_signal(member.id),
       forever,
@@ -72,6 +86,12 @@ fn carry_sound(edit connection: Connection, member: Member) {
       connection.skip(sound.bytes_per_frame)
     }
   }
+}
+
+// How much sound has left the outbox, and hasn't reached the client's machine. The system can hold
+// minutes of it.
+fn lag_of(socket: net.Conn) -> Duration {
+  sound.tick * (Net.unacked_bytes(socket) / sound.bytes_per_frame)
 }
 
 // A bad line doesn't end the connection, or a typing slip would cost the producer the dump button.
