@@ -54,6 +54,12 @@ pub type Studio {
   // Only a tick or a command changes the delay line.
   claim every method except [tick, obey, carry_out, dump, resume] { identical(@line, old @line) }
 
+  // Only these change who is speaking, and each claims how.
+  claim every method except [join, leave] { @host == old @host }
+  claim every method except [leave, tick, end_show, obey, carry_out, put_on_air, end_call] {
+    @on_air == old @on_air
+  }
+
   // No new caller goes on air without the whole delay, or once the wind-down has begun.
   claim every method {
     if @on_air is not none and @on_air != old @on_air { old @line.is_safe_for_new_caller() }
@@ -69,6 +75,8 @@ pub fn Studio.join(edit self, arrival: Arrival) -> ClientId? {
   claim if result is some(id) {
     (@host == id) == (arrival is :host) and @callers.has(id) == (arrival is :caller(_))
   }
+
+  claim arrival is :host or @host == old @host
 
   claim if result is some(id) {
     @clients.role_of(id) == arrival.role() and @clients.queued(id) == []
@@ -98,6 +106,8 @@ pub fn Studio.join(edit self, arrival: Arrival) -> ClientId? {
 
 pub fn Studio.leave(edit self, id: ClientId) {
   claim @clients.role_of(id) is none
+  claim @host == if old @host == id { none } else { old @host }
+  claim @on_air == if old @on_air == id { none } else { old @on_air }
   claim every other: ClientId {
     other == id or only_tells_producers(old @clients, @clients, other)
   }
