@@ -53,6 +53,7 @@ pub type Studio {
 
   // Only a tick or a command changes the delay line.
   claim every method except [tick, obey, carry_out, dump, resume] { identical(@line, old @line) }
+  claim every method { @line.full_delay == old @line.full_delay }
 
   // Only these change who is speaking, and each claims how.
   claim every method except [join, leave] { @host == old @host }
@@ -66,6 +67,8 @@ pub type Studio {
   }
 
 pub fn Studio.new(delay: Delay, speech_level: Level) -> Studio {
+  claim result.line.full_delay == delay and result.line.delay() == delay
+
   Studio { line: DelayLine(delay), speech_level }
 }
 
