@@ -1,10 +1,13 @@
 # Notes
 
 ## Open questions
-- **Should frames say when they were spoken?** They carry no time, and a silent speaker may send nothing, so a network stall of 300 ms looks just like a pause. It splits a remark in two: one `dump` then takes only the second half and reports only on that, and a stall after a dump ends the muting. A second `dump` takes the first half. Mending this would change the protocol, so it's left as it is.
+- **Should frames say when they were spoken?** They carry no time, and a silent speaker may send nothing, so a network stall looks just like quiet. If a stall and the gap between two words add up to 300 ms, as one resent packet can make them, the remark is split in two. That breaks rules 1 and 4: one `dump` takes only the second half and says `aired=0`, and the first half airs unless there's a second `dump`. A stall after a dump ends the muting, and the rest airs. Mending this changes the protocol: either frames carry a time, or speakers send frames while they're silent too.
+- **Should a transmitter say how much it has played?** The relay can't see sound that's waiting on the transmitter's own machine. With Linux's default buffers, one whose program stalls can be minutes late without being cut off, and would run over the news.
+- **Should what was said during a hold-up of the relay air?** The missed ticks are made up at once, so a hold-up comes out of the time to dump it. After one as long as the delay, the half second that was kept airs just as the host first hears it. The alternative is to air silence in its place.
+- **Should two dumps at the same moment count as one?** If two producers react to one remark, the second dump takes the phrase before it, which may cost the whole margin, and reports how much of that one had aired. Counting them as one could leave in a phrase that was meant to go.
 - **Should a dump also remove what is still to be said of the remark?** The spec only says "back to the start of the phrase". A producer who is quick would then air the second half of the insult, so the relay keeps the microphones off the air until the next pause. `resume` ends that sooner.
 - **What should give when there are too few pauses before the news?** The relay speeds the speech up a little, so that it neither overruns nor cuts the goodbye.
-- **Should a caller who is already on air stay there when the margin is lost,** by a dump or before the news? The spec only keeps new callers off, so they stay, and the producer is told that the margin is gone.
+- **Should a caller who is already on air stay there when the margin is lost,** by a dump or before the news? The spec only keeps new callers off, so they stay, and the producer is told that the margin is gone. The muted rest of a dumped remark gives no delay back, so after a long one the caller's next phrase can air live.
 - **What airs during the news?** Silence, one frame per tick, until the producer says `resume`. The news is taken to come from another studio.
 
 ## Rules that must always hold
@@ -28,9 +31,10 @@
 - When the news starts, the caller on air is hung up on, and those on hold stay. The delay is rebuilt during the news, so send `resume` that long before the show should be heard again.
 - There's one host, and a new host connection replaces the old one. There may be several producers and transmitters, and 100 callers, of whom one is on air. A caller on hold hears nothing.
 - A caller's name is 1 to 32 printable ASCII characters, with no spaces.
+- A frame that's late for its tick leaves silence in its place, and airs after that.
 - A speaker may be half a second ahead of the clock, and frames beyond that are heard by nobody. One who stays ahead loses one quiet frame a second until level. Frames still waiting for their tick when the news starts don't air.
 - Frames that are waiting when their speaker hangs up or is dropped still air, and count toward the next speaker's half second.
 - A client is cut off if it takes ten seconds to sign in or to finish a frame or a line, or if it closes its sending side.
 - A listener is cut off if ten seconds of sound are waiting for it, and it doesn't catch up within a second. That sound is discarded.
 - If the relay is held up, it makes up the missed ticks at once, and keeps only half a second of what each speaker said meanwhile. A phrase that's under way can't end in a hold-up of 300 ms or more, and the time counts as part of it.
-- When it's stopped, what's in the delay is discarded.
+- When it's stopped, what's in the delay is discarded. It starts again unmuted, with no news scheduled.

@@ -57,7 +57,7 @@ Every producer gets these notices as they happen. Times in notices and in `statu
 
 ## What's proved
 
-Here a *word* is a frame that counts as speech, and a phrase runs on until there's 300 ms without one, or a `resume`. The proofs go by the tick at which a frame leaves its microphone, and they're about clients that aren't ten seconds behind.
+Here a *word* is a frame that counts as speech, and a phrase runs on until there's 300 ms without one, or a `resume`. The proofs are about clients that aren't ten seconds behind. They go by when a frame leaves the relay's queue for its speaker, which is called the *microphone*, and not by when it was spoken. So **a network stall counts as quiet, and can split a remark into two phrases,** of which a dump takes only the second. NOTES.md has that as an open question.
 
 **Dumps**
 - A dump leaves no sound from the latest phrase in the delay, and never cuts between two words that are within 300 ms. It removes nothing from before that phrase, except for sound that the wind-down had merged into its first frame. A frame that it removed never airs.
@@ -84,8 +84,9 @@ No input can make the shared state panic, short of overflowing a counter of tick
 
 - Telling speech from quiet, and noticing that the relay was held up. The proofs take both as given.
 - That ticks keep to the clock, that sessions wake up and read frames whole, and that what's handed to a connection reaches the other end.
-- Reading and wording the lines, the `ok` or `error` that answers a command, and all notices but `dumped`.
+- That a listener who falls behind is cut off.
+- Reading the options, reading and wording the lines, the `ok` or `error` that answers a command, and all notices but `dumped`.
 - How evenly speech is sped up, and how quickly a speaker who is behind catches up.
 - That a refused sign-in gives away nothing about the tokens. How long it takes isn't tested.
 
-The tests play generated shows, and compare all that every client is sent with a plain model. They also run the whole server on a simulated network and clock, and run the built program with all 100 phone lines taken, and stopped for 11 seconds. They use made-up frames, and no recorded voices.
+The tests play generated shows, and compare all that every client is sent with a plain model. They also run the whole server on a simulated network and clock, and run the built program with all 100 phone lines taken, with listeners who fall behind, and stopped for 11 seconds. They use made-up frames, and no recorded voices.
