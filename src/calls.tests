@@ -1,0 +1,163 @@
+// Plays calls in which both speakers send a frame for every tick, over networks that can stall.
+// They're judged only by what airs and what the producer is told.
+import ./clients { ClientId }
+import ./delay_line { Delay, Dump }
+import ./desk { Command, Notice }
+import ./samples { quiet, speech }
+import ./studio { Studio }
+
+type Speaker = host | caller
+
+// The frames that are due during a stall all come at its end.
+type Network { client: ClientId, in_transit: List<Int> = [], stall_left: Int = 0 }
+
+fn Network.send(edit self, sample: Int, edit to: Studio) {
+  @in_transit.push(sample)
+  if @stall_left > 0 {
+    @stall_left -= 1
+  } else {
+    for each in replace(edit @in_transit, []) { to.hear(@client, samples.frame(each)) }
+  }
+}
+
+type Call {
+  studio: Studio,
+  delay: Delay,
+  host: Network,
+  caller: Network,
+  producer: ClientId,
+  transmitter: ClientId,
+  aired: List<Int> = [],
+}
+
+fn Call.new(delay: Delay = 150) -> Call {
+  var studio = Studio(delay, 200)
+  host = studio.join(:host) else panic("it's full")
+  caller = studio.join(:caller("ann")) else panic("it's full")
+  producer = studio.join(:producer) else panic("it's full")
+  transmitter = studio.join(:transmitter) else panic("it's full")
+  var call = Call {
+    studio,
+    delay,
+    host: Network { client: host },
+    caller: Network { client: caller },
+    producer,
+    transmitter,
+  }
+
+  expect call.command(:put_on_air(caller)).last() == :ok
+  call
+}
+
+// Returns what the producer has been told since the last time.
+fn Call.notices(edit self) -> ignorable List<Notice> {
+  @studio.take_output(@producer).messages.filter_map(message => {
+    if message is :notice(notice) { notice } else { none }
+  })
+}
+
+fn Call.command(edit self, command: Command) -> ignorable List<Notice> {
+  @notices()
+  @studio.obey(@producer, command)
+  @notices()
+}
+
+fn Call.dump(edit self) -> ignorable Dump {
+  [:dumped(dump), ..] = @command(:dump) else panic("the dump wasn't reported")
+  dump
+}
+
+fn Call.tick(edit self) {
+  @studio.tick(was_held_up: false)
+  [:sound(frame)] =
+    @studio.take_output(@transmitter).messages else panic("the tick didn't send exactly one frame")
+
+  @aired.push(frame[0])
+}
+
+// The other speaker sends silent frames meanwhile.
+fn Call.say(edit self, speaker: Speaker, said: [Int]) {
+  for sample in said {
+    @host.send(if speaker is :host { sample } else { 0 }, edit @studio)
+    @caller.send(if speaker is :caller { sample } else { 0 }, edit @studio)
+    @tick()
+  }
+}
+
+// A stall doesn't begin until the one before has ended, since the two would be one longer stall.
+fn Call.stall(edit self, speaker: Speaker, ticks: Int) {
+  edit network = if speaker is :host { @host } else { @caller }
+  if network.in_transit.is_empty() { network.stall_left = ticks }
+}
+
+// Lets the delay run out, and returns all the words that aired in the call.
+fn Call.finish(edit self) -> List<Int> {
+  @say(:host, quiet(25 + @delay))
+  @aired.filter(sample => sample != 0)
+}
+
+test "a stall after a gap between words doesn't split the remark" {
+  var call = Call()
+  call.say(:caller, speech(1000, 40) + quiet(8))
+  call.stall(:caller, 10)
+  call.say(:caller, speech(2000, 40))
+  expect call.dump().aired == 0
+  expect call.finish() == []
+}
+
+test "a stall after a dump doesn't let the rest of the remark out" {
+  var call = Call()
+  call.say(:caller, speech(1000, 30))
+  call.dump()
+  call.say(:caller, speech(1030, 10))
+  call.stall(:caller, 20)
+  call.say(:caller, speech(1040, 60))
+  expect call.finish() == []
+}
+
+test "a stall that loses words doesn't split the remark" {
+  var call = Call(350)
+  call.say(:caller, speech(1000, 40))
+  call.stall(:caller, 100)
+  call.say(:caller, speech(1040, 150))
+  expect call.dump().aired == 0
+  expect call.finish() == []
+}
+
+test "the gaps on either side of lost words aren't a pause" {
+  var call = Call(350)
+  call.say(:caller, speech(1000, 40))
+  call.stall(:caller, 50)  // The microphone keeps 15 words and a gap, and loses the next 26 words.
+  call.say(:caller, speech(2000, 15) + quiet(10) + speech(3000, 26) + quiet(10) + speech(4000, 40))
+  expect call.dump().aired == 0
+  expect call.finish() == []
+}
+
+test "silent frames end a phrase" {
+  var call = Call()
+  call.say(:caller, speech(1000, 40) + quiet(20) + speech(2000, 40))
+  call.dump()
+  expect call.finish() == speech(1000, 40)
+}
+
+test "a speaker who sends nothing for four seconds has paused" {
+  var call = Call(350)
+  call.say(:caller, speech(1000, 40))
+  for _ in 0..200 {
+    call.host.send(0, edit call.studio)
+    call.tick()
+  }
+
+  call.say(:caller, speech(2000, 40))
+  call.dump()
+  expect call.finish() == speech(1000, 40)
+}
+
+test "a caller who has been dropped holds no phrase open" {
+  var call = Call()
+  call.say(:caller, speech(1000, 40))
+  call.command(:drop(call.caller.client))
+  call.say(:host, quiet(50) + speech(2000, 40))
+  call.dump()
+  expect call.finish() == speech(1000, 40)
+}
