@@ -161,3 +161,64 @@ test "a caller who has been dropped holds no phrase open" {
   call.dump()
   expect call.finish() == speech(1000, 40)
 }
+
+// A remark goes on for as long as the speaker leaves no 300 ms of silence, whatever the networks
+// do.
+type Length = Int where 1 <= it <= 30
+type StallLength = Int where 1 <= it <= 150
+type Step = words(Length) | gap(Length) | stall(Speaker, StallLength)
+
+type Remark { speaker: Speaker, gap: Int = 0 }
+
+const remark_word = 6000
+
+fn Remark.go_on(edit self, edit call: Call, steps: [Step]) {
+  for step in steps {
+    match step {
+      :words(count) => {
+        call.say(@speaker, List.filled(count, remark_word))
+        @gap = 0
+      }
+      :gap(length) => {
+        ticks = min(length, 14 - @gap)
+        call.say(@speaker, quiet(ticks))
+        @gap += ticks
+      }
+      :stall(speaker, ticks) => call.stall(speaker, ticks)
+    }
+  }
+}
+
+// Dumps a remark between two innocent phrases, and checks that the dump took just the remark.
+fn dump_remark(speaker: Speaker, before_dump: [Step], after_dump: [Step]) {
+  var call = Call(), remark = Remark { speaker }
+  call.say(speaker, speech(1000, 5) + quiet(15))
+  remark.go_on(edit call, [Step.words(1)] + before_dump)
+
+  // The producer is told the time from the remark's first word to the last that had aired.
+  first = call.aired.find(remark_word)
+  last = call.aired.find_last_where(sample => sample == remark_word)
+  expect call.dump().aired
+    == if first is some(from) and last is some(to) { to - from + 1 } else { 0 }
+  too_late = call.aired.filter(sample => sample == remark_word)
+
+  remark.go_on(edit call, after_dump + [Step.words(1)])
+  call.say(speaker, quiet(200) + speech(2000, 5))
+  expect call.finish() == speech(1000, 5) + too_late + speech(2000, 5)
+}
+
+test "whatever stalls for up to three seconds, one dump takes the whole remark" (
+  speaker: Speaker,
+  before_dump: List<Step>,
+  after_dump: List<Step>,
+) {
+  dump_remark(speaker, before_dump, after_dump)
+}
+
+test "a remark with the longest gaps survives a stall that begins at any tick of one" {
+  (offset, ticks) = (each(0..=14), each(1, 24, 25, 26, 39, 40, 41, 149, 150))
+  var steps: List<Step> = if offset > 0 { [:gap(offset)] } else { [] }
+  steps.push(:stall(:caller, ticks))
+  for _ in 0..14 { steps += [:gap(14), :words(1)] }
+  if each(true, false) { dump_remark(:caller, steps, []) } else { dump_remark(:caller, [], steps) }
+}
