@@ -1,7 +1,6 @@
 # Notes
 
 ## Open questions
-- **Should frames say when they were spoken?** They carry no time, and a silent speaker may send nothing, so a network stall looks just like quiet. If a stall and the gap between two words add up to 300 ms, as one resent packet can make them, the remark is split in two. That breaks rules 1 and 4: one `dump` takes only the second half and says `aired=0`, and the first half airs unless there's a second `dump`. A stall after a dump ends the muting, and the rest airs. Mending this changes the protocol: either frames carry a time, or speakers send frames while they're silent too.
 - **Should a transmitter say how much it has played?** The relay can't see sound that's waiting on the transmitter's own machine. With Linux's default buffers, one whose program stalls can be minutes late without being cut off, and would run over the news.
 - **Should what was said during a hold-up of the relay air?** The missed ticks are made up at once, so a hold-up comes out of the time to dump it. After one as long as the delay, the half second that was kept airs just as the host first hears it. The alternative is to air silence in its place.
 - **Should two dumps at the same moment count as one?** If two producers react to one remark, the second dump takes the phrase before it, which may cost the whole margin, and reports how much of that one had aired. Counting them as one could leave in a phrase that was meant to go.
@@ -18,9 +17,12 @@
 5. The show ends on time: when the news starts, nothing is left in the delay.
 6. Speech that I didn't dump airs in order and unbroken. Only pauses are lengthened.
 7. Host and caller hear each other at once, and a caller on hold is heard by nobody.
+8. A stall of up to 3 s never splits a remark or ends its muting early.
 
 ## Other rules
 - A phrase ends after 300 ms in which the mix of both voices is quiet. Only quiet beyond that counts as a pause.
+- A tick is *missing* if the host or the caller on air has no frame ready for it. It neither counts toward the 300 ms nor restarts them, so a phrase and a dump's muting last through it. A word from the other speaker counts as ever. In a pause, and during the news, a missing tick is like any quiet one.
+- After 3 s of missing ticks in a row, a speaker counts as silent until they send again. So does one who has yet to send a frame on air, such as a host who has just reconnected. One who has left holds nothing open.
 - A pause is lengthened by playing each of its frames twice, so it's at most doubled.
 - The safety margin is the whole delay. The relay starts with it, filled with silence.
 - A dump with no speech left in the delay empties the delay, in case of a whisper, and reports the phrase that aired last.
@@ -33,6 +35,7 @@
 - A caller's name is 1 to 32 printable ASCII characters, with no spaces.
 - A frame that's late for its tick leaves silence in its place, and airs after that.
 - A speaker may be half a second ahead of the clock, and frames beyond that are heard by nobody. One who stays ahead loses one quiet frame a second until level. Frames still waiting for their tick when the news starts don't air.
+- Words that are lost to that limit restart the 300 ms of a phrase that's under way, and begin no new one. Silent frames that are lost count for nothing, so a stall can join two phrases.
 - Frames that are waiting when their speaker hangs up or is dropped still air, and count toward the next speaker's half second.
 - A client is cut off if it takes ten seconds to sign in or to finish a frame or a line, or if it closes its sending side.
 - A listener is cut off if ten seconds of sound are waiting for it, and it doesn't catch up within a second. That sound is discarded.

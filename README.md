@@ -30,7 +30,9 @@ ok
 
 A client connects over TCP and sends one line: `host TOKEN`, `caller TOKEN NAME`, `producer TOKEN` or `transmitter TOKEN`. The answer is `ok`, or else `error bad-sign-in`, `error denied` or `error lines-full`, and the connection is closed.
 
-**Host, callers and transmitters** then carry nothing but sound: mono, 8,000 samples a second, signed 16-bit little-endian. A frame is 320 bytes, which is one tick of 20 ms. Speakers send in real time, and may send nothing while they're silent. The host and the caller on air each get the other's frames as they arrive. A transmitter gets one frame per tick.
+**Host, callers and transmitters** then carry nothing but sound: mono, 8,000 samples a second, signed 16-bit little-endian. A frame is 320 bytes, which is one tick of 20 ms. Speakers send a frame for every tick, in real time, and silent ones too. The host and the caller on air each get the other's frames as they arrive. A transmitter gets one frame per tick.
+
+A frame that hasn't come isn't quiet, so a phrase lasts through a stall on a speaker's network. After 3 s the speaker counts as silent, so **a stall of over 3 s can still split a remark,** and a dump then takes only the second half. A speaker who sends nothing while silent gets longer phrases and fewer pauses.
 
 A listener that falls ten seconds behind is cut off, and is on time again when it reconnects. The relay can't see sound that the listener's own machine has accepted, and Linux may accept minutes of it. So give a transmitter's socket a small receive buffer, such as 16 KB (`SO_RCVBUF`).
 
@@ -57,7 +59,7 @@ Every producer gets these notices as they happen. Times in notices and in `statu
 
 ## What's proved
 
-Here a *word* is a frame that counts as speech, and a phrase runs on until there's 300 ms without one, or a `resume`. The proofs are about clients that aren't ten seconds behind. They go by when a frame leaves the relay's queue for its speaker, which is called the *microphone*, and not by when it was spoken. So **a network stall counts as quiet, and can split a remark into two phrases,** of which a dump takes only the second. NOTES.md has that as an open question.
+Here a *word* is a frame that counts as speech, and a phrase runs on until there's 300 ms without one, or a `resume`. The proofs are about clients that aren't ten seconds behind. They go by when a frame leaves the relay's queue for its speaker, which is called the *microphone*, and not by when it was spoken. A tick for which a speaker's frame is missing doesn't count toward the 300 ms.
 
 **Dumps**
 - A dump leaves no sound from the latest phrase in the delay, and never cuts between two words that are within 300 ms. It removes nothing from before that phrase, except for sound that the wind-down had merged into its first frame. A frame that it removed never airs.

@@ -5,7 +5,7 @@
 must only panic explicitly
 
 import ./countdown { Countdown }
-import ./phrases { Part, PhraseFinder }
+import ./phrases { Heard, Part, PhraseFinder }
 import ./sound { Frame }
 import ./transcript { Transcript }
 
@@ -102,15 +102,15 @@ pub fn DelayLine.is_in_phrase(self) -> Bool { @finder.is_in_phrase() }
 pub fn DelayLine.ticks_to_news(self) -> Size? { @countdown?.ticks_left }
 
 // Takes in what's being said now, and returns what goes on air now.
-pub fn DelayLine.tick(edit self, frame: Frame, is_speech: Bool) -> Frame {
+pub fn DelayLine.tick(edit self, frame: Frame, heard: Heard) -> Frame {
   spec is_silenced = old @stays_muted()
-  spec heard = if is_silenced { sound.silence } else { frame }
-  spec is_spoken = is_speech and old @intake is not :closed
-  spec is_pause = not is_spoken and not old @said.is_in_phrase()
+  spec incoming = if is_silenced { sound.silence } else { frame }
+  spec spoken = if old @intake is :closed { Heard {} } else { heard }
+  spec is_pause = not spoken.is_speech and not old @said.is_in_phrase()
   spec target = target_delay(old @full_delay, old @ticks_to_news())
 
   // The record that a dump's claims go by is a true one.
-  claim @said == (old @said).after_tick(is_spoken, is_muted: is_silenced)
+  claim @said == (old @said).after_tick(spoken, is_muted: is_silenced)
   claim is_timed(before: old @held.items(), after: [@on_air] + @held.items(), said: @said)
   claim @aired_speech
     == old @aired_speech + if @said.is_word(@on_air.said_at) { [@on_air] } else { [] }
@@ -123,7 +123,7 @@ pub fn DelayLine.tick(edit self, frame: Frame, is_speech: Bool) -> Frame {
   claim is_paced(
     before: old @frames(),
     after: [result] + @frames(),
-    heard,
+    incoming,
     is_pause,
     is_news_near: old @ticks_to_news() is some(ticks) and ticks <= 10 * old @delay(),
   )
@@ -141,14 +141,14 @@ pub fn DelayLine.tick(edit self, frame: Frame, is_speech: Bool) -> Frame {
   claim @is_muted() == (is_silenced or old @ticks_to_news() == 1)
   claim if old @intake is :closed { @intake is :closed }
   claim if is_silenced and @intake is not :closed { @intake == old @intake }
-  claim if not is_speech {
+  claim if heard == Heard {} {
     @finder.ticks_to_pause() == max(old @finder.ticks_to_pause() - 1, 0)
   }
 
   if @intake is :dumping(until) and @now >= until and not @finder.is_in_phrase() { @intake = :open }
   @now += 1
-  @said = proof_only(@said.after_tick(is_spoken, is_muted: is_silenced))
-  part = @finder.hear(@now, is_speech and @intake is not :closed)
+  @said = proof_only(@said.after_tick(spoken, is_muted: is_silenced))
+  part = @finder.hear(@now, if @intake is :closed { Heard {} } else { heard })
   slot = slot_for(frame, part, @now, is_muted: @intake is not :open)
   left = @countdown.map(before => before.after_tick())
   take_in(edit @held, slot, choose_pacing(part, @held.size, @full_delay, left))
@@ -330,7 +330,7 @@ pub fn quiet_restores_margin(edit line: DelayLine, quiet: [Frame]) -> Bool {
     invariant line.finder.ticks_to_pause() <= max(15 - done, 0)
     invariant line.delay() >= min(old line.delay() + max(done - 15, 0), line.full_delay)
 
-    _ = line.tick(frame, is_speech: false)
+    _ = line.tick(frame, Heard {})
   }
 
   line.has_margin()
@@ -361,18 +361,18 @@ pub spec fn DelayLine.mutes_next(self, count: Int) -> Bool {
   count == 0 or @intake is :closed or (@intake is :dumping(until) and @now + count <= until)
 }
 
-// Whether `after` is `before` with `heard` added in one of the ways that are allowed.
+// Whether `after` is `before` with `incoming` added in one of the ways that are allowed.
 spec fn is_paced(
   before: [Frame],
   after: [Frame],
-  heard: Frame,
+  incoming: Frame,
   is_pause: Bool,
   is_news_near: Bool,
 ) -> Bool {
-  if after == before + [heard] { return true }
-  if is_pause and (after == before or after == before + [heard, heard]) { return true }
+  if after == before + [incoming] { return true }
+  if is_pause and (after == before or after == before + [incoming, incoming]) { return true }
   last = before.last() else return false
-  is_news_near and after == before[..before.size - 1] + [sound.crossfade(last, heard)]
+  is_news_near and after == before[..before.size - 1] + [sound.crossfade(last, incoming)]
 }
 
 spec fn is_marked_truly(slot: Slot, said: Transcript) -> Bool {

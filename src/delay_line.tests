@@ -2,7 +2,7 @@ import ./samples { frame, quiet, speech }
 
 // Says one frame per tick, and returns what aired meanwhile. Speech is numbered from 1000 up.
 fn DelayLine.play(edit self, said: [Int]) -> ignorable List<Int> {
-  said.map(sample => Int(@tick(frame(sample), sample >= 1000)[0]))
+  said.map(sample => Int(@tick(frame(sample), Heard { is_speech: sample >= 1000 })[0]))
 }
 
 test "everything airs exactly the delay later" {

@@ -179,8 +179,7 @@ test "a dumped remark never airs, even the part that was still waiting for its t
       say("host", speech(1000, 10) + quiet(20))
       _ = exchange("host", to_bytes(speech(6000, 25)), 200ms)
       expect command("dump") == "dumped removed=200 aired=0\nmargin lost\nok\n"
-      wait(1s)
-      say("host", speech(2000, 10))
+      say("host", quiet(50) + speech(2000, 10))
     })
 
     expect aired.filter(sample => sample != 0) == speech(1000, 10) + speech(2000, 10)
@@ -230,8 +229,9 @@ test "no new caller goes on air until the margin is restored" {
     expect command("take 1") == "error no-margin\n"
 
     // It takes 300 ms to end the phrase, and then two seconds of pause. This asks 100 ms too soon.
-    wait(2s)
-    expect command("take 1") == "error no-margin\nmargin restored\n"
+    say("host", quiet(110))
+    (_, told) = tasks.all(() => say("host", quiet(20)), () => command("take 1"))
+    expect told == "error no-margin\nmargin restored\n"
     expect command("take 1") == "on-air 1 ann\nok\n"
   })
 }

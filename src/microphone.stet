@@ -1,17 +1,28 @@
 // Frames cross the network unevenly, so each speaker's wait here to be taken one per tick.
 must only panic explicitly
 
+import ./clients { ClientId }
 import ./sound { Frame, Level }
 
 const max_waiting = sound.ticks_per_second / 2
+
+// A speaker whose frames have been missing for this long counts as silent.
+const max_stall = 3 * sound.ticks_per_second
+
+type StallLength = Int where 0 <= it <= max_stall
 
 // A backlog that hasn't gone under this many frames for a second isn't needed to even out jitter.
 const standing_backlog = 3
 const full_patience = sound.ticks_per_second
 
+// A frame `precedes_lost_words` if there was no room for speech that came just after it.
+pub data Received { frame: Frame, precedes_lost_words: Bool = false }
+
 pub type Microphone {
-  waiting: Deque<Frame> = Deque(),
+  waiting: Deque<Received> = Deque(),
   patience: Int = full_patience,
+  pub readonly last_sender: ClientId? = none,
+  pub readonly missed_ticks: StallLength = 0,  // since that speaker last sent a frame
   // how many at the front were there at a dump
   pub readonly dumped: ProofOnly<Size> = proof_only(0),
 }
@@ -22,35 +33,66 @@ pub type Microphone {
     @dumped == max(old @dumped - max(old @waiting.size - @waiting.size, 0), 0)
   }
 
+  claim every method except [add] { @last_sender == old @last_sender }
+  claim every method except [add, next_frame] { @missed_ticks == old @missed_ticks }
+
 pub fn Microphone.new() -> Microphone { Microphone {} }
 
 // Returns false, and discards the frame, if the speaker is too far ahead of the clock.
-pub fn Microphone.add(edit self, frame: Frame) -> ignorable Bool {
+pub fn Microphone.add(
+  edit self,
+  sender: ClientId,
+  frame: Frame,
+  speech_level: Level,
+) -> ignorable Bool {
   claim result == (old @backlog() < 25)
-  claim @frames() == if result { old @frames() + [frame] } else { old @frames() }
+  claim @has_received(old self, sender, frame, speech_level)
 
-  if @waiting.size >= max_waiting { return false }
-  @waiting.push_back(frame)
+  @last_sender = sender
+  @missed_ticks = 0
+  if @waiting.size >= max_waiting {
+    if sound.is_speech(frame, speech_level) {
+      @waiting[@waiting.size - 1].precedes_lost_words = true
+    }
+
+    return false
+  }
+
+  @waiting.push_back(Received { frame })
   true
 }
 
-// A speaker who has sent nothing is silent. One who stays behind, after a stall or because their
-// clock is fast, catches up by one quiet frame a second.
-pub fn Microphone.next_frame(edit self, speech_level: Level) -> Frame {
+// Whether `speaker`, who has this microphone now, owes it a frame for the coming tick.
+pub fn Microphone.is_missing(self, speaker: ClientId?) -> Bool {
+  claim result == @is_waiting_for(speaker)
+
+  speaker is not none
+    and @last_sender == speaker
+    and @waiting.is_empty()
+    and @missed_ticks < max_stall
+}
+
+// Silence stands in for a frame that hasn't come. A speaker who stays behind, after a stall or
+// because their clock is fast, catches up by one quiet frame a second.
+pub fn Microphone.next_frame(edit self, speech_level: Level) -> Received {
   claim @follows(old self, speech_level) and result == @taken_since(old self)
+  claim @has_counted_tick(old self)
+
+  if @waiting.is_empty() and @missed_ticks < max_stall { @missed_ticks += 1 }
 
   if @waiting.size < standing_backlog {
     @patience = full_patience
   } else if @patience > 1 {
     @patience -= 1
-  } else if not sound.is_speech(@waiting[0], speech_level) {
+  } else if not sound.is_speech(@waiting[0].frame, speech_level)
+      and not @waiting[0].precedes_lost_words {
     @waiting.pop_front()
     @dumped = proof_only(max(@dumped - 1, 0))
     @patience = full_patience
   }
 
   @dumped = proof_only(max(@dumped - 1, 0))
-  @waiting.pop_front() else sound.silence
+  @waiting.pop_front() else Received { frame: sound.silence }
 }
 
 pub fn Microphone.backlog(self) -> Size { @waiting.size }
@@ -63,7 +105,41 @@ pub fn Microphone.clear(edit self) {
 // Only proofs see this. It's the delay line that mutes these frames.
 pub fn Microphone.note_dump(edit self) { @dumped = proof_only(@waiting.size) }
 
-pub spec fn Microphone.frames(self) -> [Frame] { @waiting.items() }
+pub spec fn Microphone.frames(self) -> [Received] { @waiting.items() }
+
+// The frame is last in the queue. If there was no room and it's a word, the last one is marked
+// instead. Either way, the speaker's 3 s start again.
+pub spec fn Microphone.has_received(
+  self,
+  before: Microphone,
+  sender: ClientId,
+  frame: Frame,
+  speech_level: Level,
+) -> Bool {
+  frames = before.frames()
+  last = frames.size - 1
+  @last_sender == sender
+    and @missed_ticks == 0
+    and @frames()
+      == if frames.size < 25 {
+        frames + [Received { frame }]
+      } else if sound.is_speech(frame, speech_level) {
+        frames[..last] + [Received { ..frames[last], precedes_lost_words: true }]
+      } else {
+        frames
+      }
+}
+
+// The speaker has sent a frame on air and has none ready, and that has lasted under 3 s.
+pub spec fn Microphone.is_waiting_for(self, speaker: ClientId?) -> Bool {
+  speaker is some(id) and @last_sender == id and @frames() == [] and @missed_ticks < 150
+}
+
+// Only a tick that finds no frame counts toward the 3 s.
+pub spec fn Microphone.has_counted_tick(self, before: Microphone) -> Bool {
+  @last_sender == before.last_sender
+    and @missed_ticks == min(before.missed_ticks + if before.frames() == [] { 1 } else { 0 }, 150)
+}
 
 // Whether just the first frame has left, if there was one, or else a quiet one and the one after.
 pub spec fn Microphone.follows(self, before: Microphone, speech_level: Level) -> Bool {
@@ -72,12 +148,14 @@ pub spec fn Microphone.follows(self, before: Microphone, speech_level: Level) ->
   @frames() == frames[1..]
     or (frames.size > 1
       and @frames() == frames[2..]
-      and not sound.is_speech(frames[0], speech_level))
+      and not sound.is_speech(frames[0].frame, speech_level)
+      and not frames[0].precedes_lost_words)
 }
 
 // The last frame to have left.
-pub spec fn Microphone.taken_since(self, before: Microphone) -> Frame {
-  before.frames().get(before.frames().size - @frames().size - 1) else sound.silence
+pub spec fn Microphone.taken_since(self, before: Microphone) -> Received {
+  before.frames().get(before.frames().size - @frames().size - 1)
+    else Received { frame: sound.silence }
 }
 
 pub spec fn Microphone.is_dumped(self, before: Microphone) -> Bool {

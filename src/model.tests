@@ -12,17 +12,19 @@ pub const speech_level = 200
 
 fn is_loud(sample: Int) -> Bool { sample.abs() >= speech_level }
 
-// `backed_up` is how many ticks in a row have found three frames or more waiting.
-type Voice { waiting: List<Int> = [], backed_up: Int = 0 }
+data Sample { value: Int, lost_words: Int = 0 }  // how many were lost just after it
 
-fn Voice.next(edit self) -> Int {
+// `backed_up` is how many ticks in a row have found three frames or more waiting.
+type Voice { waiting: List<Sample> = [], backed_up: Int = 0 }
+
+fn Voice.next(edit self) -> Sample {
   @backed_up = if @waiting.size >= 3 { @backed_up + 1 } else { 0 }
-  if @backed_up >= 50 and not is_loud(@waiting[0]) {
+  if @backed_up >= 50 and not is_loud(@waiting[0].value) and @waiting[0].lost_words == 0 {
     @waiting.remove(0)
     @backed_up = 0
   }
 
-  if @waiting.is_empty() { 0 } else { @waiting.remove(0) }
+  if @waiting.is_empty() { Sample { value: 0 } } else { @waiting.remove(0) }
 }
 
 // A frame in the delay, and the ticks whose sound is in it.
@@ -39,6 +41,9 @@ pub type PlainStudio {
   spoken: List<Int> = [],  // the ticks with speech since the last resume, muted or not
   words: List<Int> = [],   // the ticks with speech that was let in and hasn't been dumped
   resumes: List<Int> = [],
+  losses: Set<Int> = Set(),            // the ticks just after which words were lost
+  missing: Set<Int> = Set(),           // the ticks at which a speaker's frame hadn't come
+  missed: Map<ClientId, Int> = Map(),  // how many in a row, for each who has sent a frame on air
   mute: Mute = :open,
   news: News? = none,
   host_voice: Voice = Voice {},
@@ -111,9 +116,14 @@ pub fn PlainStudio.leave(edit self, id: ClientId) {
 
 pub fn PlainStudio.hear(edit self, speaker: ClientId, sample: Int) {
   if speaker != @host and speaker != @on_air { return }
+  @missed[speaker] = 0
   edit voice = if speaker == @host { @host_voice } else { @caller_voice }
-  if voice.waiting.size == 25 { return }
-  voice.waiting.push(sample)
+  if voice.waiting.size == 25 {
+    if is_loud(sample) { voice.waiting[24].lost_words += 1 }
+    return
+  }
+
+  voice.waiting.push(Sample { value: sample })
   @send(if speaker == @host { @on_air } else { @host }, :sound(samples.frame(sample)))
 }
 
@@ -131,11 +141,36 @@ fn PlainStudio.announce_margin(edit self, had_margin: Bool) {
   if @has_margin() and not had_margin { @announce(:margin_restored) }
 }
 
+fn PlainStudio.note_missing(edit self, speaker: ClientId?, has_frame: Bool) {
+  edit missed = @missed.get(speaker else return) else return
+  if has_frame { return }
+  missed += 1
+  if missed <= 150 { @missing.add(@now) }
+}
+
+// Whether 300 ms of quiet lie between two ticks, given that no speech was heard between them.
+fn PlainStudio.has_pause_between(self, earlier: Int, later: Int) -> Bool {
+  var quiet = 0
+  for tick in earlier + 1..later {
+    if not @missing.has(tick) { quiet += 1 }
+    if quiet == 15 { return true }
+    if @losses.has(tick) { quiet = 0 }
+  }
+
+  false
+}
+
 pub fn PlainStudio.tick(edit self, was_held_up: Bool) {
   had_margin = @has_margin()
   @now += 1
-  live = (@host_voice.next() + @caller_voice.next()).clamp(-32_768, 32_767)
-  has_paused = @now - (@spoken.last() else -100) > 15
+  @note_missing(@host, has_frame: not @host_voice.waiting.is_empty())
+  @note_missing(@on_air, has_frame: not @caller_voice.waiting.is_empty())
+  if @mute is :for_news { @missing.swap_remove(@now) }
+
+  (host, caller) = (@host_voice.next(), @caller_voice.next())
+  if host.lost_words + caller.lost_words > 0 and @mute is not :for_news { @losses.add(@now) }
+  live = (host.value + caller.value).clamp(-32_768, 32_767)
+  has_paused = @spoken.last().map(tick => @has_pause_between(tick, @now)) else true
   if @mute is :dumped(until) and @now > until and has_paused { @mute = :open }
 
   is_speech = (is_loud(live) or (was_held_up and not has_paused)) and @mute is not :for_news
@@ -147,7 +182,7 @@ pub fn PlainStudio.tick(edit self, was_held_up: Bool) {
   if @news?.at == @now {
     expect @held.is_empty()
     (@news, @mute) = (none, :for_news)
-    if @on_air is some(caller) { @hang_up(caller) }
+    if @on_air is some(id) { @hang_up(id) }
     @announce(:news_started)
   }
 
@@ -220,7 +255,7 @@ fn PlainStudio.dump(edit self) {
 fn PlainStudio.latest_phrase_start(self) -> Int {
   var start = @words.last() else return 0
   for _, earlier in reverse @words {
-    if start - earlier > 15 or @resumes.any(tick => earlier <= tick < start) { break }
+    if @has_pause_between(earlier, start) or @resumes.any(tick => earlier <= tick < start) { break }
     start = earlier
   }
 

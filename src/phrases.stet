@@ -10,6 +10,15 @@ pub const max_gap = 300 / sound.tick_ms
 // Each silence begins as a gap, so that shortening a pause can't run two phrases together.
 pub type Part = speech(phrase: Size) | gap | pause
 
+// What the microphones gave at one tick, besides the sound. A tick `is_missing` if a speaker's
+// frame hasn't come, and so may have been speech. It `precedes_lost_words` if a microphone had no
+// room for speech that came just after its frame.
+pub data Heard {
+  is_speech: Bool = false,
+  is_missing: Bool = false,
+  precedes_lost_words: Bool = false,
+}
+
 type GapLength = Int where 0 <= it <= max_gap
 
 pub type PhraseFinder { pub readonly start: Size = 0, quiet_ticks: GapLength = max_gap }
@@ -19,13 +28,16 @@ pub fn PhraseFinder.new() -> PhraseFinder { PhraseFinder {} }
 pub fn PhraseFinder.is_in_phrase(self) -> Bool { @quiet_ticks < max_gap }
 
 // Says which part of the conversation the frame at tick `now` is.
-pub fn PhraseFinder.hear(edit self, now: Size, is_speech: Bool) -> Part {
-  if is_speech {
+pub fn PhraseFinder.hear(edit self, now: Size, heard: Heard) -> Part {
+  if heard.is_speech {
     if not @is_in_phrase() { @start = now }
     @quiet_ticks = 0
     :speech(@start)
   } else if @quiet_ticks < max_gap {
-    @quiet_ticks += 1
+    if not heard.is_missing { @quiet_ticks += 1 }
+
+    // Lost words keep a phrase going. They begin none, since nobody heard them.
+    if heard.precedes_lost_words and @is_in_phrase() { @quiet_ticks = 0 }
     :gap
   } else {
     :pause
@@ -36,26 +48,49 @@ pub spec fn PhraseFinder.ticks_to_pause(self) -> Int { max_gap - @quiet_ticks }
 
 // Whether the finder's count and its start are what looking back through the transcript gives.
 pub spec fn PhraseFinder.agrees_with(self, said: Transcript) -> Bool {
-  last_speech = said.now() - @quiet_ticks
-  is_quiet_since = every at in max(last_speech, said.last_resume) + 1..said.entries.size {
-    not said.entries[at].is_speech
+  since_resume = said.last_resume + 1
+  is_quiet_since = every at in since_resume..said.entries.size {
+    if said.entries[at].restarts_count { said.time_since(at) >= @quiet_ticks }
   }
 
   is_quiet_since
     and if @is_in_phrase() {
-      last_speech > said.last_resume
-        and said.entries[last_speech].is_speech
-        and @start == said.phrase_at(said.now())
+      @start == said.phrase_at(said.now()) and any at in since_resume..said.entries.size {
+        said.entries[at].restarts_count and said.time_since(at) == @quiet_ticks
+      }
     }
 }
 
 test "it takes 300 ms of quiet to end a phrase" {
+  (word, quiet) = (Heard { is_speech: true }, Heard {})
   var finder = PhraseFinder()
-  expect finder.hear(1, false) == :pause
-  expect finder.hear(2, true) == :speech(2)
-  for now in 3..17 { expect finder.hear(now, false) == :gap }
-  expect finder.hear(17, true) == :speech(2)
-  for now in 18..33 { expect finder.hear(now, false) == :gap }
-  if each(true, false) { expect finder.hear(33, false) == :pause }
-  expect finder.hear(34, true) == :speech(34)
+  expect finder.hear(1, quiet) == :pause
+  expect finder.hear(2, word) == :speech(2)
+  for now in 3..17 { expect finder.hear(now, quiet) == :gap }
+  expect finder.hear(17, word) == :speech(2)
+  for now in 18..33 { expect finder.hear(now, quiet) == :gap }
+  if each(true, false) { expect finder.hear(33, quiet) == :pause }
+  expect finder.hear(34, word) == :speech(34)
+}
+
+test "missing ticks neither count toward the 300 ms nor restart them" {
+  missing = Heard { is_missing: true }
+  var finder = PhraseFinder()
+  expect finder.hear(1, missing) == :pause
+  expect finder.hear(2, Heard { ..missing, is_speech: true }) == :speech(2)
+  for now in 3..17 { expect finder.hear(now, Heard {}) == :gap }
+  for now in 17..100 { expect finder.hear(now, missing) == :gap }
+  expect finder.hear(100, Heard {}) == :gap
+  expect finder.hear(101, missing) == :pause
+}
+
+test "lost words restart the 300 ms, unless the phrase has ended" {
+  (gap, part) = each((14, Part.speech(1)), (15, Part.speech(31)))
+  var finder = PhraseFinder()
+  _ = finder.hear(1, Heard { is_speech: true })
+  for i in 1..=gap + 14 {
+    _ = finder.hear(1 + i, Heard { precedes_lost_words: i == gap })
+  }
+
+  expect finder.hear(gap + 16, Heard { is_speech: true }) == part
 }

@@ -6,6 +6,7 @@ import ./clients { ClientId, Clients, Message, Outbox, Role }
 import ./delay_line { Delay, DelayLine }
 import ./desk { CallerName, Command, Notice, Refusal, Status }
 import ./microphone { Microphone }
+import ./phrases { Heard }
 import ./sound { Frame, Level }
 
 const max_callers = 100
@@ -131,10 +132,18 @@ pub fn Studio.hear(edit self, speaker: ClientId, frame: Frame) {
 
   // A speaker's frame goes to their microphone and to the other speaker, unless they're half a
   // second ahead. It goes to nobody else.
-  claim @host_microphone.frames()
-    == old @host_microphone.frames() + if from_host { [frame] } else { [] }
-  claim @caller_microphone.frames()
-    == old @caller_microphone.frames() + if from_caller { [frame] } else { [] }
+  claim if old @host == speaker {
+    @host_microphone.has_received(old @host_microphone, speaker, frame, @speech_level)
+  } else {
+    identical(@host_microphone, old @host_microphone)
+  }
+
+  claim if old @on_air == speaker {
+    @caller_microphone.has_received(old @caller_microphone, speaker, frame, @speech_level)
+  } else {
+    identical(@caller_microphone, old @caller_microphone)
+  }
+
   claim every id: ClientId {
     if (from_host and @on_air == id) or (from_caller and @host == id) {
       @clients.was_sent(old @clients, id, :sound(frame))
@@ -143,9 +152,9 @@ pub fn Studio.hear(edit self, speaker: ClientId, frame: Frame) {
     }
   }
 
-  listener = if @host == speaker and @host_microphone.add(frame) {
+  listener = if @host == speaker and @host_microphone.add(speaker, frame, @speech_level) {
     @on_air
-  } else if @on_air == speaker and @caller_microphone.add(frame) {
+  } else if @on_air == speaker and @caller_microphone.add(speaker, frame, @speech_level) {
     @host
   } else {
     none
@@ -173,11 +182,23 @@ pub fn Studio.tick(edit self, was_held_up: Bool) {
   // dumped.
   claim @host_microphone.follows(old @host_microphone, @speech_level)
   claim @caller_microphone.follows(old @caller_microphone, @speech_level)
-  claim every DelayLine.tick(_, frame, is_speech) returned _ {
+  claim every DelayLine.tick(_, frame, heard) returned _ {
     from_host = @host_microphone.taken_since(old @host_microphone)
-    frame == sound.mix(from_host, @caller_microphone.taken_since(old @caller_microphone))
-      and is_speech
+    from_caller = @caller_microphone.taken_since(old @caller_microphone)
+    frame == sound.mix(from_host.frame, from_caller.frame)
+      and heard.precedes_lost_words
+        == (from_host.precedes_lost_words or from_caller.precedes_lost_words)
+      and heard.is_speech
         == (sound.is_speech(frame, @speech_level) or (was_held_up and old @line.is_in_phrase()))
+  }
+
+  // The tick is missing just if the host or the caller on air owes it a frame.
+  claim @host_microphone.has_counted_tick(old @host_microphone)
+  claim @caller_microphone.has_counted_tick(old @caller_microphone)
+  claim every DelayLine.tick(_, _, heard) returned _ {
+    heard.is_missing
+      == (old @host_microphone.is_waiting_for(@host)
+        or old @caller_microphone.is_waiting_for(@on_air))
   }
 
   claim if old @host_microphone.dumped + old @caller_microphone.dumped > 0 {
@@ -198,13 +219,18 @@ pub fn Studio.tick(edit self, was_held_up: Bool) {
     old @clients.role_of(id) == :transmitter or only_tells_producers(old @clients, @clients, id)
   }
 
-  live = sound.mix(
-    @host_microphone.next_frame(@speech_level),
-    @caller_microphone.next_frame(@speech_level),
-  )
+  is_missing = @host_microphone.is_missing(@host) or @caller_microphone.is_missing(@on_air)
+  host = @host_microphone.next_frame(@speech_level)
+  caller = @caller_microphone.next_frame(@speech_level)
+  live = sound.mix(host.frame, caller.frame)
+  heard = Heard {
+    is_speech: sound.is_speech(live, @speech_level) or (was_held_up and @line.is_in_phrase()),
+    is_missing,
+    precedes_lost_words: host.precedes_lost_words or caller.precedes_lost_words,
+  }
+
   is_last_before_news = @line.ticks_to_news() == 1
-  is_speech = sound.is_speech(live, @speech_level) or (was_held_up and @line.is_in_phrase())
-  aired = @line.tick(live, is_speech)
+  aired = @line.tick(live, heard)
   @clients.send_to_all(:transmitter, :sound(aired))
   if is_last_before_news { @end_show() }
   @announce_margin()

@@ -151,12 +151,14 @@ fn Show.is_accepted(edit self, command: Command) -> Bool {
 
 fn Show.tick(edit self, speaker: ClientId?) {
   sample = 1000 + @script.now + 1
-  if speaker is some(id) { @studio.hear(id, sample) }
+  for id in [@host, @caller] {
+    @studio.hear(id, if speaker == id { sample } else { 0 })
+  }
 
   // Host and caller hear each other before the clock has moved.
   for (id, other) in [(@host, @caller), (@caller, @host)] {
-    expect @messages(id)
-      == if @is_caller_on_air and speaker == other { [:sound(samples.frame(sample))] } else { [] }
+    said = samples.frame(if speaker == other { sample } else { 0 })
+    expect @messages(id) == if @is_caller_on_air { [:sound(said)] } else { [] }
   }
 
   @studio.tick()
@@ -247,6 +249,7 @@ type Cue =
   | send_ahead(Speaker, Voice, Length)
   | hold_up(Voice, Length)  // The relay wakes to find that much of the host's sound waiting.
   | long_pause
+  | long_stall(Length)  // Nobody sends anything, for about as long as a speaker is waited for.
   | hang_up(Speaker)
   | redial(Speaker)
   | put_on_air(Speaker)
@@ -318,7 +321,8 @@ fn Rehearsal.play(edit self, cue: Cue) {
       for _ in 0..length { @say(:host, voice) }
       for _ in 0..length { @tick(was_held_up: true) }
     }
-    :long_pause => for _ in 0..100 { @tick() }
+    :long_pause => for _ in 0..2 { @play(:talk(:silence, :silence, 50)) }
+    :long_stall(length) => for _ in 0..120 + length { @tick() }
     :hang_up(speaker) => if @studio.plain.clients().has(@speakers[speaker]) {
       @studio.leave(@speakers[speaker])
     }
@@ -370,6 +374,41 @@ test "a take is accepted from the very tick at which the margin is back" {
       :put_on_air(:ann),
     ])
   }
+}
+
+test "only a speaker who is on air, and has sent a frame there, holds a phrase open" {
+  change: List<Cue> = each(
+    [],
+    [Cue.hang_up(:host)],
+    [Cue.redial(:host)],
+    [Cue.hang_up(:ann)],
+    [Cue.hang_up(:bo)],
+    [Cue.drop(:ann), Cue.put_on_air(:bo)],
+  )
+  (host, callers) = each((Voice.nothing, Voice.silence), (Voice.silence, Voice.nothing))
+  rehearse(
+    [Cue.put_on_air(:ann), :talk(:speech, :silence, 5)]
+      + change
+      + [Cue.talk(host, callers, 20), :talk(:speech, :speech, 5), :dump]
+  )
+}
+
+test "lost words keep a phrase going through the gaps around them, but not through a pause" {
+  (speaker, gap) = (each(Speaker.host, :ann), each(14, 15))
+  rehearse([
+    :put_on_air(:ann),
+    :send_ahead(speaker, :speech, 25 - gap),
+    :send_ahead(speaker, :silence, gap),
+    :send_ahead(speaker, each(Voice.murmur, :speech), 1),
+    :talk(:nothing, :nothing, 1),
+    :talk(:silence, :silence, each(14, 15)),
+    if speaker is :host { :talk(:speech, :silence, 30) } else { :talk(:silence, :speech, 30) },
+    :dump,
+  ])
+}
+
+test "the delay is rebuilt during the news, even if the host has stopped sending" {
+  rehearse([:news(2), :talk(:speech, :nothing, 50), :talk(:speech, :nothing, 50), :long_stall(1)])
 }
 
 test "a dump mutes what's waiting in the fuller microphone, wherever the speech is in it" {
@@ -425,10 +464,15 @@ test "only a producer is obeyed" {
   show.studio.compare_all()
 }
 
-// The relay can't tell a longer stall from a pause. NOTES.md has that as an open question.
-test "a remark that stalls on the network is one phrase, if the stall is under 300 ms" {
-  (stall, dumps_needed) = each((14, 1), (15, 2))
-  var studio = Twins {}
+// After three seconds the speaker counts as silent, and then it takes 300 ms to end the phrase.
+test "a remark that stalls on the network is one phrase, if the stall is under 3.3 s" {
+  (stall, dumps_needed) = each((14, 1), (15, 1), (164, 1), (165, 2))
+  long_delay = 200
+  var studio = Twins {
+    real: Studio(long_delay, model.speech_level),
+    plain: PlainStudio(long_delay),
+  }
+
   (host, producer) = (studio.admit(:host), studio.admit(:producer))
   transmitter = studio.admit(:transmitter)
   for (burst, ticks) in [(5, 5 + stall), (stall, 5)] {
@@ -438,7 +482,7 @@ test "a remark that stalls on the network is one phrase, if the stall is under 3
 
   dumps = each(1, 2)
   for _ in 0..dumps { studio.obey(producer, :dump) }
-  for _ in 0..delay { studio.tick() }
+  for _ in 0..long_delay { studio.tick() }
   aired = studio.messages(transmitter).count(message => message != :sound(sound.silence))
   expect aired == if dumps < dumps_needed { 5 } else { 0 }
 }
