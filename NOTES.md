@@ -39,5 +39,5 @@
 - Frames that are waiting when their speaker hangs up or is dropped still air, and count toward the next speaker's half second.
 - A client is cut off if it takes ten seconds to sign in or to finish a frame or a line, or if it closes its sending side.
 - A listener is cut off if ten seconds of sound are waiting for it, and it doesn't catch up within a second. That sound is discarded.
-- If the relay is held up, it makes up the missed ticks at once, and keeps only half a second of what each speaker said meanwhile. A phrase that's under way can't end in a hold-up of 300 ms or more, and the time counts as part of it.
+- If the relay is held up, it makes up the missed ticks at once, and keeps only half a second of what each speaker said meanwhile. A phrase that's under way can't end in a hold-up of 300 ms or more, and the time counts as part of it. That time doesn't count toward a speaker's 3 s.
 - When it's stopped, what's in the delay is discarded. It starts again unmuted, with no news scheduled.

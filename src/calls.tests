@@ -67,8 +67,8 @@ fn Call.dump(edit self) -> ignorable Dump {
   dump
 }
 
-fn Call.tick(edit self) {
-  @studio.tick(was_held_up: false)
+fn Call.tick(edit self, was_held_up: Bool = false) {
+  @studio.tick(was_held_up)
   [:sound(frame)] =
     @studio.take_output(@transmitter).messages else panic("the tick didn't send exactly one frame")
 
@@ -129,6 +129,16 @@ test "the gaps on either side of lost words aren't a pause" {
   call.say(:caller, speech(1000, 40))
   call.stall(:caller, 50)  // The microphone keeps 15 words and a gap, and loses the next 26 words.
   call.say(:caller, speech(2000, 15) + quiet(10) + speech(3000, 26) + quiet(10) + speech(4000, 40))
+  expect call.dump().aired == 0
+  expect call.finish() == []
+}
+
+test "a hold-up of the relay doesn't use up the three seconds of a stall that follows it" {
+  var call = Call(500)
+  call.say(:caller, speech(1000, 40))
+  for _ in 0..200 { call.tick(was_held_up: true) }
+  call.stall(:caller, 150)
+  call.say(:caller, speech(2000, 190))
   expect call.dump().aired == 0
   expect call.finish() == []
 }

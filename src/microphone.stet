@@ -74,11 +74,12 @@ pub fn Microphone.is_missing(self, speaker: ClientId?) -> Bool {
 
 // Silence stands in for a frame that hasn't come. A speaker who stays behind, after a stall or
 // because their clock is fast, catches up by one quiet frame a second.
-pub fn Microphone.next_frame(edit self, speech_level: Level) -> Received {
+pub fn Microphone.next_frame(edit self, speech_level: Level, was_held_up: Bool) -> Received {
   claim @follows(old self, speech_level) and result == @taken_since(old self)
-  claim @has_counted_tick(old self)
+  claim @has_counted_tick(old self, was_held_up)
 
-  if @waiting.is_empty() and @missed_ticks < max_stall { @missed_ticks += 1 }
+  // A hold-up of the relay isn't the speaker's stall, though their network may stall because of it.
+  if @waiting.is_empty() and not was_held_up and @missed_ticks < max_stall { @missed_ticks += 1 }
 
   if @waiting.size < standing_backlog {
     @patience = full_patience
@@ -135,10 +136,11 @@ pub spec fn Microphone.is_waiting_for(self, speaker: ClientId?) -> Bool {
   speaker is some(id) and @last_sender == id and @frames() == [] and @missed_ticks < 150
 }
 
-// Only a tick that finds no frame counts toward the 3 s.
-pub spec fn Microphone.has_counted_tick(self, before: Microphone) -> Bool {
+// Only a tick that finds no frame counts toward the 3 s, and not if the relay was held up.
+pub spec fn Microphone.has_counted_tick(self, before: Microphone, was_held_up: Bool) -> Bool {
+  is_missed = before.frames() == [] and not was_held_up
   @last_sender == before.last_sender
-    and @missed_ticks == min(before.missed_ticks + if before.frames() == [] { 1 } else { 0 }, 150)
+    and @missed_ticks == min(before.missed_ticks + if is_missed { 1 } else { 0 }, 150)
 }
 
 // Whether just the first frame has left, if there was one, or else a quiet one and the one after.

@@ -141,11 +141,11 @@ fn PlainStudio.announce_margin(edit self, had_margin: Bool) {
   if @has_margin() and not had_margin { @announce(:margin_restored) }
 }
 
-fn PlainStudio.note_missing(edit self, speaker: ClientId?, has_frame: Bool) {
+fn PlainStudio.note_missing(edit self, speaker: ClientId?, voice: Voice, was_held_up: Bool) {
   edit missed = @missed.get(speaker else return) else return
-  if has_frame { return }
-  missed += 1
-  if missed <= 150 { @missing.add(@now) }
+  if voice.waiting.size > 0 or missed == 150 { return }
+  @missing.add(@now)
+  if not was_held_up { missed += 1 }
 }
 
 // Whether 300 ms of quiet lie between two ticks, given that no speech was heard between them.
@@ -163,8 +163,8 @@ fn PlainStudio.has_pause_between(self, earlier: Int, later: Int) -> Bool {
 pub fn PlainStudio.tick(edit self, was_held_up: Bool) {
   had_margin = @has_margin()
   @now += 1
-  @note_missing(@host, has_frame: not @host_voice.waiting.is_empty())
-  @note_missing(@on_air, has_frame: not @caller_voice.waiting.is_empty())
+  @note_missing(@host, @host_voice, was_held_up)
+  @note_missing(@on_air, @caller_voice, was_held_up)
   if @mute is :for_news { @missing.swap_remove(@now) }
 
   (host, caller) = (@host_voice.next(), @caller_voice.next())

@@ -193,8 +193,8 @@ pub fn Studio.tick(edit self, was_held_up: Bool) {
   }
 
   // The tick is missing just if the host or the caller on air owes it a frame.
-  claim @host_microphone.has_counted_tick(old @host_microphone)
-  claim @caller_microphone.has_counted_tick(old @caller_microphone)
+  claim @host_microphone.has_counted_tick(old @host_microphone, was_held_up)
+  claim @caller_microphone.has_counted_tick(old @caller_microphone, was_held_up)
   claim every DelayLine.tick(_, _, heard) returned _ {
     heard.is_missing
       == (old @host_microphone.is_waiting_for(@host)
@@ -220,8 +220,8 @@ pub fn Studio.tick(edit self, was_held_up: Bool) {
   }
 
   is_missing = @host_microphone.is_missing(@host) or @caller_microphone.is_missing(@on_air)
-  host = @host_microphone.next_frame(@speech_level)
-  caller = @caller_microphone.next_frame(@speech_level)
+  host = @host_microphone.next_frame(@speech_level, was_held_up)
+  caller = @caller_microphone.next_frame(@speech_level, was_held_up)
   live = sound.mix(host.frame, caller.frame)
   heard = Heard {
     is_speech: sound.is_speech(live, @speech_level) or (was_held_up and @line.is_in_phrase()),
