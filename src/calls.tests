@@ -2,7 +2,7 @@
 // They're judged only by what airs and what the producer is told.
 import ./clients { ClientId }
 import ./delay_line { Delay, Dump }
-import ./desk { Command, Notice }
+import ./desk { Command, Notice, Status }
 import ./samples { quiet, speech }
 import ./studio { Studio }
 
@@ -170,6 +170,24 @@ test "a caller who has been dropped holds no phrase open" {
   call.say(:host, quiet(50) + speech(2000, 40))
   call.dump()
   expect call.finish() == speech(1000, 40)
+}
+
+test "the margin comes back while a long remark is muted, in time for the next one" {
+  var call = Call()
+  call.say(:caller, speech(1000, 140))
+  expect call.dump() == Dump { removed: 140, aired: 0 }
+  call.say(:caller, speech(1140, 139))
+  expect call.notices() == []
+  call.say(:caller, [1279])
+  expect call.notices() == [:margin_restored]
+
+  status = Status { delay: 150, full_delay: 150, is_muted: true, to_news: none }
+  expect call.command(:status) == [:status(status), :on_air(call.caller.client, "ann"), :ok]
+
+  call.say(:caller, speech(1280, 70) + quiet(20) + speech(2000, 25))
+  expect call.dump() == Dump { removed: 25, aired: 0 }
+  call.say(:caller, speech(2025, 25))
+  expect call.finish() == []
 }
 
 // A remark goes on for as long as the speaker leaves no 300 ms of silence, whatever the networks
