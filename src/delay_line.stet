@@ -107,6 +107,7 @@ pub fn DelayLine.tick(edit self, frame: Frame, heard: Heard) -> Frame {
   spec incoming = if is_silenced { sound.silence } else { frame }
   spec spoken = if old @intake is :closed { Heard {} } else { heard }
   spec is_pause = not spoken.is_speech and not old @said.is_in_phrase()
+  spec is_spare = is_pause or (is_silenced and old @intake is not :closed)
   spec target = target_delay(old @full_delay, old @ticks_to_news())
 
   // The record that a dump's claims go by is a true one.
@@ -128,8 +129,12 @@ pub fn DelayLine.tick(edit self, frame: Frame, heard: Heard) -> Frame {
     is_news_near: old @ticks_to_news() is some(ticks) and ticks <= 10 * old @delay(),
   )
 
-  // Every tick of a pause brings the delay one tick closer to its target.
-  claim if is_pause { @delay() == old @delay() + (target - old @delay()).sign() }
+  // Every tick of a pause, and every one that a dump mutes, brings the delay one tick closer to its
+  // target.
+  claim if is_spare { @delay() == old @delay() + (target - old @delay()).sign() }
+
+  // Speech that's let in is never lengthened, and nor are the gaps and stalls between its words.
+  claim if @delay() > old @delay() { @is_muted() or not @said.is_in_phrase() }
 
   // The news comes at its tick, and finds nothing left to air.
   claim match old @ticks_to_news() {
