@@ -6,7 +6,7 @@
 - **Should two dumps at the same moment count as one?** If two producers react to one remark, the second dump takes the phrase before it, which may cost the whole margin, and reports how much of that one had aired. Counting them as one could leave in a phrase that was meant to go.
 - **Should a dump also remove what is still to be said of the remark?** The spec only says "back to the start of the phrase". A producer who is quick would then air the second half of the insult, so the relay keeps the microphones off the air until the next pause. `resume` ends that sooner.
 - **What should give when there are too few pauses before the news?** The relay speeds the speech up a little, so that it neither overruns nor cuts the goodbye.
-- **Should a caller who is already on air stay there when the margin is lost,** by a dump or before the news? The spec only keeps new callers off, so they stay, and the producer is told that the margin is gone. The muted rest of a dumped remark gives no delay back, so after a long one the caller's next phrase can air live.
+- **Should a caller who is already on air stay there when the margin is lost,** by a dump or before the news? The spec only keeps new callers off, so they stay, and the producer is told that the margin is gone.
 - **What airs during the news?** Silence, one frame per tick, until the producer says `resume`. The news is taken to come from another studio.
 
 ## Rules that must always hold
@@ -15,7 +15,7 @@
 3. No new caller goes on air until the whole safety margin is back.
 4. If part of a remark had already aired, I'm told how much.
 5. The show ends on time: when the news starts, nothing is left in the delay.
-6. Speech that I didn't dump airs in order and unbroken. Only pauses are lengthened.
+6. Speech that I didn't dump airs in order and unbroken, and is never lengthened. Only pauses and muted silence are.
 7. Host and caller hear each other at once, and a caller on hold is heard by nobody.
 8. A stall of up to 3 s never splits a remark or ends its muting early.
 
@@ -24,6 +24,7 @@
 - A tick is *missing* if the host or the caller on air has no frame ready for it. It neither counts toward the 300 ms nor restarts them, so a phrase and a dump's muting last through it. A word from the other speaker counts as ever. In a pause, and during the news, a missing tick is like any quiet one.
 - After 3 s of missing ticks in a row, a speaker counts as silent until they send again. So does one who has yet to send a frame on air, such as a host who has just reconnected. One who has left holds nothing open.
 - A pause is lengthened by playing each of its frames twice, so it's at most doubled.
+- A tick that's muted by a dump changes the delay as a tick of a pause does: it gives one tick back, or may be cut in the wind-down. So the margin can be restored while the muting lasts.
 - The safety margin is the whole delay. The relay starts with it, filled with silence.
 - A dump with no speech left in the delay empties the delay, in case of a whisper, and reports the phrase that aired last.
 - A dump also mutes both speakers for as long as the fuller microphone's frames take to come through. A phrase that begins in that time is muted to its end.

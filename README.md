@@ -1,6 +1,6 @@
 # Seven Seconds to Air
 
-A phone-in relay for live radio. Host and caller hear each other at once, and the transmitter gets their conversation seven seconds late. The producer can dump a remark before it airs, and the relay then lengthens pauses until the delay is back. Before the news it winds the delay down, so that the show ends on time.
+A phone-in relay for live radio. Host and caller hear each other at once, and the transmitter gets their conversation seven seconds late. The producer can dump a remark before it airs, and the relay then lengthens pauses, and the silence that replaces the rest of the remark, until the delay is back. Before the news it winds the delay down, so that the show ends on time.
 
 ## Running it
 
@@ -68,12 +68,12 @@ Here a *word* is a frame that counts as speech, and a phrase runs on until there
 
 **The air**
 - Each tick puts the mix of the two microphones' next frames into the delay, or silence while it's muted. It queues one frame for each transmitter, which is the one that left the delay. Nothing else gives a transmitter anything, and only the clock can cause a tick.
-- Frames leave the microphones and the delay in order. The delay repeats or skips a frame only in a pause, and merges two only when the news is at most ten times the delay away. Apart from a `resume`, a microphone skips only a frame that's too soft to be speech.
+- Frames leave the microphones and the delay in order. The delay repeats or skips a frame only in a pause or while a dump mutes it, and merges two only when the news is at most ten times the delay away. Apart from a `resume`, a microphone skips only a frame that's too soft to be speech.
 - The news starts at the tick that was asked for, with nothing left in the delay and no caller on air. `news` is refused only if it's too soon.
 
 **The margin**
 - `take` puts a waiting caller on air exactly when nobody is on air, the delay is full and the wind-down hasn't begun. Nothing else puts anyone on air.
-- Each tick of a pause gives one tick of delay back, until it's full or the wind-down begins. With no news scheduled, quiet for 300 ms and then for as long as the delay is short always restores the margin.
+- Each tick of a pause, and each that a dump mutes, gives one tick of delay back, until it's full or the wind-down begins. With no news scheduled, quiet for 300 ms and then for as long as the delay is short always restores the margin.
 
 **Who hears what**
 - A frame from the host or the caller on air is queued at once for the other, unless its microphone already holds half a second. Speakers are sent nothing else, so a caller on hold hears nothing, and only producers get notices or callers' names.

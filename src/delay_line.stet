@@ -119,13 +119,13 @@ pub fn DelayLine.tick(edit self, frame: Frame, heard: Heard) -> Frame {
   // What airs was never dumped.
   claim result == @on_air.frame and not @dumped_ticks.has(@on_air.said_at)
 
-  // Frames air in order. Only one in a pause is repeated or skipped, and two are merged only when
-  // the news is at most ten times the delay away.
+  // Frames air in order. Only one in a pause or muted by a dump is repeated or skipped, and two are
+  // merged only when the news is at most ten times the delay away.
   claim is_paced(
     before: old @frames(),
     after: [result] + @frames(),
     incoming,
-    is_pause,
+    is_spare,
     is_news_near: old @ticks_to_news() is some(ticks) and ticks <= 10 * old @delay(),
   )
 
@@ -156,7 +156,10 @@ pub fn DelayLine.tick(edit self, frame: Frame, heard: Heard) -> Frame {
   part = @finder.hear(@now, if @intake is :closed { Heard {} } else { heard })
   slot = slot_for(frame, part, @now, is_muted: @intake is not :open)
   left = @countdown.map(before => before.after_tick())
-  take_in(edit @held, slot, choose_pacing(part, @held.size, @full_delay, left))
+
+  // What a dump mutes airs as a pause, though the phrase goes on.
+  aired_as: Part = if @intake is :dumping(_) { :pause } else { part }
+  take_in(edit @held, slot, choose_pacing(aired_as, @held.size, @full_delay, left))
 
   aired = @held.remove(0)
   @on_air = proof_only(aired)
@@ -371,11 +374,11 @@ spec fn is_paced(
   before: [Frame],
   after: [Frame],
   incoming: Frame,
-  is_pause: Bool,
+  is_spare: Bool,
   is_news_near: Bool,
 ) -> Bool {
   if after == before + [incoming] { return true }
-  if is_pause and (after == before or after == before + [incoming, incoming]) { return true }
+  if is_spare and (after == before or after == before + [incoming, incoming]) { return true }
   last = before.last() else return false
   is_news_near and after == before[..before.size - 1] + [sound.crossfade(last, incoming)]
 }

@@ -76,15 +76,16 @@ test "what's said after a resume is a new phrase" {
   _ = line.dump(0)
   expect line.play(speech(1060, 5)) == quiet(5)
   line.resume()
-  expect line.play(speech(2000, 3)) == speech(2000, 3)
-  expect line.dump(0) == Dump { removed: 0, aired: 3 }
+  expect line.play(speech(2000, 8)) == quiet(5) + speech(2000, 3)
+  expect line.dump(0) == Dump { removed: 5, aired: 3 }
 }
 
 test "later pauses are doubled until the delay is back, and speech and gaps are left alone" {
   var line = DelayLine(100)
-  line.play(speech(1000, 30))
-  expect line.dump(0).removed == 30
+  line.play(speech(1000, 45))
+  expect line.dump(0).removed == 45
   line.play(quiet(15))
+  expect line.delay() == 70  // That gap was muted.
 
   first = speech(2000, 5) + quiet(15) + speech(2005, 5)
   var aired = line.play(first + quiet(15) + List.filled(20, 7) + [3000])
@@ -102,6 +103,17 @@ test "later pauses are doubled until the delay is back, and speech and gaps are 
       + quiet(15)
       + List.filled(30, 8)
       + [4000]
+}
+
+test "what a dump mutes is cut in the wind-down, and the muting still lasts to the phrase's end" {
+  var line = DelayLine(100)
+  line.play(speech(1000, 10) + quiet(15) + speech(6000, 5))
+  _ = line.dump(0)
+  expect line.schedule_news(500)
+  aired = line.play(speech(6005, 95))
+  expect line.delay() == 0 and line.is_muted()
+  expect aired + line.play(speech(6100, 5) + quiet(15) + [2000])
+    == quiet(70) + speech(1000, 10) + quiet(15 + 5 + 15) + [2000]
 }
 
 test "where there are pauses, they pay for the news and no speech is touched" {

@@ -222,14 +222,15 @@ test "no new caller goes on air until the margin is restored" {
     sign_in("host")
     sign_in("producer")
     say("host", speech(1000, 100))
-    expect command("dump") == "dumped removed=2000 aired=0\nmargin lost\nok\n"
+    expect command("dump\nresume") == "dumped removed=2000 aired=0\nmargin lost\nok\nok\n"
 
-    // Talk without a pause gives nothing back, however long it goes on.
+    // Talk that isn't muted and has no pause gives nothing back, however long it goes on.
     say("host", speech(2000, 400))
     expect command("take 1") == "error no-margin\n"
 
-    // It takes 300 ms to end the phrase, and then two seconds of pause. This asks 100 ms too soon.
-    say("host", quiet(110))
+    // The 200 ms after the resume were a pause. So it takes 300 ms to end the phrase, and then
+    // 1.8 s more. This asks 100 ms too soon.
+    say("host", quiet(100))
     (_, told) = tasks.all(() => say("host", quiet(20)), () => command("take 1"))
     expect told == "error no-margin\nmargin restored\n"
     expect command("take 1") == "on-air 1 ann\nok\n"

@@ -176,7 +176,8 @@ pub fn PlainStudio.tick(edit self, was_held_up: Bool) {
   is_speech = (is_loud(live) or (was_held_up and not has_paused)) and @mute is not :for_news
   if is_speech { @spoken.push(@now) }
   if is_speech and @mute is :open { @words.push(@now) }
-  @take_in(if @mute is :open { live } else { 0 }, is_pause: has_paused and not is_speech)
+  is_pause = (has_paused and not is_speech) or @mute is :dumped(_)
+  @take_in(if @mute is :open { live } else { 0 }, is_pause)
   @send_to_all(:transmitter, :sound(@held.remove(0).frame))
 
   if @news?.at == @now {

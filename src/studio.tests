@@ -366,11 +366,12 @@ test "a take is accepted up to the very tick at which the wind-down starts" {
 }
 
 test "a take is accepted from the very tick at which the margin is back" {
-  for ticks in 54..=56 {
+  voice = each(Voice.murmur, :speech, :nothing)
+  for ticks in 39..=41 {
     rehearse([
       :talk(:speech, :nothing, 60),
       :dump,
-      :talk(:murmur, :nothing, ticks),
+      :talk(voice, :nothing, ticks),
       :put_on_air(:ann),
     ])
   }
