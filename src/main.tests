@@ -9,8 +9,10 @@ const roles: List<Text> = ["transmitter", "host", "caller", "producer"]
 
 fn token(role: Str) -> Text { "the-secret-of-the-{role}" }
 
+fn tokens_for(names: [Text]) -> Text { names.map(name => "{name}:{token(name)}").join(",") }
+
 fn with_server(scene: fn()) {
-  tokens = roles.map(role => "{role}:{token(role)}").join(",")
+  tokens = tokens_for(roles)
   scenarios.run(main, settings: ["--listen", "127.0.0.1:8090", "TOKENS={tokens}"], scene)
 }
 
@@ -353,6 +355,33 @@ test "a refusal gives away nothing about the tokens" {
       reply = write_bytes_until("stranger {i}", "{role} {guess} {name}\n", 5s, _ => false)
       expect reply.bytes() == "error denied\n".bytes and reply.is_closed()
     }
+  })
+}
+
+// Returns what the relay wrote to standard error as it refused to start with those tokens.
+fn refusal_of(tokens: Str) -> Text {
+  var message = ""
+  scenarios.run(main, autostart: false, settings: ["TOKENS={tokens}"], () => {
+    process = scenarios.start_command("--listen 127.0.0.1:8090")
+    expect process.wait_for_exit(5s) == 2 and process.stdout() == ""
+    message = process.stderr()
+  })
+
+  message
+}
+
+test "a misspelt role stops the relay from starting" {
+  names: List<Text> = ["host", "caller", "producer", "transmiter"]
+  message = refusal_of(tokens_for(names))
+  expect message.contains("transmiter") and roles.all(role => message.contains(role))
+  expect not names.any(name => message.contains(token(name)))
+}
+
+test "a role may be left out" {
+  tokens = tokens_for(["host", "producer"])
+  scenarios.run(main, settings: ["--listen", "127.0.0.1:8090", "TOKENS={tokens}"], () => {
+    sign_in("host")
+    sign_in("producer")
   })
 }
 
