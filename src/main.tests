@@ -377,11 +377,46 @@ test "a misspelt role stops the relay from starting" {
   expect not names.any(name => message.contains(token(name)))
 }
 
-test "a role may be left out" {
-  tokens = tokens_for(["host", "producer"])
+test "any name that isn't exactly a role is refused, wherever it is and in either form" {
+  at = each(0..roles.size)
+  role = roles[at]
+  unknown: Text = each(role[1..], "{role}s", role.upper_ascii(), "assistant-to-the-{role}")
+  var pairs = roles.map(name => (name, token(name)))
+  pairs.insert(each(0, 2, 4), (unknown, "another-secret-token"))
+  message = refusal_of(
+    if each(true, false) {
+      pairs.map(((name, secret)) => "{name}:{secret}").join(",")
+    } else {
+      "\{{pairs.map(((name, secret)) => "\"{secret}\":\"{name}\"").join(",")}}"
+    }
+  )
+
+  expect message.words().any(word => word.trim_chars(ascii_set("\",.")) == unknown)
+  expect roles.all(name => message.contains(name)) and not message.contains("secret")
+}
+
+test "a token that was put where its name belongs isn't shown" {
+  message = refusal_of(
+    each(
+      "{token("host")}:host",
+      "{token("caller")}:caller,{tokens_for(["host"])}",
+      "\{\"host\":\"{token("host")}\"}",
+      "\{ \"host\" : \"{token("host")}\" }",
+    )
+  )
+
+  expect roles.all(role => message.contains(role)) and not message.contains("secret")
+}
+
+test "any of the roles may be left out" {
+  given = roles.filter(_ => each(true, false))
+  tokens = if given.is_empty() { "\{}" } else { tokens_for(given) }
   scenarios.run(main, settings: ["--listen", "127.0.0.1:8090", "TOKENS={tokens}"], () => {
-    sign_in("host")
-    sign_in("producer")
+    for role in roles {
+      name = if role == "caller" { "ann" } else { "" }
+      reply = exchange(role, "{role} {token(role)} {name}\n", 200ms)
+      expect reply.starts_with(if given.has(role) { "ok\n" } else { "error denied\n" })
+    }
   })
 }
 
