@@ -33,6 +33,7 @@
 - It cuts pauses first. If they aren't enough, it merges two frames into one, saving at most one tick in ten. With less notice than ten times the delay it merges more often, up to one tick in two.
 - When the news starts, the caller on air is hung up on, and those on hold stay. The delay is rebuilt during the news, so send `resume` that long before the show should be heard again.
 - There's one host, and a new host connection replaces the old one. There may be several producers and transmitters, and 100 callers, of whom one is on air. A caller on hold hears nothing.
+- If a role's name is where a token belongs in `TOKENS`, the message doesn't give the unknown name, since that may be the token.
 - A caller's name is 1 to 32 printable ASCII characters, with no spaces.
 - A frame that's late for its tick leaves silence in its place, and airs after that.
 - A speaker may be half a second ahead of the clock, and frames beyond that are heard by nobody. One who stays ahead loses one quiet frame a second until level. Frames still waiting for their tick when the news starts don't air.

@@ -2,12 +2,12 @@
 import cli
 import net
 import tasks
-import server/config
 import server/listener
 import ./phrases
 import ./session
 import ./sound
 import ./studio { Relay, Studio }
+import ./tokens
 
 // Nothing that a client does can add a tick.
 claim never uses Relay.tick except [run_clock]
@@ -23,14 +23,14 @@ data Options is cli.Cli {
 // The exit code is 2 for a bad option or setting, and 1 for any other failure.
 fn main() {
   Options { listen: address, delay, speech_level } = cli.read<Options>("relay")
-  tokens = config.tokens_from_env("TOKENS")
+  known_tokens = tokens.read()
   with Relay = Studio(delay * sound.ticks_per_second, speech_level) {
     has_listened = listener.serve(
       address.host,
       address.port,
       session.options,
       port => Console.line("listening on {address.line_with_port(port)}"),
-      connection => session.handle_connection(edit connection, tokens),
+      connection => session.handle_connection(edit connection, known_tokens),
       (_, _) => {},  // There's no goodbye, since a client might play the words as sound.
       background: run_clock,
     )
