@@ -91,4 +91,4 @@ No input can make the shared state panic, short of overflowing a counter of tick
 - How evenly speech is sped up, and how quickly a speaker who is behind catches up.
 - That a refused sign-in gives away nothing about the tokens. How long it takes isn't tested.
 
-The tests play generated shows, and compare all that every client is sent with a plain model. They also run the whole server on a simulated network and clock, and run the built program with all 100 phone lines taken, with listeners who fall behind, and stopped for 11 seconds. They use made-up frames, and no recorded voices.
+The tests play generated shows, and compare all that every client is sent with a plain model. They also run the whole server on a simulated network and clock, and run the built program with all 100 phone lines taken, with a caller who stalls, with listeners who fall behind, and stopped for 11 seconds. They use made-up frames, and no recorded voices.

@@ -1,8 +1,9 @@
 #!/usr/bin/env python3
 """Runs the built relay on real sockets and a real clock, with every phone line taken.
 
-Several relays run side by side: one plays a show with a dump, one is held up in the middle of a
-remark, one holds the longest delay, and the rest each have a listener who falls behind.
+Several relays run side by side: one plays a show with a dump, one has a caller who rants through a
+stall, one is held up in the middle of a remark, one holds the longest delay, and the rest each
+have a listener who falls behind.
 """
 import os
 import select
@@ -101,7 +102,9 @@ def play_show(port):
         greeting, insult = list(range(1000, 1020)), list(range(6000, 6020))
         host.socket.sendall(frames(greeting))
         assert callers[0].hear(20) == greeting
-        aired = transmitter.hear(100)
+        aired = transmitter.hear(50)
+        host.socket.sendall(frames([0] * 20))
+        aired += transmitter.hear(50)
 
         callers[0].socket.sendall(frames(insult))
         assert host.hear(20) == insult
@@ -123,6 +126,42 @@ def play_show(port):
         ended = time.monotonic()
         assert ended - started >= len(aired) * TICK, "frames came faster than the clock"
         assert ended - connected < len(aired) * TICK + 2, "frames were lost"
+
+
+def rant_through_a_stall(port):
+    """The transmitter's frames are the speakers' clock."""
+    with relay(port, "--delay", "3"):
+        caller, host = Client(port, "caller", "ann"), Client(port, "host")
+        producer = Client(port, "producer")
+        assert producer.command("take 1")[-1] == "ok"
+        transmitter = Client(port, "transmitter")
+        aired = []
+
+        def say(samples, is_stalled=False):
+            for sample in samples:
+                host.socket.sendall(frames([0]))
+                if not is_stalled:
+                    caller.socket.sendall(frames([sample]))
+                aired.extend(transmitter.hear(1))
+            if is_stalled:
+                caller.socket.sendall(frames(samples))
+
+        say([6000] * 40 + [0] * 8)
+        say([6000] * 10, is_stalled=True)
+        say([6000] * 30)
+        assert producer.command("dump")[0].endswith(" aired=0")
+
+        # The microphone has room for just the first words and the gap after them.
+        say([6000] * 40)
+        say([6000] * 15 + [0] * 10 + [6000] * 100, is_stalled=True)
+        say([0] * 10 + [6000] * 40)
+        told = producer.command("status")
+        assert told[:2] == ["margin restored", "status delay=3000 full=3000 muted=yes news=off"], told
+
+        say([0] * 50 + [7000] * 50)
+        assert producer.command("dump")[0].endswith(" aired=0")
+        say([7000] * 25 + [0] * 50 + [1000] * 10 + [0] * 200)
+        assert [sample for sample in aired if sample != 0] == [1000] * 10
 
 
 def hold_up_a_remark(port):
@@ -180,7 +219,8 @@ def fall_behind(port, role, reads_in_five):
         assert behind > 8, f"the {role} was cut off too soon"
 
 
-shows = [play_show, hold_up_a_remark, hold_longest_delay, stall_a_transmitter] + [
+shows = [play_show, rant_through_a_stall, hold_up_a_remark, hold_longest_delay]
+shows += [stall_a_transmitter] + [
     partial(fall_behind, role=role, reads_in_five=reads)
     for role, reads in [("transmitter", 1), ("host", 0), ("caller", 1)]
 ]
