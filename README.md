@@ -59,7 +59,11 @@ Every producer gets these notices as they happen. Times in notices and in `statu
 
 ## What's proved
 
-Here a *word* is a frame that counts as speech, and a phrase runs on until there's 300 ms without one, or a `resume`. The proofs are about clients that aren't ten seconds behind. They go by when a frame leaves the relay's queue for its speaker, which is called the *microphone*, and not by when it was spoken. A tick for which a speaker's frame is missing doesn't count toward the 300 ms.
+Here a *word* is a frame that counts as speech, and a phrase runs on until there's 300 ms without one, or a `resume`. The proofs are about clients that aren't ten seconds behind. They go by when a frame leaves the relay's queue for its speaker, which is called the *microphone*, and not by when it was spoken.
+
+**Stalls**
+- A tick is *missing* exactly when the host or the caller on air was the last to send to their microphone, and it's empty, and has been for under 3 s. Hold-ups of the relay don't count toward that, and no command changes the count.
+- A missing tick with no word in it neither counts toward the 300 ms nor restarts them. A word that a microphone had no room for restarts them, if the phrase is still going when its turn comes. All that follows about phrases and muting goes by that.
 
 **Dumps**
 - A dump leaves no sound from the latest phrase in the delay, and never cuts between two words that are within 300 ms. It removes nothing from before that phrase, except for sound that the wind-down had merged into its first frame. A frame that it removed never airs.
@@ -73,7 +77,7 @@ Here a *word* is a frame that counts as speech, and a phrase runs on until there
 
 **The margin**
 - `take` puts a waiting caller on air exactly when nobody is on air, the delay is full and the wind-down hasn't begun. Nothing else puts anyone on air.
-- Each tick of a pause, and each that a dump mutes, gives one tick of delay back, until it's full or the wind-down begins. With no news scheduled, quiet for 300 ms and then for as long as the delay is short always restores the margin.
+- Each tick of a pause, and each that a dump mutes, gives one tick of delay back, until it's full or the wind-down begins. With no news scheduled, quiet frames for 300 ms and then for as long as the delay is short always restore the margin.
 
 **Who hears what**
 - A frame from the host or the caller on air is queued at once for the other, unless its microphone already holds half a second. Speakers are sent nothing else, so a caller on hold hears nothing, and only producers get notices or callers' names.
@@ -85,9 +89,10 @@ No input can make the shared state panic, short of overflowing a counter of tick
 ## What's only tested
 
 - Telling speech from quiet, and noticing that the relay was held up. The proofs take both as given.
+- That those rules for ticks add up to one dump taking a whole remark, as it was spoken, through any stalls of up to 3 s.
 - That ticks keep to the clock, that sessions wake up and read frames whole, and that what's handed to a connection reaches the other end.
 - That a listener who falls behind is cut off.
-- Reading the options, reading and wording the lines, the `ok` or `error` that answers a command, and all notices but `dumped`.
+- Reading the options and `TOKENS`, reading and wording the lines, the `ok` or `error` that answers a command, and all notices but `dumped`.
 - How evenly speech is sped up, and how quickly a speaker who is behind catches up.
 - That a refused sign-in gives away nothing about the tokens. How long it takes isn't tested.
 

@@ -21,8 +21,8 @@ pub data Received { frame: Frame, precedes_lost_words: Bool = false }
 pub type Microphone {
   waiting: Deque<Received> = Deque(),
   patience: Int = full_patience,
-  pub readonly last_sender: ClientId? = none,
-  pub readonly missed_ticks: StallLength = 0,  // since that speaker last sent a frame
+  last_sender: ClientId? = none,
+  missed_ticks: StallLength = 0,  // since that speaker last sent a frame
   // how many at the front were there at a dump
   pub readonly dumped: ProofOnly<Size> = proof_only(0),
 }
@@ -32,9 +32,6 @@ pub type Microphone {
   claim every method except [note_dump] {
     @dumped == max(old @dumped - max(old @waiting.size - @waiting.size, 0), 0)
   }
-
-  claim every method except [add] { @last_sender == old @last_sender }
-  claim every method except [add, next_frame] { @missed_ticks == old @missed_ticks }
 
 pub fn Microphone.new() -> Microphone { Microphone {} }
 
@@ -134,6 +131,10 @@ pub spec fn Microphone.has_received(
 // The speaker has sent a frame on air and has none ready, and that has lasted under 3 s.
 pub spec fn Microphone.is_waiting_for(self, speaker: ClientId?) -> Bool {
   speaker is some(id) and @last_sender == id and @frames() == [] and @missed_ticks < 150
+}
+
+pub spec fn Microphone.waits_as(self, before: Microphone) -> Bool {
+  @last_sender == before.last_sender and @missed_ticks == before.missed_ticks
 }
 
 // Only a tick that finds no frame counts toward the 3 s, and not if the relay was held up.

@@ -47,6 +47,12 @@ pub type Studio {
     @has_microphones_of(old self)
   }
 
+  // No command can cut short the wait for a speaker who has stalled, or prolong it.
+  claim every method except [hear, tick] {
+    @host_microphone.waits_as(old @host_microphone)
+      and @caller_microphone.waits_as(old @caller_microphone)
+  }
+
   // The five that are left out each claim what they do instead.
   claim every method except [join, leave, hear, tick, take_output] {
     every id: ClientId { only_tells_producers(old @clients, @clients, id) }
