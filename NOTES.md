@@ -1,13 +1,7 @@
 # Notes
 
 ## Open questions
-- **Should a transmitter say how much it has played?** The relay can't see sound that's waiting on the transmitter's own machine. With Linux's default buffers, one whose program stalls can be minutes late without being cut off, and would run over the news.
-- **Should what was said during a hold-up of the relay air?** The missed ticks are made up at once, so a hold-up comes out of the time to dump it. After one as long as the delay, the half second that was kept airs just as the host first hears it. The alternative is to air silence in its place.
-- **Should two dumps at the same moment count as one?** If two producers react to one remark, the second dump takes the phrase before it, which may cost the whole margin, and reports how much of that one had aired. Counting them as one could leave in a phrase that was meant to go.
-- **Should a dump also remove what is still to be said of the remark?** The spec only says "back to the start of the phrase". A producer who is quick would then air the second half of the insult, so the relay keeps the microphones off the air until the next pause. `resume` ends that sooner.
-- **What should give when there are too few pauses before the news?** The relay speeds the speech up a little, so that it neither overruns nor cuts the goodbye.
-- **Should a caller who is already on air stay there when the margin is lost,** by a dump or before the news? The spec only keeps new callers off, so they stay, and the producer is told that the margin is gone.
-- **What airs during the news?** Silence, one frame per tick, until the producer says `resume`. The news is taken to come from another studio.
+None.
 
 ## Rules that must always hold
 1. What I dump never reaches the transmitter, and a dump takes the whole phrase.
@@ -27,13 +21,14 @@
 - A tick that's muted by a dump changes the delay as a tick of a pause does: it gives one tick back, or may be cut in the wind-down. So the margin can be restored while the muting lasts.
 - The safety margin is the whole delay. The relay starts with it, filled with silence.
 - A dump with no speech left in the delay empties the delay, in case of a whisper, and reports the phrase that aired last.
-- A dump also mutes both speakers for as long as the fuller microphone's frames take to come through. A phrase that begins in that time is muted to its end.
+- Every `dump` counts, even two at the same moment. So if two producers react to one remark, the second takes the phrase before it, and reports on that one.
+- A caller on air stays there after a dump, and when the margin is lost.
+- A dump mutes the rest of its phrase. It also mutes both speakers for as long as the fuller microphone's frames take to come through. A phrase that begins in that time is muted to its end.
 - A frame counts as aired once it has left the delay, whether or not a transmitter has read it or is connected.
 - The wind-down starts 20 times the delay plus ten seconds before the news, which is 150 s by default. From then on no new caller goes on air.
-- It cuts pauses first. If they aren't enough, it merges two frames into one, saving at most one tick in ten. With less notice than ten times the delay it merges more often, up to one tick in two.
-- When the news starts, the caller on air is hung up on, and those on hold stay. The delay is rebuilt during the news, so send `resume` that long before the show should be heard again.
+- It cuts pauses and muted silence first. If they aren't enough, it speeds speech up by merging two frames into one, saving at most one tick in ten. With less notice than ten times the delay it merges more often, up to one tick in two.
+- When the news starts, the caller on air is hung up on, and those on hold stay. Silence then airs, one frame per tick, until a `resume`. The delay is rebuilt during the news, so send `resume` that long before the show should be heard again.
 - There's one host, and a new host connection replaces the old one. There may be several producers and transmitters, and 100 callers, of whom one is on air. A caller on hold hears nothing.
-- If a role's name is where a token belongs in `TOKENS`, the message doesn't give the unknown name, since that may be the token.
 - A caller's name is 1 to 32 printable ASCII characters, with no spaces.
 - A frame that's late for its tick leaves silence in its place, and airs after that.
 - A speaker may be half a second ahead of the clock, and frames beyond that are heard by nobody. One who stays ahead loses one quiet frame a second until level. Frames still waiting for their tick when the news starts don't air.
@@ -41,5 +36,7 @@
 - Frames that are waiting when their speaker hangs up or is dropped still air, and count toward the next speaker's half second.
 - A client is cut off if it takes ten seconds to sign in or to finish a frame or a line, or if it closes its sending side.
 - A listener is cut off if ten seconds of sound are waiting for it, and it doesn't catch up within a second. That sound is discarded.
-- If the relay is held up, it makes up the missed ticks at once, and keeps only half a second of what each speaker said meanwhile. A phrase that's under way can't end in a hold-up of 300 ms or more, and the time counts as part of it. That time doesn't count toward a speaker's 3 s.
+- If the relay is held up, it makes up the missed ticks at once, and keeps only half a second of what each speaker said meanwhile. That airs, with less time to dump it, or none after a hold-up as long as the delay.
+- A phrase that's under way can't end in a hold-up of 300 ms or more, and the time counts as part of it. That time doesn't count toward a speaker's 3 s.
+- If a role's name is where a token belongs in `TOKENS`, the refusal to start doesn't give the unknown name, since that may be the token.
 - When it's stopped, what's in the delay is discarded. It starts again unmuted, with no news scheduled.

@@ -34,7 +34,7 @@ A client connects over TCP and sends one line: `host TOKEN`, `caller TOKEN NAME`
 
 A frame that hasn't come isn't quiet, so a phrase lasts through a stall on a speaker's network. After 3 s the speaker counts as silent, so **a stall of over 3 s can still split a remark,** and a dump then takes only the second half. A speaker who sends nothing while silent gets longer phrases and fewer pauses.
 
-A listener that falls ten seconds behind is cut off, and is on time again when it reconnects. The relay can't see sound that the listener's own machine has accepted, and Linux may accept minutes of it. So give a transmitter's socket a small receive buffer, such as 16 KB (`SO_RCVBUF`).
+A listener that falls ten seconds behind is cut off, and is on time again when it reconnects. A transmitter doesn't report what it has played, so the relay can't see sound that the listener's own machine has accepted. Linux may accept minutes of it, which would run over the news. So give a transmitter's socket a small receive buffer, such as 16 KB (`SO_RCVBUF`).
 
 **A producer** sends lines. Each is answered by `ok` or `error REASON`, after the notices that it causes. An unknown line gets `error bad-command`.
 
