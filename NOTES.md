@@ -9,21 +9,30 @@ None.
 3. No new caller goes on air until the whole safety margin is back.
 4. If part of a remark had already aired, I'm told how much.
 5. The show ends on time: when the news starts, nothing is left in the delay.
-6. Speech that I didn't dump airs in order and unbroken, and is never lengthened. Only pauses and muted silence are.
+6. Speech that I didn't dump or cut airs in order and unbroken, and is never lengthened. Only pauses and muted silence are.
 7. Host and caller hear each other at once, and a caller on hold is heard by nobody.
 8. A stall of up to 3 s never splits a remark or ends its muting early.
+9. After a `cut` or a `dump SECONDS`, no more of a phrase that it reached ever airs, unless I `resume` in the middle of it, and I'm told how much already had.
+10. A cut takes no word from any other phrase. Those air whole and in order.
 
 ## Other rules
 - A phrase ends after 300 ms in which the mix of both voices is quiet. Only quiet beyond that counts as a pause.
 - A tick is *missing* if the host or the caller on air has no frame ready for it. It neither counts toward the 300 ms nor restarts them, so a phrase and a dump's muting last through it. A word from the other speaker counts as ever. In a pause, and during the news, a missing tick is like any quiet one.
 - After 3 s of missing ticks in a row, a speaker counts as silent until they send again. So does one who has yet to send a frame on air, such as a host who has just reconnected. One who has left holds nothing open.
 - A pause is lengthened by playing each of its frames twice, so it's at most doubled.
-- A tick that's muted by a dump changes the delay as a tick of a pause does: it gives one tick back, or may be cut in the wind-down. So the margin can be restored while the muting lasts.
+- A tick that's muted by a dump or a cut changes the delay as a tick of a pause does: it gives one tick back, or may be cut in the wind-down. So the margin can be restored while the muting lasts.
 - The safety margin is the whole delay. The relay starts with it, filled with silence.
-- A dump with no speech left in the delay empties the delay, in case of a whisper, and reports the phrase that aired last.
-- Every `dump` counts, even two at the same moment. So if two producers react to one remark, the second takes the phrase before it, and reports on that one.
-- A caller on air stays there after a dump, and when the margin is lost.
+- A plain dump with no speech left in the delay empties the delay, in case of a whisper, and reports the phrase that aired last.
+- Every plain `dump` counts, even two at the same moment. So if two producers react to one remark, the second takes the phrase before it, and reports on that one.
+- A caller on air stays there after a dump or a cut, and when the margin is lost.
 - A dump mutes the rest of its phrase. It also mutes both speakers for as long as the fuller microphone's frames take to come through. A phrase that begins in that time is muted to its end.
+- A cut mutes only the rest of its own phrase, and only if that's under way. So a phrase that's waiting behind it in a microphone airs. A cut never ends a muting.
+- A phrase *lasts* from its first word to the end of the 300 ms that close it, stalls included, or to a `resume`. Its number is good until two minutes after that. Numbers start from 1 when the relay starts, and a phrase that begins while muted gets none.
+- `held` says `who=both` if both speakers' own frames count as speech, and also if neither's do and only their mix does. Lost words count toward neither `who` nor `length`.
+- `dump SECONDS` counts back in ticks, by when each frame left its microphone. It reaches each phrase that lasted into those ticks, and removes both copies of a pause that was lengthened in them.
+- Neither `cut` nor `dump SECONDS` removes the silence that the relay started with, or that it put in while muted, by a dump, a cut or the news.
+- If the wind-down has merged a phrase's last quiet frame with the next phrase's first word, that frame belongs to the next phrase. So a cut of the earlier one leaves it, with those 20 ms of quiet in it.
+- `cut` with any run of digits that isn't a phrase's number, however long, gets `no-such-phrase`. With a sign it gets `bad-command`.
 - A frame counts as aired once it has left the delay, whether or not a transmitter has read it or is connected.
 - The wind-down starts 20 times the delay plus ten seconds before the news, which is 150 s by default. From then on no new caller goes on air.
 - It cuts pauses and muted silence first. If they aren't enough, it speeds speech up by merging two frames into one, saving at most one tick in ten. With less notice than ten times the delay it merges more often, up to one tick in two.
