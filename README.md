@@ -42,13 +42,16 @@ A listener that falls ten seconds behind is cut off, and is on time again when i
 |-|-|-|
 | `take ID` | Puts a waiting caller on air | `no-such-caller`, `caller-on-air`, `no-margin` |
 | `drop ID` | Hangs up on a caller. It dumps nothing | `no-such-caller` |
+| `held` | Gives a line such as `phrase 2 who=caller length=1000 airs-in=3800` for each phrase that has a word in the delay, oldest first | |
 | `dump` | Removes everything from the start of the latest phrase, and mutes the rest of that phrase. Each further `dump` goes back one more | |
 | `news SECONDS` | Ends the show that long from now, up to a day | `too-soon`, if that's 0 or under twice the present delay |
 | `news off` | Cancels that | |
 | `resume` | Stops muting, after the news or in the middle of a dumped phrase | `not-muted` |
 | `status` | Gives the `status` line above, and a `waiting` or `on-air` line for each caller | |
 
-Every producer gets these notices as they happen. Times in notices and in `status` are in milliseconds.
+Phrases are numbered from 1 as they begin. In a `phrase` line, `who` is `host`, `caller` or `both`, `length` runs from the first word to the latest, and `airs-in` is how much is held ahead of the first word, or 0 once that has aired.
+
+Every producer gets these notices as they happen. Times in notices, in `held` and in `status` are in milliseconds.
 
 | Notice | Meaning |
 |-|-|

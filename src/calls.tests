@@ -3,6 +3,7 @@
 import ./clients { ClientId }
 import ./delay_line { Delay, Dump }
 import ./desk { Command, Notice, Status }
+import ./protocol
 import ./samples { quiet, speech }
 import ./studio { Studio }
 
@@ -26,6 +27,7 @@ type Call {
   host: Network,
   caller: Network,
   producer: ClientId,
+  assistant: ClientId,  // a second producer
   transmitter: ClientId,
   aired: List<Int> = [],
 }
@@ -36,16 +38,19 @@ fn Call.new(delay: Delay = 150) -> Call {
   caller = studio.join(:caller("ann")) else panic("it's full")
   producer = studio.join(:producer) else panic("it's full")
   transmitter = studio.join(:transmitter) else panic("it's full")
+  assistant = studio.join(:producer) else panic("it's full")
   var call = Call {
     studio,
     delay,
     host: Network { client: host },
     caller: Network { client: caller },
     producer,
+    assistant,
     transmitter,
   }
 
   expect call.command(:put_on_air(caller)).last() == :ok
+  call.lines_for(assistant)
   call
 }
 
@@ -60,6 +65,19 @@ fn Call.command(edit self, command: Command) -> ignorable List<Notice> {
   @notices()
   @studio.obey(@producer, command)
   @notices()
+}
+
+// Returns the lines that a producer has been sent since the last time.
+fn Call.lines_for(edit self, producer: ClientId) -> ignorable List<Text> {
+  messages = @studio.take_output(producer).messages
+  messages.map(message => copy protocol.encode(message).utf8_lossy().trim_end())
+}
+
+// Sends a line as the producer, and returns the lines that answer it.
+fn Call.ask(edit self, line: Str) -> List<Text> {
+  @notices()
+  @studio.obey(@producer, protocol.parse_command(line))
+  @lines_for(@producer)
 }
 
 fn Call.dump(edit self) -> ignorable Dump {
@@ -249,4 +267,67 @@ test "a remark with the longest gaps survives a stall that begins at any tick of
   steps.push(:stall(:caller, ticks))
   for _ in 0..14 { steps += [:gap(14), :words(1)] }
   if each(true, false) { dump_remark(:caller, steps, []) } else { dump_remark(:caller, [], steps) }
+}
+
+// The host asks, the caller makes a remark, and the host answers.
+const question: List<Int> = List.filled_by(40, i => 1000 + i)
+const reply: List<Int> = List.filled_by(50, i => 2000 + i)
+const answer: List<Int> = List.filled_by(60, i => 3000 + i)
+
+fn after_exchange(delay: Delay = 350) -> Call {
+  var call = Call(delay)
+  call.say(:host, question + quiet(25))
+  call.say(:caller, reply + quiet(25))
+  call.say(:host, answer + quiet(25))
+  call
+}
+
+test "`held` lists the phrases in the delay, to the producer who asked" {
+  var call = Call(350)
+  expect call.ask("held") == ["ok"]
+
+  call = after_exchange()
+  expect call.ask("held") == [
+    "phrase 1 who=host length=800 airs-in=2500",
+    "phrase 2 who=caller length=1000 airs-in=3800",
+    "phrase 3 who=host length=1200 airs-in=5300",
+    "ok",
+  ]
+  expect call.lines_for(call.assistant) == []
+  expect call.ask("held 1") == ["error bad-command"]
+}
+
+test "`held` lists a phrase that has begun to air, and not one that has wholly aired" {
+  var call = after_exchange(150)
+  expect call.ask("held") == [
+    "phrase 2 who=caller length=1000 airs-in=0",
+    "phrase 3 who=host length=1200 airs-in=1300",
+    "ok",
+  ]
+}
+
+test "a phrase that's on air in a gap between its words airs in no time" {
+  var call = Call(50)
+  call.say(:host, speech(1000, 5) + quiet(10) + speech(2000, 40))
+  expect call.ask("held") == ["phrase 1 who=host length=1100 airs-in=0", "ok"]
+}
+
+test "a phrase is one speaker's only if just their own frames count as speech" {
+  (host, caller, who) =
+    each((200, 199, "host"), (199, 200, "caller"), (200, 200, "both"), (100, 100, "both"))
+  var call = Call()
+  call.host.send(host, edit call.studio)
+  call.caller.send(caller, edit call.studio)
+  call.tick()
+  expect call.ask("held") == ["phrase 1 who={who} length=20 airs-in=2980", "ok"]
+}
+
+test "a phrase that begins while muted gets no number" {
+  var call = Call()
+  call.say(:host, speech(1000, 5) + quiet(15))
+  call.studio.hear(call.host.client, samples.frame(2000))
+  call.dump()
+  call.say(:host, speech(2001, 5) + quiet(20))
+  call.say(:caller, speech(3000, 5))
+  expect call.ask("held") == ["phrase 2 who=caller length=100 airs-in=2900", "ok"]
 }

@@ -5,6 +5,7 @@
 must only panic explicitly
 
 import ./countdown { Countdown }
+import ./phrase_log { PhraseLog, PhraseNumber, Who }
 import ./phrases { Heard, Part, PhraseFinder }
 import ./sound { Frame }
 import ./transcript { Transcript }
@@ -27,11 +28,15 @@ type Pacing = keep | repeat | skip | merge
 
 pub data Dump { removed: Int, aired: Int }
 
+// A phrase that has a word in the delay. `airs_in` is 0 once its first word has aired.
+pub data HeldPhrase { number: PhraseNumber, who: Who, length: Int, airs_in: Size }
+
 pub type DelayLine {
   pub readonly full_delay: Delay,
   held: Deque<Slot>,
   now: Size = 0,
   finder: PhraseFinder = PhraseFinder(),
+  log: PhraseLog = PhraseLog(),
   intake: Intake = :open,
   last_aired: AiredPhrase? = none,
   countdown: Countdown? = none,
@@ -101,6 +106,24 @@ pub fn DelayLine.is_in_phrase(self) -> Bool { @finder.is_in_phrase() }
 
 pub fn DelayLine.ticks_to_news(self) -> Size? { @countdown?.ticks_left }
 
+// Returns the oldest first.
+pub fn DelayLine.held_phrases(self) -> List<HeldPhrase> {
+  var first_words = Map<Size, Size>()  // each phrase's place in the line, by its start
+  for at, slot in @held {
+    if slot.phrase is some(start) and not first_words.has(start) { first_words[start] = at }
+  }
+
+  @log.recent.filter_map(phrase => {
+    ahead = try first_words.get(phrase.start)
+    HeldPhrase {
+      number: try phrase.number,
+      who: phrase.who(),
+      length: phrase.length(),
+      airs_in: if phrase.aired > 0 { 0 } else { ahead },
+    }
+  })
+}
+
 // Takes in what's being said now, and returns what goes on air now.
 pub fn DelayLine.tick(edit self, frame: Frame, heard: Heard) -> Frame {
   spec is_silenced = old @stays_muted()
@@ -146,7 +169,7 @@ pub fn DelayLine.tick(edit self, frame: Frame, heard: Heard) -> Frame {
   claim @is_muted() == (is_silenced or old @ticks_to_news() == 1)
   claim if old @intake is :closed { @intake is :closed }
   claim if is_silenced and @intake is not :closed { @intake == old @intake }
-  claim if heard == Heard {} {
+  claim if not (heard.is_speech or heard.is_missing or heard.precedes_lost_words) {
     @finder.ticks_to_pause() == max(old @finder.ticks_to_pause() - 1, 0)
   }
 
@@ -154,6 +177,7 @@ pub fn DelayLine.tick(edit self, frame: Frame, heard: Heard) -> Frame {
   @now += 1
   @said = proof_only(@said.after_tick(spoken, is_muted: is_silenced))
   part = @finder.hear(@now, if @intake is :closed { Heard {} } else { heard })
+  @log.note_tick(@now, part, heard, is_muted: @intake is not :open)
   slot = slot_for(frame, part, @now, is_muted: @intake is not :open)
   left = @countdown.map(before => before.after_tick())
 
@@ -164,7 +188,9 @@ pub fn DelayLine.tick(edit self, frame: Frame, heard: Heard) -> Frame {
   aired = @held.remove(0)
   @on_air = proof_only(aired)
   if aired.phrase is some(phrase) {
-    @last_aired = AiredPhrase { phrase, length: aired.said_at - phrase + 1 }
+    length = aired.said_at - phrase + 1
+    @last_aired = AiredPhrase { phrase, length }
+    @log.note_aired(phrase, length)
     @aired_speech = proof_only(@aired_speech + [aired])
   }
 

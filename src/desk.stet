@@ -1,6 +1,6 @@
 // What a producer can ask for, and what producers are told.
 import ./clients { ClientId }
-import ./delay_line { Delay, Dump }
+import ./delay_line { Delay, Dump, HeldPhrase }
 
 pub type CallerName = Text where 1 <= it.size <= 32 and it.bytes.all(byte => byte is '!'..='~')
 
@@ -9,6 +9,7 @@ pub type NewsSeconds = Int where 0 <= it <= 24 * 60 * 60
 pub type Command =
   | put_on_air(ClientId)
   | drop(ClientId)
+  | list_held
   | dump
   | resume
   | schedule_news(NewsSeconds)
@@ -27,6 +28,7 @@ pub type Notice =
   | waiting(id: ClientId, name: CallerName)
   | on_air(id: ClientId, name: CallerName)
   | gone(ClientId)
+  | held(HeldPhrase)
   | dumped(Dump)
   | margin_lost
   | margin_restored

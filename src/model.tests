@@ -1,9 +1,10 @@
 // A slow, plain studio, written from README.md and NOTES.md, that says exactly what every client is
-// sent. It shares no rule or constant with the real one. It marks no phrases either: it keeps all
-// that was said, and looks back through that at each dump.
+// sent. It shares no rule or constant with the real one. It marks no frames either: it keeps all
+// that was said, and looks back through that at each command.
 import ./clients { ClientId, Message, Outbox }
-import ./delay_line { Dump }
+import ./delay_line { Dump, HeldPhrase }
 import ./desk { CallerName, Command, Notice, Refusal, Status }
+import ./phrase_log { Who }
 import ./samples
 import ./sound { Frame }
 import ./studio { Arrival }
@@ -30,6 +31,14 @@ fn Voice.next(edit self) -> Sample {
 // A frame in the delay, and the ticks whose sound is in it.
 data Held { frame: Frame, ticks: List<Int> }
 
+// Every tick for which a phrase has lasted, those with its words, and who was loud enough in any.
+data Phrase {
+  is_numbered: Bool,
+  ticks: List<Int> = [],
+  words: List<Int> = [],
+  speakers: Set<Who> = Set(),
+}
+
 data News { at: Int, pace: Int }
 
 type Mute = open | dumped(waiting_until: Int) | for_news
@@ -41,6 +50,8 @@ pub type PlainStudio {
   spoken: List<Int> = [],  // the ticks with speech since the last resume, muted or not
   words: List<Int> = [],   // the ticks with speech that was let in and hasn't been dumped
   resumes: List<Int> = [],
+  phrases: List<Phrase> = [],
+  aired: Set<Int> = Set(),             // the ticks whose sound has left the delay
   losses: Set<Int> = Set(),            // the ticks just after which words were lost
   missing: Set<Int> = Set(),           // the ticks at which a speaker's frame hadn't come
   missed: Map<ClientId, Int> = Map(),  // how many in a row, for each who has sent a frame on air
@@ -176,9 +187,20 @@ pub fn PlainStudio.tick(edit self, was_held_up: Bool) {
   is_speech = (is_loud(live) or (was_held_up and not has_paused)) and @mute is not :for_news
   if is_speech { @spoken.push(@now) }
   if is_speech and @mute is :open { @words.push(@now) }
+  if is_speech and has_paused { @phrases.push(Phrase { is_numbered: @mute is :open }) }
+  if is_speech or not has_paused {
+    edit phrase = @phrases[@phrases.size - 1]
+    phrase.ticks.push(@now)
+    if is_speech and @mute is :open { phrase.words.push(@now) }
+    if is_loud(host.value) { phrase.speakers.add(:host) }
+    if is_loud(caller.value) { phrase.speakers.add(:caller) }
+  }
+
   is_pause = (has_paused and not is_speech) or @mute is :dumped(_)
   @take_in(if @mute is :open { live } else { 0 }, is_pause)
-  @send_to_all(:transmitter, :sound(@held.remove(0).frame))
+  leaving = @held.remove(0)
+  @aired.extend(leaving.ticks)
+  @send_to_all(:transmitter, :sound(leaving.frame))
 
   if @news?.at == @now {
     expect @held.is_empty()
@@ -219,6 +241,7 @@ fn PlainStudio.carry_out(edit self, producer: ClientId, command: Command) -> Ref
       @announce(:on_air(id, name))
     }
     :drop(id) => if @caller_name(id) is none { return :no_such_caller } else { @hang_up(id) }
+    :list_held => @list_held(producer)
     :dump => @dump()
     :resume => {
       if @mute is :open { return :not_muted }
@@ -236,6 +259,26 @@ fn PlainStudio.carry_out(edit self, producer: ClientId, command: Command) -> Ref
   }
 
   none
+}
+
+fn PlainStudio.numbered_phrases(self) -> List<Phrase> {
+  @phrases.filter(phrase => phrase.is_numbered)
+}
+
+fn Held.has_any(self, ticks: [Int]) -> Bool { @ticks.any(tick => ticks.has(tick)) }
+
+fn PlainStudio.list_held(edit self, producer: ClientId) {
+  for i, phrase in @numbered_phrases() {
+    ahead = @held.find_where(held => held.has_any(phrase.words)) else continue
+    listed = HeldPhrase {
+      number: i + 1,
+      who: if phrase.speakers.keys() is [only] { only } else { :both },
+      length: phrase.words[phrase.words.size - 1] - phrase.words[0] + 1,
+      airs_in: if @aired.has(phrase.words[0]) { 0 } else { ahead },
+    }
+
+    @send(producer, :notice(:held(listed)))
+  }
 }
 
 fn PlainStudio.dump(edit self) {

@@ -1,5 +1,6 @@
 // The lines that clients send, and the bytes that they're sent. README.md describes both.
 import ./clients { ClientId, Message }
+import ./delay_line { HeldPhrase }
 import ./desk { CallerName, Command, NewsSeconds, Notice, Status }
 import ./sound
 import ./studio { Arrival }
@@ -22,6 +23,7 @@ pub fn parse_command(line: [u8]) -> Command? {
   match (try line.utf8()).words().list() {
     ["take", id] => :put_on_air(try parse_id(id))
     ["drop", id] => :drop(try parse_id(id))
+    ["held"] => :list_held
     ["dump"] => :dump
     ["resume"] => :resume
     ["news", "off"] => :cancel_news
@@ -49,12 +51,18 @@ fn describe(notice: Notice) -> Text {
     :waiting(id, name) => "waiting {id} {name}"
     :on_air(id, name) => "on-air {id} {name}"
     :gone(id) => "gone {id}"
+    :held(phrase) => describe_held(phrase)
     :dumped(dump) => "dumped removed={to_ms(dump.removed)} aired={to_ms(dump.aired)}"
     :margin_lost => "margin lost"
     :margin_restored => "margin restored"
     :news_started => "news started"
     :status(status) => describe_status(status)
   }
+}
+
+fn describe_held(phrase: HeldPhrase) -> Text {
+  times = "length={to_ms(phrase.length)} airs-in={to_ms(phrase.airs_in)}"
+  "phrase {phrase.number} who={phrase.who.name} {times}"
 }
 
 fn describe_status(status: Status) -> Text {

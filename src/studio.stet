@@ -233,6 +233,8 @@ pub fn Studio.tick(edit self, was_held_up: Bool) {
     is_speech: sound.is_speech(live, @speech_level) or (was_held_up and @line.is_in_phrase()),
     is_missing,
     precedes_lost_words: host.precedes_lost_words or caller.precedes_lost_words,
+    has_host_speech: sound.is_speech(host.frame, @speech_level),
+    has_caller_speech: sound.is_speech(caller.frame, @speech_level),
   }
 
   is_last_before_news = @line.ticks_to_news() == 1
@@ -298,6 +300,7 @@ fn Studio.carry_out(edit self, producer: ClientId, command: Command?) fails Refu
   match command else fail Refusal.bad_command {
     :put_on_air(id) => @put_on_air(id)
     :drop(id) => if @callers.has(id) { @end_call(id) } else { fail Refusal.no_such_caller }
+    :list_held => @list_held(producer)
     :dump => @dump()
     :resume => @resume()
     :schedule_news(seconds) => {
@@ -323,6 +326,12 @@ fn Studio.end_call(edit self, id: ClientId) {
   if @on_air == id { @on_air = none }
   @clients.hang_up(id)
   @announce(:gone(id))
+}
+
+fn Studio.list_held(edit self, producer: ClientId) {
+  proved require @clients.role_of(producer) == :producer
+
+  for phrase in @line.held_phrases() { @clients.send(producer, :notice(:held(phrase))) }
 }
 
 fn Studio.dump(edit self) {

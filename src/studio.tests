@@ -254,6 +254,7 @@ type Cue =
   | redial(Speaker)
   | put_on_air(Speaker)
   | drop(Speaker)
+  | list_held
   | dump
   | resume
   | news(SecondsToNews)
@@ -332,6 +333,7 @@ fn Rehearsal.play(edit self, cue: Cue) {
     }
     :put_on_air(speaker) => @command(:put_on_air(@speakers[speaker]))
     :drop(speaker) => @command(:drop(@speakers[speaker]))
+    :list_held => @command(:list_held)
     :dump => @command(:dump)
     :resume => @command(:resume)
     :news(seconds) => @command(:schedule_news(seconds))
@@ -346,6 +348,7 @@ fn rehearse(cues: [Cue]) {
   var rehearsal = Rehearsal()
   for cue in cues { rehearsal.play(cue) }
   rehearsal.play(:status)
+  rehearsal.play(:list_held)
   rehearsal.play(:long_pause)
 }
 
