@@ -43,6 +43,7 @@ A listener that falls ten seconds behind is cut off, and is on time again when i
 | `take ID` | Puts a waiting caller on air | `no-such-caller`, `caller-on-air`, `no-margin` |
 | `drop ID` | Hangs up on a caller. It dumps nothing | `no-such-caller` |
 | `held` | Gives a line such as `phrase 2 who=caller length=1000 airs-in=3800` for each phrase that has a word in the delay, oldest first | |
+| `cut N` | Removes what's held of phrase N, and nothing else. If it's still under way, its rest is muted | `no-such-phrase`, if that number hasn't been given or its phrase ended over two minutes ago |
 | `dump` | Removes everything from the start of the latest phrase, and mutes the rest of that phrase. Each further `dump` goes back one more | |
 | `news SECONDS` | Ends the show that long from now, up to a day | `too-soon`, if that's 0 or under twice the present delay |
 | `news off` | Cancels that | |
@@ -57,6 +58,7 @@ Every producer gets these notices as they happen. Times in notices, in `held` an
 |-|-|
 | `waiting ID NAME`, `on-air ID NAME`, `gone ID` | A caller has rung, gone on air or left |
 | `dumped removed=1200 aired=300` | The delay is 1.2 s shorter, and the phrase's first 0.3 s had already aired |
+| `cut 2 removed=1200 aired=300` | The same, for a cut of phrase 2 |
 | `margin lost`, `margin restored` | Whether the full delay is there, so that a new caller may go on air |
 | `news started` | The show has ended |
 

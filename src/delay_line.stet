@@ -13,8 +13,19 @@ import ./transcript { Transcript }
 pub type Delay = Int where 1 <= it <= 60 * sound.ticks_per_second
 
 // A frame, the tick at which it was said, and its phrase if it's speech. `ends_at` is the last tick
-// whose sound is in it, which is later if it has been merged with a quiet frame.
-data Slot { frame: Frame, said_at: Size, phrase: Size? = none, ends_at: ProofOnly<Size> }
+// whose sound is in it, which is later if it has been merged with a quiet frame. It `is_filler` if
+// it's silence that the line started with, or took in while it was muted.
+data Slot {
+  frame: Frame,
+  said_at: Size,
+  phrase: Size? = none,
+  is_filler: Bool = false,
+  ends_at: ProofOnly<Size>,
+}
+
+fn filler(now: Size) -> Slot {
+  Slot { frame: sound.silence, said_at: now, is_filler: true, ends_at: proof_only(now) }
+}
 
 // The latest phrase to have reached the air, and how much of it has, up to its last word so far.
 data AiredPhrase { phrase: Size, length: Int }
@@ -72,17 +83,17 @@ pub type DelayLine {
   claim every method { @full_delay == old @full_delay }
 
   // Nothing else touches the sound that's held, or moves the news.
-  claim every method except [tick, dump] { @held == old @held }
+  claim every method except [tick, dump, cut, remove_said] { @held == old @held }
   claim every method except [tick, schedule_news, cancel_news] { @countdown == old @countdown }
 
   // Nor does anything else rewrite the past.
   claim every method except [tick, resume] { @said == old @said }
   claim every method except [tick] { @aired_speech == old @aired_speech }
-  claim every method except [dump] { @dumped_ticks == old @dumped_ticks }
+  claim every method except [dump, cut, remove_said] { @dumped_ticks == old @dumped_ticks }
 
 // The line starts full of silence, so even the show's first words are held for the full delay.
 pub fn DelayLine.new(full_delay: Delay) -> DelayLine {
-  blank = Slot { frame: sound.silence, said_at: 0, ends_at: proof_only(0) }
+  blank = filler(0)
   DelayLine {
     full_delay,
     held: Deque.of(List.filled(full_delay, blank)),
@@ -205,9 +216,9 @@ pub fn DelayLine.tick(edit self, frame: Frame, heard: Heard) -> Frame {
 }
 
 fn slot_for(frame: Frame, part: Part, now: Size, is_muted: Bool) -> Slot {
-  blank = Slot { frame: sound.silence, said_at: now, ends_at: proof_only(now) }
-  if is_muted { return blank }
-  Slot { ..blank, frame, phrase: if part is :speech(phrase) { phrase } else { none } }
+  if is_muted { return filler(now) }
+  phrase = if part is :speech(start) { start } else { none }
+  Slot { frame, said_at: now, phrase, ends_at: proof_only(now) }
 }
 
 // The delay that pauses are lengthened or cut to reach.
@@ -295,6 +306,25 @@ pub fn DelayLine.dump(edit self, in_transit: Size) -> Dump {
 
   aired = if @last_aired is some(last) and last.phrase == phrase { last.length } else { 0 }
   Dump { removed: delay_before - @held.size, aired }
+}
+
+// Removes what's held of one phrase, and mutes whatever is still to come of it. Returns none if no
+// recent phrase has that number.
+pub fn DelayLine.cut(edit self, number: PhraseNumber) -> Dump? {
+  phrase = try @log.find(number)
+
+  // Frames in transit aren't muted, as they are by a dump, since they may begin the next phrase.
+  is_under_way = @finder.is_in_phrase() and @finder.start == phrase.start
+  if is_under_way and @intake is :open { @intake = :dumping(@now) }
+  Dump { removed: @remove_said(phrase.start, phrase.end), aired: phrase.aired }
+}
+
+// Removes what was said from tick `first` to tick `last`, and returns how many frames that was.
+// Filler stays, since it's the delay that has been rebuilt.
+fn DelayLine.remove_said(edit self, first: Int, last: Int) -> Int {
+  delay_before = @held.size
+  @held.retain(slot => slot.is_filler or not (first <= slot.said_at <= last))
+  delay_before - @held.size
 }
 
 // With no speech held, the producer is too late, and the phrase is the one that aired last. If

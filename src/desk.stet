@@ -1,6 +1,7 @@
 // What a producer can ask for, and what producers are told.
 import ./clients { ClientId }
 import ./delay_line { Delay, Dump, HeldPhrase }
+import ./phrase_log { PhraseNumber }
 
 pub type CallerName = Text where 1 <= it.size <= 32 and it.bytes.all(byte => byte is '!'..='~')
 
@@ -10,13 +11,21 @@ pub type Command =
   | put_on_air(ClientId)
   | drop(ClientId)
   | list_held
+  | cut(PhraseNumber)
   | dump
   | resume
   | schedule_news(NewsSeconds)
   | cancel_news
   | status
 
-pub type Refusal = bad_command | no_such_caller | caller_on_air | no_margin | not_muted | too_soon
+pub type Refusal =
+  | bad_command
+  | no_such_caller
+  | no_such_phrase
+  | caller_on_air
+  | no_margin
+  | not_muted
+  | too_soon
 
 // The times are in ticks.
 pub data Status { delay: Size, full_delay: Delay, is_muted: Bool, to_news: Size? }
@@ -29,6 +38,7 @@ pub type Notice =
   | on_air(id: ClientId, name: CallerName)
   | gone(ClientId)
   | held(HeldPhrase)
+  | cut(number: PhraseNumber, dump: Dump)
   | dumped(Dump)
   | margin_lost
   | margin_restored

@@ -32,7 +32,7 @@ fn Voice.next(edit self) -> Sample {
 data Held { frame: Frame, ticks: List<Int> }
 
 // Every tick for which a phrase has lasted, those with its words, and who was loud enough in any.
-data Phrase {
+pub data Phrase {
   is_numbered: Bool,
   ticks: List<Int> = [],
   words: List<Int> = [],
@@ -51,6 +51,7 @@ pub type PlainStudio {
   words: List<Int> = [],   // the ticks with speech that was let in and hasn't been dumped
   resumes: List<Int> = [],
   phrases: List<Phrase> = [],
+  let_in: Set<Int> = Set(),            // the ticks that weren't muted
   aired: Set<Int> = Set(),             // the ticks whose sound has left the delay
   losses: Set<Int> = Set(),            // the ticks just after which words were lost
   missing: Set<Int> = Set(),           // the ticks at which a speaker's frame hadn't come
@@ -187,6 +188,7 @@ pub fn PlainStudio.tick(edit self, was_held_up: Bool) {
   is_speech = (is_loud(live) or (was_held_up and not has_paused)) and @mute is not :for_news
   if is_speech { @spoken.push(@now) }
   if is_speech and @mute is :open { @words.push(@now) }
+  if @mute is :open { @let_in.add(@now) }
   if is_speech and has_paused { @phrases.push(Phrase { is_numbered: @mute is :open }) }
   if is_speech or not has_paused {
     edit phrase = @phrases[@phrases.size - 1]
@@ -242,6 +244,7 @@ fn PlainStudio.carry_out(edit self, producer: ClientId, command: Command) -> Ref
     }
     :drop(id) => if @caller_name(id) is none { return :no_such_caller } else { @hang_up(id) }
     :list_held => @list_held(producer)
+    :cut(number) => return @cut(number)
     :dump => @dump()
     :resume => {
       if @mute is :open { return :not_muted }
@@ -261,7 +264,7 @@ fn PlainStudio.carry_out(edit self, producer: ClientId, command: Command) -> Ref
   none
 }
 
-fn PlainStudio.numbered_phrases(self) -> List<Phrase> {
+pub fn PlainStudio.numbered_phrases(self) -> List<Phrase> {
   @phrases.filter(phrase => phrase.is_numbered)
 }
 
@@ -281,15 +284,40 @@ fn PlainStudio.list_held(edit self, producer: ClientId) {
   }
 }
 
+fn PlainStudio.aired_of(self, phrase: Phrase) -> Int {
+  last = phrase.words.last_where(tick => @aired.has(tick)) else return 0
+  last - phrase.words[0] + 1
+}
+
+// Returns how many frames that was.
+fn PlainStudio.remove(edit self, gone: [Held]) -> Int {
+  @held.retain(held => not gone.any(other => other.ticks == held.ticks))
+  @words.retain(tick => not gone.any(held => held.ticks.has(tick)))
+  gone.size
+}
+
+fn PlainStudio.cut(edit self, number: Int) -> Refusal? {
+  phrase = @numbered_phrases().get(number - 1) else return :no_such_phrase
+  last_tick = phrase.ticks[phrase.ticks.size - 1]
+  if @now - last_tick > 120 * 50 { return :no_such_phrase }
+
+  own_ticks = phrase.ticks.filter(tick => @let_in.has(tick))
+  other_words = @words.filter(tick => not phrase.words.has(tick))
+  removed = @remove(@held.filter(held => held.has_any(own_ticks) and not held.has_any(other_words)))
+  @announce(:cut(number, Dump { removed, aired: @aired_of(phrase) }))
+
+  goes_on = @spoken.last().map(tick => not @has_pause_between(tick, @now + 1)) else false
+  if last_tick == @now and goes_on and @mute is :open { @mute = :dumped(@now) }
+  none
+}
+
 fn PlainStudio.dump(edit self) {
   start = @latest_phrase_start()
-  removed = @held.filter(held => held.ticks.any(tick => tick >= start))
-  @held.retain(held => held.ticks.all(tick => tick < start))
-  @words.retain(tick => not removed.any(held => held.ticks.has(tick)))
+  removed = @remove(@held.filter(held => held.ticks.any(tick => tick >= start)))
 
   // Whatever is left of the phrase has aired.
   aired = if @words.last() is some(last) and last >= start { last - start + 1 } else { 0 }
-  @announce(:dumped(Dump { removed: removed.size, aired }))
+  @announce(:dumped(Dump { removed, aired }))
   if @mute is not :for_news {
     @mute = :dumped(@now + max(@host_voice.waiting.size, @caller_voice.waiting.size))
   }

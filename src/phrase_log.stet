@@ -57,3 +57,8 @@ pub fn PhraseLog.note_aired(edit self, start: Size, length: Size) {
     phrase.aired = length
   }
 }
+
+// Returns none if the number hasn't been given, or its phrase has been forgotten.
+pub fn PhraseLog.find(self, number: PhraseNumber) -> Phrase? {
+  @recent.first_where(phrase => phrase.number == number)
+}

@@ -1,6 +1,6 @@
 // The lines that clients send, and the bytes that they're sent. README.md describes both.
 import ./clients { ClientId, Message }
-import ./delay_line { HeldPhrase }
+import ./delay_line { Dump, HeldPhrase }
 import ./desk { CallerName, Command, NewsSeconds, Notice, Status }
 import ./sound
 import ./studio { Arrival }
@@ -24,6 +24,7 @@ pub fn parse_command(line: [u8]) -> Command? {
     ["take", id] => :put_on_air(try parse_id(id))
     ["drop", id] => :drop(try parse_id(id))
     ["held"] => :list_held
+    ["cut", number] => :cut(try number.parse_size_clamped())  // Any run of digits is a number.
     ["dump"] => :dump
     ["resume"] => :resume
     ["news", "off"] => :cancel_news
@@ -52,7 +53,8 @@ fn describe(notice: Notice) -> Text {
     :on_air(id, name) => "on-air {id} {name}"
     :gone(id) => "gone {id}"
     :held(phrase) => describe_held(phrase)
-    :dumped(dump) => "dumped removed={to_ms(dump.removed)} aired={to_ms(dump.aired)}"
+    :cut(number, dump) => "cut {number} {describe_dump(dump)}"
+    :dumped(dump) => "dumped {describe_dump(dump)}"
     :margin_lost => "margin lost"
     :margin_restored => "margin restored"
     :news_started => "news started"
@@ -64,6 +66,8 @@ fn describe_held(phrase: HeldPhrase) -> Text {
   times = "length={to_ms(phrase.length)} airs-in={to_ms(phrase.airs_in)}"
   "phrase {phrase.number} who={phrase.who.name} {times}"
 }
+
+fn describe_dump(dump: Dump) -> Text { "removed={to_ms(dump.removed)} aired={to_ms(dump.aired)}" }
 
 fn describe_status(status: Status) -> Text {
   muted = if status.is_muted { "yes" } else { "no" }

@@ -6,6 +6,7 @@ import ./clients { ClientId, Clients, Message, Outbox, Role }
 import ./delay_line { Delay, DelayLine }
 import ./desk { CallerName, Command, Notice, Refusal, Status }
 import ./microphone { Microphone }
+import ./phrase_log { PhraseNumber }
 import ./phrases { Heard }
 import ./sound { Frame, Level }
 
@@ -59,7 +60,9 @@ pub type Studio {
   }
 
   // Only a tick or a command changes the delay line.
-  claim every method except [tick, obey, carry_out, dump, resume] { identical(@line, old @line) }
+  claim every method except [tick, obey, carry_out, cut, dump, resume] {
+    identical(@line, old @line)
+  }
   claim every method { @line.full_delay == old @line.full_delay }
 
   // Only these change who is speaking, and each claims how.
@@ -301,6 +304,7 @@ fn Studio.carry_out(edit self, producer: ClientId, command: Command?) fails Refu
     :put_on_air(id) => @put_on_air(id)
     :drop(id) => if @callers.has(id) { @end_call(id) } else { fail Refusal.no_such_caller }
     :list_held => @list_held(producer)
+    :cut(number) => @cut(number)
     :dump => @dump()
     :resume => @resume()
     :schedule_news(seconds) => {
@@ -332,6 +336,11 @@ fn Studio.list_held(edit self, producer: ClientId) {
   proved require @clients.role_of(producer) == :producer
 
   for phrase in @line.held_phrases() { @clients.send(producer, :notice(:held(phrase))) }
+}
+
+fn Studio.cut(edit self, number: PhraseNumber) fails Refusal {
+  dump = @line.cut(number) else fail Refusal.no_such_phrase
+  @announce(:cut(number, dump))
 }
 
 fn Studio.dump(edit self) {

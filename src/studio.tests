@@ -243,6 +243,9 @@ type Voice = nothing | silence | murmur | speech | shout
 // The wind-down takes 26 s, so this reaches to either side of it.
 type SecondsToNews = Int where 0 <= it <= 28
 
+// A cut names one of the latest phrases, or the next number to be given.
+type PhrasesBack = Int where -1 <= it <= 3
+
 type Cue =
   | talk(host: Voice, callers: Voice, Length)
   | talk_in_bursts(Speaker, Voice, Length)  // Each burst is as late as it's long.
@@ -255,6 +258,7 @@ type Cue =
   | put_on_air(Speaker)
   | drop(Speaker)
   | list_held
+  | cut(PhrasesBack)
   | dump
   | resume
   | news(SecondsToNews)
@@ -334,6 +338,7 @@ fn Rehearsal.play(edit self, cue: Cue) {
     :put_on_air(speaker) => @command(:put_on_air(@speakers[speaker]))
     :drop(speaker) => @command(:drop(@speakers[speaker]))
     :list_held => @command(:list_held)
+    :cut(back) => @command(:cut(max(@studio.plain.numbered_phrases().size - back, 0)))
     :dump => @command(:dump)
     :resume => @command(:resume)
     :news(seconds) => @command(:schedule_news(seconds))
@@ -437,6 +442,17 @@ test "a dump takes a phrase's first word, even if it was merged with the quiet b
     :talk(:murmur, :nothing, 15),
     :talk(:speech, :nothing, 5),
     :dump,
+  ])
+}
+
+test "a cut is exact about the frames that the wind-down has merged, within and between phrases" {
+  rehearse([
+    :news(2),
+    :talk(:speech, :nothing, each(1..=4)),
+    :talk(:murmur, :nothing, each(15, 16, 18)),
+    :talk(:speech, :nothing, each(1, 2, 5)),
+    :list_held,
+    :cut(each(0, 1)),
   ])
 }
 
