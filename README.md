@@ -45,12 +45,20 @@ A listener that falls ten seconds behind is cut off, and is on time again when i
 | `held` | Gives a line such as `phrase 2 who=caller length=1000 airs-in=3800` for each phrase that has a word in the delay, oldest first | |
 | `cut N` | Removes what's held of phrase N, and nothing else. If it's still under way, its rest is muted | `no-such-phrase`, if that number hasn't been given or its phrase ended over two minutes ago |
 | `dump` | Removes everything from the start of the latest phrase, and mutes the rest of that phrase. Each further `dump` goes back one more | |
+| `dump SECONDS` | Removes everything that was said in the last 1 to 60 seconds, going back to the start of a phrase that was under way when they began. It mutes as `dump` does, and `aired` is the total for the phrases that it reached | |
 | `news SECONDS` | Ends the show that long from now, up to a day | `too-soon`, if that's 0 or under twice the present delay |
 | `news off` | Cancels that | |
 | `resume` | Stops muting, after the news or in the middle of a dumped phrase | `not-muted` |
 | `status` | Gives the `status` line above, and a `waiting` or `on-air` line for each caller | |
 
 Phrases are numbered from 1 as they begin. In a `phrase` line, `who` is `host`, `caller` or `both`, `length` runs from the first word to the latest, and `airs-in` is how much is held ahead of the first word, or 0 once that has aired.
+
+**Which to use**
+- **`held`, then `cut N`,** when there's time to look. It takes just the remark that you mean, and whoever has spoken since goes on unbroken.
+- **`dump SECONDS`** when there isn't. Allow for the time that you took to react. It also takes everything that has been said since.
+- **`dump`** only while the remark is still the latest phrase. If someone has begun another, it takes that one instead.
+
+It's safe for two producers to send the same `cut` or `dump SECONDS`, since a repeat reaches no further back, and leaves the silence that muting has put in. A second plain `dump` takes one more phrase.
 
 Every producer gets these notices as they happen. Times in notices, in `held` and in `status` are in milliseconds.
 

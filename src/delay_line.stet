@@ -5,7 +5,7 @@
 must only panic explicitly
 
 import ./countdown { Countdown }
-import ./phrase_log { PhraseLog, PhraseNumber, Who }
+import ./phrase_log { PhraseLog, PhraseNumber, Reach, Who }
 import ./phrases { Heard, Part, PhraseFinder }
 import ./sound { Frame }
 import ./transcript { Transcript }
@@ -83,13 +83,15 @@ pub type DelayLine {
   claim every method { @full_delay == old @full_delay }
 
   // Nothing else touches the sound that's held, or moves the news.
-  claim every method except [tick, dump, cut, remove_said] { @held == old @held }
+  claim every method except [tick, dump, dump_last, cut, remove_said] { @held == old @held }
   claim every method except [tick, schedule_news, cancel_news] { @countdown == old @countdown }
 
   // Nor does anything else rewrite the past.
   claim every method except [tick, resume] { @said == old @said }
   claim every method except [tick] { @aired_speech == old @aired_speech }
-  claim every method except [dump, cut, remove_said] { @dumped_ticks == old @dumped_ticks }
+  claim every method except [dump, dump_last, cut, remove_said] {
+    @dumped_ticks == old @dumped_ticks
+  }
 
 // The line starts full of silence, so even the show's first words are held for the full delay.
 pub fn DelayLine.new(full_delay: Delay) -> DelayLine {
@@ -306,6 +308,22 @@ pub fn DelayLine.dump(edit self, in_transit: Size) -> Dump {
 
   aired = if @last_aired is some(last) and last.phrase == phrase { last.length } else { 0 }
   Dump { removed: delay_before - @held.size, aired }
+}
+
+// Removes all that was said in that many ticks up to now, and the start of a phrase that was under
+// way when they began. It mutes as `dump` does.
+pub fn DelayLine.dump_last(edit self, ticks: Reach, in_transit: Size) -> Dump {
+  first_tick = @now - ticks + 1
+  var start = first_tick, aired = 0
+  for phrase in @log.recent {
+    if phrase.end >= first_tick {
+      start = min(start, phrase.start)
+      aired += phrase.aired
+    }
+  }
+
+  if @intake is not :closed { @intake = :dumping(@now + in_transit) }
+  Dump { removed: @remove_said(start, @now), aired }
 }
 
 // Removes what's held of one phrase, and mutes whatever is still to come of it. Returns none if no

@@ -7,12 +7,15 @@ pub type CallerName = Text where 1 <= it.size <= 32 and it.bytes.all(byte => byt
 
 pub type NewsSeconds = Int where 0 <= it <= 24 * 60 * 60
 
+pub type DumpSeconds = Int where 1 <= it <= 60
+
 pub type Command =
   | put_on_air(ClientId)
   | drop(ClientId)
   | list_held
   | cut(PhraseNumber)
   | dump
+  | dump_last(DumpSeconds)
   | resume
   | schedule_news(NewsSeconds)
   | cancel_news

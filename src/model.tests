@@ -246,6 +246,7 @@ fn PlainStudio.carry_out(edit self, producer: ClientId, command: Command) -> Ref
     :list_held => @list_held(producer)
     :cut(number) => return @cut(number)
     :dump => @dump()
+    :dump_last(seconds) => @dump_last(seconds)
     :resume => {
       if @mute is :open { return :not_muted }
       (@mute, @spoken) = (:open, [])
@@ -317,7 +318,19 @@ fn PlainStudio.dump(edit self) {
 
   // Whatever is left of the phrase has aired.
   aired = if @words.last() is some(last) and last >= start { last - start + 1 } else { 0 }
-  @announce(:dumped(Dump { removed, aired }))
+  @finish_dump(Dump { removed, aired })
+}
+
+fn PlainStudio.dump_last(edit self, seconds: Int) {
+  ticks = List.filled_by(seconds * 50, back => @now - back)
+  reached = @phrases.filter(phrase => phrase.ticks.any(tick => ticks.has(tick)))
+  said = Set.of(ticks + reached.flat_map(phrase => phrase.ticks)).intersection(@let_in)
+  removed = @remove(@held.filter(held => held.ticks.any(tick => said.has(tick))))
+  @finish_dump(Dump { removed, aired: reached.sum(phrase => @aired_of(phrase)) })
+}
+
+fn PlainStudio.finish_dump(edit self, dump: Dump) {
+  @announce(:dumped(dump))
   if @mute is not :for_news {
     @mute = :dumped(@now + max(@host_voice.waiting.size, @caller_voice.waiting.size))
   }

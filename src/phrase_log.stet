@@ -10,6 +10,9 @@ const memory = 2 * 60 * sound.ticks_per_second
 
 pub type PhraseNumber = Size
 
+// A time back from now that's short enough for all of its phrases to be remembered.
+pub type Reach = Int where 1 <= it <= memory
+
 pub type Who = host | caller | both
 
 pub data Phrase {

@@ -1,7 +1,7 @@
 // The lines that clients send, and the bytes that they're sent. README.md describes both.
 import ./clients { ClientId, Message }
 import ./delay_line { Dump, HeldPhrase }
-import ./desk { CallerName, Command, NewsSeconds, Notice, Status }
+import ./desk { CallerName, Command, DumpSeconds, NewsSeconds, Notice, Status }
 import ./sound
 import ./studio { Arrival }
 
@@ -26,6 +26,7 @@ pub fn parse_command(line: [u8]) -> Command? {
     ["held"] => :list_held
     ["cut", number] => :cut(try number.parse_size_clamped())  // Any run of digits is a number.
     ["dump"] => :dump
+    ["dump", seconds] => :dump_last(try DumpSeconds.of(try seconds.parse_digits(10)))
     ["resume"] => :resume
     ["news", "off"] => :cancel_news
     ["news", seconds] => :schedule_news(try NewsSeconds.of(try seconds.parse_digits(10)))

@@ -4,7 +4,7 @@ must only panic explicitly
 
 import ./clients { ClientId, Clients, Message, Outbox, Role }
 import ./delay_line { Delay, DelayLine }
-import ./desk { CallerName, Command, Notice, Refusal, Status }
+import ./desk { CallerName, Command, DumpSeconds, Notice, Refusal, Status }
 import ./microphone { Microphone }
 import ./phrase_log { PhraseNumber }
 import ./phrases { Heard }
@@ -44,7 +44,7 @@ pub type Studio {
   claim @line.mutes_next(@host_microphone.dumped) and @line.mutes_next(@caller_microphone.dumped)
 
   // Frames enter a microphone only when they're heard, and leave only at a tick or a resume.
-  claim every method except [hear, tick, obey, carry_out, dump, resume] {
+  claim every method except [hear, tick, obey, carry_out, dump, dump_last, resume] {
     @has_microphones_of(old self)
   }
 
@@ -60,7 +60,7 @@ pub type Studio {
   }
 
   // Only a tick or a command changes the delay line.
-  claim every method except [tick, obey, carry_out, cut, dump, resume] {
+  claim every method except [tick, obey, carry_out, cut, dump, dump_last, resume] {
     identical(@line, old @line)
   }
   claim every method { @line.full_delay == old @line.full_delay }
@@ -306,6 +306,7 @@ fn Studio.carry_out(edit self, producer: ClientId, command: Command?) fails Refu
     :list_held => @list_held(producer)
     :cut(number) => @cut(number)
     :dump => @dump()
+    :dump_last(seconds) => @dump_last(seconds)
     :resume => @resume()
     :schedule_news(seconds) => {
       if not @line.schedule_news(seconds * sound.ticks_per_second) { fail Refusal.too_soon }
@@ -348,11 +349,22 @@ fn Studio.dump(edit self) {
   claim @host_microphone.is_dumped(old @host_microphone)
   claim @caller_microphone.is_dumped(old @caller_microphone)
 
-  in_transit = max(@host_microphone.backlog(), @caller_microphone.backlog())
-  dump = @line.dump(in_transit)
+  dump = @line.dump(@in_transit())
   @host_microphone.note_dump()
   @caller_microphone.note_dump()
   @announce(:dumped(dump))
+}
+
+fn Studio.dump_last(edit self, seconds: DumpSeconds) {
+  dump = @line.dump_last(seconds * sound.ticks_per_second, @in_transit())
+  @host_microphone.note_dump()
+  @caller_microphone.note_dump()
+  @announce(:dumped(dump))
+}
+
+// How many ticks it will take for all that has been said to reach the delay line.
+fn Studio.in_transit(self) -> Size {
+  max(@host_microphone.backlog(), @caller_microphone.backlog())
 }
 
 fn Studio.resume(edit self) fails Refusal {

@@ -246,6 +246,9 @@ type SecondsToNews = Int where 0 <= it <= 28
 // A cut names one of the latest phrases, or the next number to be given.
 type PhrasesBack = Int where -1 <= it <= 3
 
+// The delay is under a second, so this reaches well into what has aired.
+type SecondsBack = Int where 1 <= it <= 4
+
 type Cue =
   | talk(host: Voice, callers: Voice, Length)
   | talk_in_bursts(Speaker, Voice, Length)  // Each burst is as late as it's long.
@@ -260,6 +263,7 @@ type Cue =
   | list_held
   | cut(PhrasesBack)
   | dump
+  | dump_last(SecondsBack)
   | resume
   | news(SecondsToNews)
   | news_off
@@ -340,6 +344,7 @@ fn Rehearsal.play(edit self, cue: Cue) {
     :list_held => @command(:list_held)
     :cut(back) => @command(:cut(max(@studio.plain.numbered_phrases().size - back, 0)))
     :dump => @command(:dump)
+    :dump_last(seconds) => @command(:dump_last(seconds))
     :resume => @command(:resume)
     :news(seconds) => @command(:schedule_news(seconds))
     :news_off => @command(:cancel_news)
@@ -427,7 +432,7 @@ test "a dump mutes what's waiting in the fuller microphone, wherever the speech 
     :send_ahead(ahead, :murmur, each(1, 15, 24)),
     :send_ahead(ahead, :speech, 1),
     :send_ahead(other, :murmur, 2),
-    :dump,
+    each(Cue.dump, :dump_last(1)),
   ])
 }
 
