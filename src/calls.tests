@@ -80,9 +80,11 @@ fn Call.ask(edit self, line: Str) -> List<Text> {
   @lines_for(@producer)
 }
 
-fn Call.dump(edit self) -> ignorable Dump {
-  [:dumped(dump), ..] = @command(:dump) else panic("the dump wasn't reported")
-  dump
+fn Call.dump(edit self, command: Command = :dump) -> ignorable Dump {
+  match @command(command)[0] {
+    :dumped(dump) | :cut(_, dump) => dump
+    else => panic("the dump wasn't reported")
+  }
 }
 
 fn Call.tick(edit self, was_held_up: Bool = false) {
@@ -235,16 +237,18 @@ fn Remark.go_on(edit self, edit call: Call, steps: [Step]) {
   }
 }
 
-// Dumps a remark between two innocent phrases, and checks that the dump took just the remark.
+// Takes out a remark between two innocent phrases, and checks that just the remark has gone.
 fn dump_remark(speaker: Speaker, before_dump: [Step], after_dump: [Step]) {
+  // A `dump 1` would reach the first phrase if that had ended less than a second before.
+  (command, pause) = each((Command.dump, 15), (Command.cut(2), 15), (Command.dump_last(1), 64))
   var call = Call(), remark = Remark { speaker }
-  call.say(speaker, speech(1000, 5) + quiet(15))
+  call.say(speaker, speech(1000, 5) + quiet(pause))
   remark.go_on(edit call, [Step.words(1)] + before_dump)
 
   // The producer is told the time from the remark's first word to the last that had aired.
   first = call.aired.find(remark_word)
   last = call.aired.find_last_where(sample => sample == remark_word)
-  expect call.dump().aired
+  expect call.dump(command).aired
     == if first is some(from) and last is some(to) { to - from + 1 } else { 0 }
   too_late = call.aired.filter(sample => sample == remark_word)
 
@@ -253,7 +257,7 @@ fn dump_remark(speaker: Speaker, before_dump: [Step], after_dump: [Step]) {
   expect call.finish() == speech(1000, 5) + too_late + speech(2000, 5)
 }
 
-test "whatever stalls for up to three seconds, one dump takes the whole remark" (
+test "whatever stalls for up to three seconds, one dump or cut takes the whole remark" (
   speaker: Speaker,
   before_dump: List<Step>,
   after_dump: List<Step>,
@@ -519,4 +523,16 @@ test "all three commands work during the news, and leave the delay that's being 
   expect call.ask("dump 3") == ["dumped removed=0 aired=2000", "ok"]
   call.say(:host, speech(2000, 5))
   expect call.status() == "status delay=1000 full=1000 muted=yes news=off"
+}
+
+test "the longest delay, full of the shortest phrases, can be listed, cut and dumped" {
+  var call = Call(3000)
+  for i in 0..400 { call.say(:host, [1000 + i] + quiet(15)) }
+  listed = call.ask("held")
+  expect listed.size == 187 + 1 and listed[0] == "phrase 214 who=host length=20 airs-in=160"
+  expect call.ask("cut 24") == ["error no-such-phrase"]
+  expect call.ask("cut 25") == ["cut 25 removed=0 aired=20", "ok"]
+  expect call.ask("cut 300")[0] == "cut 300 removed=320 aired=0"
+  expect call.ask("dump 60")[0] == "dumped removed=59680 aired=20"
+  expect call.finish() == speech(1000, 213)
 }

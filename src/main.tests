@@ -203,6 +203,35 @@ test "every producer is told how much of a long remark had aired" {
   })
 }
 
+test "two producers who take out the same remark at once lose nothing else" {
+  (line, notice, removed) = each(("cut 2", "cut 2", 500), ("dump 1", "dumped", 1200))
+  with_server(() => {
+    aired = record(11, () => {
+      sign_in("host")
+      sign_in("producer")
+      _ = exchange("assistant", "producer {token("producer")}\n", 200ms)
+      say("host", speech(1000, 10) + quiet(20) + speech(6000, 10) + quiet(40))
+      expect command("held") == """
+        phrase 1 who=host length=200 airs-in=5400
+        phrase 2 who=host length=200 airs-in=6000
+        ok
+
+        """
+
+      (told, assistant_told) = simulate(
+        only: [],
+        () => tasks.all(() => command(line), () => exchange("assistant", "{line}\n", 200ms)),
+      )
+      first = "{notice} removed={removed} aired=0\nmargin lost\n"
+      second = "{notice} removed=0 aired=0\n"
+      expect Set.of([told, assistant_told.utf8_lossy()])
+        == Set.of(["{first}ok\n{second}", "{first}{second}ok\n"])
+    })
+
+    expect aired.filter(sample => sample != 0) == speech(1000, 10)
+  })
+}
+
 test "a resume airs the host again, but nothing that was said before it" {
   with_server(() => {
     aired = record(9, () => {

@@ -55,11 +55,19 @@ fn Twins.compare_all(edit self) {
 
 type Length = Int where 1 <= it <= 60
 
+// A cut names one of the latest phrases, or the next number to be given.
+type PhrasesBack = Int where -1 <= it <= 3
+
+// The delay is under a second, so this reaches well into what has aired.
+type SecondsBack = Int where 1 <= it <= 4
+
 type Step =
   | host_talks(Length)
   | caller_talks(Length)
   | pause(Length)
+  | cut(PhrasesBack)
   | dump
+  | dump_last(SecondsBack)
   | resume
   | take_caller
   | caller_redials
@@ -76,6 +84,8 @@ type Script {
   aired_count: Int = 0,
   last_spoke_at: Int = -100,
   phrase_start: Int = 0,
+  numbered: List<Int> = [],          // the start of each phrase that has a number
+  under_way: Map<Int, Int> = Map(),  // the start of the phrase at each tick that was in one
   mute: Mute = :open,
   news_at: Int? = none,
 }
@@ -84,13 +94,16 @@ fn Script.tick(edit self, is_speech: Bool) {
   @now += 1
   has_paused = @now - @last_spoke_at > 15
   if has_paused and @mute is :until_pause { @mute = :open }
-  if is_speech {
+  if is_speech and @mute is not :for_news {
     if has_paused { @phrase_start = @now }
+    if has_paused and @mute is :open { @numbered.push(@now) }
     @last_spoke_at = @now
     if @mute is :open {
       @words.push(Word { said_at: @now, phrase_start: @phrase_start })
     }
   }
+
+  if @now - @last_spoke_at <= 15 { @under_way[@now] = @phrase_start }
 }
 
 // A merged frame has one word at each end.
@@ -112,12 +125,34 @@ fn Script.check_aired(edit self, frame: Frame) {
 fn Script.dump(edit self) -> Int {
   if @mute is :open { @mute = :until_pause }
   start = @words.last()?.phrase_start else return 0
-  while @words.size > @aired_count and @words.last()?.phrase_start == start { @words.pop() }
-  if @words.last() is some(word) and word.phrase_start == start {
-    word.said_at - start + 1
-  } else {
-    0
+  @take_out(start)
+}
+
+// Strikes out the phrase's words that haven't aired, and returns how many ticks of it had.
+fn Script.take_out(edit self, start: Int) -> Int {
+  (aired, to_come) = (copy @words[..@aired_count], copy @words[@aired_count..])
+  @words = aired + to_come.filter(word => word.phrase_start != start)
+  last = aired.last_where(word => word.phrase_start == start) else return 0
+  last.said_at - start + 1
+}
+
+// Returns none if the cut has to be refused.
+fn Script.cut(edit self, number: Int) -> Int? {
+  start = try @numbered.get(number - 1)
+  if not @under_way.any((tick, phrase) => phrase == start and @now - tick <= 6000) { return none }
+  if @mute is :open and @phrase_start == start and @now - @last_spoke_at < 15 {
+    @mute = :until_pause
   }
+
+  @take_out(start)
+}
+
+fn Script.dump_last(edit self, seconds: Int) -> Int {
+  if @mute is :open { @mute = :until_pause }
+  reached = @under_way.filter((tick, _) => @now - tick < seconds * 50).values()
+  var aired = 0
+  for start in Set.of(reached) { aired += @take_out(start) }
+  aired
 }
 
 type Show {
@@ -174,6 +209,16 @@ fn Show.play(edit self, step: Step) {
     :host_talks(length) => for _ in 0..length { @tick(@host) }
     :caller_talks(length) => for _ in 0..length { @tick(@caller) }
     :pause(length) => for _ in 0..length { @tick(none) }
+    :cut(back) => {
+      number = max(@script.numbered.size - back, 0)
+      told = @command(:cut(number))
+      aired = if told[0] is :notice(:cut(_, dump)) { dump.aired } else { none }
+      expect aired == @script.cut(number)
+    }
+    :dump_last(seconds) => {
+      [:notice(:dumped(dump)), ..] = @command(:dump_last(seconds)) else panic("it wasn't reported")
+      expect dump.aired == @script.dump_last(seconds)
+    }
     :dump => {
       [:notice(:dumped(dump)), ..] = @command(:dump) else panic("the dump wasn't reported")
       expect dump.aired == @script.dump()
@@ -195,7 +240,7 @@ fn Show.play(edit self, step: Step) {
   }
 }
 
-test "whatever happens in a show, just the words that weren't dumped air" (steps: List<Step>) {
+test "whatever happens in a show, just the words that weren't taken out air" (steps: List<Step>) {
   var show = Show()
   for step in steps {
     show.play(step)
@@ -242,12 +287,6 @@ type Voice = nothing | silence | murmur | speech | shout
 
 // The wind-down takes 26 s, so this reaches to either side of it.
 type SecondsToNews = Int where 0 <= it <= 28
-
-// A cut names one of the latest phrases, or the next number to be given.
-type PhrasesBack = Int where -1 <= it <= 3
-
-// The delay is under a second, so this reaches well into what has aired.
-type SecondsBack = Int where 1 <= it <= 4
 
 type Cue =
   | talk(host: Voice, callers: Voice, Length)

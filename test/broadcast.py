@@ -2,8 +2,8 @@
 """Runs the built relay on real sockets and a real clock, with every phone line taken.
 
 Several relays run side by side: one plays a show with a dump, one has a caller who rants through a
-stall, one is held up in the middle of a remark, one holds the longest delay, and the rest each
-have a listener who falls behind.
+stall, one has a remark cut from the middle of the delay, one is held up in the middle of a remark,
+one holds the longest delay, and the rest each have a listener who falls behind.
 """
 import os
 import select
@@ -164,6 +164,38 @@ def rant_through_a_stall(port):
         assert [sample for sample in aired if sample != 0] == [1000] * 10
 
 
+def cut_a_remark(port):
+    """The transmitter's frames are the speakers' clock."""
+    with relay(port):
+        caller, host = Client(port, "caller", "ann"), Client(port, "host")
+        producer = Client(port, "producer")
+        assert producer.command("take 1")[-1] == "ok"
+        transmitter = Client(port, "transmitter")
+        aired = []
+
+        def say(speaker, samples):
+            for sample in samples:
+                for client in (host, caller):
+                    client.socket.sendall(frames([sample if client is speaker else 0]))
+                aired.extend(transmitter.hear(1))
+
+        question, answer = list(range(1000, 1020)), list(range(3000, 3020))
+        for speaker, words in [(host, question), (caller, [6000] * 20), (host, answer)]:
+            say(speaker, words + [0] * 50)
+        listed = [line.split(" length=")[0] for line in producer.command("held")]
+        assert listed == ["phrase 1 who=host", "phrase 2 who=caller", "phrase 3 who=host", "ok"], listed
+        told = producer.command("cut 2")
+        assert told[0].startswith("cut 2 ") and told[0].endswith(" aired=0"), told
+
+        say(host, [0] * 50)
+        say(caller, [7000] * 20 + [0] * 20)
+        say(host, [8000] * 10)
+        told = [line for line in producer.command("dump 1") if not line.startswith("margin")]
+        assert told[0].startswith("dumped ") and told[0].endswith(" aired=0"), told
+        say(host, [8000] * 10 + [0] * 400)
+        assert [sample for sample in aired if sample != 0] == question + answer
+
+
 def hold_up_a_remark(port):
     """The relay is stopped for longer than a transmitter's outbox lasts."""
     with relay(port, "--delay", "1") as process:
@@ -219,7 +251,7 @@ def fall_behind(port, role, reads_in_five):
         assert behind > 8, f"the {role} was cut off too soon"
 
 
-shows = [play_show, rant_through_a_stall, hold_up_a_remark, hold_longest_delay]
+shows = [play_show, rant_through_a_stall, cut_a_remark, hold_up_a_remark, hold_longest_delay]
 shows += [stall_a_transmitter] + [
     partial(fall_behind, role=role, reads_in_five=reads)
     for role, reads in [("transmitter", 1), ("host", 0), ("caller", 1)]
