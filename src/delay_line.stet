@@ -5,7 +5,7 @@
 must only panic explicitly
 
 import ./countdown { Countdown }
-import ./phrase_log { PhraseLog, PhraseNumber, Reach, Who }
+import ./phrase_log { Phrase, PhraseLog, PhraseNumber, Reach, Who }
 import ./phrases { Heard, Part, PhraseFinder }
 import ./sound { Frame }
 import ./transcript { Transcript }
@@ -66,7 +66,25 @@ pub type DelayLine {
   claim every slot in @held { is_marked_truly(slot, @said) }
   claim every aired in @aired_speech { is_marked_truly(aired, @said) }
 
-  // Frames and phrases go through in order, so `last_aired` is all that a dump needs of the past.
+  // Just the relay's own silence is marked as filler.
+  claim every slot in @held { slot.is_filler == @said.is_filler(slot.said_at) }
+  claim every slot in @held {
+    if slot.is_filler { slot.frame == sound.silence }
+  }
+  claim if @intake is :closed {
+    every slot in @held { slot.is_filler }
+  }
+  claim if @is_taking_in_phrase() and @held.last() is some(last) { not last.is_filler }
+
+  // Any later sound that has been merged into a frame is from the same phrase.
+  claim every slot in @held { slot.is_filler or ends_in_same_phrase(slot, @said) }
+
+  // The log goes by the same record, and knows how much of each phrase has aired.
+  claim @log.said.entries == @said.entries
+  claim if @finder.is_in_phrase() { @said.is_part_of(@finder.start, @now) }
+  claim every phrase in @log.recent { phrase.aired == aired_of(phrase.start, @aired_speech) }
+
+  // Frames and phrases go through in order, so a plain dump needs only `last_aired` of the past.
   claim are_in_order(@held.items())
   claim every slot in @held {
     @is_past(slot) and every aired in @aired_speech { is_in_order(aired, slot) }
@@ -190,7 +208,7 @@ pub fn DelayLine.tick(edit self, frame: Frame, heard: Heard) -> Frame {
   @now += 1
   @said = proof_only(@said.after_tick(spoken, is_muted: is_silenced))
   part = @finder.hear(@now, if @intake is :closed { Heard {} } else { heard })
-  @log.note_tick(@now, part, heard, is_muted: @intake is not :open)
+  @log.note_tick(@now, part, heard, is_muted: @intake is not :open, said: @said)
   slot = slot_for(frame, part, @now, is_muted: @intake is not :open)
   left = @countdown.map(before => before.after_tick())
 
@@ -313,9 +331,22 @@ pub fn DelayLine.dump(edit self, in_transit: Size) -> Dump {
 // Removes all that was said in that many ticks up to now, and the start of a phrase that was under
 // way when they began. It mutes as `dump` does.
 pub fn DelayLine.dump_last(edit self, ticks: Reach, in_transit: Size) -> Dump {
+  claim @has_dumped_last(old self, ticks)
+  claim result.removed == old @delay() - @delay() and result.aired == old @aired_of_last(ticks)
+  claim @is_muted_for(in_transit) and (@intake is :closed) == (old @intake is :closed)
+
   first_tick = @now - ticks + 1
   var start = first_tick, aired = 0
-  for phrase in @log.recent {
+  for done, phrase in @log.recent {
+    invariant aired == aired_since(first_tick, @log.recent[..done], @aired_speech)
+    invariant aired <= if done == 0 { 0 } else { @log.recent[done - 1].end }
+    invariant start <= first_tick
+    invariant every seen in @log.recent[..done] {
+      if seen.end >= first_tick { start <= seen.start }
+    }
+
+    invariant start == first_tick or @said.is_part_of(start, first_tick)
+
     if phrase.end >= first_tick {
       start = min(start, phrase.start)
       aired += phrase.aired
@@ -329,19 +360,52 @@ pub fn DelayLine.dump_last(edit self, ticks: Reach, in_transit: Size) -> Dump {
 // Removes what's held of one phrase, and mutes whatever is still to come of it. Returns none if no
 // recent phrase has that number.
 pub fn DelayLine.cut(edit self, number: PhraseNumber) -> Dump? {
+  claim (result is not none) == old @knows_phrase(number)
+  claim if result is some(dump) {
+    @has_cut(old self, number)
+      and dump.removed == old @delay() - @delay()
+      and dump.aired == old @aired_of_numbered(number)
+  } else {
+    identical(self, old self)
+  }
+
+  // A cut takes no word from any other phrase, and leaves them in order.
+  claim words_outside(number, @held.items(), @said)
+    == words_outside(number, old @held.items(), @said)
+
   phrase = try @log.find(number)
+  prove @said.has_number(phrase.start, number) and @said.start_of(number) == phrase.start
+  prove @said.is_part_of(phrase.start, phrase.end) and @now - phrase.end <= 6000
+  prove @knows_phrase(number)
+  prove every slot in @held {
+    @said.is_part_of(phrase.start, slot.said_at) == (phrase.start <= slot.said_at <= phrase.end)
+  }
 
   // Frames in transit aren't muted, as they are by a dump, since they may begin the next phrase.
   is_under_way = @finder.is_in_phrase() and @finder.start == phrase.start
   if is_under_way and @intake is :open { @intake = :dumping(@now) }
+  proof cut_keeps_other_words(phrase.start, number, @held.items(), @said)
   Dump { removed: @remove_said(phrase.start, phrase.end), aired: phrase.aired }
 }
 
 // Removes what was said from tick `first` to tick `last`, and returns how many frames that was.
 // Filler stays, since it's the delay that has been rebuilt.
 fn DelayLine.remove_said(edit self, first: Int, last: Int) -> Int {
+  proved require if @is_taking_in_phrase() { last < @finder.start }
+  spec before = old @held.items()
+  claim @held.items()
+    == before.filter(slot => slot.is_filler or not (first <= slot.said_at <= last))
+  claim result == before.size - @held.size
+  claim identical(self, DelayLine { ..old self, held: @held, dumped_ticks: @dumped_ticks })
+  claim @has_recorded_dump(old self)
+
   delay_before = @held.size
   @held.retain(slot => slot.is_filler or not (first <= slot.said_at <= last))
+  @dumped_ticks = proof_only(
+    @dumped_ticks + before
+      .filter(slot => not slot.is_filler and first <= slot.said_at <= last)
+      .map(slot => slot.said_at)
+  )
   delay_before - @held.size
 }
 
@@ -457,6 +521,10 @@ spec fn is_paced(
   is_news_near and after == before[..before.size - 1] + [sound.crossfade(last, incoming)]
 }
 
+spec fn ends_in_same_phrase(slot: Slot, said: Transcript) -> Bool {
+  slot.ends_at == slot.said_at or said.is_part_of(said.phrase_at(slot.said_at), slot.ends_at)
+}
+
 spec fn is_marked_truly(slot: Slot, said: Transcript) -> Bool {
   if said.is_word(slot.said_at) {
     slot.phrase == said.phrase_at(slot.said_at)
@@ -485,6 +553,100 @@ pub spec fn DelayLine.has_dumped(self, before: DelayLine) -> Bool {
   @held.items().is_prefix_of(before.held.items())
     and (every i, slot in before.held { (i < @held.size) == (slot.said_at < start) })
     and every slot in @held { slot.ends_at < start }
+}
+
+// Whether a phrase has that number, and ended no more than two minutes ago.
+pub spec fn DelayLine.knows_phrase(self, number: Int) -> Bool {
+  opaque
+
+  any at, entry in @said.entries {
+    entry.is_part_of_phrase and @now - at <= 6000 and @said.has_number(entry.phrase, number)
+  }
+}
+
+// All that was said while that phrase lasted is gone, and nothing else. Muting has begun just if
+// the phrase is under way, and is only for its rest.
+pub spec fn DelayLine.has_cut(self, before: DelayLine, number: Int) -> Bool {
+  opaque
+
+  start = before.said.start_of(number)
+  @held.items() == without_phrase(start, before.held.items(), @said)
+    and (every slot in @held { slot.is_filler or not @said.is_part_of(start, slot.ends_at) })
+    and @has_recorded_dump(before)
+    and if @said.is_under_way(start) and before.intake is :open {
+      @intake == :dumping(@now)
+    } else {
+      @intake == before.intake
+    }
+}
+
+pub spec fn DelayLine.aired_of_numbered(self, number: Int) -> Int {
+  opaque
+
+  aired_of(@said.start_of(number), @aired_speech)
+}
+
+spec fn without_phrase(start: Int, slots: [Slot], said: Transcript) -> [Slot] {
+  slots.filter(slot => said.is_filler(slot.said_at) or not said.is_part_of(start, slot.said_at))
+}
+
+spec fn words_outside(number: Int, slots: [Slot], said: Transcript) -> [Slot] {
+  slots.filter(slot => {
+    said.is_word(slot.said_at) and not said.has_number(said.phrase_at(slot.said_at), number)
+  })
+}
+
+proof fn cut_keeps_other_words(start: Int, number: Int, slots: [Slot], said: Transcript) {
+  require said.has_number(start, number)
+  claim words_outside(number, without_phrase(start, slots, said), said)
+    == words_outside(number, slots, said)
+
+  if slots.size > 0 {
+    cut_keeps_other_words(start, number, slots[..slots.size - 1], said)
+  }
+}
+
+// All that was said in those ticks is gone, back to the start of a phrase that lasted into them,
+// and nothing else.
+pub spec fn DelayLine.has_dumped_last(self, before: DelayLine, ticks: Int) -> Bool {
+  opaque
+
+  first_tick = @now - ticks + 1
+  phrase = @said.phrase_at(first_tick)
+  start = if @said.is_part_of(phrase, first_tick) { phrase } else { first_tick }
+  @held.items()
+      == before.held.items().filter(slot => @said.is_filler(slot.said_at) or slot.said_at < start)
+    and (every slot in @held { slot.is_filler or slot.ends_at < start })
+    and @has_recorded_dump(before)
+}
+
+// The log has each phrase that those ticks can reach, once.
+pub spec fn DelayLine.aired_of_last(self, ticks: Int) -> Int {
+  opaque
+
+  aired_since(@now - ticks + 1, @log.recent, @aired_speech)
+}
+
+// Each frame that has gone is recorded as dumped, and so can never air.
+spec fn DelayLine.has_recorded_dump(self, before: DelayLine) -> Bool {
+  before.dumped_ticks.is_prefix_of(@dumped_ticks)
+    and every slot in before.held { @held.items().has(slot) or @dumped_ticks.has(slot.said_at) }
+}
+
+// The time from a phrase's start to the end of its last word among those that have aired.
+spec fn aired_of(start: Int, aired_speech: [Slot]) -> Int {
+  claim result == 0 or any aired in aired_speech {
+    aired.phrase == start and result == aired.said_at - start + 1
+  }
+
+  last = aired_speech.last() else return 0
+  if last.phrase == start { return last.said_at - start + 1 }
+  aired_of(start, aired_speech[..aired_speech.size - 1])
+}
+
+// The total of that for the phrases that lasted to that tick or later.
+spec fn aired_since(tick: Int, phrases: [Phrase], aired_speech: [Slot]) -> Int {
+  phrases.sum(phrase => if phrase.end >= tick { aired_of(phrase.start, aired_speech) } else { 0 })
 }
 
 spec fn is_latest_phrase(start: Int, slots: [Slot], said: Transcript) -> Bool {

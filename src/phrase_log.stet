@@ -4,6 +4,7 @@ must only panic explicitly
 
 import ./phrases { Heard, Part }
 import ./sound
+import ./transcript { Transcript }
 
 // A phrase is remembered for this long after it has ended, which is longer than any delay.
 const memory = 2 * 60 * sound.ticks_per_second
@@ -33,12 +34,44 @@ pub fn Phrase.who(self) -> Who {
 
 pub fn Phrase.length(self) -> Int { @last_word - @start + 1 }
 
-pub type PhraseLog { pub readonly recent: List<Phrase> = [], last_number: PhraseNumber = 0 }
+pub type PhraseLog {
+  pub readonly recent: List<Phrase> = [],
+  last_number: PhraseNumber = 0,
+  pub readonly said: ProofOnly<Transcript> = proof_only(Transcript()),
+}
+  // It has just the phrases of the last two minutes, once each, with their true times and numbers.
+  claim every phrase in @recent { is_logged_truly(phrase, @said) }
+  claim every phrase in @recent { @said.now() - phrase.end <= 6000 }
+  claim every later, phrase in @recent {
+    every earlier in 0..later { @recent[earlier].end < phrase.start }
+  }
+  claim every at, entry in @said.entries {
+    if entry.is_part_of_phrase and @said.now() - at <= 6000 {
+      any phrase in @recent { phrase.start == entry.phrase }
+    }
+  }
+  claim @last_number == @said.entries[@said.now()].numbered
 
 pub fn PhraseLog.new() -> PhraseLog { PhraseLog {} }
 
 // Records the tick `now`, which the finder took for that `part` of the conversation.
-pub fn PhraseLog.note_tick(edit self, now: Size, part: Part, heard: Heard, is_muted: Bool) {
+pub fn PhraseLog.note_tick(
+  edit self,
+  now: Size,
+  part: Part,
+  heard: Heard,
+  is_muted: Bool,
+  said: ProofOnly<Transcript>,
+) {
+  proved require is_next_tick(@said, said, now, part, is_muted)
+  claim @said == said
+  claim every phrase in @recent {
+    (phrase.start == now and phrase.aired == 0) or any before in old @recent {
+      before.start == phrase.start and before.aired == phrase.aired
+    }
+  }
+
+  @said = said
   if part == :speech(now) {
     if not is_muted { @last_number += 1 }
     number = if is_muted { none } else { @last_number }
@@ -56,6 +89,13 @@ pub fn PhraseLog.note_tick(edit self, now: Size, part: Part, heard: Heard, is_mu
 }
 
 pub fn PhraseLog.note_aired(edit self, start: Size, length: Size) {
+  claim @said == old @said and @recent.size == old @recent.size
+  claim every i, phrase in @recent {
+    before = (old @recent)[i]
+    phrase.start == before.start
+      and phrase.aired == if phrase.start == start { length } else { before.aired }
+  }
+
   if edit @recent.last_where(phrase => phrase.start == start) is some(phrase) {
     phrase.aired = length
   }
@@ -64,4 +104,37 @@ pub fn PhraseLog.note_aired(edit self, start: Size, length: Size) {
 // Returns none if the number hasn't been given, or its phrase has been forgotten.
 pub fn PhraseLog.find(self, number: PhraseNumber) -> Phrase? {
   @recent.first_where(phrase => phrase.number == number)
+}
+
+spec fn is_logged_truly(phrase: Phrase, said: Transcript) -> Bool {
+  1 <= phrase.start <= phrase.end <= said.now()
+    and (every at in 0..said.entries.size {
+      said.is_part_of(phrase.start, at) == (phrase.start <= at <= phrase.end)
+    })
+    and match phrase.number {
+      some(number) => said.has_number(phrase.start, number)
+      none => not said.is_numbered(phrase.start)
+    }
+}
+
+// Whether `after` has one more tick than `before`, which is as the other arguments say.
+pub spec fn is_next_tick(
+  before: Transcript,
+  after: Transcript,
+  now: Int,
+  part: Part,
+  is_muted: Bool,
+) -> Bool {
+  (previous, entry) = (before.entries[before.now()], after.entries[after.now()])
+  is_first_word = part is :speech(start) and start == now
+  after.entries == before.entries + [entry]
+    and now == after.now()
+    and entry.is_muted == is_muted
+    and entry.is_part_of_phrase == (part is not :pause)
+    and entry.numbered == previous.numbered + (if is_first_word and not is_muted { 1 } else { 0 })
+    and if is_first_word {
+      entry.is_speech and entry.phrase == now
+    } else {
+      entry.phrase == previous.phrase and (part is :pause or previous.is_part_of_phrase)
+    }
 }

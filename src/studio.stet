@@ -261,6 +261,10 @@ pub fn Studio.obey(edit self, producer: ClientId, command: Command?) {
   claim is_producer or identical(self, old self)
   claim if is_producer and command == :dump {
     @has_dumped(old self)
+  } else if is_producer and command is some(:dump_last(seconds)) {
+    @has_dumped_last(old self, seconds)
+  } else if is_producer and command is some(:cut(number)) and old @line.knows_phrase(number) {
+    @has_cut(old self, number)
   } else {
     @line.frames() == old @line.frames()
   }
@@ -274,12 +278,14 @@ pub fn Studio.obey(edit self, producer: ClientId, command: Command?) {
     else => @line.ticks_to_news() == old @line.ticks_to_news()
   }
 
-  // A dump covers all that's waiting in the microphones, and a resume discards it.
-  claim if is_producer and command == :dump {
+  // A dump covers all that's waiting in the microphones, and a resume discards it. A cut leaves it.
+  claim if is_producer and command is some(:dump | :dump_last(_)) {
     @host_microphone.is_dumped(old @host_microphone)
       and @caller_microphone.is_dumped(old @caller_microphone)
   } else if is_producer and command == :resume and old @line.is_muted() {
     @host_microphone.backlog() == 0 and @caller_microphone.backlog() == 0 and not @line.is_muted()
+  } else if is_producer and command is some(:cut(number)) and old @line.knows_phrase(number) {
+    @has_microphones_of(old self)
   } else {
     @has_microphones_of(old self) and @line.stays_muted() == old @line.stays_muted()
   }
@@ -340,6 +346,9 @@ fn Studio.list_held(edit self, producer: ClientId) {
 }
 
 fn Studio.cut(edit self, number: PhraseNumber) fails Refusal {
+  claim succeeds == old @line.knows_phrase(number)
+  claim if succeeds { @has_cut(old self, number) } else { identical(self, old self) }
+
   dump = @line.cut(number) else fail Refusal.no_such_phrase
   @announce(:cut(number, dump))
 }
@@ -356,6 +365,10 @@ fn Studio.dump(edit self) {
 }
 
 fn Studio.dump_last(edit self, seconds: DumpSeconds) {
+  claim @has_dumped_last(old self, seconds)
+  claim @host_microphone.is_dumped(old @host_microphone)
+  claim @caller_microphone.is_dumped(old @caller_microphone)
+
   dump = @line.dump_last(seconds * sound.ticks_per_second, @in_transit())
   @host_microphone.note_dump()
   @caller_microphone.note_dump()
@@ -440,6 +453,32 @@ spec fn Studio.has_dumped(self, before: Studio) -> Bool {
       @clients.queued(id).get(before.clients.queued(id).size) is some(:notice(:dumped(dump)))
         and dump.removed == before.line.delay() - @line.delay()
         and dump.aired == before.line.aired_of_latest_phrase()
+    }
+  }
+}
+
+// The same, for all that was said in that many seconds.
+spec fn Studio.has_dumped_last(self, before: Studio, seconds: Int) -> Bool {
+  waiting = max(before.host_microphone.backlog(), before.caller_microphone.backlog())
+  @line.has_dumped_last(before.line, seconds * 50)
+    and @line.is_muted_for(waiting)
+    and every id: ClientId {
+      if before.clients.is_keeping_up(id, :producer) {
+        @clients.queued(id).get(before.clients.queued(id).size) is some(:notice(:dumped(dump)))
+          and dump.removed == before.line.delay() - @line.delay()
+          and dump.aired == before.line.aired_of_last(seconds * 50)
+      }
+    }
+}
+
+// The same, for the phrase with that number.
+spec fn Studio.has_cut(self, before: Studio, number: Int) -> Bool {
+  @line.has_cut(before.line, number) and every id: ClientId {
+    if before.clients.is_keeping_up(id, :producer) {
+      @clients.queued(id).get(before.clients.queued(id).size) is some(:notice(:cut(told, dump)))
+        and told == number
+        and dump.removed == before.line.delay() - @line.delay()
+        and dump.aired == before.line.aired_of_numbered(number)
     }
   }
 }
