@@ -1,6 +1,6 @@
 # Seven Seconds to Air
 
-A phone-in relay for live radio. Host and caller hear each other at once, and the transmitter gets their conversation seven seconds late. The producer can dump a remark before it airs, and the relay then lengthens pauses, and the silence that replaces the rest of the remark, until the delay is back. Before the news it winds the delay down, so that the show ends on time.
+A phone-in relay for live radio. Host and caller hear each other at once, and the transmitter gets their conversation seven seconds late. The producer can dump or cut a remark before it airs, and the relay then lengthens pauses, and the silence that replaces the rest of the remark, until the delay is back. Before the news it winds the delay down, so that the show ends on time.
 
 ## Running it
 
@@ -32,7 +32,7 @@ A client connects over TCP and sends one line: `host TOKEN`, `caller TOKEN NAME`
 
 **Host, callers and transmitters** then carry nothing but sound: mono, 8,000 samples a second, signed 16-bit little-endian. A frame is 320 bytes, which is one tick of 20 ms. Speakers send a frame for every tick, in real time, and silent ones too. The host and the caller on air each get the other's frames as they arrive. A transmitter gets one frame per tick.
 
-A frame that hasn't come isn't quiet, so a phrase lasts through a stall on a speaker's network. After 3 s the speaker counts as silent, so **a stall of over 3 s can still split a remark,** and a dump then takes only the second half. A speaker who sends nothing while silent gets longer phrases and fewer pauses.
+A frame that hasn't come isn't quiet, so a phrase lasts through a stall on a speaker's network. After 3 s the speaker counts as silent, so **a stall of over 3 s can still split a remark,** and a plain dump or a cut then takes only one half. A speaker who sends nothing while silent gets longer phrases and fewer pauses.
 
 A listener that falls ten seconds behind is cut off, and is on time again when it reconnects. A transmitter doesn't report what it has played, so the relay can't see sound that the listener's own machine has accepted. Linux may accept minutes of it, which would run over the news. So give a transmitter's socket a small receive buffer, such as 16 KB (`SO_RCVBUF`).
 
@@ -48,10 +48,10 @@ A listener that falls ten seconds behind is cut off, and is on time again when i
 | `dump SECONDS` | Removes everything that was said in the last 1 to 60 seconds, going back to the start of a phrase that was under way when they began. It mutes as `dump` does, and `aired` is the total for the phrases that it reached | |
 | `news SECONDS` | Ends the show that long from now, up to a day | `too-soon`, if that's 0 or under twice the present delay |
 | `news off` | Cancels that | |
-| `resume` | Stops muting, after the news or in the middle of a dumped phrase | `not-muted` |
+| `resume` | Stops muting, after the news or in the middle of a phrase that was dumped or cut | `not-muted` |
 | `status` | Gives the `status` line above, and a `waiting` or `on-air` line for each caller | |
 
-Phrases are numbered from 1 as they begin. In a `phrase` line, `who` is `host`, `caller` or `both`, `length` runs from the first word to the latest, and `airs-in` is how much is held ahead of the first word, or 0 once that has aired.
+Phrases are numbered from 1 as they begin, except those that begin while muted. A phrase *lasts* from its first word to the end of the 300 ms that close it, stalls included. In a `phrase` line, `who` is `host`, `caller` or `both`, `length` runs from the first word to the latest, and `airs-in` is how much is held ahead of the first word, or 0 once that has aired.
 
 **Which to use**
 - **`held`, then `cut N`,** when there's time to look. It takes just the remark that you mean, and whoever has spoken since goes on unbroken.
@@ -79,18 +79,27 @@ Here a *word* is a frame that counts as speech, and a phrase runs on until there
 - A missing tick with no word in it neither counts toward the 300 ms nor restarts them. A word that a microphone had no room for restarts them, if the phrase is still going when its turn comes. All that follows about phrases and muting goes by that.
 
 **Dumps**
-- A dump leaves no sound from the latest phrase in the delay, and never cuts between two words that are within 300 ms. It removes nothing from before that phrase, except for sound that the wind-down had merged into its first frame. A frame that it removed never airs.
-- What's waiting in either microphone at a dump is muted, or discarded by a `resume`. So is the rest of the phrase until a `resume`, and the muting then ends, unless the news has started.
-- The next thing that each producer is told is exactly how much was removed, and how much of that phrase had left the delay.
+- A plain dump leaves no sound from the latest phrase in the delay, and never cuts between two words that are within 300 ms. It removes nothing from before that phrase, except for sound that the wind-down had merged into its first frame. A frame that it removed never airs.
+- What's waiting in either microphone at a dump of either kind is muted, or discarded by a `resume`. So is the rest of the phrase until a `resume`, and the muting then ends, unless the news has started.
+- `dump SECONDS` leaves no sound from those seconds in the delay, or from a phrase that lasted into them. It removes no frame from before that, and none of the silence that the relay started with or put in by muting. A frame that it removed never airs.
+- The next thing that each producer is told is exactly how much was removed, and how much had left the delay of the phrase, or in total of the phrases, that the dump reached.
+
+**Cuts**
+- `cut N` is carried out exactly when a phrase has that number and ended no more than two minutes ago. Otherwise it removes and mutes nothing.
+- It removes just the frames that were said, unmuted, while that phrase lasted, and they never air. Every other phrase's words stay, in order.
+- If the phrase is under way, its rest is muted until a `resume`, and the cut mutes nothing beyond that. Otherwise the muting is left as it was.
+- The next thing that each producer is told is the phrase's number, exactly how much was removed, and how much of that phrase had left the delay.
+
+For cuts and for `dump SECONDS`, a frame that the wind-down has merged counts as its last word, if it has one. So if a phrase's last 20 ms of quiet were merged into the next phrase's first word, a cut of the earlier phrase leaves them.
 
 **The air**
 - Each tick puts the mix of the two microphones' next frames into the delay, or silence while it's muted. It queues one frame for each transmitter, which is the one that left the delay. Nothing else gives a transmitter anything, and only the clock can cause a tick.
-- Frames leave the microphones and the delay in order. The delay repeats or skips a frame only in a pause or while a dump mutes it, and merges two only when the news is at most ten times the delay away. Apart from a `resume`, a microphone skips only a frame that's too soft to be speech.
+- Frames leave the microphones and the delay in order. The delay repeats or skips a frame only in a pause or while a dump or a cut mutes it, and merges two only when the news is at most ten times the delay away. Apart from a `resume`, a microphone skips only a frame that's too soft to be speech.
 - The news starts at the tick that was asked for, with nothing left in the delay and no caller on air. `news` is refused only if it's too soon.
 
 **The margin**
 - `take` puts a waiting caller on air exactly when nobody is on air, the delay is full and the wind-down hasn't begun. Nothing else puts anyone on air.
-- Each tick of a pause, and each that a dump mutes, gives one tick of delay back, until it's full or the wind-down begins. With no news scheduled, quiet frames for 300 ms and then for as long as the delay is short always restore the margin.
+- Each tick of a pause, and each that a dump or a cut mutes, gives one tick of delay back, until it's full or the wind-down begins. With no news scheduled, quiet frames for 300 ms and then for as long as the delay is short always restore the margin.
 
 **Who hears what**
 - A frame from the host or the caller on air is queued at once for the other, unless its microphone already holds half a second. Speakers are sent nothing else, so a caller on hold hears nothing, and only producers get notices or callers' names.
@@ -102,11 +111,13 @@ No input can make the shared state panic, short of overflowing a counter of tick
 ## What's only tested
 
 - Telling speech from quiet, and noticing that the relay was held up. The proofs take both as given.
-- That those rules for ticks add up to one dump taking a whole remark, as it was spoken, through any stalls of up to 3 s.
+- That those rules for ticks add up to one dump or cut taking a whole remark, as it was spoken, through any stalls of up to 3 s.
+- All that `held` lists, including that its numbers are the ones that `cut` goes by.
+- That the wind-down never merges words of two phrases into one frame.
 - That ticks keep to the clock, that sessions wake up and read frames whole, and that what's handed to a connection reaches the other end.
 - That a listener who falls behind is cut off.
-- Reading the options and `TOKENS`, reading and wording the lines, the `ok` or `error` that answers a command, and all notices but `dumped`.
+- Reading the options and `TOKENS`, reading and wording the lines, the `ok` or `error` that answers a command, and all notices but `dumped` and `cut`.
 - How evenly speech is sped up, and how quickly a speaker who is behind catches up.
 - That a refused sign-in gives away nothing about the tokens. How long it takes isn't tested.
 
-The tests play generated shows, and compare all that every client is sent with a plain model. They also run the whole server on a simulated network and clock, and run the built program with all 100 phone lines taken, with a caller who stalls, with listeners who fall behind, and stopped for 11 seconds. They use made-up frames, and no recorded voices.
+The tests play generated shows, and compare all that every client is sent with a plain model. They also run the whole server on a simulated network and clock, and run the built program with all 100 phone lines taken, with a caller who stalls, with a remark cut from the middle of the delay, with listeners who fall behind, and stopped for 11 seconds. They use made-up frames, and no recorded voices.
