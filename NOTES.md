@@ -29,7 +29,7 @@ None.
 - A cut mutes only the rest of its own phrase, and only if that's under way. So a phrase that's waiting behind it in a microphone airs. A cut never ends a muting.
 - A phrase *lasts* from its first word to the end of the 300 ms that close it, stalls included, or to a `resume`. Its number is good until two minutes after that. Numbers start from 1 when the relay starts, and a phrase that begins while muted gets none.
 - `held` says `who=both` if both speakers' own frames count as speech, and also if neither's do and only their mix does. Lost words count toward neither `who` nor `length`.
-- `dump SECONDS` counts back in ticks, by when each frame left its microphone. It reaches each phrase that lasted into those ticks, and removes both copies of a pause that was lengthened in them.
+- `dump SECONDS` counts back in ticks, by when each frame left its microphone. It reaches each phrase that lasted into those ticks, and removes both copies of a pause that was lengthened in them, in case of a whisper. So a repeat that comes later takes what has been said since, and the delay that its pauses gave back.
 - Neither `cut` nor `dump SECONDS` removes the silence that the relay started with, or that it put in while muted, by a dump, a cut or the news.
 - If the wind-down has merged a phrase's last quiet frame with the next phrase's first word, that frame belongs to the next phrase. So a cut of the earlier one leaves it, with those 20 ms of quiet in it.
 - `cut` with any run of digits that isn't a phrase's number, however long, gets `no-such-phrase`. With a sign it gets `bad-command`.

@@ -58,7 +58,7 @@ Phrases are numbered from 1 as they begin, except those that begin while muted. 
 - **`dump SECONDS`** when there isn't. Allow for the time that you took to react. It also takes everything that has been said since.
 - **`dump`** only while the remark is still the latest phrase. If someone has begun another, it takes that one instead.
 
-It's safe for two producers to send the same `cut` or `dump SECONDS`, since a repeat reaches no further back, and leaves the silence that muting has put in. A second plain `dump` takes one more phrase.
+It's safe for two producers to send the same `cut` or `dump SECONDS`, since a repeat reaches no further back, and leaves the silence that muting has put in. A repeated `dump SECONDS` does take what has been said since the first. A second plain `dump` takes one more phrase.
 
 Every producer gets these notices as they happen. Times in notices, in `held` and in `status` are in milliseconds.
 

@@ -466,6 +466,15 @@ test "two producers who dump the same seconds take one stretch, once" {
   expect call.finish() == question
 }
 
+test "a repeat that comes a few ticks later takes just the pause that has been said since" {
+  ticks = each(1..=4)
+  var call = after_exchange()
+  call.dump(:dump_last(3))
+  call.say(:host, quiet(ticks))  // These are doubled.
+  expect call.dump(:dump_last(3)) == Dump { removed: 2 * ticks, aired: 0 }
+  expect call.finish() == question
+}
+
 test "a dump of some seconds goes back to the start of the phrase that was then under way" {
   (line, removed, aired) = each(("dump 2", 3200, question), ("dump 1", 1700, question + reply))
   var call = after_exchange()

@@ -1,4 +1,5 @@
 // These tests run the real main on a simulated network and clock.
+import sim
 import tasks
 import server/scenarios { checkpoint, close, send_sigterm, wait, write_bytes_until }
 import ./samples { from_bytes, quiet, speech, to_bytes }
@@ -218,6 +219,8 @@ test "two producers who take out the same remark at once lose nothing else" {
 
         """
 
+      // They act within one tick. calls.tests has the case in which more is said between the two.
+      sim.set_max_delay(0s)
       (told, assistant_told) = simulate(
         only: [],
         () => tasks.all(() => command(line), () => exchange("assistant", "{line}\n", 200ms)),
