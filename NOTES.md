@@ -1,7 +1,8 @@
 # Notes
 
 ## Open questions
-None.
+- **What should `next` do while the margin is lost?** The ticket puts a lined-up caller on air "straight away", but rule 3 forbids that after a dump or a cut, and in the wind-down. Rule 3 wins: they stay lined up, and go on air by themselves when the margin is back.
+- **Should a caller who is still lined up at the news wait for `resume`?** For now they don't. They go on air once the delay has been rebuilt during the news, which is when `take` would work too. They and the host then hear each other, and nothing airs until `resume`. `next off` prevents that.
 
 ## Rules that must always hold
 1. What I dump never reaches the transmitter, and a dump takes the whole phrase.
@@ -14,6 +15,8 @@ None.
 8. A stall of up to 3 s never splits a remark or ends its muting early.
 9. After a `cut` or a `dump SECONDS`, no more of a phrase that it reached ever airs, unless I `resume` in the middle of it, and I'm told how much already had.
 10. A cut takes no word from any other phrase. Those air whole and in order.
+11. Only a caller whom a producer has taken or lined up ever goes on air, and only one at a time.
+12. Until they go on air, a lined-up caller is on hold like any other: they hear nothing, and nobody hears them.
 
 ## Other rules
 - A phrase ends after 300 ms in which the mix of both voices is quiet. Only quiet beyond that counts as a pause.
@@ -25,6 +28,10 @@ None.
 - A plain dump with no speech left in the delay empties the delay, in case of a whisper, and reports the phrase that aired last.
 - Every plain `dump` counts, even two at the same moment. So if two producers react to one remark, the second takes the phrase before it, and reports on that one.
 - A caller on air stays there after a dump or a cut, and when the margin is lost.
+- A lined-up caller goes on air as soon as nobody is on air and the margin is there, even while the line is muted. If they had to wait for the margin, `on-air` comes just after `margin restored`. `next` is never refused for want of margin.
+- A call also ends, and makes way for the lined-up caller, when the relay cuts its caller off.
+- `next` reads an ID as `take` and `drop` do, so a number that's too large to be one gets `bad-command`.
+- A change of caller doesn't end a phrase. So if the new caller speaks within 300 ms of the last word, they're part of that phrase, and are dumped, cut or muted with it.
 - A dump mutes the rest of its phrase. It also mutes both speakers for as long as the fuller microphone's frames take to come through. A phrase that begins in that time is muted to its end.
 - A cut mutes only the rest of its own phrase, and only if that's under way. So a phrase that's waiting behind it in a microphone airs. A cut never ends a muting.
 - A phrase *lasts* from its first word to the end of the 300 ms that close it, stalls included, or to a `resume`. Its number is good until two minutes after that. Numbers start from 1 when the relay starts, and a phrase that begins while muted gets none.
@@ -36,7 +43,7 @@ None.
 - A frame counts as aired once it has left the delay, whether or not a transmitter has read it or is connected.
 - The wind-down starts 20 times the delay plus ten seconds before the news, which is 150 s by default. From then on no new caller goes on air.
 - It cuts pauses and muted silence first. If they aren't enough, it speeds speech up by merging two frames into one, saving at most one tick in ten. With less notice than ten times the delay it merges more often, up to one tick in two.
-- When the news starts, the caller on air is hung up on, and those on hold stay. Silence then airs, one frame per tick, until a `resume`. The delay is rebuilt during the news, so send `resume` that long before the show should be heard again.
+- When the news starts, the caller on air is hung up on, and those on hold stay, as does the line-up. Silence then airs, one frame per tick, until a `resume`. The delay is rebuilt during the news, so send `resume` that long before the show should be heard again.
 - There's one host, and a new host connection replaces the old one. There may be several producers and transmitters, and 100 callers, of whom one is on air. A caller on hold hears nothing.
 - A caller's name is 1 to 32 printable ASCII characters, with no spaces.
 - A frame that's late for its tick leaves silence in its place, and airs after that.
