@@ -545,3 +545,65 @@ test "the longest delay, full of the shortest phrases, can be listed, cut and du
   expect call.ask("dump 60")[0] == "dumped removed=59680 aired=20"
   expect call.finish() == speech(1000, 213)
 }
+
+// Ann is on air, and Bob and Cy are on hold.
+const ann: ClientId = 2
+const bob: ClientId = 6
+const cy: ClientId = 7
+
+fn with_callers_waiting() -> Call {
+  var call = Call(350)
+  expect call.caller.client == ann
+  expect call.studio.join(:caller("bob")) == bob and call.studio.join(:caller("cy")) == cy
+  call.expect_told(["waiting {bob} bob", "waiting {cy} cy"])
+  call
+}
+
+// Checks all that both producers have been told since the last time.
+fn Call.expect_told(edit self, lines: [Text]) {
+  for producer in [@producer, @assistant] { expect @lines_for(producer) == lines }
+}
+
+// Sends a command that has to be accepted, and checks that both producers are told just that.
+fn Call.expect_notices(edit self, command: Str, lines: [Text]) {
+  @studio.obey(@producer, protocol.parse_command(command))
+  expect @lines_for(@producer) == lines + ["ok"] and @lines_for(@assistant) == lines
+}
+
+// Returns the lines that `status` gives for the callers.
+fn Call.callers(edit self) -> List<Text> {
+  lines = @ask("status")
+  lines[1..lines.size - 1]
+}
+
+test "a later `next` replaces the lined-up caller, and naming them again repeats the notice" {
+  var call = with_callers_waiting()
+  call.expect_notices("next {bob}", ["next {bob} bob"])
+  call.expect_notices("next {cy}", ["next {cy} cy"])
+  expect call.callers() == ["on-air {ann} ann", "waiting {bob} bob", "next {cy} cy"]
+  call.expect_notices("next {cy}", ["next {cy} cy"])
+}
+
+test "`next off` lines up nobody, and says so even if nobody was lined up" {
+  var call = with_callers_waiting()
+  call.expect_notices("next {bob}", ["next {bob} bob"])
+  for _ in 0..2 { call.expect_notices("next off", ["next off"]) }
+  expect call.callers() == ["on-air {ann} ann", "waiting {bob} bob", "waiting {cy} cy"]
+  call.expect_notices("drop {ann}", ["gone {ann}"])
+}
+
+test "a refused command leaves whoever was lined up" {
+  var call = with_callers_waiting()
+  call.expect_notices("next {bob}", ["next {bob} bob"])
+  for line in ["next {ann}", "take {bob}"] { expect call.ask(line) == ["error caller-on-air"] }
+  for id in [999, 0, call.host.client, call.producer] {
+    expect call.ask("next {id}") == ["error no-such-caller"]
+  }
+
+  for rest in ["", "bob", "-1", "+{cy}", "{bob} {cy}", "off {cy}", "99999999999999999999"] {
+    expect call.ask("next {rest}") == ["error bad-command"]
+  }
+
+  call.expect_told([])
+  expect call.callers() == ["on-air {ann} ann", "next {bob} bob", "waiting {cy} cy"]
+}

@@ -11,6 +11,8 @@ pub type DumpSeconds = Int where 1 <= it <= 60
 
 pub type Command =
   | put_on_air(ClientId)
+  | line_up(ClientId)
+  | cancel_line_up
   | drop(ClientId)
   | list_held
   | cut(PhraseNumber)
@@ -38,6 +40,8 @@ pub type Notice =
   | ok
   | refused(Refusal)
   | waiting(id: ClientId, name: CallerName)
+  | lined_up(id: ClientId, name: CallerName)
+  | line_up_canceled
   | on_air(id: ClientId, name: CallerName)
   | gone(ClientId)
   | held(HeldPhrase)

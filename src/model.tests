@@ -64,6 +64,8 @@ pub type PlainStudio {
   outboxes: Map<ClientId, Outbox> = Map(),
   host: ClientId? = none,
   on_air: ClientId? = none,
+  last_named: ClientId? = none,  // in a `next`, unless a `next off` has followed
+  have_been_on_air: Set<ClientId> = Set(),
 }
 
 pub fn PlainStudio.new(full_delay: Int) -> PlainStudio {
@@ -96,6 +98,17 @@ fn PlainStudio.announce(edit self, notice: Notice) { @send_to_all(:producer, :no
 
 fn PlainStudio.caller_name(self, id: ClientId) -> CallerName? {
   if @arrivals.get(id) is some(:caller(name)) { name } else { none }
+}
+
+fn PlainStudio.lined_up(self) -> ClientId? {
+  id = try @last_named
+  if @arrivals.has(id) and not @have_been_on_air.has(id) { id } else { none }
+}
+
+fn PlainStudio.put_on_air(edit self, id: ClientId, name: CallerName) {
+  @on_air = id
+  @have_been_on_air.add(id)
+  @announce(:on_air(id, name))
 }
 
 fn PlainStudio.hang_up(edit self, id: ClientId) {
@@ -239,8 +252,17 @@ fn PlainStudio.carry_out(edit self, producer: ClientId, command: Command) -> Ref
       name = @caller_name(id) else return :no_such_caller
       if @on_air is not none { return :caller_on_air }
       if not @has_margin() { return :no_margin }
-      @on_air = id
-      @announce(:on_air(id, name))
+      @put_on_air(id, name)
+    }
+    :line_up(id) => {
+      name = @caller_name(id) else return :no_such_caller
+      if id == @on_air { return :caller_on_air }
+      @last_named = id
+      @announce(:lined_up(id, name))
+    }
+    :cancel_line_up => {
+      @last_named = none
+      @announce(:line_up_canceled)
     }
     :drop(id) => if @caller_name(id) is none { return :no_such_caller } else { @hang_up(id) }
     :list_held => @list_held(producer)
@@ -358,6 +380,7 @@ fn PlainStudio.report_status(edit self, producer: ClientId) {
   @send(producer, :notice(:status(status)))
   for id in @arrivals.keys() {
     name = @caller_name(id) else continue
-    @send(producer, :notice(if id == @on_air { :on_air(id, name) } else { :waiting(id, name) }))
+    on_hold: Notice = if id == @lined_up() { :lined_up(id, name) } else { :waiting(id, name) }
+    @send(producer, :notice(if id == @on_air { :on_air(id, name) } else { on_hold }))
   }
 }

@@ -22,6 +22,8 @@ pub fn parse_sign_in(line: [u8]) -> SignIn? {
 pub fn parse_command(line: [u8]) -> Command? {
   match (try line.utf8()).words().list() {
     ["take", id] => :put_on_air(try parse_id(id))
+    ["next", "off"] => :cancel_line_up
+    ["next", id] => :line_up(try parse_id(id))
     ["drop", id] => :drop(try parse_id(id))
     ["held"] => :list_held
     ["cut", number] => :cut(try number.parse_size_clamped())  // Any run of digits is a number.
@@ -51,6 +53,8 @@ fn describe(notice: Notice) -> Text {
     :ok => "ok"
     :refused(refusal) => "error {refusal.name.replace("_", "-")}"
     :waiting(id, name) => "waiting {id} {name}"
+    :lined_up(id, name) => "next {id} {name}"
+    :line_up_canceled => "next off"
     :on_air(id, name) => "on-air {id} {name}"
     :gone(id) => "gone {id}"
     :held(phrase) => describe_held(phrase)

@@ -32,6 +32,7 @@ pub type Studio {
   host: ClientId? = none,
   callers: Map<ClientId, CallerName> = Map(),  // All but the one in `on_air` are on hold.
   on_air: ClientId? = none,
+  lined_up: ClientId? = none,
   host_microphone: Microphone = Microphone(),
   caller_microphone: Microphone = Microphone(),
   had_margin: Bool = true,  // what the producers were last told
@@ -308,6 +309,11 @@ fn Studio.carry_out(edit self, producer: ClientId, command: Command?) fails Refu
 
   match command else fail Refusal.bad_command {
     :put_on_air(id) => @put_on_air(id)
+    :line_up(id) => @line_up(id)
+    :cancel_line_up => {
+      @lined_up = none
+      @announce(:line_up_canceled)
+    }
     :drop(id) => if @callers.has(id) { @end_call(id) } else { fail Refusal.no_such_caller }
     :list_held => @list_held(producer)
     :cut(number) => @cut(number)
@@ -327,7 +333,15 @@ fn Studio.put_on_air(edit self, id: ClientId) fails Refusal {
   if @on_air is not none { fail Refusal.caller_on_air }
   if not @line.has_margin() { fail Refusal.no_margin }
   @on_air = id
+  if @lined_up == id { @lined_up = none }
   @announce(:on_air(id, name))
+}
+
+fn Studio.line_up(edit self, id: ClientId) fails Refusal {
+  name = @callers.get(id) else fail Refusal.no_such_caller
+  if @on_air == id { fail Refusal.caller_on_air }
+  @lined_up = id
+  @announce(:lined_up(id, name))
 }
 
 fn Studio.end_call(edit self, id: ClientId) {
@@ -335,6 +349,7 @@ fn Studio.end_call(edit self, id: ClientId) {
 
   @callers.retain((other, _) => other != id)
   if @on_air == id { @on_air = none }
+  if @lined_up == id { @lined_up = none }
   @clients.hang_up(id)
   @announce(:gone(id))
 }
@@ -401,7 +416,14 @@ fn Studio.report_status(edit self, producer: ClientId) {
 
   @tell(producer, :status(status))
   for id, name in @callers {
-    notice: Notice = if @on_air == id { :on_air(id, name) } else { :waiting(id, name) }
+    notice: Notice = if @on_air == id {
+      :on_air(id, name)
+    } else if @lined_up == id {
+      :lined_up(id, name)
+    } else {
+      :waiting(id, name)
+    }
+
     @clients.send(producer, :notice(notice))
   }
 }

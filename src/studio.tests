@@ -298,6 +298,8 @@ type Cue =
   | hang_up(Speaker)
   | redial(Speaker)
   | put_on_air(Speaker)
+  | line_up(Speaker)
+  | next_off
   | drop(Speaker)
   | list_held
   | cut(PhrasesBack)
@@ -379,6 +381,8 @@ fn Rehearsal.play(edit self, cue: Cue) {
       @speakers[caller] = id
     }
     :put_on_air(speaker) => @command(:put_on_air(@speakers[speaker]))
+    :line_up(speaker) => @command(:line_up(@speakers[speaker]))
+    :next_off => @command(:cancel_line_up)
     :drop(speaker) => @command(:drop(@speakers[speaker]))
     :list_held => @command(:list_held)
     :cut(back) => @command(:cut(max(@studio.plain.numbered_phrases().size - back, 0)))
