@@ -576,12 +576,49 @@ fn Call.callers(edit self) -> List<Text> {
   lines[1..lines.size - 1]
 }
 
+test "the lined-up caller goes on air when the call is dropped, and then nobody is lined up" {
+  var call = with_callers_waiting()
+  call.expect_notices("next {bob}", ["next {bob} bob"])
+  expect call.callers() == ["on-air {ann} ann", "next {bob} bob", "waiting {cy} cy"]
+  call.expect_notices("drop {ann}", ["gone {ann}", "on-air {bob} bob"])
+  expect call.callers() == ["on-air {bob} bob", "waiting {cy} cy"]
+  call.expect_notices("drop {bob}", ["gone {bob}"])
+  expect call.callers() == ["waiting {cy} cy"]
+}
+
+// Returns what a speaker has heard since the last time.
+fn Call.heard_by(edit self, speaker: ClientId) -> List<Int> {
+  @studio.take_output(speaker).messages.map(message => {
+    if message is :sound(frame) { Int(frame[0]) } else { panic("a speaker was sent a notice") }
+  })
+}
+
+test "a lined-up caller neither hears nor is heard until the caller on air hangs up" {
+  var call = with_callers_waiting()
+  call.expect_notices("next {bob}", ["next {bob} bob"])
+  for (by_ann, by_bob) in [(speech(1000, 50), speech(6000, 50)), (quiet(50), quiet(50))] {
+    for i, sample in by_ann {
+      call.studio.hear(bob, samples.frame(by_bob[i]))
+      call.say(:caller, [sample])
+    }
+  }
+
+  call.studio.leave(ann)
+  call.expect_told(["gone {ann}", "on-air {bob} bob"])
+  call.caller = Network { client: bob }
+  call.say(:caller, speech(2000, 30))
+  expect call.heard_by(call.host.client) == speech(1000, 50) + quiet(50) + speech(2000, 30)
+  expect call.heard_by(bob) == quiet(30)
+  expect call.finish() == speech(1000, 50) + speech(2000, 30)
+}
+
 test "a later `next` replaces the lined-up caller, and naming them again repeats the notice" {
   var call = with_callers_waiting()
   call.expect_notices("next {bob}", ["next {bob} bob"])
   call.expect_notices("next {cy}", ["next {cy} cy"])
   expect call.callers() == ["on-air {ann} ann", "waiting {bob} bob", "next {cy} cy"]
   call.expect_notices("next {cy}", ["next {cy} cy"])
+  call.expect_notices("drop {ann}", ["gone {ann}", "on-air {cy} cy"])
 }
 
 test "`next off` lines up nobody, and says so even if nobody was lined up" {
@@ -590,6 +627,25 @@ test "`next off` lines up nobody, and says so even if nobody was lined up" {
   for _ in 0..2 { call.expect_notices("next off", ["next off"]) }
   expect call.callers() == ["on-air {ann} ann", "waiting {bob} bob", "waiting {cy} cy"]
   call.expect_notices("drop {ann}", ["gone {ann}"])
+
+  // With nobody on air, there's no call to wait for.
+  call.expect_notices("next {cy}", ["next {cy} cy", "on-air {cy} cy"])
+}
+
+test "a lined-up caller who leaves isn't lined up when they ring again" {
+  var call = with_callers_waiting()
+  call.expect_notices("next {bob}", ["next {bob} bob"])
+  if each(true, false) {
+    call.expect_notices("drop {bob}", ["gone {bob}"])
+  } else {
+    call.studio.leave(bob)
+    call.expect_told(["gone {bob}"])
+  }
+
+  again = call.studio.join(:caller("bob")) else panic("it's full")
+  call.expect_told(["waiting {again} bob"])
+  call.expect_notices("drop {ann}", ["gone {ann}"])
+  expect again != bob and call.callers() == ["waiting {cy} cy", "waiting {again} bob"]
 }
 
 test "a refused command leaves whoever was lined up" {
@@ -606,4 +662,62 @@ test "a refused command leaves whoever was lined up" {
 
   call.expect_told([])
   expect call.callers() == ["on-air {ann} ann", "next {bob} bob", "waiting {cy} cy"]
+  call.expect_notices("drop {ann}", ["gone {ann}", "on-air {bob} bob"])
+}
+
+test "the line-up outlasts the producer who made it" {
+  var call = with_callers_waiting()
+  call.expect_notices("next {bob}", ["next {bob} bob"])
+  call.studio.leave(call.producer)
+  call.studio.obey(call.assistant, :drop(ann))
+  expect call.lines_for(call.assistant) == ["gone {ann}", "on-air {bob} bob", "ok"]
+}
+
+test "after a dump or a cut, the lined-up caller waits on hold until the margin is back" {
+  (line, notice) = each(("dump", "dumped"), ("cut 1", "cut 1"), ("dump 1", "dumped"))
+  is_lined_up_first = each(true, false)
+  var call = with_callers_waiting()
+  if is_lined_up_first { call.expect_notices("next {bob}", ["next {bob} bob"]) }
+  call.say(:caller, speech(6000, 50))
+  call.expect_notices(line, ["{notice} removed=1000 aired=0", "margin lost"])
+  if each(true, false) {
+    call.expect_notices("drop {ann}", ["gone {ann}"])
+  } else {
+    call.studio.leave(ann)
+    call.expect_told(["gone {ann}"])
+  }
+
+  if not is_lined_up_first { call.expect_notices("next {bob}", ["next {bob} bob"]) }
+  call.caller = Network { client: bob }
+  call.say(:caller, speech(7000, 49))
+  call.expect_told([])
+  expect call.callers() == ["next {bob} bob", "waiting {cy} cy"] and call.heard_by(bob) == []
+
+  call.say(:caller, [7049])
+  call.expect_told(["margin restored", "on-air {bob} bob"])
+  call.say(:caller, speech(2000, 5))
+  expect call.finish() == speech(2000, 5)
+}
+
+test "the lined-up caller waits through the wind-down, and goes on air if that's called off" {
+  var call = with_callers_waiting()
+  call.expect_notices("next {bob}", ["next {bob} bob"])
+  call.expect_notices("news 149", ["margin lost"])
+  call.expect_notices("drop {ann}", ["gone {ann}"])
+  call.expect_notices(each("news off", "news 150"), ["margin restored", "on-air {bob} bob"])
+}
+
+test "the line-up lasts into the news, and its caller goes on air once the delay is rebuilt" {
+  var call = with_callers_waiting()
+  call.expect_notices("next {bob}", ["next {bob} bob"])
+  call.expect_notices("news 14", ["margin lost"])
+  for _ in 0..700 + 349 { call.tick() }
+  call.expect_told(["gone {ann}", "news started"])
+  expect call.callers() == ["next {bob} bob", "waiting {cy} cy"]
+
+  call.tick()
+  call.expect_told(["margin restored", "on-air {bob} bob"])
+  call.caller = Network { client: bob }
+  call.say(:caller, speech(2000, 5))
+  expect call.finish() == []
 }

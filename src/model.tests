@@ -111,6 +111,12 @@ fn PlainStudio.put_on_air(edit self, id: ClientId, name: CallerName) {
   @announce(:on_air(id, name))
 }
 
+fn PlainStudio.start_next_call(edit self) {
+  id = @lined_up() else return
+  name = @caller_name(id) else panic("only a caller can be lined up")
+  if @on_air is none and @has_margin() { @put_on_air(id, name) }
+}
+
 fn PlainStudio.hang_up(edit self, id: ClientId) {
   if @caller_name(id) is not none { @announce(:gone(id)) }
   if @host == id { @host = none }
@@ -137,6 +143,7 @@ pub fn PlainStudio.join(edit self, id: ClientId, arrival: Arrival) {
 pub fn PlainStudio.leave(edit self, id: ClientId) {
   @hang_up(id)
   @outboxes.swap_remove(id)
+  @start_next_call()
 }
 
 pub fn PlainStudio.hear(edit self, speaker: ClientId, sample: Int) {
@@ -225,6 +232,7 @@ pub fn PlainStudio.tick(edit self, was_held_up: Bool) {
   }
 
   @announce_margin(had_margin)
+  @start_next_call()
 }
 
 fn PlainStudio.take_in(edit self, sample: Int, is_pause: Bool) {
@@ -243,6 +251,7 @@ pub fn PlainStudio.obey(edit self, producer: ClientId, command: Command) {
   had_margin = @has_margin()
   refusal = @carry_out(producer, command)
   @announce_margin(had_margin)
+  @start_next_call()
   @send(producer, :notice(if refusal is some(reason) { :refused(reason) } else { :ok }))
 }
 

@@ -129,6 +129,7 @@ pub fn Studio.leave(edit self, id: ClientId) {
   if @host == id { @host = none }
   if @callers.has(id) { @end_call(id) }
   @clients.remove(id)
+  @take_lined_up()
 }
 
 // The other speaker hears a frame at once, and only if it's also on its way to the air. So one who
@@ -246,6 +247,7 @@ pub fn Studio.tick(edit self, was_held_up: Bool) {
   @clients.send_to_all(:transmitter, :sound(aired))
   if is_last_before_news { @end_show() }
   @announce_margin()
+  @take_lined_up()
 }
 
 fn Studio.end_show(edit self) {
@@ -301,6 +303,7 @@ pub fn Studio.obey(edit self, producer: ClientId, command: Command?) {
   if @clients.role_of(producer) != :producer { return }
   @carry_out(producer, command) catch refusal { return @tell(producer, :refused(refusal)) }
   @announce_margin()
+  @take_lined_up()
   @tell(producer, :ok)
 }
 
@@ -342,6 +345,13 @@ fn Studio.line_up(edit self, id: ClientId) fails Refusal {
   if @on_air == id { fail Refusal.caller_on_air }
   @lined_up = id
   @announce(:lined_up(id, name))
+}
+
+// The lined-up caller goes on air as soon as a `take` would be accepted, and waits until then.
+fn Studio.take_lined_up(edit self) {
+  if @lined_up is some(id) {
+    @put_on_air(id) catch _ {}
+  }
 }
 
 fn Studio.end_call(edit self, id: ClientId) {
