@@ -174,6 +174,51 @@ test "of two producers who take different callers at once, only one succeeds" {
   })
 }
 
+test "the lined-up caller takes over when the caller on air hangs up" {
+  with_server(() => {
+    aired = record(10, () => {
+      sign_in("host")
+      call_in("ann")
+      call_in("bo")
+      sign_in("producer")
+      expect command("take 3\nnext 4") == "on-air 3 ann\nok\nnext 4 bo\nok\n"
+      say("host", speech(1000, 10))
+      expect say("bo", speech(6000, 10)) == []
+      close("ann")
+      expect exchange("producer", [], 200ms) == "gone 3\non-air 4 bo\n"
+      expect say("host", speech(2000, 10)) == []
+      expect say("bo", speech(3000, 10)) == speech(2000, 10)
+    })
+
+    expect aired.filter(sample => sample != 0)
+      == speech(1000, 10) + speech(2000, 10) + speech(3000, 10)
+  })
+}
+
+test "when two producers line up different callers as a call is dropped, just one goes on air" {
+  with_server(() => {
+    for name in ["ann", "bo", "cy"] { call_in(name) }
+    sign_in("producer")
+    _ = command("take 1")
+    (told, _) = simulate(
+      only: [],
+      () => tasks.all(
+        () => exchange("producer", [], 1s).utf8_lossy(),
+        () => tasks.map(["drop 1", "next 2", "next 3"], line => {
+          exchange(line, "producer {token("producer")}\n{line}\n", 1s)
+        }),
+      ),
+    )
+
+    // Whoever was lined up when the call ended goes on air, or else the first to be named after.
+    expect [("2 bo", "3 cy"), ("3 cy", "2 bo")].any(((first, second)) => {
+      told == "gone 1\nnext {first}\non-air {first}\nnext {second}\n"
+        or told == "next {first}\ngone 1\non-air {first}\nnext {second}\n"
+        or told == "next {first}\nnext {second}\ngone 1\non-air {second}\n"
+    })
+  })
+}
+
 test "a dumped remark never airs, even the part that was still waiting for its tick" {
   with_server(() => {
     aired = record(10, () => {

@@ -413,6 +413,25 @@ test "whatever anyone does, each client is sent just what the plain studio sends
   rehearse(opening + cues)
 }
 
+test "whatever happens around a line-up, each client is sent just what the plain studio sends" (
+  before: List<Cue>,
+  after: List<Cue>,
+) {
+  rehearse([Cue.line_up(:ann), :line_up(:bo)] + before + [Cue.hang_up(:ann)] + after)
+}
+
+test "frames that the last caller left waiting air ahead of the lined-up caller's" {
+  rehearse([
+    :put_on_air(:ann),
+    :line_up(:bo),
+    :send_ahead(:ann, :speech, each(1, 24, 25)),
+    :send_ahead(:bo, :shout, 5),
+    each(Cue.hang_up(:ann), :drop(:ann)),
+    :talk(:silence, :speech, 30),
+    each(Cue.status, :dump, :cut(0)),
+  ])
+}
+
 test "callers who keep redialing fill the lines" { rehearse(List.filled(99, Cue.redial(:bo))) }
 
 test "a take is accepted up to the very tick at which the wind-down starts" {

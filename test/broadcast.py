@@ -3,7 +3,8 @@
 
 Several relays run side by side: one plays a show with a dump, one has a caller who rants through a
 stall, one has a remark cut from the middle of the delay, one is held up in the middle of a remark,
-one holds the longest delay, and the rest each have a listener who falls behind.
+one holds the longest delay, one lines up each of its callers in turn, and the rest each have a
+listener who falls behind.
 """
 import os
 import select
@@ -223,6 +224,27 @@ def hold_longest_delay(port):
         assert producer.line() == "news started"
 
 
+def line_up_every_caller(port):
+    with relay(port, "--delay", "1"):
+        callers = {i: Client(port, "caller", f"caller{i}") for i in range(1, 101)}
+        host, producer = Client(port, "host"), Client(port, "producer")
+        assert producer.command("next 1") == ["next 1 caller1", "on-air 1 caller1", "ok"]
+        for i in range(2, 100):
+            assert producer.command(f"next {i}") == [f"next {i} caller{i}", "ok"]
+            waiting = [f"waiting {later} caller{later}" for later in range(i + 1, 101)]
+            assert producer.command("status")[2:] == [f"next {i} caller{i}", *waiting, "ok"]
+            callers[i - 1].socket.shutdown(socket.SHUT_RDWR)
+            assert [producer.line(), producer.line()] == [f"gone {i - 1}", f"on-air {i} caller{i}"]
+
+        # The three lines arrive together, so the margin can't come back between them.
+        assert producer.command("next 100\ndump\ndrop 99") == ["next 100 caller100", "ok"]
+        told = [producer.line() for _ in range(7)]
+        assert told[:3] == ["dumped removed=1000 aired=0", "margin lost", "ok"], told
+        assert told[3:] == ["gone 99", "ok", "margin restored", "on-air 100 caller100"], told
+        callers[100].socket.sendall(frames([1000]))
+        assert host.hear(1) == [1000]
+
+
 def stall_a_transmitter(port):
     with relay(port):
         transmitter = Client(port, "transmitter", receive_buffer=4096)
@@ -252,7 +274,7 @@ def fall_behind(port, role, reads_in_five):
 
 
 shows = [play_show, rant_through_a_stall, cut_a_remark, hold_up_a_remark, hold_longest_delay]
-shows += [stall_a_transmitter] + [
+shows += [line_up_every_caller, stall_a_transmitter] + [
     partial(fall_behind, role=role, reads_in_five=reads)
     for role, reads in [("transmitter", 1), ("host", 0), ("caller", 1)]
 ]
