@@ -40,6 +40,7 @@ pub type Studio {
   claim if @host is some(id) { @clients.role_of(id) == :host }
   claim every id, _ in @callers { @clients.role_of(id) == :caller }
   claim if @on_air is some(id) { @callers.has(id) }
+  claim if @lined_up is some(id) { @callers.has(id) and @on_air != id }
 
   // What was waiting in a microphone at a dump is muted for as long as it's there.
   claim @line.mutes_next(@host_microphone.dumped) and @line.mutes_next(@caller_microphone.dumped)
@@ -66,19 +67,42 @@ pub type Studio {
   }
   claim every method { @line.full_delay == old @line.full_delay }
 
-  // Only these change who is speaking, and each claims how.
+  // Only these change who is speaking or lined up, and each claims how.
   claim every method except [join, leave] { @host == old @host }
-  claim every method except [leave, tick, end_show, obey, carry_out, put_on_air, end_call] {
-    @on_air == old @on_air
+  claim every method except [
+    leave,
+    tick,
+    end_show,
+    obey,
+    carry_out,
+    put_on_air,
+    take_lined_up,
+    end_call,
+  ] { @on_air == old @on_air }
+  claim every method except [
+    leave,
+    tick,
+    obey,
+    carry_out,
+    put_on_air,
+    line_up,
+    take_lined_up,
+    end_call,
+  ] { @lined_up == old @lined_up }
+
+  // A caller on air never loses their place to another. They leave it only when their call ends.
+  claim every method {
+    if old @on_air is some(id) and @callers.has(id) { @on_air == id }
   }
 
   // No new caller goes on air without the whole delay, or once the wind-down has begun.
   claim every method {
-    if @on_air is not none and @on_air != old @on_air { old @line.is_safe_for_new_caller() }
+    if @on_air is not none and @on_air != old @on_air { @line.is_safe_for_new_caller() }
   }
 
 pub fn Studio.new(delay: Delay, speech_level: Level) -> Studio {
   claim result.line.full_delay == delay and result.line.delay() == delay
+  claim result.on_air is none and result.lined_up is none
 
   Studio { line: DelayLine(delay), speech_level }
 }
@@ -121,7 +145,7 @@ pub fn Studio.join(edit self, arrival: Arrival) -> ClientId? {
 pub fn Studio.leave(edit self, id: ClientId) {
   claim @clients.role_of(id) is none
   claim @host == if old @host == id { none } else { old @host }
-  claim @on_air == if old @on_air == id { none } else { old @on_air }
+  claim @has_moved_on(unless(old @on_air, id), unless(old @lined_up, id))
   claim every other: ClientId {
     other == id or only_tells_producers(old @clients, @clients, other)
   }
@@ -223,7 +247,12 @@ pub fn Studio.tick(edit self, was_held_up: Bool) {
     }
   }
 
-  claim @on_air == if old @line.ticks_to_news() == 1 { none } else { old @on_air }
+  // The news ends the call, and otherwise a tick can only put the lined-up caller on air.
+  claim if old @line.ticks_to_news() == 1 {
+    @on_air is none and @lined_up == old @lined_up
+  } else {
+    @has_moved_on(old @on_air, old @lined_up)
+  }
 
   // The speakers are sent nothing.
   claim every id: ClientId {
@@ -251,7 +280,7 @@ pub fn Studio.tick(edit self, was_held_up: Bool) {
 }
 
 fn Studio.end_show(edit self) {
-  claim @on_air is none
+  claim @on_air is none and @lined_up == old @lined_up
 
   if @on_air is some(caller) { @end_call(caller) }
   @announce(:news_started)
@@ -293,12 +322,39 @@ pub fn Studio.obey(edit self, producer: ClientId, command: Command?) {
     @has_microphones_of(old self) and @line.stays_muted() == old @line.stays_muted()
   }
 
-  // Only a `take` puts a caller on air, and it always does if it may.
-  claim if is_producer and command is some(:put_on_air(id)) and old @may_take(id) {
-    @on_air == id
-  } else {
-    @on_air == old @on_air or (command is some(:drop(id)) and old @on_air == id and @on_air is none)
+  // A `take` puts its caller on air just if it may. Nobody else goes on air but the one who's lined
+  // up, and only a `next` lines anyone up.
+  claim if is_producer {
+    match command {
+      some(:put_on_air(id)) if old @may_take(id) => {
+        @on_air == id and @lined_up == unless(old @lined_up, id)
+      }
+      some(:line_up(id)) if old @callers.has(id) and old @on_air != id => {
+        @has_moved_on(old @on_air, id)
+      }
+      some(:cancel_line_up) => @on_air == old @on_air and @lined_up is none
+      some(:drop(id)) if old @callers.has(id) => {
+        @has_moved_on(unless(old @on_air, id), unless(old @lined_up, id))
+      }
+      none | some(:put_on_air(_) | :line_up(_) | :drop(_)) => @has_line_up_of(old self)
+
+      // Any other command that's carried out may have brought the margin back.
+      else => @has_moved_on(old @on_air, old @lined_up) or @has_line_up_of(old self)
+    }
   }
+
+  // Whatever the command, nobody is on air or lined up whom a producer didn't name.
+  claim every id: ClientId {
+    if @on_air == id or @lined_up == id {
+      old @on_air == id
+        or old @lined_up == id
+        or command == :put_on_air(id)
+        or command == :line_up(id)
+    }
+  }
+
+  // No command leaves the lined-up caller waiting for nothing.
+  claim if not old @is_overdue() { not @is_overdue() }
 
   if @clients.role_of(producer) != :producer { return }
   @carry_out(producer, command) catch refusal { return @tell(producer, :refused(refusal)) }
@@ -349,6 +405,8 @@ fn Studio.line_up(edit self, id: ClientId) fails Refusal {
 
 // The lined-up caller goes on air as soon as a `take` would be accepted, and waits until then.
 fn Studio.take_lined_up(edit self) {
+  claim @has_moved_on(old @on_air, old @lined_up)
+
   if @lined_up is some(id) {
     @put_on_air(id) catch _ {}
   }
@@ -356,6 +414,7 @@ fn Studio.take_lined_up(edit self) {
 
 fn Studio.end_call(edit self, id: ClientId) {
   proved require @callers.has(id)
+  claim @on_air == unless(old @on_air, id) and @lined_up == unless(old @lined_up, id)
 
   @callers.retain((other, _) => other != id)
   if @on_air == id { @on_air = none }
@@ -474,6 +533,29 @@ spec fn Studio.is_in_time(self, seconds_to_news: Int) -> Bool {
 
 spec fn Studio.may_take(self, id: ClientId) -> Bool {
   @callers.has(id) and @on_air is none and @line.is_safe_for_new_caller()
+}
+
+// The lined-up caller could be on air, and isn't.
+spec fn Studio.is_overdue(self) -> Bool {
+  @lined_up is not none and @on_air is none and @line.is_safe_for_new_caller()
+}
+
+spec fn Studio.has_line_up_of(self, before: Studio) -> Bool {
+  @on_air == before.on_air and @lined_up == before.lined_up
+}
+
+// If the air was left free and the margin is there, whoever was left lined up is now on air, and
+// nobody is lined up. Otherwise both are as they were left.
+spec fn Studio.has_moved_on(self, on_air: ClientId?, lined_up: ClientId?) -> Bool {
+  if on_air is none and @line.is_safe_for_new_caller() {
+    @on_air == lined_up and @lined_up is none
+  } else {
+    @on_air == on_air and @lined_up == lined_up
+  }
+}
+
+spec fn unless(caller: ClientId?, gone: ClientId) -> ClientId? {
+  if caller == gone { none } else { caller }
 }
 
 // The latest phrase is gone and its rest is muted. The first thing that each producer has been told
