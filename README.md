@@ -41,6 +41,8 @@ A listener that falls ten seconds behind is cut off, and is on time again when i
 | Command | What it does | Errors |
 |-|-|-|
 | `take ID` | Puts a waiting caller on air | `no-such-caller`, `caller-on-air`, `no-margin` |
+| `next ID` | Lines up a waiting caller to go on air next. Whoever was lined up before stays on hold | `no-such-caller`, `caller-on-air`, if it's that caller who is on air |
+| `next off` | Lines up nobody | |
 | `drop ID` | Hangs up on a caller. It dumps nothing | `no-such-caller` |
 | `held` | Gives a line such as `phrase 2 who=caller length=1000 airs-in=3800` for each phrase that has a word in the delay, oldest first | |
 | `cut N` | Removes what's held of phrase N, and nothing else. If it's still under way, its rest is muted | `no-such-phrase`, if that number hasn't been given or its phrase ended over two minutes ago |
@@ -49,7 +51,11 @@ A listener that falls ten seconds behind is cut off, and is on time again when i
 | `news SECONDS` | Ends the show that long from now, up to a day | `too-soon`, if that's 0 or under twice the present delay |
 | `news off` | Cancels that | |
 | `resume` | Stops muting, after the news or in the middle of a phrase that was dumped or cut | `not-muted` |
-| `status` | Gives the `status` line above, and a `waiting` or `on-air` line for each caller | |
+| `status` | Gives the `status` line above, and a `waiting`, `next` or `on-air` line for each caller | |
+
+**A lined-up caller** is on hold until the call on air ends, and then goes on air straight away, with `on-air` after the `gone`. If nobody is on air, `on-air` follows the `next` notice. Once they've gone on air or left, nobody is lined up, and that has no notice of its own.
+
+No new caller goes on air without the margin, though. So after a dump or a cut, and in the wind-down, they stay lined up, and go on air just after `margin restored`. That also happens during the news, once the delay has been rebuilt, so send `next off` if you don't want it. To dump a remark and drop its caller, **dump first**. Otherwise the next caller is already on air, and a plain `dump` may take their hello instead.
 
 Phrases are numbered from 1 as they begin, except those that begin while muted. A phrase *lasts* from its first word to the end of the 300 ms that close it, stalls included. In a `phrase` line, `who` is `host`, `caller` or `both`, `length` runs from the first word to the latest, and `airs-in` is how much is held ahead of the first word, or 0 once that has aired.
 
@@ -65,6 +71,7 @@ Every producer gets these notices as they happen. Times in notices, in `held` an
 | Notice | Meaning |
 |-|-|
 | `waiting ID NAME`, `on-air ID NAME`, `gone ID` | A caller has rung, gone on air or left |
+| `next ID NAME`, `next off` | A producer has lined up that caller, or nobody |
 | `dumped removed=1200 aired=300` | The delay is 1.2 s shorter, and the phrase's first 0.3 s had already aired |
 | `cut 2 removed=1200 aired=300` | The same, for a cut of phrase 2 |
 | `margin lost`, `margin restored` | Whether the full delay is there, so that a new caller may go on air |
@@ -98,8 +105,12 @@ For cuts and for `dump SECONDS`, a frame that the wind-down has merged counts as
 - The news starts at the tick that was asked for, with nothing left in the delay and no caller on air. `news` is refused only if it's too soon.
 
 **The margin**
-- `take` puts a waiting caller on air exactly when nobody is on air, the delay is full and the wind-down hasn't begun. Nothing else puts anyone on air.
+- `take` puts a waiting caller on air exactly when nobody is on air, the delay is full and the wind-down hasn't begun. A lined-up caller goes on air as soon as those three hold, and no sooner. Nothing else puts anyone on air, and a caller on air stays there until their call ends.
 - Each tick of a pause, and each that a dump or a cut mutes, gives one tick of delay back, until it's full or the wind-down begins. With no news scheduled, quiet frames for 300 ms and then for as long as the delay is short always restore the margin.
+
+**The line-up**
+- `next ID` lines up any caller on hold, and with any other ID it leaves whoever was lined up. Nothing else lines anyone up.
+- They stay lined up until they go on air or leave, or a producer lines up another caller or sends `next off`. Until they go on air they're on hold, so what follows covers them too.
 
 **Who hears what**
 - A frame from the host or the caller on air is queued at once for the other, unless its microphone already holds half a second. Speakers are sent nothing else, so a caller on hold hears nothing, and only producers get notices or callers' names.
@@ -120,4 +131,4 @@ No input can make the shared state panic, short of overflowing a counter of tick
 - How evenly speech is sped up, and how quickly a speaker who is behind catches up.
 - That a refused sign-in gives away nothing about the tokens. How long it takes isn't tested.
 
-The tests play generated shows, and compare all that every client is sent with a plain model. They also run the whole server on a simulated network and clock, and run the built program with all 100 phone lines taken, with a caller who stalls, with a remark cut from the middle of the delay, with listeners who fall behind, and stopped for 11 seconds. They use made-up frames, and no recorded voices.
+The tests play generated shows, and compare all that every client is sent with a plain model. They also run the whole server on a simulated network and clock, and run the built program with all 100 phone lines taken, with each of those callers lined up in turn, with a caller who stalls, with a remark cut from the middle of the delay, with listeners who fall behind, and stopped for 11 seconds. They use made-up frames, and no recorded voices.
