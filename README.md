@@ -79,34 +79,41 @@ Every producer gets these notices as they happen. Times in notices, in `held` an
 
 ## What's proved
 
-Here a *word* is a frame that counts as speech, and a phrase runs on until there's 300 ms without one, or a `resume`. The proofs are about clients that aren't ten seconds behind. They go by when a frame leaves the relay's queue for its speaker, which is called the *microphone*, and not by when it was spoken.
+Here a *word* is a frame that counts as speech, and a phrase runs on until there's 300 ms without one, or a `resume`. A *microphone* is the relay's queue for the host's frames, or for those of the caller on air. It holds half a second. A *hold-up* is a time when the relay itself couldn't run.
+
+All of these rules have two limits:
+- They're about clients that aren't ten seconds behind, and that the relay isn't hanging up on.
+- They go by when a frame reaches the relay and leaves its microphone, and not by when it was spoken. **So if a network stalls, what was said on hold, or before a `resume`, can arrive late and air.**
 
 **Stalls**
-- A tick is *missing* exactly when the host or the caller on air was the last to send to their microphone, and it's empty, and has been for under 3 s. Hold-ups of the relay don't count toward that, and no command changes the count.
-- A missing tick with no word in it neither counts toward the 300 ms nor restarts them. A word that a microphone had no room for restarts them, if the phrase is still going when its turn comes. All that follows about phrases and muting goes by that.
+- A tick is *missing* exactly when the host or the caller on air has begun sending, but has no frame ready, and that has lasted under 3 s. Hold-ups don't count toward the 3 s, and no command changes the count.
+- A missing tick with no word in it neither counts toward the 300 ms that end a phrase nor restarts them.
+- A frame that finds its microphone full is lost, even if it's a word. A lost word still restarts the 300 ms, if the phrase is under way when its turn comes.
 
 **Dumps**
 - A plain dump leaves no sound from the latest phrase in the delay, and never cuts between two words that are within 300 ms. It removes nothing from before that phrase, except for sound that the wind-down had merged into its first frame. A frame that it removed never airs.
-- What's waiting in either microphone at a dump of either kind is muted, or discarded by a `resume`. So is the rest of the phrase until a `resume`, and the muting then ends, unless the news has started.
+- Either kind of dump mutes what's waiting in the microphones, and the rest of the phrase. The muting then ends by itself, unless the news has started. A `resume` ends it sooner, and discards what's waiting.
 - `dump SECONDS` leaves no sound from those seconds in the delay, or from a phrase that lasted into them. It removes no frame from before that, and none of the silence that the relay started with or put in by muting. A frame that it removed never airs.
-- The next thing that each producer is told is exactly how much was removed, and how much had left the delay of the phrase, or in total of the phrases, that the dump reached.
+- The next thing that each producer is told is exactly how much was removed, and how much of the phrase had aired. For `dump SECONDS`, that's the total for the phrases that it reached.
 
 **Cuts**
 - `cut N` is carried out exactly when a phrase has that number and ended no more than two minutes ago. Otherwise it removes and mutes nothing.
 - It removes just the frames that were said, unmuted, while that phrase lasted, and they never air. Every other phrase's words stay, in order.
-- If the phrase is under way, its rest is muted until a `resume`, and the cut mutes nothing beyond that. Otherwise the muting is left as it was.
-- The next thing that each producer is told is the phrase's number, exactly how much was removed, and how much of that phrase had left the delay.
+- If the phrase is under way, it's muted to its end, or to a `resume` if that's sooner. The cut mutes nothing else, and never ends a muting.
+- The next thing that each producer is told is the phrase's number, exactly how much was removed, and how much of that phrase had aired.
+
+How much had *aired* runs from the phrase's first word to the last that has left the delay, stalls and hold-ups included. So a whisper that never counts as speech is reported as 0.
 
 For cuts and for `dump SECONDS`, a frame that the wind-down has merged counts as its last word, if it has one. So if a phrase's last 20 ms of quiet were merged into the next phrase's first word, a cut of the earlier phrase leaves them.
 
 **The air**
 - Each tick puts the mix of the two microphones' next frames into the delay, or silence while it's muted. It queues one frame for each transmitter, which is the one that left the delay. Nothing else gives a transmitter anything, and only the clock can cause a tick.
-- Frames leave the microphones and the delay in order. The delay repeats or skips a frame only in a pause or while a dump or a cut mutes it, and merges two only when the news is at most ten times the delay away. Apart from a `resume`, a microphone skips only a frame that's too soft to be speech.
-- The news starts at the tick that was asked for, with nothing left in the delay and no caller on air. `news` is refused only if it's too soon.
+- Frames leave the microphones and the delay in order. The delay repeats or skips a frame only in a pause or while a dump or a cut mutes it, and merges two only when the news is at most ten times the delay away. Once a frame is in a microphone, it's skipped only if it's too soft to be speech, or by a `resume`.
+- The news starts at the tick that was asked for, with nothing left in the delay and no caller on air. `news` for up to a day ahead is refused only if it's too soon.
 
 **The margin**
 - `take` puts a waiting caller on air exactly when nobody is on air, the delay is full and the wind-down hasn't begun. A lined-up caller goes on air as soon as those three hold, and no sooner. Nothing else puts anyone on air, and a caller on air stays there until their call ends.
-- Each tick of a pause, and each that a dump or a cut mutes, gives one tick of delay back, until it's full or the wind-down begins. With no news scheduled, quiet frames for 300 ms and then for as long as the delay is short always restore the margin.
+- Each tick of a pause, and each that a dump or a cut mutes, gives one tick of delay back, until it's full or the wind-down begins. With no news scheduled, the margin is always back once the speakers have sent quiet frames for 300 ms plus the time that the delay had lost.
 
 **The line-up**
 - `next ID` lines up any caller on hold, and with any other ID it leaves whoever was lined up. Nothing else lines anyone up.
@@ -114,7 +121,7 @@ For cuts and for `dump SECONDS`, a frame that the wind-down has merged counts as
 
 **Who hears what**
 - A frame from the host or the caller on air is queued at once for the other, unless its microphone already holds half a second. Speakers are sent nothing else, so a caller on hold hears nothing, and only producers get notices or callers' names.
-- Sound from a caller on hold changes nothing, and nor does a command from anyone but a producer.
+- Sound that arrives while its caller is on hold changes nothing, and nor does a command from anyone but a producer.
 - A client joins only in the role that Stet's token check gave, and sends sound and commands only under its own id. Once it's signed in, its connection is handed just what was queued for it, and a frame's bytes are its samples.
 
 No input can make the shared state panic, short of overflowing a counter of ticks or clients.
@@ -126,8 +133,8 @@ No input can make the shared state panic, short of overflowing a counter of tick
 - All that `held` lists, including that its numbers are the ones that `cut` goes by.
 - That the wind-down never merges words of two phrases into one frame.
 - That ticks keep to the clock, that sessions wake up and read frames whole, and that what's handed to a connection reaches the other end.
-- That a listener who falls behind is cut off.
-- Reading the options and `TOKENS`, reading and wording the lines, the `ok` or `error` that answers a command, and all notices but `dumped` and `cut`.
+- Hanging up: that a dropped caller or a listener who falls behind is cut off, and that nobody is cut off without cause.
+- Reading the options and `TOKENS`, reading and wording the lines, the `ok` or `error` that answers a command, turning ticks into milliseconds, and all notices but `dumped` and `cut`.
 - How evenly speech is sped up, and how quickly a speaker who is behind catches up.
 - That a refused sign-in gives away nothing about the tokens. How long it takes isn't tested.
 
