@@ -422,6 +422,19 @@ test "a role needs its own token" {
   })
 }
 
+// Returns all that a client is sent for a sign-in line that's refused.
+fn answer_to(line: Str) -> Text {
+  reply = write_bytes_until("stranger", line, 5s, _ => false)
+  expect reply.is_closed()
+  reply.bytes().utf8_lossy()
+}
+
+test "a caller with a name of 400 letters is told that the sign-in is bad" {
+  with_server(() => {
+    expect answer_to("caller {token("caller")} {"n".repeat(400)}\n") == "error bad-sign-in\n"
+  })
+}
+
 test "a refusal gives away nothing about the tokens" {
   with_server(() => {
     role = roles[each(0..roles.size)]
