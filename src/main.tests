@@ -435,6 +435,20 @@ test "a caller with a name of 400 letters is told that the sign-in is bad" {
   })
 }
 
+test "a sign-in of any size is answered, and it may be 256 bytes before its line ending" {
+  (size, ending) = (each(64, 255, 256, 257, 258, 5000, 50_000), each("\n", "\r\n"))
+  role = roles[each(0..roles.size)]
+  name = if role == "caller" { "ann" } else { "" }
+  line = "{role} {token(role)} {name}".pad_end(size) + ending
+  with_server(() => {
+    if size <= 256 {
+      expect exchange(role, line, 200ms).starts_with("ok\n")
+    } else {
+      expect answer_to(line) == "error bad-sign-in\n"
+    }
+  })
+}
+
 test "a refusal gives away nothing about the tokens" {
   with_server(() => {
     role = roles[each(0..roles.size)]
