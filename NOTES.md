@@ -39,7 +39,7 @@
 - `dump SECONDS` counts back in ticks, by when each frame left its microphone. It reaches each phrase that lasted into those ticks, and removes both copies of a pause that was lengthened in them, in case of a whisper. So a repeat that comes later takes what has been said since, and the delay that its pauses gave back.
 - Neither `cut` nor `dump SECONDS` removes the silence that the relay started with, or that it put in while muted, by a dump, a cut or the news.
 - If the wind-down has merged a phrase's last quiet frame with the next phrase's first word, that frame belongs to the next phrase. So a cut of the earlier one leaves it, with those 20 ms of quiet in it.
-- `cut` with any run of digits that isn't a phrase's number, however long, gets `no-such-phrase`. With a sign it gets `bad-command`.
+- `cut` with any run of digits that isn't a phrase's number, and fits in a line, gets `no-such-phrase`. With a sign it gets `bad-command`.
 - A frame counts as aired once it has left the delay, whether or not a transmitter has read it or is connected.
 - The wind-down starts 20 times the delay plus ten seconds before the news, which is 150 s by default. From then on no new caller goes on air.
 - It cuts pauses and muted silence first. If they aren't enough, it speeds speech up by merging two frames into one, saving at most one tick in ten. With less notice than ten times the delay it merges more often, up to one tick in two.

@@ -28,7 +28,7 @@ ok
 
 ## The protocol
 
-A client connects over TCP and sends one line: `host TOKEN`, `caller TOKEN NAME`, `producer TOKEN` or `transmitter TOKEN`. The answer is `ok`, or else `error bad-sign-in`, `error denied` or `error lines-full`, and the connection is closed.
+A client connects over TCP and sends one line: `host TOKEN`, `caller TOKEN NAME`, `producer TOKEN` or `transmitter TOKEN`. The answer is `ok`, or else `error bad-sign-in`, `error denied` or `error lines-full`, and the connection is closed. A line may be up to 256 bytes, not counting its ending. A longer sign-in gets `error bad-sign-in`, so choose tokens that fit, and a longer command gets `error bad-command`.
 
 **Host, callers and transmitters** then carry nothing but sound: mono, 8,000 samples a second, signed 16-bit little-endian. A frame is 320 bytes, which is one tick of 20 ms. Speakers send a frame for every tick, in real time, and silent ones too. The host and the caller on air each get the other's frames as they arrive. A transmitter gets one frame per tick.
 

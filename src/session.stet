@@ -38,7 +38,10 @@ pub fn handle_connection(edit connection: Connection, tokens: config.Tokens) {
   claim before Relay.take_output(id) { Relay.join returned some(id) }
 
   connection.mark_idle()
-  line = connection.read_line(protocol.max_line_size)
+  line = connection.read_line(protocol.max_line_size) catch :too_long {
+    return connection.send("error bad-sign-in\n")
+  }
+
   sign_in = protocol.parse_sign_in(line) else return connection.send("error bad-sign-in\n")
   if not is_allowed(connection.socket, sign_in, tokens) { return connection.send("error denied\n") }
 
