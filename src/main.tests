@@ -512,6 +512,13 @@ test "a token that was put where its name belongs isn't shown" {
   expect roles.all(role => message.contains(role)) and not message.contains("secret")
 }
 
+test "a token isn't shown if its pair is the wrong way round and its role is misspelt too" {
+  message =
+    refusal_of(each("my-long-secret-token-1234:transmiter", "transmiter:my-long-secret-token-1234"))
+  expect not message.contains("my-long-secret-token-1234") and not message.contains("transmiter")
+  expect roles.all(role => message.contains(role))
+}
+
 test "any of the roles may be left out" {
   given = roles.filter(_ => each(true, false))
   tokens = if given.is_empty() { "\{}" } else { tokens_for(given) }
