@@ -519,6 +519,23 @@ test "a token isn't shown if its pair is the wrong way round and its role is mis
   expect roles.all(role => message.contains(role))
 }
 
+// A refusal that's always the same can't give anything away.
+test "the refusal of an unknown role is the same, whatever is in TOKENS" {
+  words: List<Text> = [token("host"), "12345678901234567890", "Host", "transmiter"]
+  name = words[each(0..words.size)]
+  others = (words + roles).filter(word => word != name)
+  secret = others[each(0..others.size)]
+  setting: Text = each(
+    "{name}:{secret}",
+    "{tokens_for(["caller"])},{name}:{secret}",
+    "\{\"{secret}\":\"{name}\"}",
+  )
+
+  // A short token also gets a warning from Stet's own reader.
+  lines = refusal_of(setting).lines().filter(line => not line.contains("a token under 16 bytes"))
+  expect lines.join("\n") == refusal_of("nobody:{token("nobody")}").trim_end()
+}
+
 test "any of the roles may be left out" {
   given = roles.filter(_ => each(true, false))
   tokens = if given.is_empty() { "\{}" } else { tokens_for(given) }
