@@ -54,5 +54,4 @@
 - A listener is cut off if ten seconds of sound are waiting for it, and it doesn't catch up within a second. That sound is discarded.
 - If the relay is held up, it makes up the missed ticks at once, and keeps only half a second of what each speaker said meanwhile. That airs, with less time to dump it, or none after a hold-up as long as the delay.
 - A phrase that's under way can't end in a hold-up of 300 ms or more, and the time counts as part of it. That time doesn't count toward a speaker's 3 s.
-- If a role's name is where a token belongs in `TOKENS`, the refusal to start doesn't give the unknown name, since that may be the token.
 - When it's stopped, what's in the delay is discarded. It starts again unmuted, with no news scheduled.

@@ -4,7 +4,7 @@ A phone-in relay for live radio. Host and caller hear each other at once, and th
 
 ## Running it
 
-Build it with `stet build`. Each role signs in with a token of its own, which should be 16 random bytes or more. A role may be left out of `TOKENS`, but a name that isn't a role stops the relay from starting, with exit code 2.
+Build it with `stet build`. Each role signs in with a token of its own, which should be 16 random bytes or more. A role may be left out of `TOKENS`, but a name that isn't a role stops the relay from starting, with exit code 2. The refusal lists the four roles, and quotes nothing from `TOKENS`.
 
 ```bash
 export TOKENS=host:change-this-host-token,caller:change-this-caller-token,producer:change-this-producer-token,transmitter:change-this-transmitter-token
