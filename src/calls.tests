@@ -551,8 +551,8 @@ const ann: ClientId = 2
 const bob: ClientId = 6
 const cy: ClientId = 7
 
-fn with_callers_waiting() -> Call {
-  var call = Call(350)
+fn with_callers_waiting(delay: Delay = 350) -> Call {
+  var call = Call(delay)
   expect call.caller.client == ann
   expect call.studio.join(:caller("bob")) == bob and call.studio.join(:caller("cy")) == cy
   call.expect_told(["waiting {bob} bob", "waiting {cy} cy"])
@@ -707,17 +707,45 @@ test "the lined-up caller waits through the wind-down, and goes on air if that's
   call.expect_notices(each("news off", "news 150"), ["margin restored", "on-air {bob} bob"])
 }
 
-test "the line-up lasts into the news, and its caller goes on air once the delay is rebuilt" {
-  var call = with_callers_waiting()
-  call.expect_notices("next {bob}", ["next {bob} bob"])
-  call.expect_notices("news 14", ["margin lost"])
-  for _ in 0..700 + 349 { call.tick() }
+test "the line-up lasts into the news, and its caller waits for the resume" {
+  var call = with_callers_waiting(50)
+  is_lined_up_first = each(true, false)
+  if is_lined_up_first { call.expect_notices("next {bob}", ["next {bob} bob"]) }
+  call.expect_notices("news 3", ["margin lost"])
+  call.say(:host, quiet(150 + 49))
   call.expect_told(["gone {ann}", "news started"])
-  expect call.callers() == ["next {bob} bob", "waiting {cy} cy"]
+  call.say(:host, quiet(1))
+  call.expect_told(["margin restored"])
+  if not is_lined_up_first { call.expect_notices("next {bob}", ["next {bob} bob"]) }
 
-  call.tick()
-  call.expect_told(["margin restored", "on-air {bob} bob"])
   call.caller = Network { client: bob }
-  call.say(:caller, speech(2000, 5))
+  call.say(:host, speech(6000, 50))
+  call.say(:caller, speech(7000, 50))
+  expect call.callers() == ["next {bob} bob", "waiting {cy} cy"] and call.heard_by(bob) == []
+  call.expect_notices("resume", ["on-air {bob} bob"])
   expect call.finish() == []
+}
+
+test "after an early resume, the lined-up caller still waits for the margin" {
+  var call = with_callers_waiting(50)
+  call.expect_notices("next {bob}", ["next {bob} bob"])
+  call.expect_notices("news 3", ["margin lost"])
+  call.say(:host, quiet(150 + 10))
+  call.expect_told(["gone {ann}", "news started"])
+  call.expect_notices("resume", [])
+  call.say(:host, quiet(39))
+  call.expect_told([])
+  call.say(:host, quiet(1))
+  call.expect_told(["margin restored", "on-air {bob} bob"])
+}
+
+test "a take works during the news, and the end of that call doesn't start the lined-up one" {
+  var call = with_callers_waiting(50)
+  call.expect_notices("next {bob}", ["next {bob} bob"])
+  call.expect_notices("news 3", ["margin lost"])
+  call.say(:host, quiet(150 + 50))
+  call.expect_told(["gone {ann}", "news started", "margin restored"])
+  call.expect_notices("take {cy}", ["on-air {cy} cy"])
+  call.expect_notices("drop {cy}", ["gone {cy}"])
+  call.expect_notices("take {bob}", ["on-air {bob} bob"])
 }
