@@ -133,6 +133,9 @@ pub fn DelayLine.has_margin(self) -> Bool {
 
 pub fn DelayLine.is_muted(self) -> Bool { @intake is not :open }
 
+// Whether the news has started, with no resume since.
+pub fn DelayLine.is_closed(self) -> Bool { @intake is :closed }
+
 pub fn DelayLine.is_in_phrase(self) -> Bool { @finder.is_in_phrase() }
 
 pub fn DelayLine.ticks_to_news(self) -> Size? { @countdown?.ticks_left }

@@ -100,6 +100,11 @@ pub type Studio {
     if @on_air is not none and @on_air != old @on_air { @line.is_safe_for_new_caller() }
   }
 
+  // From the news to the resume, nobody goes on air but by a `take`.
+  claim every method except [obey, carry_out, put_on_air] {
+    if @line.is_closed() and @on_air is not none { @on_air == old @on_air }
+  }
+
 pub fn Studio.new(delay: Delay, speech_level: Level) -> Studio {
   claim result.line.full_delay == delay and result.line.delay() == delay
   claim result.on_air is none and result.lined_up is none
@@ -351,6 +356,12 @@ pub fn Studio.obey(edit self, producer: ClientId, command: Command?) {
         or command == :put_on_air(id)
         or command == :line_up(id)
     }
+  }
+
+  // Only a resume ends the news, and until then only a `take` puts anyone on air.
+  claim @line.is_closed() == (old @line.is_closed() and not (is_producer and command == :resume))
+  claim if @line.is_closed() and @on_air is some(id) {
+    old @on_air == id or command == :put_on_air(id)
   }
 
   // No command leaves the lined-up caller waiting for nothing.
