@@ -1,8 +1,7 @@
 # Notes
 
 ## Open questions
-- **What should `next` do while the margin is lost?** The ticket puts a lined-up caller on air "straight away", but rule 3 forbids that after a dump or a cut, and in the wind-down. Rule 3 wins: they stay lined up, and go on air by themselves when the margin is back.
-- **Should a caller who is still lined up at the news wait for `resume`?** For now they don't. They go on air once the delay has been rebuilt during the news, which is when `take` would work too. They and the host then hear each other, and nothing airs until `resume`. `next off` prevents that.
+None.
 
 ## Rules that must always hold
 1. What I dump never reaches the transmitter, and a dump takes the whole phrase.
@@ -28,7 +27,7 @@
 - A plain dump with no speech left in the delay empties the delay, in case of a whisper, and reports the phrase that aired last.
 - Every plain `dump` counts, even two at the same moment. So if two producers react to one remark, the second takes the phrase before it, and reports on that one.
 - A caller on air stays there after a dump or a cut, and when the margin is lost.
-- A lined-up caller goes on air as soon as nobody is on air and the margin is there, even while the line is muted. If they had to wait for the margin, `on-air` comes just after `margin restored`. `next` is never refused for want of margin.
+- A lined-up caller goes on air as soon as nobody is on air and the margin is there, even while a dump or a cut mutes the line. From `news started` they also wait for `resume`, whenever they were lined up. If they had to wait for the margin, `on-air` comes just after `margin restored`. `next` is never refused for want of margin.
 - A call also ends, and makes way for the lined-up caller, when the relay cuts its caller off.
 - `next` reads an ID as `take` and `drop` do, so a number that's too large to be one gets `bad-command`.
 - A change of caller doesn't end a phrase. So if the new caller speaks within 300 ms of the last word, they're part of that phrase, and are dumped, cut or muted with it.

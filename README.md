@@ -55,7 +55,7 @@ A listener that falls ten seconds behind is cut off, and is on time again when i
 
 **A lined-up caller** is on hold until the call on air ends, and then goes on air straight away, with `on-air` after the `gone`. If nobody is on air, `on-air` follows the `next` notice. Once they've gone on air or left, nobody is lined up, and that has no notice of its own.
 
-No new caller goes on air without the margin, though. So after a dump or a cut, and in the wind-down, they stay lined up, and go on air just after `margin restored`. That also happens during the news, once the delay has been rebuilt, so send `next off` if you don't want it. To dump a remark and drop its caller, **dump first**. Otherwise the next caller is already on air, and a plain `dump` may take their hello instead.
+No new caller goes on air without the margin, though. So after a dump or a cut, and in the wind-down, they stay lined up, and go on air just after `margin restored`. From `news started` they also wait for `resume`, though `take` still works during the news. To dump a remark and drop its caller, **dump first**. Otherwise the next caller is already on air, and a plain `dump` may take their hello instead.
 
 Phrases are numbered from 1 as they begin, except those that begin while muted. A phrase *lasts* from its first word to the end of the 300 ms that close it, stalls included. In a `phrase` line, `who` is `host`, `caller` or `both`, `length` runs from the first word to the latest, and `airs-in` is how much is held ahead of the first word, or 0 once that has aired.
 
@@ -112,7 +112,7 @@ For cuts and for `dump SECONDS`, a frame that the wind-down has merged counts as
 - The news starts at the tick that was asked for, with nothing left in the delay and no caller on air. `news` for up to a day ahead is refused only if it's too soon.
 
 **The margin**
-- `take` puts a waiting caller on air exactly when nobody is on air, the delay is full and the wind-down hasn't begun. A lined-up caller goes on air as soon as those three hold, and no sooner. Nothing else puts anyone on air, and a caller on air stays there until their call ends.
+- `take` puts a waiting caller on air exactly when nobody is on air, the delay is full and the wind-down hasn't begun. A lined-up caller goes on air as soon as those three hold and the news isn't on, and no sooner. The news is on from its start until a `resume`. Nothing else puts anyone on air, and a caller on air stays there until their call ends.
 - Each tick of a pause, and each that a dump or a cut mutes, gives one tick of delay back, until it's full or the wind-down begins. With no news scheduled, the margin is always back once the speakers have sent quiet frames for 300 ms plus the time that the delay had lost.
 
 **The line-up**

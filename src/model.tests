@@ -114,7 +114,7 @@ fn PlainStudio.put_on_air(edit self, id: ClientId, name: CallerName) {
 fn PlainStudio.start_next_call(edit self) {
   id = @lined_up() else return
   name = @caller_name(id) else panic("only a caller can be lined up")
-  if @on_air is none and @has_margin() { @put_on_air(id, name) }
+  if @on_air is none and @has_margin() and @mute is not :for_news { @put_on_air(id, name) }
 }
 
 fn PlainStudio.hang_up(edit self, id: ClientId) {

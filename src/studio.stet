@@ -414,11 +414,12 @@ fn Studio.line_up(edit self, id: ClientId) fails Refusal {
   @announce(:lined_up(id, name))
 }
 
-// The lined-up caller goes on air as soon as a `take` would be accepted, and waits until then.
+// The lined-up caller goes on air as soon as a `take` would be accepted, except during the news,
+// when they'd hear what the host says off air.
 fn Studio.take_lined_up(edit self) {
   claim @has_moved_on(old @on_air, old @lined_up)
 
-  if @lined_up is some(id) {
+  if @lined_up is some(id) and not @line.is_closed() {
     @put_on_air(id) catch _ {}
   }
 }
@@ -548,17 +549,20 @@ spec fn Studio.may_take(self, id: ClientId) -> Bool {
 
 // The lined-up caller could be on air, and isn't.
 spec fn Studio.is_overdue(self) -> Bool {
-  @lined_up is not none and @on_air is none and @line.is_safe_for_new_caller()
+  @lined_up is not none
+    and @on_air is none
+    and @line.is_safe_for_new_caller()
+    and not @line.is_closed()
 }
 
 spec fn Studio.has_line_up_of(self, before: Studio) -> Bool {
   @on_air == before.on_air and @lined_up == before.lined_up
 }
 
-// If the air was left free and the margin is there, whoever was left lined up is now on air, and
-// nobody is lined up. Otherwise both are as they were left.
+// If the air was left free, the margin is there and the news isn't on, whoever was left lined up is
+// now on air, and nobody is lined up. Otherwise both are as they were left.
 spec fn Studio.has_moved_on(self, on_air: ClientId?, lined_up: ClientId?) -> Bool {
-  if on_air is none and @line.is_safe_for_new_caller() {
+  if on_air is none and @line.is_safe_for_new_caller() and not @line.is_closed() {
     @on_air == lined_up and @lined_up is none
   } else {
     @on_air == on_air and @lined_up == lined_up
