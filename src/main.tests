@@ -280,6 +280,34 @@ test "two producers who take out the same remark at once lose nothing else" {
   })
 }
 
+// Stops the relay for that long, and returns what the producer is told about a line that's sent
+// 200 ms into that.
+fn command_in_hold_up(line: Str, length: Duration) -> Text {
+  scenarios.main_host().pause(length)
+  wait(200ms)
+  exchange("producer", "{line}\n", length).utf8_lossy()
+}
+
+test "a dump or a cut that's sent in a hold-up takes a remark that was in the delay" {
+  (line, pause, told) = each(
+    ("dump 3", 50, "dumped removed=3000 aired=0"),
+    ("dump", 250, "dumped removed=6000 aired=0"),
+    ("cut 1", 250, "cut 1 removed=1300 aired=0"),
+    ("cut 1", 300, "cut 1 removed=1300 aired=0"),  // The remark is the very next thing to air.
+  )
+  with_server(() => {
+    aired = record(15, () => {
+      sign_in("host")
+      sign_in("producer")
+      say("host", quiet(50) + speech(6000, 50) + quiet(pause))
+      (_, reply) = tasks.all(() => say("host", quiet(200)), () => command_in_hold_up(line, 3s))
+      expect reply.lines()[0] == told
+    })
+
+    expect aired == quiet(750)
+  })
+}
+
 test "a resume airs the host again, but nothing that was said before it" {
   with_server(() => {
     aired = record(9, () => {

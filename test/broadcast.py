@@ -213,6 +213,27 @@ def hold_up_a_remark(port):
         assert int(told[0].split("aired=")[1]) >= 11_000, f"the hold-up ended the phrase: {told}"
 
 
+def dump_in_a_hold_up(port, command):
+    """The command is sent while the relay is stopped, before the remark is due on air."""
+    with relay(port, "--delay", "2") as process:
+        host, producer = Client(port, "host"), Client(port, "producer")
+        transmitter = Client(port, "transmitter")
+        aired = []
+        for sample in [6000] * 20 + [0] * 40:
+            host.socket.sendall(frames([sample]))
+            aired += transmitter.hear(1)
+
+        process.send_signal(signal.SIGSTOP)
+        time.sleep(0.2)
+        producer.socket.sendall(f"{command}\n".encode())
+        time.sleep(2.8)
+        host.socket.sendall(frames([0] * 150))
+        process.send_signal(signal.SIGCONT)
+        told = producer.line()
+        aired += transmitter.hear(250)
+        assert told.endswith(" aired=0") and not any(aired), f"`{command}` missed: {told}"
+
+
 def hold_longest_delay(port):
     with relay(port, "--delay", "60"):
         producer = Client(port, "producer")
@@ -278,6 +299,7 @@ shows += [line_up_every_caller, stall_a_transmitter] + [
     partial(fall_behind, role=role, reads_in_five=reads)
     for role, reads in [("transmitter", 1), ("host", 0), ("caller", 1)]
 ]
+shows += [partial(dump_in_a_hold_up, command=line) for line in ["dump", "dump 3", "cut 1"] * 4]
 with ThreadPoolExecutor(len(shows)) as pool:
     port = int(os.environ["PORT"])
     for job in [pool.submit(show, port + i) for i, show in enumerate(shows)]:
