@@ -308,6 +308,35 @@ test "a dump or a cut that's sent in a hold-up takes a remark that was in the de
   })
 }
 
+test "whatever is waiting after a hold-up of any length finds the delay as it stood" {
+  (command, told) = each(
+    ("dump", "dumped removed=1000 aired=0"),
+    ("dump 1", "dumped removed=1000 aired=0"),
+    ("cut 1", "cut 1 removed=500 aired=0"),
+  )
+  length = each(50ms, 290ms, 1s, 11s)
+
+  // The command may be behind other lines, and its producer may only just have connected.
+  (connection, first_lines) = each(
+    ("producer", ""),
+    ("producer", "status\nheld\n"),
+    ("assistant", "producer {token("producer")}\n"),
+  )
+  settings = ["--listen", "127.0.0.1:8090", "--delay", "1", "TOKENS={tokens_for(roles)}"]
+  scenarios.run(main, settings: settings, () => {
+    aired = record(14, () => {
+      sign_in("host")
+      sign_in("producer")
+      say("host", speech(6000, 10) + quiet(40))  // Its first word is due at the next tick.
+      scenarios.main_host().pause(length)
+      reply = exchange(connection, "{first_lines}{command}\n", length + 200ms).utf8_lossy()
+      expect reply.lines().has(told)
+    })
+
+    expect aired == quiet(700)
+  })
+}
+
 test "a resume airs the host again, but nothing that was said before it" {
   with_server(() => {
     aired = record(9, () => {
