@@ -51,6 +51,7 @@ None.
 - Frames that are waiting when their speaker hangs up or is dropped still air, and count toward the next speaker's half second.
 - A client is cut off if it takes ten seconds to sign in or to finish a frame or a line, or if it closes its sending side.
 - A listener is cut off if ten seconds of sound are waiting for it, and it doesn't catch up within a second. That sound is discarded.
-- If the relay is held up, it makes up the missed ticks at once, and keeps only half a second of what each speaker said meanwhile. That airs, with less time to dump it, or none after a hold-up as long as the delay.
+- If the relay is held up so that a tick is 20 ms late, it first spends 20 ms on what's waiting. So a command that was sent meanwhile acts on the delay as it stood when the hold-up began, and `dump SECONDS` and `news SECONDS` count from then.
+- It then makes up the missed ticks at once, and keeps only half a second of what each speaker said meanwhile. That airs, with less time to dump it, or none after a hold-up as long as the delay.
 - A phrase that's under way can't end in a hold-up of 300 ms or more, and the time counts as part of it. That time doesn't count toward a speaker's 3 s.
 - When it's stopped, what's in the delay is discarded. It starts again unmuted, with no news scheduled.

@@ -38,14 +38,30 @@ fn main() {
   }
 }
 
+// A shorter hold-up loses no sound, and can't pass for a pause.
+const long_hold_up = sound.tick * phrases.max_gap
+
 // Each tick is due at a fixed time from the start, so a late one is made up and none is lost.
 fn run_clock() {
-  var held_up_until = Clock.monotonic(), due = held_up_until + sound.tick
+  var ran_at = Clock.monotonic(), held_up_until = ran_at, due = ran_at + sound.tick
   while tasks.sleep(max(due - Clock.monotonic(), 0s)) is :woke {
-    // A shorter hold-up loses no sound, and can't pass for a pause.
     now = Clock.monotonic()
-    if now - due >= sound.tick * phrases.max_gap { held_up_until = now }
-    Relay.tick(was_held_up: due <= held_up_until)
-    due += sound.tick
+    if now - due >= long_hold_up { held_up_until = now }
+
+    // Once it's behind, only a long wait counts, or a busy relay would never catch up.
+    is_waking = if due > ran_at { now - due >= sound.tick } else { now - ran_at >= long_hold_up }
+    ran_at = now
+    if is_waking {
+      let_sessions_read()
+    } else {
+      Relay.tick(was_held_up: due <= held_up_until)
+      due += sound.tick
+    }
   }
+}
+
+// A dump that came during a hold-up has to act before the missed ticks put its remark on air. There
+// are two sleeps, since one can pass without the sessions running if the relay is held up again.
+fn let_sessions_read() {
+  for _ in 0..2 { _ = tasks.sleep(sound.tick / 2) }
 }
