@@ -749,3 +749,29 @@ test "a take works during the news, and the end of that call doesn't start the l
   call.expect_notices("drop {cy}", ["gone {cy}"])
   call.expect_notices("take {bob}", ["on-air {bob} bob"])
 }
+
+// Ann's network stalled for 600 ms while nobody spoke, and that ended three seconds ago.
+fn after_short_stall() -> Call {
+  var call = Call(350)
+  call.say(:caller, quiet(10))
+  call.stall(:caller, 30)
+  call.say(:caller, quiet(30 + 150))
+  call
+}
+
+test "a question still airs before its answer, three seconds after a stall" {
+  var call = after_short_stall()
+  call.say(:caller, speech(6000, 10) + quiet(10))
+  call.say(:host, speech(1000, 10))
+  expect call.finish() == speech(6000, 10) + speech(1000, 10)
+}
+
+test "a cut spares the reply, three seconds after a stall" {
+  var call = after_short_stall()
+  call.say(:caller, speech(6000, 50) + quiet(30))
+  call.say(:host, speech(1000, 100))
+  expect call.ask("held").map(line => copy line.cut_text(" length=").0)
+    == ["phrase 1 who=caller", "phrase 2 who=host", "ok"]
+  call.dump(:cut(1))
+  expect call.finish() == speech(1000, 100)
+}
