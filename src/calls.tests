@@ -95,11 +95,11 @@ fn Call.tick(edit self, was_held_up: Bool = false) {
   @aired.push(frame[0])
 }
 
-// The other speaker sends silent frames meanwhile.
-fn Call.say(edit self, speaker: Speaker, said: [Int]) {
+// The other speaker sends the frame `by_other` at each tick meanwhile.
+fn Call.say(edit self, speaker: Speaker, said: [Int], by_other: Int = 0) {
   for sample in said {
-    @host.send(if speaker is :host { sample } else { 0 }, edit @studio)
-    @caller.send(if speaker is :caller { sample } else { 0 }, edit @studio)
+    @host.send(if speaker is :host { sample } else { by_other }, edit @studio)
+    @caller.send(if speaker is :caller { sample } else { by_other }, edit @studio)
     @tick()
   }
 }
@@ -774,4 +774,54 @@ test "a cut spares the reply, three seconds after a stall" {
     == ["phrase 1 who=caller", "phrase 2 who=host", "ok"]
   call.dump(:cut(1))
   expect call.finish() == speech(1000, 100)
+}
+
+// Both networks stall while nobody speaks, and the two stalls end together. The speaker's is the
+// longer.
+fn after_stalls(speaker: Speaker, first: StallLength, second: StallLength?) -> Call {
+  (longer, shorter) = (max(first, second else 0), min(first, second else 0))
+  var call = Call(3000)
+  call.say(speaker, quiet(1))
+  call.stall(speaker, longer)
+  call.say(speaker, quiet(longer - shorter))
+  call.stall(if speaker is :host { :caller } else { :host }, shorter)
+  call.say(speaker, quiet(shorter + 1))
+  call
+}
+
+test "after two seconds of quiet, a speaker who was behind airs within 100 ms of the other" (
+  speaker: Speaker,
+  stall: StallLength,
+  other_stall: StallLength?,
+  talk: u8,
+) {
+  var call = after_stalls(speaker, stall, other_stall)
+  by_other = each(0, 200)  // The other may talk throughout, and so be unable to catch up.
+  call.say(speaker, List.filled(talk, 300) + quiet(100), by_other)
+  call.say(speaker, [1000], by_other: 10_000)
+  _ = call.finish()
+  own = call.aired.find_where(sample => sample % 10_000 >= 1000) else panic("it didn't air")
+  others = call.aired.find_where(sample => sample >= 10_000) else panic("it didn't air")
+  expect (own - others).abs() <= 5
+}
+
+test "catching up loses no word, and shortens only what's beyond 300 ms of a pause" (
+  speaker: Speaker,
+  stall: StallLength,
+  other_stall: StallLength?,
+  script: List<(Length, Length)>,
+) {
+  var call = after_stalls(speaker, stall, other_stall), said = List<Int>()
+  for (words, pause) in script.first_items(40) {
+    said += speech(1000 + said.size, words) + quiet(pause)
+  }
+
+  call.say(speaker, said)
+  words = said.filter(sample => sample != 0)
+  expect call.finish() == words
+  places = words.filter_map(word => call.aired.find(word))
+  for i in 1..words.size {
+    (spoken_gap, aired_gap) = (words[i] - words[i - 1] - 1, places[i] - places[i - 1] - 1)
+    expect min(spoken_gap, 15) <= aired_gap <= spoken_gap
+  }
 }
