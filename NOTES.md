@@ -16,6 +16,7 @@ None.
 10. A cut takes no word from any other phrase. Those air whole and in order.
 11. Only a caller whom a producer has taken or lined up ever goes on air, and only one at a time.
 12. Until they go on air, a lined-up caller is on hold like any other: they hear nothing, and nobody hears them.
+13. A past stall neither reorders the conversation nor makes a cut take another phrase, once that speaker has caught up.
 
 ## Other rules
 - A phrase ends after 300 ms in which the mix of both voices is quiet. Only quiet beyond that counts as a pause.
@@ -46,7 +47,9 @@ None.
 - There's one host, and a new host connection replaces the old one. There may be several producers and transmitters, and 100 callers, of whom one is on air. A caller on hold hears nothing.
 - A caller's name is 1 to 32 printable ASCII characters, with no spaces.
 - A frame that's late for its tick leaves silence in its place, and airs after that.
-- A speaker may be half a second ahead of the clock, and frames beyond that are heard by nobody. One who stays ahead loses one quiet frame a second until level. Frames still waiting for their tick when the news starts don't air.
+- A speaker may be half a second ahead of the clock, and frames beyond that are heard by nobody. Frames still waiting for their tick when the news starts don't air.
+- A speaker is *behind* once three frames or more have been waiting for a whole second, as after a stall. They catch up all at once in their next pause, and keep its first 300 ms. The gaps within a phrase are never shortened, so the 2 s of quiet that always bring them level are in a row, and count from the stall's end.
+- Neither speaker catches up past the other. So if both are behind and one goes on talking, they stay in step, and catch up when both pause.
 - Words that are lost to that limit restart the 300 ms of a phrase that's under way, and begin no new one. Silent frames that are lost count for nothing, so a stall can join two phrases.
 - Frames that are waiting when their speaker hangs up or is dropped still air, and count toward the next speaker's half second.
 - A client is cut off if it takes ten seconds to sign in or to finish a frame or a line, or if it closes its sending side.

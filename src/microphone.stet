@@ -2,6 +2,7 @@
 must only panic explicitly
 
 import ./clients { ClientId }
+import ./phrases { GapLength, max_gap }
 import ./sound { Frame, Level }
 
 const max_waiting = sound.ticks_per_second / 2
@@ -18,9 +19,14 @@ const full_patience = sound.ticks_per_second
 // A frame `precedes_lost_words` if there was no room for speech that came just after it.
 pub data Received { frame: Frame, precedes_lost_words: Bool = false }
 
+fn Received.is_quiet(self, speech_level: Level) -> Bool {
+  not sound.is_speech(@frame, speech_level) and not @precedes_lost_words
+}
+
 pub type Microphone {
   waiting: Deque<Received> = Deque(),
   patience: Int = full_patience,
+  quiet_taken: GapLength = max_gap,  // how many frames have left since the last word
   last_sender: ClientId? = none,
   missed_ticks: StallLength = 0,  // since that speaker last sent a frame
   // how many at the front were there at a dump
@@ -70,27 +76,39 @@ pub fn Microphone.is_missing(self, speaker: ClientId?) -> Bool {
 }
 
 // Silence stands in for a frame that hasn't come. A speaker who stays behind, after a stall or
-// because their clock is fast, catches up by one quiet frame a second.
-pub fn Microphone.next_frame(edit self, speech_level: Level, was_held_up: Bool) -> Received {
+// because their clock is fast, first catches up as far as a backlog of `level`, if they can.
+pub fn Microphone.next_frame(
+  edit self,
+  speech_level: Level,
+  was_held_up: Bool,
+  level: Size = 0,
+) -> Received {
   claim @follows(old self, speech_level) and result == @taken_since(old self)
   claim @has_counted_tick(old self, was_held_up)
 
   // A hold-up of the relay isn't the speaker's stall, though their network may stall because of it.
   if @waiting.is_empty() and not was_held_up and @missed_ticks < max_stall { @missed_ticks += 1 }
 
-  if @waiting.size < standing_backlog {
-    @patience = full_patience
-  } else if @patience > 1 {
-    @patience -= 1
-  } else if not sound.is_speech(@waiting[0].frame, speech_level)
-      and not @waiting[0].precedes_lost_words {
-    @waiting.pop_front()
-    @dumped = proof_only(max(@dumped - 1, 0))
-    @patience = full_patience
+  skipped = @waiting.size - min(max(@least_backlog(speech_level), level), @waiting.size)
+  for _ in 0..skipped { @waiting.pop_front() }
+  @patience = if @waiting.size < standing_backlog { full_patience } else { max(@patience - 1, 0) }
+
+  @dumped = proof_only(max(@dumped - skipped - 1, 0))
+  next = @waiting.pop_front() else return Received { frame: sound.silence }
+  @quiet_taken = if next.is_quiet(speech_level) { min(@quiet_taken + 1, max_gap) } else { 0 }
+  next
+}
+
+// The backlog that catching up could leave now. It skips only the frames of a pause, after the
+// 300 ms that end the speaker's phrase.
+pub fn Microphone.least_backlog(self, speech_level: Level) -> Size {
+  if @patience > 0 or @quiet_taken < max_gap { return @waiting.size }
+  var left = @waiting.size
+  while left >= standing_backlog and @waiting[@waiting.size - left].is_quiet(speech_level) {
+    left -= 1
   }
 
-  @dumped = proof_only(max(@dumped - 1, 0))
-  @waiting.pop_front() else Received { frame: sound.silence }
+  left
 }
 
 pub fn Microphone.backlog(self) -> Size { @waiting.size }
@@ -144,15 +162,29 @@ pub spec fn Microphone.has_counted_tick(self, before: Microphone, was_held_up: B
     and @missed_ticks == min(before.missed_ticks + if is_missed { 1 } else { 0 }, 150)
 }
 
-// Whether just the first frame has left, if there was one, or else a quiet one and the one after.
+// Whether a frame has left, if there was one. Any that were skipped ahead of it were quiet, and
+// came after 300 ms of quiet from this microphone.
 pub spec fn Microphone.follows(self, before: Microphone, speech_level: Level) -> Bool {
   frames = before.frames()
-  if frames.size == 0 { return @frames() == [] }
-  @frames() == frames[1..]
-    or (frames.size > 1
-      and @frames() == frames[2..]
-      and not sound.is_speech(frames[0].frame, speech_level)
-      and not frames[0].precedes_lost_words)
+  if frames.size == 0 {
+    return @frames() == [] and @quiet_taken == before.quiet_taken
+  }
+
+  skipped = frames.size - @frames().size - 1
+  skipped >= 0
+    and @frames() == frames[skipped + 1..]
+    and (skipped == 0 or before.quiet_taken == 15)
+    and (every i in 0..skipped { has_no_word(frames[i], speech_level) })
+    and @quiet_taken
+      == if has_no_word(frames[skipped], speech_level) {
+        min(before.quiet_taken + 1, 15)
+      } else {
+        0
+      }
+}
+
+spec fn has_no_word(received: Received, speech_level: Level) -> Bool {
+  not sound.is_speech(received.frame, speech_level) and not received.precedes_lost_words
 }
 
 // The last frame to have left.

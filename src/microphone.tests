@@ -30,7 +30,7 @@ test "a backlog from a stall is worked off in quiet frames, and never in speech"
   var microphone = Microphone()
   for sample in speech(1000, 20) { microphone.add(speaker, frame(sample), 200) }
   expect microphone.stream(speech(1020, 500)) == speech(1000, 500)
-  expect microphone.stream(quiet(1000)) == speech(1500, 20) + quiet(980)
+  expect microphone.stream(quiet(100)) == speech(1500, 20) + quiet(80)
   expect microphone.backlog() == 1
 }
 

@@ -15,17 +15,32 @@ fn is_loud(sample: Int) -> Bool { sample.abs() >= speech_level }
 
 data Sample { value: Int, lost_words: Int = 0 }  // how many were lost just after it
 
-// `backed_up` is how many ticks in a row have found three frames or more waiting.
-type Voice { waiting: List<Sample> = [], backed_up: Int = 0 }
+fn Sample.is_quiet(self) -> Bool { not is_loud(@value) and @lost_words == 0 }
+
+// `backed_up` is how many ticks in a row have taken one of three frames or more.
+type Voice { waiting: List<Sample> = [], taken: List<Sample> = [], backed_up: Int = 0 }
+
+fn Voice.can_skip(self) -> Bool {
+  @backed_up >= 50
+    and @waiting.size >= 3
+    and (@taken.last_items(15) + [@waiting[0]]).all(sample => sample.is_quiet())
+}
+
+// The one who is further behind goes first, and two who are level go together.
+fn catch_up(edit host: Voice, edit caller: Voice) {
+  loop {
+    most = max(host.waiting.size, caller.waiting.size)
+    if [host, caller].any(voice => voice.waiting.size == most and not voice.can_skip()) { return }
+    if host.waiting.size == most { host.waiting.remove(0) }
+    if caller.waiting.size == most { caller.waiting.remove(0) }
+  }
+}
 
 fn Voice.next(edit self) -> Sample {
   @backed_up = if @waiting.size >= 3 { @backed_up + 1 } else { 0 }
-  if @backed_up >= 50 and not is_loud(@waiting[0].value) and @waiting[0].lost_words == 0 {
-    @waiting.remove(0)
-    @backed_up = 0
-  }
-
-  if @waiting.is_empty() { Sample { value: 0 } } else { @waiting.remove(0) }
+  if @waiting.is_empty() { return Sample { value: 0 } }
+  @taken = @taken.last_items(15) + [@waiting[0]]
+  @waiting.remove(0)
 }
 
 // A frame in the delay, and the ticks whose sound is in it.
@@ -199,6 +214,7 @@ pub fn PlainStudio.tick(edit self, was_held_up: Bool) {
   @note_missing(@on_air, @caller_voice, was_held_up)
   if @mute is :for_news { @missing.swap_remove(@now) }
 
+  catch_up(edit @host_voice, edit @caller_voice)
   (host, caller) = (@host_voice.next(), @caller_voice.next())
   if host.lost_words + caller.lost_words > 0 and @mute is not :for_news { @losses.add(@now) }
   live = (host.value + caller.value).clamp(-32_768, 32_767)

@@ -22,7 +22,7 @@ pub data Heard {
   has_caller_speech: Bool = false,
 }
 
-type GapLength = Int where 0 <= it <= max_gap
+pub type GapLength = Int where 0 <= it <= max_gap
 
 pub type PhraseFinder { pub readonly start: Size = 0, quiet_ticks: GapLength = max_gap }
 

@@ -265,8 +265,14 @@ pub fn Studio.tick(edit self, was_held_up: Bool) {
   }
 
   is_missing = @host_microphone.is_missing(@host) or @caller_microphone.is_missing(@on_air)
-  host = @host_microphone.next_frame(@speech_level, was_held_up)
-  caller = @caller_microphone.next_frame(@speech_level, was_held_up)
+
+  // Neither speaker catches up past the other, or two who are both behind would get out of step.
+  level = max(
+    @host_microphone.least_backlog(@speech_level),
+    @caller_microphone.least_backlog(@speech_level),
+  )
+  host = @host_microphone.next_frame(@speech_level, was_held_up, level)
+  caller = @caller_microphone.next_frame(@speech_level, was_held_up, level)
   live = sound.mix(host.frame, caller.frame)
   heard = Heard {
     is_speech: sound.is_speech(live, @speech_level) or (was_held_up and @line.is_in_phrase()),
