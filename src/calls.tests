@@ -825,3 +825,33 @@ test "catching up loses no word, and shortens only what's beyond 300 ms of a pau
     expect min(spoken_gap, 15) <= aired_gap <= spoken_gap
   }
 }
+
+// Returns the words that a speaker has heard since the last time.
+fn Call.words_heard_by(edit self, speaker: ClientId) -> List<Int> {
+  @heard_by(speaker).filter(sample => sample != 0)
+}
+
+test "what a caller said on hold isn't heard, though a stall holds it back until they're on air" {
+  is_lined_up = each(true, false)
+  var call = with_callers_waiting()
+  call.command(if is_lined_up { :line_up(bob) } else { :drop(ann) })
+  call.caller = Network { client: bob }
+  call.say(:caller, quiet(10))
+  call.stall(:caller, 120)
+  call.say(:caller, speech(6000, 90) + quiet(10))
+  if is_lined_up { call.studio.leave(ann) } else { call.command(:put_on_air(bob)) }
+  call.say(:caller, quiet(10) + speech(2000, 10) + quiet(10))
+  expect call.words_heard_by(call.host.client) == speech(2000, 10)
+  expect call.finish() == speech(2000, 10)
+}
+
+test "what the host said during the news doesn't air, though a stall spans the resume" {
+  var call = Call(50)
+  call.command(:schedule_news(3))
+  call.say(:host, quiet(150 + 100))
+  call.stall(:host, 120)
+  call.say(:host, speech(6000, 90) + quiet(10))
+  call.command(:resume)
+  call.say(:host, quiet(10) + speech(2000, 10))
+  expect call.finish() == speech(2000, 10)
+}
