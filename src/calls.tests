@@ -855,3 +855,86 @@ test "what the host said during the news doesn't air, though a stall spans the r
   call.say(:host, quiet(10) + speech(2000, 10))
   expect call.finish() == speech(2000, 10)
 }
+
+// Each way in which a speaker who couldn't be broadcast comes to be.
+type Opening =
+  | taken
+  | lined_up
+  | after_hang_up
+  | after_drop
+  | after_margin
+  | after_news
+  | host_resumed
+  | caller_resumed
+
+// Returns a call that's ready for that, and stays so. The speaker is Bob, unless it's the host.
+fn before_opening(opening: Opening) -> Call {
+  var call = with_callers_waiting(50)
+  call.caller = Network { client: bob }
+  match opening {
+    :taken | :lined_up => call.command(:drop(ann))
+    :after_hang_up | :after_drop => call.command(:line_up(bob))
+    :after_margin => for line in ["news 20", "drop {ann}", "next {bob}"] { _ = call.ask(line) }
+    :after_news | :host_resumed | :caller_resumed => {
+      call.command(:schedule_news(2))
+      call.say(:host, quiet(150))
+      call.command(if opening is :after_news { :line_up(bob) } else { :put_on_air(bob) })
+    }
+  }
+
+  call.say(:host, quiet(1))
+  call
+}
+
+fn Call.open(edit self, opening: Opening) {
+  match opening {
+    :taken => @command(:put_on_air(bob))
+    :lined_up => @command(:line_up(bob))
+    :after_hang_up => @studio.leave(ann)
+    :after_drop => @command(:drop(ann))
+    :after_margin => {
+      @command(:cancel_news)
+      while not @callers().has("on-air {bob} bob") { @say(:caller, [6000]) }
+    }
+    :after_news | :host_resumed | :caller_resumed => @command(:resume)
+  }
+}
+
+type TicksIntoStall = Int where 0 <= it <= 150
+
+test "wherever in a stall a speaker goes on air, just what they say from then on is heard" (
+  opening: Opening,
+  stall: StallLength,
+  into_stall: TicksIntoStall,
+) {
+  var call = before_opening(opening)
+  (speaker, listener) = if opening is :host_resumed {
+    (Speaker.host, bob)
+  } else {
+    (Speaker.caller, call.host.client)
+  }
+
+  call.stall(speaker, stall)
+  call.say(speaker, List.filled(min(into_stall, stall), 6000))
+  call.open(opening)
+
+  // They're silent in the frame that they're in the middle of. With it, the hello fills a
+  // microphone.
+  stall_left = if speaker is :host { call.host.stall_left } else { call.caller.stall_left }
+  hello = speech(2000, 24)
+  call.say(speaker, [0] + hello + quiet(stall_left))
+  expect call.words_heard_by(listener) == hello and call.finish() == hello
+}
+
+test "a speaker who has sent nothing yet, or nothing for over three seconds, owes nothing" {
+  (before_take, after_take) = each((none, 0), (some(152), 0), (some(100), 52))
+  var call = with_callers_waiting()
+  call.command(:drop(ann))
+  if before_take is not none { call.studio.hear(bob, samples.frame(0)) }
+  call.say(:host, quiet(before_take else 10))
+  call.command(:put_on_air(bob))
+  call.say(:host, quiet(after_take))
+  call.caller = Network { client: bob }
+  call.say(:caller, speech(2000, 10))
+  expect call.finish() == speech(2000, 10)
+}
