@@ -17,6 +17,7 @@ None.
 11. Only a caller whom a producer has taken or lined up ever goes on air, and only one at a time.
 12. Until they go on air, a lined-up caller is on hold like any other: they hear nothing, and nobody hears them.
 13. A past stall neither reorders the conversation nor makes a cut take another phrase, once that speaker has caught up.
+14. Through a stall of up to 3 s, nobody hears what a caller said on hold, and nothing said during the news airs.
 
 ## Other rules
 - A phrase ends after 300 ms in which the mix of both voices is quiet. Only quiet beyond that counts as a pause.

@@ -187,7 +187,9 @@ test "the lined-up caller takes over when the caller on air hangs up" {
       close("ann")
       expect exchange("producer", [], 200ms) == "gone 3\non-air 4 bo\n"
       expect say("host", speech(2000, 10)) == []
-      expect say("bo", speech(3000, 10)) == speech(2000, 10)
+
+      // He owed ten frames when he went on air.
+      expect say("bo", speech(6010, 10) + speech(3000, 10)) == speech(2000, 10)
     })
 
     expect aired.filter(sample => sample != 0)
@@ -345,7 +347,7 @@ test "a resume airs the host again, but nothing that was said before it" {
       expect command("resume") == "error not-muted\n"
       _ = exchange("host", to_bytes(speech(6000, 25)), 200ms)
       expect command("dump\nresume") == "dumped removed=200 aired=0\nmargin lost\nok\nok\n"
-      say("host", speech(2000, 10))
+      say("host", speech(6025, 10) + speech(2000, 10))  // The first ten were owed.
     })
 
     expect aired.filter(sample => sample != 0) == speech(2000, 10)
@@ -361,7 +363,8 @@ test "no new caller goes on air until the margin is restored" {
     expect command("dump\nresume") == "dumped removed=2000 aired=0\nmargin lost\nok\nok\n"
 
     // Talk that isn't muted and has no pause gives nothing back, however long it goes on.
-    say("host", speech(2000, 400))
+    _ = exchange("host", to_bytes(quiet(10) + speech(2000, 10)), 200ms)  // Ten frames were owed.
+    say("host", speech(2010, 390))
     expect command("take 1") == "error no-margin\n"
 
     // The 200 ms after the resume were a pause. So it takes 300 ms to end the phrase, and then

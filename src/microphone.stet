@@ -8,7 +8,7 @@ import ./sound { Frame, Level }
 const max_waiting = sound.ticks_per_second / 2
 
 // A speaker whose frames have been missing for this long counts as silent.
-const max_stall = 3 * sound.ticks_per_second
+pub const max_stall = 3 * sound.ticks_per_second
 
 type StallLength = Int where 0 <= it <= max_stall
 

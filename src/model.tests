@@ -54,6 +54,9 @@ pub data Phrase {
   speakers: Set<Who> = Set(),
 }
 
+// A speaker owed frames at some moment, and has paid them once they have sent `end` in all.
+data Owed { speaker: ClientId, end: Int }
+
 data News { at: Int, pace: Int }
 
 type Mute = open | dumped(waiting_until: Int) | for_news
@@ -71,6 +74,9 @@ pub type PlainStudio {
   losses: Set<Int> = Set(),            // the ticks just after which words were lost
   missing: Set<Int> = Set(),           // the ticks at which a speaker's frame hadn't come
   missed: Map<ClientId, Int> = Map(),  // how many in a row, for each who has sent a frame on air
+  sent: Map<ClientId, Int> = Map(),
+  silent_for: Map<ClientId, Int> = Map(),  // the ticks since each speaker's last frame
+  off_air: List<Owed> = [],
   mute: Mute = :open,
   news: News? = none,
   host_voice: Voice = Voice {},
@@ -120,9 +126,21 @@ fn PlainStudio.lined_up(self) -> ClientId? {
   if @arrivals.has(id) and not @have_been_on_air.has(id) { id } else { none }
 }
 
+// A speaker owes frames while their next is late, by up to three seconds.
+fn PlainStudio.owed_by(self, speakers: [ClientId?]) -> List<Owed> {
+  speakers.filter_map(each => {
+    speaker = try each
+    ticks = try @silent_for.get(speaker)
+    if 1 <= ticks - 1 <= 150 { Owed { speaker, end: @sent[speaker] + ticks } } else { none }
+  })
+}
+
+fn PlainStudio.is_unpaid(self, owed: Owed) -> Bool { @sent[owed.speaker] < owed.end }
+
 fn PlainStudio.put_on_air(edit self, id: ClientId, name: CallerName) {
   @on_air = id
   @have_been_on_air.add(id)
+  @off_air += @owed_by([id])
   @announce(:on_air(id, name))
 }
 
@@ -162,7 +180,10 @@ pub fn PlainStudio.leave(edit self, id: ClientId) {
 }
 
 pub fn PlainStudio.hear(edit self, speaker: ClientId, sample: Int) {
-  if speaker != @host and speaker != @on_air { return }
+  was_off_air = @off_air.any(owed => owed.speaker == speaker and @is_unpaid(owed))
+  @sent.increment(speaker)
+  @silent_for[speaker] = 0
+  if was_off_air or (speaker != @host and speaker != @on_air) { return }
   @missed[speaker] = 0
   edit voice = if speaker == @host { @host_voice } else { @caller_voice }
   if voice.waiting.size == 25 {
@@ -210,6 +231,11 @@ fn PlainStudio.has_pause_between(self, earlier: Int, later: Int) -> Bool {
 pub fn PlainStudio.tick(edit self, was_held_up: Bool) {
   had_margin = @has_margin()
   @now += 1
+  if not was_held_up {
+    for speaker in @silent_for.keys() { @silent_for.increment(speaker) }
+  }
+
+  @off_air.retain(owed => @silent_for[owed.speaker] - 1 <= 150)
   @note_missing(@host, @host_voice, was_held_up)
   @note_missing(@on_air, @caller_voice, was_held_up)
   if @mute is :for_news { @missing.swap_remove(@now) }
@@ -298,6 +324,7 @@ fn PlainStudio.carry_out(edit self, producer: ClientId, command: Command) -> Ref
       if @mute is :open { return :not_muted }
       (@mute, @spoken) = (:open, [])
       (@host_voice.waiting, @caller_voice.waiting) = ([], [])
+      @off_air += @owed_by([@host, @on_air])
       @resumes.push(@now)
     }
     :schedule_news(seconds) => {

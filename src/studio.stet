@@ -5,6 +5,7 @@ must only panic explicitly
 import ./clients { ClientId, Clients, Message, Outbox, Role }
 import ./delay_line { Delay, DelayLine }
 import ./desk { CallerName, Command, DumpSeconds, Notice, Refusal, Status }
+import ./ledger { Ledger }
 import ./microphone { Microphone }
 import ./phrase_log { PhraseNumber }
 import ./phrases { Heard }
@@ -33,6 +34,7 @@ pub type Studio {
   callers: Map<ClientId, CallerName> = Map(),  // All but the one in `on_air` are on hold.
   on_air: ClientId? = none,
   lined_up: ClientId? = none,
+  ledger: Ledger = Ledger(),
   host_microphone: Microphone = Microphone(),
   caller_microphone: Microphone = Microphone(),
   had_margin: Bool = true,  // what the producers were last told
@@ -192,6 +194,8 @@ pub fn Studio.hear(edit self, speaker: ClientId, frame: Frame) {
     }
   }
 
+  if @host != speaker and not @callers.has(speaker) { return }
+  if not @ledger.note_frame(speaker) { return }
   listener = if @host == speaker and @host_microphone.add(speaker, frame, @speech_level) {
     @on_air
   } else if @on_air == speaker and @caller_microphone.add(speaker, frame, @speech_level) {
@@ -264,6 +268,7 @@ pub fn Studio.tick(edit self, was_held_up: Bool) {
     old @clients.role_of(id) == :transmitter or only_tells_producers(old @clients, @clients, id)
   }
 
+  if not was_held_up { @ledger.note_tick() }
   is_missing = @host_microphone.is_missing(@host) or @caller_microphone.is_missing(@on_air)
 
   // Neither speaker catches up past the other, or two who are both behind would get out of step.
@@ -409,6 +414,7 @@ fn Studio.put_on_air(edit self, id: ClientId) fails Refusal {
   if @on_air is not none { fail Refusal.caller_on_air }
   if not @line.has_margin() { fail Refusal.no_margin }
   @on_air = id
+  @ledger.discard_owed(id)
   if @lined_up == id { @lined_up = none }
   @announce(:on_air(id, name))
 }
@@ -485,9 +491,11 @@ fn Studio.in_transit(self) -> Size {
 fn Studio.resume(edit self) fails Refusal {
   if not @line.is_muted() { fail Refusal.not_muted }
 
-  // What's waiting was said while the line was muted.
+  // What's waiting or owed was said while the line was muted.
   @host_microphone.clear()
   @caller_microphone.clear()
+  @ledger.discard_owed(@host)
+  @ledger.discard_owed(@on_air)
   @line.resume()
 }
 
