@@ -938,3 +938,15 @@ test "a speaker who has sent nothing yet, or nothing for over three seconds, owe
   call.say(:caller, speech(2000, 10))
   expect call.finish() == speech(2000, 10)
 }
+
+test "a remark that begins in a stall doesn't escape a dump that's sent in the stall" {
+  (command, kept) = each((Command.dump_last(2), speech(1000, 50)), (Command.dump, List<Int>()))
+  said = quiet(each(0, 40)) + speech(6000, 150)
+  var call = Call(350)
+  call.say(:caller, speech(1000, 50) + quiet(150))
+  call.stall(:host, 100)
+  call.say(:host, said[..75])
+  expect call.dump(command).aired == 0
+  call.say(:host, said[75..] + quiet(100) + speech(2000, 20))
+  expect call.finish() == kept + speech(2000, 20)
+}
