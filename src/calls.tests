@@ -950,3 +950,62 @@ test "a remark that begins in a stall doesn't escape a dump that's sent in the s
   call.say(:host, said[75..] + quiet(100) + speech(2000, 20))
   expect call.finish() == kept + speech(2000, 20)
 }
+
+// Dumps a remark that begins that far into a stall, and checks that only what follows it airs.
+fn dump_stalled_remark(speaker: Speaker, stall: Int, start: Int, before: [Step], after: [Step]) {
+  var call = Call(3000), remark = Remark { speaker }
+  call.say(speaker, quiet(1))
+  call.stall(speaker, stall)
+  call.say(speaker, quiet(start))
+  remark.go_on(edit call, [Step.words(1)] + before.first_items(50))
+  expect call.dump(each(Command.dump, :dump_last(1))).aired == 0
+  remark.go_on(edit call, after + [Step.words(1)])
+  call.say(speaker, quiet(200) + speech(2000, 5))
+  expect call.finish() == speech(2000, 5)
+}
+
+test "wherever in a stall a remark begins, a dump at any time in it takes it all" (
+  speaker: Speaker,
+  stall: StallLength,
+  start: TicksIntoStall,
+  before_dump: List<Step>,
+  after_dump: List<Step>,
+) {
+  dump_stalled_remark(speaker, stall, start, before_dump, after_dump)
+}
+
+test "a dump takes a remark whose words so far were all lost, at any tick around the stall's end" {
+  stall = each(40, 150)
+  start = stall - each(0, 1, 2, 14)
+  dump_stalled_remark(:host, stall, start, [:gap(each(1..=14))], [:gap(14), :words(1), :gap(14)])
+}
+
+test "a dump in a stall spares what's said after the frames that were owed" {
+  (stall, dump_at, start, aired) = each(
+    (20, 10, 11, speech(2000, 50)),
+    (100, 75, 90, speech(2011, 39)),  // The microphone had no room for its first words.
+    (100, 100, 101, speech(2000, 50)),
+  )
+  var call = Call()
+  call.say(:host, quiet(1))
+  call.stall(:host, stall)
+  call.say(:host, quiet(dump_at))
+  call.dump(:dump_last(1))
+  call.say(:host, quiet(start - dump_at) + speech(2000, 50))
+  expect call.finish() == aired
+}
+
+test "a dump waits for no frames from a speaker who is on hold, has left or stays silent" {
+  (ending, wait) = each(("hold", 1), ("drop", 1), ("silence", 101))
+  var call = with_callers_waiting()
+  if ending == "hold" { call.studio.hear(bob, samples.frame(0)) }
+  call.say(:caller, quiet(1))
+  if ending != "hold" { call.stall(:caller, 1000) }
+  call.say(:caller, quiet(50))
+  call.dump(:dump_last(1))
+  if ending == "drop" { call.command(:drop(ann)) }
+  call.say(:host, quiet(wait - 1))
+  expect call.status().contains("muted=yes")
+  call.say(:host, speech(2000, 10))
+  expect call.finish() == speech(2000, 10)
+}
