@@ -18,6 +18,7 @@ None.
 12. Until they go on air, a lined-up caller is on hold like any other: they hear nothing, and nobody hears them.
 13. A past stall neither reorders the conversation nor makes a cut take another phrase, once that speaker has caught up.
 14. Through a stall of up to 3 s, nobody hears what a caller said on hold, and nothing said during the news airs.
+15. Neither a hold-up nor a stall of up to 3 s lets out a remark that I dump in time.
 
 ## Other rules
 - A phrase ends after 300 ms in which the mix of both voices is quiet. Only quiet beyond that counts as a pause.
@@ -33,7 +34,7 @@ None.
 - A call also ends, and makes way for the lined-up caller, when the relay cuts its caller off.
 - `next` reads an ID as `take` and `drop` do, so a number that's too large to be one gets `bad-command`.
 - A change of caller doesn't end a phrase. So if the new caller speaks within 300 ms of the last word, they're part of that phrase, and are dumped, cut or muted with it.
-- A dump mutes the rest of its phrase. It also mutes both speakers for as long as the fuller microphone's frames take to come through. A phrase that begins in that time is muted to its end.
+- A dump mutes the rest of its phrase. It also mutes both speakers until the frames that were waiting, and those that the host and the caller on air owed, have come through. A phrase that begins in that time is muted to its end. A `resume` ends that wait, and a caller on hold never causes one.
 - A cut mutes only the rest of its own phrase, and only if that's under way. So a phrase that's waiting behind it in a microphone airs. A cut never ends a muting.
 - A phrase *lasts* from its first word to the end of the 300 ms that close it, stalls included, or to a `resume`. Its number is good until two minutes after that. Numbers start from 1 when the relay starts, and a phrase that begins while muted gets none.
 - `held` says `who=both` if both speakers' own frames count as speech, and also if neither's do and only their mix does. Lost words count toward neither `who` nor `length`.
@@ -51,7 +52,7 @@ None.
 - A speaker may be half a second ahead of the clock, and frames beyond that are heard by nobody. Frames still waiting for their tick when the news starts don't air.
 - A speaker is *behind* once three frames or more have been waiting for a whole second, as after a stall. They catch up all at once in their next pause, and keep its first 300 ms. The gaps within a phrase are never shortened, so the 2 s of quiet that always bring them level are in a row, and count from the stall's end.
 - Neither speaker catches up past the other. So if both are behind and one goes on talking, they stay in step, and catch up when both pause.
-- Words that are lost to that limit restart the 300 ms of a phrase that's under way, and begin no new one. Silent frames that are lost count for nothing, so a stall can join two phrases.
+- Words that are lost to that limit restart the 300 ms of a phrase that's under way, and begin no new one, except that a dump mutes the rest of theirs. Silent frames that are lost don't end a phrase that's in the delay, so a stall can join two phrases.
 - Frames that are waiting when their speaker hangs up or is dropped still air, and count toward the next speaker's half second.
 - A client is cut off if it takes ten seconds to sign in or to finish a frame or a line, or if it closes its sending side.
 - A listener is cut off if ten seconds of sound are waiting for it, and it doesn't catch up within a second. That sound is discarded.

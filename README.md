@@ -35,9 +35,10 @@ A client connects over TCP and sends one line: `host TOKEN`, `caller TOKEN NAME`
 A frame that hasn't come isn't quiet, so a phrase lasts through a stall on a speaker's network. After 3 s the speaker counts as silent, so **a stall of over 3 s can still split a remark,** and a plain dump or a cut then takes only one half. A speaker who sends nothing while silent gets longer phrases and fewer pauses.
 
 Frames don't say when they were spoken, so the relay counts. A speaker, on hold or on air, **owes** one frame for each tick since their last one arrived. One who has sent nothing yet, or nothing for 3 s, or who has left, owes none. Nor does one who is on time, with just one tick since their last frame.
+- Either kind of dump keeps the line muted until the frames that the host and the caller on air owe at that moment have come through, and to the end of any phrase that begins in them, even if its first words are lost.
 - The frames that a caller owes on going on air, or that a speaker owes at a `resume`, are heard by nobody, and take no room from those that follow.
 
-**That doesn't cover a stall of over 3 s,** after which what was said on hold can still air. And **a speaker who sends nothing while silent may lose some words to it,** since their next frames are taken for the ones that they owed.
+**That doesn't cover a stall of over 3 s,** after which a dumped remark, or what was said on hold or during the news, can still air. And **a speaker who sends nothing while silent may lose some words to it,** since their next frames are taken for the ones that they owed.
 
 A listener that falls ten seconds behind is cut off, and is on time again when it reconnects. A transmitter doesn't report what it has played, so the relay can't see sound that the listener's own machine has accepted. Linux may accept minutes of it, which would run over the news. So give a transmitter's socket a small receive buffer, such as 16 KB (`SO_RCVBUF`).
 

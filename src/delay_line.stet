@@ -30,9 +30,9 @@ fn filler(now: Size) -> Slot {
 // The latest phrase to have reached the air, and how much of it has, up to its last word so far.
 data AiredPhrase { phrase: Size, length: Int }
 
-// While it's `dumping`, the line takes in silence, until the first pause from that tick on.
+// While it's `dumping`, the line takes in silence, until the first pause that isn't dumped.
 // While it's `closed` for the news, it takes in silence until it's resumed.
-type Intake = open | dumping(until: Int) | closed
+type Intake = open | dumping | closed
 
 // What's done with a frame as it comes in.
 type Pacing = keep | repeat | skip | merge
@@ -160,7 +160,7 @@ pub fn DelayLine.held_phrases(self) -> List<HeldPhrase> {
 
 // Takes in what's being said now, and returns what goes on air now.
 pub fn DelayLine.tick(edit self, frame: Frame, heard: Heard) -> Frame {
-  spec is_silenced = old @stays_muted()
+  spec is_silenced = heard.is_dumped or old @stays_muted()
   spec incoming = if is_silenced { sound.silence } else { frame }
   spec spoken = if old @intake is :closed { Heard {} } else { heard }
   spec is_pause = not spoken.is_speech and not old @said.is_in_phrase()
@@ -201,13 +201,13 @@ pub fn DelayLine.tick(edit self, frame: Frame, heard: Heard) -> Frame {
   }
 
   claim @is_muted() == (is_silenced or old @ticks_to_news() == 1)
-  claim if old @intake is :closed { @intake is :closed }
-  claim if is_silenced and @intake is not :closed { @intake == old @intake }
+  claim @is_closed() == (old @is_closed() or old @ticks_to_news() == 1)
   claim if not (heard.is_speech or heard.is_missing or heard.precedes_lost_words) {
     @finder.ticks_to_pause() == max(old @finder.ticks_to_pause() - 1, 0)
   }
 
-  if @intake is :dumping(until) and @now >= until and not @finder.is_in_phrase() { @intake = :open }
+  if @intake is :dumping and not @finder.is_in_phrase() { @intake = :open }
+  if @intake is :open and heard.is_dumped { @intake = :dumping }
   @now += 1
   @said = proof_only(@said.after_tick(spoken, is_muted: is_silenced))
   part = @finder.hear(@now, if @intake is :closed { Heard {} } else { heard })
@@ -216,7 +216,7 @@ pub fn DelayLine.tick(edit self, frame: Frame, heard: Heard) -> Frame {
   left = @countdown.map(before => before.after_tick())
 
   // What a dump mutes airs as a pause, though the phrase goes on.
-  aired_as: Part = if @intake is :dumping(_) { :pause } else { part }
+  aired_as: Part = if @intake is :dumping { :pause } else { part }
   take_in(edit @held, slot, choose_pacing(aired_as, @held.size, @full_delay, left))
 
   aired = @held.remove(0)
@@ -285,9 +285,9 @@ fn take_in(edit held: Deque<Slot>, slot: Slot, pacing: Pacing) {
   }
 }
 
-// Removes everything from the start of the latest phrase on. It also mutes the next `in_transit`
-// frames, which have been said but haven't got here yet, and whatever is still to come of a phrase.
-pub fn DelayLine.dump(edit self, in_transit: Size) -> Dump {
+// Removes everything from the start of the latest phrase on. It also mutes whatever is still to
+// come of a phrase.
+pub fn DelayLine.dump(edit self) -> Dump {
   spec before = old @held.items()
   spec start = old @latest_phrase()
 
@@ -298,7 +298,7 @@ pub fn DelayLine.dump(edit self, in_transit: Size) -> Dump {
   claim @has_dumped(old self)
   claim @dumped_ticks == old @dumped_ticks + before[@held.size..].map(slot => slot.said_at)
   claim result.removed == before.size - @held.size
-  claim @is_muted_for(in_transit) and (@intake is :closed) == (old @intake is :closed)
+  claim @is_muted() and @is_closed() == old @is_closed()
 
   // A dump never cuts between two words that were said within 300 ms of each other.
   claim every kept in @held {
@@ -325,7 +325,7 @@ pub fn DelayLine.dump(edit self, in_transit: Size) -> Dump {
   prove @said.phrase_at(start) == start
   prove every gone in before[@held.size..] { @said.phrase_at(gone.said_at) >= start }
   @dumped_ticks = proof_only(@dumped_ticks + before[@held.size..].map(slot => slot.said_at))
-  if @intake is not :closed { @intake = :dumping(@now + in_transit) }
+  if @intake is not :closed { @intake = :dumping }
 
   aired = if @last_aired is some(last) and last.phrase == phrase { last.length } else { 0 }
   Dump { removed: delay_before - @held.size, aired }
@@ -333,10 +333,10 @@ pub fn DelayLine.dump(edit self, in_transit: Size) -> Dump {
 
 // Removes all that was said in that many ticks up to now, and the start of a phrase that was under
 // way when they began. It mutes as `dump` does.
-pub fn DelayLine.dump_last(edit self, ticks: Reach, in_transit: Size) -> Dump {
+pub fn DelayLine.dump_last(edit self, ticks: Reach) -> Dump {
   claim @has_dumped_last(old self, ticks)
   claim result.removed == old @delay() - @delay() and result.aired == old @aired_of_last(ticks)
-  claim @is_muted_for(in_transit) and (@intake is :closed) == (old @intake is :closed)
+  claim @is_muted() and @is_closed() == old @is_closed()
 
   first_tick = @now - ticks + 1
   var start = first_tick, aired = 0
@@ -356,7 +356,7 @@ pub fn DelayLine.dump_last(edit self, ticks: Reach, in_transit: Size) -> Dump {
     }
   }
 
-  if @intake is not :closed { @intake = :dumping(@now + in_transit) }
+  if @intake is not :closed { @intake = :dumping }
   Dump { removed: @remove_said(start, @now), aired }
 }
 
@@ -384,9 +384,8 @@ pub fn DelayLine.cut(edit self, number: PhraseNumber) -> Dump? {
     @said.is_part_of(phrase.start, slot.said_at) == (phrase.start <= slot.said_at <= phrase.end)
   }
 
-  // Frames in transit aren't muted, as they are by a dump, since they may begin the next phrase.
   is_under_way = @finder.is_in_phrase() and @finder.start == phrase.start
-  if is_under_way and @intake is :open { @intake = :dumping(@now) }
+  if is_under_way and @intake is :open { @intake = :dumping }
   proof cut_keeps_other_words(phrase.start, number, @held.items(), @said)
   Dump { removed: @remove_said(phrase.start, phrase.end), aired: phrase.aired }
 }
@@ -488,27 +487,16 @@ pub fn quiet_restores_margin(edit line: DelayLine, quiet: [Frame]) -> Bool {
 // The sound that's held, from the next frame to air.
 pub spec fn DelayLine.frames(self) -> [Frame] { @held.items().map(slot => slot.frame) }
 
-// Whether the next frame to come in is replaced by silence.
+// Whether the next frame to come in is replaced by silence, even if it isn't dumped itself.
 pub spec fn DelayLine.stays_muted(self) -> Bool {
   match @intake {
     :open => false
-    :dumping(until) => @now < until or @said.is_in_phrase()
+    :dumping => @said.is_in_phrase()
     :closed => true
   }
 }
 
 pub spec fn DelayLine.was_last_tick_muted(self) -> Bool { @said.entries[@now].is_muted }
-
-// Whether the line is muted for just that many frames and the rest of their phrase, or for the
-// news.
-pub spec fn DelayLine.is_muted_for(self, count: Int) -> Bool {
-  @intake is :closed or (@intake is :dumping(until) and until == @now + count)
-}
-
-// Whether that many more frames are sure to be replaced by silence, unless the line is resumed.
-pub spec fn DelayLine.mutes_next(self, count: Int) -> Bool {
-  count == 0 or @intake is :closed or (@intake is :dumping(until) and @now + count <= until)
-}
 
 // Whether `after` is `before` with `incoming` added in one of the ways that are allowed.
 spec fn is_paced(
@@ -577,7 +565,7 @@ pub spec fn DelayLine.has_cut(self, before: DelayLine, number: Int) -> Bool {
     and (every slot in @held { slot.is_filler or not @said.is_part_of(start, slot.ends_at) })
     and @has_recorded_dump(before)
     and if @said.is_under_way(start) and before.intake is :open {
-      @intake == :dumping(@now)
+      @intake == :dumping
     } else {
       @intake == before.intake
     }

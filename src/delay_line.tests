@@ -22,15 +22,15 @@ test "a dump removes the latest phrase with its gaps, and spares the one before"
   line.play(speech(1000, 20) + quiet(15) + speech(2000, 10) + quiet(14) + speech(3000, 10))
   silence_since = each(0, 14, 15, 100)
   line.play(quiet(silence_since))
-  expect line.dump(0) == Dump { removed: 34 + silence_since, aired: 0 }
+  expect line.dump() == Dump { removed: 34 + silence_since, aired: 0 }
   expect line.remaining_speech() == speech(1000, 20)
 }
 
 test "each further dump goes back one more phrase" {
   var line = DelayLine(350)
   line.play(speech(1000, 5) + quiet(15) + speech(2000, 5) + quiet(15) + speech(3000, 5))
-  expect line.dump(0).removed == 5
-  expect line.dump(0).removed == 20
+  expect line.dump().removed == 5
+  expect line.dump().removed == 20
   expect line.remaining_speech() == speech(1000, 5)
 }
 
@@ -38,52 +38,56 @@ test "a dump says how much of the phrase had aired" {
   (length, aired) = each((50, 0), (51, 1), (80, 30))
   var line = DelayLine(50)
   expect line.play(speech(1000, length)) == quiet(50) + speech(1000, aired)
-  expect line.dump(0) == Dump { removed: 50, aired }
+  expect line.dump() == Dump { removed: 50, aired }
   expect line.remaining_speech() == []
 }
 
 test "a dump that comes too late reports the whole phrase" {
   var line = DelayLine(50)
   line.play(speech(1000, 10) + quiet(5) + speech(2000, 10) + quiet(each(50, 500)))
-  expect line.dump(0) == Dump { removed: 50, aired: 25 }
+  expect line.dump() == Dump { removed: 50, aired: 25 }
 }
 
 test "a dump removes a whisper, even if there has been no speech" {
   var line = DelayLine(50)
   line.play([1, 2, 3])
-  expect line.dump(0) == Dump { removed: 50, aired: 0 }
+  expect line.dump() == Dump { removed: 50, aired: 0 }
   expect line.play(quiet(60)) == quiet(60)
 }
 
 test "the rest of a dumped phrase is muted, and the next phrase isn't" {
   var line = DelayLine(350)
   line.play(speech(1000, 10))
-  _ = line.dump(0)
+  _ = line.dump()
   line.play(speech(1010, 10) + quiet(14) + speech(1020, 10) + quiet(15) + speech(2000, 5))
   expect line.remaining_speech() == speech(2000, 5)
 }
 
 test "a phrase that was in transit at a dump is muted to its end" {
   var line = DelayLine(350)
-  _ = line.dump(3)
-  aired = line.play(quiet(2) + speech(1000, 10) + quiet(15) + speech(2000, 5))
+  _ = line.dump()
+  for sample in [0, 0, 1000] {
+    _ = line.tick(frame(sample), Heard { is_speech: sample > 0, is_dumped: true })
+  }
+
+  aired = line.play(speech(1001, 9) + quiet(15) + speech(2000, 5))
   expect aired.filter(sample => sample >= 1000) + line.remaining_speech() == speech(2000, 5)
 }
 
 test "what's said after a resume is a new phrase" {
   var line = DelayLine(50)
   line.play(speech(1000, 60))
-  _ = line.dump(0)
+  _ = line.dump()
   expect line.play(speech(1060, 5)) == quiet(5)
   line.resume()
   expect line.play(speech(2000, 8)) == quiet(5) + speech(2000, 3)
-  expect line.dump(0) == Dump { removed: 5, aired: 3 }
+  expect line.dump() == Dump { removed: 5, aired: 3 }
 }
 
 test "later pauses are doubled until the delay is back, and speech and gaps are left alone" {
   var line = DelayLine(100)
   line.play(speech(1000, 45))
-  expect line.dump(0).removed == 45
+  expect line.dump().removed == 45
   line.play(quiet(15))
   expect line.delay() == 70  // That gap was muted.
 
@@ -108,7 +112,7 @@ test "later pauses are doubled until the delay is back, and speech and gaps are 
 test "what a dump mutes is cut in the wind-down, and the muting still lasts to the phrase's end" {
   var line = DelayLine(100)
   line.play(speech(1000, 10) + quiet(15) + speech(6000, 5))
-  _ = line.dump(0)
+  _ = line.dump()
   expect line.schedule_news(500)
   aired = line.play(speech(6005, 95))
   expect line.delay() == 0 and line.is_muted()
@@ -165,7 +169,7 @@ test "nothing airs during the news, even after a dump, and the delay is rebuilt 
   var line = DelayLine(50)
   expect line.schedule_news(100)
   line.play(speech(1000, 100))
-  _ = line.dump(0)
+  _ = line.dump()
   expect line.play(speech(2000, 100) + quiet(50) + speech(3000, 100)) == quiet(250)
   expect line.has_margin()
 

@@ -5,9 +5,12 @@ must only panic explicitly
 import ./clients { ClientId }
 import ./microphone { max_stall }
 
-// `ticks` is how many there have been since the speaker's last frame arrived. Their next `off_air`
-// frames were said on hold or before a resume.
-data Account { ticks: Size = 0, off_air: Size = 0 }
+// When a frame was said. It's `off_air` if that was on hold or before a resume.
+pub type Said = off_air | before_dump | now
+
+// `ticks` is how many there have been since the speaker's last frame arrived. The other two are how
+// many of their next frames were said off air, and before a dump.
+data Account { ticks: Size = 0, off_air: Size = 0, dumped: Size = 0 }
 
 // Even a speaker who is on time sees one tick pass between two frames.
 fn Account.owed(self) -> Size {
@@ -19,11 +22,10 @@ pub type Ledger { accounts: Map<ClientId, Account> = Map() }
 
 pub fn Ledger.new() -> Ledger { Ledger {} }
 
-// Returns false if the frame is to be heard by nobody.
-pub fn Ledger.note_frame(edit self, speaker: ClientId) -> Bool {
-  off_air = @accounts.get(speaker)?.off_air else 0
-  @accounts[speaker] = Account { off_air: max(off_air - 1, 0) }
-  off_air == 0
+pub fn Ledger.note_frame(edit self, speaker: ClientId) -> Said {
+  Account { off_air, dumped, .. } = (@accounts.get(speaker) else Account {})
+  @accounts[speaker] = Account { off_air: max(off_air - 1, 0), dumped: max(dumped - 1, 0) }
+  if off_air > 0 { :off_air } else if dumped > 0 { :before_dump } else { :now }
 }
 
 pub fn Ledger.note_tick(edit self) {
@@ -35,4 +37,14 @@ pub fn Ledger.note_tick(edit self) {
 pub fn Ledger.discard_owed(edit self, speaker: ClientId?) {
   edit account = @accounts.get(speaker else return) else return
   account.off_air = max(account.off_air, account.owed())
+  account.dumped = 0
+}
+
+pub fn Ledger.dump_owed(edit self, speaker: ClientId?) {
+  edit account = @accounts.get(speaker else return) else return
+  account.dumped = max(account.dumped, account.owed())
+}
+
+pub fn Ledger.awaits_dumped(self, speaker: ClientId?) -> Bool {
+  speaker is some(id) and @accounts.get(id) is some(account) and account.dumped > 0
 }

@@ -17,10 +17,23 @@ const standing_backlog = 3
 const full_patience = sound.ticks_per_second
 
 // A frame `precedes_lost_words` if there was no room for speech that came just after it.
-pub data Received { frame: Frame, precedes_lost_words: Bool = false }
+pub data Received { frame: Frame, precedes_lost_words: Bool = false, is_dumped: Bool = false }
 
 fn Received.is_quiet(self, speech_level: Level) -> Bool {
   not sound.is_speech(@frame, speech_level) and not @precedes_lost_words
+}
+
+// The speaker's own phrase, as it was sent. The delay line can't follow one whose words were lost.
+data OwnPhrase { quiet_frames: GapLength = max_gap, is_dumped: Bool = false }
+
+fn OwnPhrase.dump(edit self) { @is_dumped = @quiet_frames < max_gap }
+
+// Returns whether the frame is dumped.
+fn OwnPhrase.add(edit self, is_word: Bool, precedes_dump: Bool) -> Bool {
+  is_dumped = @is_dumped or precedes_dump
+  @quiet_frames = if is_word { 0 } else { min(@quiet_frames + 1, max_gap) }
+  if is_dumped { @dump() }
+  is_dumped
 }
 
 pub type Microphone {
@@ -29,15 +42,8 @@ pub type Microphone {
   quiet_taken: GapLength = max_gap,  // how many frames have left since the last word
   last_sender: ClientId? = none,
   missed_ticks: StallLength = 0,  // since that speaker last sent a frame
-  // how many at the front were there at a dump
-  pub readonly dumped: ProofOnly<Size> = proof_only(0),
+  phrase: OwnPhrase = OwnPhrase {},
 }
-  claim @dumped <= @waiting.size
-
-  // A dumped frame stays dumped until it has left.
-  claim every method except [note_dump] {
-    @dumped == max(old @dumped - max(old @waiting.size - @waiting.size, 0), 0)
-  }
 
 pub fn Microphone.new() -> Microphone { Microphone {} }
 
@@ -47,21 +53,21 @@ pub fn Microphone.add(
   sender: ClientId,
   frame: Frame,
   speech_level: Level,
+  precedes_dump: Bool = false,
 ) -> ignorable Bool {
   claim result == (old @backlog() < 25)
   claim @has_received(old self, sender, frame, speech_level)
 
   @last_sender = sender
   @missed_ticks = 0
+  is_word = sound.is_speech(frame, speech_level)
+  is_dumped = @phrase.add(is_word, precedes_dump)
   if @waiting.size >= max_waiting {
-    if sound.is_speech(frame, speech_level) {
-      @waiting[@waiting.size - 1].precedes_lost_words = true
-    }
-
+    if is_word { @waiting[@waiting.size - 1].precedes_lost_words = true }
     return false
   }
 
-  @waiting.push_back(Received { frame })
+  @waiting.push_back(Received { frame, is_dumped })
   true
 }
 
@@ -79,6 +85,7 @@ pub fn Microphone.is_missing(self, speaker: ClientId?) -> Bool {
 // because their clock is fast, first catches up as far as a backlog of `level`, if they can.
 pub fn Microphone.next_frame(
   edit self,
+  speaker: ClientId?,
   speech_level: Level,
   was_held_up: Bool,
   level: Size = 0,
@@ -86,17 +93,20 @@ pub fn Microphone.next_frame(
   claim @follows(old self, speech_level) and result == @taken_since(old self)
   claim @has_counted_tick(old self, was_held_up)
 
-  // A hold-up of the relay isn't the speaker's stall, though their network may stall because of it.
-  if @waiting.is_empty() and not was_held_up and @missed_ticks < max_stall { @missed_ticks += 1 }
-
   skipped = @waiting.size - min(max(@least_backlog(speech_level), level), @waiting.size)
   for _ in 0..skipped { @waiting.pop_front() }
   @patience = if @waiting.size < standing_backlog { full_patience } else { max(@patience - 1, 0) }
 
-  @dumped = proof_only(max(@dumped - skipped - 1, 0))
-  next = @waiting.pop_front() else return Received { frame: sound.silence }
-  @quiet_taken = if next.is_quiet(speech_level) { min(@quiet_taken + 1, max_gap) } else { 0 }
-  next
+  if @waiting.pop_front() is some(next) {
+    @quiet_taken = if next.is_quiet(speech_level) { min(@quiet_taken + 1, max_gap) } else { 0 }
+    return next
+  }
+
+  is_dumped = if @is_missing(speaker) { @phrase.is_dumped } else { @phrase.add(false, false) }
+
+  // A hold-up of the relay isn't the speaker's stall, though their network may stall because of it.
+  if not was_held_up and @missed_ticks < max_stall { @missed_ticks += 1 }
+  Received { frame: sound.silence, is_dumped }
 }
 
 // The backlog that catching up could leave now. It skips only the frames of a pause, after the
@@ -115,11 +125,15 @@ pub fn Microphone.backlog(self) -> Size { @waiting.size }
 
 pub fn Microphone.clear(edit self) {
   @waiting.clear()
-  @dumped = proof_only(0)
+  @phrase = OwnPhrase {}
 }
 
-// Only proofs see this. It's the delay line that mutes these frames.
-pub fn Microphone.note_dump(edit self) { @dumped = proof_only(@waiting.size) }
+// Marks what's waiting, and whatever is still to come of the speaker's phrase. It's the delay line
+// that mutes them.
+pub fn Microphone.dump(edit self) {
+  for edit received in @waiting { received.is_dumped = true }
+  @phrase.dump()
+}
 
 pub spec fn Microphone.frames(self) -> [Received] { @waiting.items() }
 
@@ -194,5 +208,5 @@ pub spec fn Microphone.taken_since(self, before: Microphone) -> Received {
 }
 
 pub spec fn Microphone.is_dumped(self, before: Microphone) -> Bool {
-  @frames() == before.frames() and @dumped == @frames().size
+  @frames() == before.frames().map(received => Received { ..received, is_dumped: true })
 }

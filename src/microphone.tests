@@ -3,7 +3,7 @@ import ./samples { frame, quiet, speech }
 const speaker = 1
 
 fn Microphone.next_samples(edit self, count: Int) -> List<Int> {
-  List.filled_by(count, _ => Int(@next_frame(200, false).frame[0]))
+  List.filled_by(count, _ => Int(@next_frame(speaker, 200, false).frame[0]))
 }
 
 test "a burst comes out one frame at a time, and then there's silence" {
@@ -22,7 +22,7 @@ test "a speaker can't get more than half a second ahead" {
 fn Microphone.stream(edit self, said: [Int]) -> ignorable List<Int> {
   said.map(sample => {
     @add(speaker, frame(sample), 200)
-    Int(@next_frame(200, false).frame[0])
+    Int(@next_frame(speaker, 200, false).frame[0])
   })
 }
 
@@ -61,13 +61,13 @@ test "the frame before a lost word is marked, and isn't skipped to catch up" {
   var microphone = Microphone(), marked = 0
   for _ in 0..each(0..50) {
     while microphone.backlog() < 25 { microphone.add(speaker, frame(0), 200) }
-    _ = microphone.next_frame(200, false)
+    _ = microphone.next_frame(speaker, 200, false)
   }
 
   while microphone.add(speaker, frame(0), 200) {}
   expect not microphone.add(speaker, frame(lost), 200)
   for _ in 0..30 {
-    if microphone.next_frame(200, false).precedes_lost_words { marked += 1 }
+    if microphone.next_frame(speaker, 200, false).precedes_lost_words { marked += 1 }
     microphone.add(speaker, frame(0), 200)
   }
 

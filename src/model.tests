@@ -13,12 +13,28 @@ pub const speech_level = 200
 
 fn is_loud(sample: Int) -> Bool { sample.abs() >= speech_level }
 
-data Sample { value: Int, lost_words: Int = 0 }  // how many were lost just after it
+// `at` is its place in all that its voice was sent, and `lost_words` came just after it.
+data Sample { value: Int, at: Int, lost_words: Int = 0 }
 
 fn Sample.is_quiet(self) -> Bool { not is_loud(@value) and @lost_words == 0 }
 
 // `backed_up` is how many ticks in a row have taken one of three frames or more.
-type Voice { waiting: List<Sample> = [], taken: List<Sample> = [], backed_up: Int = 0 }
+type Voice {
+  waiting: List<Sample> = [],
+  taken: List<Sample> = [],
+  backed_up: Int = 0,
+  sent: List<Int> = [],  // lost or not, with silence for each tick of a speaker who isn't there
+  before_dump: Int = 0,  // how many of those were said before the latest dump
+}
+
+// Whether it was said before a dump, or in a phrase of this voice's that had begun by then.
+fn Voice.is_dumped(self, sample: Sample) -> Bool {
+  for at in @before_dump..=sample.at {
+    if not @sent[..at].last_items(15).any(is_loud) { return false }
+  }
+
+  true
+}
 
 fn Voice.can_skip(self) -> Bool {
   @backed_up >= 50
@@ -36,9 +52,14 @@ fn catch_up(edit host: Voice, edit caller: Voice) {
   }
 }
 
-fn Voice.next(edit self) -> Sample {
+fn Voice.next(edit self, is_missing: Bool) -> Sample {
   @backed_up = if @waiting.size >= 3 { @backed_up + 1 } else { 0 }
-  if @waiting.is_empty() { return Sample { value: 0 } }
+  if @waiting.is_empty() {
+    silence = Sample { value: 0, at: @sent.size }
+    if not is_missing { @sent.push(0) }
+    return silence
+  }
+
   @taken = @taken.last_items(15) + [@waiting[0]]
   @waiting.remove(0)
 }
@@ -59,7 +80,7 @@ data Owed { speaker: ClientId, end: Int }
 
 data News { at: Int, pace: Int }
 
-type Mute = open | dumped(waiting_until: Int) | for_news
+type Mute = open | dumped | for_news
 
 pub type PlainStudio {
   full_delay: Int,
@@ -77,6 +98,7 @@ pub type PlainStudio {
   sent: Map<ClientId, Int> = Map(),
   silent_for: Map<ClientId, Int> = Map(),  // the ticks since each speaker's last frame
   off_air: List<Owed> = [],
+  dumped: List<Owed> = [],
   mute: Mute = :open,
   news: News? = none,
   host_voice: Voice = Voice {},
@@ -181,17 +203,20 @@ pub fn PlainStudio.leave(edit self, id: ClientId) {
 
 pub fn PlainStudio.hear(edit self, speaker: ClientId, sample: Int) {
   was_off_air = @off_air.any(owed => owed.speaker == speaker and @is_unpaid(owed))
+  was_dumped = @dumped.any(owed => owed.speaker == speaker and @is_unpaid(owed))
   @sent.increment(speaker)
   @silent_for[speaker] = 0
   if was_off_air or (speaker != @host and speaker != @on_air) { return }
   @missed[speaker] = 0
   edit voice = if speaker == @host { @host_voice } else { @caller_voice }
+  voice.sent.push(sample)
+  if was_dumped { voice.before_dump = voice.sent.size }
   if voice.waiting.size == 25 {
     if is_loud(sample) { voice.waiting[24].lost_words += 1 }
     return
   }
 
-  voice.waiting.push(Sample { value: sample })
+  voice.waiting.push(Sample { value: sample, at: voice.sent.size - 1 })
   @send(if speaker == @host { @on_air } else { @host }, :sound(samples.frame(sample)))
 }
 
@@ -209,11 +234,18 @@ fn PlainStudio.announce_margin(edit self, had_margin: Bool) {
   if @has_margin() and not had_margin { @announce(:margin_restored) }
 }
 
-fn PlainStudio.note_missing(edit self, speaker: ClientId?, voice: Voice, was_held_up: Bool) {
-  edit missed = @missed.get(speaker else return) else return
-  if voice.waiting.size > 0 or missed == 150 { return }
+// Returns whether the speaker's frame is missing.
+fn PlainStudio.note_missing(
+  edit self,
+  speaker: ClientId?,
+  voice: Voice,
+  was_held_up: Bool,
+) -> Bool {
+  edit missed = @missed.get(speaker else return false) else return false
+  if voice.waiting.size > 0 or missed == 150 { return false }
   @missing.add(@now)
   if not was_held_up { missed += 1 }
+  true
 }
 
 // Whether 300 ms of quiet lie between two ticks, given that no speech was heard between them.
@@ -236,16 +268,20 @@ pub fn PlainStudio.tick(edit self, was_held_up: Bool) {
   }
 
   @off_air.retain(owed => @silent_for[owed.speaker] - 1 <= 150)
-  @note_missing(@host, @host_voice, was_held_up)
-  @note_missing(@on_air, @caller_voice, was_held_up)
+  @dumped.retain(owed => @silent_for[owed.speaker] - 1 <= 150)
+  is_host_missing = @note_missing(@host, @host_voice, was_held_up)
+  is_caller_missing = @note_missing(@on_air, @caller_voice, was_held_up)
   if @mute is :for_news { @missing.swap_remove(@now) }
 
   catch_up(edit @host_voice, edit @caller_voice)
-  (host, caller) = (@host_voice.next(), @caller_voice.next())
+  (host, caller) = (@host_voice.next(is_host_missing), @caller_voice.next(is_caller_missing))
   if host.lost_words + caller.lost_words > 0 and @mute is not :for_news { @losses.add(@now) }
   live = (host.value + caller.value).clamp(-32_768, 32_767)
   has_paused = @spoken.last().map(tick => @has_pause_between(tick, @now)) else true
-  if @mute is :dumped(until) and @now > until and has_paused { @mute = :open }
+  has_come_through = not @host_voice.is_dumped(host)
+    and not @caller_voice.is_dumped(caller)
+    and not @dumped.any(owed => [@host, @on_air].has(owed.speaker) and @is_unpaid(owed))
+  if @mute is :dumped and has_come_through and has_paused { @mute = :open }
 
   is_speech = (is_loud(live) or (was_held_up and not has_paused)) and @mute is not :for_news
   if is_speech { @spoken.push(@now) }
@@ -260,7 +296,7 @@ pub fn PlainStudio.tick(edit self, was_held_up: Bool) {
     if is_loud(caller.value) { phrase.speakers.add(:caller) }
   }
 
-  is_pause = (has_paused and not is_speech) or @mute is :dumped(_)
+  is_pause = (has_paused and not is_speech) or @mute is :dumped
   @take_in(if @mute is :open { live } else { 0 }, is_pause)
   leaving = @held.remove(0)
   @aired.extend(leaving.ticks)
@@ -323,7 +359,9 @@ fn PlainStudio.carry_out(edit self, producer: ClientId, command: Command) -> Ref
     :resume => {
       if @mute is :open { return :not_muted }
       (@mute, @spoken) = (:open, [])
-      (@host_voice.waiting, @caller_voice.waiting) = ([], [])
+      @host_voice = Voice { taken: @host_voice.taken, backed_up: @host_voice.backed_up }
+      @caller_voice = Voice { taken: @caller_voice.taken, backed_up: @caller_voice.backed_up }
+      @dumped = []
       @off_air += @owed_by([@host, @on_air])
       @resumes.push(@now)
     }
@@ -382,7 +420,7 @@ fn PlainStudio.cut(edit self, number: Int) -> Refusal? {
   @announce(:cut(number, Dump { removed, aired: @aired_of(phrase) }))
 
   goes_on = @spoken.last().map(tick => not @has_pause_between(tick, @now + 1)) else false
-  if last_tick == @now and goes_on and @mute is :open { @mute = :dumped(@now) }
+  if last_tick == @now and goes_on and @mute is :open { @mute = :dumped }
   none
 }
 
@@ -405,9 +443,10 @@ fn PlainStudio.dump_last(edit self, seconds: Int) {
 
 fn PlainStudio.finish_dump(edit self, dump: Dump) {
   @announce(:dumped(dump))
-  if @mute is not :for_news {
-    @mute = :dumped(@now + max(@host_voice.waiting.size, @caller_voice.waiting.size))
-  }
+  if @mute is not :for_news { @mute = :dumped }
+  @host_voice.before_dump = @host_voice.sent.size
+  @caller_voice.before_dump = @caller_voice.sent.size
+  @dumped += @owed_by([@host, @on_air])
 }
 
 // Goes back from the last word until there's 300 ms of quiet, or a resume.

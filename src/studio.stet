@@ -44,13 +44,17 @@ pub type Studio {
   claim if @on_air is some(id) { @callers.has(id) }
   claim if @lined_up is some(id) { @callers.has(id) and @on_air != id }
 
-  // What was waiting in a microphone at a dump is muted for as long as it's there.
-  claim @line.mutes_next(@host_microphone.dumped) and @line.mutes_next(@caller_microphone.dumped)
-
   // Frames enter a microphone only when they're heard, and leave only at a tick or a resume.
-  claim every method except [hear, tick, obey, carry_out, dump, dump_last, resume] {
-    @has_microphones_of(old self)
-  }
+  claim every method except [
+    hear,
+    tick,
+    obey,
+    carry_out,
+    dump,
+    dump_last,
+    dump_in_transit,
+    resume,
+  ] { @has_microphones_of(old self) }
 
   // No command can cut short the wait for a speaker who has stalled, or prolong it.
   claim every method except [hear, tick] {
@@ -195,15 +199,12 @@ pub fn Studio.hear(edit self, speaker: ClientId, frame: Frame) {
   }
 
   if @host != speaker and not @callers.has(speaker) { return }
-  if not @ledger.note_frame(speaker) { return }
-  listener = if @host == speaker and @host_microphone.add(speaker, frame, @speech_level) {
-    @on_air
-  } else if @on_air == speaker and @caller_microphone.add(speaker, frame, @speech_level) {
-    @host
-  } else {
-    none
-  }
+  said = @ledger.note_frame(speaker)
+  if said is :off_air or (@host != speaker and @on_air != speaker) { return }
 
+  edit microphone = if @host == speaker { @host_microphone } else { @caller_microphone }
+  if not microphone.add(speaker, frame, @speech_level, said is :before_dump) { return }
+  listener = if @host == speaker { @on_air } else { @host }
   if listener is some(id) { @clients.send(id, :sound(frame)) }
 }
 
@@ -245,10 +246,6 @@ pub fn Studio.tick(edit self, was_held_up: Bool) {
         or old @caller_microphone.is_waiting_for(@on_air))
   }
 
-  claim if old @host_microphone.dumped + old @caller_microphone.dumped > 0 {
-    @line.was_last_tick_muted()
-  }
-
   // A transmitter never gets the live frame, unless the delay is used up.
   claim every id: ClientId {
     if old @clients.is_keeping_up(id, :transmitter) and old @line.delay() > 1 {
@@ -276,13 +273,14 @@ pub fn Studio.tick(edit self, was_held_up: Bool) {
     @host_microphone.least_backlog(@speech_level),
     @caller_microphone.least_backlog(@speech_level),
   )
-  host = @host_microphone.next_frame(@speech_level, was_held_up, level)
-  caller = @caller_microphone.next_frame(@speech_level, was_held_up, level)
+  host = @host_microphone.next_frame(@host, @speech_level, was_held_up, level)
+  caller = @caller_microphone.next_frame(@on_air, @speech_level, was_held_up, level)
   live = sound.mix(host.frame, caller.frame)
   heard = Heard {
     is_speech: sound.is_speech(live, @speech_level) or (was_held_up and @line.is_in_phrase()),
     is_missing,
     precedes_lost_words: host.precedes_lost_words or caller.precedes_lost_words,
+    is_dumped: host.is_dumped or caller.is_dumped or @awaits_dumped_frames(),
     has_host_speech: sound.is_speech(host.frame, @speech_level),
     has_caller_speech: sound.is_speech(caller.frame, @speech_level),
   }
@@ -293,6 +291,10 @@ pub fn Studio.tick(edit self, was_held_up: Bool) {
   if is_last_before_news { @end_show() }
   @announce_margin()
   @take_lined_up()
+}
+
+fn Studio.awaits_dumped_frames(self) -> Bool {
+  @ledger.awaits_dumped(@host) or @ledger.awaits_dumped(@on_air)
 }
 
 fn Studio.end_show(edit self) {
@@ -466,9 +468,8 @@ fn Studio.dump(edit self) {
   claim @host_microphone.is_dumped(old @host_microphone)
   claim @caller_microphone.is_dumped(old @caller_microphone)
 
-  dump = @line.dump(@in_transit())
-  @host_microphone.note_dump()
-  @caller_microphone.note_dump()
+  dump = @line.dump()
+  @dump_in_transit()
   @announce(:dumped(dump))
 }
 
@@ -477,15 +478,18 @@ fn Studio.dump_last(edit self, seconds: DumpSeconds) {
   claim @host_microphone.is_dumped(old @host_microphone)
   claim @caller_microphone.is_dumped(old @caller_microphone)
 
-  dump = @line.dump_last(seconds * sound.ticks_per_second, @in_transit())
-  @host_microphone.note_dump()
-  @caller_microphone.note_dump()
+  dump = @line.dump_last(seconds * sound.ticks_per_second)
+  @dump_in_transit()
   @announce(:dumped(dump))
 }
 
-// How many ticks it will take for all that has been said to reach the delay line.
-fn Studio.in_transit(self) -> Size {
-  max(@host_microphone.backlog(), @caller_microphone.backlog())
+// Dumps all that has been said and has yet to reach the delay line. A cut doesn't, since that may
+// begin the next phrase.
+fn Studio.dump_in_transit(edit self) {
+  @host_microphone.dump()
+  @caller_microphone.dump()
+  @ledger.dump_owed(@host)
+  @ledger.dump_owed(@on_air)
 }
 
 fn Studio.resume(edit self) fails Refusal {
@@ -590,8 +594,7 @@ spec fn unless(caller: ClientId?, gone: ClientId) -> ClientId? {
 // The latest phrase is gone and its rest is muted. The first thing that each producer has been told
 // since is how much was removed, and how much of it had aired.
 spec fn Studio.has_dumped(self, before: Studio) -> Bool {
-  waiting = max(before.host_microphone.backlog(), before.caller_microphone.backlog())
-  @line.has_dumped(before.line) and @line.is_muted_for(waiting) and every id: ClientId {
+  @line.has_dumped(before.line) and @line.is_muted() and every id: ClientId {
     if before.clients.is_keeping_up(id, :producer) {
       @clients.queued(id).get(before.clients.queued(id).size) is some(:notice(:dumped(dump)))
         and dump.removed == before.line.delay() - @line.delay()
@@ -602,16 +605,13 @@ spec fn Studio.has_dumped(self, before: Studio) -> Bool {
 
 // The same, for all that was said in that many seconds.
 spec fn Studio.has_dumped_last(self, before: Studio, seconds: Int) -> Bool {
-  waiting = max(before.host_microphone.backlog(), before.caller_microphone.backlog())
-  @line.has_dumped_last(before.line, seconds * 50)
-    and @line.is_muted_for(waiting)
-    and every id: ClientId {
-      if before.clients.is_keeping_up(id, :producer) {
-        @clients.queued(id).get(before.clients.queued(id).size) is some(:notice(:dumped(dump)))
-          and dump.removed == before.line.delay() - @line.delay()
-          and dump.aired == before.line.aired_of_last(seconds * 50)
-      }
+  @line.has_dumped_last(before.line, seconds * 50) and @line.is_muted() and every id: ClientId {
+    if before.clients.is_keeping_up(id, :producer) {
+      @clients.queued(id).get(before.clients.queued(id).size) is some(:notice(:dumped(dump)))
+        and dump.removed == before.line.delay() - @line.delay()
+        and dump.aired == before.line.aired_of_last(seconds * 50)
     }
+  }
 }
 
 // The same, for the phrase with that number.
