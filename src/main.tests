@@ -12,9 +12,13 @@ fn token(role: Str) -> Text { "the-secret-of-the-{role}" }
 
 fn tokens_for(names: [Text]) -> Text { names.map(name => "{name}:{token(name)}").join(",") }
 
-fn with_server(scene: fn()) {
-  tokens = tokens_for(roles)
-  scenarios.run(main, settings: ["--listen", "127.0.0.1:8090", "TOKENS={tokens}"], scene)
+fn with_server(scene: fn()) { with_delay(none, scene) }
+
+fn with_delay(seconds: Int?, scene: fn()) {
+  (tokens, option) = ("TOKENS={tokens_for(roles)}", "--delay={seconds else 0}")
+  var settings: List<Str> = ["--listen", "127.0.0.1:8090", tokens]
+  if seconds is not none { settings.push(option) }
+  scenarios.run(main, settings: settings, scene)
 }
 
 // Sends bytes, and returns what arrived, exactly `time` later. A scene reads on for 100 ms past its
@@ -324,8 +328,7 @@ test "whatever is waiting after a hold-up of any length finds the delay as it st
     ("producer", "status\nheld\n"),
     ("assistant", "producer {token("producer")}\n"),
   )
-  settings = ["--listen", "127.0.0.1:8090", "--delay", "1", "TOKENS={tokens_for(roles)}"]
-  scenarios.run(main, settings: settings, () => {
+  with_delay(1, () => {
     aired = record(14, () => {
       sign_in("host")
       sign_in("producer")
@@ -336,6 +339,47 @@ test "whatever is waiting after a hold-up of any length finds the delay as it st
     })
 
     expect aired == quiet(700)
+  })
+}
+
+test "a remark that begins in a hold-up doesn't escape a dump that's sent in it" {
+  with_server(() => {
+    aired = record(15, () => {
+      sign_in("host")
+      sign_in("producer")
+      say("host", quiet(10))
+      scenarios.main_host().pause(3s)
+      wait(2s)
+      _ = tasks.all(
+        () => exchange("producer", "dump 2\n", 2s),
+        () => {
+          _ = exchange("host", to_bytes(quiet(50) + speech(6000, 50)), 200ms)
+          say("host", speech(6050, 100) + quiet(50) + speech(2000, 10))
+        },
+      )
+    })
+
+    expect aired.filter(sample => sample != 0) == speech(2000, 10)
+  })
+}
+
+test "what a caller said on hold isn't heard, though the call before ended in a hold-up" {
+  with_delay(1, () => {
+    aired = record(7, () => {
+      sign_in("host")
+      call_in("ann")
+      call_in("bo")
+      sign_in("producer")
+      _ = command("take 3\nnext 4")
+      say("bo", quiet(1))
+      scenarios.main_host().pause(3s)
+      close("ann")
+      wait(2.8s)
+      _ = exchange("bo", to_bytes(speech(6000, 160)), 400ms)
+      say("bo", speech(2000, 10))
+    })
+
+    expect aired.filter(sample => sample != 0) == speech(2000, 10)
   })
 }
 
