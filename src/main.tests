@@ -383,6 +383,68 @@ test "what a caller said on hold isn't heard, though the call before ended in a 
   })
 }
 
+type Event = dump | resume | put_on_air | hang_up
+
+// Sets the scene for that event, and returns whose words it should keep off the air.
+fn prepare_for(event: Event) -> Text {
+  sign_in("host")
+  call_in("ann")
+  call_in("bo")
+  sign_in("producer")
+  if event is :hang_up { _ = command("take 3\nnext 4") }
+  if event is :resume {
+    _ = command("news 2")
+    wait(3s)
+  }
+
+  if event is :dump | :resume { "host" } else { "bo" }
+}
+
+fn cause(event: Event) {
+  match event {
+    :dump => _ = command("dump 1")
+    :resume => _ = command("resume")
+    :put_on_air => _ = command("take 4")
+    :hang_up => {
+      close("ann")
+      wait(200ms)
+    }
+  }
+}
+
+test "in whatever order a hold-up's sound is read, just what's said after it airs" {
+  (event, ticks) = (Event.all[each(0..Event.all.size)], each(10, 150))
+  private = List.filled(10 + ticks, 6000)  // The first ten are from just before the hold-up.
+
+  // So many frames come before the event, and the rest may be in a stall that outlasts the hold-up.
+  (early, stall) = (each(0, ticks / 2, private.size), each(0s, 1s))
+  with_delay(1, () => {
+    aired = record(13, () => {
+      speaker = prepare_for(event)
+      say(speaker, quiet(1))
+      scenarios.main_host().pause(sound.tick * ticks)
+      wait(sound.tick * (ticks - 5))
+      _ = tasks.all(
+        () => {
+          wait(20ms)
+          cause(event)
+        },
+        () => write_in_two(speaker, private, early, 40ms + stall),
+      )
+      wait(100ms)
+      rest = if event is :dump { speech(6000, 10) + quiet(45) } else { quiet(5) }
+      say(speaker, rest + speech(2000, 10))
+    })
+
+    expect aired.filter(sample => sample != 0) == speech(2000, 10)
+  })
+}
+
+fn write_in_two(speaker: Str, samples: [Int], first: Int, between: Duration) {
+  _ = write_bytes_until(speaker, to_bytes(samples[..first]), between, _ => false)
+  _ = write_bytes_until(speaker, to_bytes(samples[first..]), 20ms, _ => false)
+}
+
 test "a resume airs the host again, but nothing that was said before it" {
   with_server(() => {
     aired = record(9, () => {
