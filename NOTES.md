@@ -59,4 +59,5 @@ None.
 - If the relay is held up so that a tick is 20 ms late, it first spends 20 ms on what's waiting. So a command that was sent meanwhile acts on the delay as it stood when the hold-up began, and `dump SECONDS` and `news SECONDS` count from then.
 - It then makes up the missed ticks at once, and keeps only half a second of what each speaker said meanwhile. That airs, with less time to dump it, or none after a hold-up as long as the delay.
 - A phrase that's under way can't end in a hold-up of 300 ms or more, and the time counts as part of it. That time doesn't count toward a speaker's 3 s.
+- Speakers owe frames for the ticks of a hold-up too, and each frame that's read before those are made up pays for one. So a dump, a `resume` or a new call that's waiting at its end covers all that was said in it.
 - When it's stopped, what's in the delay is discarded. It starts again unmuted, with no news scheduled.

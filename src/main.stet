@@ -4,6 +4,7 @@ import net
 import tasks
 import server/listener
 import ./phrases
+import ./schedule { Schedule }
 import ./session
 import ./sound
 import ./studio { Relay, Studio }
@@ -24,15 +25,16 @@ data Options is cli.Cli {
 fn main() {
   Options { listen: address, delay, speech_level } = cli.read<Options>("relay")
   known_tokens = tokens.read()
+  schedule = Schedule { start: Clock.monotonic() }
   with Relay = Studio(delay * sound.ticks_per_second, speech_level) {
     has_listened = listener.serve(
       address.host,
       address.port,
       session.options,
       port => Console.line("listening on {address.line_with_port(port)}"),
-      connection => session.handle_connection(edit connection, known_tokens),
+      connection => session.handle_connection(edit connection, known_tokens, schedule),
       (_, _) => {},  // There's no goodbye, since a client might play the words as sound.
-      background: run_clock,
+      background: () => run_clock(schedule),
     )
     if not has_listened { tasks.quit(1) }
   }
@@ -41,9 +43,8 @@ fn main() {
 // A shorter hold-up loses no sound, and can't pass for a pause.
 const long_hold_up = sound.tick * phrases.max_gap
 
-// Each tick is due at a fixed time from the start, so a late one is made up and none is lost.
-fn run_clock() {
-  var ran_at = Clock.monotonic(), held_up_until = ran_at, due = ran_at + sound.tick
+fn run_clock(schedule: Schedule) {
+  var ran_at = schedule.start, held_up_until = ran_at, due = ran_at + sound.tick
   while tasks.sleep(max(due - Clock.monotonic(), 0s)) is :woke {
     now = Clock.monotonic()
     if now - due >= long_hold_up { held_up_until = now }
@@ -54,6 +55,7 @@ fn run_clock() {
     if is_waking {
       let_sessions_read()
     } else {
+      schedule.tell_time()
       Relay.tick(was_held_up: due <= held_up_until)
       due += sound.tick
     }

@@ -96,7 +96,10 @@ pub type PlainStudio {
   missing: Set<Int> = Set(),           // the ticks at which a speaker's frame hadn't come
   missed: Map<ClientId, Int> = Map(),  // how many in a row, for each who has sent a frame on air
   sent: Map<ClientId, Int> = Map(),
-  silent_for: Map<ClientId, Int> = Map(),  // the ticks since each speaker's last frame
+  owes: Map<ClientId, Int> = Map(),
+  // the ticks since each one's last frame, but for hold-ups
+  silent_for: Map<ClientId, Int> = Map(),
+  due: Int = 0,
   off_air: List<Owed> = [],
   dumped: List<Owed> = [],
   mute: Mute = :open,
@@ -152,10 +155,19 @@ fn PlainStudio.lined_up(self) -> ClientId? {
 fn PlainStudio.owed_by(self, speakers: [ClientId?]) -> List<Owed> {
   speakers.filter_map(each => {
     speaker = try each
-    ticks = try @silent_for.get(speaker)
-    if 1 <= ticks - 1 <= 150 { Owed { speaker, end: @sent[speaker] + ticks } } else { none }
+    count = try @owes.get(speaker)
+    if count > 1 { Owed { speaker, end: @sent[speaker] + count } } else { none }
   })
 }
+
+pub fn PlainStudio.note_time(edit self, due: Int) {
+  while @due < due {
+    @due += 1
+    for _, edit count in @owes { count += 1 }
+  }
+}
+
+pub fn PlainStudio.ticks_run(self) -> Int { @now }
 
 fn PlainStudio.is_unpaid(self, owed: Owed) -> Bool { @sent[owed.speaker] < owed.end }
 
@@ -206,6 +218,7 @@ pub fn PlainStudio.hear(edit self, speaker: ClientId, sample: Int) {
   was_dumped = @dumped.any(owed => owed.speaker == speaker and @is_unpaid(owed))
   @sent.increment(speaker)
   @silent_for[speaker] = 0
+  @owes[speaker] = if @due > @now + 1 { max((@owes.get(speaker) else 0) - 1, 0) } else { 0 }
   if was_off_air or (speaker != @host and speaker != @on_air) { return }
   @missed[speaker] = 0
   edit voice = if speaker == @host { @host_voice } else { @caller_voice }
@@ -263,10 +276,12 @@ fn PlainStudio.has_pause_between(self, earlier: Int, later: Int) -> Bool {
 pub fn PlainStudio.tick(edit self, was_held_up: Bool) {
   had_margin = @has_margin()
   @now += 1
+  @note_time(@now)
   if not was_held_up {
     for speaker in @silent_for.keys() { @silent_for.increment(speaker) }
   }
 
+  @owes.retain((speaker, _) => @silent_for[speaker] - 1 <= 150)
   @off_air.retain(owed => @silent_for[owed.speaker] - 1 <= 150)
   @dumped.retain(owed => @silent_for[owed.speaker] - 1 <= 150)
   is_host_missing = @note_missing(@host, @host_voice, was_held_up)

@@ -6,6 +6,7 @@ import server/config
 import server/listener { Connection }
 import ./clients { ClientId }
 import ./protocol { SignIn }
+import ./schedule { Schedule }
 import ./sound
 import ./studio { Relay }
 
@@ -25,9 +26,14 @@ const max_lag = 10s
 const time_to_catch_up = 1s
 
 // However the connection ends, its Member is dropped, and the client leaves the studio.
-unique type Member { id: ClientId } cleanup Relay.leave(id)
+unique type Member { id: ClientId, schedule: Schedule } cleanup leave(id, schedule)
 
-pub fn handle_connection(edit connection: Connection, tokens: config.Tokens) {
+fn leave(id: ClientId, schedule: Schedule) {
+  schedule.tell_time()
+  Relay.leave(id)
+}
+
+pub fn handle_connection(edit connection: Connection, tokens: config.Tokens, schedule: Schedule) {
   // A client joins only in a role that its token opens, and then acts only as itself.
   claim before Relay.join(arrival) {
     any is_allowed(_, asked, _) returned true { asked.arrival == arrival }
@@ -46,7 +52,7 @@ pub fn handle_connection(edit connection: Connection, tokens: config.Tokens) {
   if not is_allowed(connection.socket, sign_in, tokens) { return connection.send("error denied\n") }
 
   id = Relay.join(sign_in.arrival) else return connection.send("error lines-full\n")
-  member = Member { id }
+  member = Member { id, schedule }
   connection.idle_timeout = forever
   connection.send("ok\n")
   match sign_in.arrival {
@@ -84,6 +90,7 @@ fn carry_sound(edit connection: Connection, member: Member) {
       forever,
       () => Relay.has_output(member.id),
     )
+    member.schedule.tell_time()
     while connection.buffered().slice(0, sound.bytes_per_frame) is some(bytes) {
       Relay.hear(member.id, sound.decode(bytes))
       connection.skip(sound.bytes_per_frame)
@@ -113,6 +120,7 @@ fn carry_commands(edit connection: Connection, member: Member) {
       continue
     }
 
+    member.schedule.tell_time()
     if line is some(bytes) { Relay.obey(member.id, protocol.parse_command(bytes)) }
   }
 }

@@ -13,7 +13,7 @@ import ./sound { Frame, Level }
 
 const max_callers = 100
 
-pub shared port Relay = Studio { join, leave, hear, tick, obey, has_output, take_output }
+pub shared port Relay = Studio { join, leave, hear, note_time, tick, obey, has_output, take_output }
 
 pub type Arrival = host | caller(CallerName) | producer | transmitter
 
@@ -208,6 +208,9 @@ pub fn Studio.hear(edit self, speaker: ClientId, frame: Frame) {
   if listener is some(id) { @clients.send(id, :sound(frame)) }
 }
 
+// Speakers owe frames for the ticks that have fallen due, even if those have yet to run.
+pub fn Studio.note_time(edit self, ticks_due: Size) { @ledger.note_time(ticks_due) }
+
 // A microphone holds only half a second of what was said while the relay was held up. So the quiet
 // in a tick that `was_held_up` may be lost speech, and doesn't end a phrase.
 pub fn Studio.tick(edit self, was_held_up: Bool) {
@@ -265,7 +268,7 @@ pub fn Studio.tick(edit self, was_held_up: Bool) {
     old @clients.role_of(id) == :transmitter or only_tells_producers(old @clients, @clients, id)
   }
 
-  if not was_held_up { @ledger.note_tick() }
+  @ledger.note_tick(was_held_up)
   is_missing = @host_microphone.is_missing(@host) or @caller_microphone.is_missing(@on_air)
 
   // Neither speaker catches up past the other, or two who are both behind would get out of step.

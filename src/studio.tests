@@ -36,6 +36,12 @@ fn Twins.tick(edit self, was_held_up: Bool = false) {
   @plain.tick(was_held_up)
 }
 
+fn Twins.fall_behind(edit self, ticks: Int) {
+  due = @plain.ticks_run() + ticks
+  @real.note_time(due)
+  @plain.note_time(due)
+}
+
 fn Twins.obey(edit self, producer: ClientId, command: Command) {
   @real.obey(producer, command)
   @plain.obey(producer, command)
@@ -293,6 +299,7 @@ type Cue =
   | talk_in_bursts(Speaker, Voice, Length)  // Each burst is as late as it's long.
   | send_ahead(Speaker, Voice, Length)
   | hold_up(Voice, Length)  // The relay wakes to find that much of the host's sound waiting.
+  | fall_behind(Length)     // That many ticks are due, and the next cues come before they run.
   | long_pause
   | long_stall(Length)  // Nobody sends anything, for about as long as a speaker is waited for.
   | hang_up(Speaker)
@@ -368,9 +375,11 @@ fn Rehearsal.play(edit self, cue: Cue) {
     }
     :send_ahead(speaker, voice, length) => for _ in 0..length { @say(speaker, voice) }
     :hold_up(voice, length) => {
+      @studio.fall_behind(length)
       for _ in 0..length { @say(:host, voice) }
       for _ in 0..length { @tick(was_held_up: true) }
     }
+    :fall_behind(length) => @studio.fall_behind(length)
     :long_pause => for _ in 0..2 { @play(:talk(:silence, :silence, 50)) }
     :long_stall(length) => for _ in 0..120 + length { @tick() }
     :hang_up(speaker) => if @studio.plain.clients().has(@speakers[speaker]) {
