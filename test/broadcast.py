@@ -3,8 +3,9 @@
 
 Several relays run side by side: one plays a show with a dump, one has a caller who rants through a
 stall, one has a remark cut from the middle of the delay, one is held up in the middle of a remark,
-one holds the longest delay, one lines up each of its callers in turn, and the rest each have a
-listener who falls behind.
+three are sent a dump or a cut while they're held up, one has stalls at a dump and at a change of
+caller, one holds the longest delay, one lines up each of its callers in turn, and the rest each
+have a listener who falls behind.
 """
 import os
 import select
@@ -234,6 +235,49 @@ def dump_in_a_hold_up(port, command):
         assert told.endswith(" aired=0") and not any(aired), f"`{command}` missed: {told}"
 
 
+def dump_in_hold_ups(port, command):
+    for _ in range(4):
+        dump_in_a_hold_up(port, command)
+
+
+def stall_at_the_worst_times(port):
+    """The transmitter's frames are the speakers' clock."""
+    with relay(port, "--delay", "3"):
+        ann, bob, host = Client(port, "caller", "ann"), Client(port, "caller", "bob"), Client(port, "host")
+        producer = Client(port, "producer")
+        assert producer.command("take 1")[-1] == "ok" and producer.command("next 2")[-1] == "ok"
+        transmitter = Client(port, "transmitter")
+        unsent, aired = {ann: [], bob: [], host: []}, []
+
+        def say(speaker, samples, is_stalled=False):
+            for sample in samples:
+                for client, waiting in unsent.items():
+                    waiting.append(sample if client is speaker else 0)
+                    if not (is_stalled and client is speaker):
+                        client.socket.sendall(frames(waiting))
+                        waiting.clear()
+                aired.extend(transmitter.hear(1))
+
+        hello, reply = list(range(2000, 2010)), list(range(3000, 3010))
+        say(host, [0] * 10)
+        say(host, [0] * 40 + [6000] * 35, is_stalled=True)
+        assert producer.command("dump 1")[0].endswith(" aired=0")
+        say(host, [6000] * 25, is_stalled=True)
+        say(host, [6000] * 50 + [0] * 100)
+        assert producer.line() == "margin restored"
+
+        say(bob, [7000] * 90 + [0] * 10, is_stalled=True)
+        del unsent[ann]
+        ann.socket.shutdown(socket.SHUT_RDWR)
+        assert [producer.line(), producer.line()] == ["gone 1", "on-air 2 bob"]
+        say(bob, [0] * 10 + hello, is_stalled=True)
+
+        # That leaves him behind, until he has been quiet for a while.
+        say(bob, [0] * 150 + hello + [0] * 10)
+        say(host, reply + [0] * 180)
+        assert [sample for sample in aired if sample != 0] == hello + hello + reply
+
+
 def hold_longest_delay(port):
     with relay(port, "--delay", "60"):
         producer = Client(port, "producer")
@@ -299,7 +343,8 @@ shows += [line_up_every_caller, stall_a_transmitter] + [
     partial(fall_behind, role=role, reads_in_five=reads)
     for role, reads in [("transmitter", 1), ("host", 0), ("caller", 1)]
 ]
-shows += [partial(dump_in_a_hold_up, command=line) for line in ["dump", "dump 3", "cut 1"] * 4]
+shows += [partial(dump_in_hold_ups, command=line) for line in ["dump", "dump 3", "cut 1"]]
+shows += [stall_at_the_worst_times]
 with ThreadPoolExecutor(len(shows)) as pool:
     port = int(os.environ["PORT"])
     for job in [pool.submit(show, port + i) for i, show in enumerate(shows)]:
