@@ -208,6 +208,7 @@ pub fn DelayLine.tick(edit self, frame: Frame, heard: Heard) -> Frame {
 
   if @intake is :dumping and not @finder.is_in_phrase() { @intake = :open }
   if @intake is :open and heard.is_dumped { @intake = :dumping }
+  prove (@intake is not :open) == is_silenced
   @now += 1
   @said = proof_only(@said.after_tick(spoken, is_muted: is_silenced))
   part = @finder.hear(@now, if @intake is :closed { Heard {} } else { heard })
@@ -465,20 +466,21 @@ spec fn target_delay(full_delay: Int, ticks_to_news: Size?) -> Int {
 }
 
 // Unless the news is scheduled, 300 ms of quiet and then as much again as the delay is short always
-// bring the margin back. Nothing calls this: it's here to be proved.
-pub fn quiet_restores_margin(edit line: DelayLine, quiet: [Frame]) -> Bool {
+// bring the margin back, whichever of its frames are dumped. Nothing calls this: it's here to be
+// proved.
+pub fn quiet_restores_margin(edit line: DelayLine, quiet: [(Frame, Bool)]) -> Bool {
   claim result
 
   if line.ticks_to_news() is not none or quiet.size < 15 + line.full_delay - line.delay() {
     return true
   }
 
-  for done, frame in quiet {
+  for done, (frame, is_dumped) in quiet {
     invariant line.ticks_to_news() is none and line.full_delay == old line.full_delay
     invariant line.finder.ticks_to_pause() <= max(15 - done, 0)
     invariant line.delay() >= min(old line.delay() + max(done - 15, 0), line.full_delay)
 
-    _ = line.tick(frame, Heard {})
+    _ = line.tick(frame, Heard { is_dumped })
   }
 
   line.has_margin()

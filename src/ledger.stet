@@ -29,6 +29,10 @@ pub fn Ledger.new() -> Ledger { Ledger {} }
 pub fn Ledger.note_time(edit self, ticks_due: Size) { @now = max(@now, ticks_due) }
 
 pub fn Ledger.note_frame(edit self, speaker: ClientId) -> Said {
+  claim (result is :off_air) == (old @off_air_of(speaker) > 0)
+  claim result is :off_air or (result is :before_dump) == (old @dumped_of(speaker) > 0)
+  claim @has_counted_frame(old self, speaker)
+
   before = @accounts.get(speaker) else Account { paid_until: @now }
 
   // A frame that's read after a hold-up may have arrived at its start, with the rest still unread.
@@ -43,6 +47,8 @@ pub fn Ledger.note_frame(edit self, speaker: ClientId) -> Said {
 }
 
 pub fn Ledger.note_tick(edit self, was_held_up: Bool) {
+  claim @has_counted_tick(old self, was_held_up)
+
   @ticks_run += 1
   @note_time(@ticks_run)
   if was_held_up { return }
@@ -64,4 +70,69 @@ pub fn Ledger.dump_owed(edit self, speaker: ClientId?) {
 
 pub fn Ledger.awaits_dumped(self, speaker: ClientId?) -> Bool {
   speaker is some(id) and @accounts.get(id) is some(account) and account.dumped > 0
+}
+
+// The ticks since the speaker's last frame, if that's more than one.
+pub spec fn Ledger.owed_by(self, speaker: ClientId?) -> Int {
+  account = @account_of(speaker) else return 0
+  ticks = @now - account.paid_until
+  if ticks >= 2 { ticks } else { 0 }
+}
+
+pub spec fn Ledger.off_air_of(self, speaker: ClientId?) -> Int {
+  @account_of(speaker)?.off_air else 0
+}
+
+pub spec fn Ledger.dumped_of(self, speaker: ClientId?) -> Int {
+  @account_of(speaker)?.dumped else 0
+}
+
+spec fn Ledger.account_of(self, speaker: ClientId?) -> Account? { @accounts.get(try speaker) }
+
+// The frame is one of those to be discarded or muted, if any were, and nobody else's count changes.
+pub spec fn Ledger.has_counted_frame(self, before: Ledger, speaker: ClientId) -> Bool {
+  @off_air_of(speaker) == max(before.off_air_of(speaker) - 1, 0)
+    and @dumped_of(speaker) == max(before.dumped_of(speaker) - 1, 0)
+    and @account_of(speaker)?.stall == 0
+    and every other: ClientId {
+      other == speaker or @account_of(other) == before.account_of(other)
+    }
+}
+
+// A tick lets a speaker off only once they're over 3 s late, not counting hold-ups.
+pub spec fn Ledger.has_counted_tick(self, before: Ledger, was_held_up: Bool) -> Bool {
+  @now >= before.now and every id: ClientId {
+    @account_of(id) == match before.account_of(id) {
+      some(account) if was_held_up => account
+      some(account) if account.stall <= 150 => Account { ..account, stall: account.stall + 1 }
+      else => none
+    }
+  }
+}
+
+pub spec fn Ledger.outlasts_tick(self, speaker: ClientId?, was_held_up: Bool) -> Bool {
+  @account_of(speaker) is some(account) and (was_held_up or account.stall <= 150)
+}
+
+pub spec fn Ledger.will_await_dumped(self, speaker: ClientId?, was_held_up: Bool) -> Bool {
+  @dumped_of(speaker) > 0 and @outlasts_tick(speaker, was_held_up)
+}
+
+// Everyone owes what they did, and no fewer of their frames are to be discarded. More are only if
+// they're owed.
+pub spec fn Ledger.keeps_debts_of(self, before: Ledger) -> Bool {
+  every id: ClientId {
+    @owed_by(id) == before.owed_by(id)
+      and before.off_air_of(id) <= @off_air_of(id) <= max(before.off_air_of(id), @owed_by(id))
+  }
+}
+
+// All that the speaker owes will be discarded.
+pub spec fn Ledger.discards_owed(self, speaker: ClientId?) -> Bool {
+  @off_air_of(speaker) >= @owed_by(speaker)
+}
+
+// All that the speaker owes will be muted, and no more than that, unless it was to be already.
+pub spec fn Ledger.has_dumped_owed(self, before: Ledger, speaker: ClientId?) -> Bool {
+  @dumped_of(speaker) == max(before.dumped_of(speaker), before.owed_by(speaker))
 }

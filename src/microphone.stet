@@ -38,7 +38,7 @@ fn OwnPhrase.add(edit self, is_word: Bool, precedes_dump: Bool) -> Bool {
 
 pub type Microphone {
   waiting: Deque<Received> = Deque(),
-  patience: Int = full_patience,
+  patience: Size = full_patience,
   quiet_taken: GapLength = max_gap,  // how many frames have left since the last word
   last_sender: ClientId? = none,
   missed_ticks: StallLength = 0,  // since that speaker last sent a frame
@@ -56,7 +56,7 @@ pub fn Microphone.add(
   precedes_dump: Bool = false,
 ) -> ignorable Bool {
   claim result == (old @backlog() < 25)
-  claim @has_received(old self, sender, frame, speech_level)
+  claim @has_received(old self, sender, frame, speech_level, precedes_dump)
 
   @last_sender = sender
   @missed_ticks = 0
@@ -92,6 +92,7 @@ pub fn Microphone.next_frame(
 ) -> Received {
   claim @follows(old self, speech_level) and result == @taken_since(old self)
   claim @has_counted_tick(old self, was_held_up)
+  claim @has_kept_phrase(old self, speaker)
 
   skipped = @waiting.size - min(max(@least_backlog(speech_level), level), @waiting.size)
   for _ in 0..skipped { @waiting.pop_front() }
@@ -112,6 +113,9 @@ pub fn Microphone.next_frame(
 // The backlog that catching up could leave now. It skips only the frames of a pause, after the
 // 300 ms that end the speaker's phrase.
 pub fn Microphone.least_backlog(self, speech_level: Level) -> Size {
+  claim result == @backlog() or (@quiet_taken == 15 and 0 < result < @backlog())
+  claim every i in 0..@backlog() - result { has_no_word(@frames()[i], speech_level) }
+
   if @patience > 0 or @quiet_taken < max_gap { return @waiting.size }
   var left = @waiting.size
   while left >= standing_backlog and @waiting[@waiting.size - left].is_quiet(speech_level) {
@@ -131,6 +135,8 @@ pub fn Microphone.clear(edit self) {
 // Marks what's waiting, and whatever is still to come of the speaker's phrase. It's the delay line
 // that mutes them.
 pub fn Microphone.dump(edit self) {
+  claim @is_dumped(old self) and @waits_as(old self)
+
   for edit received in @waiting { received.is_dumped = true }
   @phrase.dump()
 }
@@ -138,26 +144,46 @@ pub fn Microphone.dump(edit self) {
 pub spec fn Microphone.frames(self) -> [Received] { @waiting.items() }
 
 // The frame is last in the queue. If there was no room and it's a word, the last one is marked
-// instead. Either way, the speaker's 3 s start again.
+// instead. Either way, the speaker's 3 s start again, and the frame counts in their phrase.
 pub spec fn Microphone.has_received(
   self,
   before: Microphone,
   sender: ClientId,
   frame: Frame,
   speech_level: Level,
+  precedes_dump: Bool,
 ) -> Bool {
   frames = before.frames()
   last = frames.size - 1
+  is_word = sound.is_speech(frame, speech_level)
+  is_dumped = precedes_dump or before.phrase.is_dumped
   @last_sender == sender
     and @missed_ticks == 0
+    and @quiet_taken == before.quiet_taken
+    and @phrase.goes_on_from(before.phrase, is_word, is_dumped)
     and @frames()
       == if frames.size < 25 {
-        frames + [Received { frame }]
-      } else if sound.is_speech(frame, speech_level) {
+        frames + [Received { frame, is_dumped }]
+      } else if is_word {
         frames[..last] + [Received { ..frames[last], precedes_lost_words: true }]
       } else {
         frames
       }
+}
+
+// After a dumped frame, the next is dumped too, unless 300 ms have passed without a word.
+spec fn OwnPhrase.goes_on_from(self, before: OwnPhrase, is_word: Bool, is_dumped: Bool) -> Bool {
+  @quiet_frames == (if is_word { 0 } else { min(before.quiet_frames + 1, 15) })
+    and @is_dumped == (is_dumped and @quiet_frames < 15)
+}
+
+// A tick changes the speaker's phrase only if silence stands in for one who isn't being waited for.
+pub spec fn Microphone.has_kept_phrase(self, before: Microphone, speaker: ClientId?) -> Bool {
+  if before.frames() == [] and not before.is_waiting_for(speaker) {
+    @phrase.goes_on_from(before.phrase, false, before.phrase.is_dumped)
+  } else {
+    @phrase == before.phrase
+  }
 }
 
 // The speaker has sent a frame on air and has none ready, and that has lasted under 3 s.
@@ -204,9 +230,17 @@ spec fn has_no_word(received: Received, speech_level: Level) -> Bool {
 // The last frame to have left.
 pub spec fn Microphone.taken_since(self, before: Microphone) -> Received {
   before.frames().get(before.frames().size - @frames().size - 1)
-    else Received { frame: sound.silence }
+    else Received { frame: sound.silence, is_dumped: before.phrase.is_dumped }
 }
 
+// All that's waiting is dumped, and so is the rest of the speaker's phrase, if it's under way.
 pub spec fn Microphone.is_dumped(self, before: Microphone) -> Bool {
-  @frames() == before.frames().map(received => Received { ..received, is_dumped: true })
+  @frames().size == before.frames().size
+    and (every i, received in before.frames() {
+      @frames()[i] == Received { ..received, is_dumped: true }
+    })
+    and @phrase == OwnPhrase { ..before.phrase, is_dumped: before.phrase.quiet_frames < 15 }
 }
+
+// Nothing is waiting, and nothing that's to come is dumped.
+pub spec fn Microphone.is_clear(self) -> Bool { @frames() == [] and not @phrase.is_dumped }

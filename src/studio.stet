@@ -44,7 +44,8 @@ pub type Studio {
   claim if @on_air is some(id) { @callers.has(id) }
   claim if @lined_up is some(id) { @callers.has(id) and @on_air != id }
 
-  // Frames enter a microphone only when they're heard, and leave only at a tick or a resume.
+  // Frames enter a microphone only when they're heard, and leave only at a tick or a resume. Only a
+  // dump adds to those that are dumped.
   claim every method except [
     hear,
     tick,
@@ -54,7 +55,7 @@ pub type Studio {
     dump_last,
     dump_in_transit,
     resume,
-  ] { @has_microphones_of(old self) }
+  ] { @has_in_transit_of(old self) }
 
   // No command can cut short the wait for a speaker who has stalled, or prolong it.
   claim every method except [hear, tick] {
@@ -110,6 +111,28 @@ pub type Studio {
   claim every method except [obey, carry_out, put_on_air] {
     if @line.is_closed() and @on_air is not none { @on_air == old @on_air }
   }
+
+  // Nothing else touches the count of owed frames.
+  claim every method except [
+    leave,
+    hear,
+    note_time,
+    tick,
+    obey,
+    carry_out,
+    put_on_air,
+    take_lined_up,
+    dump,
+    dump_last,
+    dump_in_transit,
+    resume,
+  ] { identical(@ledger, old @ledger) }
+
+  // What a caller owes on going on air is discarded, and only frames and time change what's owed.
+  claim every method {
+    if @on_air != old @on_air { @ledger.discards_owed(@on_air) }
+  }
+  claim every method except [hear, note_time, tick] { @ledger.keeps_debts_of(old @ledger) }
 
 pub fn Studio.new(delay: Delay, speech_level: Level) -> Studio {
   claim result.line.full_delay == delay and result.line.delay() == delay
@@ -170,22 +193,37 @@ pub fn Studio.leave(edit self, id: ClientId) {
 // The other speaker hears a frame at once, and only if it's also on its way to the air. So one who
 // sends too fast can't flood the other.
 pub fn Studio.hear(edit self, speaker: ClientId, frame: Frame) {
-  spec from_host = old @host == speaker and old @host_microphone.backlog() < 25
-  spec from_caller = old @on_air == speaker and old @caller_microphone.backlog() < 25
+  spec is_discarded = old @ledger.off_air_of(speaker) > 0
+  spec is_dumped = old @ledger.dumped_of(speaker) > 0
+  spec is_host = old @host == speaker and not is_discarded
+  spec is_caller = old @on_air == speaker and not is_discarded
+  spec from_host = is_host and old @host_microphone.backlog() < 25
+  spec from_caller = is_caller and old @caller_microphone.backlog() < 25
 
-  // Nobody else is heard, on air or off.
-  claim if old @host != speaker and old @on_air != speaker { identical(self, old self) }
+  // Nobody else is heard, on air or off, and nor is what was owed on going on air or at a resume.
+  claim is_host or is_caller or identical(self, Studio { ..old self, ledger: @ledger })
+  claim if old @host == speaker or old @callers.has(speaker) {
+    @ledger.has_counted_frame(old @ledger, speaker)
+  } else {
+    identical(@ledger, old @ledger)
+  }
 
   // A speaker's frame goes to their microphone and to the other speaker, unless they're half a
   // second ahead. It goes to nobody else.
-  claim if old @host == speaker {
-    @host_microphone.has_received(old @host_microphone, speaker, frame, @speech_level)
+  claim if is_host {
+    @host_microphone.has_received(old @host_microphone, speaker, frame, @speech_level, is_dumped)
   } else {
     identical(@host_microphone, old @host_microphone)
   }
 
-  claim if old @on_air == speaker {
-    @caller_microphone.has_received(old @caller_microphone, speaker, frame, @speech_level)
+  claim if is_caller {
+    @caller_microphone.has_received(
+      old @caller_microphone,
+      speaker,
+      frame,
+      @speech_level,
+      is_dumped,
+    )
   } else {
     identical(@caller_microphone, old @caller_microphone)
   }
@@ -226,8 +264,7 @@ pub fn Studio.tick(edit self, was_held_up: Bool) {
     }
   }
 
-  // What enters is the mix of each microphone's next frame, and the line mutes it if either was
-  // dumped.
+  // What enters is the mix of each microphone's next frame.
   claim @host_microphone.follows(old @host_microphone, @speech_level)
   claim @caller_microphone.follows(old @caller_microphone, @speech_level)
   claim every DelayLine.tick(_, frame, heard) returned _ {
@@ -247,6 +284,25 @@ pub fn Studio.tick(edit self, was_held_up: Bool) {
     heard.is_missing
       == (old @host_microphone.is_waiting_for(@host)
         or old @caller_microphone.is_waiting_for(@on_air))
+  }
+
+  // It's muted if either frame was dumped, or if one that was owed at a dump has yet to come.
+  claim @host_microphone.has_kept_phrase(old @host_microphone, old @host)
+  claim @caller_microphone.has_kept_phrase(old @caller_microphone, old @on_air)
+  claim @line.was_last_tick_muted()
+    == (old @line.stays_muted()
+      or @host_microphone.taken_since(old @host_microphone).is_dumped
+      or @caller_microphone.taken_since(old @caller_microphone).is_dumped
+      or old @ledger.will_await_dumped(@host, was_held_up)
+      or old @ledger.will_await_dumped(@on_air, was_held_up))
+
+  // No speaker is let off until they're over 3 s late.
+  claim every id: ClientId {
+    if old @ledger.outlasts_tick(id, was_held_up) {
+      @ledger.off_air_of(id) >= old @ledger.off_air_of(id)
+        and @ledger.owed_by(id) >= old @ledger.owed_by(id)
+        and (id == old @lined_up or @ledger.dumped_of(id) == old @ledger.dumped_of(id))
+    }
   }
 
   // A transmitter never gets the live frame, unless the delay is used up.
@@ -331,16 +387,15 @@ pub fn Studio.obey(edit self, producer: ClientId, command: Command?) {
     else => @line.ticks_to_news() == old @line.ticks_to_news()
   }
 
-  // A dump covers all that's waiting in the microphones, and a resume discards it. A cut leaves it.
+  // A dump covers all that's waiting or owed, and a resume discards it. A cut leaves it.
   claim if is_producer and command is some(:dump | :dump_last(_)) {
-    @host_microphone.is_dumped(old @host_microphone)
-      and @caller_microphone.is_dumped(old @caller_microphone)
+    @has_dumped_in_transit(old self)
   } else if is_producer and command == :resume and old @line.is_muted() {
-    @host_microphone.backlog() == 0 and @caller_microphone.backlog() == 0 and not @line.is_muted()
+    @has_resumed()
   } else if is_producer and command is some(:cut(number)) and old @line.knows_phrase(number) {
-    @has_microphones_of(old self)
+    @has_in_transit_of(old self)
   } else {
-    @has_microphones_of(old self) and @line.stays_muted() == old @line.stays_muted()
+    @has_in_transit_of(old self) and @line.stays_muted() == old @line.stays_muted()
   }
 
   // A `take` puts its caller on air just if it may. Nobody else goes on air but the one who's lined
@@ -392,6 +447,9 @@ pub fn Studio.obey(edit self, producer: ClientId, command: Command?) {
 
 fn Studio.carry_out(edit self, producer: ClientId, command: Command?) fails Refusal {
   proved require @clients.role_of(producer) == :producer
+  claim if command is some(:dump | :dump_last(_)) { succeeds and @has_dumped_in_transit(old self) }
+  claim if command == :resume and old @line.is_muted() { succeeds and @has_resumed() }
+  claim @line.is_closed() == (old @line.is_closed() and command != :resume)
 
   match command else fail Refusal.bad_command {
     :put_on_air(id) => @put_on_air(id)
@@ -435,6 +493,10 @@ fn Studio.line_up(edit self, id: ClientId) fails Refusal {
 // when they'd hear what the host says off air.
 fn Studio.take_lined_up(edit self) {
   claim @has_moved_on(old @on_air, old @lined_up)
+  claim every id: ClientId {
+    @ledger.dumped_of(id)
+      == if @on_air == id and old @on_air != id { 0 } else { old @ledger.dumped_of(id) }
+  }
 
   if @lined_up is some(id) and not @line.is_closed() {
     @put_on_air(id) catch _ {}
@@ -468,8 +530,7 @@ fn Studio.cut(edit self, number: PhraseNumber) fails Refusal {
 
 fn Studio.dump(edit self) {
   claim @has_dumped(old self)
-  claim @host_microphone.is_dumped(old @host_microphone)
-  claim @caller_microphone.is_dumped(old @caller_microphone)
+  claim @has_dumped_in_transit(old self)
 
   dump = @line.dump()
   @dump_in_transit()
@@ -478,8 +539,7 @@ fn Studio.dump(edit self) {
 
 fn Studio.dump_last(edit self, seconds: DumpSeconds) {
   claim @has_dumped_last(old self, seconds)
-  claim @host_microphone.is_dumped(old @host_microphone)
-  claim @caller_microphone.is_dumped(old @caller_microphone)
+  claim @has_dumped_in_transit(old self)
 
   dump = @line.dump_last(seconds * sound.ticks_per_second)
   @dump_in_transit()
@@ -489,6 +549,8 @@ fn Studio.dump_last(edit self, seconds: DumpSeconds) {
 // Dumps all that has been said and has yet to reach the delay line. A cut doesn't, since that may
 // begin the next phrase.
 fn Studio.dump_in_transit(edit self) {
+  claim @has_dumped_in_transit(old self) and identical(@clients, old @clients)
+
   @host_microphone.dump()
   @caller_microphone.dump()
   @ledger.dump_owed(@host)
@@ -496,6 +558,9 @@ fn Studio.dump_in_transit(edit self) {
 }
 
 fn Studio.resume(edit self) fails Refusal {
+  claim succeeds == old @line.is_muted()
+  claim if succeeds { @has_resumed() } else { identical(self, old self) }
+
   if not @line.is_muted() { fail Refusal.not_muted }
 
   // What's waiting or owed was said while the line was muted.
@@ -555,9 +620,27 @@ pub fn Studio.take_output(edit self, id: ClientId) -> Outbox {
   @clients.take_output(id)
 }
 
-spec fn Studio.has_microphones_of(self, before: Studio) -> Bool {
+spec fn Studio.has_in_transit_of(self, before: Studio) -> Bool {
   identical(@host_microphone, before.host_microphone)
     and identical(@caller_microphone, before.caller_microphone)
+    and @ledger.dumped_of(before.host) == before.ledger.dumped_of(before.host)
+    and @ledger.dumped_of(before.on_air) == before.ledger.dumped_of(before.on_air)
+}
+
+spec fn Studio.has_dumped_in_transit(self, before: Studio) -> Bool {
+  @host_microphone.is_dumped(before.host_microphone)
+    and @caller_microphone.is_dumped(before.caller_microphone)
+    and @ledger.has_dumped_owed(before.ledger, before.host)
+    and @ledger.has_dumped_owed(before.ledger, before.on_air)
+}
+
+spec fn Studio.has_resumed(self) -> Bool {
+  not @line.is_muted()
+    and @host_microphone.is_clear()
+    and @caller_microphone.is_clear()
+    and @ledger.discards_owed(@host)
+    and @ledger.discards_owed(@on_air)
+    and @ledger.dumped_of(@host) + @ledger.dumped_of(@on_air) == 0
 }
 
 spec fn Studio.is_in_time(self, seconds_to_news: Int) -> Bool {
