@@ -1,7 +1,7 @@
 # Notes
 
 ## Open questions
-None.
+- **Does a speaker who is on time owe the frame that they're in the middle of?** Read to the letter, they owe one between each tick and their next frame, so going on air or a `resume` would lose 20 ms of speech with no stall at all. Rule 6 wins: they owe nothing until a second tick has passed, and then one frame for each. They're let off once their next frame is over 3 s late, so that a stall of just 3 s is covered.
 
 ## Rules that must always hold
 1. What I dump never reaches the transmitter, and a dump takes the whole phrase.

@@ -40,6 +40,8 @@ Frames don't say when they were spoken, so the relay counts. A speaker, on hold 
 
 **That doesn't cover a stall of over 3 s,** after which a dumped remark, or what was said on hold or during the news, can still air. And **a speaker who sends nothing while silent may lose some words to it,** since their next frames are taken for the ones that they owed.
 
+A stall also leaves its speaker up to half a second behind the other. They catch up in their next pause, losing no word and keeping the 300 ms that end their phrase. After 2 s of quiet they're within 100 ms of their proper place.
+
 A listener that falls ten seconds behind is cut off, and is on time again when it reconnects. A transmitter doesn't report what it has played, so the relay can't see sound that the listener's own machine has accepted. Linux may accept minutes of it, which would run over the news. So give a transmitter's socket a small receive buffer, such as 16 KB (`SO_RCVBUF`).
 
 **A producer** sends lines. Each is answered by `ok` or `error REASON`, after the notices that it causes. An unknown line gets `error bad-command`.
@@ -72,6 +74,8 @@ Phrases are numbered from 1 as they begin, except those that begin while muted. 
 
 It's safe for two producers to send the same `cut` or `dump SECONDS`, since a repeat reaches no further back, and leaves the silence that muting has put in. A repeated `dump SECONDS` does take what has been said since the first. A second plain `dump` takes one more phrase.
 
+If the relay is held up, a `dump` or a `cut` that's waiting when it runs again acts on the delay as it stood when the hold-up began. The missed ticks are made up after that, so the transmitter still gets a frame for each.
+
 Every producer gets these notices as they happen. Times in notices, in `held` and in `status` are in milliseconds.
 
 | Notice | Meaning |
@@ -89,16 +93,17 @@ Here a *word* is a frame that counts as speech, and a phrase runs on until there
 
 All of these rules have two limits:
 - They're about clients that aren't ten seconds behind, and that the relay isn't hanging up on.
-- They go by when a frame reaches the relay and leaves its microphone, and not by when it was spoken. **So if a network stalls, what was said on hold, or before a `resume`, can arrive late and air.**
+- They go by when a frame reaches the relay and leaves its microphone, and not by when it was spoken. Owed frames stand in for that, and **counting them is only tested.**
 
 **Stalls**
 - A tick is *missing* exactly when the host or the caller on air has begun sending, but has no frame ready, and that has lasted under 3 s. Hold-ups don't count toward the 3 s, and no command changes the count.
 - A missing tick with no word in it neither counts toward the 300 ms that end a phrase nor restarts them.
 - A frame that finds its microphone full is lost, even if it's a word. A lost word still restarts the 300 ms, if the phrase is under way when its turn comes.
+- As many frames as a caller is counted as owing on going on air, or a speaker at a `resume`, are discarded as they arrive. Nobody hears them, and they enter no microphone. No command lets a speaker off, and a tick does only once they're over 3 s late.
 
 **Dumps**
 - A plain dump leaves no sound from the latest phrase in the delay, and never cuts between two words that are within 300 ms. It removes nothing from before that phrase, except for sound that the wind-down had merged into its first frame. A frame that it removed never airs.
-- Either kind of dump mutes what's waiting in the microphones, and the rest of the phrase. The muting then ends by itself, unless the news has started. A `resume` ends it sooner, and discards what's waiting.
+- Either kind of dump mutes what's waiting in the microphones, and the rest of the phrase. The line also stays muted until the frames that the host and the caller on air owed have come through, and until that speaker has sent 300 ms without a word, even a lost one. It doesn't wait for a speaker who has left or is over 3 s late. The muting then ends by itself, unless the news has started. A `resume` ends it sooner, and discards what's waiting.
 - `dump SECONDS` leaves no sound from those seconds in the delay, or from a phrase that lasted into them. It removes no frame from before that, and none of the silence that the relay started with or put in by muting. A frame that it removed never airs.
 - The next thing that each producer is told is exactly how much was removed, and how much of the phrase had aired. For `dump SECONDS`, that's the total for the phrases that it reached.
 
@@ -114,7 +119,7 @@ For cuts and for `dump SECONDS`, a frame that the wind-down has merged counts as
 
 **The air**
 - Each tick puts the mix of the two microphones' next frames into the delay, or silence while it's muted. It queues one frame for each transmitter, which is the one that left the delay. Nothing else gives a transmitter anything, and only the clock can cause a tick.
-- Frames leave the microphones and the delay in order. The delay repeats or skips a frame only in a pause or while a dump or a cut mutes it, and merges two only when the news is at most ten times the delay away. Once a frame is in a microphone, it's skipped only if it's too soft to be speech, or by a `resume`.
+- Frames leave the microphones and the delay in order. The delay repeats or skips a frame only in a pause or while a dump or a cut mutes it, and merges two only when the news is at most ten times the delay away. Once a frame is in a microphone, it's skipped only by a `resume`, or if it's too soft to be speech and so were the 300 ms of frames that left that microphone before it.
 - The news starts at the tick that was asked for, with nothing left in the delay and no caller on air. `news` for up to a day ahead is refused only if it's too soon.
 
 **The margin**
@@ -126,8 +131,8 @@ For cuts and for `dump SECONDS`, a frame that the wind-down has merged counts as
 - They stay lined up until they go on air or leave, or a producer lines up another caller or sends `next off`. Until they go on air they're on hold, so what follows covers them too.
 
 **Who hears what**
-- A frame from the host or the caller on air is queued at once for the other, unless its microphone already holds half a second. Speakers are sent nothing else, so a caller on hold hears nothing, and only producers get notices or callers' names.
-- Sound that arrives while its caller is on hold changes nothing, and nor does a command from anyone but a producer.
+- A frame from the host or the caller on air is queued at once for the other, unless it's discarded as owed or its microphone already holds half a second. Speakers are sent nothing else, so a caller on hold hears nothing, and only producers get notices or callers' names.
+- Sound that arrives while its caller is on hold changes nothing but what they owe, and a command from anyone but a producer changes nothing at all.
 - A client joins only in the role that Stet's token check gave, and sends sound and commands only under its own id. Once it's signed in, its connection is handed just what was queued for it, and a frame's bytes are its samples.
 
 No input can make the shared state panic, short of overflowing a counter of ticks or clients.
@@ -135,13 +140,15 @@ No input can make the shared state panic, short of overflowing a counter of tick
 ## What's only tested
 
 - Telling speech from quiet, and noticing that the relay was held up. The proofs take both as given.
-- That those rules for ticks add up to one dump or cut taking a whole remark, as it was spoken, through any stalls of up to 3 s.
+- That those rules for ticks add up to one dump or cut taking a whole remark, as it was spoken, through any stalls of up to 3 s, even if it began in one.
+- How many frames a speaker owes, in a stall or a hold-up, and so that nothing said on hold or during the news gets out through one.
+- That a command which waited through a hold-up goes before the missed ticks. The relay gives it 20 ms to be read.
 - All that `held` lists, including that its numbers are the ones that `cut` goes by.
 - That the wind-down never merges words of two phrases into one frame.
 - That ticks keep to the clock, that sessions wake up and read frames whole, and that what's handed to a connection reaches the other end.
 - Hanging up: that a dropped caller or a listener who falls behind is cut off, and that nobody is cut off without cause.
 - Reading the options and `TOKENS`, reading and wording the lines, the `ok` or `error` that answers a command, turning ticks into milliseconds, and all notices but `dumped` and `cut`.
-- How evenly speech is sped up, and how quickly a speaker who is behind catches up.
-- That a refused sign-in gives away nothing about the tokens. How long it takes isn't tested.
+- How evenly speech is sped up, and that a speaker who is behind catches up in time, and stays in step with the other.
+- That a refused sign-in, or a refusal to start, gives away nothing about the tokens. How long it takes isn't tested.
 
-The tests play generated shows, and compare all that every client is sent with a plain model. They also run the whole server on a simulated network and clock, and run the built program with all 100 phone lines taken, with each of those callers lined up in turn, with a caller who stalls, with a remark cut from the middle of the delay, with listeners who fall behind, and stopped for 11 seconds. They use made-up frames, and no recorded voices.
+The tests play generated shows, and compare all that every client is sent with a plain model. They also run the whole server on a simulated network and clock, and run the built program with all 100 phone lines taken, with each of those callers lined up in turn, with speakers who stall, with a remark cut from the middle of the delay, with dumps and cuts sent while it's stopped, with listeners who fall behind, and stopped for 11 seconds. They use made-up frames, and no recorded voices.
