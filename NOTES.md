@@ -1,29 +1,21 @@
 # Notes
 
-## Open questions
-- **Does a speaker who is on time owe the frame that they're in the middle of?** Read to the letter, they owe one between each tick and their next frame, so going on air or a `resume` would lose 20 ms of speech with no stall at all. Rule 6 wins: they owe nothing until a second tick has passed, and then one frame for each. They're let off once their next frame is over 3 s late, so that a stall of just 3 s is covered.
-
 ## Rules that must always hold
-1. What I dump never reaches the transmitter, and a dump takes the whole phrase.
-2. The transmitter gets exactly one frame per tick, whatever anyone does.
-3. No new caller goes on air until the whole safety margin is back.
-4. If part of a remark had already aired, I'm told how much.
-5. The show ends on time: when the news starts, nothing is left in the delay.
-6. Speech that I didn't dump or cut airs in order and unbroken, and is never lengthened. Only pauses and muted silence are.
-7. Host and caller hear each other at once, and a caller on hold is heard by nobody.
-8. A stall of up to 3 s never splits a remark or ends its muting early.
-9. After a `cut` or a `dump SECONDS`, no more of a phrase that it reached ever airs, unless I `resume` in the middle of it, and I'm told how much already had.
-10. A cut takes no word from any other phrase. Those air whole and in order.
-11. Only a caller whom a producer has taken or lined up ever goes on air, and only one at a time.
-12. Until they go on air, a lined-up caller is on hold like any other: they hear nothing, and nobody hears them.
-13. A past stall neither reorders the conversation nor makes a cut take another phrase, once that speaker has caught up.
-14. Through a stall of up to 3 s, nobody hears what a caller said on hold, and nothing said during the news airs.
-15. Neither a hold-up nor a stall of up to 3 s lets out a remark that I dump in time.
+Here "I" is the producer.
+
+1. What I dump or cut in time never reaches the transmitter. The whole phrase goes, with whatever is still to come of it, unless I `resume` in the middle of it. Neither a hold-up nor a stall of up to 3 s splits a remark, ends its muting early or lets it out.
+2. If part of what I dump or cut had already aired, I'm told how much.
+3. Speech that I didn't dump or cut airs in order and unbroken, and is never lengthened. Only pauses and muted silence are. A cut takes no word from any other phrase. Once a speaker has caught up, a past stall neither reorders the conversation nor makes a cut take another phrase.
+4. The transmitter gets exactly one frame per tick, whatever anyone does.
+5. Only a caller whom a producer has taken or lined up ever goes on air, one at a time, and never until the whole safety margin is back.
+6. The show ends on time: when the news starts, nothing is left in the delay.
+7. The host and the caller on air hear each other at once. A caller on hold, lined up or not, hears nothing and is heard by nobody, and nothing that's said during the news airs. A stall of up to 3 s lets neither out later.
 
 ## Other rules
 - A phrase ends after 300 ms in which the mix of both voices is quiet. Only quiet beyond that counts as a pause.
 - A tick is *missing* if the host or the caller on air has no frame ready for it. It neither counts toward the 300 ms nor restarts them, so a phrase and a dump's muting last through it. A word from the other speaker counts as ever. In a pause, and during the news, a missing tick is like any quiet one.
 - After 3 s of missing ticks in a row, a speaker counts as silent until they send again. So does one who has yet to send a frame on air, such as a host who has just reconnected. One who has left holds nothing open.
+- A speaker who is on time owes nothing. They begin to owe once a second tick has passed since their last frame, and then owe one frame for each. They're let off once their next frame is over 3 s late, so that a stall of just 3 s is covered.
 - A pause is lengthened by playing each of its frames twice, so it's at most doubled.
 - A tick that's muted by a dump or a cut changes the delay as a tick of a pause does: it gives one tick back, or may be cut in the wind-down. So the margin can be restored while the muting lasts.
 - The safety margin is the whole delay. The relay starts with it, filled with silence.
