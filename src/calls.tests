@@ -1,134 +1,22 @@
-// Plays calls in which both speakers send a frame for every tick, over networks that can stall.
-// They're judged only by what airs and what the producer is told.
-import ./clients { ClientId }
-import ./delay_line { Delay, Dump }
-import ./desk { Command, Notice, Status }
-import ./protocol
-import ./samples { quiet, speech }
-import ./studio { Studio }
-
-type Speaker = host | caller
-
-// The frames that are due during a stall all come at its end.
-type Network { client: ClientId, in_transit: List<Int> = [], stall_left: Int = 0 }
-
-fn Network.send(edit self, sample: Int, edit to: Studio) {
-  @in_transit.push(sample)
-  if @stall_left > 0 {
-    @stall_left -= 1
-  } else {
-    for each in replace(edit @in_transit, []) { to.hear(@client, samples.frame(each)) }
-  }
+import ./calls/call {
+  Call, Length, Network, Speaker, StallLength, TicksIntoStall, ann, bob, cy, with_callers_waiting,
 }
-
-type Call {
-  studio: Studio,
-  delay: Delay,
-  host: Network,
-  caller: Network,
-  producer: ClientId,
-  assistant: ClientId,  // a second producer
-  transmitter: ClientId,
-  aired: List<Int> = [],
-}
-
-fn Call.new(delay: Delay = 150) -> Call {
-  var studio = Studio(delay, 200)
-  host = studio.join(:host) else panic("it's full")
-  caller = studio.join(:caller("ann")) else panic("it's full")
-  producer = studio.join(:producer) else panic("it's full")
-  transmitter = studio.join(:transmitter) else panic("it's full")
-  assistant = studio.join(:producer) else panic("it's full")
-  var call = Call {
-    studio,
-    delay,
-    host: Network { client: host },
-    caller: Network { client: caller },
-    producer,
-    assistant,
-    transmitter,
-  }
-
-  expect call.command(:put_on_air(caller)).last() == :ok
-  call.lines_for(assistant)
-  call
-}
-
-// Returns what the producer has been told since the last time.
-fn Call.notices(edit self) -> ignorable List<Notice> {
-  @studio.take_output(@producer).messages.filter_map(message => {
-    if message is :notice(notice) { notice } else { none }
-  })
-}
-
-fn Call.command(edit self, command: Command) -> ignorable List<Notice> {
-  @notices()
-  @studio.obey(@producer, command)
-  @notices()
-}
-
-// Returns the lines that a producer has been sent since the last time.
-fn Call.lines_for(edit self, producer: ClientId) -> ignorable List<Text> {
-  messages = @studio.take_output(producer).messages
-  messages.map(message => copy protocol.encode(message).utf8_lossy().trim_end())
-}
-
-// Sends a line as the producer, and returns the lines that answer it.
-fn Call.ask(edit self, line: Str) -> List<Text> {
-  @notices()
-  @studio.obey(@producer, protocol.parse_command(line))
-  @lines_for(@producer)
-}
-
-fn Call.dump(edit self, command: Command = :dump) -> ignorable Dump {
-  match @command(command)[0] {
-    :dumped(dump) | :cut(_, dump) => dump
-    else => panic("the dump wasn't reported")
-  }
-}
-
-fn Call.tick(edit self, was_held_up: Bool = false) {
-  @studio.tick(was_held_up)
-  [:sound(frame)] =
-    @studio.take_output(@transmitter).messages else panic("the tick didn't send exactly one frame")
-
-  @aired.push(frame[0])
-}
-
-// The other speaker sends the frame `by_other` at each tick meanwhile.
-fn Call.say(edit self, speaker: Speaker, said: [Int], by_other: Int = 0) {
-  for sample in said {
-    @host.send(if speaker is :host { sample } else { by_other }, edit @studio)
-    @caller.send(if speaker is :caller { sample } else { by_other }, edit @studio)
-    @tick()
-  }
-}
-
-// A stall doesn't begin until the one before has ended, since the two would be one longer stall.
-fn Call.stall(edit self, speaker: Speaker, ticks: Int) {
-  edit network = if speaker is :host { @host } else { @caller }
-  if network.in_transit.is_empty() { network.stall_left = ticks }
-}
-
-// Lets the delay run out, and returns all the words that aired in the call.
-fn Call.finish(edit self) -> List<Int> {
-  @say(:host, quiet(25 + @delay))
-  @aired.filter(sample => sample != 0)
-}
+import ./delay_line { Delay }
+import ./samples { quiet, speech, without_silence }
 
 test "a stall after a gap between words doesn't split the remark" {
   var call = Call()
   call.say(:caller, speech(1000, 40) + quiet(8))
   call.stall(:caller, 10)
   call.say(:caller, speech(2000, 40))
-  expect call.dump().aired == 0
+  expect call.take_out("dump") == 0
   expect call.finish() == []
 }
 
 test "a stall after a dump doesn't let the rest of the remark out" {
   var call = Call()
   call.say(:caller, speech(1000, 30))
-  call.dump()
+  call.take_out("dump")
   call.say(:caller, speech(1030, 10))
   call.stall(:caller, 20)
   call.say(:caller, speech(1040, 60))
@@ -140,7 +28,7 @@ test "a stall that loses words doesn't split the remark" {
   call.say(:caller, speech(1000, 40))
   call.stall(:caller, 100)
   call.say(:caller, speech(1040, 150))
-  expect call.dump().aired == 0
+  expect call.take_out("dump") == 0
   expect call.finish() == []
 }
 
@@ -149,7 +37,7 @@ test "the gaps on either side of lost words aren't a pause" {
   call.say(:caller, speech(1000, 40))
   call.stall(:caller, 50)  // The microphone keeps 15 words and a gap, and loses the next 26 words.
   call.say(:caller, speech(2000, 15) + quiet(10) + speech(3000, 26) + quiet(10) + speech(4000, 40))
-  expect call.dump().aired == 0
+  expect call.take_out("dump") == 0
   expect call.finish() == []
 }
 
@@ -159,14 +47,14 @@ test "a hold-up of the relay doesn't use up the three seconds of a stall that fo
   for _ in 0..200 { call.tick(was_held_up: true) }
   call.stall(:caller, 150)
   call.say(:caller, speech(2000, 190))
-  expect call.dump().aired == 0
+  expect call.take_out("dump") == 0
   expect call.finish() == []
 }
 
 test "silent frames end a phrase" {
   var call = Call()
   call.say(:caller, speech(1000, 40) + quiet(20) + speech(2000, 40))
-  call.dump()
+  call.take_out("dump")
   expect call.finish() == speech(1000, 40)
 }
 
@@ -174,46 +62,44 @@ test "a speaker who sends nothing for four seconds has paused" {
   var call = Call(350)
   call.say(:caller, speech(1000, 40))
   for _ in 0..200 {
-    call.host.send(0, edit call.studio)
+    call.send_at_once(call.host.client, [0])
     call.tick()
   }
 
   call.say(:caller, speech(2000, 40))
-  call.dump()
+  call.take_out("dump")
   expect call.finish() == speech(1000, 40)
 }
 
 test "a caller who has been dropped holds no phrase open" {
   var call = Call()
   call.say(:caller, speech(1000, 40))
-  call.command(:drop(call.caller.client))
+  call.ask("drop {ann}")
   call.say(:host, quiet(50) + speech(2000, 40))
-  call.dump()
+  call.take_out("dump")
   expect call.finish() == speech(1000, 40)
 }
 
 test "the margin comes back while a long remark is muted, in time for the next one" {
   var call = Call()
   call.say(:caller, speech(1000, 140))
-  expect call.dump() == Dump { removed: 140, aired: 0 }
+  expect call.ask("dump")[0] == "dumped removed=2800 aired=0"
   call.say(:caller, speech(1140, 139))
-  expect call.notices() == []
+  expect call.told(call.producer) == []
   call.say(:caller, [1279])
-  expect call.notices() == [:margin_restored]
+  expect call.told(call.producer) == ["margin restored"]
 
-  status = Status { delay: 150, full_delay: 150, is_muted: true, to_news: none }
-  expect call.command(:status) == [:status(status), :on_air(call.caller.client, "ann"), :ok]
+  expect call.ask("status")
+    == ["status delay=3000 full=3000 muted=yes news=off", "on-air {ann} ann", "ok"]
 
   call.say(:caller, speech(1280, 70) + quiet(20) + speech(2000, 25))
-  expect call.dump() == Dump { removed: 25, aired: 0 }
+  expect call.ask("dump")[0] == "dumped removed=500 aired=0"
   call.say(:caller, speech(2025, 25))
   expect call.finish() == []
 }
 
 // A remark goes on for as long as the speaker leaves no 300 ms of silence, whatever the networks
 // do.
-type Length = Int where 1 <= it <= 30
-type StallLength = Int where 1 <= it <= 150
 type Step = words(Length) | gap(Length) | stall(Speaker, StallLength)
 
 type Remark { speaker: Speaker, gap: Int = 0 }
@@ -240,7 +126,7 @@ fn Remark.go_on(edit self, edit call: Call, steps: [Step]) {
 // Takes out a remark between two innocent phrases, and checks that just the remark has gone.
 fn dump_remark(speaker: Speaker, before_dump: [Step], after_dump: [Step]) {
   // A `dump 1` would reach the first phrase if that had ended less than a second before.
-  (command, pause) = each((Command.dump, 15), (Command.cut(2), 15), (Command.dump_last(1), 64))
+  (command, pause) = each(("dump", 15), ("cut 2", 15), ("dump 1", 64))
   var call = Call(), remark = Remark { speaker }
   call.say(speaker, speech(1000, 5) + quiet(pause))
   remark.go_on(edit call, [Step.words(1)] + before_dump)
@@ -248,8 +134,8 @@ fn dump_remark(speaker: Speaker, before_dump: [Step], after_dump: [Step]) {
   // The producer is told the time from the remark's first word to the last that had aired.
   first = call.aired.find(remark_word)
   last = call.aired.find_last_where(sample => sample == remark_word)
-  expect call.dump(command).aired
-    == if first is some(from) and last is some(to) { to - from + 1 } else { 0 }
+  expect call.take_out(command)
+    == if first is some(from) and last is some(to) { (to - from + 1) * 20 } else { 0 }
   too_late = call.aired.filter(sample => sample == remark_word)
 
   remark.go_on(edit call, after_dump + [Step.words(1)])
@@ -297,7 +183,7 @@ test "`held` lists the phrases in the delay, to the producer who asked" {
     "phrase 3 who=host length=1200 airs-in=5300",
     "ok",
   ]
-  expect call.lines_for(call.assistant) == []
+  expect call.told(call.assistant) == []
 }
 
 test "`held` lists a phrase that has begun to air, and not one that has wholly aired" {
@@ -319,8 +205,8 @@ test "a phrase is one speaker's only if just their own frames count as speech" {
   (host, caller, who) =
     each((200, 199, "host"), (199, 200, "caller"), (200, 200, "both"), (100, 100, "both"))
   var call = Call()
-  call.host.send(host, edit call.studio)
-  call.caller.send(caller, edit call.studio)
+  call.send_at_once(call.host.client, [host])
+  call.send_at_once(ann, [caller])
   call.tick()
   expect call.ask("held") == ["phrase 1 who={who} length=20 airs-in=2980", "ok"]
 }
@@ -328,20 +214,18 @@ test "a phrase is one speaker's only if just their own frames count as speech" {
 test "a phrase that begins while muted gets no number" {
   var call = Call()
   call.say(:host, speech(1000, 5) + quiet(15))
-  call.studio.hear(call.host.client, samples.frame(2000))
-  call.dump()
+  call.send_at_once(call.host.client, [2000])
+  call.take_out("dump")
   call.say(:host, speech(2001, 5) + quiet(20))
   call.say(:caller, speech(3000, 5))
   expect call.ask("held") == ["phrase 2 who=caller length=100 airs-in=2900", "ok"]
 }
 
-fn Call.status(edit self) -> Text { @ask("status")[0] }
-
 test "a cut takes one phrase from the middle of the delay, and both producers are told" {
   var call = after_exchange()
   expect call.ask("cut 2") == ["cut 2 removed=1300 aired=0", "margin lost", "ok"]
-  expect call.lines_for(call.assistant) == ["cut 2 removed=1300 aired=0", "margin lost"]
-  expect call.status() == "status delay=5700 full=7000 muted=no news=off"
+  expect call.told(call.assistant) == ["cut 2 removed=1300 aired=0", "margin lost"]
+  expect call.ask("status")[0] == "status delay=5700 full=7000 muted=no news=off"
   expect call.ask("held") == [
     "phrase 1 who=host length=800 airs-in=2500",
     "phrase 3 who=host length=1200 airs-in=4000",
@@ -364,9 +248,9 @@ test "whoever is speaking goes on unbroken through a cut of an earlier phrase" {
   call.say(:host, speech(3000, 30))
   expect call.ask("cut 1") == ["cut 1 removed=1300 aired=0", "margin lost", "ok"]
   call.say(:host, speech(3030, 170) + quiet(15 + 64))
-  expect call.notices() == []
+  expect call.told(call.producer) == []
   call.say(:host, quiet(1))
-  expect call.notices() == [:margin_restored]
+  expect call.told(call.producer) == ["margin restored"]
 
   expect call.finish() == speech(3000, 200)
   first = call.aired.find(3000) else panic("it didn't air")
@@ -377,16 +261,16 @@ test "a cut mutes the rest of a phrase that's under way, and a repeat keeps the 
   var call = Call(350)
   call.say(:caller, speech(1000, 100))
   expect call.ask("cut 1") == ["cut 1 removed=2000 aired=0", "margin lost", "ok"]
-  expect call.status() == "status delay=5000 full=7000 muted=yes news=off"
+  expect call.ask("status")[0] == "status delay=5000 full=7000 muted=yes news=off"
   call.say(:caller, speech(1100, 99))
-  expect call.notices() == []
+  expect call.told(call.producer) == []
   call.say(:caller, [1199])
-  expect call.notices() == [:margin_restored]
+  expect call.told(call.producer) == ["margin restored"]
 
   call.say(:caller, speech(1200, 50))
   (repeat, notice) = each(("cut 1", "cut 1"), ("dump 3", "dumped"))
   expect call.ask(repeat) == ["{notice} removed=0 aired=0", "ok"]
-  expect call.status() == "status delay=7000 full=7000 muted=yes news=off"
+  expect call.ask("status")[0] == "status delay=7000 full=7000 muted=yes news=off"
   call.say(:caller, speech(1250, 50))
   expect call.finish() == []
 }
@@ -394,10 +278,7 @@ test "a cut mutes the rest of a phrase that's under way, and a repeat keeps the 
 test "a cut spares the next phrase, even if that's already waiting in a microphone" {
   var call = Call()
   call.say(:caller, reply + quiet(10))
-  for sample in quiet(5) + speech(3000, 15) {
-    call.studio.hear(call.host.client, samples.frame(sample))
-  }
-
+  call.send_at_once(call.host.client, quiet(5) + speech(3000, 15))
   expect call.ask("cut 1")[0] == "cut 1 removed=1200 aired=0"
   call.say(:host, speech(3015, 30))
   expect call.finish() == speech(3000, 45)
@@ -406,11 +287,8 @@ test "a cut spares the next phrase, even if that's already waiting in a micropho
 test "a cut doesn't shorten a dump's muting of what's waiting in a microphone" {
   var call = Call()
   call.say(:caller, reply + quiet(10))
-  for sample in quiet(5) + speech(3000, 15) {
-    call.studio.hear(call.host.client, samples.frame(sample))
-  }
-
-  call.dump()
+  call.send_at_once(call.host.client, quiet(5) + speech(3000, 15))
+  call.take_out("dump")
   expect call.ask("cut 1") == ["cut 1 removed=0 aired=0", "ok"]
   expect call.finish() == []
 }
@@ -419,7 +297,7 @@ test "a cut of a phrase that a resume has ended leaves what's said after the res
   var call = Call()
   call.say(:caller, reply)
   expect call.ask("cut 1")[0] == "cut 1 removed=1000 aired=0"
-  call.command(:resume)
+  call.ask("resume")
   call.say(:caller, speech(3000, 5))
   expect call.ask("cut 1") == ["cut 1 removed=0 aired=0", "ok"]
   expect call.ask("held") == ["phrase 2 who=caller length=100 airs-in=1900", "ok"]
@@ -451,7 +329,7 @@ test "a refused command changes nothing, and a dump after a cut takes the latest
     expect call.ask(line) == ["error bad-command"]
   }
 
-  expect call.lines_for(call.assistant) == []
+  expect call.told(call.assistant) == []
   expect call.ask("cut 3") == ["cut 3 removed=1500 aired=0", "margin lost", "ok"]
   expect call.ask("dump") == ["dumped removed=1700 aired=0", "ok"]
   expect call.finish() == question
@@ -460,18 +338,17 @@ test "a refused command changes nothing, and a dump after a cut takes the latest
 test "two producers who dump the same seconds take one stretch, once" {
   var call = after_exchange()
   expect call.ask("dump 3") == ["dumped removed=3200 aired=0", "margin lost", "ok"]
-  call.studio.obey(call.assistant, :dump_last(3))
-  expect call.lines_for(call.assistant)
-    == ["dumped removed=3200 aired=0", "margin lost", "dumped removed=0 aired=0", "ok"]
+  expect call.told(call.assistant) == ["dumped removed=3200 aired=0", "margin lost"]
+  expect call.ask("dump 3", sender: call.assistant) == ["dumped removed=0 aired=0", "ok"]
   expect call.finish() == question
 }
 
 test "a repeat that comes a few ticks later takes just the pause that has been said since" {
   ticks = each(1..=4)
   var call = after_exchange()
-  call.dump(:dump_last(3))
+  call.take_out("dump 3")
   call.say(:host, quiet(ticks))  // These are doubled.
-  expect call.dump(:dump_last(3)) == Dump { removed: 2 * ticks, aired: 0 }
+  expect call.ask("dump 3")[0] == "dumped removed={2 * ticks * 20} aired=0"
   expect call.finish() == question
 }
 
@@ -515,7 +392,7 @@ test "a dump of some seconds leaves the silence that the relay started with" {
 
 test "neither a cut nor a lengthened pause changes how far back a dump reaches" {
   var call = after_exchange()
-  _ = call.ask("cut 3")
+  call.ask("cut 3")
   call.say(:host, quiet(10))  // These ten are doubled.
 
   // Two seconds go back to five ticks before the answer, and no further.
@@ -525,13 +402,13 @@ test "neither a cut nor a lengthened pause changes how far back a dump reaches" 
 
 test "all three commands work during the news, and leave the delay that's being rebuilt" {
   var call = Call(50)
-  call.command(:schedule_news(2))
+  call.ask("news 2")
   call.say(:host, speech(1000, 100) + quiet(100))
   expect call.ask("held") == ["ok"]
   expect call.ask("cut 1") == ["cut 1 removed=0 aired=2000", "ok"]
   expect call.ask("dump 3") == ["dumped removed=0 aired=2000", "ok"]
   call.say(:host, speech(2000, 5))
-  expect call.status() == "status delay=1000 full=1000 muted=yes news=off"
+  expect call.ask("status")[0] == "status delay=1000 full=1000 muted=yes news=off"
 }
 
 test "the longest delay, full of the shortest phrases, can be listed, cut and dumped" {
@@ -546,36 +423,6 @@ test "the longest delay, full of the shortest phrases, can be listed, cut and du
   expect call.finish() == speech(1000, 213)
 }
 
-// Ann is on air, and Bob and Cy are on hold.
-const ann: ClientId = 2
-const bob: ClientId = 6
-const cy: ClientId = 7
-
-fn with_callers_waiting(delay: Delay = 350) -> Call {
-  var call = Call(delay)
-  expect call.caller.client == ann
-  expect call.studio.join(:caller("bob")) == bob and call.studio.join(:caller("cy")) == cy
-  call.expect_told(["waiting {bob} bob", "waiting {cy} cy"])
-  call
-}
-
-// Checks all that both producers have been told since the last time.
-fn Call.expect_told(edit self, lines: [Text]) {
-  for producer in [@producer, @assistant] { expect @lines_for(producer) == lines }
-}
-
-// Sends a command that has to be accepted, and checks that both producers are told just that.
-fn Call.expect_notices(edit self, command: Str, lines: [Text]) {
-  @studio.obey(@producer, protocol.parse_command(command))
-  expect @lines_for(@producer) == lines + ["ok"] and @lines_for(@assistant) == lines
-}
-
-// Returns the lines that `status` gives for the callers.
-fn Call.callers(edit self) -> List<Text> {
-  lines = @ask("status")
-  lines[1..lines.size - 1]
-}
-
 test "the lined-up caller goes on air when the call is dropped, and then nobody is lined up" {
   var call = with_callers_waiting()
   call.expect_notices("next {bob}", ["next {bob} bob"])
@@ -586,19 +433,12 @@ test "the lined-up caller goes on air when the call is dropped, and then nobody 
   expect call.callers() == ["waiting {cy} cy"]
 }
 
-// Returns what a speaker has heard since the last time.
-fn Call.heard_by(edit self, speaker: ClientId) -> List<Int> {
-  @studio.take_output(speaker).messages.map(message => {
-    if message is :sound(frame) { Int(frame[0]) } else { panic("a speaker was sent a notice") }
-  })
-}
-
 test "a lined-up caller neither hears nor is heard until the caller on air hangs up" {
   var call = with_callers_waiting()
   call.expect_notices("next {bob}", ["next {bob} bob"])
   for (by_ann, by_bob) in [(speech(1000, 50), speech(6000, 50)), (quiet(50), quiet(50))] {
     for i, sample in by_ann {
-      call.studio.hear(bob, samples.frame(by_bob[i]))
+      call.send_at_once(bob, [by_bob[i]])
       call.say(:caller, [sample])
     }
   }
@@ -669,8 +509,8 @@ test "the line-up outlasts the producer who made it" {
   var call = with_callers_waiting()
   call.expect_notices("next {bob}", ["next {bob} bob"])
   call.studio.leave(call.producer)
-  call.studio.obey(call.assistant, :drop(ann))
-  expect call.lines_for(call.assistant) == ["gone {ann}", "on-air {bob} bob", "ok"]
+  expect call.told(call.assistant) == []
+  expect call.ask("drop {ann}", sender: call.assistant) == ["gone {ann}", "on-air {bob} bob", "ok"]
 }
 
 test "after a dump or a cut, the lined-up caller waits on hold until the margin is back" {
@@ -772,7 +612,7 @@ test "a cut spares the reply, three seconds after a stall" {
   call.say(:host, speech(1000, 100))
   expect call.ask("held").map(line => copy line.cut_text(" length=").0)
     == ["phrase 1 who=caller", "phrase 2 who=host", "ok"]
-  call.dump(:cut(1))
+  call.take_out("cut 1")
   expect call.finish() == speech(1000, 100)
 }
 
@@ -817,7 +657,7 @@ test "catching up loses no word, and shortens only what's beyond 300 ms of a pau
   }
 
   call.say(speaker, said)
-  words = said.filter(sample => sample != 0)
+  words = without_silence(said)
   expect call.finish() == words
   places = words.filter_map(word => call.aired.find(word))
   for i in 1..words.size {
@@ -826,32 +666,27 @@ test "catching up loses no word, and shortens only what's beyond 300 ms of a pau
   }
 }
 
-// Returns the words that a speaker has heard since the last time.
-fn Call.words_heard_by(edit self, speaker: ClientId) -> List<Int> {
-  @heard_by(speaker).filter(sample => sample != 0)
-}
-
 test "what a caller said on hold isn't heard, though a stall holds it back until they're on air" {
   is_lined_up = each(true, false)
   var call = with_callers_waiting()
-  call.command(if is_lined_up { :line_up(bob) } else { :drop(ann) })
+  call.ask(if is_lined_up { "next {bob}" } else { "drop {ann}" })
   call.caller = Network { client: bob }
   call.say(:caller, quiet(10))
   call.stall(:caller, 120)
   call.say(:caller, speech(6000, 90) + quiet(10))
-  if is_lined_up { call.studio.leave(ann) } else { call.command(:put_on_air(bob)) }
+  if is_lined_up { call.studio.leave(ann) } else { call.ask("take {bob}") }
   call.say(:caller, quiet(10) + speech(2000, 10) + quiet(10))
-  expect call.words_heard_by(call.host.client) == speech(2000, 10)
+  expect without_silence(call.heard_by(call.host.client)) == speech(2000, 10)
   expect call.finish() == speech(2000, 10)
 }
 
 test "what the host said during the news doesn't air, though a stall spans the resume" {
   var call = Call(50)
-  call.command(:schedule_news(3))
+  call.ask("news 3")
   call.say(:host, quiet(150 + 100))
   call.stall(:host, 120)
   call.say(:host, speech(6000, 90) + quiet(10))
-  call.command(:resume)
+  call.ask("resume")
   call.say(:host, quiet(10) + speech(2000, 10))
   expect call.finish() == speech(2000, 10)
 }
@@ -872,13 +707,13 @@ fn before_opening(opening: Opening) -> Call {
   var call = with_callers_waiting(50)
   call.caller = Network { client: bob }
   match opening {
-    :taken | :lined_up => call.command(:drop(ann))
-    :after_hang_up | :after_drop => call.command(:line_up(bob))
-    :after_margin => for line in ["news 20", "drop {ann}", "next {bob}"] { _ = call.ask(line) }
+    :taken | :lined_up => call.ask("drop {ann}")
+    :after_hang_up | :after_drop => call.ask("next {bob}")
+    :after_margin => for line in ["news 20", "drop {ann}", "next {bob}"] { call.ask(line) }
     :after_news | :host_resumed | :caller_resumed => {
-      call.command(:schedule_news(2))
+      call.ask("news 2")
       call.say(:host, quiet(150))
-      call.command(if opening is :after_news { :line_up(bob) } else { :put_on_air(bob) })
+      call.ask(if opening is :after_news { "next {bob}" } else { "take {bob}" })
     }
   }
 
@@ -886,21 +721,19 @@ fn before_opening(opening: Opening) -> Call {
   call
 }
 
-fn Call.open(edit self, opening: Opening) {
+fn open(edit call: Call, opening: Opening) {
   match opening {
-    :taken => @command(:put_on_air(bob))
-    :lined_up => @command(:line_up(bob))
-    :after_hang_up => @studio.leave(ann)
-    :after_drop => @command(:drop(ann))
+    :taken => call.ask("take {bob}")
+    :lined_up => call.ask("next {bob}")
+    :after_hang_up => call.studio.leave(ann)
+    :after_drop => call.ask("drop {ann}")
     :after_margin => {
-      @command(:cancel_news)
-      while not @callers().has("on-air {bob} bob") { @say(:caller, [6000]) }
+      call.ask("news off")
+      while not call.callers().has("on-air {bob} bob") { call.say(:caller, [6000]) }
     }
-    :after_news | :host_resumed | :caller_resumed => @command(:resume)
+    :after_news | :host_resumed | :caller_resumed => call.ask("resume")
   }
 }
-
-type TicksIntoStall = Int where 0 <= it <= 150
 
 test "wherever in a stall a speaker goes on air, just what they say from then on is heard" (
   opening: Opening,
@@ -916,23 +749,23 @@ test "wherever in a stall a speaker goes on air, just what they say from then on
 
   call.stall(speaker, stall)
   call.say(speaker, List.filled(min(into_stall, stall), 6000))
-  call.open(opening)
+  open(edit call, opening)
 
   // They're silent in the frame that they're in the middle of. With it, the hello fills a
   // microphone.
   stall_left = if speaker is :host { call.host.stall_left } else { call.caller.stall_left }
   hello = speech(2000, 24)
   call.say(speaker, [0] + hello + quiet(stall_left))
-  expect call.words_heard_by(listener) == hello and call.finish() == hello
+  expect without_silence(call.heard_by(listener)) == hello and call.finish() == hello
 }
 
 test "a speaker who has sent nothing yet, or nothing for over three seconds, owes nothing" {
   (before_take, after_take) = each((none, 0), (some(152), 0), (some(100), 52))
   var call = with_callers_waiting()
-  call.command(:drop(ann))
-  if before_take is not none { call.studio.hear(bob, samples.frame(0)) }
+  call.ask("drop {ann}")
+  if before_take is not none { call.send_at_once(bob, [0]) }
   call.say(:host, quiet(before_take else 10))
-  call.command(:put_on_air(bob))
+  call.ask("take {bob}")
   call.say(:host, quiet(after_take))
   call.caller = Network { client: bob }
   call.say(:caller, speech(2000, 10))
@@ -940,13 +773,13 @@ test "a speaker who has sent nothing yet, or nothing for over three seconds, owe
 }
 
 test "a remark that begins in a stall doesn't escape a dump that's sent in the stall" {
-  (command, kept) = each((Command.dump_last(2), speech(1000, 50)), (Command.dump, List<Int>()))
+  (command, kept) = each(("dump 2", speech(1000, 50)), ("dump", List<Int>()))
   said = quiet(each(0, 40)) + speech(6000, 150)
   var call = Call(350)
   call.say(:caller, speech(1000, 50) + quiet(150))
   call.stall(:host, 100)
   call.say(:host, said[..75])
-  expect call.dump(command).aired == 0
+  expect call.take_out(command) == 0
   call.say(:host, said[75..] + quiet(100) + speech(2000, 20))
   expect call.finish() == kept + speech(2000, 20)
 }
@@ -958,7 +791,7 @@ fn dump_stalled_remark(speaker: Speaker, stall: Int, start: Int, before: [Step],
   call.stall(speaker, stall)
   call.say(speaker, quiet(start))
   remark.go_on(edit call, [Step.words(1)] + before.first_items(50))
-  expect call.dump(each(Command.dump, :dump_last(1))).aired == 0
+  expect call.take_out(each("dump", "dump 1")) == 0
   remark.go_on(edit call, after + [Step.words(1)])
   call.say(speaker, quiet(200) + speech(2000, 5))
   expect call.finish() == speech(2000, 5)
@@ -990,7 +823,7 @@ test "a dump in a stall spares what's said after the frames that were owed" {
   call.say(:host, quiet(1))
   call.stall(:host, stall)
   call.say(:host, quiet(dump_at))
-  call.dump(:dump_last(1))
+  call.take_out("dump 1")
   call.say(:host, quiet(start - dump_at) + speech(2000, 50))
   expect call.finish() == aired
 }
@@ -998,14 +831,14 @@ test "a dump in a stall spares what's said after the frames that were owed" {
 test "a dump waits for no frames from a speaker who is on hold, has left or stays silent" {
   (ending, wait) = each(("hold", 1), ("drop", 1), ("silence", 101))
   var call = with_callers_waiting()
-  if ending == "hold" { call.studio.hear(bob, samples.frame(0)) }
+  if ending == "hold" { call.send_at_once(bob, [0]) }
   call.say(:caller, quiet(1))
   if ending != "hold" { call.stall(:caller, 1000) }
   call.say(:caller, quiet(50))
-  call.dump(:dump_last(1))
-  if ending == "drop" { call.command(:drop(ann)) }
+  call.take_out("dump 1")
+  if ending == "drop" { call.ask("drop {ann}") }
   call.say(:host, quiet(wait - 1))
-  expect call.status().contains("muted=yes")
+  expect call.ask("status")[0].contains("muted=yes")
   call.say(:host, speech(2000, 10))
   expect call.finish() == speech(2000, 10)
 }

@@ -8,6 +8,8 @@ pub fn speech(first: Int, count: Int) -> List<Int> { List.filled_by(count, i => 
 
 pub fn quiet(count: Int) -> List<Int> { List.filled(count, 0) }
 
+pub fn without_silence(samples: [Int]) -> List<Int> { samples.filter(sample => sample != 0) }
+
 pub fn to_bytes(samples: [Int]) -> List<u8> {
   samples.flat_map(sample => sound.encode(frame(sample)))
 }
