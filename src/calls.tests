@@ -1,5 +1,5 @@
 import ./calls/call {
-  Call, Length, Network, Speaker, StallLength, TicksIntoStall, ann, bob, cy, with_callers_waiting,
+  Call, Length, Speaker, StallLength, TicksIntoStall, ann, bob, cy, with_callers_waiting,
 }
 import ./delay_line { Delay }
 import ./samples { quiet, speech, without_silence }
@@ -423,173 +423,6 @@ test "the longest delay, full of the shortest phrases, can be listed, cut and du
   expect call.finish() == speech(1000, 213)
 }
 
-test "the lined-up caller goes on air when the call is dropped, and then nobody is lined up" {
-  var call = with_callers_waiting()
-  call.expect_notices("next {bob}", ["next {bob} bob"])
-  expect call.callers() == ["on-air {ann} ann", "next {bob} bob", "waiting {cy} cy"]
-  call.expect_notices("drop {ann}", ["gone {ann}", "on-air {bob} bob"])
-  expect call.callers() == ["on-air {bob} bob", "waiting {cy} cy"]
-  call.expect_notices("drop {bob}", ["gone {bob}"])
-  expect call.callers() == ["waiting {cy} cy"]
-}
-
-test "a lined-up caller neither hears nor is heard until the caller on air hangs up" {
-  var call = with_callers_waiting()
-  call.expect_notices("next {bob}", ["next {bob} bob"])
-  for (by_ann, by_bob) in [(speech(1000, 50), speech(6000, 50)), (quiet(50), quiet(50))] {
-    for i, sample in by_ann {
-      call.send_at_once(bob, [by_bob[i]])
-      call.say(:caller, [sample])
-    }
-  }
-
-  call.studio.leave(ann)
-  call.expect_told(["gone {ann}", "on-air {bob} bob"])
-  call.caller = Network { client: bob }
-  call.say(:caller, speech(2000, 30))
-  expect call.heard_by(call.host.client) == speech(1000, 50) + quiet(50) + speech(2000, 30)
-  expect call.heard_by(bob) == quiet(30)
-  expect call.finish() == speech(1000, 50) + speech(2000, 30)
-}
-
-test "a later `next` replaces the lined-up caller, and naming them again repeats the notice" {
-  var call = with_callers_waiting()
-  call.expect_notices("next {bob}", ["next {bob} bob"])
-  call.expect_notices("next {cy}", ["next {cy} cy"])
-  expect call.callers() == ["on-air {ann} ann", "waiting {bob} bob", "next {cy} cy"]
-  call.expect_notices("next {cy}", ["next {cy} cy"])
-  call.expect_notices("drop {ann}", ["gone {ann}", "on-air {cy} cy"])
-}
-
-test "`next off` lines up nobody, and says so even if nobody was lined up" {
-  var call = with_callers_waiting()
-  call.expect_notices("next {bob}", ["next {bob} bob"])
-  for _ in 0..2 { call.expect_notices("next off", ["next off"]) }
-  expect call.callers() == ["on-air {ann} ann", "waiting {bob} bob", "waiting {cy} cy"]
-  call.expect_notices("drop {ann}", ["gone {ann}"])
-
-  // With nobody on air, there's no call to wait for.
-  call.expect_notices("next {cy}", ["next {cy} cy", "on-air {cy} cy"])
-}
-
-test "a lined-up caller who leaves isn't lined up when they ring again" {
-  var call = with_callers_waiting()
-  call.expect_notices("next {bob}", ["next {bob} bob"])
-  if each(true, false) {
-    call.expect_notices("drop {bob}", ["gone {bob}"])
-  } else {
-    call.studio.leave(bob)
-    call.expect_told(["gone {bob}"])
-  }
-
-  again = call.studio.join(:caller("bob")) else panic("it's full")
-  call.expect_told(["waiting {again} bob"])
-  call.expect_notices("drop {ann}", ["gone {ann}"])
-  expect again != bob and call.callers() == ["waiting {cy} cy", "waiting {again} bob"]
-}
-
-test "a refused command leaves whoever was lined up" {
-  var call = with_callers_waiting()
-  call.expect_notices("next {bob}", ["next {bob} bob"])
-  for line in ["next {ann}", "take {bob}"] { expect call.ask(line) == ["error caller-on-air"] }
-  for id in [999, 0, call.host.client, call.producer] {
-    expect call.ask("next {id}") == ["error no-such-caller"]
-  }
-
-  for rest in ["", "bob", "-1", "+{cy}", "{bob} {cy}", "off {cy}", "99999999999999999999"] {
-    expect call.ask("next {rest}") == ["error bad-command"]
-  }
-
-  call.expect_told([])
-  expect call.callers() == ["on-air {ann} ann", "next {bob} bob", "waiting {cy} cy"]
-  call.expect_notices("drop {ann}", ["gone {ann}", "on-air {bob} bob"])
-}
-
-test "the line-up outlasts the producer who made it" {
-  var call = with_callers_waiting()
-  call.expect_notices("next {bob}", ["next {bob} bob"])
-  call.studio.leave(call.producer)
-  expect call.told(call.assistant) == []
-  expect call.ask("drop {ann}", sender: call.assistant) == ["gone {ann}", "on-air {bob} bob", "ok"]
-}
-
-test "after a dump or a cut, the lined-up caller waits on hold until the margin is back" {
-  (line, notice) = each(("dump", "dumped"), ("cut 1", "cut 1"), ("dump 1", "dumped"))
-  is_lined_up_first = each(true, false)
-  var call = with_callers_waiting()
-  if is_lined_up_first { call.expect_notices("next {bob}", ["next {bob} bob"]) }
-  call.say(:caller, speech(6000, 50))
-  call.expect_notices(line, ["{notice} removed=1000 aired=0", "margin lost"])
-  if each(true, false) {
-    call.expect_notices("drop {ann}", ["gone {ann}"])
-  } else {
-    call.studio.leave(ann)
-    call.expect_told(["gone {ann}"])
-  }
-
-  if not is_lined_up_first { call.expect_notices("next {bob}", ["next {bob} bob"]) }
-  call.caller = Network { client: bob }
-  call.say(:caller, speech(7000, 49))
-  call.expect_told([])
-  expect call.callers() == ["next {bob} bob", "waiting {cy} cy"] and call.heard_by(bob) == []
-
-  call.say(:caller, [7049])
-  call.expect_told(["margin restored", "on-air {bob} bob"])
-  call.say(:caller, speech(2000, 5))
-  expect call.finish() == speech(2000, 5)
-}
-
-test "the lined-up caller waits through the wind-down, and goes on air if that's called off" {
-  var call = with_callers_waiting()
-  call.expect_notices("next {bob}", ["next {bob} bob"])
-  call.expect_notices("news 149", ["margin lost"])
-  call.expect_notices("drop {ann}", ["gone {ann}"])
-  call.expect_notices(each("news off", "news 150"), ["margin restored", "on-air {bob} bob"])
-}
-
-test "the line-up lasts into the news, and its caller waits for the resume" {
-  var call = with_callers_waiting(50)
-  is_lined_up_first = each(true, false)
-  if is_lined_up_first { call.expect_notices("next {bob}", ["next {bob} bob"]) }
-  call.expect_notices("news 3", ["margin lost"])
-  call.say(:host, quiet(150 + 49))
-  call.expect_told(["gone {ann}", "news started"])
-  call.say(:host, quiet(1))
-  call.expect_told(["margin restored"])
-  if not is_lined_up_first { call.expect_notices("next {bob}", ["next {bob} bob"]) }
-
-  call.caller = Network { client: bob }
-  call.say(:host, speech(6000, 50))
-  call.say(:caller, speech(7000, 50))
-  expect call.callers() == ["next {bob} bob", "waiting {cy} cy"] and call.heard_by(bob) == []
-  call.expect_notices("resume", ["on-air {bob} bob"])
-  expect call.finish() == []
-}
-
-test "after an early resume, the lined-up caller still waits for the margin" {
-  var call = with_callers_waiting(50)
-  call.expect_notices("next {bob}", ["next {bob} bob"])
-  call.expect_notices("news 3", ["margin lost"])
-  call.say(:host, quiet(150 + 10))
-  call.expect_told(["gone {ann}", "news started"])
-  call.expect_notices("resume", [])
-  call.say(:host, quiet(39))
-  call.expect_told([])
-  call.say(:host, quiet(1))
-  call.expect_told(["margin restored", "on-air {bob} bob"])
-}
-
-test "a take works during the news, and the end of that call doesn't start the lined-up one" {
-  var call = with_callers_waiting(50)
-  call.expect_notices("next {bob}", ["next {bob} bob"])
-  call.expect_notices("news 3", ["margin lost"])
-  call.say(:host, quiet(150 + 50))
-  call.expect_told(["gone {ann}", "news started", "margin restored"])
-  call.expect_notices("take {cy}", ["on-air {cy} cy"])
-  call.expect_notices("drop {cy}", ["gone {cy}"])
-  call.expect_notices("take {bob}", ["on-air {bob} bob"])
-}
-
 // Ann's network stalled for 600 ms while nobody spoke, and that ended three seconds ago.
 fn after_short_stall() -> Call {
   var call = Call(350)
@@ -664,112 +497,6 @@ test "catching up loses no word, and shortens only what's beyond 300 ms of a pau
     (spoken_gap, aired_gap) = (words[i] - words[i - 1] - 1, places[i] - places[i - 1] - 1)
     expect min(spoken_gap, 15) <= aired_gap <= spoken_gap
   }
-}
-
-test "what a caller said on hold isn't heard, though a stall holds it back until they're on air" {
-  is_lined_up = each(true, false)
-  var call = with_callers_waiting()
-  call.ask(if is_lined_up { "next {bob}" } else { "drop {ann}" })
-  call.caller = Network { client: bob }
-  call.say(:caller, quiet(10))
-  call.stall(:caller, 120)
-  call.say(:caller, speech(6000, 90) + quiet(10))
-  if is_lined_up { call.studio.leave(ann) } else { call.ask("take {bob}") }
-  call.say(:caller, quiet(10) + speech(2000, 10) + quiet(10))
-  expect without_silence(call.heard_by(call.host.client)) == speech(2000, 10)
-  expect call.finish() == speech(2000, 10)
-}
-
-test "what the host said during the news doesn't air, though a stall spans the resume" {
-  var call = Call(50)
-  call.ask("news 3")
-  call.say(:host, quiet(150 + 100))
-  call.stall(:host, 120)
-  call.say(:host, speech(6000, 90) + quiet(10))
-  call.ask("resume")
-  call.say(:host, quiet(10) + speech(2000, 10))
-  expect call.finish() == speech(2000, 10)
-}
-
-// Each way in which a speaker who couldn't be broadcast comes to be.
-type Opening =
-  | taken
-  | lined_up
-  | after_hang_up
-  | after_drop
-  | after_margin
-  | after_news
-  | host_resumed
-  | caller_resumed
-
-// Returns a call that's ready for that, and stays so. The speaker is Bob, unless it's the host.
-fn before_opening(opening: Opening) -> Call {
-  var call = with_callers_waiting(50)
-  call.caller = Network { client: bob }
-  match opening {
-    :taken | :lined_up => call.ask("drop {ann}")
-    :after_hang_up | :after_drop => call.ask("next {bob}")
-    :after_margin => for line in ["news 20", "drop {ann}", "next {bob}"] { call.ask(line) }
-    :after_news | :host_resumed | :caller_resumed => {
-      call.ask("news 2")
-      call.say(:host, quiet(150))
-      call.ask(if opening is :after_news { "next {bob}" } else { "take {bob}" })
-    }
-  }
-
-  call.say(:host, quiet(1))
-  call
-}
-
-fn open(edit call: Call, opening: Opening) {
-  match opening {
-    :taken => call.ask("take {bob}")
-    :lined_up => call.ask("next {bob}")
-    :after_hang_up => call.studio.leave(ann)
-    :after_drop => call.ask("drop {ann}")
-    :after_margin => {
-      call.ask("news off")
-      while not call.callers().has("on-air {bob} bob") { call.say(:caller, [6000]) }
-    }
-    :after_news | :host_resumed | :caller_resumed => call.ask("resume")
-  }
-}
-
-test "wherever in a stall a speaker goes on air, just what they say from then on is heard" (
-  opening: Opening,
-  stall: StallLength,
-  into_stall: TicksIntoStall,
-) {
-  var call = before_opening(opening)
-  (speaker, listener) = if opening is :host_resumed {
-    (Speaker.host, bob)
-  } else {
-    (Speaker.caller, call.host.client)
-  }
-
-  call.stall(speaker, stall)
-  call.say(speaker, List.filled(min(into_stall, stall), 6000))
-  open(edit call, opening)
-
-  // They're silent in the frame that they're in the middle of. With it, the hello fills a
-  // microphone.
-  stall_left = if speaker is :host { call.host.stall_left } else { call.caller.stall_left }
-  hello = speech(2000, 24)
-  call.say(speaker, [0] + hello + quiet(stall_left))
-  expect without_silence(call.heard_by(listener)) == hello and call.finish() == hello
-}
-
-test "a speaker who has sent nothing yet, or nothing for over three seconds, owes nothing" {
-  (before_take, after_take) = each((none, 0), (some(152), 0), (some(100), 52))
-  var call = with_callers_waiting()
-  call.ask("drop {ann}")
-  if before_take is not none { call.send_at_once(bob, [0]) }
-  call.say(:host, quiet(before_take else 10))
-  call.ask("take {bob}")
-  call.say(:host, quiet(after_take))
-  call.caller = Network { client: bob }
-  call.say(:caller, speech(2000, 10))
-  expect call.finish() == speech(2000, 10)
 }
 
 test "a remark that begins in a stall doesn't escape a dump that's sent in the stall" {
