@@ -1,7 +1,6 @@
 import ./calls/call {
-  Call, Length, Speaker, StallLength, TicksIntoStall, ann, bob, cy, with_callers_waiting,
+  Call, Length, Speaker, StallLength, TicksIntoStall, ann, bob, with_callers_waiting,
 }
-import ./delay_line { Delay }
 import ./samples { quiet, speech, without_silence }
 
 test "a stall after a gap between words doesn't split the remark" {
@@ -20,6 +19,16 @@ test "a stall after a dump doesn't let the rest of the remark out" {
   call.say(:caller, speech(1030, 10))
   call.stall(:caller, 20)
   call.say(:caller, speech(1040, 60))
+  expect call.finish() == []
+}
+
+test "a dump of some seconds, in a stall, takes the remark from before the stall and after it" {
+  var call = Call(350)
+  call.say(:caller, speech(1000, 40))
+  call.stall(:caller, 100)
+  call.say(:caller, speech(1040, 75))
+  expect call.ask("dump 1") == ["dumped removed=2300 aired=0", "margin lost", "ok"]
+  call.say(:caller, speech(1115, 75))
   expect call.finish() == []
 }
 
@@ -157,270 +166,6 @@ test "a remark with the longest gaps survives a stall that begins at any tick of
   steps.push(:stall(:caller, ticks))
   for _ in 0..14 { steps += [:gap(14), :words(1)] }
   if each(true, false) { dump_remark(:caller, steps, []) } else { dump_remark(:caller, [], steps) }
-}
-
-// The host asks, the caller makes a remark, and the host answers.
-const question: List<Int> = List.filled_by(40, i => 1000 + i)
-const reply: List<Int> = List.filled_by(50, i => 2000 + i)
-const answer: List<Int> = List.filled_by(60, i => 3000 + i)
-
-fn after_exchange(delay: Delay = 350) -> Call {
-  var call = Call(delay)
-  call.say(:host, question + quiet(25))
-  call.say(:caller, reply + quiet(25))
-  call.say(:host, answer + quiet(25))
-  call
-}
-
-test "`held` lists the phrases in the delay, to the producer who asked" {
-  var call = Call(350)
-  expect call.ask("held") == ["ok"]
-
-  call = after_exchange()
-  expect call.ask("held") == [
-    "phrase 1 who=host length=800 airs-in=2500",
-    "phrase 2 who=caller length=1000 airs-in=3800",
-    "phrase 3 who=host length=1200 airs-in=5300",
-    "ok",
-  ]
-  expect call.told(call.assistant) == []
-}
-
-test "`held` lists a phrase that has begun to air, and not one that has wholly aired" {
-  var call = after_exchange(150)
-  expect call.ask("held") == [
-    "phrase 2 who=caller length=1000 airs-in=0",
-    "phrase 3 who=host length=1200 airs-in=1300",
-    "ok",
-  ]
-}
-
-test "a phrase that's on air in a gap between its words airs in no time" {
-  var call = Call(50)
-  call.say(:host, speech(1000, 5) + quiet(10) + speech(2000, 40))
-  expect call.ask("held") == ["phrase 1 who=host length=1100 airs-in=0", "ok"]
-}
-
-test "a phrase is one speaker's only if just their own frames count as speech" {
-  (host, caller, who) =
-    each((200, 199, "host"), (199, 200, "caller"), (200, 200, "both"), (100, 100, "both"))
-  var call = Call()
-  call.send_at_once(call.host.client, [host])
-  call.send_at_once(ann, [caller])
-  call.tick()
-  expect call.ask("held") == ["phrase 1 who={who} length=20 airs-in=2980", "ok"]
-}
-
-test "a phrase that begins while muted gets no number" {
-  var call = Call()
-  call.say(:host, speech(1000, 5) + quiet(15))
-  call.send_at_once(call.host.client, [2000])
-  call.take_out("dump")
-  call.say(:host, speech(2001, 5) + quiet(20))
-  call.say(:caller, speech(3000, 5))
-  expect call.ask("held") == ["phrase 2 who=caller length=100 airs-in=2900", "ok"]
-}
-
-test "a cut takes one phrase from the middle of the delay, and both producers are told" {
-  var call = after_exchange()
-  expect call.ask("cut 2") == ["cut 2 removed=1300 aired=0", "margin lost", "ok"]
-  expect call.told(call.assistant) == ["cut 2 removed=1300 aired=0", "margin lost"]
-  expect call.ask("status")[0] == "status delay=5700 full=7000 muted=no news=off"
-  expect call.ask("held") == [
-    "phrase 1 who=host length=800 airs-in=2500",
-    "phrase 3 who=host length=1200 airs-in=4000",
-    "ok",
-  ]
-  expect call.ask("cut 2") == ["cut 2 removed=0 aired=0", "ok"]
-  expect call.finish() == question + answer
-}
-
-test "a cut says how much of the phrase had aired, even if all of it had" {
-  var call = after_exchange(150)
-  expect call.ask("cut 1") == ["cut 1 removed=0 aired=800", "ok"]
-  expect call.ask("cut 2") == ["cut 2 removed=1100 aired=200", "margin lost", "ok"]
-  expect call.finish() == question + reply[..10] + answer
-}
-
-test "whoever is speaking goes on unbroken through a cut of an earlier phrase" {
-  var call = Call(350)
-  call.say(:caller, reply + quiet(25))
-  call.say(:host, speech(3000, 30))
-  expect call.ask("cut 1") == ["cut 1 removed=1300 aired=0", "margin lost", "ok"]
-  call.say(:host, speech(3030, 170) + quiet(15 + 64))
-  expect call.told(call.producer) == []
-  call.say(:host, quiet(1))
-  expect call.told(call.producer) == ["margin restored"]
-
-  expect call.finish() == speech(3000, 200)
-  first = call.aired.find(3000) else panic("it didn't air")
-  expect call.aired[first..first + 200] == speech(3000, 200)
-}
-
-test "a cut mutes the rest of a phrase that's under way, and a repeat keeps the rebuilt delay" {
-  var call = Call(350)
-  call.say(:caller, speech(1000, 100))
-  expect call.ask("cut 1") == ["cut 1 removed=2000 aired=0", "margin lost", "ok"]
-  expect call.ask("status")[0] == "status delay=5000 full=7000 muted=yes news=off"
-  call.say(:caller, speech(1100, 99))
-  expect call.told(call.producer) == []
-  call.say(:caller, [1199])
-  expect call.told(call.producer) == ["margin restored"]
-
-  call.say(:caller, speech(1200, 50))
-  (repeat, notice) = each(("cut 1", "cut 1"), ("dump 3", "dumped"))
-  expect call.ask(repeat) == ["{notice} removed=0 aired=0", "ok"]
-  expect call.ask("status")[0] == "status delay=7000 full=7000 muted=yes news=off"
-  call.say(:caller, speech(1250, 50))
-  expect call.finish() == []
-}
-
-test "a cut spares the next phrase, even if that's already waiting in a microphone" {
-  var call = Call()
-  call.say(:caller, reply + quiet(10))
-  call.send_at_once(call.host.client, quiet(5) + speech(3000, 15))
-  expect call.ask("cut 1")[0] == "cut 1 removed=1200 aired=0"
-  call.say(:host, speech(3015, 30))
-  expect call.finish() == speech(3000, 45)
-}
-
-test "a cut doesn't shorten a dump's muting of what's waiting in a microphone" {
-  var call = Call()
-  call.say(:caller, reply + quiet(10))
-  call.send_at_once(call.host.client, quiet(5) + speech(3000, 15))
-  call.take_out("dump")
-  expect call.ask("cut 1") == ["cut 1 removed=0 aired=0", "ok"]
-  expect call.finish() == []
-}
-
-test "a cut of a phrase that a resume has ended leaves what's said after the resume" {
-  var call = Call()
-  call.say(:caller, reply)
-  expect call.ask("cut 1")[0] == "cut 1 removed=1000 aired=0"
-  call.ask("resume")
-  call.say(:caller, speech(3000, 5))
-  expect call.ask("cut 1") == ["cut 1 removed=0 aired=0", "ok"]
-  expect call.ask("held") == ["phrase 2 who=caller length=100 airs-in=1900", "ok"]
-  call.say(:caller, speech(3005, 5))
-  expect call.finish() == speech(3000, 10)
-}
-
-test "a phrase's number is good for two minutes after it has ended" {
-  var call = Call()
-  call.say(:caller, reply + quiet(15 + 6000))
-  expect call.ask("cut 1") == ["cut 1 removed=0 aired=1000", "ok"]
-  call.say(:caller, quiet(1))
-  expect call.ask("cut 1") == ["error no-such-phrase"]
-  call.say(:caller, [3000])
-  expect call.ask("cut 2")[0] == "cut 2 removed=20 aired=0"
-}
-
-test "a refused command changes nothing, and a dump after a cut takes the latest phrase left" {
-  var call = after_exchange()
-  for line in ["cut 0", "cut 4", "cut 99999999999999999999"] {
-    expect call.ask(line) == ["error no-such-phrase"]
-  }
-
-  for line in ["cut", "cut x", "cut -1", "cut +1", "cut 1 2", "held 1"] {
-    expect call.ask(line) == ["error bad-command"]
-  }
-
-  for line in ["dump 0", "dump 61", "dump 1.5", "dump -1", "dump +1", "dump 1 2"] {
-    expect call.ask(line) == ["error bad-command"]
-  }
-
-  expect call.told(call.assistant) == []
-  expect call.ask("cut 3") == ["cut 3 removed=1500 aired=0", "margin lost", "ok"]
-  expect call.ask("dump") == ["dumped removed=1700 aired=0", "ok"]
-  expect call.finish() == question
-}
-
-test "two producers who dump the same seconds take one stretch, once" {
-  var call = after_exchange()
-  expect call.ask("dump 3") == ["dumped removed=3200 aired=0", "margin lost", "ok"]
-  expect call.told(call.assistant) == ["dumped removed=3200 aired=0", "margin lost"]
-  expect call.ask("dump 3", sender: call.assistant) == ["dumped removed=0 aired=0", "ok"]
-  expect call.finish() == question
-}
-
-test "a repeat that comes a few ticks later takes just the pause that has been said since" {
-  ticks = each(1..=4)
-  var call = after_exchange()
-  call.take_out("dump 3")
-  call.say(:host, quiet(ticks))  // These are doubled.
-  expect call.ask("dump 3")[0] == "dumped removed={2 * ticks * 20} aired=0"
-  expect call.finish() == question
-}
-
-test "a dump of some seconds goes back to the start of the phrase that was then under way" {
-  (line, removed, aired) = each(("dump 2", 3200, question), ("dump 1", 1700, question + reply))
-  var call = after_exchange()
-  expect call.ask(line) == ["dumped removed={removed} aired=0", "margin lost", "ok"]
-  expect call.finish() == aired
-}
-
-test "a phrase is under way to the very end of its closing 300 ms" {
-  (silence, removed, aired) = each((64, 2280, List<Int>()), (65, 1000, reply))
-  var call = Call()
-  call.say(:caller, reply + quiet(silence))
-  expect call.ask("dump 1")[0] == "dumped removed={removed} aired=0"
-  expect call.finish() == aired
-}
-
-test "a dump of some seconds totals what had aired of every phrase that it reached" {
-  var call = after_exchange(150)
-  expect call.ask("dump 4") == ["dumped removed=3000 aired=1000", "margin lost", "ok"]
-  expect call.finish() == question + reply[..10]
-}
-
-test "a dump of some seconds, in a stall, takes the remark from before the stall and after it" {
-  var call = Call(350)
-  call.say(:caller, speech(1000, 40))
-  call.stall(:caller, 100)
-  call.say(:caller, speech(1040, 75))
-  expect call.ask("dump 1") == ["dumped removed=2300 aired=0", "margin lost", "ok"]
-  call.say(:caller, speech(1115, 75))
-  expect call.finish() == []
-}
-
-test "a dump of some seconds leaves the silence that the relay started with" {
-  var call = Call(350)
-  call.say(:caller, List.filled(10, 150))  // a whisper
-  expect call.ask("dump 60") == ["dumped removed=200 aired=0", "margin lost", "ok"]
-  expect call.finish() == []
-}
-
-test "neither a cut nor a lengthened pause changes how far back a dump reaches" {
-  var call = after_exchange()
-  call.ask("cut 3")
-  call.say(:host, quiet(10))  // These ten are doubled.
-
-  // Two seconds go back to five ticks before the answer, and no further.
-  expect call.ask("dump 2")[0] == "dumped removed={(5 + 10 + 2 * 10) * 20} aired=0"
-  expect call.finish() == question + reply
-}
-
-test "all three commands work during the news, and leave the delay that's being rebuilt" {
-  var call = Call(50)
-  call.ask("news 2")
-  call.say(:host, speech(1000, 100) + quiet(100))
-  expect call.ask("held") == ["ok"]
-  expect call.ask("cut 1") == ["cut 1 removed=0 aired=2000", "ok"]
-  expect call.ask("dump 3") == ["dumped removed=0 aired=2000", "ok"]
-  call.say(:host, speech(2000, 5))
-  expect call.ask("status")[0] == "status delay=1000 full=1000 muted=yes news=off"
-}
-
-test "the longest delay, full of the shortest phrases, can be listed, cut and dumped" {
-  var call = Call(3000)
-  for i in 0..400 { call.say(:host, [1000 + i] + quiet(15)) }
-  listed = call.ask("held")
-  expect listed.size == 187 + 1 and listed[0] == "phrase 214 who=host length=20 airs-in=160"
-  expect call.ask("cut 24") == ["error no-such-phrase"]
-  expect call.ask("cut 25") == ["cut 25 removed=0 aired=20", "ok"]
-  expect call.ask("cut 300")[0] == "cut 300 removed=320 aired=0"
-  expect call.ask("dump 60")[0] == "dumped removed=59680 aired=20"
-  expect call.finish() == speech(1000, 213)
 }
 
 // Ann's network stalled for 600 ms while nobody spoke, and that ended three seconds ago.

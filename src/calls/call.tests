@@ -3,7 +3,7 @@
 import ../clients { ClientId }
 import ../delay_line { Delay }
 import ../protocol
-import ../samples { quiet, without_silence }
+import ../samples { quiet, speech, without_silence }
 import ../studio { Studio }
 
 pub type Speaker = host | caller
@@ -67,6 +67,19 @@ pub fn with_callers_waiting(delay: Delay = 350) -> Call {
   var call = Call(delay)
   expect call.studio.join(:caller("bob")) == bob and call.studio.join(:caller("cy")) == cy
   call.expect_told(["waiting {bob} bob", "waiting {cy} cy"])
+  call
+}
+
+// The host asks, the caller makes a remark, and the host answers.
+pub const question: List<Int> = speech(1000, 40)
+pub const reply: List<Int> = speech(2000, 50)
+pub const answer: List<Int> = speech(3000, 60)
+
+pub fn after_exchange(delay: Delay = 350) -> Call {
+  var call = Call(delay)
+  call.say(:host, question + quiet(25))
+  call.say(:caller, reply + quiet(25))
+  call.say(:host, answer + quiet(25))
   call
 }
 
