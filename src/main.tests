@@ -270,7 +270,7 @@ test "two producers who take out the same remark at once lose nothing else" {
 
         """
 
-      // They act within one tick. calls.tests has the case in which more is said between the two.
+      // They act within one tick. calls/timed_dumps.tests has a repeat that comes later.
       sim.set_max_delay(0s)
       (told, assistant_told) = simulate(
         only: [],

@@ -1,7 +1,6 @@
-import ./calls/call {
-  Call, Length, Speaker, StallLength, TicksIntoStall, ann, bob, with_callers_waiting,
-}
-import ./samples { quiet, speech, without_silence }
+// A stall of up to 3 s neither splits a remark nor lets it out. Silence and longer stalls end one.
+import ../samples { quiet, speech }
+import ./call { Call, Length, Speaker, StallLength, TicksIntoStall, ann }
 
 test "a stall after a gap between words doesn't split the remark" {
   var call = Call()
@@ -89,24 +88,6 @@ test "a caller who has been dropped holds no phrase open" {
   expect call.finish() == speech(1000, 40)
 }
 
-test "the margin comes back while a long remark is muted, in time for the next one" {
-  var call = Call()
-  call.say(:caller, speech(1000, 140))
-  expect call.ask("dump")[0] == "dumped removed=2800 aired=0"
-  call.say(:caller, speech(1140, 139))
-  expect call.told(call.producer) == []
-  call.say(:caller, [1279])
-  expect call.told(call.producer) == ["margin restored"]
-
-  expect call.ask("status")
-    == ["status delay=3000 full=3000 muted=yes news=off", "on-air {ann} ann", "ok"]
-
-  call.say(:caller, speech(1280, 70) + quiet(20) + speech(2000, 25))
-  expect call.ask("dump")[0] == "dumped removed=500 aired=0"
-  call.say(:caller, speech(2025, 25))
-  expect call.finish() == []
-}
-
 // A remark goes on for as long as the speaker leaves no 300 ms of silence, whatever the networks
 // do.
 type Step = words(Length) | gap(Length) | stall(Speaker, StallLength)
@@ -168,82 +149,6 @@ test "a remark with the longest gaps survives a stall that begins at any tick of
   if each(true, false) { dump_remark(:caller, steps, []) } else { dump_remark(:caller, [], steps) }
 }
 
-// Ann's network stalled for 600 ms while nobody spoke, and that ended three seconds ago.
-fn after_short_stall() -> Call {
-  var call = Call(350)
-  call.say(:caller, quiet(10))
-  call.stall(:caller, 30)
-  call.say(:caller, quiet(30 + 150))
-  call
-}
-
-test "a question still airs before its answer, three seconds after a stall" {
-  var call = after_short_stall()
-  call.say(:caller, speech(6000, 10) + quiet(10))
-  call.say(:host, speech(1000, 10))
-  expect call.finish() == speech(6000, 10) + speech(1000, 10)
-}
-
-test "a cut spares the reply, three seconds after a stall" {
-  var call = after_short_stall()
-  call.say(:caller, speech(6000, 50) + quiet(30))
-  call.say(:host, speech(1000, 100))
-  expect call.ask("held").map(line => copy line.cut_text(" length=").0)
-    == ["phrase 1 who=caller", "phrase 2 who=host", "ok"]
-  call.take_out("cut 1")
-  expect call.finish() == speech(1000, 100)
-}
-
-// Both networks stall while nobody speaks, and the two stalls end together. The speaker's is the
-// longer.
-fn after_stalls(speaker: Speaker, first: StallLength, second: StallLength?) -> Call {
-  (longer, shorter) = (max(first, second else 0), min(first, second else 0))
-  var call = Call(3000)
-  call.say(speaker, quiet(1))
-  call.stall(speaker, longer)
-  call.say(speaker, quiet(longer - shorter))
-  call.stall(if speaker is :host { :caller } else { :host }, shorter)
-  call.say(speaker, quiet(shorter + 1))
-  call
-}
-
-test "after two seconds of quiet, a speaker who was behind airs within 100 ms of the other" (
-  speaker: Speaker,
-  stall: StallLength,
-  other_stall: StallLength?,
-  talk: u8,
-) {
-  var call = after_stalls(speaker, stall, other_stall)
-  by_other = each(0, 200)  // The other may talk throughout, and so be unable to catch up.
-  call.say(speaker, List.filled(talk, 300) + quiet(100), by_other)
-  call.say(speaker, [1000], by_other: 10_000)
-  _ = call.finish()
-  own = call.aired.find_where(sample => sample % 10_000 >= 1000) else panic("it didn't air")
-  others = call.aired.find_where(sample => sample >= 10_000) else panic("it didn't air")
-  expect (own - others).abs() <= 5
-}
-
-test "catching up loses no word, and shortens only what's beyond 300 ms of a pause" (
-  speaker: Speaker,
-  stall: StallLength,
-  other_stall: StallLength?,
-  script: List<(Length, Length)>,
-) {
-  var call = after_stalls(speaker, stall, other_stall), said = List<Int>()
-  for (words, pause) in script.first_items(40) {
-    said += speech(1000 + said.size, words) + quiet(pause)
-  }
-
-  call.say(speaker, said)
-  words = without_silence(said)
-  expect call.finish() == words
-  places = words.filter_map(word => call.aired.find(word))
-  for i in 1..words.size {
-    (spoken_gap, aired_gap) = (words[i] - words[i - 1] - 1, places[i] - places[i - 1] - 1)
-    expect min(spoken_gap, 15) <= aired_gap <= spoken_gap
-  }
-}
-
 test "a remark that begins in a stall doesn't escape a dump that's sent in the stall" {
   (command, kept) = each(("dump 2", speech(1000, 50)), ("dump", List<Int>()))
   said = quiet(each(0, 40)) + speech(6000, 150)
@@ -283,34 +188,4 @@ test "a dump takes a remark whose words so far were all lost, at any tick around
   stall = each(40, 150)
   start = stall - each(0, 1, 2, 14)
   dump_stalled_remark(:host, stall, start, [:gap(each(1..=14))], [:gap(14), :words(1), :gap(14)])
-}
-
-test "a dump in a stall spares what's said after the frames that were owed" {
-  (stall, dump_at, start, aired) = each(
-    (20, 10, 11, speech(2000, 50)),
-    (100, 75, 90, speech(2011, 39)),  // The microphone had no room for its first words.
-    (100, 100, 101, speech(2000, 50)),
-  )
-  var call = Call()
-  call.say(:host, quiet(1))
-  call.stall(:host, stall)
-  call.say(:host, quiet(dump_at))
-  call.take_out("dump 1")
-  call.say(:host, quiet(start - dump_at) + speech(2000, 50))
-  expect call.finish() == aired
-}
-
-test "a dump waits for no frames from a speaker who is on hold, has left or stays silent" {
-  (ending, wait) = each(("hold", 1), ("drop", 1), ("silence", 101))
-  var call = with_callers_waiting()
-  if ending == "hold" { call.send_at_once(bob, [0]) }
-  call.say(:caller, quiet(1))
-  if ending != "hold" { call.stall(:caller, 1000) }
-  call.say(:caller, quiet(50))
-  call.take_out("dump 1")
-  if ending == "drop" { call.ask("drop {ann}") }
-  call.say(:host, quiet(wait - 1))
-  expect call.ask("status")[0].contains("muted=yes")
-  call.say(:host, speech(2000, 10))
-  expect call.finish() == speech(2000, 10)
 }
