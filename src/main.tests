@@ -1,61 +1,104 @@
-// These tests run the real main on a simulated network and clock.
+// Helpers for the tests in scenes/, which run the real main on a simulated network and clock. Each
+// connection has a name, which is its role unless the test gives another.
 import sim
 import tasks
 import server/scenarios { checkpoint, close, send_sigterm, wait, write_bytes_until }
-import ./samples { from_bytes, quiet, speech, to_bytes }
+import ./samples { from_bytes, quiet, speech, to_bytes, without_silence }
 
 with scenarios
 
-const roles: List<Text> = ["transmitter", "host", "caller", "producer"]
+pub const roles: List<Text> = ["transmitter", "host", "caller", "producer"]
 
-fn token(role: Str) -> Text { "the-secret-of-the-{role}" }
+pub fn token(role: Str) -> Text { "the-secret-of-the-{role}" }
 
-fn tokens_for(names: [Text]) -> Text { names.map(name => "{name}:{token(name)}").join(",") }
+pub fn tokens_for(names: [Text]) -> Text { names.map(name => "{name}:{token(name)}").join(",") }
 
-fn with_server(scene: fn()) { with_delay(none, scene) }
+pub const address = "127.0.0.1:8090"
 
-fn with_delay(seconds: Int?, scene: fn()) {
-  (tokens, option) = ("TOKENS={tokens_for(roles)}", "--delay={seconds else 0}")
-  var settings: List<Str> = ["--listen", "127.0.0.1:8090", tokens]
-  if seconds is not none { settings.push(option) }
+pub fn with_server(scene: fn()) { with_options([], scene) }
+
+pub fn with_options(options: [Str], scene: fn()) {
+  with_settings(tokens_for(roles), options, scene)
+}
+
+pub fn with_settings(tokens: Str, options: [Str], scene: fn()) {
+  setting = "TOKENS={tokens}"
+  var settings: List<Str> = ["--listen", address, setting]
+  settings.extend(options)
   scenarios.run(main, settings: settings, scene)
+}
+
+// Returns what the relay wrote to standard error as it refused to start.
+pub fn refusal_of(tokens: Str, arguments: Str = "--listen {address}") -> Text {
+  var message = ""
+  scenarios.run(main, autostart: false, settings: ["TOKENS={tokens}"], () => {
+    process = scenarios.start_command(arguments)
+    expect process.wait_for_exit(5s) == 2 and process.stdout() == ""
+    message = process.stderr()
+  })
+
+  message
 }
 
 // Sends bytes, and returns what arrived, exactly `time` later. A scene reads on for 100 ms past its
 // timeout, but only if bytes are still arriving.
-fn exchange(connection: Str, bytes: [u8], time: Duration) -> List<u8> {
+pub fn exchange(connection: Str, bytes: [u8], time: Duration = 200ms) -> ignorable List<u8> {
   end = Clock.monotonic() + time
   reply = write_bytes_until(connection, bytes, time - 100ms, _ => false)
   if Clock.monotonic() < end { _ = tasks.sleep(end - Clock.monotonic()) }
   reply.bytes()
 }
 
-// Signs in on a connection that's named after the role, and returns the sound that follows.
-fn sign_in(role: Str, time: Duration = 200ms) -> ignorable List<u8> {
-  reply = exchange(role, "{role} {token(role)}\n", time)
+// Waits up to that long for the relay to close the connection.
+pub fn is_closed(connection: Str, time: Duration = 1s) -> Bool {
+  write_bytes_until(connection, [], time, _ => false).is_closed()
+}
+
+// The line has no ending yet. Only a caller's has the name, and `guess` replaces the right token.
+pub fn sign_in_line(role: Str, name: Str = "ann", guess: Str? = none) -> Text {
+  line = if guess is some(secret) { "{role} {secret}" } else { "{role} {token(role)}" }
+  if role == "caller" { "{line} {name}" } else { line }
+}
+
+// Returns the sound that follows the `ok`.
+pub fn sign_in(role: Str, name: Str? = none, time: Duration = 200ms) -> ignorable List<u8> {
+  connection = name else role
+  reply = exchange(connection, "{sign_in_line(role, connection)}\n", time)
   expect reply.starts_with("ok\n")
   reply[3..]
 }
 
+pub fn call_in(name: Str) { expect sign_in("caller", name) == [] }
+
+// Sends a command, and returns all that the producer has been told since the last one.
+pub fn command(line: Str, producer: Str = "producer", time: Duration = 200ms) -> ignorable Text {
+  exchange(producer, "{line}\n", time).utf8_lossy()
+}
+
+// The same, without a command.
+pub fn told(producer: Str = "producer", time: Duration = 200ms) -> Text {
+  exchange(producer, [], time).utf8_lossy()
+}
+
 // Sends frames in real time, in bursts of 200 ms, and returns what the speaker heard meanwhile.
-fn say(speaker: Str, samples: [Int]) -> ignorable List<Int> {
+pub fn say(speaker: Str, samples: [Int]) -> ignorable List<Int> {
   var heard = List<u8>()
-  for burst in samples.chunks(10) { heard.extend(exchange(speaker, to_bytes(burst), 200ms)) }
+  for burst in samples.chunks(10) { heard.extend(exchange(speaker, to_bytes(burst))) }
   from_bytes(heard)
 }
 
 // Runs the show while a transmitter listens, and returns the frames of those first seconds. The
 // show and the recording both start between two ticks.
-fn record(seconds: Int, show: concurrent fn()) -> List<Int> {
+pub fn record(seconds: Int, show: concurrent fn()) -> List<Int> {
   wait(sound.tick / 2)
-  (aired, _) = tasks.all(() => sign_in("transmitter", seconds * 1s), () => show())
+  (aired, _) = tasks.all(() => sign_in("transmitter", time: seconds * 1s), () => show())
   expect aired.size == seconds * sound.ticks_per_second * sound.bytes_per_frame
   from_bytes(aired)
 }
 
 test "the transmitter gets one frame per tick" {
   with_server(() => {
-    aired = sign_in("transmitter", 10s + sound.tick / 2)  // This ends between two ticks.
+    aired = sign_in("transmitter", time: 10s + sound.tick / 2)  // This ends between two ticks.
     expect aired == List.filled(500 * sound.bytes_per_frame, u8(0))
   })
 }
@@ -76,7 +119,7 @@ test "a frame that arrives in pieces airs once it's whole" {
     bytes = to_bytes([1000, 2000])
     aired = record(8, () => {
       sign_in("host")
-      for piece in [bytes[..1], bytes[1..321], bytes[321..]] { _ = exchange("host", piece, 200ms) }
+      for piece in [bytes[..1], bytes[1..321], bytes[321..]] { exchange("host", piece) }
     })
 
     expect aired == quiet(20 + 350) + [1000] + quiet(9) + [2000] + quiet(19)
@@ -87,20 +130,13 @@ test "a host who reconnects replaces the old connection" {
   with_server(() => {
     aired = record(8, () => {
       sign_in("host")
-      expect exchange("new host", "host {token("host")}\n", 200ms) == "ok\n".bytes
+      expect sign_in("host", "new host") == []
       say("new host", speech(1000, 10))
-      expect write_bytes_until("host", [], 1s, _ => false).is_closed()
+      expect is_closed("host")
     })
 
     expect aired == quiet(20 + 350) + speech(1000, 10) + quiet(20)
   })
-}
-
-// Sends a producer's command, and returns all that the producer has been told since the last one.
-fn command(line: Str) -> Text { exchange("producer", "{line}\n", 200ms).utf8_lossy() }
-
-fn call_in(name: Str) {
-  expect exchange(name, "caller {token("caller")} {name}\n", 200ms) == "ok\n"
 }
 
 test "host and caller hear each other at once, and air together seven seconds later" {
@@ -149,7 +185,7 @@ test "the producer sees calls come and go" {
       """
 
     expect command("drop 2") == "gone 2\nok\n"
-    expect write_bytes_until("bo", [], 1s, _ => false).is_closed()
+    expect is_closed("bo")
     close("ann")
     wait(100ms)
     expect command("take 1") == "gone 1\nerror no-such-caller\n"
@@ -170,7 +206,7 @@ test "of two producers who take different callers at once, only one succeeds" {
     call_in("ann")
     call_in("bo")
     replies = simulate(only: [], () => tasks.map_index(2, i => {
-      exchange("producer {i}", "producer {token("producer")}\ntake {i + 1}\n", 1s).utf8_lossy()
+      command("{sign_in_line("producer")}\ntake {i + 1}", "producer {i}", 1s)
     }))
 
     expect replies.count(reply => reply.ends_with("\nok\n")) == 1
@@ -189,15 +225,14 @@ test "the lined-up caller takes over when the caller on air hangs up" {
       say("host", speech(1000, 10))
       expect say("bo", speech(6000, 10)) == []
       close("ann")
-      expect exchange("producer", [], 200ms) == "gone 3\non-air 4 bo\n"
+      expect told() == "gone 3\non-air 4 bo\n"
       expect say("host", speech(2000, 10)) == []
 
       // He owed ten frames when he went on air.
       expect say("bo", speech(6010, 10) + speech(3000, 10)) == speech(2000, 10)
     })
 
-    expect aired.filter(sample => sample != 0)
-      == speech(1000, 10) + speech(2000, 10) + speech(3000, 10)
+    expect without_silence(aired) == speech(1000, 10) + speech(2000, 10) + speech(3000, 10)
   })
 }
 
@@ -205,22 +240,22 @@ test "when two producers line up different callers as a call is dropped, just on
   with_server(() => {
     for name in ["ann", "bo", "cy"] { call_in(name) }
     sign_in("producer")
-    _ = command("take 1")
-    (told, _) = simulate(
+    command("take 1")
+    (lines, _) = simulate(
       only: [],
       () => tasks.all(
-        () => exchange("producer", [], 1s).utf8_lossy(),
+        () => told(time: 1s),
         () => tasks.map(["drop 1", "next 2", "next 3"], line => {
-          exchange(line, "producer {token("producer")}\n{line}\n", 1s)
+          command("{sign_in_line("producer")}\n{line}", producer: line, time: 1s)
         }),
       ),
     )
 
     // Whoever was lined up when the call ended goes on air, or else the first to be named after.
     expect [("2 bo", "3 cy"), ("3 cy", "2 bo")].any(((first, second)) => {
-      told == "gone 1\nnext {first}\non-air {first}\nnext {second}\n"
-        or told == "next {first}\ngone 1\non-air {first}\nnext {second}\n"
-        or told == "next {first}\nnext {second}\ngone 1\non-air {second}\n"
+      lines == "gone 1\nnext {first}\non-air {first}\nnext {second}\n"
+        or lines == "next {first}\ngone 1\non-air {first}\nnext {second}\n"
+        or lines == "next {first}\nnext {second}\ngone 1\non-air {second}\n"
     })
   })
 }
@@ -231,12 +266,12 @@ test "a dumped remark never airs, even the part that was still waiting for its t
       sign_in("host")
       sign_in("producer")
       say("host", speech(1000, 10) + quiet(20))
-      _ = exchange("host", to_bytes(speech(6000, 25)), 200ms)
+      exchange("host", to_bytes(speech(6000, 25)))
       expect command("dump") == "dumped removed=200 aired=0\nmargin lost\nok\n"
       say("host", quiet(50) + speech(2000, 10))
     })
 
-    expect aired.filter(sample => sample != 0) == speech(1000, 10) + speech(2000, 10)
+    expect without_silence(aired) == speech(1000, 10) + speech(2000, 10)
   })
 }
 
@@ -245,13 +280,13 @@ test "every producer is told how much of a long remark had aired" {
     aired = record(10, () => {
       sign_in("host")
       sign_in("producer")
-      _ = exchange("assistant", "producer {token("producer")}\n", 200ms)
+      sign_in("producer", "assistant")
       say("host", speech(1000, 400))
       expect command("dump") == "dumped removed=7000 aired=1000\nmargin lost\nok\n"
-      expect exchange("assistant", [], 200ms) == "dumped removed=7000 aired=1000\nmargin lost\n"
+      expect told("assistant") == "dumped removed=7000 aired=1000\nmargin lost\n"
     })
 
-    expect aired.filter(sample => sample != 0) == speech(1000, 50)
+    expect without_silence(aired) == speech(1000, 50)
   })
 }
 
@@ -261,7 +296,7 @@ test "two producers who take out the same remark at once lose nothing else" {
     aired = record(11, () => {
       sign_in("host")
       sign_in("producer")
-      _ = exchange("assistant", "producer {token("producer")}\n", 200ms)
+      sign_in("producer", "assistant")
       say("host", speech(1000, 10) + quiet(20) + speech(6000, 10) + quiet(40))
       expect command("held") == """
         phrase 1 who=host length=200 airs-in=5400
@@ -272,17 +307,15 @@ test "two producers who take out the same remark at once lose nothing else" {
 
       // They act within one tick. calls/timed_dumps.tests has a repeat that comes later.
       sim.set_max_delay(0s)
-      (told, assistant_told) = simulate(
-        only: [],
-        () => tasks.all(() => command(line), () => exchange("assistant", "{line}\n", 200ms)),
-      )
+      (lines, assistant_lines) =
+        simulate(only: [], () => tasks.all(() => command(line), () => command(line, "assistant")))
       first = "{notice} removed={removed} aired=0\nmargin lost\n"
       second = "{notice} removed=0 aired=0\n"
-      expect Set.of([told, assistant_told.utf8_lossy()])
+      expect Set.of([lines, assistant_lines])
         == Set.of(["{first}ok\n{second}", "{first}{second}ok\n"])
     })
 
-    expect aired.filter(sample => sample != 0) == speech(1000, 10)
+    expect without_silence(aired) == speech(1000, 10)
   })
 }
 
@@ -291,11 +324,11 @@ test "two producers who take out the same remark at once lose nothing else" {
 fn command_in_hold_up(line: Str, length: Duration) -> Text {
   scenarios.main_host().pause(length)
   wait(200ms)
-  exchange("producer", "{line}\n", length).utf8_lossy()
+  command(line, time: length)
 }
 
 test "a dump or a cut that's sent in a hold-up takes a remark that was in the delay" {
-  (line, pause, told) = each(
+  (line, pause, notice) = each(
     ("dump 3", 50, "dumped removed=3000 aired=0"),
     ("dump", 250, "dumped removed=6000 aired=0"),
     ("cut 1", 250, "cut 1 removed=1300 aired=0"),
@@ -307,7 +340,7 @@ test "a dump or a cut that's sent in a hold-up takes a remark that was in the de
       sign_in("producer")
       say("host", quiet(50) + speech(6000, 50) + quiet(pause))
       (_, reply) = tasks.all(() => say("host", quiet(200)), () => command_in_hold_up(line, 3s))
-      expect reply.lines()[0] == told
+      expect reply.lines()[0] == notice
     })
 
     expect aired == quiet(750)
@@ -315,7 +348,7 @@ test "a dump or a cut that's sent in a hold-up takes a remark that was in the de
 }
 
 test "whatever is waiting after a hold-up of any length finds the delay as it stood" {
-  (command, told) = each(
+  (line, notice) = each(
     ("dump", "dumped removed=1000 aired=0"),
     ("dump 1", "dumped removed=1000 aired=0"),
     ("cut 1", "cut 1 removed=500 aired=0"),
@@ -326,16 +359,16 @@ test "whatever is waiting after a hold-up of any length finds the delay as it st
   (connection, first_lines) = each(
     ("producer", ""),
     ("producer", "status\nheld\n"),
-    ("assistant", "producer {token("producer")}\n"),
+    ("assistant", "{sign_in_line("producer")}\n"),
   )
-  with_delay(1, () => {
+  with_options(["--delay=1"], () => {
     aired = record(14, () => {
       sign_in("host")
       sign_in("producer")
       say("host", speech(6000, 10) + quiet(40))  // Its first word is due at the next tick.
       scenarios.main_host().pause(length)
-      reply = exchange(connection, "{first_lines}{command}\n", length + 200ms).utf8_lossy()
-      expect reply.lines().has(told)
+      reply = command("{first_lines}{line}", connection, length + 200ms)
+      expect reply.lines().has(notice)
     })
 
     expect aired == quiet(700)
@@ -351,35 +384,35 @@ test "a remark that begins in a hold-up doesn't escape a dump that's sent in it"
       scenarios.main_host().pause(3s)
       wait(2s)
       _ = tasks.all(
-        () => exchange("producer", "dump 2\n", 2s),
+        () => command("dump 2", time: 2s),
         () => {
-          _ = exchange("host", to_bytes(quiet(50) + speech(6000, 50)), 200ms)
+          exchange("host", to_bytes(quiet(50) + speech(6000, 50)))
           say("host", speech(6050, 100) + quiet(50) + speech(2000, 10))
         },
       )
     })
 
-    expect aired.filter(sample => sample != 0) == speech(2000, 10)
+    expect without_silence(aired) == speech(2000, 10)
   })
 }
 
 test "what a caller said on hold isn't heard, though the call before ended in a hold-up" {
-  with_delay(1, () => {
+  with_options(["--delay=1"], () => {
     aired = record(7, () => {
       sign_in("host")
       call_in("ann")
       call_in("bo")
       sign_in("producer")
-      _ = command("take 3\nnext 4")
+      command("take 3\nnext 4")
       say("bo", quiet(1))
       scenarios.main_host().pause(3s)
       close("ann")
       wait(2.8s)
-      _ = exchange("bo", to_bytes(speech(6000, 160)), 400ms)
+      exchange("bo", to_bytes(speech(6000, 160)), 400ms)
       say("bo", speech(2000, 10))
     })
 
-    expect aired.filter(sample => sample != 0) == speech(2000, 10)
+    expect without_silence(aired) == speech(2000, 10)
   })
 }
 
@@ -391,9 +424,9 @@ fn prepare_for(event: Event) -> Text {
   call_in("ann")
   call_in("bo")
   sign_in("producer")
-  if event is :hang_up { _ = command("take 3\nnext 4") }
+  if event is :hang_up { command("take 3\nnext 4") }
   if event is :resume {
-    _ = command("news 2")
+    command("news 2")
     wait(3s)
   }
 
@@ -402,9 +435,9 @@ fn prepare_for(event: Event) -> Text {
 
 fn cause(event: Event) {
   match event {
-    :dump => _ = command("dump 1")
-    :resume => _ = command("resume")
-    :put_on_air => _ = command("take 4")
+    :dump => command("dump 1")
+    :resume => command("resume")
+    :put_on_air => command("take 4")
     :hang_up => {
       close("ann")
       wait(200ms)
@@ -418,7 +451,7 @@ test "in whatever order a hold-up's sound is read, just what's said after it air
 
   // So many frames come before the event, and the rest may be in a stall that outlasts the hold-up.
   (early, stall) = (each(0, ticks / 2, private.size), each(0s, 1s))
-  with_delay(1, () => {
+  with_options(["--delay=1"], () => {
     aired = record(13, () => {
       speaker = prepare_for(event)
       say(speaker, quiet(1))
@@ -436,7 +469,7 @@ test "in whatever order a hold-up's sound is read, just what's said after it air
       say(speaker, rest + speech(2000, 10))
     })
 
-    expect aired.filter(sample => sample != 0) == speech(2000, 10)
+    expect without_silence(aired) == speech(2000, 10)
   })
 }
 
@@ -451,12 +484,12 @@ test "a resume airs the host again, but nothing that was said before it" {
       sign_in("host")
       sign_in("producer")
       expect command("resume") == "error not-muted\n"
-      _ = exchange("host", to_bytes(speech(6000, 25)), 200ms)
+      exchange("host", to_bytes(speech(6000, 25)))
       expect command("dump\nresume") == "dumped removed=200 aired=0\nmargin lost\nok\nok\n"
       say("host", speech(6025, 10) + speech(2000, 10))  // The first ten were owed.
     })
 
-    expect aired.filter(sample => sample != 0) == speech(2000, 10)
+    expect without_silence(aired) == speech(2000, 10)
   })
 }
 
@@ -469,15 +502,15 @@ test "no new caller goes on air until the margin is restored" {
     expect command("dump\nresume") == "dumped removed=2000 aired=0\nmargin lost\nok\nok\n"
 
     // Talk that isn't muted and has no pause gives nothing back, however long it goes on.
-    _ = exchange("host", to_bytes(quiet(10) + speech(2000, 10)), 200ms)  // Ten frames were owed.
+    exchange("host", to_bytes(quiet(10) + speech(2000, 10)))  // Ten frames were owed.
     say("host", speech(2010, 390))
     expect command("take 1") == "error no-margin\n"
 
     // The 200 ms after the resume were a pause. So it takes 300 ms to end the phrase, and then
     // 1.8 s more. This asks 100 ms too soon.
     say("host", quiet(100))
-    (_, told) = tasks.all(() => say("host", quiet(20)), () => command("take 1"))
-    expect told == "error no-margin\nmargin restored\n"
+    (_, lines) = tasks.all(() => say("host", quiet(20)), () => command("take 1"))
+    expect lines == "error no-margin\nmargin restored\n"
     expect command("take 1") == "on-air 1 ann\nok\n"
   })
 }
@@ -486,13 +519,13 @@ test "a take that races with a dump is either before it or refused" {
   with_server(() => {
     call_in("ann")
     sign_in("producer")
-    _ = exchange("assistant", "producer {token("producer")}\n", 200ms)
-    (told, _) = simulate(
+    sign_in("producer", "assistant")
+    (lines, _) = simulate(
       only: [],
-      () => tasks.all(() => command("take 1"), () => exchange("assistant", "dump\n", 200ms)),
+      () => tasks.all(() => command("take 1"), () => command("dump", "assistant")),
     )
     dumped = "dumped removed=7000 aired=0\nmargin lost\n"
-    expect told == "on-air 1 ann\nok\n{dumped}" or told == "{dumped}error no-margin\n"
+    expect lines == "on-air 1 ann\nok\n{dumped}" or lines == "{dumped}error no-margin\n"
   })
 }
 
@@ -503,7 +536,7 @@ test "the show ends on time for the news, and its caller is hung up on" {
       sign_in("producer")
       call_in("ann")
       call_in("bo")
-      _ = command("take 4")
+      command("take 4")
       expect command("news 13") == "error too-soon\n"
       expect command("news 15") == "margin lost\nok\n"  // The news is at 16.2 s, or tick 810.
       expect command("take 5") == "error caller-on-air\n"
@@ -532,25 +565,23 @@ test "a host whose packets never end with a whole frame isn't timed out" {
     bytes = to_bytes(speech(1000, 750))
     aired = record(23, () => {
       sign_in("host")
-      _ = exchange("host", bytes[..1], 200ms)
-      for packet in bytes[1..].chunks(10 * sound.bytes_per_frame) {
-        _ = exchange("host", packet, 200ms)
-      }
+      exchange("host", bytes[..1])
+      for packet in bytes[1..].chunks(10 * sound.bytes_per_frame) { exchange("host", packet) }
     })
 
-    expect aired.filter(sample => sample != 0) == speech(1000, 750)
+    expect without_silence(aired) == speech(1000, 750)
   })
 }
 
 test "a transmitter that stops reading is cut off, and silent clients aren't" {
   with_server(() => {
     _ = record(70, () => {
-      _ = exchange("stalled", "transmitter {token("transmitter")}\n", 200ms)
+      sign_in("transmitter", "stalled")
       call_in("ann")
       sign_in("producer")
     })
 
-    expect write_bytes_until("stalled", [], 1s, _ => false).is_closed()
+    expect is_closed("stalled")
     expect command("take 3") == "on-air 3 ann\nok\n"
   })
 }
@@ -562,7 +593,7 @@ test "a listener in any role loses nothing in a short stall, and is cut off in a
     call_in("ann")
     sign_in("host")
     sign_in("producer")
-    _ = command("take 1")
+    command("take 1")
     if listener == "transmitter" { sign_in(listener) }
 
     said = speech(1000, seconds * sound.ticks_per_second)
@@ -571,44 +602,42 @@ test "a listener in any role loses nothing in a short stall, and is cut off in a
     expect reply.is_closed() == (seconds > 10)
     if seconds <= 10 {
       heard = from_bytes(reply.bytes())
-      expect heard.size >= said.size and said.starts_with(heard.filter(sample => sample != 0))
+      expect heard.size >= said.size and said.starts_with(without_silence(heard))
     }
   })
 }
 
-test "a role needs its own token" {
-  with_server(() => {
-    (line, answer) = each(
-      ("transmitter guess", "error denied\n"),
-      ("transmitter {token("caller")}", "error denied\n"),
-      ("hello", "error bad-sign-in\n"),
-    )
-    reply = write_bytes_until("stranger", "{line}\n", 5s, _ => false)
-    expect reply.bytes() == answer.bytes and reply.is_closed()
-  })
-}
-
-// Returns all that a client is sent for a sign-in line that's refused.
+// Returns all that a new client is sent for a sign-in that's refused.
 fn answer_to(line: Str) -> Text {
   reply = write_bytes_until("stranger", line, 5s, _ => false)
   expect reply.is_closed()
+  close("stranger")
   reply.bytes().utf8_lossy()
+}
+
+test "a role needs its own token" {
+  with_server(() => {
+    for guess in ["guess", token("caller")] {
+      expect answer_to("{sign_in_line("transmitter", guess: guess)}\n") == "error denied\n"
+    }
+
+    expect answer_to("hello\n") == "error bad-sign-in\n"
+  })
 }
 
 test "a caller with a name of 400 letters is told that the sign-in is bad" {
   with_server(() => {
-    expect answer_to("caller {token("caller")} {"n".repeat(400)}\n") == "error bad-sign-in\n"
+    expect answer_to("{sign_in_line("caller", "n".repeat(400))}\n") == "error bad-sign-in\n"
   })
 }
 
 test "a sign-in of any size is answered, and it may be 256 bytes before its line ending" {
   (size, ending) = (each(64, 255, 256, 257, 258, 5000, 50_000), each("\n", "\r\n"))
   role = roles[each(0..roles.size)]
-  name = if role == "caller" { "ann" } else { "" }
-  line = "{role} {token(role)} {name}".pad_end(size) + ending
+  line = sign_in_line(role).pad_end(size) + ending
   with_server(() => {
     if size <= 256 {
-      expect exchange(role, line, 200ms).starts_with("ok\n")
+      expect exchange(role, line).starts_with("ok\n")
     } else {
       expect answer_to(line) == "error bad-sign-in\n"
     }
@@ -620,24 +649,10 @@ test "a refusal gives away nothing about the tokens" {
     role = roles[each(0..roles.size)]
     own = token(role)
     near_misses: List<Text> = [own[..own.size - 1], "{own}x", own.upper_ascii()]
-    for i, guess in near_misses + roles.filter(other => other != role).map(other => token(other)) {
-      name = if role == "caller" { "ann" } else { "" }
-      reply = write_bytes_until("stranger {i}", "{role} {guess} {name}\n", 5s, _ => false)
-      expect reply.bytes() == "error denied\n".bytes and reply.is_closed()
+    for guess in near_misses + roles.filter(other => other != role).map(other => token(other)) {
+      expect answer_to("{sign_in_line(role, guess: guess)}\n") == "error denied\n"
     }
   })
-}
-
-// Returns what the relay wrote to standard error as it refused to start with those tokens.
-fn refusal_of(tokens: Str) -> Text {
-  var message = ""
-  scenarios.run(main, autostart: false, settings: ["TOKENS={tokens}"], () => {
-    process = scenarios.start_command("--listen 127.0.0.1:8090")
-    expect process.wait_for_exit(5s) == 2 and process.stdout() == ""
-    message = process.stderr()
-  })
-
-  message
 }
 
 test "a misspelt role stops the relay from starting" {
@@ -705,10 +720,9 @@ test "the refusal of an unknown role is the same, whatever is in TOKENS" {
 test "any of the roles may be left out" {
   given = roles.filter(_ => each(true, false))
   tokens = if given.is_empty() { "\{}" } else { tokens_for(given) }
-  scenarios.run(main, settings: ["--listen", "127.0.0.1:8090", "TOKENS={tokens}"], () => {
+  with_settings(tokens, [], () => {
     for role in roles {
-      name = if role == "caller" { "ann" } else { "" }
-      reply = exchange(role, "{role} {token(role)} {name}\n", 200ms)
+      reply = exchange(role, "{sign_in_line(role)}\n")
       expect reply.starts_with(if given.has(role) { "ok\n" } else { "error denied\n" })
     }
   })
@@ -720,7 +734,7 @@ test "the caller carries on when the host's line drops, and a new host hears the
       sign_in("host")
       sign_in("producer")
       call_in("ann")
-      _ = command("take 4")
+      command("take 4")
       close("host")
       say("ann", speech(5000, 10))
       expect sign_in("host") == []
@@ -728,7 +742,7 @@ test "the caller carries on when the host's line drops, and a new host hears the
       expect say("host", quiet(1)) == speech(5010, 10)
     })
 
-    expect aired.filter(sample => sample != 0) == speech(5000, 20)
+    expect without_silence(aired) == speech(5000, 20)
   })
 }
 
