@@ -655,66 +655,57 @@ test "a refusal gives away nothing about the tokens" {
   })
 }
 
-test "a misspelt role stops the relay from starting" {
-  names: List<Text> = ["host", "caller", "producer", "transmiter"]
-  message = refusal_of(tokens_for(names))
-  expect not message.contains("transmiter") and roles.all(role => message.contains(role))
-  expect not names.any(name => message.contains(token(name)))
-}
-
-test "any name that isn't exactly a role is refused, wherever it is and in either form" {
-  at = each(0..roles.size)
-  role = roles[at]
+// A name that's nearly a role, at any place among the right ones and in either form.
+fn with_near_miss() -> Text {
+  role = roles[each(0..roles.size)]
   unknown: Text = each(role[1..], "{role}s", role.upper_ascii(), "assistant-to-the-{role}")
   var pairs = roles.map(name => (name, token(name)))
   pairs.insert(each(0, 2, 4), (unknown, "another-secret-token"))
-  message = refusal_of(
-    if each(true, false) {
-      pairs.map(((name, secret)) => "{name}:{secret}").join(",")
-    } else {
-      "\{{pairs.map(((name, secret)) => "\"{secret}\":\"{name}\"").join(",")}}"
-    }
-  )
-
-  expect not message.words().any(word => word.trim_chars(ascii_set("\",.")) == unknown)
-  expect roles.all(name => message.contains(name)) and not message.contains("secret")
+  if each(true, false) {
+    pairs.map(((name, secret)) => "{name}:{secret}").join(",")
+  } else {
+    "\{{pairs.map(((name, secret)) => "\"{secret}\":\"{name}\"").join(",")}}"
+  }
 }
 
-test "a token that was put where its name belongs isn't shown" {
-  message = refusal_of(
-    each(
-      "{token("host")}:host",
-      "{token("caller")}:caller,{tokens_for(["host"])}",
-      "\{\"host\":\"{token("host")}\"}",
-      "\{ \"host\" : \"{token("host")}\" }",
-    )
-  )
-
-  expect roles.all(role => message.contains(role)) and not message.contains("secret")
-}
-
-test "a token isn't shown if its pair is the wrong way round and its role is misspelt too" {
-  message =
-    refusal_of(each("my-long-secret-token-1234:transmiter", "transmiter:my-long-secret-token-1234"))
-  expect not message.contains("my-long-secret-token-1234") and not message.contains("transmiter")
-  expect roles.all(role => message.contains(role))
-}
-
-// A refusal that's always the same can't give anything away.
-test "the refusal of an unknown role is the same, whatever is in TOKENS" {
+// Any word but a role as the name, with any other as its token. So some are the wrong way round.
+fn with_wrong_pair() -> Text {
   words: List<Text> = [token("host"), "12345678901234567890", "Host", "transmiter"]
   name = words[each(0..words.size)]
   others = (words + roles).filter(word => word != name)
   secret = others[each(0..others.size)]
-  setting: Text = each(
-    "{name}:{secret}",
-    "{tokens_for(["caller"])},{name}:{secret}",
-    "\{\"{secret}\":\"{name}\"}",
-  )
+  each("{name}:{secret}", "{tokens_for(["caller"])},{name}:{secret}", "\{\"{secret}\":\"{name}\"}")
+}
 
-  // A short token also gets a warning from Stet's own reader.
-  lines = refusal_of(setting).lines().filter(line => not line.contains("a token under 16 bytes"))
-  expect lines.join("\n") == refusal_of("nobody:{token("nobody")}").trim_end()
+// A misspelt role, a pair that's the wrong way round, or both.
+fn with_slip() -> Text {
+  each(
+    tokens_for(["host", "caller", "producer", "transmiter"]),
+    tokens_for(["nobody"]),
+    "{token("caller")}:caller,{tokens_for(["host"])}",
+    "\{ \"host\" : \"{token("host")}\" }",
+    "my-long-secret-token-1234:transmiter",
+    "transmiter:my-long-secret-token-1234",
+  )
+}
+
+// Stet's own reader writes this first, if a token is short.
+const warning = "tokens: TOKENS has a token under 16 bytes, which can be guessed: generate each "
+  + "token from at least 16 random bytes, and check that names and tokens are in the right order "
+  + "(name:token, or token to name in JSON)\n"
+
+const unknown_role = "error: TOKENS: unknown role. Write ROLE:TOKEN, where the roles are host, "
+  + "caller, producer and transmitter\n"
+
+// A refusal that's always the same can't give anything away.
+test "an unknown role stops the relay from starting, in the same words whatever is in TOKENS" {
+  tokens = match each(0..3) {
+    0 => with_near_miss()
+    1 => with_wrong_pair()
+    else => with_slip()
+  }
+
+  expect refusal_of(tokens).trim_prefix(warning) == unknown_role
 }
 
 test "any of the roles may be left out" {
