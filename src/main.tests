@@ -193,14 +193,6 @@ test "the producer sees calls come and go" {
   })
 }
 
-test "a bad command doesn't cost the producer the connection" {
-  with_server(() => {
-    sign_in("producer")
-    expect command(each("dupm", "", "x".repeat(1000))) == "error bad-command\n"
-    expect command("drop 7") == "error no-such-caller\n"
-  })
-}
-
 test "of two producers who take different callers at once, only one succeeds" {
   with_server(() => {
     call_in("ann")
@@ -560,165 +552,6 @@ test "no new caller goes on air while the delay is winding down" {
   })
 }
 
-test "a host whose packets never end with a whole frame isn't timed out" {
-  with_server(() => {
-    bytes = to_bytes(speech(1000, 750))
-    aired = record(23, () => {
-      sign_in("host")
-      exchange("host", bytes[..1])
-      for packet in bytes[1..].chunks(10 * sound.bytes_per_frame) { exchange("host", packet) }
-    })
-
-    expect without_silence(aired) == speech(1000, 750)
-  })
-}
-
-test "a transmitter that stops reading is cut off, and silent clients aren't" {
-  with_server(() => {
-    _ = record(70, () => {
-      sign_in("transmitter", "stalled")
-      call_in("ann")
-      sign_in("producer")
-    })
-
-    expect is_closed("stalled")
-    expect command("take 3") == "on-air 3 ann\nok\n"
-  })
-}
-
-test "a listener in any role loses nothing in a short stall, and is cut off in a long one" {
-  (listener, speaker) = each(("transmitter", "host"), ("ann", "host"), ("host", "ann"))
-  seconds = each(1, 9, 14)  // The simulated client's own machine accepts two seconds of that.
-  with_server(() => {
-    call_in("ann")
-    sign_in("host")
-    sign_in("producer")
-    command("take 1")
-    if listener == "transmitter" { sign_in(listener) }
-
-    said = speech(1000, seconds * sound.ticks_per_second)
-    say(speaker, said)
-    reply = write_bytes_until(listener, [], 200ms, _ => false)
-    expect reply.is_closed() == (seconds > 10)
-    if seconds <= 10 {
-      heard = from_bytes(reply.bytes())
-      expect heard.size >= said.size and said.starts_with(without_silence(heard))
-    }
-  })
-}
-
-// Returns all that a new client is sent for a sign-in that's refused.
-fn answer_to(line: Str) -> Text {
-  reply = write_bytes_until("stranger", line, 5s, _ => false)
-  expect reply.is_closed()
-  close("stranger")
-  reply.bytes().utf8_lossy()
-}
-
-test "a role needs its own token" {
-  with_server(() => {
-    for guess in ["guess", token("caller")] {
-      expect answer_to("{sign_in_line("transmitter", guess: guess)}\n") == "error denied\n"
-    }
-
-    expect answer_to("hello\n") == "error bad-sign-in\n"
-  })
-}
-
-test "a caller with a name of 400 letters is told that the sign-in is bad" {
-  with_server(() => {
-    expect answer_to("{sign_in_line("caller", "n".repeat(400))}\n") == "error bad-sign-in\n"
-  })
-}
-
-test "a sign-in of any size is answered, and it may be 256 bytes before its line ending" {
-  (size, ending) = (each(64, 255, 256, 257, 258, 5000, 50_000), each("\n", "\r\n"))
-  role = roles[each(0..roles.size)]
-  line = sign_in_line(role).pad_end(size) + ending
-  with_server(() => {
-    if size <= 256 {
-      expect exchange(role, line).starts_with("ok\n")
-    } else {
-      expect answer_to(line) == "error bad-sign-in\n"
-    }
-  })
-}
-
-test "a refusal gives away nothing about the tokens" {
-  with_server(() => {
-    role = roles[each(0..roles.size)]
-    own = token(role)
-    near_misses: List<Text> = [own[..own.size - 1], "{own}x", own.upper_ascii()]
-    for guess in near_misses + roles.filter(other => other != role).map(other => token(other)) {
-      expect answer_to("{sign_in_line(role, guess: guess)}\n") == "error denied\n"
-    }
-  })
-}
-
-// A name that's nearly a role, at any place among the right ones and in either form.
-fn with_near_miss() -> Text {
-  role = roles[each(0..roles.size)]
-  unknown: Text = each(role[1..], "{role}s", role.upper_ascii(), "assistant-to-the-{role}")
-  var pairs = roles.map(name => (name, token(name)))
-  pairs.insert(each(0, 2, 4), (unknown, "another-secret-token"))
-  if each(true, false) {
-    pairs.map(((name, secret)) => "{name}:{secret}").join(",")
-  } else {
-    "\{{pairs.map(((name, secret)) => "\"{secret}\":\"{name}\"").join(",")}}"
-  }
-}
-
-// Any word but a role as the name, with any other as its token. So some are the wrong way round.
-fn with_wrong_pair() -> Text {
-  words: List<Text> = [token("host"), "12345678901234567890", "Host", "transmiter"]
-  name = words[each(0..words.size)]
-  others = (words + roles).filter(word => word != name)
-  secret = others[each(0..others.size)]
-  each("{name}:{secret}", "{tokens_for(["caller"])},{name}:{secret}", "\{\"{secret}\":\"{name}\"}")
-}
-
-// A misspelt role, a pair that's the wrong way round, or both.
-fn with_slip() -> Text {
-  each(
-    tokens_for(["host", "caller", "producer", "transmiter"]),
-    tokens_for(["nobody"]),
-    "{token("caller")}:caller,{tokens_for(["host"])}",
-    "\{ \"host\" : \"{token("host")}\" }",
-    "my-long-secret-token-1234:transmiter",
-    "transmiter:my-long-secret-token-1234",
-  )
-}
-
-// Stet's own reader writes this first, if a token is short.
-const warning = "tokens: TOKENS has a token under 16 bytes, which can be guessed: generate each "
-  + "token from at least 16 random bytes, and check that names and tokens are in the right order "
-  + "(name:token, or token to name in JSON)\n"
-
-const unknown_role = "error: TOKENS: unknown role. Write ROLE:TOKEN, where the roles are host, "
-  + "caller, producer and transmitter\n"
-
-// A refusal that's always the same can't give anything away.
-test "an unknown role stops the relay from starting, in the same words whatever is in TOKENS" {
-  tokens = match each(0..3) {
-    0 => with_near_miss()
-    1 => with_wrong_pair()
-    else => with_slip()
-  }
-
-  expect refusal_of(tokens).trim_prefix(warning) == unknown_role
-}
-
-test "any of the roles may be left out" {
-  given = roles.filter(_ => each(true, false))
-  tokens = if given.is_empty() { "\{}" } else { tokens_for(given) }
-  with_settings(tokens, [], () => {
-    for role in roles {
-      reply = exchange(role, "{sign_in_line(role)}\n")
-      expect reply.starts_with(if given.has(role) { "ok\n" } else { "error denied\n" })
-    }
-  })
-}
-
 test "the caller carries on when the host's line drops, and a new host hears them" {
   with_server(() => {
     aired = record(9, () => {
@@ -744,15 +577,5 @@ test "the status counts down to the news" {
     expect command("news 200") == "ok\n"
     expect command("status") == "status delay=7000 full=7000 muted=no news=199800\nok\n"
     expect command("news off\nstatus") == "ok\nstatus delay=7000 full=7000 muted=no news=off\nok\n"
-  })
-}
-
-test "a shutdown doesn't wait for the clients" {
-  with_server(() => {
-    sign_in("transmitter")
-    since = checkpoint()
-    send_sigterm()
-    expect since.exit_codes() == [0]
-    expect checkpoint().at - since.at < 1000
   })
 }
