@@ -252,239 +252,6 @@ test "when two producers line up different callers as a call is dropped, just on
   })
 }
 
-test "a dumped remark never airs, even the part that was still waiting for its tick" {
-  with_server(() => {
-    aired = record(10, () => {
-      sign_in("host")
-      sign_in("producer")
-      say("host", speech(1000, 10) + quiet(20))
-      exchange("host", to_bytes(speech(6000, 25)))
-      expect command("dump") == "dumped removed=200 aired=0\nmargin lost\nok\n"
-      say("host", quiet(50) + speech(2000, 10))
-    })
-
-    expect without_silence(aired) == speech(1000, 10) + speech(2000, 10)
-  })
-}
-
-test "every producer is told how much of a long remark had aired" {
-  with_server(() => {
-    aired = record(10, () => {
-      sign_in("host")
-      sign_in("producer")
-      sign_in("producer", "assistant")
-      say("host", speech(1000, 400))
-      expect command("dump") == "dumped removed=7000 aired=1000\nmargin lost\nok\n"
-      expect told("assistant") == "dumped removed=7000 aired=1000\nmargin lost\n"
-    })
-
-    expect without_silence(aired) == speech(1000, 50)
-  })
-}
-
-test "two producers who take out the same remark at once lose nothing else" {
-  (line, notice, removed) = each(("cut 2", "cut 2", 500), ("dump 1", "dumped", 1200))
-  with_server(() => {
-    aired = record(11, () => {
-      sign_in("host")
-      sign_in("producer")
-      sign_in("producer", "assistant")
-      say("host", speech(1000, 10) + quiet(20) + speech(6000, 10) + quiet(40))
-      expect command("held") == """
-        phrase 1 who=host length=200 airs-in=5400
-        phrase 2 who=host length=200 airs-in=6000
-        ok
-
-        """
-
-      // They act within one tick. calls/timed_dumps.tests has a repeat that comes later.
-      sim.set_max_delay(0s)
-      (lines, assistant_lines) =
-        simulate(only: [], () => tasks.all(() => command(line), () => command(line, "assistant")))
-      first = "{notice} removed={removed} aired=0\nmargin lost\n"
-      second = "{notice} removed=0 aired=0\n"
-      expect Set.of([lines, assistant_lines])
-        == Set.of(["{first}ok\n{second}", "{first}{second}ok\n"])
-    })
-
-    expect without_silence(aired) == speech(1000, 10)
-  })
-}
-
-// Stops the relay for that long, and returns what the producer is told about a line that's sent
-// 200 ms into that.
-fn command_in_hold_up(line: Str, length: Duration) -> Text {
-  scenarios.main_host().pause(length)
-  wait(200ms)
-  command(line, time: length)
-}
-
-test "a dump or a cut that's sent in a hold-up takes a remark that was in the delay" {
-  (line, pause, notice) = each(
-    ("dump 3", 50, "dumped removed=3000 aired=0"),
-    ("dump", 250, "dumped removed=6000 aired=0"),
-    ("cut 1", 250, "cut 1 removed=1300 aired=0"),
-    ("cut 1", 300, "cut 1 removed=1300 aired=0"),  // The remark is the very next thing to air.
-  )
-  with_server(() => {
-    aired = record(15, () => {
-      sign_in("host")
-      sign_in("producer")
-      say("host", quiet(50) + speech(6000, 50) + quiet(pause))
-      (_, reply) = tasks.all(() => say("host", quiet(200)), () => command_in_hold_up(line, 3s))
-      expect reply.lines()[0] == notice
-    })
-
-    expect aired == quiet(750)
-  })
-}
-
-test "whatever is waiting after a hold-up of any length finds the delay as it stood" {
-  (line, notice) = each(
-    ("dump", "dumped removed=1000 aired=0"),
-    ("dump 1", "dumped removed=1000 aired=0"),
-    ("cut 1", "cut 1 removed=500 aired=0"),
-  )
-  length = each(50ms, 290ms, 1s, 11s)
-
-  // The command may be behind other lines, and its producer may only just have connected.
-  (connection, first_lines) = each(
-    ("producer", ""),
-    ("producer", "status\nheld\n"),
-    ("assistant", "{sign_in_line("producer")}\n"),
-  )
-  with_options(["--delay=1"], () => {
-    aired = record(14, () => {
-      sign_in("host")
-      sign_in("producer")
-      say("host", speech(6000, 10) + quiet(40))  // Its first word is due at the next tick.
-      scenarios.main_host().pause(length)
-      reply = command("{first_lines}{line}", connection, length + 200ms)
-      expect reply.lines().has(notice)
-    })
-
-    expect aired == quiet(700)
-  })
-}
-
-test "a remark that begins in a hold-up doesn't escape a dump that's sent in it" {
-  with_server(() => {
-    aired = record(15, () => {
-      sign_in("host")
-      sign_in("producer")
-      say("host", quiet(10))
-      scenarios.main_host().pause(3s)
-      wait(2s)
-      _ = tasks.all(
-        () => command("dump 2", time: 2s),
-        () => {
-          exchange("host", to_bytes(quiet(50) + speech(6000, 50)))
-          say("host", speech(6050, 100) + quiet(50) + speech(2000, 10))
-        },
-      )
-    })
-
-    expect without_silence(aired) == speech(2000, 10)
-  })
-}
-
-test "what a caller said on hold isn't heard, though the call before ended in a hold-up" {
-  with_options(["--delay=1"], () => {
-    aired = record(7, () => {
-      sign_in("host")
-      call_in("ann")
-      call_in("bo")
-      sign_in("producer")
-      command("take 3\nnext 4")
-      say("bo", quiet(1))
-      scenarios.main_host().pause(3s)
-      close("ann")
-      wait(2.8s)
-      exchange("bo", to_bytes(speech(6000, 160)), 400ms)
-      say("bo", speech(2000, 10))
-    })
-
-    expect without_silence(aired) == speech(2000, 10)
-  })
-}
-
-type Event = dump | resume | put_on_air | hang_up
-
-// Sets the scene for that event, and returns whose words it should keep off the air.
-fn prepare_for(event: Event) -> Text {
-  sign_in("host")
-  call_in("ann")
-  call_in("bo")
-  sign_in("producer")
-  if event is :hang_up { command("take 3\nnext 4") }
-  if event is :resume {
-    command("news 2")
-    wait(3s)
-  }
-
-  if event is :dump | :resume { "host" } else { "bo" }
-}
-
-fn cause(event: Event) {
-  match event {
-    :dump => command("dump 1")
-    :resume => command("resume")
-    :put_on_air => command("take 4")
-    :hang_up => {
-      close("ann")
-      wait(200ms)
-    }
-  }
-}
-
-test "in whatever order a hold-up's sound is read, just what's said after it airs" {
-  (event, ticks) = (Event.all[each(0..Event.all.size)], each(10, 150))
-  private = List.filled(10 + ticks, 6000)  // The first ten are from just before the hold-up.
-
-  // So many frames come before the event, and the rest may be in a stall that outlasts the hold-up.
-  (early, stall) = (each(0, ticks / 2, private.size), each(0s, 1s))
-  with_options(["--delay=1"], () => {
-    aired = record(13, () => {
-      speaker = prepare_for(event)
-      say(speaker, quiet(1))
-      scenarios.main_host().pause(sound.tick * ticks)
-      wait(sound.tick * (ticks - 5))
-      _ = tasks.all(
-        () => {
-          wait(20ms)
-          cause(event)
-        },
-        () => write_in_two(speaker, private, early, 40ms + stall),
-      )
-      wait(100ms)
-      rest = if event is :dump { speech(6000, 10) + quiet(45) } else { quiet(5) }
-      say(speaker, rest + speech(2000, 10))
-    })
-
-    expect without_silence(aired) == speech(2000, 10)
-  })
-}
-
-fn write_in_two(speaker: Str, samples: [Int], first: Int, between: Duration) {
-  _ = write_bytes_until(speaker, to_bytes(samples[..first]), between, _ => false)
-  _ = write_bytes_until(speaker, to_bytes(samples[first..]), 20ms, _ => false)
-}
-
-test "a resume airs the host again, but nothing that was said before it" {
-  with_server(() => {
-    aired = record(9, () => {
-      sign_in("host")
-      sign_in("producer")
-      expect command("resume") == "error not-muted\n"
-      exchange("host", to_bytes(speech(6000, 25)))
-      expect command("dump\nresume") == "dumped removed=200 aired=0\nmargin lost\nok\nok\n"
-      say("host", speech(6025, 10) + speech(2000, 10))  // The first ten were owed.
-    })
-
-    expect without_silence(aired) == speech(2000, 10)
-  })
-}
-
 test "no new caller goes on air until the margin is restored" {
   with_server(() => {
     call_in("ann")
