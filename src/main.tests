@@ -1,11 +1,8 @@
 // Helpers for the tests in scenes/, which run the real main on a simulated network and clock. Each
 // connection has a name, which is its role unless the test gives another.
-import sim
 import tasks
-import server/scenarios { checkpoint, close, send_sigterm, wait, write_bytes_until }
-import ./samples { from_bytes, quiet, speech, to_bytes, without_silence }
-
-with scenarios
+import server/scenarios { wait, write_bytes_until }
+import ./samples { from_bytes, to_bytes }
 
 pub const roles: List<Text> = ["transmitter", "host", "caller", "producer"]
 
@@ -94,255 +91,4 @@ pub fn record(seconds: Int, show: concurrent fn()) -> List<Int> {
   (aired, _) = tasks.all(() => sign_in("transmitter", time: seconds * 1s), () => show())
   expect aired.size == seconds * sound.ticks_per_second * sound.bytes_per_frame
   from_bytes(aired)
-}
-
-test "the transmitter gets one frame per tick" {
-  with_server(() => {
-    aired = sign_in("transmitter", time: 10s + sound.tick / 2)  // This ends between two ticks.
-    expect aired == List.filled(500 * sound.bytes_per_frame, u8(0))
-  })
-}
-
-test "the host airs seven seconds late" {
-  with_server(() => {
-    aired = record(9, () => {
-      sign_in("host")  // This takes ten ticks.
-      say("host", speech(1000, 50))
-    })
-
-    expect aired == quiet(10 + 350) + speech(1000, 50) + quiet(40)
-  })
-}
-
-test "a frame that arrives in pieces airs once it's whole" {
-  with_server(() => {
-    bytes = to_bytes([1000, 2000])
-    aired = record(8, () => {
-      sign_in("host")
-      for piece in [bytes[..1], bytes[1..321], bytes[321..]] { exchange("host", piece) }
-    })
-
-    expect aired == quiet(20 + 350) + [1000] + quiet(9) + [2000] + quiet(19)
-  })
-}
-
-test "a host who reconnects replaces the old connection" {
-  with_server(() => {
-    aired = record(8, () => {
-      sign_in("host")
-      expect sign_in("host", "new host") == []
-      say("new host", speech(1000, 10))
-      expect is_closed("host")
-    })
-
-    expect aired == quiet(20 + 350) + speech(1000, 10) + quiet(20)
-  })
-}
-
-test "host and caller hear each other at once, and air together seven seconds later" {
-  with_server(() => {
-    aired = record(9, () => {
-      sign_in("host")
-      sign_in("producer")
-      call_in("ann")
-      expect command("take 4") == "waiting 4 ann\non-air 4 ann\nok\n"
-      heard = tasks.all(() => say("host", speech(1000, 10)), () => say("ann", speech(5000, 5)))
-      expect heard == (speech(5000, 5), speech(1000, 10))
-    })
-
-    together = [6000, 6002, 6004, 6006, 6008] + speech(1005, 5)
-    expect aired == quiet(40 + 350) + together + quiet(50)
-  })
-}
-
-test "a caller on hold hears nothing, and is heard by nobody" {
-  with_server(() => {
-    aired = record(9, () => {
-      sign_in("host")
-      call_in("ann")
-      say("ann", speech(5000, 10))
-      expect say("host", speech(1000, 10)) == []
-      expect say("ann", speech(5010, 10)) == []
-    })
-
-    expect aired == quiet(30 + 350) + speech(1000, 10) + quiet(60)
-  })
-}
-
-test "the producer sees calls come and go" {
-  with_server(() => {
-    call_in("ann")
-    call_in("bo")
-    sign_in("producer")
-    expect command("take 2") == "on-air 2 bo\nok\n"
-    expect command("take 1") == "error caller-on-air\n"
-    expect command("status") == """
-      status delay=7000 full=7000 muted=no news=off
-      waiting 1 ann
-      on-air 2 bo
-      ok
-
-      """
-
-    expect command("drop 2") == "gone 2\nok\n"
-    expect is_closed("bo")
-    close("ann")
-    wait(100ms)
-    expect command("take 1") == "gone 1\nerror no-such-caller\n"
-    expect command("drop 3") == "error no-such-caller\n"
-  })
-}
-
-test "of two producers who take different callers at once, only one succeeds" {
-  with_server(() => {
-    call_in("ann")
-    call_in("bo")
-    replies = simulate(only: [], () => tasks.map_index(2, i => {
-      command("{sign_in_line("producer")}\ntake {i + 1}", "producer {i}", 1s)
-    }))
-
-    expect replies.count(reply => reply.ends_with("\nok\n")) == 1
-    expect replies.count(reply => reply.ends_with("error caller-on-air\n")) == 1
-  })
-}
-
-test "the lined-up caller takes over when the caller on air hangs up" {
-  with_server(() => {
-    aired = record(10, () => {
-      sign_in("host")
-      call_in("ann")
-      call_in("bo")
-      sign_in("producer")
-      expect command("take 3\nnext 4") == "on-air 3 ann\nok\nnext 4 bo\nok\n"
-      say("host", speech(1000, 10))
-      expect say("bo", speech(6000, 10)) == []
-      close("ann")
-      expect told() == "gone 3\non-air 4 bo\n"
-      expect say("host", speech(2000, 10)) == []
-
-      // He owed ten frames when he went on air.
-      expect say("bo", speech(6010, 10) + speech(3000, 10)) == speech(2000, 10)
-    })
-
-    expect without_silence(aired) == speech(1000, 10) + speech(2000, 10) + speech(3000, 10)
-  })
-}
-
-test "when two producers line up different callers as a call is dropped, just one goes on air" {
-  with_server(() => {
-    for name in ["ann", "bo", "cy"] { call_in(name) }
-    sign_in("producer")
-    command("take 1")
-    (lines, _) = simulate(
-      only: [],
-      () => tasks.all(
-        () => told(time: 1s),
-        () => tasks.map(["drop 1", "next 2", "next 3"], line => {
-          command("{sign_in_line("producer")}\n{line}", producer: line, time: 1s)
-        }),
-      ),
-    )
-
-    // Whoever was lined up when the call ended goes on air, or else the first to be named after.
-    expect [("2 bo", "3 cy"), ("3 cy", "2 bo")].any(((first, second)) => {
-      lines == "gone 1\nnext {first}\non-air {first}\nnext {second}\n"
-        or lines == "next {first}\ngone 1\non-air {first}\nnext {second}\n"
-        or lines == "next {first}\nnext {second}\ngone 1\non-air {second}\n"
-    })
-  })
-}
-
-test "no new caller goes on air until the margin is restored" {
-  with_server(() => {
-    call_in("ann")
-    sign_in("host")
-    sign_in("producer")
-    say("host", speech(1000, 100))
-    expect command("dump\nresume") == "dumped removed=2000 aired=0\nmargin lost\nok\nok\n"
-
-    // Talk that isn't muted and has no pause gives nothing back, however long it goes on.
-    exchange("host", to_bytes(quiet(10) + speech(2000, 10)))  // Ten frames were owed.
-    say("host", speech(2010, 390))
-    expect command("take 1") == "error no-margin\n"
-
-    // The 200 ms after the resume were a pause. So it takes 300 ms to end the phrase, and then
-    // 1.8 s more. This asks 100 ms too soon.
-    say("host", quiet(100))
-    (_, lines) = tasks.all(() => say("host", quiet(20)), () => command("take 1"))
-    expect lines == "error no-margin\nmargin restored\n"
-    expect command("take 1") == "on-air 1 ann\nok\n"
-  })
-}
-
-test "a take that races with a dump is either before it or refused" {
-  with_server(() => {
-    call_in("ann")
-    sign_in("producer")
-    sign_in("producer", "assistant")
-    (lines, _) = simulate(
-      only: [],
-      () => tasks.all(() => command("take 1"), () => command("dump", "assistant")),
-    )
-    dumped = "dumped removed=7000 aired=0\nmargin lost\n"
-    expect lines == "on-air 1 ann\nok\n{dumped}" or lines == "{dumped}error no-margin\n"
-  })
-}
-
-test "the show ends on time for the news, and its caller is hung up on" {
-  with_server(() => {
-    aired = record(17, () => {
-      sign_in("host")
-      sign_in("producer")
-      call_in("ann")
-      call_in("bo")
-      command("take 4")
-      expect command("news 13") == "error too-soon\n"
-      expect command("news 15") == "margin lost\nok\n"  // The news is at 16.2 s, or tick 810.
-      expect command("take 5") == "error caller-on-air\n"
-      say("host", speech(1000, 760))
-      expect command("drop 5") == "gone 4\nnews started\ngone 5\nok\n"
-      expect command("status").contains("muted=yes news=off")
-    })
-
-    expect aired[809] == 1729 and aired[810..] == quiet(40)
-  })
-}
-
-test "no new caller goes on air while the delay is winding down" {
-  with_server(() => {
-    call_in("ann")
-    sign_in("producer")
-    expect command("news 100\ntake 1") == "margin lost\nok\nerror no-margin\n"
-    expect command("news off") == "ok\n"
-    wait(1s)  // Some delay has already been given up.
-    expect command("take 1") == "margin restored\non-air 1 ann\nok\n"
-  })
-}
-
-test "the caller carries on when the host's line drops, and a new host hears them" {
-  with_server(() => {
-    aired = record(9, () => {
-      sign_in("host")
-      sign_in("producer")
-      call_in("ann")
-      command("take 4")
-      close("host")
-      say("ann", speech(5000, 10))
-      expect sign_in("host") == []
-      say("ann", speech(5010, 10))
-      expect say("host", quiet(1)) == speech(5010, 10)
-    })
-
-    expect without_silence(aired) == speech(5000, 20)
-  })
-}
-
-test "the status counts down to the news" {
-  with_server(() => {
-    sign_in("producer")
-    wait(sound.tick / 2)
-    expect command("news 200") == "ok\n"
-    expect command("status") == "status delay=7000 full=7000 muted=no news=199800\nok\n"
-    expect command("news off\nstatus") == "ok\nstatus delay=7000 full=7000 muted=no news=off\nok\n"
-  })
 }
