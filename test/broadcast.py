@@ -1,11 +1,7 @@
 #!/usr/bin/env python3
-"""Runs the built relay on real sockets and a real clock, with every phone line taken.
+"""Runs the built relay on real sockets and a real clock.
 
-Several relays run side by side: one plays a show with a dump, one has a caller who rants through a
-stall, one has a remark cut from the middle of the delay, one is held up in the middle of a remark,
-three are sent a dump or a cut while they're held up, one has stalls at a dump and at a change of
-caller, one holds the longest delay, one lines up each of its callers in turn, and the rest each
-have a listener who falls behind.
+Each check has a relay of its own, and they all run side by side.
 """
 import os
 import select
@@ -56,6 +52,9 @@ class Client:
             lines.append(self.line())
         return lines
 
+    def send(self, samples):
+        self.socket.sendall(frames(samples))
+
     def hear(self, count):
         return [struct.unpack_from("<h", self.input.read(FRAME_SIZE))[0] for _ in range(count)]
 
@@ -86,15 +85,59 @@ def relay(port, *options):
         process.kill()
 
 
+@contextmanager
+def held_up(process):
+    process.send_signal(signal.SIGSTOP)
+    yield
+    process.send_signal(signal.SIGCONT)
+
+
+def without_silence(samples):
+    return [sample for sample in samples if sample != 0]
+
+
+class Show:
+    """A host, a producer, a transmitter and those callers, of whom the first is on air."""
+
+    def __init__(self, port, *names):
+        self.callers = [Client(port, "caller", name) for name in names]
+        self.host, self.producer = Client(port, "host"), Client(port, "producer")
+        if names:
+            assert self.producer.command("take 1") == [f"on-air 1 {names[0]}", "ok"]
+        self.transmitter = Client(port, "transmitter")
+        self.unsent = {speaker: [] for speaker in [self.host, *self.callers]}
+        self.aired = []
+
+    def listen(self, ticks):
+        self.aired += self.transmitter.hear(ticks)
+
+    def say(self, speaker, samples, is_stalled=False):
+        """The others send silence. The transmitter's frames are their clock, and what's said in a
+        stall is sent with the first frame after it."""
+        for sample in samples:
+            for client, waiting in self.unsent.items():
+                waiting.append(sample if client is speaker else 0)
+                if not (is_stalled and client is speaker):
+                    client.send(waiting)
+                    waiting.clear()
+            self.listen(1)
+
+    def hang_up(self, caller):
+        del self.unsent[caller]
+        caller.socket.shutdown(socket.SHUT_RDWR)
+
+
+# One frame per tick, and none of what's dumped or cut.
+
+
 def play_show(port):
+    """Every phone line is taken, and ten of the callers on hold flood theirs."""
     started = time.monotonic()
     with relay(port) as process:
-        callers = [Client(port, "caller", f"caller{i}") for i in range(100)]
-        Client(port, "caller", "late", answer="error lines-full")
-        host, producer = Client(port, "host"), Client(port, "producer")
-        transmitter = Client(port, "transmitter")
+        show = Show(port, *(f"caller{i}" for i in range(100)))
         connected = time.monotonic()
-        assert producer.command("take 1") == ["on-air 1 caller0", "ok"]
+        callers, host, producer = show.callers, show.host, show.producer
+        Client(port, "caller", "late", answer="error lines-full")
 
         done = threading.Event()
         flooders = [threading.Thread(target=c.flood, args=[done], daemon=True) for c in callers[90:]]
@@ -102,15 +145,15 @@ def play_show(port):
             flooder.start()
 
         greeting, insult = list(range(1000, 1020)), list(range(6000, 6020))
-        host.socket.sendall(frames(greeting))
+        host.send(greeting)
         assert callers[0].hear(20) == greeting
-        aired = transmitter.hear(50)
-        host.socket.sendall(frames([0] * 20))
-        aired += transmitter.hear(50)
+        show.listen(50)
+        host.send([0] * 20)
+        show.listen(50)
 
-        callers[0].socket.sendall(frames(insult))
+        callers[0].send(insult)
         assert host.hear(20) == insult
-        aired += transmitter.hear(50)
+        show.listen(50)
         told = producer.command("dump")
         assert told[0].endswith(" aired=0") and told[1:] == ["margin lost", "ok"], told
         done.set()
@@ -118,35 +161,46 @@ def play_show(port):
             flooder.join()
 
         # The ticks that are missed while the process is stopped have to be made up.
-        process.send_signal(signal.SIGSTOP)
-        time.sleep(3)
-        process.send_signal(signal.SIGCONT)
+        with held_up(process):
+            time.sleep(3)
         assert producer.line() == "margin restored"
-        aired += transmitter.hear(450)
-        assert [sample for sample in aired if sample != 0] == greeting
+        show.listen(450)
+        assert without_silence(show.aired) == greeting
 
         ended = time.monotonic()
-        assert ended - started >= len(aired) * TICK, "frames came faster than the clock"
-        assert ended - connected < len(aired) * TICK + 2, "frames were lost"
+        assert ended - started >= len(show.aired) * TICK, "frames came faster than the clock"
+        assert ended - connected < len(show.aired) * TICK + 2, "frames were lost"
+
+
+def cut_a_remark(port):
+    with relay(port):
+        show = Show(port, "ann")
+        say, host, [caller], producer = show.say, show.host, show.callers, show.producer
+
+        question, answer = list(range(1000, 1020)), list(range(3000, 3020))
+        for speaker, words in [(host, question), (caller, [6000] * 20), (host, answer)]:
+            say(speaker, words + [0] * 50)
+        listed = [line.split(" length=")[0] for line in producer.command("held")]
+        assert listed == ["phrase 1 who=host", "phrase 2 who=caller", "phrase 3 who=host", "ok"], listed
+        told = producer.command("cut 2")
+        assert told[0].startswith("cut 2 ") and told[0].endswith(" aired=0"), told
+
+        say(host, [0] * 50)
+        say(caller, [7000] * 20 + [0] * 20)
+        say(host, [8000] * 10)
+        told = [line for line in producer.command("dump 1") if not line.startswith("margin")]
+        assert told[0].startswith("dumped ") and told[0].endswith(" aired=0"), told
+        say(host, [8000] * 10 + [0] * 400)
+        assert without_silence(show.aired) == question + answer
+
+
+# Stalls.
 
 
 def rant_through_a_stall(port):
-    """The transmitter's frames are the speakers' clock."""
     with relay(port, "--delay", "3"):
-        caller, host = Client(port, "caller", "ann"), Client(port, "host")
-        producer = Client(port, "producer")
-        assert producer.command("take 1")[-1] == "ok"
-        transmitter = Client(port, "transmitter")
-        aired = []
-
-        def say(samples, is_stalled=False):
-            for sample in samples:
-                host.socket.sendall(frames([0]))
-                if not is_stalled:
-                    caller.socket.sendall(frames([sample]))
-                aired.extend(transmitter.hear(1))
-            if is_stalled:
-                caller.socket.sendall(frames(samples))
+        show = Show(port, "ann")
+        say, producer = partial(show.say, show.callers[0]), show.producer
 
         say([6000] * 40 + [0] * 8)
         say([6000] * 10, is_stalled=True)
@@ -163,100 +217,14 @@ def rant_through_a_stall(port):
         say([0] * 50 + [7000] * 50)
         assert producer.command("dump")[0].endswith(" aired=0")
         say([7000] * 25 + [0] * 50 + [1000] * 10 + [0] * 200)
-        assert [sample for sample in aired if sample != 0] == [1000] * 10
-
-
-def cut_a_remark(port):
-    """The transmitter's frames are the speakers' clock."""
-    with relay(port):
-        caller, host = Client(port, "caller", "ann"), Client(port, "host")
-        producer = Client(port, "producer")
-        assert producer.command("take 1")[-1] == "ok"
-        transmitter = Client(port, "transmitter")
-        aired = []
-
-        def say(speaker, samples):
-            for sample in samples:
-                for client in (host, caller):
-                    client.socket.sendall(frames([sample if client is speaker else 0]))
-                aired.extend(transmitter.hear(1))
-
-        question, answer = list(range(1000, 1020)), list(range(3000, 3020))
-        for speaker, words in [(host, question), (caller, [6000] * 20), (host, answer)]:
-            say(speaker, words + [0] * 50)
-        listed = [line.split(" length=")[0] for line in producer.command("held")]
-        assert listed == ["phrase 1 who=host", "phrase 2 who=caller", "phrase 3 who=host", "ok"], listed
-        told = producer.command("cut 2")
-        assert told[0].startswith("cut 2 ") and told[0].endswith(" aired=0"), told
-
-        say(host, [0] * 50)
-        say(caller, [7000] * 20 + [0] * 20)
-        say(host, [8000] * 10)
-        told = [line for line in producer.command("dump 1") if not line.startswith("margin")]
-        assert told[0].startswith("dumped ") and told[0].endswith(" aired=0"), told
-        say(host, [8000] * 10 + [0] * 400)
-        assert [sample for sample in aired if sample != 0] == question + answer
-
-
-def hold_up_a_remark(port):
-    """The relay is stopped for longer than a transmitter's outbox lasts."""
-    with relay(port, "--delay", "1") as process:
-        host, producer = Client(port, "host"), Client(port, "producer")
-        transmitter = Client(port, "transmitter")
-        while transmitter.hear(1) != [6000]:
-            host.socket.sendall(frames([6000] * 2))
-
-        process.send_signal(signal.SIGSTOP)
-        time.sleep(11)
-        process.send_signal(signal.SIGCONT)
-        transmitter.hear(650)
-        told = producer.command("dump")
-        assert int(told[0].split("aired=")[1]) >= 11_000, f"the hold-up ended the phrase: {told}"
-
-
-def dump_in_a_hold_up(port, command):
-    """The command is sent while the relay is stopped, before the remark is due on air."""
-    with relay(port, "--delay", "2") as process:
-        host, producer = Client(port, "host"), Client(port, "producer")
-        transmitter = Client(port, "transmitter")
-        aired = []
-        for sample in [6000] * 20 + [0] * 40:
-            host.socket.sendall(frames([sample]))
-            aired += transmitter.hear(1)
-
-        process.send_signal(signal.SIGSTOP)
-        time.sleep(0.2)
-        producer.socket.sendall(f"{command}\n".encode())
-        time.sleep(2.8)
-        host.socket.sendall(frames([0] * 150))
-        process.send_signal(signal.SIGCONT)
-        told = producer.line()
-        aired += transmitter.hear(250)
-        assert told.endswith(" aired=0") and not any(aired), f"`{command}` missed: {told}"
-
-
-def dump_in_hold_ups(port, command):
-    for _ in range(4):
-        dump_in_a_hold_up(port, command)
+        assert without_silence(show.aired) == [1000] * 10
 
 
 def stall_at_the_worst_times(port):
-    """The transmitter's frames are the speakers' clock."""
     with relay(port, "--delay", "3"):
-        ann, bob, host = Client(port, "caller", "ann"), Client(port, "caller", "bob"), Client(port, "host")
-        producer = Client(port, "producer")
-        assert producer.command("take 1")[-1] == "ok" and producer.command("next 2")[-1] == "ok"
-        transmitter = Client(port, "transmitter")
-        unsent, aired = {ann: [], bob: [], host: []}, []
-
-        def say(speaker, samples, is_stalled=False):
-            for sample in samples:
-                for client, waiting in unsent.items():
-                    waiting.append(sample if client is speaker else 0)
-                    if not (is_stalled and client is speaker):
-                        client.socket.sendall(frames(waiting))
-                        waiting.clear()
-                aired.extend(transmitter.hear(1))
+        show = Show(port, "ann", "bob")
+        say, host, [ann, bob], producer = show.say, show.host, show.callers, show.producer
+        assert producer.command("next 2")[-1] == "ok"
 
         hello, reply = list(range(2000, 2010)), list(range(3000, 3010))
         say(host, [0] * 10)
@@ -267,15 +235,54 @@ def stall_at_the_worst_times(port):
         assert producer.line() == "margin restored"
 
         say(bob, [7000] * 90 + [0] * 10, is_stalled=True)
-        del unsent[ann]
-        ann.socket.shutdown(socket.SHUT_RDWR)
+        show.hang_up(ann)
         assert [producer.line(), producer.line()] == ["gone 1", "on-air 2 bob"]
         say(bob, [0] * 10 + hello, is_stalled=True)
 
         # That leaves him behind, until he has been quiet for a while.
         say(bob, [0] * 150 + hello + [0] * 10)
         say(host, reply + [0] * 180)
-        assert [sample for sample in aired if sample != 0] == hello + hello + reply
+        assert without_silence(show.aired) == hello + hello + reply
+
+
+# Hold-ups.
+
+
+def hold_up_a_remark(port):
+    """The relay is stopped for longer than a transmitter's outbox lasts."""
+    with relay(port, "--delay", "1") as process:
+        show = Show(port)
+        while show.transmitter.hear(1) != [6000]:
+            show.host.send([6000] * 2)
+
+        with held_up(process):
+            time.sleep(11)
+        show.listen(650)
+        told = show.producer.command("dump")
+        assert int(told[0].split("aired=")[1]) >= 11_000, f"the hold-up ended the phrase: {told}"
+
+
+def dump_in_a_hold_up(port, command):
+    """The command is sent while the relay is stopped, before the remark is due on air."""
+    with relay(port, "--delay", "2") as process:
+        show = Show(port)
+        show.say(show.host, [6000] * 20 + [0] * 40)
+        with held_up(process):
+            time.sleep(0.2)
+            show.producer.socket.sendall(f"{command}\n".encode())
+            time.sleep(2.8)
+            show.host.send([0] * 150)
+        told = show.producer.line()
+        show.listen(250)
+        assert told.endswith(" aired=0") and not any(show.aired), f"`{command}` missed: {told}"
+
+
+def dump_in_hold_ups(port, command):
+    for _ in range(4):
+        dump_in_a_hold_up(port, command)
+
+
+# The longest delay, and the most callers.
 
 
 def hold_longest_delay(port):
@@ -306,8 +313,11 @@ def line_up_every_caller(port):
         told = [producer.line() for _ in range(7)]
         assert told[:3] == ["dumped removed=1000 aired=0", "margin lost", "ok"], told
         assert told[3:] == ["gone 99", "ok", "margin restored", "on-air 100 caller100"], told
-        callers[100].socket.sendall(frames([1000]))
+        callers[100].send([1000])
         assert host.hear(1) == [1000]
+
+
+# Listeners who fall behind.
 
 
 def stall_a_transmitter(port):
@@ -331,21 +341,28 @@ def fall_behind(port, role, reads_in_five):
         with suppress(ConnectionResetError):
             while not listener.is_reset_within(0):
                 assert behind < 16, f"the {role} is 16 seconds behind"
-                speaker.socket.sendall(frames([1000] * 5))
+                speaker.send([1000] * 5)
                 clock.hear(5)
                 listener.hear(reads_in_five)
                 behind += (5 - reads_in_five) * TICK
         assert behind > 8, f"the {role} was cut off too soon"
 
 
-shows = [play_show, rant_through_a_stall, cut_a_remark, hold_up_a_remark, hold_longest_delay]
-shows += [line_up_every_caller, stall_a_transmitter] + [
-    partial(fall_behind, role=role, reads_in_five=reads)
-    for role, reads in [("transmitter", 1), ("host", 0), ("caller", 1)]
+checks = [
+    play_show,
+    cut_a_remark,
+    rant_through_a_stall,
+    stall_at_the_worst_times,
+    hold_up_a_remark,
+    *(partial(dump_in_hold_ups, command=line) for line in ["dump", "dump 3", "cut 1"]),
+    hold_longest_delay,
+    line_up_every_caller,
+    stall_a_transmitter,
+    partial(fall_behind, role="transmitter", reads_in_five=1),
+    partial(fall_behind, role="host", reads_in_five=0),
+    partial(fall_behind, role="caller", reads_in_five=1),
 ]
-shows += [partial(dump_in_hold_ups, command=line) for line in ["dump", "dump 3", "cut 1"]]
-shows += [stall_at_the_worst_times]
-with ThreadPoolExecutor(len(shows)) as pool:
+with ThreadPoolExecutor(len(checks)) as pool:
     port = int(os.environ["PORT"])
-    for job in [pool.submit(show, port + i) for i, show in enumerate(shows)]:
+    for job in [pool.submit(check, port + i) for i, check in enumerate(checks)]:
         job.result()
