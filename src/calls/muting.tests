@@ -1,6 +1,6 @@
 // How long a dump mutes the line, and what happens meanwhile.
-import ../samples { quiet, speech }
-import ./call { Call, ann, bob, with_callers_waiting }
+import ../samples { quiet, speech, without_silence }
+import ./call { Call, Network, ann, bob, with_callers_waiting }
 
 test "the margin comes back while a long remark is muted, in time for the next one" {
   var call = Call()
@@ -48,4 +48,25 @@ test "a dump waits for no frames from a speaker who is on hold, has left or stay
   expect call.ask("status")[0].contains("muted=yes")
   call.say(:host, speech(2000, 10))
   expect call.finish() == speech(2000, 10)
+}
+
+test "a dump's muting lasts into the next call, to the end of the phrase" {
+  var call = with_callers_waiting(50)
+  call.expect_notices("next {bob}", ["next {bob} bob"])
+  for sample in speech(1000, 25) {
+    call.send_at_once(bob, [0])
+    call.say(:host, [sample])
+  }
+
+  call.expect_notices("dump", ["dumped removed=500 aired=0", "margin lost"])
+  call.expect_notices("drop {ann}", ["gone {ann}"])
+  call.caller = Network { client: bob }
+  call.say(:host, speech(1025, 25))
+  call.expect_told(["margin restored", "on-air {bob} bob"])
+  expect call.ask("status")[0].contains("muted=yes")
+
+  call.say(:host, speech(1050, 100) + quiet(5))
+  call.say(:caller, speech(2000, 10) + quiet(30) + speech(3000, 10))
+  expect without_silence(call.heard_by(call.host.client)) == speech(2000, 10) + speech(3000, 10)
+  expect call.finish() == speech(3000, 10)
 }

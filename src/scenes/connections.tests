@@ -1,6 +1,9 @@
 // Who is cut off, and who isn't.
-import server/scenarios { checkpoint, send_sigterm, write_bytes_until }
-import ../main { call_in, command, exchange, is_closed, record, say, sign_in, with_server }
+import tasks
+import server/scenarios { checkpoint, send_sigterm, wait, write_bytes_until }
+import ../main {
+  call_in, command, exchange, is_closed, record, say, sign_in, sign_in_line, told, with_server,
+}
 import ../samples { from_bytes, speech, to_bytes, without_silence }
 import ../sound
 
@@ -68,5 +71,35 @@ test "a shutdown doesn't wait for the clients" {
     send_sigterm()
     expect since.exit_codes() == [0]
     expect checkpoint().at - since.at < 1000
+  })
+}
+
+test "a command is in lower case, and may be 256 bytes before its line ending" {
+  with_server(() => {
+    sign_in("producer")
+    expect command("{"status".pad_end(256)}\r")
+      == "status delay=7000 full=7000 muted=no news=off\nok\n"
+    expect command(each("{"status".pad_end(257)}\r", "STATUS")) == "error bad-command\n"
+  })
+}
+
+test "a client has ten seconds to finish a sign-in, a frame or a line, and may then be silent" {
+  unfinished: List<(Text, Text)> = [
+    ("stranger", ""),
+    ("ann", "{sign_in_line("caller")}\n{"x".repeat(100)}"),
+    ("assistant", "{sign_in_line("producer")}\ndump"),
+  ]
+  with_server(() => {
+    sign_in("producer")
+    call_in("bo")
+    _ = tasks.map(unfinished, ((connection, bytes)) => {
+      if connection == "assistant" { wait(1ms) }  // Ann signs in first.
+      exchange(connection, bytes)
+      expect not is_closed(connection, 8.8s) and is_closed(connection, 2s)
+    })
+
+    expect told() == "waiting 2 bo\nwaiting 3 ann\ngone 3\n"
+    expect command("status") == "status delay=7000 full=7000 muted=no news=off\nwaiting 2 bo\nok\n"
+    expect not is_closed("bo")
   })
 }

@@ -2,7 +2,7 @@
 import sim
 import tasks
 import server/scenarios
-import ../main { command, exchange, record, say, sign_in, told, with_server }
+import ../main { call_in, command, exchange, record, say, sign_in, told, with_options, with_server }
 import ../samples { quiet, speech, to_bytes, without_silence }
 
 with scenarios
@@ -78,5 +78,42 @@ test "a resume airs the host again, but nothing that was said before it" {
     })
 
     expect without_silence(aired) == speech(2000, 10)
+  })
+}
+
+// Signs in a host and a producer, and puts Ann on air.
+fn start_call() {
+  sign_in("host")
+  sign_in("producer")
+  call_in("ann")
+  id = copy told().words().list()[1]
+  expect command("take {id}") == "on-air {id} ann\nok\n"
+}
+
+// The host says that, while Ann sends silence.
+fn say_to_ann(samples: [Int]) {
+  _ = tasks.all(() => say("host", samples), () => say("ann", quiet(samples.size)))
+}
+
+test "the speech level decides where a phrase begins, and so what a cut takes" {
+  (options, length, removed, left) = each<(List<Str>, Int, Int, List<Int>)>(
+    (["--speech-level=500"], 200, 500, speech(460, 40)),
+    ([], 1000, 1300, []),
+  )
+  with_options(options, () => {
+    aired = record(12, () => {
+      start_call()
+      say_to_ann(speech(460, 50) + quiet(30))
+      _ = tasks.all(
+        () => say_to_ann(quiet(350)),
+        () => {
+          expect command("held").lines().map(line => copy line.cut_text(" airs-in=").0)
+            == ["phrase 1 who=host length={length}", "ok"]
+          expect command("cut 1") == "cut 1 removed={removed} aired=0\nmargin lost\nok\n"
+        },
+      )
+    })
+
+    expect without_silence(aired) == left
   })
 }

@@ -1,6 +1,6 @@
 // A client signs in only with its role's token, and is always answered.
 import server/scenarios { close, write_bytes_until }
-import ../main { exchange, roles, sign_in_line, token, with_server }
+import ../main { call_in, exchange, roles, sign_in, sign_in_line, token, told, with_server }
 
 with scenarios
 
@@ -49,5 +49,15 @@ test "a refusal gives away nothing about the tokens" {
     for guess in near_misses + roles.filter(other => other != role).map(other => token(other)) {
       expect answer_to("{sign_in_line(role, guess: guess)}\n") == "error denied\n"
     }
+  })
+}
+
+test "a caller's name may have 32 letters, and no more" {
+  name = "n".repeat(32)
+  with_server(() => {
+    sign_in("producer")
+    call_in(name)
+    expect answer_to("{sign_in_line("caller", "{name}n")}\n") == "error bad-sign-in\n"
+    expect told() == "waiting 2 {name}\n"
   })
 }

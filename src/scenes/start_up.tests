@@ -1,6 +1,9 @@
 // The relay starts only with settings that it understands, and gives no token away.
 import server/scenarios
-import ../main { exchange, refusal_of, roles, sign_in_line, token, tokens_for, with_settings }
+import ../main {
+  address, exchange, refusal_of, roles, sign_in, sign_in_line, token, tokens_for, with_server,
+  with_settings,
+}
 
 with scenarios
 
@@ -65,5 +68,18 @@ test "any of the roles may be left out" {
       reply = exchange(role, "{sign_in_line(role)}\n")
       expect reply.starts_with(if given.has(role) { "ok\n" } else { "error denied\n" })
     }
+  })
+}
+
+test "an option that's out of range or missing stops the relay from starting" {
+  option = each("--delay 0", "--delay 61", "--speech-level 0", "--speech-level 32768")
+  expect refusal_of(tokens_for(roles), "--listen {address} {option}").contains(option.cut(' ').0)
+  expect refusal_of(tokens_for(roles), "").contains("--listen")
+}
+
+test "a second relay on the same port exits, and the first carries on" {
+  with_server(() => {
+    expect scenarios.start_command("--listen {address}").wait_for_exit(5s) == 1
+    sign_in("producer")
   })
 }
