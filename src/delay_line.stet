@@ -30,14 +30,16 @@ fn filler(now: Size) -> Slot {
 // The latest phrase to have reached the air, and how much of it has, up to its last word so far.
 data AiredPhrase { phrase: Size, length: Int }
 
-// While it's `dumping`, the line takes in silence, until the first pause that isn't dumped.
+// While it's `muting` after a dump or a cut, the line takes in silence, until the first pause that
+// needn't be muted.
 // While it's `closed` for the news, it takes in silence until it's resumed.
-type Intake = open | dumping | closed
+type Intake = open | muting | closed
 
 // What's done with a frame as it comes in.
 type Pacing = keep | repeat | skip | merge
 
-pub data Dump { removed: Int, aired: Int }
+// What a dump or a cut took out of the delay, and how much of the remark had already aired.
+pub data Removal { removed: Int, aired: Int }
 
 // A phrase that has a word in the delay. `airs_in` is 0 once its first word has aired.
 pub data HeldPhrase { number: PhraseNumber, who: Who, length: Int, airs_in: Size }
@@ -51,23 +53,23 @@ pub type DelayLine {
   intake: Intake = :open,
   last_aired: AiredPhrase? = none,
   countdown: Countdown? = none,
-  said: ProofOnly<Transcript> = proof_only(Transcript()),
-  dumped_ticks: ProofOnly<List<Size>> = proof_only([]),  // when each dumped frame was said
+  transcript: ProofOnly<Transcript> = proof_only(Transcript()),
+  removed_ticks: ProofOnly<List<Size>> = proof_only([]),  // when each removed frame was said
   aired_speech: ProofOnly<List<Slot>> = proof_only([]),
-  on_air: ProofOnly<Slot>,  // what left at the last tick
+  last_out: ProofOnly<Slot>,  // what left at the last tick
 }
-  // A frame that was dumped is never in the line again.
-  claim every tick in @dumped_ticks {
+  // A frame that a dump or a cut has removed is never in the line again.
+  claim every tick in @removed_ticks {
     tick <= @now and every slot in @held { slot.said_at != tick }
   }
 
   // Just the words are marked as speech, and each with the phrase that it was said in.
-  claim @said.now() == @now and @finder.agrees_with(@said)
-  claim every slot in @held { is_marked_truly(slot, @said) }
-  claim every aired in @aired_speech { is_marked_truly(aired, @said) }
+  claim @transcript.now() == @now and @finder.agrees_with(@transcript)
+  claim every slot in @held { is_marked_truly(slot, @transcript) }
+  claim every aired in @aired_speech { is_marked_truly(aired, @transcript) }
 
   // Just the relay's own silence is marked as filler.
-  claim every slot in @held { slot.is_filler == @said.is_filler(slot.said_at) }
+  claim every slot in @held { slot.is_filler == @transcript.is_filler(slot.said_at) }
   claim every slot in @held {
     if slot.is_filler { slot.frame == sound.silence }
   }
@@ -77,11 +79,11 @@ pub type DelayLine {
   claim if @is_taking_in_phrase() and @held.last() is some(last) { not last.is_filler }
 
   // Any later sound that has been merged into a frame is from the same phrase.
-  claim every slot in @held { slot.is_filler or ends_in_same_phrase(slot, @said) }
+  claim every slot in @held { slot.is_filler or ends_in_same_phrase(slot, @transcript) }
 
   // The log goes by the same record, and knows how much of each phrase has aired.
-  claim @log.said.entries == @said.entries
-  claim if @finder.is_in_phrase() { @said.is_part_of(@finder.start, @now) }
+  claim @log.transcript.entries == @transcript.entries
+  claim if @finder.is_in_phrase() { @transcript.is_part_of(@finder.start, @now) }
   claim every phrase in @log.recent { phrase.aired == aired_of(phrase.start, @aired_speech) }
 
   // Frames and phrases go through in order, so a plain dump needs only `last_aired` of the past.
@@ -105,10 +107,10 @@ pub type DelayLine {
   claim every method except [tick, schedule_news, cancel_news] { @countdown == old @countdown }
 
   // Nor does anything else rewrite the past.
-  claim every method except [tick, resume] { @said == old @said }
+  claim every method except [tick, resume] { @transcript == old @transcript }
   claim every method except [tick] { @aired_speech == old @aired_speech }
   claim every method except [dump, dump_last, cut, remove_said] {
-    @dumped_ticks == old @dumped_ticks
+    @removed_ticks == old @removed_ticks
   }
 
 // The line starts full of silence, so even the show's first words are held for the full delay.
@@ -117,7 +119,7 @@ pub fn DelayLine.new(full_delay: Delay) -> DelayLine {
   DelayLine {
     full_delay,
     held: Deque.of(List.filled(full_delay, blank)),
-    on_air: proof_only(blank),
+    last_out: proof_only(blank),
   }
 }
 
@@ -163,18 +165,22 @@ pub fn DelayLine.tick(edit self, frame: Frame, heard: Heard) -> Frame {
   spec is_silenced = heard.is_dumped or old @stays_muted()
   spec incoming = if is_silenced { sound.silence } else { frame }
   spec spoken = if old @intake is :closed { Heard {} } else { heard }
-  spec is_pause = not spoken.is_speech and not old @said.is_in_phrase()
+  spec is_pause = not spoken.is_speech and not old @transcript.is_in_phrase()
   spec is_spare = is_pause or (is_silenced and old @intake is not :closed)
   spec target = target_delay(old @full_delay, old @ticks_to_news())
 
   // The record that a dump's claims go by is a true one.
-  claim @said == (old @said).after_tick(spoken, is_muted: is_silenced)
-  claim is_timed(before: old @held.items(), after: [@on_air] + @held.items(), said: @said)
+  claim @transcript == (old @transcript).after_tick(spoken, is_muted: is_silenced)
+  claim is_timed(
+    before: old @held.items(),
+    after: [@last_out] + @held.items(),
+    transcript: @transcript,
+  )
   claim @aired_speech
-    == old @aired_speech + if @said.is_word(@on_air.said_at) { [@on_air] } else { [] }
+    == old @aired_speech + if @transcript.is_word(@last_out.said_at) { [@last_out] } else { [] }
 
-  // What airs was never dumped.
-  claim result == @on_air.frame and not @dumped_ticks.has(@on_air.said_at)
+  // What airs was never removed.
+  claim result == @last_out.frame and not @removed_ticks.has(@last_out.said_at)
 
   // Frames air in order. Only one in a pause or muted by a dump is repeated or skipped, and two are
   // merged only when the news is at most ten times the delay away.
@@ -191,7 +197,7 @@ pub fn DelayLine.tick(edit self, frame: Frame, heard: Heard) -> Frame {
   claim if is_spare { @delay() == old @delay() + (target - old @delay()).sign() }
 
   // Speech that's let in is never lengthened, and nor are the gaps and stalls between its words.
-  claim if @delay() > old @delay() { @is_muted() or not @said.is_in_phrase() }
+  claim if @delay() > old @delay() { @is_muted() or not @transcript.is_in_phrase() }
 
   // The news comes at its tick, and finds nothing left to air.
   claim match old @ticks_to_news() {
@@ -206,22 +212,22 @@ pub fn DelayLine.tick(edit self, frame: Frame, heard: Heard) -> Frame {
     @finder.ticks_to_pause() == max(old @finder.ticks_to_pause() - 1, 0)
   }
 
-  if @intake is :dumping and not @finder.is_in_phrase() { @intake = :open }
-  if @intake is :open and heard.is_dumped { @intake = :dumping }
+  if @intake is :muting and not @finder.is_in_phrase() { @intake = :open }
+  if @intake is :open and heard.is_dumped { @intake = :muting }
   prove (@intake is not :open) == is_silenced
   @now += 1
-  @said = proof_only(@said.after_tick(spoken, is_muted: is_silenced))
+  @transcript = proof_only(@transcript.after_tick(spoken, is_muted: is_silenced))
   part = @finder.hear(@now, if @intake is :closed { Heard {} } else { heard })
-  @log.note_tick(@now, part, heard, is_muted: @intake is not :open, said: @said)
+  @log.note_tick(@now, part, heard, is_muted: @intake is not :open, transcript: @transcript)
   slot = slot_for(frame, part, @now, is_muted: @intake is not :open)
   left = @countdown.map(before => before.after_tick())
 
   // What a dump mutes airs as a pause, though the phrase goes on.
-  aired_as: Part = if @intake is :dumping { :pause } else { part }
+  aired_as: Part = if @intake is :muting { :pause } else { part }
   take_in(edit @held, slot, choose_pacing(aired_as, @held.size, @full_delay, left))
 
   aired = @held.remove(0)
-  @on_air = proof_only(aired)
+  @last_out = proof_only(aired)
   if aired.phrase is some(phrase) {
     length = aired.said_at - phrase + 1
     @last_aired = AiredPhrase { phrase, length }
@@ -288,24 +294,24 @@ fn take_in(edit held: Deque<Slot>, slot: Slot, pacing: Pacing) {
 
 // Removes everything from the start of the latest phrase on. It also mutes whatever is still to
 // come of a phrase.
-pub fn DelayLine.dump(edit self) -> Dump {
+pub fn DelayLine.dump(edit self) -> Removal {
   spec before = old @held.items()
   spec start = old @latest_phrase()
 
   // `start` is when the phrase of the latest word began, among those that are held or have aired.
-  claim is_latest_phrase(start, before + @aired_speech, @said)
+  claim is_latest_phrase(start, before + @aired_speech, @transcript)
 
   // No sound from then on is left, and all that came before is.
   claim @has_dumped(old self)
-  claim @dumped_ticks == old @dumped_ticks + before[@held.size..].map(slot => slot.said_at)
+  claim @removed_ticks == old @removed_ticks + before[@held.size..].map(slot => slot.said_at)
   claim result.removed == before.size - @held.size
   claim @is_muted() and @is_closed() == old @is_closed()
 
   // A dump never cuts between two words that were said within 300 ms of each other.
   claim every kept in @held {
     every gone in before[@held.size..] {
-      if @said.is_word(kept.said_at) and @said.is_word(gone.said_at) {
-        not @said.is_close(kept.said_at, gone.said_at)
+      if @transcript.is_word(kept.said_at) and @transcript.is_word(gone.said_at) {
+        not @transcript.is_close(kept.said_at, gone.said_at)
       }
     }
   }
@@ -323,18 +329,18 @@ pub fn DelayLine.dump(edit self) -> Dump {
     @held.pop_back()
   }
 
-  prove @said.phrase_at(start) == start
-  prove every gone in before[@held.size..] { @said.phrase_at(gone.said_at) >= start }
-  @dumped_ticks = proof_only(@dumped_ticks + before[@held.size..].map(slot => slot.said_at))
-  if @intake is not :closed { @intake = :dumping }
+  prove @transcript.phrase_at(start) == start
+  prove every gone in before[@held.size..] { @transcript.phrase_at(gone.said_at) >= start }
+  @removed_ticks = proof_only(@removed_ticks + before[@held.size..].map(slot => slot.said_at))
+  if @intake is not :closed { @intake = :muting }
 
   aired = if @last_aired is some(last) and last.phrase == phrase { last.length } else { 0 }
-  Dump { removed: delay_before - @held.size, aired }
+  Removal { removed: delay_before - @held.size, aired }
 }
 
 // Removes all that was said in that many ticks up to now, and the start of a phrase that was under
 // way when they began. It mutes as `dump` does.
-pub fn DelayLine.dump_last(edit self, ticks: Reach) -> Dump {
+pub fn DelayLine.dump_last(edit self, ticks: Reach) -> Removal {
   claim @has_dumped_last(old self, ticks)
   claim result.removed == old @delay() - @delay() and result.aired == old @aired_of_last(ticks)
   claim @is_muted() and @is_closed() == old @is_closed()
@@ -349,7 +355,7 @@ pub fn DelayLine.dump_last(edit self, ticks: Reach) -> Dump {
       if seen.end >= first_tick { start <= seen.start }
     }
 
-    invariant start == first_tick or @said.is_part_of(start, first_tick)
+    invariant start == first_tick or @transcript.is_part_of(start, first_tick)
 
     if phrase.end >= first_tick {
       start = min(start, phrase.start)
@@ -357,38 +363,40 @@ pub fn DelayLine.dump_last(edit self, ticks: Reach) -> Dump {
     }
   }
 
-  if @intake is not :closed { @intake = :dumping }
-  Dump { removed: @remove_said(start, @now), aired }
+  if @intake is not :closed { @intake = :muting }
+  Removal { removed: @remove_said(start, @now), aired }
 }
 
 // Removes what's held of one phrase, and mutes whatever is still to come of it. Returns none if no
 // recent phrase has that number.
-pub fn DelayLine.cut(edit self, number: PhraseNumber) -> Dump? {
+pub fn DelayLine.cut(edit self, number: PhraseNumber) -> Removal? {
   claim (result is not none) == old @knows_phrase(number)
-  claim if result is some(dump) {
+  claim if result is some(removal) {
     @has_cut(old self, number)
-      and dump.removed == old @delay() - @delay()
-      and dump.aired == old @aired_of_numbered(number)
+      and removal.removed == old @delay() - @delay()
+      and removal.aired == old @aired_of_numbered(number)
   } else {
     identical(self, old self)
   }
 
   // A cut takes no word from any other phrase, and leaves them in order.
-  claim words_outside(number, @held.items(), @said)
-    == words_outside(number, old @held.items(), @said)
+  claim words_outside(number, @held.items(), @transcript)
+    == words_outside(number, old @held.items(), @transcript)
 
   phrase = try @log.find(number)
-  prove @said.has_number(phrase.start, number) and @said.start_of(number) == phrase.start
-  prove @said.is_part_of(phrase.start, phrase.end) and @now - phrase.end <= 6000
+  prove @transcript.has_number(phrase.start, number)
+    and @transcript.start_of(number) == phrase.start
+  prove @transcript.is_part_of(phrase.start, phrase.end) and @now - phrase.end <= 6000
   prove @knows_phrase(number)
   prove every slot in @held {
-    @said.is_part_of(phrase.start, slot.said_at) == (phrase.start <= slot.said_at <= phrase.end)
+    @transcript.is_part_of(phrase.start, slot.said_at)
+      == (phrase.start <= slot.said_at <= phrase.end)
   }
 
   is_under_way = @finder.is_in_phrase() and @finder.start == phrase.start
-  if is_under_way and @intake is :open { @intake = :dumping }
-  proof cut_keeps_other_words(phrase.start, number, @held.items(), @said)
-  Dump { removed: @remove_said(phrase.start, phrase.end), aired: phrase.aired }
+  if is_under_way and @intake is :open { @intake = :muting }
+  proof cut_keeps_other_words(phrase.start, number, @held.items(), @transcript)
+  Removal { removed: @remove_said(phrase.start, phrase.end), aired: phrase.aired }
 }
 
 // Removes what was said from tick `first` to tick `last`, and returns how many frames that was.
@@ -399,15 +407,16 @@ fn DelayLine.remove_said(edit self, first: Int, last: Int) -> Int {
   claim @held.items()
     == before.filter(slot => slot.is_filler or not (first <= slot.said_at <= last))
   claim result == before.size - @held.size
-  claim identical(self, DelayLine { ..old self, held: @held, dumped_ticks: @dumped_ticks })
-  claim @has_recorded_dump(old self)
+  claim identical(self, DelayLine { ..old self, held: @held, removed_ticks: @removed_ticks })
+  claim @has_recorded_removal(old self)
 
   delay_before = @held.size
   @held.retain(slot => slot.is_filler or not (first <= slot.said_at <= last))
-  @dumped_ticks = proof_only(
-    @dumped_ticks + before
-      .filter(slot => not slot.is_filler and first <= slot.said_at <= last)
-      .map(slot => slot.said_at)
+  @removed_ticks = proof_only(
+    @removed_ticks
+      + before
+        .filter(slot => not slot.is_filler and first <= slot.said_at <= last)
+        .map(slot => slot.said_at)
   )
   delay_before - @held.size
 }
@@ -415,7 +424,7 @@ fn DelayLine.remove_said(edit self, first: Int, last: Int) -> Int {
 // With no speech held, the producer is too late, and the phrase is the one that aired last. If
 // there has been none, it's 0, so a dump still removes whatever was too soft to count as speech.
 fn DelayLine.latest_phrase(self) -> Size {
-  claim is_latest_phrase(result, @held.items() + @aired_speech, @said)
+  claim is_latest_phrase(result, @held.items() + @aired_speech, @transcript)
 
   for i in reverse 0..@held.size {
     if @held[i].phrase is some(phrase) { return phrase }
@@ -427,13 +436,14 @@ fn DelayLine.latest_phrase(self) -> Size {
 // Stops muting, after the news or without waiting for a pause. What's said from now on is a new
 // phrase.
 pub fn DelayLine.resume(edit self) {
-  claim @said == if old @is_muted() { (old @said).after_resume() } else { old @said }
+  claim @transcript
+    == if old @is_muted() { (old @transcript).after_resume() } else { old @transcript }
   claim not @is_muted()
 
   if not @is_muted() { return }
   @intake = :open
   @finder = PhraseFinder()
-  @said = proof_only(@said.after_resume())
+  @transcript = proof_only(@transcript.after_resume())
 }
 
 // Winds the delay down to nothing over that many ticks, and then closes the line. Returns false,
@@ -493,12 +503,12 @@ pub spec fn DelayLine.frames(self) -> [Frame] { @held.items().map(slot => slot.f
 pub spec fn DelayLine.stays_muted(self) -> Bool {
   match @intake {
     :open => false
-    :dumping => @said.is_in_phrase()
+    :muting => @transcript.is_in_phrase()
     :closed => true
   }
 }
 
-pub spec fn DelayLine.was_last_tick_muted(self) -> Bool { @said.entries[@now].is_muted }
+pub spec fn DelayLine.was_last_tick_muted(self) -> Bool { @transcript.entries[@now].is_muted }
 
 // Whether `after` is `before` with `incoming` added in one of the ways that are allowed.
 spec fn is_paced(
@@ -514,26 +524,27 @@ spec fn is_paced(
   is_news_near and after == before[..before.size - 1] + [sound.crossfade(last, incoming)]
 }
 
-spec fn ends_in_same_phrase(slot: Slot, said: Transcript) -> Bool {
-  slot.ends_at == slot.said_at or said.is_part_of(said.phrase_at(slot.said_at), slot.ends_at)
+spec fn ends_in_same_phrase(slot: Slot, transcript: Transcript) -> Bool {
+  slot.ends_at == slot.said_at
+    or transcript.is_part_of(transcript.phrase_at(slot.said_at), slot.ends_at)
 }
 
-spec fn is_marked_truly(slot: Slot, said: Transcript) -> Bool {
-  if said.is_word(slot.said_at) {
-    slot.phrase == said.phrase_at(slot.said_at)
+spec fn is_marked_truly(slot: Slot, transcript: Transcript) -> Bool {
+  if transcript.is_word(slot.said_at) {
+    slot.phrase == transcript.phrase_at(slot.said_at)
   } else {
     slot.phrase is none
   }
 }
 
 // Whether each frame is as it was, or else bears the time of the sound that has just gone into it.
-spec fn is_timed(before: [Slot], after: [Slot], said: Transcript) -> Bool {
-  now = said.now()
+spec fn is_timed(before: [Slot], after: [Slot], transcript: Transcript) -> Bool {
+  now = transcript.now()
   every i, slot in after {
     if before.get(i) is some(earlier) {
       slot == earlier
         or (slot.ends_at == now
-          and slot.said_at == if said.is_word(now) { now } else { earlier.said_at })
+          and slot.said_at == if transcript.is_word(now) { now } else { earlier.said_at })
     } else {
       slot.said_at == now and slot.ends_at == now
     }
@@ -552,8 +563,8 @@ pub spec fn DelayLine.has_dumped(self, before: DelayLine) -> Bool {
 pub spec fn DelayLine.knows_phrase(self, number: Int) -> Bool {
   opaque
 
-  any at, entry in @said.entries {
-    entry.is_part_of_phrase and @now - at <= 6000 and @said.has_number(entry.phrase, number)
+  any at, entry in @transcript.entries {
+    entry.is_part_of_phrase and @now - at <= 6000 and @transcript.has_number(entry.phrase, number)
   }
 }
 
@@ -562,12 +573,14 @@ pub spec fn DelayLine.knows_phrase(self, number: Int) -> Bool {
 pub spec fn DelayLine.has_cut(self, before: DelayLine, number: Int) -> Bool {
   opaque
 
-  start = before.said.start_of(number)
-  @held.items() == without_phrase(start, before.held.items(), @said)
-    and (every slot in @held { slot.is_filler or not @said.is_part_of(start, slot.ends_at) })
-    and @has_recorded_dump(before)
-    and if @said.is_under_way(start) and before.intake is :open {
-      @intake == :dumping
+  start = before.transcript.start_of(number)
+  @held.items() == without_phrase(start, before.held.items(), @transcript)
+    and (every slot in @held {
+      slot.is_filler or not @transcript.is_part_of(start, slot.ends_at)
+    })
+    and @has_recorded_removal(before)
+    and if @transcript.is_under_way(start) and before.intake is :open {
+      @intake == :muting
     } else {
       @intake == before.intake
     }
@@ -576,26 +589,29 @@ pub spec fn DelayLine.has_cut(self, before: DelayLine, number: Int) -> Bool {
 pub spec fn DelayLine.aired_of_numbered(self, number: Int) -> Int {
   opaque
 
-  aired_of(@said.start_of(number), @aired_speech)
+  aired_of(@transcript.start_of(number), @aired_speech)
 }
 
-spec fn without_phrase(start: Int, slots: [Slot], said: Transcript) -> [Slot] {
-  slots.filter(slot => said.is_filler(slot.said_at) or not said.is_part_of(start, slot.said_at))
+spec fn without_phrase(start: Int, slots: [Slot], transcript: Transcript) -> [Slot] {
+  slots.filter(
+    slot => transcript.is_filler(slot.said_at) or not transcript.is_part_of(start, slot.said_at)
+  )
 }
 
-spec fn words_outside(number: Int, slots: [Slot], said: Transcript) -> [Slot] {
+spec fn words_outside(number: Int, slots: [Slot], transcript: Transcript) -> [Slot] {
   slots.filter(slot => {
-    said.is_word(slot.said_at) and not said.has_number(said.phrase_at(slot.said_at), number)
+    transcript.is_word(slot.said_at)
+      and not transcript.has_number(transcript.phrase_at(slot.said_at), number)
   })
 }
 
-proof fn cut_keeps_other_words(start: Int, number: Int, slots: [Slot], said: Transcript) {
-  require said.has_number(start, number)
-  claim words_outside(number, without_phrase(start, slots, said), said)
-    == words_outside(number, slots, said)
+proof fn cut_keeps_other_words(start: Int, number: Int, slots: [Slot], transcript: Transcript) {
+  require transcript.has_number(start, number)
+  claim words_outside(number, without_phrase(start, slots, transcript), transcript)
+    == words_outside(number, slots, transcript)
 
   if slots.size > 0 {
-    cut_keeps_other_words(start, number, slots[..slots.size - 1], said)
+    cut_keeps_other_words(start, number, slots[..slots.size - 1], transcript)
   }
 }
 
@@ -605,12 +621,12 @@ pub spec fn DelayLine.has_dumped_last(self, before: DelayLine, ticks: Int) -> Bo
   opaque
 
   first_tick = @now - ticks + 1
-  phrase = @said.phrase_at(first_tick)
-  start = if @said.is_part_of(phrase, first_tick) { phrase } else { first_tick }
-  @held.items()
-      == before.held.items().filter(slot => @said.is_filler(slot.said_at) or slot.said_at < start)
+  phrase = @transcript.phrase_at(first_tick)
+  start = if @transcript.is_part_of(phrase, first_tick) { phrase } else { first_tick }
+  @held.items() == before.held.items()
+      .filter(slot => @transcript.is_filler(slot.said_at) or slot.said_at < start)
     and (every slot in @held { slot.is_filler or slot.ends_at < start })
-    and @has_recorded_dump(before)
+    and @has_recorded_removal(before)
 }
 
 // The log has each phrase that those ticks can reach, once.
@@ -620,10 +636,10 @@ pub spec fn DelayLine.aired_of_last(self, ticks: Int) -> Int {
   aired_since(@now - ticks + 1, @log.recent, @aired_speech)
 }
 
-// Each frame that has gone is recorded as dumped, and so can never air.
-spec fn DelayLine.has_recorded_dump(self, before: DelayLine) -> Bool {
-  before.dumped_ticks.is_prefix_of(@dumped_ticks)
-    and every slot in before.held { @held.items().has(slot) or @dumped_ticks.has(slot.said_at) }
+// Each frame that has gone is recorded as removed, and so can never air.
+spec fn DelayLine.has_recorded_removal(self, before: DelayLine) -> Bool {
+  before.removed_ticks.is_prefix_of(@removed_ticks)
+    and every slot in before.held { @held.items().has(slot) or @removed_ticks.has(slot.said_at) }
 }
 
 // The time from a phrase's start to the end of its last word among those that have aired.
@@ -642,14 +658,14 @@ spec fn aired_since(tick: Int, phrases: [Phrase], aired_speech: [Slot]) -> Int {
   phrases.sum(phrase => if phrase.end >= tick { aired_of(phrase.start, aired_speech) } else { 0 })
 }
 
-spec fn is_latest_phrase(start: Int, slots: [Slot], said: Transcript) -> Bool {
+spec fn is_latest_phrase(start: Int, slots: [Slot], transcript: Transcript) -> Bool {
   is_last = every slot in slots {
-    if said.is_word(slot.said_at) { said.phrase_at(slot.said_at) <= start }
+    if transcript.is_word(slot.said_at) { transcript.phrase_at(slot.said_at) <= start }
   }
 
   is_last
     and (start == 0 or any slot in slots {
-      said.is_word(slot.said_at) and said.phrase_at(slot.said_at) == start
+      transcript.is_word(slot.said_at) and transcript.phrase_at(slot.said_at) == start
     })
 }
 

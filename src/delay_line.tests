@@ -22,7 +22,7 @@ test "a dump removes the latest phrase with its gaps, and spares the one before"
   line.play(speech(1000, 20) + quiet(15) + speech(2000, 10) + quiet(14) + speech(3000, 10))
   silence_since = each(0, 14, 15, 100)
   line.play(quiet(silence_since))
-  expect line.dump() == Dump { removed: 34 + silence_since, aired: 0 }
+  expect line.dump() == Removal { removed: 34 + silence_since, aired: 0 }
   expect line.remaining_speech() == speech(1000, 20)
 }
 
@@ -38,20 +38,20 @@ test "a dump says how much of the phrase had aired" {
   (length, aired) = each((50, 0), (51, 1), (80, 30))
   var line = DelayLine(50)
   expect line.play(speech(1000, length)) == quiet(50) + speech(1000, aired)
-  expect line.dump() == Dump { removed: 50, aired }
+  expect line.dump() == Removal { removed: 50, aired }
   expect line.remaining_speech() == []
 }
 
 test "a dump that comes too late reports the whole phrase" {
   var line = DelayLine(50)
   line.play(speech(1000, 10) + quiet(5) + speech(2000, 10) + quiet(each(50, 500)))
-  expect line.dump() == Dump { removed: 50, aired: 25 }
+  expect line.dump() == Removal { removed: 50, aired: 25 }
 }
 
 test "a dump removes a whisper, even if there has been no speech" {
   var line = DelayLine(50)
   line.play([1, 2, 3])
-  expect line.dump() == Dump { removed: 50, aired: 0 }
+  expect line.dump() == Removal { removed: 50, aired: 0 }
   expect line.play(quiet(60)) == quiet(60)
 }
 
@@ -81,7 +81,7 @@ test "what's said after a resume is a new phrase" {
   expect line.play(speech(1060, 5)) == quiet(5)
   line.resume()
   expect line.play(speech(2000, 8)) == quiet(5) + speech(2000, 3)
-  expect line.dump() == Dump { removed: 5, aired: 3 }
+  expect line.dump() == Removal { removed: 5, aired: 3 }
 }
 
 test "later pauses are doubled until the delay is back, and speech and gaps are left alone" {

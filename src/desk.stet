@@ -1,6 +1,6 @@
 // What a producer can ask for, and what producers are told.
 import ./clients { ClientId }
-import ./delay_line { Delay, Dump, HeldPhrase }
+import ./delay_line { Delay, Removal, HeldPhrase }
 import ./phrase_log { PhraseNumber }
 
 pub type CallerName = Text where 1 <= it.size <= 32 and it.bytes.all(byte => byte is '!'..='~')
@@ -45,8 +45,8 @@ pub type Notice =
   | on_air(id: ClientId, name: CallerName)
   | gone(ClientId)
   | held(HeldPhrase)
-  | cut(number: PhraseNumber, dump: Dump)
-  | dumped(Dump)
+  | cut(number: PhraseNumber, removal: Removal)
+  | dumped(Removal)
   | margin_lost
   | margin_restored
   | news_started

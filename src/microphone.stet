@@ -82,19 +82,20 @@ pub fn Microphone.is_missing(self, speaker: ClientId?) -> Bool {
 }
 
 // Silence stands in for a frame that hasn't come. A speaker who stays behind, after a stall or
-// because their clock is fast, first catches up as far as a backlog of `level`, if they can.
+// because their clock is fast, first catches up as far as a backlog of `target_backlog`, if they
+// can.
 pub fn Microphone.next_frame(
   edit self,
   speaker: ClientId?,
   speech_level: Level,
   was_held_up: Bool,
-  level: Size = 0,
+  target_backlog: Size = 0,
 ) -> Received {
   claim @follows(old self, speech_level) and result == @taken_since(old self)
   claim @has_counted_tick(old self, was_held_up)
   claim @has_kept_phrase(old self, speaker)
 
-  skipped = @waiting.size - min(max(@least_backlog(speech_level), level), @waiting.size)
+  skipped = @waiting.size - min(max(@least_backlog(speech_level), target_backlog), @waiting.size)
   for _ in 0..skipped { @waiting.pop_front() }
   @patience = if @waiting.size < standing_backlog { full_patience } else { max(@patience - 1, 0) }
 

@@ -2,7 +2,7 @@
 // sent. It shares no rule or constant with the real one. It marks no frames either: it keeps all
 // that was said, and looks back through that at each command.
 import ./clients { ClientId, Message, Outbox }
-import ./delay_line { Dump, HeldPhrase }
+import ./delay_line { Removal, HeldPhrase }
 import ./desk { CallerName, Command, Notice, Refusal, Status }
 import ./phrase_log { Who }
 import ./samples
@@ -432,7 +432,7 @@ fn PlainStudio.cut(edit self, number: Int) -> Refusal? {
   own_ticks = phrase.ticks.filter(tick => @let_in.has(tick))
   other_words = @words.filter(tick => not phrase.words.has(tick))
   removed = @remove(@held.filter(held => held.has_any(own_ticks) and not held.has_any(other_words)))
-  @announce(:cut(number, Dump { removed, aired: @aired_of(phrase) }))
+  @announce(:cut(number, Removal { removed, aired: @aired_of(phrase) }))
 
   goes_on = @spoken.last().map(tick => not @has_pause_between(tick, @now + 1)) else false
   if last_tick == @now and goes_on and @mute is :open { @mute = :dumped }
@@ -445,7 +445,7 @@ fn PlainStudio.dump(edit self) {
 
   // Whatever is left of the phrase has aired.
   aired = if @words.last() is some(last) and last >= start { last - start + 1 } else { 0 }
-  @finish_dump(Dump { removed, aired })
+  @finish_dump(Removal { removed, aired })
 }
 
 fn PlainStudio.dump_last(edit self, seconds: Int) {
@@ -453,11 +453,11 @@ fn PlainStudio.dump_last(edit self, seconds: Int) {
   reached = @phrases.filter(phrase => phrase.ticks.any(tick => ticks.has(tick)))
   said = Set.of(ticks + reached.flat_map(phrase => phrase.ticks)).intersection(@let_in)
   removed = @remove(@held.filter(held => held.ticks.any(tick => said.has(tick))))
-  @finish_dump(Dump { removed, aired: reached.sum(phrase => @aired_of(phrase)) })
+  @finish_dump(Removal { removed, aired: reached.sum(phrase => @aired_of(phrase)) })
 }
 
-fn PlainStudio.finish_dump(edit self, dump: Dump) {
-  @announce(:dumped(dump))
+fn PlainStudio.finish_dump(edit self, removal: Removal) {
+  @announce(:dumped(removal))
   if @mute is not :for_news { @mute = :dumped }
   @host_voice.before_dump = @host_voice.sent.size
   @caller_voice.before_dump = @caller_voice.sent.size

@@ -37,20 +37,20 @@ pub fn Phrase.length(self) -> Int { @last_word - @start + 1 }
 pub type PhraseLog {
   pub readonly recent: List<Phrase> = [],
   last_number: PhraseNumber = 0,
-  pub readonly said: ProofOnly<Transcript> = proof_only(Transcript()),
+  pub readonly transcript: ProofOnly<Transcript> = proof_only(Transcript()),
 }
   // It has just the phrases of the last two minutes, once each, with their true times and numbers.
-  claim every phrase in @recent { is_logged_truly(phrase, @said) }
-  claim every phrase in @recent { @said.now() - phrase.end <= 6000 }
+  claim every phrase in @recent { is_logged_truly(phrase, @transcript) }
+  claim every phrase in @recent { @transcript.now() - phrase.end <= 6000 }
   claim every later, phrase in @recent {
     every earlier in 0..later { @recent[earlier].end < phrase.start }
   }
-  claim every at, entry in @said.entries {
-    if entry.is_part_of_phrase and @said.now() - at <= 6000 {
+  claim every at, entry in @transcript.entries {
+    if entry.is_part_of_phrase and @transcript.now() - at <= 6000 {
       any phrase in @recent { phrase.start == entry.phrase }
     }
   }
-  claim @last_number == @said.entries[@said.now()].numbered
+  claim @last_number == @transcript.entries[@transcript.now()].numbered
 
 pub fn PhraseLog.new() -> PhraseLog { PhraseLog {} }
 
@@ -61,17 +61,17 @@ pub fn PhraseLog.note_tick(
   part: Part,
   heard: Heard,
   is_muted: Bool,
-  said: ProofOnly<Transcript>,
+  transcript: ProofOnly<Transcript>,
 ) {
-  proved require is_next_tick(@said, said, now, part, is_muted)
-  claim @said == said
+  proved require is_next_tick(@transcript, transcript, now, part, is_muted)
+  claim @transcript == transcript
   claim every phrase in @recent {
     (phrase.start == now and phrase.aired == 0) or any before in old @recent {
       before.start == phrase.start and before.aired == phrase.aired
     }
   }
 
-  @said = said
+  @transcript = transcript
   if part == :speech(now) {
     if not is_muted { @last_number += 1 }
     number = if is_muted { none } else { @last_number }
@@ -89,7 +89,7 @@ pub fn PhraseLog.note_tick(
 }
 
 pub fn PhraseLog.note_aired(edit self, start: Size, length: Size) {
-  claim @said == old @said and @recent.size == old @recent.size
+  claim @transcript == old @transcript and @recent.size == old @recent.size
   claim every i, phrase in @recent {
     before = (old @recent)[i]
     phrase.start == before.start
@@ -106,14 +106,14 @@ pub fn PhraseLog.find(self, number: PhraseNumber) -> Phrase? {
   @recent.first_where(phrase => phrase.number == number)
 }
 
-spec fn is_logged_truly(phrase: Phrase, said: Transcript) -> Bool {
-  1 <= phrase.start <= phrase.end <= said.now()
-    and (every at in 0..said.entries.size {
-      said.is_part_of(phrase.start, at) == (phrase.start <= at <= phrase.end)
+spec fn is_logged_truly(phrase: Phrase, transcript: Transcript) -> Bool {
+  1 <= phrase.start <= phrase.end <= transcript.now()
+    and (every at in 0..transcript.entries.size {
+      transcript.is_part_of(phrase.start, at) == (phrase.start <= at <= phrase.end)
     })
     and match phrase.number {
-      some(number) => said.has_number(phrase.start, number)
-      none => not said.is_numbered(phrase.start)
+      some(number) => transcript.has_number(phrase.start, number)
+      none => not transcript.is_numbered(phrase.start)
     }
 }
 

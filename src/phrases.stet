@@ -52,17 +52,18 @@ pub fn PhraseFinder.hear(edit self, now: Size, heard: Heard) -> Part {
 pub spec fn PhraseFinder.ticks_to_pause(self) -> Int { max_gap - @quiet_ticks }
 
 // Whether the finder's count and its start are what looking back through the transcript gives.
-pub spec fn PhraseFinder.agrees_with(self, said: Transcript) -> Bool {
-  since_resume = said.last_resume + 1
-  is_quiet_since = every at in since_resume..said.entries.size {
-    if said.entries[at].restarts_count { said.time_since(at) >= @quiet_ticks }
+pub spec fn PhraseFinder.agrees_with(self, transcript: Transcript) -> Bool {
+  since_resume = transcript.last_resume + 1
+  is_quiet_since = every at in since_resume..transcript.entries.size {
+    if transcript.entries[at].restarts_count { transcript.time_since(at) >= @quiet_ticks }
   }
 
   is_quiet_since
     and if @is_in_phrase() {
-      @start == said.phrase_at(said.now()) and any at in since_resume..said.entries.size {
-        said.entries[at].restarts_count and said.time_since(at) == @quiet_ticks
-      }
+      @start == transcript.phrase_at(transcript.now())
+        and any at in since_resume..transcript.entries.size {
+          transcript.entries[at].restarts_count and transcript.time_since(at) == @quiet_ticks
+        }
     }
 }
 

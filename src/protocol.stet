@@ -1,6 +1,6 @@
 // The lines that clients send, and the bytes that they're sent. README.md describes both.
 import ./clients { ClientId, Message }
-import ./delay_line { Dump, HeldPhrase }
+import ./delay_line { Removal, HeldPhrase }
 import ./desk { CallerName, Command, DumpSeconds, NewsSeconds, Notice, Status }
 import ./sound
 import ./studio { Arrival }
@@ -58,8 +58,8 @@ fn describe(notice: Notice) -> Text {
     :on_air(id, name) => "on-air {id} {name}"
     :gone(id) => "gone {id}"
     :held(phrase) => describe_held(phrase)
-    :cut(number, dump) => "cut {number} {describe_dump(dump)}"
-    :dumped(dump) => "dumped {describe_dump(dump)}"
+    :cut(number, removal) => "cut {number} {describe_removal(removal)}"
+    :dumped(removal) => "dumped {describe_removal(removal)}"
     :margin_lost => "margin lost"
     :margin_restored => "margin restored"
     :news_started => "news started"
@@ -72,7 +72,9 @@ fn describe_held(phrase: HeldPhrase) -> Text {
   "phrase {phrase.number} who={phrase.who.name} {times}"
 }
 
-fn describe_dump(dump: Dump) -> Text { "removed={to_ms(dump.removed)} aired={to_ms(dump.aired)}" }
+fn describe_removal(removal: Removal) -> Text {
+  "removed={to_ms(removal.removed)} aired={to_ms(removal.aired)}"
+}
 
 fn describe_status(status: Status) -> Text {
   muted = if status.is_muted { "yes" } else { "no" }

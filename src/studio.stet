@@ -31,8 +31,8 @@ pub type Studio {
   speech_level: Level,
   clients: Clients = Clients(),
   host: ClientId? = none,
-  callers: Map<ClientId, CallerName> = Map(),  // All but the one in `on_air` are on hold.
-  on_air: ClientId? = none,
+  callers: Map<ClientId, CallerName> = Map(),  // All but `caller_on_air` are on hold.
+  caller_on_air: ClientId? = none,
   lined_up: ClientId? = none,
   ledger: Ledger = Ledger(),
   host_microphone: Microphone = Microphone(),
@@ -41,8 +41,8 @@ pub type Studio {
 }
   claim if @host is some(id) { @clients.role_of(id) == :host }
   claim every id, _ in @callers { @clients.role_of(id) == :caller }
-  claim if @on_air is some(id) { @callers.has(id) }
-  claim if @lined_up is some(id) { @callers.has(id) and @on_air != id }
+  claim if @caller_on_air is some(id) { @callers.has(id) }
+  claim if @lined_up is some(id) { @callers.has(id) and @caller_on_air != id }
 
   // Frames enter a microphone only when they're heard, and leave only at a tick or a resume. Only a
   // dump adds to those that are dumped.
@@ -85,7 +85,7 @@ pub type Studio {
     put_on_air,
     take_lined_up,
     end_call,
-  ] { @on_air == old @on_air }
+  ] { @caller_on_air == old @caller_on_air }
   claim every method except [
     leave,
     tick,
@@ -99,17 +99,19 @@ pub type Studio {
 
   // A caller on air never loses their place to another. They leave it only when their call ends.
   claim every method {
-    if old @on_air is some(id) and @callers.has(id) { @on_air == id }
+    if old @caller_on_air is some(id) and @callers.has(id) { @caller_on_air == id }
   }
 
   // No new caller goes on air without the whole delay, or once the wind-down has begun.
   claim every method {
-    if @on_air is not none and @on_air != old @on_air { @line.is_safe_for_new_caller() }
+    if @caller_on_air is not none and @caller_on_air != old @caller_on_air {
+      @line.is_safe_for_new_caller()
+    }
   }
 
   // From the news to the resume, nobody goes on air but by a `take`.
   claim every method except [obey, carry_out, put_on_air] {
-    if @line.is_closed() and @on_air is not none { @on_air == old @on_air }
+    if @line.is_closed() and @caller_on_air is not none { @caller_on_air == old @caller_on_air }
   }
 
   // Nothing else touches the count of owed frames.
@@ -130,13 +132,13 @@ pub type Studio {
 
   // What a caller owes on going on air is discarded, and only frames and time change what's owed.
   claim every method {
-    if @on_air != old @on_air { @ledger.discards_owed(@on_air) }
+    if @caller_on_air != old @caller_on_air { @ledger.discards_owed(@caller_on_air) }
   }
   claim every method except [hear, note_time, tick] { @ledger.keeps_debts_of(old @ledger) }
 
 pub fn Studio.new(delay: Delay, speech_level: Level) -> Studio {
   claim result.line.full_delay == delay and result.line.delay() == delay
-  claim result.on_air is none and result.lined_up is none
+  claim result.caller_on_air is none and result.lined_up is none
 
   Studio { line: DelayLine(delay), speech_level }
 }
@@ -179,7 +181,7 @@ pub fn Studio.join(edit self, arrival: Arrival) -> ClientId? {
 pub fn Studio.leave(edit self, id: ClientId) {
   claim @clients.role_of(id) is none
   claim @host == if old @host == id { none } else { old @host }
-  claim @has_moved_on(unless(old @on_air, id), unless(old @lined_up, id))
+  claim @has_moved_on(unless(old @caller_on_air, id), unless(old @lined_up, id))
   claim every other: ClientId {
     other == id or only_tells_producers(old @clients, @clients, other)
   }
@@ -196,7 +198,7 @@ pub fn Studio.hear(edit self, speaker: ClientId, frame: Frame) {
   spec is_discarded = old @ledger.off_air_of(speaker) > 0
   spec is_dumped = old @ledger.dumped_of(speaker) > 0
   spec is_host = old @host == speaker and not is_discarded
-  spec is_caller = old @on_air == speaker and not is_discarded
+  spec is_caller = old @caller_on_air == speaker and not is_discarded
   spec from_host = is_host and old @host_microphone.backlog() < 25
   spec from_caller = is_caller and old @caller_microphone.backlog() < 25
 
@@ -229,7 +231,7 @@ pub fn Studio.hear(edit self, speaker: ClientId, frame: Frame) {
   }
 
   claim every id: ClientId {
-    if (from_host and @on_air == id) or (from_caller and @host == id) {
+    if (from_host and @caller_on_air == id) or (from_caller and @host == id) {
       @clients.was_sent(old @clients, id, :sound(frame))
     } else {
       @clients.is_as_in(old @clients, id)
@@ -238,11 +240,11 @@ pub fn Studio.hear(edit self, speaker: ClientId, frame: Frame) {
 
   if @host != speaker and not @callers.has(speaker) { return }
   said = @ledger.note_frame(speaker)
-  if said is :off_air or (@host != speaker and @on_air != speaker) { return }
+  if said is :off_air or (@host != speaker and @caller_on_air != speaker) { return }
 
   edit microphone = if @host == speaker { @host_microphone } else { @caller_microphone }
   if not microphone.add(speaker, frame, @speech_level, said is :before_dump) { return }
-  listener = if @host == speaker { @on_air } else { @host }
+  listener = if @host == speaker { @caller_on_air } else { @host }
   if listener is some(id) { @clients.send(id, :sound(frame)) }
 }
 
@@ -283,18 +285,18 @@ pub fn Studio.tick(edit self, was_held_up: Bool) {
   claim every DelayLine.tick(_, _, heard) returned _ {
     heard.is_missing
       == (old @host_microphone.is_waiting_for(@host)
-        or old @caller_microphone.is_waiting_for(@on_air))
+        or old @caller_microphone.is_waiting_for(@caller_on_air))
   }
 
   // It's muted if either frame was dumped, or if one that was owed at a dump has yet to come.
   claim @host_microphone.has_kept_phrase(old @host_microphone, old @host)
-  claim @caller_microphone.has_kept_phrase(old @caller_microphone, old @on_air)
+  claim @caller_microphone.has_kept_phrase(old @caller_microphone, old @caller_on_air)
   claim @line.was_last_tick_muted()
     == (old @line.stays_muted()
       or @host_microphone.taken_since(old @host_microphone).is_dumped
       or @caller_microphone.taken_since(old @caller_microphone).is_dumped
       or old @ledger.will_await_dumped(@host, was_held_up)
-      or old @ledger.will_await_dumped(@on_air, was_held_up))
+      or old @ledger.will_await_dumped(@caller_on_air, was_held_up))
 
   // No speaker is let off until they're over 3 s late.
   claim every id: ClientId {
@@ -314,9 +316,9 @@ pub fn Studio.tick(edit self, was_held_up: Bool) {
 
   // The news ends the call, and otherwise a tick can only put the lined-up caller on air.
   claim if old @line.ticks_to_news() == 1 {
-    @on_air is none and @lined_up == old @lined_up
+    @caller_on_air is none and @lined_up == old @lined_up
   } else {
-    @has_moved_on(old @on_air, old @lined_up)
+    @has_moved_on(old @caller_on_air, old @lined_up)
   }
 
   // The speakers are sent nothing.
@@ -325,15 +327,15 @@ pub fn Studio.tick(edit self, was_held_up: Bool) {
   }
 
   @ledger.note_tick(was_held_up)
-  is_missing = @host_microphone.is_missing(@host) or @caller_microphone.is_missing(@on_air)
+  is_missing = @host_microphone.is_missing(@host) or @caller_microphone.is_missing(@caller_on_air)
 
   // Neither speaker catches up past the other, or two who are both behind would get out of step.
-  level = max(
+  target_backlog = max(
     @host_microphone.least_backlog(@speech_level),
     @caller_microphone.least_backlog(@speech_level),
   )
-  host = @host_microphone.next_frame(@host, @speech_level, was_held_up, level)
-  caller = @caller_microphone.next_frame(@on_air, @speech_level, was_held_up, level)
+  host = @host_microphone.next_frame(@host, @speech_level, was_held_up, target_backlog)
+  caller = @caller_microphone.next_frame(@caller_on_air, @speech_level, was_held_up, target_backlog)
   live = sound.mix(host.frame, caller.frame)
   heard = Heard {
     is_speech: sound.is_speech(live, @speech_level) or (was_held_up and @line.is_in_phrase()),
@@ -353,13 +355,13 @@ pub fn Studio.tick(edit self, was_held_up: Bool) {
 }
 
 fn Studio.awaits_dumped_frames(self) -> Bool {
-  @ledger.awaits_dumped(@host) or @ledger.awaits_dumped(@on_air)
+  @ledger.awaits_dumped(@host) or @ledger.awaits_dumped(@caller_on_air)
 }
 
 fn Studio.end_show(edit self) {
-  claim @on_air is none and @lined_up == old @lined_up
+  claim @caller_on_air is none and @lined_up == old @lined_up
 
-  if @on_air is some(caller) { @end_call(caller) }
+  if @caller_on_air is some(caller) { @end_call(caller) }
   @announce(:news_started)
 }
 
@@ -403,26 +405,26 @@ pub fn Studio.obey(edit self, producer: ClientId, command: Command?) {
   claim if is_producer {
     match command {
       some(:put_on_air(id)) if old @may_take(id) => {
-        @on_air == id and @lined_up == unless(old @lined_up, id)
+        @caller_on_air == id and @lined_up == unless(old @lined_up, id)
       }
-      some(:line_up(id)) if old @callers.has(id) and old @on_air != id => {
-        @has_moved_on(old @on_air, id)
+      some(:line_up(id)) if old @callers.has(id) and old @caller_on_air != id => {
+        @has_moved_on(old @caller_on_air, id)
       }
-      some(:cancel_line_up) => @on_air == old @on_air and @lined_up is none
+      some(:cancel_line_up) => @caller_on_air == old @caller_on_air and @lined_up is none
       some(:drop(id)) if old @callers.has(id) => {
-        @has_moved_on(unless(old @on_air, id), unless(old @lined_up, id))
+        @has_moved_on(unless(old @caller_on_air, id), unless(old @lined_up, id))
       }
       none | some(:put_on_air(_) | :line_up(_) | :drop(_)) => @has_line_up_of(old self)
 
       // Any other command that's carried out may have brought the margin back.
-      else => @has_moved_on(old @on_air, old @lined_up) or @has_line_up_of(old self)
+      else => @has_moved_on(old @caller_on_air, old @lined_up) or @has_line_up_of(old self)
     }
   }
 
   // Whatever the command, nobody is on air or lined up whom a producer didn't name.
   claim every id: ClientId {
-    if @on_air == id or @lined_up == id {
-      old @on_air == id
+    if @caller_on_air == id or @lined_up == id {
+      old @caller_on_air == id
         or old @lined_up == id
         or command == :put_on_air(id)
         or command == :line_up(id)
@@ -431,8 +433,8 @@ pub fn Studio.obey(edit self, producer: ClientId, command: Command?) {
 
   // Only a resume ends the news, and until then only a `take` puts anyone on air.
   claim @line.is_closed() == (old @line.is_closed() and not (is_producer and command == :resume))
-  claim if @line.is_closed() and @on_air is some(id) {
-    old @on_air == id or command == :put_on_air(id)
+  claim if @line.is_closed() and @caller_on_air is some(id) {
+    old @caller_on_air == id or command == :put_on_air(id)
   }
 
   // No command leaves the lined-up caller waiting for nothing.
@@ -474,9 +476,9 @@ fn Studio.carry_out(edit self, producer: ClientId, command: Command?) fails Refu
 
 fn Studio.put_on_air(edit self, id: ClientId) fails Refusal {
   name = @callers.get(id) else fail Refusal.no_such_caller
-  if @on_air is not none { fail Refusal.caller_on_air }
+  if @caller_on_air is not none { fail Refusal.caller_on_air }
   if not @line.has_margin() { fail Refusal.no_margin }
-  @on_air = id
+  @caller_on_air = id
   @ledger.discard_owed(id)
   if @lined_up == id { @lined_up = none }
   @announce(:on_air(id, name))
@@ -484,7 +486,7 @@ fn Studio.put_on_air(edit self, id: ClientId) fails Refusal {
 
 fn Studio.line_up(edit self, id: ClientId) fails Refusal {
   name = @callers.get(id) else fail Refusal.no_such_caller
-  if @on_air == id { fail Refusal.caller_on_air }
+  if @caller_on_air == id { fail Refusal.caller_on_air }
   @lined_up = id
   @announce(:lined_up(id, name))
 }
@@ -492,10 +494,14 @@ fn Studio.line_up(edit self, id: ClientId) fails Refusal {
 // The lined-up caller goes on air as soon as a `take` would be accepted, except during the news,
 // when they'd hear what the host says off air.
 fn Studio.take_lined_up(edit self) {
-  claim @has_moved_on(old @on_air, old @lined_up)
+  claim @has_moved_on(old @caller_on_air, old @lined_up)
   claim every id: ClientId {
     @ledger.dumped_of(id)
-      == if @on_air == id and old @on_air != id { 0 } else { old @ledger.dumped_of(id) }
+      == if @caller_on_air == id and old @caller_on_air != id {
+        0
+      } else {
+        old @ledger.dumped_of(id)
+      }
   }
 
   if @lined_up is some(id) and not @line.is_closed() {
@@ -505,10 +511,10 @@ fn Studio.take_lined_up(edit self) {
 
 fn Studio.end_call(edit self, id: ClientId) {
   proved require @callers.has(id)
-  claim @on_air == unless(old @on_air, id) and @lined_up == unless(old @lined_up, id)
+  claim @caller_on_air == unless(old @caller_on_air, id) and @lined_up == unless(old @lined_up, id)
 
   @callers.retain((other, _) => other != id)
-  if @on_air == id { @on_air = none }
+  if @caller_on_air == id { @caller_on_air = none }
   if @lined_up == id { @lined_up = none }
   @clients.hang_up(id)
   @announce(:gone(id))
@@ -524,26 +530,26 @@ fn Studio.cut(edit self, number: PhraseNumber) fails Refusal {
   claim succeeds == old @line.knows_phrase(number)
   claim if succeeds { @has_cut(old self, number) } else { identical(self, old self) }
 
-  dump = @line.cut(number) else fail Refusal.no_such_phrase
-  @announce(:cut(number, dump))
+  removal = @line.cut(number) else fail Refusal.no_such_phrase
+  @announce(:cut(number, removal))
 }
 
 fn Studio.dump(edit self) {
   claim @has_dumped(old self)
   claim @has_dumped_in_transit(old self)
 
-  dump = @line.dump()
+  removal = @line.dump()
   @dump_in_transit()
-  @announce(:dumped(dump))
+  @announce(:dumped(removal))
 }
 
 fn Studio.dump_last(edit self, seconds: DumpSeconds) {
   claim @has_dumped_last(old self, seconds)
   claim @has_dumped_in_transit(old self)
 
-  dump = @line.dump_last(seconds * sound.ticks_per_second)
+  removal = @line.dump_last(seconds * sound.ticks_per_second)
   @dump_in_transit()
-  @announce(:dumped(dump))
+  @announce(:dumped(removal))
 }
 
 // Dumps all that has been said and has yet to reach the delay line. A cut doesn't, since that may
@@ -554,7 +560,7 @@ fn Studio.dump_in_transit(edit self) {
   @host_microphone.dump()
   @caller_microphone.dump()
   @ledger.dump_owed(@host)
-  @ledger.dump_owed(@on_air)
+  @ledger.dump_owed(@caller_on_air)
 }
 
 fn Studio.resume(edit self) fails Refusal {
@@ -567,7 +573,7 @@ fn Studio.resume(edit self) fails Refusal {
   @host_microphone.clear()
   @caller_microphone.clear()
   @ledger.discard_owed(@host)
-  @ledger.discard_owed(@on_air)
+  @ledger.discard_owed(@caller_on_air)
   @line.resume()
 }
 
@@ -583,7 +589,7 @@ fn Studio.report_status(edit self, producer: ClientId) {
 
   @tell(producer, :status(status))
   for id, name in @callers {
-    notice: Notice = if @on_air == id {
+    notice: Notice = if @caller_on_air == id {
       :on_air(id, name)
     } else if @lined_up == id {
       :lined_up(id, name)
@@ -624,14 +630,14 @@ spec fn Studio.has_in_transit_of(self, before: Studio) -> Bool {
   identical(@host_microphone, before.host_microphone)
     and identical(@caller_microphone, before.caller_microphone)
     and @ledger.dumped_of(before.host) == before.ledger.dumped_of(before.host)
-    and @ledger.dumped_of(before.on_air) == before.ledger.dumped_of(before.on_air)
+    and @ledger.dumped_of(before.caller_on_air) == before.ledger.dumped_of(before.caller_on_air)
 }
 
 spec fn Studio.has_dumped_in_transit(self, before: Studio) -> Bool {
   @host_microphone.is_dumped(before.host_microphone)
     and @caller_microphone.is_dumped(before.caller_microphone)
     and @ledger.has_dumped_owed(before.ledger, before.host)
-    and @ledger.has_dumped_owed(before.ledger, before.on_air)
+    and @ledger.has_dumped_owed(before.ledger, before.caller_on_air)
 }
 
 spec fn Studio.has_resumed(self) -> Bool {
@@ -639,8 +645,8 @@ spec fn Studio.has_resumed(self) -> Bool {
     and @host_microphone.is_clear()
     and @caller_microphone.is_clear()
     and @ledger.discards_owed(@host)
-    and @ledger.discards_owed(@on_air)
-    and @ledger.dumped_of(@host) + @ledger.dumped_of(@on_air) == 0
+    and @ledger.discards_owed(@caller_on_air)
+    and @ledger.dumped_of(@host) + @ledger.dumped_of(@caller_on_air) == 0
 }
 
 spec fn Studio.is_in_time(self, seconds_to_news: Int) -> Bool {
@@ -648,28 +654,28 @@ spec fn Studio.is_in_time(self, seconds_to_news: Int) -> Bool {
 }
 
 spec fn Studio.may_take(self, id: ClientId) -> Bool {
-  @callers.has(id) and @on_air is none and @line.is_safe_for_new_caller()
+  @callers.has(id) and @caller_on_air is none and @line.is_safe_for_new_caller()
 }
 
 // The lined-up caller could be on air, and isn't.
 spec fn Studio.is_overdue(self) -> Bool {
   @lined_up is not none
-    and @on_air is none
+    and @caller_on_air is none
     and @line.is_safe_for_new_caller()
     and not @line.is_closed()
 }
 
 spec fn Studio.has_line_up_of(self, before: Studio) -> Bool {
-  @on_air == before.on_air and @lined_up == before.lined_up
+  @caller_on_air == before.caller_on_air and @lined_up == before.lined_up
 }
 
 // If the air was left free, the margin is there and the news isn't on, whoever was left lined up is
 // now on air, and nobody is lined up. Otherwise both are as they were left.
-spec fn Studio.has_moved_on(self, on_air: ClientId?, lined_up: ClientId?) -> Bool {
-  if on_air is none and @line.is_safe_for_new_caller() and not @line.is_closed() {
-    @on_air == lined_up and @lined_up is none
+spec fn Studio.has_moved_on(self, caller_on_air: ClientId?, lined_up: ClientId?) -> Bool {
+  if caller_on_air is none and @line.is_safe_for_new_caller() and not @line.is_closed() {
+    @caller_on_air == lined_up and @lined_up is none
   } else {
-    @on_air == on_air and @lined_up == lined_up
+    @caller_on_air == caller_on_air and @lined_up == lined_up
   }
 }
 
@@ -682,9 +688,9 @@ spec fn unless(caller: ClientId?, gone: ClientId) -> ClientId? {
 spec fn Studio.has_dumped(self, before: Studio) -> Bool {
   @line.has_dumped(before.line) and @line.is_muted() and every id: ClientId {
     if before.clients.is_keeping_up(id, :producer) {
-      @clients.queued(id).get(before.clients.queued(id).size) is some(:notice(:dumped(dump)))
-        and dump.removed == before.line.delay() - @line.delay()
-        and dump.aired == before.line.aired_of_latest_phrase()
+      @clients.queued(id).get(before.clients.queued(id).size) is some(:notice(:dumped(removal)))
+        and removal.removed == before.line.delay() - @line.delay()
+        and removal.aired == before.line.aired_of_latest_phrase()
     }
   }
 }
@@ -693,9 +699,9 @@ spec fn Studio.has_dumped(self, before: Studio) -> Bool {
 spec fn Studio.has_dumped_last(self, before: Studio, seconds: Int) -> Bool {
   @line.has_dumped_last(before.line, seconds * 50) and @line.is_muted() and every id: ClientId {
     if before.clients.is_keeping_up(id, :producer) {
-      @clients.queued(id).get(before.clients.queued(id).size) is some(:notice(:dumped(dump)))
-        and dump.removed == before.line.delay() - @line.delay()
-        and dump.aired == before.line.aired_of_last(seconds * 50)
+      @clients.queued(id).get(before.clients.queued(id).size) is some(:notice(:dumped(removal)))
+        and removal.removed == before.line.delay() - @line.delay()
+        and removal.aired == before.line.aired_of_last(seconds * 50)
     }
   }
 }
@@ -704,10 +710,10 @@ spec fn Studio.has_dumped_last(self, before: Studio, seconds: Int) -> Bool {
 spec fn Studio.has_cut(self, before: Studio, number: Int) -> Bool {
   @line.has_cut(before.line, number) and every id: ClientId {
     if before.clients.is_keeping_up(id, :producer) {
-      @clients.queued(id).get(before.clients.queued(id).size) is some(:notice(:cut(told, dump)))
+      @clients.queued(id).get(before.clients.queued(id).size) is some(:notice(:cut(told, removal)))
         and told == number
-        and dump.removed == before.line.delay() - @line.delay()
-        and dump.aired == before.line.aired_of_numbered(number)
+        and removal.removed == before.line.delay() - @line.delay()
+        and removal.aired == before.line.aired_of_numbered(number)
     }
   }
 }

@@ -218,16 +218,17 @@ fn Show.play(edit self, step: Step) {
     :cut(back) => {
       number = max(@script.numbered.size - back, 0)
       told = @command(:cut(number))
-      aired = if told[0] is :notice(:cut(_, dump)) { dump.aired } else { none }
+      aired = if told[0] is :notice(:cut(_, removal)) { removal.aired } else { none }
       expect aired == @script.cut(number)
     }
     :dump_last(seconds) => {
-      [:notice(:dumped(dump)), ..] = @command(:dump_last(seconds)) else panic("it wasn't reported")
-      expect dump.aired == @script.dump_last(seconds)
+      [:notice(:dumped(removal)), ..] =
+        @command(:dump_last(seconds)) else panic("it wasn't reported")
+      expect removal.aired == @script.dump_last(seconds)
     }
     :dump => {
-      [:notice(:dumped(dump)), ..] = @command(:dump) else panic("the dump wasn't reported")
-      expect dump.aired == @script.dump()
+      [:notice(:dumped(removal)), ..] = @command(:dump) else panic("the dump wasn't reported")
+      expect removal.aired == @script.dump()
     }
     :resume => {
       expect @is_accepted(:resume) == (@script.mute is not :open)
@@ -549,7 +550,7 @@ test "a hold-up neither splits a remark, nor lets the rest of a dumped one out" 
   for _ in 0..delay { studio.tick() }
   aired = max(dump_at - delay, 0)
   expect studio.messages(producer)[0]
-    == :notice(:dumped(delay_line.Dump { removed: dump_at - aired, aired }))
+    == :notice(:dumped(delay_line.Removal { removed: dump_at - aired, aired }))
   expect studio.messages(transmitter).count(message => message == :sound(samples.frame(6000)))
     == aired
 }
