@@ -162,7 +162,7 @@ pub fn DelayLine.held_phrases(self) -> List<HeldPhrase> {
 
 // Takes in what's being said now, and returns what goes on air now.
 pub fn DelayLine.tick(edit self, frame: Frame, heard: Heard) -> Frame {
-  spec is_silenced = heard.is_dumped or old @stays_muted()
+  spec is_silenced = heard.must_mute or old @stays_muted()
   spec incoming = if is_silenced { sound.silence } else { frame }
   spec spoken = if old @intake is :closed { Heard {} } else { heard }
   spec is_pause = not spoken.is_speech and not old @transcript.is_in_phrase()
@@ -213,7 +213,7 @@ pub fn DelayLine.tick(edit self, frame: Frame, heard: Heard) -> Frame {
   }
 
   if @intake is :muting and not @finder.is_in_phrase() { @intake = :open }
-  if @intake is :open and heard.is_dumped { @intake = :muting }
+  if @intake is :open and heard.must_mute { @intake = :muting }
   prove (@intake is not :open) == is_silenced
   @now += 1
   @transcript = proof_only(@transcript.after_tick(spoken, is_muted: is_silenced))
@@ -476,7 +476,7 @@ spec fn target_delay(full_delay: Int, ticks_to_news: Size?) -> Int {
 }
 
 // Unless the news is scheduled, 300 ms of quiet and then as much again as the delay is short always
-// bring the margin back, whichever of its frames are dumped. Nothing calls this: it's here to be
+// bring the margin back, whichever of its frames are muted. Nothing calls this: it's here to be
 // proved.
 pub fn quiet_restores_margin(edit line: DelayLine, quiet: [(Frame, Bool)]) -> Bool {
   claim result
@@ -485,12 +485,12 @@ pub fn quiet_restores_margin(edit line: DelayLine, quiet: [(Frame, Bool)]) -> Bo
     return true
   }
 
-  for done, (frame, is_dumped) in quiet {
+  for done, (frame, must_mute) in quiet {
     invariant line.ticks_to_news() is none and line.full_delay == old line.full_delay
     invariant line.finder.ticks_to_pause() <= max(15 - done, 0)
     invariant line.delay() >= min(old line.delay() + max(done - 15, 0), line.full_delay)
 
-    _ = line.tick(frame, Heard { is_dumped })
+    _ = line.tick(frame, Heard { must_mute })
   }
 
   line.has_margin()
@@ -499,7 +499,7 @@ pub fn quiet_restores_margin(edit line: DelayLine, quiet: [(Frame, Bool)]) -> Bo
 // The sound that's held, from the next frame to air.
 pub spec fn DelayLine.frames(self) -> [Frame] { @held.items().map(slot => slot.frame) }
 
-// Whether the next frame to come in is replaced by silence, even if it isn't dumped itself.
+// Whether the next frame to come in is replaced by silence, even if no dump covers it.
 pub spec fn DelayLine.stays_muted(self) -> Bool {
   match @intake {
     :open => false

@@ -67,7 +67,7 @@ test "a phrase that was in transit at a dump is muted to its end" {
   var line = DelayLine(350)
   _ = line.dump()
   for sample in [0, 0, 1000] {
-    _ = line.tick(frame(sample), Heard { is_speech: sample > 0, is_dumped: true })
+    _ = line.tick(frame(sample), Heard { is_speech: sample > 0, must_mute: true })
   }
 
   aired = line.play(speech(1001, 9) + quiet(15) + speech(2000, 5))

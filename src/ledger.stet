@@ -5,14 +5,15 @@ must only panic explicitly
 import ./clients { ClientId }
 import ./microphone { max_stall }
 
-// When a frame was said. It's `off_air` if that was on hold or before a resume.
-pub type Said = off_air | before_dump | now
+// What's to be done with a frame. It's discarded if it was said on hold or before a resume, and
+// muted if it was said before a dump.
+pub type Verdict = discard | mute | pass
 
 data Account {
-  paid_until: Size,   // the last tick for which the speaker owes nothing
-  stall: Size = 0,    // the ticks since their last frame, apart from hold-ups
-  off_air: Size = 0,  // how many of their next frames were said off air
-  dumped: Size = 0,   // how many of them were said before a dump
+  paid_until: Size,      // the last tick for which the speaker owes nothing
+  stall: Size = 0,       // the ticks since their last frame, apart from hold-ups
+  to_discard: Size = 0,  // how many of their next frames were said off air
+  to_mute: Size = 0,     // how many of them were said before a dump
 }
 
 // Even a speaker who is on time sees one tick pass between two frames.
@@ -28,9 +29,9 @@ pub fn Ledger.new() -> Ledger { Ledger {} }
 
 pub fn Ledger.note_time(edit self, ticks_due: Size) { @now = max(@now, ticks_due) }
 
-pub fn Ledger.note_frame(edit self, speaker: ClientId) -> Said {
-  claim (result is :off_air) == (old @off_air_of(speaker) > 0)
-  claim result is :off_air or (result is :before_dump) == (old @dumped_of(speaker) > 0)
+pub fn Ledger.note_frame(edit self, speaker: ClientId) -> Verdict {
+  claim (result is :discard) == (old @to_discard(speaker) > 0)
+  claim result is :discard or (result is :mute) == (old @to_mute(speaker) > 0)
   claim @has_counted_frame(old self, speaker)
 
   before = @accounts.get(speaker) else Account { paid_until: @now }
@@ -39,11 +40,11 @@ pub fn Ledger.note_frame(edit self, speaker: ClientId) -> Said {
   is_behind = @now - @ticks_run > 1
   @accounts[speaker] = Account {
     paid_until: if is_behind { min(before.paid_until + 1, @now) } else { @now },
-    off_air: max(before.off_air - 1, 0),
-    dumped: max(before.dumped - 1, 0),
+    to_discard: max(before.to_discard - 1, 0),
+    to_mute: max(before.to_mute - 1, 0),
   }
 
-  if before.off_air > 0 { :off_air } else if before.dumped > 0 { :before_dump } else { :now }
+  if before.to_discard > 0 { :discard } else if before.to_mute > 0 { :mute } else { :pass }
 }
 
 pub fn Ledger.note_tick(edit self, was_held_up: Bool) {
@@ -59,17 +60,17 @@ pub fn Ledger.note_tick(edit self, was_held_up: Bool) {
 // Nobody is to hear the frames that the speaker owes now.
 pub fn Ledger.discard_owed(edit self, speaker: ClientId?) {
   edit account = @accounts.get(speaker else return) else return
-  account.off_air = max(account.off_air, account.owed(@now))
-  account.dumped = 0
+  account.to_discard = max(account.to_discard, account.owed(@now))
+  account.to_mute = 0
 }
 
-pub fn Ledger.dump_owed(edit self, speaker: ClientId?) {
+pub fn Ledger.mute_owed(edit self, speaker: ClientId?) {
   edit account = @accounts.get(speaker else return) else return
-  account.dumped = max(account.dumped, account.owed(@now))
+  account.to_mute = max(account.to_mute, account.owed(@now))
 }
 
-pub fn Ledger.awaits_dumped(self, speaker: ClientId?) -> Bool {
-  speaker is some(id) and @accounts.get(id) is some(account) and account.dumped > 0
+pub fn Ledger.awaits_frames_to_mute(self, speaker: ClientId?) -> Bool {
+  speaker is some(id) and @accounts.get(id) is some(account) and account.to_mute > 0
 }
 
 // The ticks since the speaker's last frame, if that's more than one.
@@ -79,20 +80,18 @@ pub spec fn Ledger.owed_by(self, speaker: ClientId?) -> Int {
   if ticks >= 2 { ticks } else { 0 }
 }
 
-pub spec fn Ledger.off_air_of(self, speaker: ClientId?) -> Int {
-  @account_of(speaker)?.off_air else 0
+pub spec fn Ledger.to_discard(self, speaker: ClientId?) -> Int {
+  @account_of(speaker)?.to_discard else 0
 }
 
-pub spec fn Ledger.dumped_of(self, speaker: ClientId?) -> Int {
-  @account_of(speaker)?.dumped else 0
-}
+pub spec fn Ledger.to_mute(self, speaker: ClientId?) -> Int { @account_of(speaker)?.to_mute else 0 }
 
 spec fn Ledger.account_of(self, speaker: ClientId?) -> Account? { @accounts.get(try speaker) }
 
 // The frame is one of those to be discarded or muted, if any were, and nobody else's count changes.
 pub spec fn Ledger.has_counted_frame(self, before: Ledger, speaker: ClientId) -> Bool {
-  @off_air_of(speaker) == max(before.off_air_of(speaker) - 1, 0)
-    and @dumped_of(speaker) == max(before.dumped_of(speaker) - 1, 0)
+  @to_discard(speaker) == max(before.to_discard(speaker) - 1, 0)
+    and @to_mute(speaker) == max(before.to_mute(speaker) - 1, 0)
     and @account_of(speaker)?.stall == 0
     and every other: ClientId {
       other == speaker or @account_of(other) == before.account_of(other)
@@ -114,8 +113,8 @@ pub spec fn Ledger.outlasts_tick(self, speaker: ClientId?, was_held_up: Bool) ->
   @account_of(speaker) is some(account) and (was_held_up or account.stall <= 150)
 }
 
-pub spec fn Ledger.will_await_dumped(self, speaker: ClientId?, was_held_up: Bool) -> Bool {
-  @dumped_of(speaker) > 0 and @outlasts_tick(speaker, was_held_up)
+pub spec fn Ledger.will_await_frames_to_mute(self, speaker: ClientId?, was_held_up: Bool) -> Bool {
+  @to_mute(speaker) > 0 and @outlasts_tick(speaker, was_held_up)
 }
 
 // Everyone owes what they did, and no fewer of their frames are to be discarded. More are only if
@@ -123,16 +122,16 @@ pub spec fn Ledger.will_await_dumped(self, speaker: ClientId?, was_held_up: Bool
 pub spec fn Ledger.keeps_debts_of(self, before: Ledger) -> Bool {
   every id: ClientId {
     @owed_by(id) == before.owed_by(id)
-      and before.off_air_of(id) <= @off_air_of(id) <= max(before.off_air_of(id), @owed_by(id))
+      and before.to_discard(id) <= @to_discard(id) <= max(before.to_discard(id), @owed_by(id))
   }
 }
 
 // All that the speaker owes will be discarded.
 pub spec fn Ledger.discards_owed(self, speaker: ClientId?) -> Bool {
-  @off_air_of(speaker) >= @owed_by(speaker)
+  @to_discard(speaker) >= @owed_by(speaker)
 }
 
 // All that the speaker owes will be muted, and no more than that, unless it was to be already.
-pub spec fn Ledger.has_dumped_owed(self, before: Ledger, speaker: ClientId?) -> Bool {
-  @dumped_of(speaker) == max(before.dumped_of(speaker), before.owed_by(speaker))
+pub spec fn Ledger.has_muted_owed(self, before: Ledger, speaker: ClientId?) -> Bool {
+  @to_mute(speaker) == max(before.to_mute(speaker), before.owed_by(speaker))
 }

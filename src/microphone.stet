@@ -17,23 +17,23 @@ const standing_backlog = 3
 const full_patience = sound.ticks_per_second
 
 // A frame `precedes_lost_words` if there was no room for speech that came just after it.
-pub data Received { frame: Frame, precedes_lost_words: Bool = false, is_dumped: Bool = false }
+pub data Received { frame: Frame, precedes_lost_words: Bool = false, must_mute: Bool = false }
 
 fn Received.is_quiet(self, speech_level: Level) -> Bool {
   not sound.is_speech(@frame, speech_level) and not @precedes_lost_words
 }
 
 // The speaker's own phrase, as it was sent. The delay line can't follow one whose words were lost.
-data OwnPhrase { quiet_frames: GapLength = max_gap, is_dumped: Bool = false }
+data OwnPhrase { quiet_frames: GapLength = max_gap, must_mute: Bool = false }
 
-fn OwnPhrase.dump(edit self) { @is_dumped = @quiet_frames < max_gap }
+fn OwnPhrase.mute(edit self) { @must_mute = @quiet_frames < max_gap }
 
-// Returns whether the frame is dumped.
+// Returns whether the frame must be muted.
 fn OwnPhrase.add(edit self, is_word: Bool, precedes_dump: Bool) -> Bool {
-  is_dumped = @is_dumped or precedes_dump
+  must_mute = @must_mute or precedes_dump
   @quiet_frames = if is_word { 0 } else { min(@quiet_frames + 1, max_gap) }
-  if is_dumped { @dump() }
-  is_dumped
+  if must_mute { @mute() }
+  must_mute
 }
 
 pub type Microphone {
@@ -61,13 +61,13 @@ pub fn Microphone.add(
   @last_sender = sender
   @missed_ticks = 0
   is_word = sound.is_speech(frame, speech_level)
-  is_dumped = @phrase.add(is_word, precedes_dump)
+  must_mute = @phrase.add(is_word, precedes_dump)
   if @waiting.size >= max_waiting {
     if is_word { @waiting[@waiting.size - 1].precedes_lost_words = true }
     return false
   }
 
-  @waiting.push_back(Received { frame, is_dumped })
+  @waiting.push_back(Received { frame, must_mute })
   true
 }
 
@@ -104,11 +104,11 @@ pub fn Microphone.next_frame(
     return next
   }
 
-  is_dumped = if @is_missing(speaker) { @phrase.is_dumped } else { @phrase.add(false, false) }
+  must_mute = if @is_missing(speaker) { @phrase.must_mute } else { @phrase.add(false, false) }
 
   // A hold-up of the relay isn't the speaker's stall, though their network may stall because of it.
   if not was_held_up and @missed_ticks < max_stall { @missed_ticks += 1 }
-  Received { frame: sound.silence, is_dumped }
+  Received { frame: sound.silence, must_mute }
 }
 
 // The backlog that catching up could leave now. It skips only the frames of a pause, after the
@@ -135,11 +135,11 @@ pub fn Microphone.clear(edit self) {
 
 // Marks what's waiting, and whatever is still to come of the speaker's phrase. It's the delay line
 // that mutes them.
-pub fn Microphone.dump(edit self) {
-  claim @is_dumped(old self) and @waits_as(old self)
+pub fn Microphone.mute(edit self) {
+  claim @has_muted_all_of(old self) and @waits_as(old self)
 
-  for edit received in @waiting { received.is_dumped = true }
-  @phrase.dump()
+  for edit received in @waiting { received.must_mute = true }
+  @phrase.mute()
 }
 
 pub spec fn Microphone.frames(self) -> [Received] { @waiting.items() }
@@ -157,14 +157,14 @@ pub spec fn Microphone.has_received(
   frames = before.frames()
   last = frames.size - 1
   is_word = sound.is_speech(frame, speech_level)
-  is_dumped = precedes_dump or before.phrase.is_dumped
+  must_mute = precedes_dump or before.phrase.must_mute
   @last_sender == sender
     and @missed_ticks == 0
     and @quiet_taken == before.quiet_taken
-    and @phrase.goes_on_from(before.phrase, is_word, is_dumped)
+    and @phrase.goes_on_from(before.phrase, is_word, must_mute)
     and @frames()
       == if frames.size < 25 {
-        frames + [Received { frame, is_dumped }]
+        frames + [Received { frame, must_mute }]
       } else if is_word {
         frames[..last] + [Received { ..frames[last], precedes_lost_words: true }]
       } else {
@@ -172,16 +172,16 @@ pub spec fn Microphone.has_received(
       }
 }
 
-// After a dumped frame, the next is dumped too, unless 300 ms have passed without a word.
-spec fn OwnPhrase.goes_on_from(self, before: OwnPhrase, is_word: Bool, is_dumped: Bool) -> Bool {
+// After a frame that must be muted, so must the next, unless 300 ms have passed without a word.
+spec fn OwnPhrase.goes_on_from(self, before: OwnPhrase, is_word: Bool, must_mute: Bool) -> Bool {
   @quiet_frames == (if is_word { 0 } else { min(before.quiet_frames + 1, 15) })
-    and @is_dumped == (is_dumped and @quiet_frames < 15)
+    and @must_mute == (must_mute and @quiet_frames < 15)
 }
 
 // A tick changes the speaker's phrase only if silence stands in for one who isn't being waited for.
 pub spec fn Microphone.has_kept_phrase(self, before: Microphone, speaker: ClientId?) -> Bool {
   if before.frames() == [] and not before.is_waiting_for(speaker) {
-    @phrase.goes_on_from(before.phrase, false, before.phrase.is_dumped)
+    @phrase.goes_on_from(before.phrase, false, before.phrase.must_mute)
   } else {
     @phrase == before.phrase
   }
@@ -231,17 +231,18 @@ spec fn has_no_word(received: Received, speech_level: Level) -> Bool {
 // The last frame to have left.
 pub spec fn Microphone.taken_since(self, before: Microphone) -> Received {
   before.frames().get(before.frames().size - @frames().size - 1)
-    else Received { frame: sound.silence, is_dumped: before.phrase.is_dumped }
+    else Received { frame: sound.silence, must_mute: before.phrase.must_mute }
 }
 
-// All that's waiting is dumped, and so is the rest of the speaker's phrase, if it's under way.
-pub spec fn Microphone.is_dumped(self, before: Microphone) -> Bool {
+// All that's waiting must be muted, and so must the rest of the speaker's phrase, if it's under
+// way.
+pub spec fn Microphone.has_muted_all_of(self, before: Microphone) -> Bool {
   @frames().size == before.frames().size
     and (every i, received in before.frames() {
-      @frames()[i] == Received { ..received, is_dumped: true }
+      @frames()[i] == Received { ..received, must_mute: true }
     })
-    and @phrase == OwnPhrase { ..before.phrase, is_dumped: before.phrase.quiet_frames < 15 }
+    and @phrase == OwnPhrase { ..before.phrase, must_mute: before.phrase.quiet_frames < 15 }
 }
 
-// Nothing is waiting, and nothing that's to come is dumped.
-pub spec fn Microphone.is_clear(self) -> Bool { @frames() == [] and not @phrase.is_dumped }
+// Nothing is waiting, and nothing that's to come must be muted.
+pub spec fn Microphone.is_clear(self) -> Bool { @frames() == [] and not @phrase.must_mute }

@@ -12,14 +12,14 @@ pub type Part = speech(phrase: Size) | gap | pause
 
 // What the microphones gave at one tick, besides the sound. A tick `is_missing` if a speaker's
 // frame hasn't come, and so may have been speech. It `precedes_lost_words` if a microphone had no
-// room for speech that came just after its frame. It `is_dumped` if a frame in it is, or if one
-// that's still to come is. `is_speech` is about the mix, and the last two are about each speaker's
-// own frame.
+// room for speech that came just after its frame. It `must_mute` if a dump covers a frame in it,
+// or one that's still to come. `is_speech` is about the mix, and the last two are about each
+// speaker's own frame.
 pub data Heard {
   is_speech: Bool = false,
   is_missing: Bool = false,
   precedes_lost_words: Bool = false,
-  is_dumped: Bool = false,
+  must_mute: Bool = false,
   has_host_speech: Bool = false,
   has_caller_speech: Bool = false,
 }

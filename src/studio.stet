@@ -45,7 +45,7 @@ pub type Studio {
   claim if @lined_up is some(id) { @callers.has(id) and @caller_on_air != id }
 
   // Frames enter a microphone only when they're heard, and leave only at a tick or a resume. Only a
-  // dump adds to those that are dumped.
+  // dump adds to those that must be muted.
   claim every method except [
     hear,
     tick,
@@ -53,7 +53,7 @@ pub type Studio {
     carry_out,
     dump,
     dump_last,
-    dump_in_transit,
+    mute_in_transit,
     resume,
   ] { @has_in_transit_of(old self) }
 
@@ -126,7 +126,7 @@ pub type Studio {
     take_lined_up,
     dump,
     dump_last,
-    dump_in_transit,
+    mute_in_transit,
     resume,
   ] { identical(@ledger, old @ledger) }
 
@@ -195,8 +195,8 @@ pub fn Studio.leave(edit self, id: ClientId) {
 // The other speaker hears a frame at once, and only if it's also on its way to the air. So one who
 // sends too fast can't flood the other.
 pub fn Studio.hear(edit self, speaker: ClientId, frame: Frame) {
-  spec is_discarded = old @ledger.off_air_of(speaker) > 0
-  spec is_dumped = old @ledger.dumped_of(speaker) > 0
+  spec is_discarded = old @ledger.to_discard(speaker) > 0
+  spec must_mute = old @ledger.to_mute(speaker) > 0
   spec is_host = old @host == speaker and not is_discarded
   spec is_caller = old @caller_on_air == speaker and not is_discarded
   spec from_host = is_host and old @host_microphone.backlog() < 25
@@ -213,7 +213,7 @@ pub fn Studio.hear(edit self, speaker: ClientId, frame: Frame) {
   // A speaker's frame goes to their microphone and to the other speaker, unless they're half a
   // second ahead. It goes to nobody else.
   claim if is_host {
-    @host_microphone.has_received(old @host_microphone, speaker, frame, @speech_level, is_dumped)
+    @host_microphone.has_received(old @host_microphone, speaker, frame, @speech_level, must_mute)
   } else {
     identical(@host_microphone, old @host_microphone)
   }
@@ -224,7 +224,7 @@ pub fn Studio.hear(edit self, speaker: ClientId, frame: Frame) {
       speaker,
       frame,
       @speech_level,
-      is_dumped,
+      must_mute,
     )
   } else {
     identical(@caller_microphone, old @caller_microphone)
@@ -239,11 +239,11 @@ pub fn Studio.hear(edit self, speaker: ClientId, frame: Frame) {
   }
 
   if @host != speaker and not @callers.has(speaker) { return }
-  said = @ledger.note_frame(speaker)
-  if said is :off_air or (@host != speaker and @caller_on_air != speaker) { return }
+  verdict = @ledger.note_frame(speaker)
+  if verdict is :discard or (@host != speaker and @caller_on_air != speaker) { return }
 
   edit microphone = if @host == speaker { @host_microphone } else { @caller_microphone }
-  if not microphone.add(speaker, frame, @speech_level, said is :before_dump) { return }
+  if not microphone.add(speaker, frame, @speech_level, verdict is :mute) { return }
   listener = if @host == speaker { @caller_on_air } else { @host }
   if listener is some(id) { @clients.send(id, :sound(frame)) }
 }
@@ -288,22 +288,22 @@ pub fn Studio.tick(edit self, was_held_up: Bool) {
         or old @caller_microphone.is_waiting_for(@caller_on_air))
   }
 
-  // It's muted if either frame was dumped, or if one that was owed at a dump has yet to come.
+  // It's muted if either frame must be, or if one that was owed at a dump has yet to come.
   claim @host_microphone.has_kept_phrase(old @host_microphone, old @host)
   claim @caller_microphone.has_kept_phrase(old @caller_microphone, old @caller_on_air)
   claim @line.was_last_tick_muted()
     == (old @line.stays_muted()
-      or @host_microphone.taken_since(old @host_microphone).is_dumped
-      or @caller_microphone.taken_since(old @caller_microphone).is_dumped
-      or old @ledger.will_await_dumped(@host, was_held_up)
-      or old @ledger.will_await_dumped(@caller_on_air, was_held_up))
+      or @host_microphone.taken_since(old @host_microphone).must_mute
+      or @caller_microphone.taken_since(old @caller_microphone).must_mute
+      or old @ledger.will_await_frames_to_mute(@host, was_held_up)
+      or old @ledger.will_await_frames_to_mute(@caller_on_air, was_held_up))
 
   // No speaker is let off until they're over 3 s late.
   claim every id: ClientId {
     if old @ledger.outlasts_tick(id, was_held_up) {
-      @ledger.off_air_of(id) >= old @ledger.off_air_of(id)
+      @ledger.to_discard(id) >= old @ledger.to_discard(id)
         and @ledger.owed_by(id) >= old @ledger.owed_by(id)
-        and (id == old @lined_up or @ledger.dumped_of(id) == old @ledger.dumped_of(id))
+        and (id == old @lined_up or @ledger.to_mute(id) == old @ledger.to_mute(id))
     }
   }
 
@@ -341,7 +341,7 @@ pub fn Studio.tick(edit self, was_held_up: Bool) {
     is_speech: sound.is_speech(live, @speech_level) or (was_held_up and @line.is_in_phrase()),
     is_missing,
     precedes_lost_words: host.precedes_lost_words or caller.precedes_lost_words,
-    is_dumped: host.is_dumped or caller.is_dumped or @awaits_dumped_frames(),
+    must_mute: host.must_mute or caller.must_mute or @awaits_frames_to_mute(),
     has_host_speech: sound.is_speech(host.frame, @speech_level),
     has_caller_speech: sound.is_speech(caller.frame, @speech_level),
   }
@@ -354,8 +354,8 @@ pub fn Studio.tick(edit self, was_held_up: Bool) {
   @take_lined_up()
 }
 
-fn Studio.awaits_dumped_frames(self) -> Bool {
-  @ledger.awaits_dumped(@host) or @ledger.awaits_dumped(@caller_on_air)
+fn Studio.awaits_frames_to_mute(self) -> Bool {
+  @ledger.awaits_frames_to_mute(@host) or @ledger.awaits_frames_to_mute(@caller_on_air)
 }
 
 fn Studio.end_show(edit self) {
@@ -391,7 +391,7 @@ pub fn Studio.obey(edit self, producer: ClientId, command: Command?) {
 
   // A dump covers all that's waiting or owed, and a resume discards it. A cut leaves it.
   claim if is_producer and command is some(:dump | :dump_last(_)) {
-    @has_dumped_in_transit(old self)
+    @has_muted_in_transit(old self)
   } else if is_producer and command == :resume and old @line.is_muted() {
     @has_resumed()
   } else if is_producer and command is some(:cut(number)) and old @line.knows_phrase(number) {
@@ -449,7 +449,7 @@ pub fn Studio.obey(edit self, producer: ClientId, command: Command?) {
 
 fn Studio.carry_out(edit self, producer: ClientId, command: Command?) fails Refusal {
   proved require @clients.role_of(producer) == :producer
-  claim if command is some(:dump | :dump_last(_)) { succeeds and @has_dumped_in_transit(old self) }
+  claim if command is some(:dump | :dump_last(_)) { succeeds and @has_muted_in_transit(old self) }
   claim if command == :resume and old @line.is_muted() { succeeds and @has_resumed() }
   claim @line.is_closed() == (old @line.is_closed() and command != :resume)
 
@@ -496,12 +496,8 @@ fn Studio.line_up(edit self, id: ClientId) fails Refusal {
 fn Studio.take_lined_up(edit self) {
   claim @has_moved_on(old @caller_on_air, old @lined_up)
   claim every id: ClientId {
-    @ledger.dumped_of(id)
-      == if @caller_on_air == id and old @caller_on_air != id {
-        0
-      } else {
-        old @ledger.dumped_of(id)
-      }
+    @ledger.to_mute(id)
+      == if @caller_on_air == id and old @caller_on_air != id { 0 } else { old @ledger.to_mute(id) }
   }
 
   if @lined_up is some(id) and not @line.is_closed() {
@@ -536,31 +532,31 @@ fn Studio.cut(edit self, number: PhraseNumber) fails Refusal {
 
 fn Studio.dump(edit self) {
   claim @has_dumped(old self)
-  claim @has_dumped_in_transit(old self)
+  claim @has_muted_in_transit(old self)
 
   removal = @line.dump()
-  @dump_in_transit()
+  @mute_in_transit()
   @announce(:dumped(removal))
 }
 
 fn Studio.dump_last(edit self, seconds: DumpSeconds) {
   claim @has_dumped_last(old self, seconds)
-  claim @has_dumped_in_transit(old self)
+  claim @has_muted_in_transit(old self)
 
   removal = @line.dump_last(seconds * sound.ticks_per_second)
-  @dump_in_transit()
+  @mute_in_transit()
   @announce(:dumped(removal))
 }
 
-// Dumps all that has been said and has yet to reach the delay line. A cut doesn't, since that may
+// Mutes all that has been said and has yet to reach the delay line. A cut doesn't, since that may
 // begin the next phrase.
-fn Studio.dump_in_transit(edit self) {
-  claim @has_dumped_in_transit(old self) and identical(@clients, old @clients)
+fn Studio.mute_in_transit(edit self) {
+  claim @has_muted_in_transit(old self) and identical(@clients, old @clients)
 
-  @host_microphone.dump()
-  @caller_microphone.dump()
-  @ledger.dump_owed(@host)
-  @ledger.dump_owed(@caller_on_air)
+  @host_microphone.mute()
+  @caller_microphone.mute()
+  @ledger.mute_owed(@host)
+  @ledger.mute_owed(@caller_on_air)
 }
 
 fn Studio.resume(edit self) fails Refusal {
@@ -629,15 +625,15 @@ pub fn Studio.take_output(edit self, id: ClientId) -> Outbox {
 spec fn Studio.has_in_transit_of(self, before: Studio) -> Bool {
   identical(@host_microphone, before.host_microphone)
     and identical(@caller_microphone, before.caller_microphone)
-    and @ledger.dumped_of(before.host) == before.ledger.dumped_of(before.host)
-    and @ledger.dumped_of(before.caller_on_air) == before.ledger.dumped_of(before.caller_on_air)
+    and @ledger.to_mute(before.host) == before.ledger.to_mute(before.host)
+    and @ledger.to_mute(before.caller_on_air) == before.ledger.to_mute(before.caller_on_air)
 }
 
-spec fn Studio.has_dumped_in_transit(self, before: Studio) -> Bool {
-  @host_microphone.is_dumped(before.host_microphone)
-    and @caller_microphone.is_dumped(before.caller_microphone)
-    and @ledger.has_dumped_owed(before.ledger, before.host)
-    and @ledger.has_dumped_owed(before.ledger, before.caller_on_air)
+spec fn Studio.has_muted_in_transit(self, before: Studio) -> Bool {
+  @host_microphone.has_muted_all_of(before.host_microphone)
+    and @caller_microphone.has_muted_all_of(before.caller_microphone)
+    and @ledger.has_muted_owed(before.ledger, before.host)
+    and @ledger.has_muted_owed(before.ledger, before.caller_on_air)
 }
 
 spec fn Studio.has_resumed(self) -> Bool {
@@ -646,7 +642,7 @@ spec fn Studio.has_resumed(self) -> Bool {
     and @caller_microphone.is_clear()
     and @ledger.discards_owed(@host)
     and @ledger.discards_owed(@caller_on_air)
-    and @ledger.dumped_of(@host) + @ledger.dumped_of(@caller_on_air) == 0
+    and @ledger.to_mute(@host) + @ledger.to_mute(@caller_on_air) == 0
 }
 
 spec fn Studio.is_in_time(self, seconds_to_news: Int) -> Bool {
