@@ -3,7 +3,7 @@ import cli
 import net
 import tasks
 import server/listener
-import ./phrases
+import ./quiet_count
 import ./schedule { Schedule }
 import ./session
 import ./sound
@@ -41,7 +41,7 @@ fn main() {
 }
 
 // A shorter hold-up loses no sound, and can't pass for a pause.
-const long_hold_up = sound.tick * phrases.max_gap
+const long_hold_up = sound.tick * quiet_count.max_gap
 
 fn run_clock(schedule: Schedule) {
   var ran_at = schedule.start, held_up_until = ran_at, due = ran_at + sound.tick

@@ -1,8 +1,9 @@
 // Frames cross the network unevenly, so each speaker's wait here to be taken one per tick.
 must only panic explicitly
 
+import ./catch_up { CatchUp }
 import ./clients { ClientId }
-import ./phrases { GapLength, max_gap }
+import ./own_phrase { OwnPhrase }
 import ./sound { Frame, Level }
 
 const max_waiting = sound.ticks_per_second / 2
@@ -12,37 +13,19 @@ pub const max_stall = 3 * sound.ticks_per_second
 
 type StallLength = Int where 0 <= it <= max_stall
 
-// A backlog that hasn't gone under this many frames for a second isn't needed to even out jitter.
-const standing_backlog = 3
-const full_patience = sound.ticks_per_second
-
 // A frame `precedes_lost_words` if there was no room for speech that came just after it.
 pub data Received { frame: Frame, precedes_lost_words: Bool = false, must_mute: Bool = false }
 
-fn Received.is_quiet(self, speech_level: Level) -> Bool {
+pub fn Received.is_quiet(self, speech_level: Level) -> Bool {
   not sound.is_speech(@frame, speech_level) and not @precedes_lost_words
-}
-
-// The speaker's own phrase, as it was sent. The delay line can't follow one whose words were lost.
-data OwnPhrase { quiet_frames: GapLength = max_gap, must_mute: Bool = false }
-
-fn OwnPhrase.mute(edit self) { @must_mute = @quiet_frames < max_gap }
-
-// Returns whether the frame must be muted.
-fn OwnPhrase.add(edit self, is_word: Bool, precedes_dump: Bool) -> Bool {
-  must_mute = @must_mute or precedes_dump
-  @quiet_frames = if is_word { 0 } else { min(@quiet_frames + 1, max_gap) }
-  if must_mute { @mute() }
-  must_mute
 }
 
 pub type Microphone {
   waiting: Deque<Received> = Deque(),
-  patience: Size = full_patience,
-  quiet_taken: GapLength = max_gap,  // how many frames have left since the last word
+  catch_up: CatchUp = CatchUp(),
   last_sender: ClientId? = none,
   missed_ticks: StallLength = 0,  // since that speaker last sent a frame
-  phrase: OwnPhrase = OwnPhrase {},
+  phrase: OwnPhrase = OwnPhrase(),
 }
 
 pub fn Microphone.new() -> Microphone { Microphone {} }
@@ -53,8 +36,8 @@ pub fn Microphone.add(
   sender: ClientId,
   frame: Frame,
   speech_level: Level,
-  precedes_dump: Bool = false,
-) -> ignorable Bool {
+  precedes_dump: Bool,
+) -> Bool {
   claim result == (old @backlog() < 25)
   claim @has_received(old self, sender, frame, speech_level, precedes_dump)
 
@@ -81,15 +64,14 @@ pub fn Microphone.is_missing(self, speaker: ClientId?) -> Bool {
     and @missed_ticks < max_stall
 }
 
-// Silence stands in for a frame that hasn't come. A speaker who stays behind, after a stall or
-// because their clock is fast, first catches up as far as a backlog of `target_backlog`, if they
-// can.
+// Silence stands in for a frame that hasn't come. A speaker who is behind first catches up as far
+// as `target_backlog`, if they can.
 pub fn Microphone.next_frame(
   edit self,
   speaker: ClientId?,
   speech_level: Level,
   was_held_up: Bool,
-  target_backlog: Size = 0,
+  target_backlog: Size,
 ) -> Received {
   claim @follows(old self, speech_level) and result == @taken_since(old self)
   claim @has_counted_tick(old self, was_held_up)
@@ -97,10 +79,10 @@ pub fn Microphone.next_frame(
 
   skipped = @waiting.size - min(max(@least_backlog(speech_level), target_backlog), @waiting.size)
   for _ in 0..skipped { @waiting.pop_front() }
-  @patience = if @waiting.size < standing_backlog { full_patience } else { max(@patience - 1, 0) }
+  @catch_up.note_backlog(@waiting.size)
 
   if @waiting.pop_front() is some(next) {
-    @quiet_taken = if next.is_quiet(speech_level) { min(@quiet_taken + 1, max_gap) } else { 0 }
+    @catch_up.note_taken(next, speech_level)
     return next
   }
 
@@ -111,26 +93,16 @@ pub fn Microphone.next_frame(
   Received { frame: sound.silence, must_mute }
 }
 
-// The backlog that catching up could leave now. It skips only the frames of a pause, after the
-// 300 ms that end the speaker's phrase.
+// The backlog that catching up could leave now.
 pub fn Microphone.least_backlog(self, speech_level: Level) -> Size {
-  claim result == @backlog() or (@quiet_taken == 15 and 0 < result < @backlog())
-  claim every i in 0..@backlog() - result { has_no_word(@frames()[i], speech_level) }
-
-  if @patience > 0 or @quiet_taken < max_gap { return @waiting.size }
-  var left = @waiting.size
-  while left >= standing_backlog and @waiting[@waiting.size - left].is_quiet(speech_level) {
-    left -= 1
-  }
-
-  left
+  @catch_up.least_backlog(@waiting, speech_level)
 }
 
 pub fn Microphone.backlog(self) -> Size { @waiting.size }
 
 pub fn Microphone.clear(edit self) {
   @waiting.clear()
-  @phrase = OwnPhrase {}
+  @phrase = OwnPhrase()
 }
 
 // Marks what's waiting, and whatever is still to come of the speaker's phrase. It's the delay line
@@ -139,7 +111,7 @@ pub fn Microphone.mute(edit self) {
   claim @has_muted_all_of(old self) and @waits_as(old self)
 
   for edit received in @waiting { received.must_mute = true }
-  @phrase.mute()
+  @phrase.mute_rest()
 }
 
 pub spec fn Microphone.frames(self) -> [Received] { @waiting.items() }
@@ -160,7 +132,7 @@ pub spec fn Microphone.has_received(
   must_mute = precedes_dump or before.phrase.must_mute
   @last_sender == sender
     and @missed_ticks == 0
-    and @quiet_taken == before.quiet_taken
+    and @catch_up.quiet == before.catch_up.quiet
     and @phrase.goes_on_from(before.phrase, is_word, must_mute)
     and @frames()
       == if frames.size < 25 {
@@ -170,12 +142,6 @@ pub spec fn Microphone.has_received(
       } else {
         frames
       }
-}
-
-// After a frame that must be muted, so must the next, unless 300 ms have passed without a word.
-spec fn OwnPhrase.goes_on_from(self, before: OwnPhrase, is_word: Bool, must_mute: Bool) -> Bool {
-  @quiet_frames == (if is_word { 0 } else { min(before.quiet_frames + 1, 15) })
-    and @must_mute == (must_mute and @quiet_frames < 15)
 }
 
 // A tick changes the speaker's phrase only if silence stands in for one who isn't being waited for.
@@ -208,24 +174,22 @@ pub spec fn Microphone.has_counted_tick(self, before: Microphone, was_held_up: B
 pub spec fn Microphone.follows(self, before: Microphone, speech_level: Level) -> Bool {
   frames = before.frames()
   if frames.size == 0 {
-    return @frames() == [] and @quiet_taken == before.quiet_taken
+    return @frames() == [] and @catch_up.quiet == before.catch_up.quiet
   }
 
   skipped = frames.size - @frames().size - 1
   skipped >= 0
     and @frames() == frames[skipped + 1..]
-    and (skipped == 0 or before.quiet_taken == 15)
-    and (every i in 0..skipped { has_no_word(frames[i], speech_level) })
-    and @quiet_taken
-      == if has_no_word(frames[skipped], speech_level) {
-        min(before.quiet_taken + 1, 15)
-      } else {
-        0
-      }
+    and (skipped == 0 or before.catch_up.quiet.ticks == 15)
+    and (every i in 0..skipped { frames[i].has_no_word(speech_level) })
+    and @catch_up.quiet.has_added(
+      before.catch_up.quiet,
+      not frames[skipped].has_no_word(speech_level),
+    )
 }
 
-spec fn has_no_word(received: Received, speech_level: Level) -> Bool {
-  not sound.is_speech(received.frame, speech_level) and not received.precedes_lost_words
+pub spec fn Received.has_no_word(self, speech_level: Level) -> Bool {
+  not sound.is_speech(@frame, speech_level) and not @precedes_lost_words
 }
 
 // The last frame to have left.
@@ -241,7 +205,7 @@ pub spec fn Microphone.has_muted_all_of(self, before: Microphone) -> Bool {
     and (every i, received in before.frames() {
       @frames()[i] == Received { ..received, must_mute: true }
     })
-    and @phrase == OwnPhrase { ..before.phrase, must_mute: before.phrase.quiet_frames < 15 }
+    and @phrase.has_muted_rest_of(before.phrase)
 }
 
 // Nothing is waiting, and nothing that's to come must be muted.

@@ -2,33 +2,41 @@ import ./samples { frame, quiet, speech }
 
 const speaker = 1
 
+fn Microphone.send(edit self, sample: Int) -> ignorable Bool {
+  @add(speaker, frame(sample), speech_level: 200, precedes_dump: false)
+}
+
+fn Microphone.tick(edit self) -> ignorable Received {
+  @next_frame(speaker, speech_level: 200, was_held_up: false, target_backlog: 0)
+}
+
 fn Microphone.next_samples(edit self, count: Int) -> List<Int> {
-  List.filled_by(count, _ => Int(@next_frame(speaker, 200, false).frame[0]))
+  List.filled_by(count, _ => Int(@tick().frame[0]))
 }
 
 test "a burst comes out one frame at a time, and then there's silence" {
   var microphone = Microphone()
-  for sample in speech(1000, 3) { microphone.add(speaker, frame(sample), 200) }
+  for sample in speech(1000, 3) { microphone.send(sample) }
   expect microphone.next_samples(5) == speech(1000, 3) + quiet(2)
 }
 
 test "a speaker can't get more than half a second ahead" {
   var microphone = Microphone()
-  expect speech(1000, 100).count(sample => microphone.add(speaker, frame(sample), 200)) == 25
+  expect speech(1000, 100).count(sample => microphone.send(sample)) == 25
   expect microphone.next_samples(26) == speech(1000, 25) + quiet(1)
 }
 
 // Sends one frame per tick, and returns what came out meanwhile.
 fn Microphone.stream(edit self, said: [Int]) -> ignorable List<Int> {
   said.map(sample => {
-    @add(speaker, frame(sample), 200)
-    Int(@next_frame(speaker, 200, false).frame[0])
+    @send(sample)
+    Int(@tick().frame[0])
   })
 }
 
 test "a backlog from a stall is worked off in quiet frames, and never in speech" {
   var microphone = Microphone()
-  for sample in speech(1000, 20) { microphone.add(speaker, frame(sample), 200) }
+  for sample in speech(1000, 20) { microphone.send(sample) }
   expect microphone.stream(speech(1020, 500)) == speech(1000, 500)
   expect microphone.stream(quiet(100)) == speech(1500, 20) + quiet(80)
   expect microphone.backlog() == 1
@@ -37,7 +45,7 @@ test "a backlog from a stall is worked off in quiet frames, and never in speech"
 test "regular bursts lose nothing, not even quiet frames" {
   var microphone = Microphone()
   for _ in 0..20 {
-    for sample in 1..=25 { microphone.add(speaker, frame(sample), 200) }
+    for sample in 1..=25 { microphone.send(sample) }
     expect microphone.next_samples(25) == speech(1, 25)
   }
 }
@@ -46,7 +54,7 @@ test "a speaker is missing for three seconds after their last frame, each time t
   var microphone = Microphone()
   expect not microphone.is_missing(speaker) and not microphone.is_missing(none)
   for _ in 0..2 {
-    microphone.add(speaker, frame(0), 200)
+    microphone.send(0)
     expect not microphone.is_missing(speaker)
     _ = microphone.next_samples(150)
     expect microphone.is_missing(speaker)
@@ -60,15 +68,15 @@ test "the frame before a lost word is marked, and isn't skipped to catch up" {
   lost = each(199, 200)
   var microphone = Microphone(), marked = 0
   for _ in 0..each(0..50) {
-    while microphone.backlog() < 25 { microphone.add(speaker, frame(0), 200) }
-    _ = microphone.next_frame(speaker, 200, false)
+    while microphone.backlog() < 25 { microphone.send(0) }
+    microphone.tick()
   }
 
-  while microphone.add(speaker, frame(0), 200) {}
-  expect not microphone.add(speaker, frame(lost), 200)
+  while microphone.send(0) {}
+  expect not microphone.send(lost)
   for _ in 0..30 {
-    if microphone.next_frame(speaker, 200, false).precedes_lost_words { marked += 1 }
-    microphone.add(speaker, frame(0), 200)
+    if microphone.tick().precedes_lost_words { marked += 1 }
+    microphone.send(0)
   }
 
   expect marked == if lost == 200 { 1 } else { 0 }

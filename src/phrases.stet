@@ -1,11 +1,8 @@
 // Finds where phrases begin and end. A phrase is known by the tick of its first frame.
 must only panic explicitly
 
-import ./sound
+import ./quiet_count { QuietCount }
 import ./transcript { Transcript }
-
-// A silence that's shorter than this is a gap between words, and doesn't end the phrase.
-pub const max_gap = 300 / sound.tick_ms
 
 // Each silence begins as a gap, so that shortening a pause can't run two phrases together.
 pub type Part = speech(phrase: Size) | gap | pause
@@ -24,45 +21,43 @@ pub data Heard {
   has_caller_speech: Bool = false,
 }
 
-pub type GapLength = Int where 0 <= it <= max_gap
-
-pub type PhraseFinder { pub readonly start: Size = 0, quiet_ticks: GapLength = max_gap }
+pub type PhraseFinder { pub readonly start: Size = 0, quiet: QuietCount = QuietCount() }
 
 pub fn PhraseFinder.new() -> PhraseFinder { PhraseFinder {} }
 
-pub fn PhraseFinder.is_in_phrase(self) -> Bool { @quiet_ticks < max_gap }
+pub fn PhraseFinder.is_in_phrase(self) -> Bool { @quiet.is_in_phrase() }
 
 // Says which part of the conversation the frame at tick `now` is.
 pub fn PhraseFinder.hear(edit self, now: Size, heard: Heard) -> Part {
   if heard.is_speech {
     if not @is_in_phrase() { @start = now }
-    @quiet_ticks = 0
+    @quiet.add(is_word: true)
     :speech(@start)
-  } else if @quiet_ticks < max_gap {
-    if not heard.is_missing { @quiet_ticks += 1 }
+  } else if @is_in_phrase() {
+    if not heard.is_missing { @quiet.add(is_word: false) }
 
     // Lost words keep a phrase going. They begin none, since nobody heard them.
-    if heard.precedes_lost_words and @is_in_phrase() { @quiet_ticks = 0 }
+    if heard.precedes_lost_words and @is_in_phrase() { @quiet.add(is_word: true) }
     :gap
   } else {
     :pause
   }
 }
 
-pub spec fn PhraseFinder.ticks_to_pause(self) -> Int { max_gap - @quiet_ticks }
+pub spec fn PhraseFinder.ticks_to_pause(self) -> Int { 15 - @quiet.ticks }
 
 // Whether the finder's count and its start are what looking back through the transcript gives.
 pub spec fn PhraseFinder.agrees_with(self, transcript: Transcript) -> Bool {
   since_resume = transcript.last_resume + 1
   is_quiet_since = every at in since_resume..transcript.entries.size {
-    if transcript.entries[at].restarts_count { transcript.time_since(at) >= @quiet_ticks }
+    if transcript.entries[at].restarts_count { transcript.time_since(at) >= @quiet.ticks }
   }
 
   is_quiet_since
     and if @is_in_phrase() {
       @start == transcript.phrase_at(transcript.now())
         and any at in since_resume..transcript.entries.size {
-          transcript.entries[at].restarts_count and transcript.time_since(at) == @quiet_ticks
+          transcript.entries[at].restarts_count and transcript.time_since(at) == @quiet.ticks
         }
     }
 }
