@@ -3,7 +3,7 @@
 must only panic explicitly
 
 import ./clients { ClientId }
-import ./microphone { max_stall }
+import ./stall { Stall }
 
 // What's to be done with a frame. It's discarded if it was said on hold or before a resume, and
 // muted if it was said before a dump.
@@ -11,7 +11,7 @@ pub type Verdict = discard | mute | pass
 
 data Account {
   paid_until: Size,      // the last tick for which the speaker owes nothing
-  stall: Size = 0,       // the ticks since their last frame, apart from hold-ups
+  stall: Stall? = none,  // none until the tick that their last frame was for has run
   to_discard: Size = 0,  // how many of their next frames were said off air
   to_mute: Size = 0,     // how many of them were said before a dump
 }
@@ -53,8 +53,10 @@ pub fn Ledger.note_tick(edit self, was_held_up: Bool) {
   @ticks_run += 1
   @note_time(@ticks_run)
   if was_held_up { return }
-  @accounts.retain((_, account) => account.stall <= max_stall)
-  for _, edit account in @accounts { account.stall += 1 }
+  @accounts.retain((_, account) => account.stall?.is_waited_for() else true)
+  for _, edit account in @accounts {
+    account.stall = account.stall?.after_missed_tick() else Stall()
+  }
 }
 
 // Nobody is to hear the frames that the speaker owes now.
@@ -92,7 +94,7 @@ spec fn Ledger.account_of(self, speaker: ClientId?) -> Account? { @accounts.get(
 pub spec fn Ledger.has_counted_frame(self, before: Ledger, speaker: ClientId) -> Bool {
   @to_discard(speaker) == max(before.to_discard(speaker) - 1, 0)
     and @to_mute(speaker) == max(before.to_mute(speaker) - 1, 0)
-    and @account_of(speaker)?.stall == 0
+    and (@account_of(speaker) is some(account) and account.stall is none)
     and every other: ClientId {
       other == speaker or @account_of(other) == before.account_of(other)
     }
@@ -101,16 +103,27 @@ pub spec fn Ledger.has_counted_frame(self, before: Ledger, speaker: ClientId) ->
 // A tick lets a speaker off only once they're over 3 s late, not counting hold-ups.
 pub spec fn Ledger.has_counted_tick(self, before: Ledger, was_held_up: Bool) -> Bool {
   @now >= before.now and every id: ClientId {
-    @account_of(id) == match before.account_of(id) {
-      some(account) if was_held_up => account
-      some(account) if account.stall <= 150 => Account { ..account, stall: account.stall + 1 }
-      else => none
+    match before.account_of(id) {
+      some(account) if was_held_up => @account_of(id) == account
+      some(account) if account.is_within_wait() => {
+        @account_of(id) is some(after) and after.is_one_tick_after(account)
+      }
+      else => @account_of(id) is none
     }
   }
 }
 
+spec fn Account.is_within_wait(self) -> Bool { (@stall?.missed_ticks else 0) < 150 }
+
+spec fn Account.is_one_tick_after(self, before: Account) -> Bool {
+  self == Account { ..before, stall: @stall }
+    and @stall is some(timed)
+    and timed.missed_ticks
+      == if before.stall is some(earlier) { earlier.missed_ticks + 1 } else { 0 }
+}
+
 pub spec fn Ledger.outlasts_tick(self, speaker: ClientId?, was_held_up: Bool) -> Bool {
-  @account_of(speaker) is some(account) and (was_held_up or account.stall <= 150)
+  @account_of(speaker) is some(account) and (was_held_up or account.is_within_wait())
 }
 
 pub spec fn Ledger.will_await_frames_to_mute(self, speaker: ClientId?, was_held_up: Bool) -> Bool {

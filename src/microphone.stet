@@ -5,13 +5,9 @@ import ./catch_up { CatchUp }
 import ./clients { ClientId }
 import ./own_phrase { OwnPhrase }
 import ./sound { Frame, Level }
+import ./stall { Stall }
 
 const max_waiting = sound.ticks_per_second / 2
-
-// A speaker whose frames have been missing for this long counts as silent.
-pub const max_stall = 3 * sound.ticks_per_second
-
-type StallLength = Int where 0 <= it <= max_stall
 
 // A frame `precedes_lost_words` if there was no room for speech that came just after it.
 pub data Received { frame: Frame, precedes_lost_words: Bool = false, must_mute: Bool = false }
@@ -24,7 +20,7 @@ pub type Microphone {
   waiting: Deque<Received> = Deque(),
   catch_up: CatchUp = CatchUp(),
   last_sender: ClientId? = none,
-  missed_ticks: StallLength = 0,  // since that speaker last sent a frame
+  stall: Stall = Stall(),  // since that speaker last sent a frame
   phrase: OwnPhrase = OwnPhrase(),
 }
 
@@ -42,7 +38,7 @@ pub fn Microphone.add(
   claim @has_received(old self, sender, frame, speech_level, precedes_dump)
 
   @last_sender = sender
-  @missed_ticks = 0
+  @stall = Stall()
   is_word = sound.is_speech(frame, speech_level)
   must_mute = @phrase.add(is_word, precedes_dump)
   if @waiting.size >= max_waiting {
@@ -58,10 +54,7 @@ pub fn Microphone.add(
 pub fn Microphone.is_missing(self, speaker: ClientId?) -> Bool {
   claim result == @is_waiting_for(speaker)
 
-  speaker is not none
-    and @last_sender == speaker
-    and @waiting.is_empty()
-    and @missed_ticks < max_stall
+  speaker is not none and @last_sender == speaker and @waiting.is_empty() and @stall.is_waited_for()
 }
 
 // Silence stands in for a frame that hasn't come. A speaker who is behind first catches up as far
@@ -89,7 +82,7 @@ pub fn Microphone.next_frame(
   must_mute = if @is_missing(speaker) { @phrase.must_mute } else { @phrase.add(false, false) }
 
   // A hold-up of the relay isn't the speaker's stall, though their network may stall because of it.
-  if not was_held_up and @missed_ticks < max_stall { @missed_ticks += 1 }
+  if not was_held_up { @stall = @stall.after_missed_tick() }
   Received { frame: sound.silence, must_mute }
 }
 
@@ -131,7 +124,7 @@ pub spec fn Microphone.has_received(
   is_word = sound.is_speech(frame, speech_level)
   must_mute = precedes_dump or before.phrase.must_mute
   @last_sender == sender
-    and @missed_ticks == 0
+    and @stall.missed_ticks == 0
     and @catch_up.quiet == before.catch_up.quiet
     and @phrase.goes_on_from(before.phrase, is_word, must_mute)
     and @frames()
@@ -155,18 +148,18 @@ pub spec fn Microphone.has_kept_phrase(self, before: Microphone, speaker: Client
 
 // The speaker has sent a frame on air and has none ready, and that has lasted under 3 s.
 pub spec fn Microphone.is_waiting_for(self, speaker: ClientId?) -> Bool {
-  speaker is some(id) and @last_sender == id and @frames() == [] and @missed_ticks < 150
+  speaker is some(id) and @last_sender == id and @frames() == [] and @stall.missed_ticks < 150
 }
 
 pub spec fn Microphone.waits_as(self, before: Microphone) -> Bool {
-  @last_sender == before.last_sender and @missed_ticks == before.missed_ticks
+  @last_sender == before.last_sender and @stall.missed_ticks == before.stall.missed_ticks
 }
 
 // Only a tick that finds no frame counts toward the 3 s, and not if the relay was held up.
 pub spec fn Microphone.has_counted_tick(self, before: Microphone, was_held_up: Bool) -> Bool {
   is_missed = before.frames() == [] and not was_held_up
   @last_sender == before.last_sender
-    and @missed_ticks == min(before.missed_ticks + if is_missed { 1 } else { 0 }, 150)
+    and @stall.missed_ticks == min(before.stall.missed_ticks + if is_missed { 1 } else { 0 }, 150)
 }
 
 // Whether a frame has left, if there was one. Any that were skipped ahead of it were quiet, and
