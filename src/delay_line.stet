@@ -138,8 +138,6 @@ pub fn DelayLine.is_muted(self) -> Bool { @intake is not :open }
 // Whether the news has started, with no resume since.
 pub fn DelayLine.is_closed(self) -> Bool { @intake is :closed }
 
-pub fn DelayLine.is_in_phrase(self) -> Bool { @finder.is_in_phrase() }
-
 pub fn DelayLine.ticks_to_news(self) -> Size? { @countdown?.ticks_left }
 
 // Returns the oldest first.
@@ -208,7 +206,11 @@ pub fn DelayLine.tick(edit self, frame: Frame, heard: Heard) -> Frame {
 
   claim @is_muted() == (is_silenced or old @ticks_to_news() == 1)
   claim @is_closed() == (old @is_closed() or old @ticks_to_news() == 1)
-  claim if not (heard.is_speech or heard.is_missing or heard.precedes_lost_words) {
+  spec is_held_up_word = heard.kind is :held_up and old @finder.is_in_phrase()
+  claim if not (heard.is_speech
+      or is_held_up_word
+      or heard.is_missing
+      or heard.precedes_lost_words) {
     @finder.ticks_to_pause() == max(old @finder.ticks_to_pause() - 1, 0)
   }
 

@@ -3,6 +3,7 @@
 must only panic explicitly
 
 import ./clients { ClientId }
+import ./hold_ups { TickKind }
 import ./stall { Stall }
 
 // What's to be done with a frame. It's discarded if it was said on hold or before a resume, and
@@ -47,12 +48,12 @@ pub fn Ledger.note_frame(edit self, speaker: ClientId) -> Verdict {
   if before.to_discard > 0 { :discard } else if before.to_mute > 0 { :mute } else { :pass }
 }
 
-pub fn Ledger.note_tick(edit self, was_held_up: Bool) {
-  claim @has_counted_tick(old self, was_held_up)
+pub fn Ledger.note_tick(edit self, kind: TickKind) {
+  claim @has_counted_tick(old self, kind)
 
   @ticks_run += 1
   @note_time(@ticks_run)
-  if was_held_up { return }
+  if not kind.counts_toward_stall { return }
   @accounts.retain((_, account) => account.stall?.is_waited_for() else true)
   for _, edit account in @accounts {
     account.stall = account.stall?.after_missed_tick() else Stall()
@@ -101,10 +102,10 @@ pub spec fn Ledger.has_counted_frame(self, before: Ledger, speaker: ClientId) ->
 }
 
 // A tick lets a speaker off only once they're over 3 s late, not counting hold-ups.
-pub spec fn Ledger.has_counted_tick(self, before: Ledger, was_held_up: Bool) -> Bool {
+pub spec fn Ledger.has_counted_tick(self, before: Ledger, kind: TickKind) -> Bool {
   @now >= before.now and every id: ClientId {
     match before.account_of(id) {
-      some(account) if was_held_up => @account_of(id) == account
+      some(account) if kind is :held_up => @account_of(id) == account
       some(account) if account.is_within_wait() => {
         @account_of(id) is some(after) and after.is_one_tick_after(account)
       }
@@ -122,12 +123,12 @@ spec fn Account.is_one_tick_after(self, before: Account) -> Bool {
       == if before.stall is some(earlier) { earlier.missed_ticks + 1 } else { 0 }
 }
 
-pub spec fn Ledger.outlasts_tick(self, speaker: ClientId?, was_held_up: Bool) -> Bool {
-  @account_of(speaker) is some(account) and (was_held_up or account.is_within_wait())
+pub spec fn Ledger.outlasts_tick(self, speaker: ClientId?, kind: TickKind) -> Bool {
+  @account_of(speaker) is some(account) and (kind is :held_up or account.is_within_wait())
 }
 
-pub spec fn Ledger.will_await_frames_to_mute(self, speaker: ClientId?, was_held_up: Bool) -> Bool {
-  @to_mute(speaker) > 0 and @outlasts_tick(speaker, was_held_up)
+pub spec fn Ledger.will_await_frames_to_mute(self, speaker: ClientId?, kind: TickKind) -> Bool {
+  @to_mute(speaker) > 0 and @outlasts_tick(speaker, kind)
 }
 
 // Everyone owes what they did, and no fewer of their frames are to be discarded. More are only if

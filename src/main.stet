@@ -3,7 +3,7 @@ import cli
 import net
 import tasks
 import server/listener
-import ./quiet_count
+import ./hold_ups { Metronome }
 import ./schedule { Schedule }
 import ./session
 import ./sound
@@ -40,30 +40,15 @@ fn main() {
   }
 }
 
-// A shorter hold-up loses no sound, and can't pass for a pause.
-const long_hold_up = sound.tick * quiet_count.max_gap
-
 fn run_clock(schedule: Schedule) {
-  var ran_at = schedule.start, held_up_until = ran_at, due = ran_at + sound.tick
-  while tasks.sleep(max(due - Clock.monotonic(), 0s)) is :woke {
-    now = Clock.monotonic()
-    if now - due >= long_hold_up { held_up_until = now }
-
-    // Once it's behind, only a long wait counts, or a busy relay would never catch up.
-    is_waking = if due > ran_at { now - due >= sound.tick } else { now - ran_at >= long_hold_up }
-    ran_at = now
-    if is_waking {
-      let_sessions_read()
-    } else {
-      schedule.tell_time()
-      Relay.tick(was_held_up: due <= held_up_until)
-      due += sound.tick
+  var metronome = Metronome(schedule.start)
+  while tasks.sleep(max(metronome.next_due - Clock.monotonic(), 0s)) is :woke {
+    match metronome.wake(Clock.monotonic()) {
+      :let_sessions_read => for time in hold_ups.reading_sleeps { _ = tasks.sleep(time) }
+      :tick(kind) => {
+        schedule.tell_time()
+        Relay.tick(kind)
+      }
     }
   }
-}
-
-// A dump that came during a hold-up has to act before the missed ticks put its remark on air. There
-// are two sleeps, since one can pass without the sessions running if the relay is held up again.
-fn let_sessions_read() {
-  for _ in 0..2 { _ = tasks.sleep(sound.tick / 2) }
 }

@@ -3,6 +3,7 @@ must only panic explicitly
 
 import ./catch_up { CatchUp }
 import ./clients { ClientId }
+import ./hold_ups { TickKind }
 import ./own_phrase { OwnPhrase }
 import ./sound { Frame, Level }
 import ./stall { Stall }
@@ -63,11 +64,11 @@ pub fn Microphone.next_frame(
   edit self,
   speaker: ClientId?,
   speech_level: Level,
-  was_held_up: Bool,
+  kind: TickKind,
   target_backlog: Size,
 ) -> Received {
   claim @follows(old self, speech_level) and result == @taken_since(old self)
-  claim @has_counted_tick(old self, was_held_up)
+  claim @has_counted_tick(old self, kind)
   claim @has_kept_phrase(old self, speaker)
 
   skipped = @waiting.size - min(max(@least_backlog(speech_level), target_backlog), @waiting.size)
@@ -81,8 +82,7 @@ pub fn Microphone.next_frame(
 
   must_mute = if @is_missing(speaker) { @phrase.must_mute } else { @phrase.add(false, false) }
 
-  // A hold-up of the relay isn't the speaker's stall, though their network may stall because of it.
-  if not was_held_up { @stall = @stall.after_missed_tick() }
+  if kind.counts_toward_stall { @stall = @stall.after_missed_tick() }
   Received { frame: sound.silence, must_mute }
 }
 
@@ -156,8 +156,8 @@ pub spec fn Microphone.waits_as(self, before: Microphone) -> Bool {
 }
 
 // Only a tick that finds no frame counts toward the 3 s, and not if the relay was held up.
-pub spec fn Microphone.has_counted_tick(self, before: Microphone, was_held_up: Bool) -> Bool {
-  is_missed = before.frames() == [] and not was_held_up
+pub spec fn Microphone.has_counted_tick(self, before: Microphone, kind: TickKind) -> Bool {
+  is_missed = before.frames() == [] and kind is not :held_up
   @last_sender == before.last_sender
     and @stall.missed_ticks == min(before.stall.missed_ticks + if is_missed { 1 } else { 0 }, 150)
 }

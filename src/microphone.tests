@@ -7,7 +7,7 @@ fn Microphone.send(edit self, sample: Int) -> ignorable Bool {
 }
 
 fn Microphone.tick(edit self) -> ignorable Received {
-  @next_frame(speaker, speech_level: 200, was_held_up: false, target_backlog: 0)
+  @next_frame(speaker, speech_level: 200, kind: :ordinary, target_backlog: 0)
 }
 
 fn Microphone.next_samples(edit self, count: Int) -> List<Int> {

@@ -1,6 +1,7 @@
 // Finds where phrases begin and end. A phrase is known by the tick of its first frame.
 must only panic explicitly
 
+import ./hold_ups { TickKind }
 import ./quiet_count { QuietCount }
 import ./transcript { Transcript }
 
@@ -13,6 +14,7 @@ pub type Part = speech(phrase: Size) | gap | pause
 // or one that's still to come. `is_speech` is about the mix, and the last two are about each
 // speaker's own frame.
 pub data Heard {
+  kind: TickKind = :ordinary,
   is_speech: Bool = false,
   is_missing: Bool = false,
   precedes_lost_words: Bool = false,
@@ -29,7 +31,7 @@ pub fn PhraseFinder.is_in_phrase(self) -> Bool { @quiet.is_in_phrase() }
 
 // Says which part of the conversation the frame at tick `now` is.
 pub fn PhraseFinder.hear(edit self, now: Size, heard: Heard) -> Part {
-  if heard.is_speech {
+  if heard.is_speech or (heard.kind.continues_phrase and @is_in_phrase()) {
     if not @is_in_phrase() { @start = now }
     @quiet.add(is_word: true)
     :speech(@start)
@@ -94,4 +96,12 @@ test "lost words restart the 300 ms, unless the phrase has ended" {
   }
 
   expect finder.hear(gap + 16, Heard { is_speech: true }) == part
+}
+
+test "a held-up tick is a word of the phrase that's under way, and begins none" {
+  held_up = Heard { kind: :held_up }
+  var finder = PhraseFinder()
+  expect finder.hear(1, held_up) == :pause
+  expect finder.hear(2, Heard { is_speech: true }) == :speech(2)
+  for now in 3..100 { expect finder.hear(now, held_up) == :speech(2) }
 }

@@ -5,6 +5,7 @@ must only panic explicitly
 import ./clients { ClientId, Clients, Message, Outbox, Role }
 import ./delay_line { Delay, DelayLine }
 import ./desk { CallerName, Command, DumpSeconds, Notice, Refusal, Status }
+import ./hold_ups { TickKind }
 import ./ledger { Ledger }
 import ./microphone { Microphone }
 import ./phrase_log { PhraseNumber }
@@ -251,9 +252,7 @@ pub fn Studio.hear(edit self, speaker: ClientId, frame: Frame) {
 // Speakers owe frames for the ticks that have fallen due, even if those have yet to run.
 pub fn Studio.note_time(edit self, ticks_due: Size) { @ledger.note_time(ticks_due) }
 
-// A microphone holds only half a second of what was said while the relay was held up. So the quiet
-// in a tick that `was_held_up` may be lost speech, and doesn't end a phrase.
-pub fn Studio.tick(edit self, was_held_up: Bool) {
+pub fn Studio.tick(edit self, kind: TickKind) {
   // The delay moves on once, and each transmitter is given the frame that left it, and nothing
   // else.
   claim DelayLine.tick.calls.size == 1
@@ -275,13 +274,13 @@ pub fn Studio.tick(edit self, was_held_up: Bool) {
     frame == sound.mix(from_host.frame, from_caller.frame)
       and heard.precedes_lost_words
         == (from_host.precedes_lost_words or from_caller.precedes_lost_words)
-      and heard.is_speech
-        == (sound.is_speech(frame, @speech_level) or (was_held_up and old @line.is_in_phrase()))
+      and heard.is_speech == sound.is_speech(frame, @speech_level)
+      and heard.kind == kind
   }
 
   // The tick is missing just if the host or the caller on air owes it a frame.
-  claim @host_microphone.has_counted_tick(old @host_microphone, was_held_up)
-  claim @caller_microphone.has_counted_tick(old @caller_microphone, was_held_up)
+  claim @host_microphone.has_counted_tick(old @host_microphone, kind)
+  claim @caller_microphone.has_counted_tick(old @caller_microphone, kind)
   claim every DelayLine.tick(_, _, heard) returned _ {
     heard.is_missing
       == (old @host_microphone.is_waiting_for(@host)
@@ -295,12 +294,12 @@ pub fn Studio.tick(edit self, was_held_up: Bool) {
     == (old @line.stays_muted()
       or @host_microphone.taken_since(old @host_microphone).must_mute
       or @caller_microphone.taken_since(old @caller_microphone).must_mute
-      or old @ledger.will_await_frames_to_mute(@host, was_held_up)
-      or old @ledger.will_await_frames_to_mute(@caller_on_air, was_held_up))
+      or old @ledger.will_await_frames_to_mute(@host, kind)
+      or old @ledger.will_await_frames_to_mute(@caller_on_air, kind))
 
   // No speaker is let off until they're over 3 s late.
   claim every id: ClientId {
-    if old @ledger.outlasts_tick(id, was_held_up) {
+    if old @ledger.outlasts_tick(id, kind) {
       @ledger.to_discard(id) >= old @ledger.to_discard(id)
         and @ledger.owed_by(id) >= old @ledger.owed_by(id)
         and (id == old @lined_up or @ledger.to_mute(id) == old @ledger.to_mute(id))
@@ -326,7 +325,7 @@ pub fn Studio.tick(edit self, was_held_up: Bool) {
     old @clients.role_of(id) == :transmitter or only_tells_producers(old @clients, @clients, id)
   }
 
-  @ledger.note_tick(was_held_up)
+  @ledger.note_tick(kind)
   is_missing = @host_microphone.is_missing(@host) or @caller_microphone.is_missing(@caller_on_air)
 
   // Neither speaker catches up past the other, or two who are both behind would get out of step.
@@ -334,11 +333,12 @@ pub fn Studio.tick(edit self, was_held_up: Bool) {
     @host_microphone.least_backlog(@speech_level),
     @caller_microphone.least_backlog(@speech_level),
   )
-  host = @host_microphone.next_frame(@host, @speech_level, was_held_up, target_backlog)
-  caller = @caller_microphone.next_frame(@caller_on_air, @speech_level, was_held_up, target_backlog)
+  host = @host_microphone.next_frame(@host, @speech_level, kind, target_backlog)
+  caller = @caller_microphone.next_frame(@caller_on_air, @speech_level, kind, target_backlog)
   live = sound.mix(host.frame, caller.frame)
   heard = Heard {
-    is_speech: sound.is_speech(live, @speech_level) or (was_held_up and @line.is_in_phrase()),
+    kind,
+    is_speech: sound.is_speech(live, @speech_level),
     is_missing,
     precedes_lost_words: host.precedes_lost_words or caller.precedes_lost_words,
     must_mute: host.must_mute or caller.must_mute or @awaits_frames_to_mute(),

@@ -31,9 +31,9 @@ fn Twins.hear(edit self, speaker: ClientId, sample: Int) {
   @plain.hear(speaker, sample)
 }
 
-fn Twins.tick(edit self, was_held_up: Bool = false) {
-  @real.tick(was_held_up)
-  @plain.tick(was_held_up)
+fn Twins.tick(edit self, kind: TickKind = :ordinary) {
+  @real.tick(kind)
+  @plain.tick(was_held_up: kind is :held_up)
 }
 
 fn Twins.fall_behind(edit self, ticks: Int) {
@@ -350,10 +350,10 @@ fn Rehearsal.say(edit self, speaker: Speaker, voice: Voice) {
   @studio.hear(@speakers[speaker], sample)
 }
 
-fn Rehearsal.tick(edit self, was_held_up: Bool = false) {
+fn Rehearsal.tick(edit self, kind: TickKind = :ordinary) {
   @studio.compare_all()
   @studio.hear(@transmitters[0], 9999)  // A transmitter can send sound too.
-  @studio.tick(was_held_up)
+  @studio.tick(kind)
 }
 
 fn Rehearsal.command(edit self, command: Command) {
@@ -378,7 +378,7 @@ fn Rehearsal.play(edit self, cue: Cue) {
     :hold_up(voice, length) => {
       @studio.fall_behind(length)
       for _ in 0..length { @say(:host, voice) }
-      for _ in 0..length { @tick(was_held_up: true) }
+      for _ in 0..length { @tick(:held_up) }
     }
     :fall_behind(length) => @studio.fall_behind(length)
     :long_pause => for _ in 0..2 { @play(:talk(:silence, :silence, 50)) }
@@ -544,7 +544,7 @@ test "a hold-up neither splits a remark, nor lets the rest of a dumped one out" 
     count = if now == 10 { 60 } else if was_held_up { 0 } else { 1 }
     for _ in 0..count { studio.hear(host, 6000) }
     if now == dump_at { studio.obey(producer, :dump) }
-    studio.tick(was_held_up)
+    studio.tick(if was_held_up { :held_up } else { :ordinary })
   }
 
   for _ in 0..delay { studio.tick() }

@@ -84,9 +84,9 @@ spec fn Transcript.is_in_phrase_after(self, ticks: Int) -> Bool {
   }
 }
 
-// Speech begins a phrase unless one is under way.
+// Speech begins a phrase unless one is under way. A hold-up in a phrase counts as speech.
 pub spec fn Transcript.after_tick(self, heard: Heard, is_muted: Bool) -> Transcript {
-  is_speech = heard.is_speech
+  is_speech = heard.is_speech or (heard.kind is :held_up and @is_in_phrase())
   is_first_word = is_speech and not @is_in_phrase()
   phrase = if is_first_word { @now() + 1 } else { @entries[@now()].phrase }
   elapsed = if heard.is_missing and not is_speech { 0 } else { 1 }

@@ -2,6 +2,7 @@
 // tests in this folder play such calls, and judge them only by what each client is sent.
 import ../clients { ClientId }
 import ../delay_line { Delay }
+import ../hold_ups { TickKind }
 import ../protocol
 import ../samples { quiet, speech, without_silence }
 import ../studio { Studio }
@@ -83,8 +84,8 @@ pub fn after_exchange(delay: Delay = 350) -> Call {
   call
 }
 
-pub fn Call.tick(edit self, was_held_up: Bool = false) {
-  @studio.tick(was_held_up)
+pub fn Call.tick(edit self, kind: TickKind = :ordinary) {
+  @studio.tick(kind)
   [:sound(frame)] =
     @studio.take_output(@transmitter).messages else panic("the tick didn't send exactly one frame")
 

@@ -52,7 +52,7 @@ test "the gaps on either side of lost words aren't a pause" {
 test "a hold-up of the relay doesn't use up the three seconds of a stall that follows it" {
   var call = Call(500)
   call.say(:caller, speech(1000, 40))
-  for _ in 0..200 { call.tick(was_held_up: true) }
+  for _ in 0..200 { call.tick(:held_up) }
   call.stall(:caller, 150)
   call.say(:caller, speech(2000, 190))
   expect call.take_out("dump") == 0

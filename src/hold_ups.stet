@@ -1,0 +1,60 @@
+// All that a hold-up does, and why. A hold-up is a time when the relay itself couldn't run. It then
+// wakes to find sound and commands waiting, and ticks overdue, and it deals with them like this:
+//
+// 1. It lets the sessions read before it makes up the ticks, so that a dump which was sent in time
+//    acts before those put its remark on air. See `Metronome`.
+// 2. It makes up the missed ticks at once, and after a long hold-up it doesn't trust their quiet.
+//    See `TickKind`.
+must only panic explicitly
+
+import ./quiet_count
+import ./sound
+
+// A shorter hold-up loses no sound, and can't pass for a pause.
+const long_hold_up = sound.tick * quiet_count.max_gap
+
+// A tick is `held_up` if it fell due in a long hold-up. A microphone keeps only half a second of
+// what was said meanwhile, so the tick may be lost speech, and it counts as a word of any phrase
+// that's under way. Nor is it a speaker's stall, though their network may go on to stall because of
+// it.
+pub table TickKind | continues_phrase: Bool | counts_toward_stall: Bool {
+  ordinary         | false                  | true
+  held_up          | true                   | false
+}
+
+pub type Step = let_sessions_read | tick(TickKind)
+
+// How long to sleep to let the sessions read. There are two sleeps, since one can pass without the
+// sessions running if the relay is held up again.
+pub const reading_sleeps = [sound.tick / 2, sound.tick / 2]
+
+// Says what the clock's task does each time that it wakes. Each tick is due at a fixed time from
+// the start, so a late one is made up and none is lost.
+pub type Metronome {
+  pub readonly next_due: MonotonicTime,
+  last_woke: MonotonicTime,
+  held_up_until: MonotonicTime,  // when the latest long hold-up was over
+}
+
+pub fn Metronome.new(start: MonotonicTime) -> Metronome {
+  Metronome { next_due: start + sound.tick, last_woke: start, held_up_until: start }
+}
+
+// Call this once the next tick is due.
+pub fn Metronome.wake(edit self, now: MonotonicTime) -> Step {
+  was_just_held_up = @was_just_held_up(now)
+  @last_woke = now
+  if now - @next_due >= long_hold_up { @held_up_until = now }
+  if was_just_held_up { return :let_sessions_read }
+
+  kind: TickKind = if @next_due <= @held_up_until { :held_up } else { :ordinary }
+  @next_due += sound.tick
+  :tick(kind)
+}
+
+// While ticks are being made up they're all late. So only another long wait counts then, or a busy
+// relay would never catch up.
+fn Metronome.was_just_held_up(self, now: MonotonicTime) -> Bool {
+  is_making_up = @next_due <= @last_woke
+  if is_making_up { now - @last_woke >= long_hold_up } else { now - @next_due >= sound.tick }
+}
