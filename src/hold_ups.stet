@@ -3,7 +3,9 @@
 //
 // 1. It lets the sessions read before it makes up the ticks, so that a dump which was sent in time
 //    acts before those put its remark on air. See `Metronome`.
-// 2. It makes up the missed ticks at once, and after a long hold-up it doesn't trust their quiet.
+// 2. It counts what speakers owe by the clock, and not by the ticks that have run, so that it
+//    doesn't matter which session reads first. See `Time`.
+// 3. It makes up the missed ticks at once, and after a long hold-up it doesn't trust their quiet.
 //    See `TickKind`.
 must only panic explicitly
 
@@ -57,4 +59,26 @@ pub fn Metronome.wake(edit self, now: MonotonicTime) -> Step {
 fn Metronome.was_just_held_up(self, now: MonotonicTime) -> Bool {
   is_making_up = @next_due <= @last_woke
   if is_making_up { now - @last_woke >= long_hold_up } else { now - @next_due >= sound.tick }
+}
+
+// After a hold-up, more ticks have fallen due than have run.
+pub type Time { pub readonly ticks_due: Size, ticks_run: Size }
+
+pub fn Time.new() -> Time { Time { ticks_due: 0, ticks_run: 0 } }
+
+pub fn Time.note_due(edit self, ticks_due: Int) {
+  if ticks_due > @ticks_due { @ticks_due = ticks_due }
+}
+
+pub fn Time.note_tick(edit self) {
+  @ticks_run += 1
+  @note_due(@ticks_run)
+}
+
+// The tick up to which a speaker has paid with a frame that's read now. As a rule, that settles all
+// that they owed. But a frame that's read after a hold-up may have arrived at its start, with the
+// rest still unread, so it pays for just one tick.
+pub fn Time.paid_by_frame(self, paid_until: Size) -> Size {
+  is_behind = @ticks_due - @ticks_run > 1
+  if is_behind { min(paid_until + 1, @ticks_due) } else { @ticks_due }
 }

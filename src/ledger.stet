@@ -3,7 +3,7 @@
 must only panic explicitly
 
 import ./clients { ClientId }
-import ./hold_ups { TickKind }
+import ./hold_ups { TickKind, Time }
 import ./stall { Stall }
 
 // What's to be done with a frame. It's discarded if it was said on hold or before a resume, and
@@ -18,29 +18,24 @@ data Account {
 }
 
 // Even a speaker who is on time sees one tick pass between two frames.
-fn Account.owed(self, now: Size) -> Size {
-  if now - @paid_until > 1 { now - @paid_until } else { 0 }
+fn Account.owed(self, time: Time) -> Size {
+  ticks = time.ticks_due - @paid_until
+  if ticks > 1 { ticks } else { 0 }
 }
 
-// A speaker has an account from each frame until the next is over 3 s late. `now` is how many ticks
-// have fallen due, which after a hold-up is more than have run.
-pub type Ledger { accounts: Map<ClientId, Account> = Map(), now: Size = 0, ticks_run: Size = 0 }
+// A speaker has an account from each frame until the next is over 3 s late.
+pub type Ledger { accounts: Map<ClientId, Account> = Map() }
 
 pub fn Ledger.new() -> Ledger { Ledger {} }
 
-pub fn Ledger.note_time(edit self, ticks_due: Size) { @now = max(@now, ticks_due) }
-
-pub fn Ledger.note_frame(edit self, speaker: ClientId) -> Verdict {
+pub fn Ledger.note_frame(edit self, speaker: ClientId, time: Time) -> Verdict {
   claim (result is :discard) == (old @to_discard(speaker) > 0)
   claim result is :discard or (result is :mute) == (old @to_mute(speaker) > 0)
   claim @has_counted_frame(old self, speaker)
 
-  before = @accounts.get(speaker) else Account { paid_until: @now }
-
-  // A frame that's read after a hold-up may have arrived at its start, with the rest still unread.
-  is_behind = @now - @ticks_run > 1
+  before = @accounts.get(speaker) else Account { paid_until: time.ticks_due }
   @accounts[speaker] = Account {
-    paid_until: if is_behind { min(before.paid_until + 1, @now) } else { @now },
+    paid_until: time.paid_by_frame(before.paid_until),
     to_discard: max(before.to_discard - 1, 0),
     to_mute: max(before.to_mute - 1, 0),
   }
@@ -51,8 +46,6 @@ pub fn Ledger.note_frame(edit self, speaker: ClientId) -> Verdict {
 pub fn Ledger.note_tick(edit self, kind: TickKind) {
   claim @has_counted_tick(old self, kind)
 
-  @ticks_run += 1
-  @note_time(@ticks_run)
   if not kind.counts_toward_stall { return }
   @accounts.retain((_, account) => account.stall?.is_waited_for() else true)
   for _, edit account in @accounts {
@@ -61,15 +54,15 @@ pub fn Ledger.note_tick(edit self, kind: TickKind) {
 }
 
 // Nobody is to hear the frames that the speaker owes now.
-pub fn Ledger.discard_owed(edit self, speaker: ClientId?) {
+pub fn Ledger.discard_owed(edit self, speaker: ClientId?, time: Time) {
   edit account = @accounts.get(speaker else return) else return
-  account.to_discard = max(account.to_discard, account.owed(@now))
+  account.to_discard = max(account.to_discard, account.owed(time))
   account.to_mute = 0
 }
 
-pub fn Ledger.mute_owed(edit self, speaker: ClientId?) {
+pub fn Ledger.mute_owed(edit self, speaker: ClientId?, time: Time) {
   edit account = @accounts.get(speaker else return) else return
-  account.to_mute = max(account.to_mute, account.owed(@now))
+  account.to_mute = max(account.to_mute, account.owed(time))
 }
 
 pub fn Ledger.awaits_frames_to_mute(self, speaker: ClientId?) -> Bool {
@@ -77,9 +70,9 @@ pub fn Ledger.awaits_frames_to_mute(self, speaker: ClientId?) -> Bool {
 }
 
 // The ticks since the speaker's last frame, if that's more than one.
-pub spec fn Ledger.owed_by(self, speaker: ClientId?) -> Int {
+pub spec fn Ledger.owed_by(self, speaker: ClientId?, time: Time) -> Int {
   account = @account_of(speaker) else return 0
-  ticks = @now - account.paid_until
+  ticks = time.ticks_due - account.paid_until
   if ticks >= 2 { ticks } else { 0 }
 }
 
@@ -103,7 +96,7 @@ pub spec fn Ledger.has_counted_frame(self, before: Ledger, speaker: ClientId) ->
 
 // A tick lets a speaker off only once they're over 3 s late, not counting hold-ups.
 pub spec fn Ledger.has_counted_tick(self, before: Ledger, kind: TickKind) -> Bool {
-  @now >= before.now and every id: ClientId {
+  every id: ClientId {
     match before.account_of(id) {
       some(account) if kind is :held_up => @account_of(id) == account
       some(account) if account.is_within_wait() => {
@@ -133,19 +126,19 @@ pub spec fn Ledger.will_await_frames_to_mute(self, speaker: ClientId?, kind: Tic
 
 // Everyone owes what they did, and no fewer of their frames are to be discarded. More are only if
 // they're owed.
-pub spec fn Ledger.keeps_debts_of(self, before: Ledger) -> Bool {
+pub spec fn Ledger.keeps_debts_of(self, before: Ledger, time: Time) -> Bool {
   every id: ClientId {
-    @owed_by(id) == before.owed_by(id)
-      and before.to_discard(id) <= @to_discard(id) <= max(before.to_discard(id), @owed_by(id))
+    @owed_by(id, time) == before.owed_by(id, time)
+      and before.to_discard(id) <= @to_discard(id) <= max(before.to_discard(id), @owed_by(id, time))
   }
 }
 
 // All that the speaker owes will be discarded.
-pub spec fn Ledger.discards_owed(self, speaker: ClientId?) -> Bool {
-  @to_discard(speaker) >= @owed_by(speaker)
+pub spec fn Ledger.discards_owed(self, speaker: ClientId?, time: Time) -> Bool {
+  @to_discard(speaker) >= @owed_by(speaker, time)
 }
 
 // All that the speaker owes will be muted, and no more than that, unless it was to be already.
-pub spec fn Ledger.has_muted_owed(self, before: Ledger, speaker: ClientId?) -> Bool {
-  @to_mute(speaker) == max(before.to_mute(speaker), before.owed_by(speaker))
+pub spec fn Ledger.has_muted_owed(self, before: Ledger, speaker: ClientId?, time: Time) -> Bool {
+  @to_mute(speaker) == max(before.to_mute(speaker), before.owed_by(speaker, time))
 }

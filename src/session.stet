@@ -6,9 +6,8 @@ import server/config
 import server/listener { Connection }
 import ./clients { ClientId }
 import ./protocol { SignIn }
-import ./schedule { Schedule }
+import ./relay { Relay }
 import ./sound
-import ./studio { Relay }
 
 pub const options: listener.Options = listener.Options {
   idle_timeout: 10s,  // This is the time to sign in. After that, a client may stay silent.
@@ -26,14 +25,9 @@ const max_lag = 10s
 const time_to_catch_up = 1s
 
 // However the connection ends, its Member is dropped, and the client leaves the studio.
-unique type Member { id: ClientId, schedule: Schedule } cleanup leave(id, schedule)
+unique type Member { id: ClientId } cleanup Relay.leave(id)
 
-fn leave(id: ClientId, schedule: Schedule) {
-  schedule.tell_time()
-  Relay.leave(id)
-}
-
-pub fn handle_connection(edit connection: Connection, tokens: config.Tokens, schedule: Schedule) {
+pub fn handle_connection(edit connection: Connection, tokens: config.Tokens) {
   // A client joins only in a role that its token opens, and then acts only as itself.
   claim before Relay.join(arrival) {
     any is_allowed(_, asked, _) returned true { asked.arrival == arrival }
@@ -52,7 +46,7 @@ pub fn handle_connection(edit connection: Connection, tokens: config.Tokens, sch
   if not is_allowed(connection.socket, sign_in, tokens) { return connection.send("error denied\n") }
 
   id = Relay.join(sign_in.arrival) else return connection.send("error lines-full\n")
-  member = Member { id, schedule }
+  member = Member { id }
   connection.idle_timeout = forever
   connection.send("ok\n")
   match sign_in.arrival {
@@ -90,11 +84,8 @@ fn carry_sound(edit connection: Connection, member: Member) {
       forever,
       () => Relay.has_output(member.id),
     )
-    member.schedule.tell_time()
-    while connection.buffered().slice(0, sound.bytes_per_frame) is some(bytes) {
-      Relay.hear(member.id, sound.decode(bytes))
-      connection.skip(sound.bytes_per_frame)
-    }
+    used = Relay.hear(member.id, connection.buffered())
+    if used > 0 { connection.skip(used) }
   }
 }
 
@@ -120,7 +111,6 @@ fn carry_commands(edit connection: Connection, member: Member) {
       continue
     }
 
-    member.schedule.tell_time()
     if line is some(bytes) { Relay.obey(member.id, protocol.parse_command(bytes)) }
   }
 }

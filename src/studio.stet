@@ -5,7 +5,7 @@ must only panic explicitly
 import ./clients { ClientId, Clients, Message, Outbox, Role }
 import ./delay_line { Delay, DelayLine }
 import ./desk { CallerName, Command, DumpSeconds, Notice, Refusal, Status }
-import ./hold_ups { TickKind }
+import ./hold_ups { TickKind, Time }
 import ./ledger { Ledger }
 import ./microphone { Microphone }
 import ./phrase_log { PhraseNumber }
@@ -13,8 +13,6 @@ import ./phrases { Heard }
 import ./sound { Frame, Level }
 
 const max_callers = 100
-
-pub shared port Relay = Studio { join, leave, hear, note_time, tick, obey, has_output, take_output }
 
 pub type Arrival = host | caller(CallerName) | producer | transmitter
 
@@ -35,6 +33,7 @@ pub type Studio {
   callers: Map<ClientId, CallerName> = Map(),  // All but `caller_on_air` are on hold.
   caller_on_air: ClientId? = none,
   lined_up: ClientId? = none,
+  time: Time = Time(),
   ledger: Ledger = Ledger(),
   host_microphone: Microphone = Microphone(),
   caller_microphone: Microphone = Microphone(),
@@ -119,7 +118,6 @@ pub type Studio {
   claim every method except [
     leave,
     hear,
-    note_time,
     tick,
     obey,
     carry_out,
@@ -133,9 +131,10 @@ pub type Studio {
 
   // What a caller owes on going on air is discarded, and only frames and time change what's owed.
   claim every method {
-    if @caller_on_air != old @caller_on_air { @ledger.discards_owed(@caller_on_air) }
+    if @caller_on_air != old @caller_on_air { @ledger.discards_owed(@caller_on_air, @time) }
   }
-  claim every method except [hear, note_time, tick] { @ledger.keeps_debts_of(old @ledger) }
+  claim every method except [hear, tick] { @ledger.keeps_debts_of(old @ledger, @time) }
+  claim every method except [note_time, tick] { @time == old @time }
 
 pub fn Studio.new(delay: Delay, speech_level: Level) -> Studio {
   claim result.line.full_delay == delay and result.line.delay() == delay
@@ -240,7 +239,7 @@ pub fn Studio.hear(edit self, speaker: ClientId, frame: Frame) {
   }
 
   if @host != speaker and not @callers.has(speaker) { return }
-  verdict = @ledger.note_frame(speaker)
+  verdict = @ledger.note_frame(speaker, @time)
   if verdict is :discard or (@host != speaker and @caller_on_air != speaker) { return }
 
   edit microphone = if @host == speaker { @host_microphone } else { @caller_microphone }
@@ -250,7 +249,7 @@ pub fn Studio.hear(edit self, speaker: ClientId, frame: Frame) {
 }
 
 // Speakers owe frames for the ticks that have fallen due, even if those have yet to run.
-pub fn Studio.note_time(edit self, ticks_due: Size) { @ledger.note_time(ticks_due) }
+pub fn Studio.note_time(edit self, ticks_due: Int) { @time.note_due(ticks_due) }
 
 pub fn Studio.tick(edit self, kind: TickKind) {
   // The delay moves on once, and each transmitter is given the frame that left it, and nothing
@@ -301,7 +300,7 @@ pub fn Studio.tick(edit self, kind: TickKind) {
   claim every id: ClientId {
     if old @ledger.outlasts_tick(id, kind) {
       @ledger.to_discard(id) >= old @ledger.to_discard(id)
-        and @ledger.owed_by(id) >= old @ledger.owed_by(id)
+        and @ledger.owed_by(id, @time) >= (old @ledger).owed_by(id, old @time)
         and (id == old @lined_up or @ledger.to_mute(id) == old @ledger.to_mute(id))
     }
   }
@@ -325,6 +324,7 @@ pub fn Studio.tick(edit self, kind: TickKind) {
     old @clients.role_of(id) == :transmitter or only_tells_producers(old @clients, @clients, id)
   }
 
+  @time.note_tick()
   @ledger.note_tick(kind)
   is_missing = @host_microphone.is_missing(@host) or @caller_microphone.is_missing(@caller_on_air)
 
@@ -479,7 +479,7 @@ fn Studio.put_on_air(edit self, id: ClientId) fails Refusal {
   if @caller_on_air is not none { fail Refusal.caller_on_air }
   if not @line.has_margin() { fail Refusal.no_margin }
   @caller_on_air = id
-  @ledger.discard_owed(id)
+  @ledger.discard_owed(id, @time)
   if @lined_up == id { @lined_up = none }
   @announce(:on_air(id, name))
 }
@@ -555,8 +555,8 @@ fn Studio.mute_in_transit(edit self) {
 
   @host_microphone.mute()
   @caller_microphone.mute()
-  @ledger.mute_owed(@host)
-  @ledger.mute_owed(@caller_on_air)
+  @ledger.mute_owed(@host, @time)
+  @ledger.mute_owed(@caller_on_air, @time)
 }
 
 fn Studio.resume(edit self) fails Refusal {
@@ -568,8 +568,8 @@ fn Studio.resume(edit self) fails Refusal {
   // What's waiting or owed was said while the line was muted.
   @host_microphone.clear()
   @caller_microphone.clear()
-  @ledger.discard_owed(@host)
-  @ledger.discard_owed(@caller_on_air)
+  @ledger.discard_owed(@host, @time)
+  @ledger.discard_owed(@caller_on_air, @time)
   @line.resume()
 }
 
@@ -632,16 +632,16 @@ spec fn Studio.has_in_transit_of(self, before: Studio) -> Bool {
 spec fn Studio.has_muted_in_transit(self, before: Studio) -> Bool {
   @host_microphone.has_muted_all_of(before.host_microphone)
     and @caller_microphone.has_muted_all_of(before.caller_microphone)
-    and @ledger.has_muted_owed(before.ledger, before.host)
-    and @ledger.has_muted_owed(before.ledger, before.caller_on_air)
+    and @ledger.has_muted_owed(before.ledger, before.host, before.time)
+    and @ledger.has_muted_owed(before.ledger, before.caller_on_air, before.time)
 }
 
 spec fn Studio.has_resumed(self) -> Bool {
   not @line.is_muted()
     and @host_microphone.is_clear()
     and @caller_microphone.is_clear()
-    and @ledger.discards_owed(@host)
-    and @ledger.discards_owed(@caller_on_air)
+    and @ledger.discards_owed(@host, @time)
+    and @ledger.discards_owed(@caller_on_air, @time)
     and @ledger.to_mute(@host) + @ledger.to_mute(@caller_on_air) == 0
 }
 
