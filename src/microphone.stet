@@ -67,9 +67,7 @@ pub fn Microphone.next_frame(
   kind: TickKind,
   target_backlog: Size,
 ) -> Received {
-  claim @follows(old self, speech_level) and result == @taken_since(old self)
-  claim @has_counted_tick(old self, kind)
-  claim @has_kept_phrase(old self, speaker)
+  claim @has_ticked(old self, speaker, speech_level, kind) and result == @taken_since(old self)
 
   skipped = @waiting.size - min(max(@least_backlog(speech_level), target_backlog), @waiting.size)
   for _ in 0..skipped { @waiting.pop_front() }
@@ -137,8 +135,21 @@ pub spec fn Microphone.has_received(
       }
 }
 
+// All that a tick does to a microphone.
+pub spec fn Microphone.has_ticked(
+  self,
+  before: Microphone,
+  speaker: ClientId?,
+  speech_level: Level,
+  kind: TickKind,
+) -> Bool {
+  @follows(before, speech_level)
+    and @has_counted_tick(before, kind)
+    and @has_kept_phrase(before, speaker)
+}
+
 // A tick changes the speaker's phrase only if silence stands in for one who isn't being waited for.
-pub spec fn Microphone.has_kept_phrase(self, before: Microphone, speaker: ClientId?) -> Bool {
+spec fn Microphone.has_kept_phrase(self, before: Microphone, speaker: ClientId?) -> Bool {
   if before.frames() == [] and not before.is_waiting_for(speaker) {
     @phrase.goes_on_from(before.phrase, false, before.phrase.must_mute)
   } else {
@@ -156,7 +167,7 @@ pub spec fn Microphone.waits_as(self, before: Microphone) -> Bool {
 }
 
 // Only a tick that finds no frame counts toward the 3 s, and not if the relay was held up.
-pub spec fn Microphone.has_counted_tick(self, before: Microphone, kind: TickKind) -> Bool {
+spec fn Microphone.has_counted_tick(self, before: Microphone, kind: TickKind) -> Bool {
   is_missed = before.frames() == [] and kind is not :held_up
   @last_sender == before.last_sender
     and @stall.missed_ticks == min(before.stall.missed_ticks + if is_missed { 1 } else { 0 }, 150)
@@ -164,7 +175,7 @@ pub spec fn Microphone.has_counted_tick(self, before: Microphone, kind: TickKind
 
 // Whether a frame has left, if there was one. Any that were skipped ahead of it were quiet, and
 // came after 300 ms of quiet from this microphone.
-pub spec fn Microphone.follows(self, before: Microphone, speech_level: Level) -> Bool {
+spec fn Microphone.follows(self, before: Microphone, speech_level: Level) -> Bool {
   frames = before.frames()
   if frames.size == 0 {
     return @frames() == [] and @catch_up.quiet == before.catch_up.quiet

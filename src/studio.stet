@@ -7,7 +7,7 @@ import ./delay_line { Delay, DelayLine }
 import ./desk { CallerName, Command, DumpSeconds, Notice, Refusal, Status }
 import ./hold_ups { TickKind, Time }
 import ./ledger { Ledger }
-import ./microphone { Microphone }
+import ./mixer { Mixer, Side }
 import ./phrase_log { PhraseNumber }
 import ./phrases { Heard }
 import ./sound { Frame, Level }
@@ -27,7 +27,7 @@ pub fn Arrival.role(self) -> Role {
 
 pub type Studio {
   line: DelayLine,
-  speech_level: Level,
+  mixer: Mixer,
   clients: Clients = Clients(),
   host: ClientId? = none,
   callers: Map<ClientId, CallerName> = Map(),  // All but `caller_on_air` are on hold.
@@ -35,8 +35,6 @@ pub type Studio {
   lined_up: ClientId? = none,
   time: Time = Time(),
   ledger: Ledger = Ledger(),
-  host_microphone: Microphone = Microphone(),
-  caller_microphone: Microphone = Microphone(),
   had_margin: Bool = true,  // what the producers were last told
 }
   claim if @host is some(id) { @clients.role_of(id) == :host }
@@ -59,8 +57,9 @@ pub type Studio {
 
   // No command can cut short the wait for a speaker who has stalled, or prolong it.
   claim every method except [hear, tick] {
-    @host_microphone.waits_as(old @host_microphone)
-      and @caller_microphone.waits_as(old @caller_microphone)
+    every side: Side {
+      @mixer.microphone(side).waits_as((old @mixer).microphone(side))
+    }
   }
 
   // The five that are left out each claim what they do instead.
@@ -140,7 +139,7 @@ pub fn Studio.new(delay: Delay, speech_level: Level) -> Studio {
   claim result.line.full_delay == delay and result.line.delay() == delay
   claim result.caller_on_air is none and result.lined_up is none
 
-  Studio { line: DelayLine(delay), speech_level }
+  Studio { line: DelayLine(delay), mixer: Mixer(speech_level) }
 }
 
 // Returns none for a caller who finds every line taken.
@@ -199,8 +198,8 @@ pub fn Studio.hear(edit self, speaker: ClientId, frame: Frame) {
   spec must_mute = old @ledger.to_mute(speaker) > 0
   spec is_host = old @host == speaker and not is_discarded
   spec is_caller = old @caller_on_air == speaker and not is_discarded
-  spec from_host = is_host and old @host_microphone.backlog() < 25
-  spec from_caller = is_caller and old @caller_microphone.backlog() < 25
+  spec from_host = is_host and old @mixer.microphone(:host).backlog() < 25
+  spec from_caller = is_caller and old @mixer.microphone(:caller).backlog() < 25
 
   // Nobody else is heard, on air or off, and nor is what was owed on going on air or at a resume.
   claim is_host or is_caller or identical(self, Studio { ..old self, ledger: @ledger })
@@ -212,22 +211,13 @@ pub fn Studio.hear(edit self, speaker: ClientId, frame: Frame) {
 
   // A speaker's frame goes to their microphone and to the other speaker, unless they're half a
   // second ahead. It goes to nobody else.
-  claim if is_host {
-    @host_microphone.has_received(old @host_microphone, speaker, frame, @speech_level, must_mute)
-  } else {
-    identical(@host_microphone, old @host_microphone)
-  }
-
-  claim if is_caller {
-    @caller_microphone.has_received(
-      old @caller_microphone,
-      speaker,
-      frame,
-      @speech_level,
-      must_mute,
-    )
-  } else {
-    identical(@caller_microphone, old @caller_microphone)
+  claim every side: Side {
+    (before, after) = ((old @mixer).microphone(side), @mixer.microphone(side))
+    if @speaker_on(side) == speaker and not is_discarded {
+      after.has_received(before, speaker, frame, @mixer.speech_level, must_mute)
+    } else {
+      identical(after, before)
+    }
   }
 
   claim every id: ClientId {
@@ -242,9 +232,13 @@ pub fn Studio.hear(edit self, speaker: ClientId, frame: Frame) {
   verdict = @ledger.note_frame(speaker, @time)
   if verdict is :discard or (@host != speaker and @caller_on_air != speaker) { return }
 
-  edit microphone = if @host == speaker { @host_microphone } else { @caller_microphone }
-  if not microphone.add(speaker, frame, @speech_level, verdict is :mute) { return }
-  listener = if @host == speaker { @caller_on_air } else { @host }
+  (side, listener) = if @host == speaker {
+    (Side.host, @caller_on_air)
+  } else {
+    (Side.caller, @host)
+  }
+
+  if not @mixer.add(side, speaker, frame, precedes_dump: verdict is :mute) { return }
   if listener is some(id) { @clients.send(id, :sound(frame)) }
 }
 
@@ -265,36 +259,34 @@ pub fn Studio.tick(edit self, kind: TickKind) {
   }
 
   // What enters is the mix of each microphone's next frame.
-  claim @host_microphone.follows(old @host_microphone, @speech_level)
-  claim @caller_microphone.follows(old @caller_microphone, @speech_level)
+  claim every side: Side {
+    (before, speaker) = ((old @mixer).microphone(side), (old self).speaker_on(side))
+    @mixer.microphone(side).has_ticked(before, speaker, @mixer.speech_level, kind)
+  }
+
   claim every DelayLine.tick(_, frame, heard) returned _ {
-    from_host = @host_microphone.taken_since(old @host_microphone)
-    from_caller = @caller_microphone.taken_since(old @caller_microphone)
+    from_host = @mixer.taken_since(old @mixer, :host)
+    from_caller = @mixer.taken_since(old @mixer, :caller)
     frame == sound.mix(from_host.frame, from_caller.frame)
       and heard.precedes_lost_words
         == (from_host.precedes_lost_words or from_caller.precedes_lost_words)
-      and heard.is_speech == sound.is_speech(frame, @speech_level)
+      and heard.is_speech == sound.is_speech(frame, @mixer.speech_level)
       and heard.kind == kind
   }
 
   // The tick is missing just if the host or the caller on air owes it a frame.
-  claim @host_microphone.has_counted_tick(old @host_microphone, kind)
-  claim @caller_microphone.has_counted_tick(old @caller_microphone, kind)
   claim every DelayLine.tick(_, _, heard) returned _ {
-    heard.is_missing
-      == (old @host_microphone.is_waiting_for(@host)
-        or old @caller_microphone.is_waiting_for(@caller_on_air))
+    heard.is_missing == any side: Side {
+      (old @mixer).microphone(side).is_waiting_for((old self).speaker_on(side))
+    }
   }
 
   // It's muted if either frame must be, or if one that was owed at a dump has yet to come.
-  claim @host_microphone.has_kept_phrase(old @host_microphone, old @host)
-  claim @caller_microphone.has_kept_phrase(old @caller_microphone, old @caller_on_air)
   claim @line.was_last_tick_muted()
-    == (old @line.stays_muted()
-      or @host_microphone.taken_since(old @host_microphone).must_mute
-      or @caller_microphone.taken_since(old @caller_microphone).must_mute
-      or old @ledger.will_await_frames_to_mute(@host, kind)
-      or old @ledger.will_await_frames_to_mute(@caller_on_air, kind))
+    == (old @line.stays_muted() or any side: Side {
+      @mixer.taken_since(old @mixer, side).must_mute
+        or (old @ledger).will_await_frames_to_mute((old self).speaker_on(side), kind)
+    })
 
   // No speaker is let off until they're over 3 s late.
   claim every id: ClientId {
@@ -326,28 +318,10 @@ pub fn Studio.tick(edit self, kind: TickKind) {
 
   @time.note_tick()
   @ledger.note_tick(kind)
-  is_missing = @host_microphone.is_missing(@host) or @caller_microphone.is_missing(@caller_on_air)
-
-  // Neither speaker catches up past the other, or two who are both behind would get out of step.
-  target_backlog = max(
-    @host_microphone.least_backlog(@speech_level),
-    @caller_microphone.least_backlog(@speech_level),
-  )
-  host = @host_microphone.next_frame(@host, @speech_level, kind, target_backlog)
-  caller = @caller_microphone.next_frame(@caller_on_air, @speech_level, kind, target_backlog)
-  live = sound.mix(host.frame, caller.frame)
-  heard = Heard {
-    kind,
-    is_speech: sound.is_speech(live, @speech_level),
-    is_missing,
-    precedes_lost_words: host.precedes_lost_words or caller.precedes_lost_words,
-    must_mute: host.must_mute or caller.must_mute or @awaits_frames_to_mute(),
-    has_host_speech: sound.is_speech(host.frame, @speech_level),
-    has_caller_speech: sound.is_speech(caller.frame, @speech_level),
-  }
-
+  (live, heard) = @mixer.next_frame(@host, @caller_on_air, kind)
+  must_mute = heard.must_mute or @awaits_frames_to_mute()
   is_last_before_news = @line.ticks_to_news() == 1
-  aired = @line.tick(live, heard)
+  aired = @line.tick(live, Heard { ..heard, must_mute })
   @clients.send_to_all(:transmitter, :sound(aired))
   if is_last_before_news { @end_show() }
   @announce_margin()
@@ -553,8 +527,7 @@ fn Studio.dump_last(edit self, seconds: DumpSeconds) {
 fn Studio.mute_in_transit(edit self) {
   claim @has_muted_in_transit(old self) and identical(@clients, old @clients)
 
-  @host_microphone.mute()
-  @caller_microphone.mute()
+  @mixer.mute()
   @ledger.mute_owed(@host, @time)
   @ledger.mute_owed(@caller_on_air, @time)
 }
@@ -566,8 +539,7 @@ fn Studio.resume(edit self) fails Refusal {
   if not @line.is_muted() { fail Refusal.not_muted }
 
   // What's waiting or owed was said while the line was muted.
-  @host_microphone.clear()
-  @caller_microphone.clear()
+  @mixer.clear()
   @ledger.discard_owed(@host, @time)
   @ledger.discard_owed(@caller_on_air, @time)
   @line.resume()
@@ -622,27 +594,30 @@ pub fn Studio.take_output(edit self, id: ClientId) -> Outbox {
   @clients.take_output(id)
 }
 
+spec fn Studio.speaker_on(self, side: Side) -> ClientId? {
+  if side is :host { @host } else { @caller_on_air }
+}
+
 spec fn Studio.has_in_transit_of(self, before: Studio) -> Bool {
-  identical(@host_microphone, before.host_microphone)
-    and identical(@caller_microphone, before.caller_microphone)
-    and @ledger.to_mute(before.host) == before.ledger.to_mute(before.host)
-    and @ledger.to_mute(before.caller_on_air) == before.ledger.to_mute(before.caller_on_air)
+  identical(@mixer, before.mixer) and every side: Side {
+    speaker = before.speaker_on(side)
+    @ledger.to_mute(speaker) == before.ledger.to_mute(speaker)
+  }
 }
 
 spec fn Studio.has_muted_in_transit(self, before: Studio) -> Bool {
-  @host_microphone.has_muted_all_of(before.host_microphone)
-    and @caller_microphone.has_muted_all_of(before.caller_microphone)
-    and @ledger.has_muted_owed(before.ledger, before.host, before.time)
-    and @ledger.has_muted_owed(before.ledger, before.caller_on_air, before.time)
+  every side: Side {
+    @mixer.microphone(side).has_muted_all_of(before.mixer.microphone(side))
+      and @ledger.has_muted_owed(before.ledger, before.speaker_on(side), before.time)
+  }
 }
 
 spec fn Studio.has_resumed(self) -> Bool {
-  not @line.is_muted()
-    and @host_microphone.is_clear()
-    and @caller_microphone.is_clear()
-    and @ledger.discards_owed(@host, @time)
-    and @ledger.discards_owed(@caller_on_air, @time)
-    and @ledger.to_mute(@host) + @ledger.to_mute(@caller_on_air) == 0
+  not @line.is_muted() and every side: Side {
+    @mixer.microphone(side).is_clear()
+      and @ledger.discards_owed(@speaker_on(side), @time)
+      and @ledger.to_mute(@speaker_on(side)) == 0
+  }
 }
 
 spec fn Studio.is_in_time(self, seconds_to_news: Int) -> Bool {
