@@ -4,6 +4,8 @@
 // line's length is exactly how long the producer has to dump what's being said now.
 must only panic explicitly
 
+part delay_line/pacing, delay_line/removals, delay_line/specs, delay_line/proofs
+
 import ./countdown { Countdown }
 import ./phrase_log { Phrase, PhraseLog, PhraseNumber, Reach, Who }
 import ./phrases { Heard, Part, PhraseFinder }
@@ -34,9 +36,6 @@ data AiredPhrase { phrase: Size, length: Int }
 // needn't be muted.
 // While it's `closed` for the news, it takes in silence until it's resumed.
 type Intake = open | muting | closed
-
-// What's done with a frame as it comes in.
-type Pacing = keep | repeat | skip | merge
 
 // What a dump or a cut took out of the delay, and how much of the remark had already aired.
 pub data Removal { removed: Int, aired: Int }
@@ -253,188 +252,6 @@ fn slot_for(frame: Frame, part: Part, now: Size, is_muted: Bool) -> Slot {
   Slot { frame, said_at: now, phrase, ends_at: proof_only(now) }
 }
 
-// The delay that pauses are lengthened or cut to reach.
-fn wanted_delay(full_delay: Delay, news: Countdown?) -> Size {
-  min(news?.wanted_delay() else full_delay, full_delay)
-}
-
-fn choose_pacing(part: Part, delay: Size, full_delay: Delay, news: Countdown?) -> Pacing {
-  wanted = wanted_delay(full_delay, news)
-  match part {
-    :pause if delay < wanted => :repeat
-    :pause if delay > wanted => :skip
-    :speech(_) | :gap if news is some(left) and delay > left.max_delay() => :merge
-    :speech(_) | :gap | :pause => :keep
-  }
-}
-
-fn take_in(edit held: Deque<Slot>, slot: Slot, pacing: Pacing) {
-  proved require if pacing is :merge { held.size > 0 }
-  proved require are_in_order(held.items()), every earlier in held { is_in_order(earlier, slot) }
-  proved require every word in held.items() + [slot] { (word.phrase else 0) <= word.said_at }
-  claim are_in_order(held.items())
-
-  match pacing {
-    :keep => held.push_back(slot)
-
-    // Repeating each frame doubles the pause at most, and keeps the sound of the room.
-    :repeat => {
-      held.push_back(slot)
-      held.push_back(slot)
-    }
-    :skip => {}
-    :merge => {
-      previous = held.remove(held.size - 1)
-
-      // The merged frame counts as the later of its words, if it has any.
-      identity = if slot.phrase is none { previous } else { slot }
-      frame = sound.crossfade(previous.frame, slot.frame)
-      held.push_back(Slot { ..identity, frame, ends_at: slot.ends_at })
-    }
-  }
-}
-
-// Removes everything from the start of the latest phrase on. It also mutes whatever is still to
-// come of a phrase.
-pub fn DelayLine.dump(edit self) -> Removal {
-  spec before = old @held.items()
-  spec start = old @latest_phrase()
-
-  // `start` is when the phrase of the latest word began, among those that are held or have aired.
-  claim is_latest_phrase(start, before + @aired_speech, @transcript)
-
-  // No sound from then on is left, and all that came before is.
-  claim @has_dumped(old self)
-  claim @removed_ticks == old @removed_ticks + before[@held.size..].map(slot => slot.said_at)
-  claim result.removed == before.size - @held.size
-  claim @is_muted() and @is_closed() == old @is_closed()
-
-  // A dump never cuts between two words that were said within 300 ms of each other.
-  claim every kept in @held {
-    every gone in before[@held.size..] {
-      if @transcript.is_word(kept.said_at) and @transcript.is_word(gone.said_at) {
-        not @transcript.is_close(kept.said_at, gone.said_at)
-      }
-    }
-  }
-
-  // The producer is told exactly how far into that phrase the last word to air was.
-  claim result.aired == old @aired_of_latest_phrase()
-  claim every aired in @aired_speech { aired.said_at < start + result.aired }
-
-  delay_before = @held.size
-  phrase = @latest_phrase()
-  while @held.last() is some(slot) and slot.said_at >= phrase {
-    invariant @held.size <= before.size and @held.items() == before[..@held.size]
-    invariant every i in @held.size..before.size { before[i].said_at >= phrase }
-
-    @held.pop_back()
-  }
-
-  prove @transcript.phrase_at(start) == start
-  prove every gone in before[@held.size..] { @transcript.phrase_at(gone.said_at) >= start }
-  @removed_ticks = proof_only(@removed_ticks + before[@held.size..].map(slot => slot.said_at))
-  if @intake is not :closed { @intake = :muting }
-
-  aired = if @last_aired is some(last) and last.phrase == phrase { last.length } else { 0 }
-  Removal { removed: delay_before - @held.size, aired }
-}
-
-// Removes all that was said in that many ticks up to now, and the start of a phrase that was under
-// way when they began. It mutes as `dump` does.
-pub fn DelayLine.dump_last(edit self, ticks: Reach) -> Removal {
-  claim @has_dumped_last(old self, ticks)
-  claim result.removed == old @delay() - @delay() and result.aired == old @aired_of_last(ticks)
-  claim @is_muted() and @is_closed() == old @is_closed()
-
-  first_tick = @now - ticks + 1
-  var start = first_tick, aired = 0
-  for done, phrase in @log.recent {
-    invariant aired == aired_since(first_tick, @log.recent[..done], @aired_speech)
-    invariant aired <= if done == 0 { 0 } else { @log.recent[done - 1].end }
-    invariant start <= first_tick
-    invariant every seen in @log.recent[..done] {
-      if seen.end >= first_tick { start <= seen.start }
-    }
-
-    invariant start == first_tick or @transcript.is_part_of(start, first_tick)
-
-    if phrase.end >= first_tick {
-      start = min(start, phrase.start)
-      aired += phrase.aired
-    }
-  }
-
-  if @intake is not :closed { @intake = :muting }
-  Removal { removed: @remove_said(start, @now), aired }
-}
-
-// Removes what's held of one phrase, and mutes whatever is still to come of it. Returns none if no
-// recent phrase has that number.
-pub fn DelayLine.cut(edit self, number: PhraseNumber) -> Removal? {
-  claim (result is not none) == old @knows_phrase(number)
-  claim if result is some(removal) {
-    @has_cut(old self, number)
-      and removal.removed == old @delay() - @delay()
-      and removal.aired == old @aired_of_numbered(number)
-  } else {
-    identical(self, old self)
-  }
-
-  // A cut takes no word from any other phrase, and leaves them in order.
-  claim words_outside(number, @held.items(), @transcript)
-    == words_outside(number, old @held.items(), @transcript)
-
-  phrase = try @log.find(number)
-  prove @transcript.has_number(phrase.start, number)
-    and @transcript.start_of(number) == phrase.start
-  prove @transcript.is_part_of(phrase.start, phrase.end) and @now - phrase.end <= 6000
-  prove @knows_phrase(number)
-  prove every slot in @held {
-    @transcript.is_part_of(phrase.start, slot.said_at)
-      == (phrase.start <= slot.said_at <= phrase.end)
-  }
-
-  is_under_way = @finder.is_in_phrase() and @finder.start == phrase.start
-  if is_under_way and @intake is :open { @intake = :muting }
-  proof cut_keeps_other_words(phrase.start, number, @held.items(), @transcript)
-  Removal { removed: @remove_said(phrase.start, phrase.end), aired: phrase.aired }
-}
-
-// Removes what was said from tick `first` to tick `last`, and returns how many frames that was.
-// Filler stays, since it's the delay that has been rebuilt.
-fn DelayLine.remove_said(edit self, first: Int, last: Int) -> Int {
-  proved require if @is_taking_in_phrase() { last < @finder.start }
-  spec before = old @held.items()
-  claim @held.items()
-    == before.filter(slot => slot.is_filler or not (first <= slot.said_at <= last))
-  claim result == before.size - @held.size
-  claim identical(self, DelayLine { ..old self, held: @held, removed_ticks: @removed_ticks })
-  claim @has_recorded_removal(old self)
-
-  delay_before = @held.size
-  @held.retain(slot => slot.is_filler or not (first <= slot.said_at <= last))
-  @removed_ticks = proof_only(
-    @removed_ticks
-      + before
-        .filter(slot => not slot.is_filler and first <= slot.said_at <= last)
-        .map(slot => slot.said_at)
-  )
-  delay_before - @held.size
-}
-
-// With no speech held, the producer is too late, and the phrase is the one that aired last. If
-// there has been none, it's 0, so a dump still removes whatever was too soft to count as speech.
-fn DelayLine.latest_phrase(self) -> Size {
-  claim is_latest_phrase(result, @held.items() + @aired_speech, @transcript)
-
-  for i in reverse 0..@held.size {
-    if @held[i].phrase is some(phrase) { return phrase }
-  }
-
-  @last_aired?.phrase else 0
-}
-
 // Stops muting, after the news or without waiting for a pause. What's said from now on is a new
 // phrase.
 pub fn DelayLine.resume(edit self) {
@@ -462,257 +279,4 @@ pub fn DelayLine.cancel_news(edit self) {
   claim @ticks_to_news() is none
 
   @countdown = none
-}
-
-// The whole delay is there, and the wind-down hasn't begun. That takes 20 times the delay plus ten
-// seconds.
-pub spec fn DelayLine.is_safe_for_new_caller(self) -> Bool {
-  @held.size == @full_delay
-    and if @ticks_to_news() is some(ticks) { ticks >= 20 * @full_delay + 500 }
-}
-
-// The delay that's aimed for in the coming tick.
-spec fn target_delay(full_delay: Int, ticks_to_news: Size?) -> Int {
-  ticks = ticks_to_news else return full_delay
-  min(max(ticks - 1 - 500, 0) / 20, full_delay)
-}
-
-// Unless the news is scheduled, 300 ms of quiet and then as much again as the delay is short always
-// bring the margin back, whichever of its frames are muted. Nothing calls this: it's here to be
-// proved.
-pub fn quiet_restores_margin(edit line: DelayLine, quiet: [(Frame, Bool)]) -> Bool {
-  claim result
-
-  if line.ticks_to_news() is not none or quiet.size < 15 + line.full_delay - line.delay() {
-    return true
-  }
-
-  for done, (frame, must_mute) in quiet {
-    invariant line.ticks_to_news() is none and line.full_delay == old line.full_delay
-    invariant line.finder.ticks_to_pause() <= max(15 - done, 0)
-    invariant line.delay() >= min(old line.delay() + max(done - 15, 0), line.full_delay)
-
-    _ = line.tick(frame, Heard { must_mute })
-  }
-
-  line.has_margin()
-}
-
-// The sound that's held, from the next frame to air.
-pub spec fn DelayLine.frames(self) -> [Frame] { @held.items().map(slot => slot.frame) }
-
-// Whether the next frame to come in is replaced by silence, even if no dump covers it.
-pub spec fn DelayLine.stays_muted(self) -> Bool {
-  match @intake {
-    :open => false
-    :muting => @transcript.is_in_phrase()
-    :closed => true
-  }
-}
-
-pub spec fn DelayLine.was_last_tick_muted(self) -> Bool { @transcript.entries[@now].is_muted }
-
-// Whether `after` is `before` with `incoming` added in one of the ways that are allowed.
-spec fn is_paced(
-  before: [Frame],
-  after: [Frame],
-  incoming: Frame,
-  is_spare: Bool,
-  is_news_near: Bool,
-) -> Bool {
-  if after == before + [incoming] { return true }
-  if is_spare and (after == before or after == before + [incoming, incoming]) { return true }
-  last = before.last() else return false
-  is_news_near and after == before[..before.size - 1] + [sound.crossfade(last, incoming)]
-}
-
-spec fn ends_in_same_phrase(slot: Slot, transcript: Transcript) -> Bool {
-  slot.ends_at == slot.said_at
-    or transcript.is_part_of(transcript.phrase_at(slot.said_at), slot.ends_at)
-}
-
-spec fn is_marked_truly(slot: Slot, transcript: Transcript) -> Bool {
-  if transcript.is_word(slot.said_at) {
-    slot.phrase == transcript.phrase_at(slot.said_at)
-  } else {
-    slot.phrase is none
-  }
-}
-
-// Whether each frame is as it was, or else bears the time of the sound that has just gone into it.
-spec fn is_timed(before: [Slot], after: [Slot], transcript: Transcript) -> Bool {
-  now = transcript.now()
-  every i, slot in after {
-    if before.get(i) is some(earlier) {
-      slot == earlier
-        or (slot.ends_at == now
-          and slot.said_at == if transcript.is_word(now) { now } else { earlier.said_at })
-    } else {
-      slot.said_at == now and slot.ends_at == now
-    }
-  }
-}
-
-// Just the frames from before the latest phrase are left, and they hold none of its sound.
-pub spec fn DelayLine.has_dumped(self, before: DelayLine) -> Bool {
-  start = before.latest_phrase()
-  @held.items().is_prefix_of(before.held.items())
-    and (every i, slot in before.held { (i < @held.size) == (slot.said_at < start) })
-    and every slot in @held { slot.ends_at < start }
-}
-
-// Whether a phrase has that number, and ended no more than two minutes ago.
-pub spec fn DelayLine.knows_phrase(self, number: Int) -> Bool {
-  opaque
-
-  any at, entry in @transcript.entries {
-    entry.is_part_of_phrase and @now - at <= 6000 and @transcript.has_number(entry.phrase, number)
-  }
-}
-
-// All that was said while that phrase lasted is gone, and nothing else. Muting has begun just if
-// the phrase is under way, and is only for its rest.
-pub spec fn DelayLine.has_cut(self, before: DelayLine, number: Int) -> Bool {
-  opaque
-
-  start = before.transcript.start_of(number)
-  @held.items() == without_phrase(start, before.held.items(), @transcript)
-    and (every slot in @held {
-      slot.is_filler or not @transcript.is_part_of(start, slot.ends_at)
-    })
-    and @has_recorded_removal(before)
-    and if @transcript.is_under_way(start) and before.intake is :open {
-      @intake == :muting
-    } else {
-      @intake == before.intake
-    }
-}
-
-pub spec fn DelayLine.aired_of_numbered(self, number: Int) -> Int {
-  opaque
-
-  aired_of(@transcript.start_of(number), @aired_speech)
-}
-
-spec fn without_phrase(start: Int, slots: [Slot], transcript: Transcript) -> [Slot] {
-  slots.filter(
-    slot => transcript.is_filler(slot.said_at) or not transcript.is_part_of(start, slot.said_at)
-  )
-}
-
-spec fn words_outside(number: Int, slots: [Slot], transcript: Transcript) -> [Slot] {
-  slots.filter(slot => {
-    transcript.is_word(slot.said_at)
-      and not transcript.has_number(transcript.phrase_at(slot.said_at), number)
-  })
-}
-
-proof fn cut_keeps_other_words(start: Int, number: Int, slots: [Slot], transcript: Transcript) {
-  require transcript.has_number(start, number)
-  claim words_outside(number, without_phrase(start, slots, transcript), transcript)
-    == words_outside(number, slots, transcript)
-
-  if slots.size > 0 {
-    cut_keeps_other_words(start, number, slots[..slots.size - 1], transcript)
-  }
-}
-
-// All that was said in those ticks is gone, back to the start of a phrase that lasted into them,
-// and nothing else.
-pub spec fn DelayLine.has_dumped_last(self, before: DelayLine, ticks: Int) -> Bool {
-  opaque
-
-  first_tick = @now - ticks + 1
-  phrase = @transcript.phrase_at(first_tick)
-  start = if @transcript.is_part_of(phrase, first_tick) { phrase } else { first_tick }
-  @held.items() == before.held.items()
-      .filter(slot => @transcript.is_filler(slot.said_at) or slot.said_at < start)
-    and (every slot in @held { slot.is_filler or slot.ends_at < start })
-    and @has_recorded_removal(before)
-}
-
-// The log has each phrase that those ticks can reach, once.
-pub spec fn DelayLine.aired_of_last(self, ticks: Int) -> Int {
-  opaque
-
-  aired_since(@now - ticks + 1, @log.recent, @aired_speech)
-}
-
-// Each frame that has gone is recorded as removed, and so can never air.
-spec fn DelayLine.has_recorded_removal(self, before: DelayLine) -> Bool {
-  before.removed_ticks.is_prefix_of(@removed_ticks)
-    and every slot in before.held { @held.items().has(slot) or @removed_ticks.has(slot.said_at) }
-}
-
-// The time from a phrase's start to the end of its last word among those that have aired.
-spec fn aired_of(start: Int, aired_speech: [Slot]) -> Int {
-  claim result == 0 or any aired in aired_speech {
-    aired.phrase == start and result == aired.said_at - start + 1
-  }
-
-  last = aired_speech.last() else return 0
-  if last.phrase == start { return last.said_at - start + 1 }
-  aired_of(start, aired_speech[..aired_speech.size - 1])
-}
-
-// The total of that for the phrases that lasted to that tick or later.
-spec fn aired_since(tick: Int, phrases: [Phrase], aired_speech: [Slot]) -> Int {
-  phrases.sum(phrase => if phrase.end >= tick { aired_of(phrase.start, aired_speech) } else { 0 })
-}
-
-spec fn is_latest_phrase(start: Int, slots: [Slot], transcript: Transcript) -> Bool {
-  is_last = every slot in slots {
-    if transcript.is_word(slot.said_at) { transcript.phrase_at(slot.said_at) <= start }
-  }
-
-  is_last
-    and (start == 0 or any slot in slots {
-      transcript.is_word(slot.said_at) and transcript.phrase_at(slot.said_at) == start
-    })
-}
-
-// The time from the start of the latest phrase to the end of the last word that aired.
-pub spec fn DelayLine.aired_of_latest_phrase(self) -> Int {
-  last = @aired_speech.last() else return 0
-  max(last.said_at + 1 - @latest_phrase(), 0)
-}
-
-spec fn DelayLine.is_taking_in_phrase(self) -> Bool { @intake is :open and @finder.is_in_phrase() }
-
-// Whether the frame is wholly before that tick, if it counts as before it.
-spec fn is_on_one_side(slot: Slot, tick: Int) -> Bool {
-  slot.said_at >= tick or slot.ends_at < tick
-}
-
-spec fn are_in_order(slots: [Slot]) -> Bool {
-  every i, slot in slots {
-    every j in i..slots.size { is_in_order(slot, slots[j]) }
-  }
-}
-
-spec fn is_in_order(first: Slot, second: Slot) -> Bool {
-  first.said_at <= second.said_at
-    and (if second.phrase is some(start) { is_on_one_side(first, start) })
-    and if first.phrase is some(earlier) and second.phrase is some(later) { earlier <= later }
-}
-
-// Whether the frame has been said, in a phrase that had begun by then and isn't after the open one.
-spec fn DelayLine.is_past(self, slot: Slot) -> Bool {
-  slot.said_at <= slot.ends_at <= @now
-    and (if @is_taking_in_phrase() { is_on_one_side(slot, @finder.start) })
-    and if slot.phrase is some(phrase) {
-      phrase <= slot.said_at and if @finder.is_in_phrase() { phrase <= @finder.start }
-    }
-}
-
-spec fn is_covered_by(aired: Slot, last: AiredPhrase?) -> Bool {
-  last is some(known)
-    and aired.phrase is some(phrase)
-    and phrase <= known.phrase
-    and aired.said_at < known.phrase + known.length
-}
-
-spec fn progress(aired: Slot) -> AiredPhrase? {
-  phrase = try aired.phrase
-  AiredPhrase { phrase, length: aired.said_at - phrase + 1 }
 }
