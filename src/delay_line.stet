@@ -7,8 +7,8 @@ must only panic explicitly
 part delay_line/pacing, delay_line/removals, delay_line/specs, delay_line/proofs
 
 import ./countdown { Countdown }
-import ./phrase_log { Phrase, PhraseLog, PhraseNumber, Reach, Who }
-import ./phrases { Heard, Part, PhraseFinder }
+import ./phrase_log { AiredPhrase, Phrase, PhraseLog, PhraseNumber, Reach, Who }
+import ./phrases { Heard, Part }
 import ./sound { Frame }
 import ./transcript { Transcript }
 
@@ -29,9 +29,6 @@ fn filler(now: Size) -> Slot {
   Slot { frame: sound.silence, said_at: now, is_filler: true, ends_at: proof_only(now) }
 }
 
-// The latest phrase to have reached the air, and how much of it has, up to its last word so far.
-data AiredPhrase { phrase: Size, length: Int }
-
 // While it's `muting` after a dump or a cut, the line takes in silence, until the first pause that
 // needn't be muted.
 // While it's `closed` for the news, it takes in silence until it's resumed.
@@ -46,29 +43,24 @@ pub data HeldPhrase { number: PhraseNumber, who: Who, length: Int, airs_in: Size
 pub type DelayLine {
   pub readonly full_delay: Delay,
   held: Deque<Slot>,
-  now: Size = 0,
-  finder: PhraseFinder = PhraseFinder(),
   log: PhraseLog = PhraseLog(),
   intake: Intake = :open,
-  last_aired: AiredPhrase? = none,
   countdown: Countdown? = none,
-  transcript: ProofOnly<Transcript> = proof_only(Transcript()),
   removed_ticks: ProofOnly<List<Size>> = proof_only([]),  // when each removed frame was said
   aired_speech: ProofOnly<List<Slot>> = proof_only([]),
   last_out: ProofOnly<Slot>,  // what left at the last tick
 }
   // A frame that a dump or a cut has removed is never in the line again.
   claim every tick in @removed_ticks {
-    tick <= @now and every slot in @held { slot.said_at != tick }
+    tick <= @log.now and every slot in @held { slot.said_at != tick }
   }
 
   // Just the words are marked as speech, and each with the phrase that it was said in.
-  claim @transcript.now() == @now and @finder.agrees_with(@transcript)
-  claim every slot in @held { is_marked_truly(slot, @transcript) }
-  claim every aired in @aired_speech { is_marked_truly(aired, @transcript) }
+  claim every slot in @held { is_marked_truly(slot, @log.transcript) }
+  claim every aired in @aired_speech { is_marked_truly(aired, @log.transcript) }
 
   // Just the relay's own silence is marked as filler.
-  claim every slot in @held { slot.is_filler == @transcript.is_filler(slot.said_at) }
+  claim every slot in @held { slot.is_filler == @log.transcript.is_filler(slot.said_at) }
   claim every slot in @held {
     if slot.is_filler { slot.frame == sound.silence }
   }
@@ -78,11 +70,9 @@ pub type DelayLine {
   claim if @is_taking_in_phrase() and @held.last() is some(last) { not last.is_filler }
 
   // Any later sound that has been merged into a frame is from the same phrase.
-  claim every slot in @held { slot.is_filler or ends_in_same_phrase(slot, @transcript) }
+  claim every slot in @held { slot.is_filler or ends_in_same_phrase(slot, @log.transcript) }
 
-  // The log goes by the same record, and knows how much of each phrase has aired.
-  claim @log.transcript.entries == @transcript.entries
-  claim if @finder.is_in_phrase() { @transcript.is_part_of(@finder.start, @now) }
+  // The log knows how much of each phrase has aired.
   claim every phrase in @log.recent { phrase.aired == aired_of(phrase.start, @aired_speech) }
 
   // Frames and phrases go through in order, so a plain dump needs only `last_aired` of the past.
@@ -90,10 +80,11 @@ pub type DelayLine {
   claim every slot in @held {
     @is_past(slot) and every aired in @aired_speech { is_in_order(aired, slot) }
   }
-  claim every aired in @aired_speech { @is_past(aired) and is_covered_by(aired, @last_aired) }
-  claim @last_aired == if @aired_speech.last() is some(aired) { progress(aired) } else { none }
-  claim @finder.start <= @now
-  claim if @is_taking_in_phrase() and @held.last() is some(last) { last.said_at >= @finder.start }
+  claim every aired in @aired_speech { @is_past(aired) and is_covered_by(aired, @log.last_aired) }
+  claim @log.last_aired == if @aired_speech.last() is some(aired) { progress(aired) } else { none }
+  claim if @is_taking_in_phrase() and @held.last() is some(last) {
+    last.said_at >= @log.finder.start
+  }
 
   // The delay is never more than its setting, or than the time to the news leaves room for.
   claim @held.size <= @full_delay
@@ -106,7 +97,7 @@ pub type DelayLine {
   claim every method except [tick, schedule_news, cancel_news] { @countdown == old @countdown }
 
   // Nor does anything else rewrite the past.
-  claim every method except [tick, resume] { @transcript == old @transcript }
+  claim every method except [tick, resume] { @log.transcript == old @log.transcript }
   claim every method except [tick] { @aired_speech == old @aired_speech }
   claim every method except [dump, dump_last, cut, remove_said] {
     @removed_ticks == old @removed_ticks
@@ -162,19 +153,19 @@ pub fn DelayLine.tick(edit self, frame: Frame, heard: Heard) -> Frame {
   spec is_silenced = heard.must_mute or old @stays_muted()
   spec incoming = if is_silenced { sound.silence } else { frame }
   spec spoken = if old @intake is :closed { Heard {} } else { heard }
-  spec is_pause = not spoken.is_speech and not old @transcript.is_in_phrase()
+  spec is_pause = not spoken.is_speech and not old @log.transcript.is_in_phrase()
   spec is_spare = is_pause or (is_silenced and old @intake is not :closed)
   spec target = target_delay(old @full_delay, old @ticks_to_news())
 
   // The record that a dump's claims go by is a true one.
-  claim @transcript == (old @transcript).after_tick(spoken, is_muted: is_silenced)
+  claim @log.transcript == (old @log.transcript).after_tick(spoken, is_muted: is_silenced)
   claim is_timed(
     before: old @held.items(),
     after: [@last_out] + @held.items(),
-    transcript: @transcript,
+    transcript: @log.transcript,
   )
   claim @aired_speech
-    == old @aired_speech + if @transcript.is_word(@last_out.said_at) { [@last_out] } else { [] }
+    == old @aired_speech + if @log.transcript.is_word(@last_out.said_at) { [@last_out] } else { [] }
 
   // What airs was never removed.
   claim result == @last_out.frame and not @removed_ticks.has(@last_out.said_at)
@@ -194,7 +185,7 @@ pub fn DelayLine.tick(edit self, frame: Frame, heard: Heard) -> Frame {
   claim if is_spare { @delay() == old @delay() + (target - old @delay()).sign() }
 
   // Speech that's let in is never lengthened, and nor are the gaps and stalls between its words.
-  claim if @delay() > old @delay() { @is_muted() or not @transcript.is_in_phrase() }
+  claim if @delay() > old @delay() { @is_muted() or not @log.transcript.is_in_phrase() }
 
   // The news comes at its tick, and finds nothing left to air.
   claim match old @ticks_to_news() {
@@ -205,22 +196,22 @@ pub fn DelayLine.tick(edit self, frame: Frame, heard: Heard) -> Frame {
 
   claim @is_muted() == (is_silenced or old @ticks_to_news() == 1)
   claim @is_closed() == (old @is_closed() or old @ticks_to_news() == 1)
-  spec is_held_up_word = heard.kind is :held_up and old @finder.is_in_phrase()
+  spec is_held_up_word = heard.kind is :held_up and old @log.finder.is_in_phrase()
   claim if not (heard.is_speech
       or is_held_up_word
       or heard.is_missing
       or heard.precedes_lost_words) {
-    @finder.ticks_to_pause() == max(old @finder.ticks_to_pause() - 1, 0)
+    @log.finder.ticks_to_pause() == max(old @log.finder.ticks_to_pause() - 1, 0)
   }
 
-  if @intake is :muting and not @finder.is_in_phrase() { @intake = :open }
+  if @intake is :muting and not @log.finder.is_in_phrase() { @intake = :open }
   if @intake is :open and heard.must_mute { @intake = :muting }
   prove (@intake is not :open) == is_silenced
-  @now += 1
-  @transcript = proof_only(@transcript.after_tick(spoken, is_muted: is_silenced))
-  part = @finder.hear(@now, if @intake is :closed { Heard {} } else { heard })
-  @log.note_tick(@now, part, heard, is_muted: @intake is not :open, transcript: @transcript)
-  slot = slot_for(frame, part, @now, is_muted: @intake is not :open)
+  part = @log.note_tick(
+    if @intake is :closed { Heard {} } else { heard },
+    is_muted: @intake is not :open,
+  )
+  slot = slot_for(frame, part, @log.now, is_muted: @intake is not :open)
   left = @countdown.map(before => before.after_tick())
 
   // What a dump mutes airs as a pause, though the phrase goes on.
@@ -229,10 +220,8 @@ pub fn DelayLine.tick(edit self, frame: Frame, heard: Heard) -> Frame {
 
   aired = @held.remove(0)
   @last_out = proof_only(aired)
-  if aired.phrase is some(phrase) {
-    length = aired.said_at - phrase + 1
-    @last_aired = AiredPhrase { phrase, length }
-    @log.note_aired(phrase, length)
+  if aired.phrase is some(start) {
+    @log.note_aired(start, aired.said_at)
     @aired_speech = proof_only(@aired_speech + [aired])
   }
 
@@ -255,14 +244,13 @@ fn slot_for(frame: Frame, part: Part, now: Size, is_muted: Bool) -> Slot {
 // Stops muting, after the news or without waiting for a pause. What's said from now on is a new
 // phrase.
 pub fn DelayLine.resume(edit self) {
-  claim @transcript
-    == if old @is_muted() { (old @transcript).after_resume() } else { old @transcript }
+  claim @log.transcript
+    == if old @is_muted() { (old @log.transcript).after_resume() } else { old @log.transcript }
   claim not @is_muted()
 
   if not @is_muted() { return }
   @intake = :open
-  @finder = PhraseFinder()
-  @transcript = proof_only(@transcript.after_resume())
+  @log.note_resume()
 }
 
 // Winds the delay down to nothing over that many ticks, and then closes the line. Returns false,

@@ -42,9 +42,9 @@ test "a dump says how much of the phrase had aired" {
   expect line.remaining_speech() == []
 }
 
-test "a dump that comes too late reports the whole phrase" {
+test "a dump that comes too late reports the whole phrase, even one that the log has forgotten" {
   var line = DelayLine(50)
-  line.play(speech(1000, 10) + quiet(5) + speech(2000, 10) + quiet(each(50, 500)))
+  line.play(speech(1000, 10) + quiet(5) + speech(2000, 10) + quiet(each(50, 500, 6100)))
   expect line.dump() == Removal { removed: 50, aired: 25 }
 }
 

@@ -1,8 +1,9 @@
-// Numbers the phrases and remembers the recent ones, so that a producer can say which one is meant.
-// All times here are counted in ticks.
+// Follows the conversation tick by tick. It numbers the phrases and remembers the recent ones, so
+// that a producer can say which one is meant, and be told how much of it has aired. All times here
+// are counted in ticks.
 must only panic explicitly
 
-import ./phrases { Heard, Part }
+import ./phrases { Heard, Part, PhraseFinder }
 import ./sound
 import ./transcript { Transcript }
 
@@ -34,11 +35,25 @@ pub fn Phrase.who(self) -> Who {
 
 pub fn Phrase.length(self) -> Int { @last_word - @start + 1 }
 
+// The phrase's start, and the time from there to the end of its last word to have aired.
+pub data AiredPhrase { start: Size, length: Int }
+
+// `last_aired` repeats the `aired` of one phrase, since it has to outlast it. `recent` forgets a
+// phrase after two minutes, but a plain dump that finds no speech held reports the one that aired
+// last, however long ago that was.
 pub type PhraseLog {
+  pub readonly now: Size = 0,
+  pub readonly finder: PhraseFinder = PhraseFinder(),
   pub readonly recent: List<Phrase> = [],
+  pub readonly last_aired: AiredPhrase? = none,
   last_number: PhraseNumber = 0,
   pub readonly transcript: ProofOnly<Transcript> = proof_only(Transcript()),
 }
+  // The finder's phrases are the transcript's.
+  claim @transcript.now() == @now and @finder.agrees_with(@transcript)
+  claim @finder.start <= @now
+  claim if @finder.is_in_phrase() { @transcript.is_part_of(@finder.start, @now) }
+
   // It has just the phrases of the last two minutes, once each, with their true times and numbers.
   claim every phrase in @recent { is_logged_truly(phrase, @transcript) }
   claim every phrase in @recent { @transcript.now() - phrase.end <= 6000 }
@@ -54,24 +69,19 @@ pub type PhraseLog {
 
 pub fn PhraseLog.new() -> PhraseLog { PhraseLog {} }
 
-// Records the tick `now`, which the finder took for that `part` of the conversation.
-pub fn PhraseLog.note_tick(
-  edit self,
-  now: Size,
-  part: Part,
-  heard: Heard,
-  is_muted: Bool,
-  transcript: ProofOnly<Transcript>,
-) {
-  proved require is_next_tick(@transcript, transcript, now, part, is_muted)
-  claim @transcript == transcript
+// Records the next tick, and returns which part of the conversation it is.
+pub fn PhraseLog.note_tick(edit self, heard: Heard, is_muted: Bool) -> Part {
+  claim @transcript == (old @transcript).after_tick(heard, is_muted)
   claim every phrase in @recent {
-    (phrase.start == now and phrase.aired == 0) or any before in old @recent {
+    (phrase.start == @now and phrase.aired == 0) or any before in old @recent {
       before.start == phrase.start and before.aired == phrase.aired
     }
   }
 
-  @transcript = transcript
+  now = @now + 1
+  @now = now
+  @transcript = proof_only(@transcript.after_tick(heard, is_muted))
+  part = @finder.hear(now, heard)
   if part == :speech(now) {
     if not is_muted { @last_number += 1 }
     number = if is_muted { none } else { @last_number }
@@ -86,16 +96,27 @@ pub fn PhraseLog.note_tick(
   }
 
   @recent.retain(phrase => now - phrase.end <= memory)
+  part
 }
 
-pub fn PhraseLog.note_aired(edit self, start: Size, length: Size) {
+// Ends the phrase that's under way, so that the next word begins a new one.
+pub fn PhraseLog.note_resume(edit self) {
+  @finder = PhraseFinder()
+  @transcript = proof_only(@transcript.after_resume())
+}
+
+// The word that was said at that tick has aired, and so has all of its phrase that came before it.
+pub fn PhraseLog.note_aired(edit self, start: Size, said_at: Size) {
+  proved require start <= said_at <= @now
   claim @transcript == old @transcript and @recent.size == old @recent.size
   claim every i, phrase in @recent {
     before = (old @recent)[i]
     phrase.start == before.start
-      and phrase.aired == if phrase.start == start { length } else { before.aired }
+      and phrase.aired == if phrase.start == start { said_at - start + 1 } else { before.aired }
   }
 
+  length = said_at - start + 1
+  @last_aired = AiredPhrase { start, length }
   if edit @recent.last_where(phrase => phrase.start == start) is some(phrase) {
     phrase.aired = length
   }
@@ -114,27 +135,5 @@ spec fn is_logged_truly(phrase: Phrase, transcript: Transcript) -> Bool {
     and match phrase.number {
       some(number) => transcript.has_number(phrase.start, number)
       none => not transcript.is_numbered(phrase.start)
-    }
-}
-
-// Whether `after` has one more tick than `before`, which is as the other arguments say.
-pub spec fn is_next_tick(
-  before: Transcript,
-  after: Transcript,
-  now: Int,
-  part: Part,
-  is_muted: Bool,
-) -> Bool {
-  (previous, entry) = (before.entries[before.now()], after.entries[after.now()])
-  is_first_word = part is :speech(start) and start == now
-  after.entries == before.entries + [entry]
-    and now == after.now()
-    and entry.is_muted == is_muted
-    and entry.is_part_of_phrase == (part is not :pause)
-    and entry.numbered == previous.numbered + (if is_first_word and not is_muted { 1 } else { 0 })
-    and if is_first_word {
-      entry.is_speech and entry.phrase == now
-    } else {
-      entry.phrase == previous.phrase and (part is :pause or previous.is_part_of_phrase)
     }
 }

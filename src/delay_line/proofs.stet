@@ -12,7 +12,7 @@ pub fn quiet_restores_margin(edit line: DelayLine, quiet: [(Frame, Bool)]) -> Bo
 
   for done, (frame, must_mute) in quiet {
     invariant line.ticks_to_news() is none and line.full_delay == old line.full_delay
-    invariant line.finder.ticks_to_pause() <= max(15 - done, 0)
+    invariant line.log.finder.ticks_to_pause() <= max(15 - done, 0)
     invariant line.delay() >= min(old line.delay() + max(done - 15, 0), line.full_delay)
 
     _ = line.tick(frame, Heard { must_mute })

@@ -8,7 +8,7 @@ pub fn DelayLine.dump(edit self) -> Removal {
   spec start = old @latest_phrase()
 
   // `start` is when the phrase of the latest word began, among those that are held or have aired.
-  claim is_latest_phrase(start, before + @aired_speech, @transcript)
+  claim is_latest_phrase(start, before + @aired_speech, @log.transcript)
 
   // No sound from then on is left, and all that came before is.
   claim @has_dumped(old self)
@@ -19,8 +19,8 @@ pub fn DelayLine.dump(edit self) -> Removal {
   // A dump never cuts between two words that were said within 300 ms of each other.
   claim every kept in @held {
     every gone in before[@held.size..] {
-      if @transcript.is_word(kept.said_at) and @transcript.is_word(gone.said_at) {
-        not @transcript.is_close(kept.said_at, gone.said_at)
+      if @log.transcript.is_word(kept.said_at) and @log.transcript.is_word(gone.said_at) {
+        not @log.transcript.is_close(kept.said_at, gone.said_at)
       }
     }
   }
@@ -38,12 +38,12 @@ pub fn DelayLine.dump(edit self) -> Removal {
     @held.pop_back()
   }
 
-  prove @transcript.phrase_at(start) == start
-  prove every gone in before[@held.size..] { @transcript.phrase_at(gone.said_at) >= start }
+  prove @log.transcript.phrase_at(start) == start
+  prove every gone in before[@held.size..] { @log.transcript.phrase_at(gone.said_at) >= start }
   @removed_ticks = proof_only(@removed_ticks + before[@held.size..].map(slot => slot.said_at))
   if @intake is not :closed { @intake = :muting }
 
-  aired = if @last_aired is some(last) and last.phrase == phrase { last.length } else { 0 }
+  aired = if @log.last_aired is some(last) and last.start == phrase { last.length } else { 0 }
   Removal { removed: delay_before - @held.size, aired }
 }
 
@@ -54,7 +54,7 @@ pub fn DelayLine.dump_last(edit self, ticks: Reach) -> Removal {
   claim result.removed == old @delay() - @delay() and result.aired == old @aired_of_last(ticks)
   claim @is_muted() and @is_closed() == old @is_closed()
 
-  first_tick = @now - ticks + 1
+  first_tick = @log.now - ticks + 1
   var start = first_tick, aired = 0
   for done, phrase in @log.recent {
     invariant aired == aired_since(first_tick, @log.recent[..done], @aired_speech)
@@ -64,7 +64,7 @@ pub fn DelayLine.dump_last(edit self, ticks: Reach) -> Removal {
       if seen.end >= first_tick { start <= seen.start }
     }
 
-    invariant start == first_tick or @transcript.is_part_of(start, first_tick)
+    invariant start == first_tick or @log.transcript.is_part_of(start, first_tick)
 
     if phrase.end >= first_tick {
       start = min(start, phrase.start)
@@ -73,7 +73,7 @@ pub fn DelayLine.dump_last(edit self, ticks: Reach) -> Removal {
   }
 
   if @intake is not :closed { @intake = :muting }
-  Removal { removed: @remove_said(start, @now), aired }
+  Removal { removed: @remove_said(start, @log.now), aired }
 }
 
 // Removes what's held of one phrase, and mutes whatever is still to come of it. Returns none if no
@@ -89,29 +89,29 @@ pub fn DelayLine.cut(edit self, number: PhraseNumber) -> Removal? {
   }
 
   // A cut takes no word from any other phrase, and leaves them in order.
-  claim words_outside(number, @held.items(), @transcript)
-    == words_outside(number, old @held.items(), @transcript)
+  claim words_outside(number, @held.items(), @log.transcript)
+    == words_outside(number, old @held.items(), @log.transcript)
 
   phrase = try @log.find(number)
-  prove @transcript.has_number(phrase.start, number)
-    and @transcript.start_of(number) == phrase.start
-  prove @transcript.is_part_of(phrase.start, phrase.end) and @now - phrase.end <= 6000
+  prove @log.transcript.has_number(phrase.start, number)
+    and @log.transcript.start_of(number) == phrase.start
+  prove @log.transcript.is_part_of(phrase.start, phrase.end) and @log.now - phrase.end <= 6000
   prove @knows_phrase(number)
   prove every slot in @held {
-    @transcript.is_part_of(phrase.start, slot.said_at)
+    @log.transcript.is_part_of(phrase.start, slot.said_at)
       == (phrase.start <= slot.said_at <= phrase.end)
   }
 
-  is_under_way = @finder.is_in_phrase() and @finder.start == phrase.start
+  is_under_way = @log.finder.is_in_phrase() and @log.finder.start == phrase.start
   if is_under_way and @intake is :open { @intake = :muting }
-  proof cut_keeps_other_words(phrase.start, number, @held.items(), @transcript)
+  proof cut_keeps_other_words(phrase.start, number, @held.items(), @log.transcript)
   Removal { removed: @remove_said(phrase.start, phrase.end), aired: phrase.aired }
 }
 
 // Removes what was said from tick `first` to tick `last`, and returns how many frames that was.
 // Filler stays, since it's the delay that has been rebuilt.
 fn DelayLine.remove_said(edit self, first: Int, last: Int) -> Int {
-  proved require if @is_taking_in_phrase() { last < @finder.start }
+  proved require if @is_taking_in_phrase() { last < @log.finder.start }
   spec before = old @held.items()
   claim @held.items()
     == before.filter(slot => slot.is_filler or not (first <= slot.said_at <= last))
@@ -133,11 +133,11 @@ fn DelayLine.remove_said(edit self, first: Int, last: Int) -> Int {
 // With no speech held, the producer is too late, and the phrase is the one that aired last. If
 // there has been none, it's 0, so a dump still removes whatever was too soft to count as speech.
 fn DelayLine.latest_phrase(self) -> Size {
-  claim is_latest_phrase(result, @held.items() + @aired_speech, @transcript)
+  claim is_latest_phrase(result, @held.items() + @aired_speech, @log.transcript)
 
   for i in reverse 0..@held.size {
     if @held[i].phrase is some(phrase) { return phrase }
   }
 
-  @last_aired?.phrase else 0
+  @log.last_aired?.start else 0
 }

@@ -28,7 +28,9 @@ spec fn aired_of(start: Int, aired_speech: [Slot]) -> Int {
   aired_of(start, aired_speech[..aired_speech.size - 1])
 }
 
-spec fn DelayLine.is_taking_in_phrase(self) -> Bool { @intake is :open and @finder.is_in_phrase() }
+spec fn DelayLine.is_taking_in_phrase(self) -> Bool {
+  @intake is :open and @log.finder.is_in_phrase()
+}
 
 // Whether the frame is wholly before that tick, if it counts as before it.
 spec fn is_on_one_side(slot: Slot, tick: Int) -> Bool {
@@ -49,23 +51,23 @@ spec fn is_in_order(first: Slot, second: Slot) -> Bool {
 
 // Whether the frame has been said, in a phrase that had begun by then and isn't after the open one.
 spec fn DelayLine.is_past(self, slot: Slot) -> Bool {
-  slot.said_at <= slot.ends_at <= @now
-    and (if @is_taking_in_phrase() { is_on_one_side(slot, @finder.start) })
+  slot.said_at <= slot.ends_at <= @log.now
+    and (if @is_taking_in_phrase() { is_on_one_side(slot, @log.finder.start) })
     and if slot.phrase is some(phrase) {
-      phrase <= slot.said_at and if @finder.is_in_phrase() { phrase <= @finder.start }
+      phrase <= slot.said_at and if @log.finder.is_in_phrase() { phrase <= @log.finder.start }
     }
 }
 
 spec fn is_covered_by(aired: Slot, last: AiredPhrase?) -> Bool {
   last is some(known)
     and aired.phrase is some(phrase)
-    and phrase <= known.phrase
-    and aired.said_at < known.phrase + known.length
+    and phrase <= known.start
+    and aired.said_at < known.start + known.length
 }
 
 spec fn progress(aired: Slot) -> AiredPhrase? {
   phrase = try aired.phrase
-  AiredPhrase { phrase, length: aired.said_at - phrase + 1 }
+  AiredPhrase { start: phrase, length: aired.said_at - phrase + 1 }
 }
 
 // Of a tick.
@@ -84,12 +86,14 @@ pub spec fn DelayLine.frames(self) -> [Frame] { @held.items().map(slot => slot.f
 pub spec fn DelayLine.stays_muted(self) -> Bool {
   match @intake {
     :open => false
-    :muting => @transcript.is_in_phrase()
+    :muting => @log.transcript.is_in_phrase()
     :closed => true
   }
 }
 
-pub spec fn DelayLine.was_last_tick_muted(self) -> Bool { @transcript.entries[@now].is_muted }
+pub spec fn DelayLine.was_last_tick_muted(self) -> Bool {
+  @log.transcript.entries[@log.now].is_muted
+}
 
 // The delay that's aimed for in the coming tick.
 spec fn target_delay(full_delay: Int, ticks_to_news: Size?) -> Int {
@@ -157,11 +161,11 @@ pub spec fn DelayLine.aired_of_latest_phrase(self) -> Int {
 pub spec fn DelayLine.has_dumped_last(self, before: DelayLine, ticks: Int) -> Bool {
   opaque
 
-  first_tick = @now - ticks + 1
-  phrase = @transcript.phrase_at(first_tick)
-  start = if @transcript.is_part_of(phrase, first_tick) { phrase } else { first_tick }
+  first_tick = @log.now - ticks + 1
+  phrase = @log.transcript.phrase_at(first_tick)
+  start = if @log.transcript.is_part_of(phrase, first_tick) { phrase } else { first_tick }
   @held.items() == before.held.items()
-      .filter(slot => @transcript.is_filler(slot.said_at) or slot.said_at < start)
+      .filter(slot => @log.transcript.is_filler(slot.said_at) or slot.said_at < start)
     and (every slot in @held { slot.is_filler or slot.ends_at < start })
     and @has_recorded_removal(before)
 }
@@ -170,7 +174,7 @@ pub spec fn DelayLine.has_dumped_last(self, before: DelayLine, ticks: Int) -> Bo
 pub spec fn DelayLine.aired_of_last(self, ticks: Int) -> Int {
   opaque
 
-  aired_since(@now - ticks + 1, @log.recent, @aired_speech)
+  aired_since(@log.now - ticks + 1, @log.recent, @aired_speech)
 }
 
 // The total of that for the phrases that lasted to that tick or later.
@@ -182,8 +186,10 @@ spec fn aired_since(tick: Int, phrases: [Phrase], aired_speech: [Slot]) -> Int {
 pub spec fn DelayLine.knows_phrase(self, number: Int) -> Bool {
   opaque
 
-  any at, entry in @transcript.entries {
-    entry.is_part_of_phrase and @now - at <= 6000 and @transcript.has_number(entry.phrase, number)
+  any at, entry in @log.transcript.entries {
+    entry.is_part_of_phrase
+      and @log.now - at <= 6000
+      and @log.transcript.has_number(entry.phrase, number)
   }
 }
 
@@ -192,13 +198,13 @@ pub spec fn DelayLine.knows_phrase(self, number: Int) -> Bool {
 pub spec fn DelayLine.has_cut(self, before: DelayLine, number: Int) -> Bool {
   opaque
 
-  start = before.transcript.start_of(number)
-  @held.items() == without_phrase(start, before.held.items(), @transcript)
+  start = before.log.transcript.start_of(number)
+  @held.items() == without_phrase(start, before.held.items(), @log.transcript)
     and (every slot in @held {
-      slot.is_filler or not @transcript.is_part_of(start, slot.ends_at)
+      slot.is_filler or not @log.transcript.is_part_of(start, slot.ends_at)
     })
     and @has_recorded_removal(before)
-    and if @transcript.is_under_way(start) and before.intake is :open {
+    and if @log.transcript.is_under_way(start) and before.intake is :open {
       @intake == :muting
     } else {
       @intake == before.intake
@@ -208,7 +214,7 @@ pub spec fn DelayLine.has_cut(self, before: DelayLine, number: Int) -> Bool {
 pub spec fn DelayLine.aired_of_numbered(self, number: Int) -> Int {
   opaque
 
-  aired_of(@transcript.start_of(number), @aired_speech)
+  aired_of(@log.transcript.start_of(number), @aired_speech)
 }
 
 spec fn without_phrase(start: Int, slots: [Slot], transcript: Transcript) -> [Slot] {
