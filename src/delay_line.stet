@@ -7,6 +7,7 @@ must only panic explicitly
 part delay_line/pacing, delay_line/removals, delay_line/specs, delay_line/proofs
 
 import ./countdown { Countdown }
+import ./intake { Intake }
 import ./phrase_log { AiredPhrase, Phrase, PhraseLog, PhraseNumber, Reach, Who }
 import ./phrases { Heard, Part }
 import ./sound { Frame }
@@ -28,11 +29,6 @@ data Slot {
 fn filler(now: Size) -> Slot {
   Slot { frame: sound.silence, said_at: now, is_filler: true, ends_at: proof_only(now) }
 }
-
-// While it's `muting` after a dump or a cut, the line takes in silence, until the first pause that
-// needn't be muted.
-// While it's `closed` for the news, it takes in silence until it's resumed.
-type Intake = open | muting | closed
 
 // What a dump or a cut took out of the delay, and how much of the remark had already aired.
 pub data Removal { removed: Int, aired: Int }
@@ -204,41 +200,33 @@ pub fn DelayLine.tick(edit self, frame: Frame, heard: Heard) -> Frame {
     @log.finder.ticks_to_pause() == max(old @log.finder.ticks_to_pause() - 1, 0)
   }
 
-  if @intake is :muting and not @log.finder.is_in_phrase() { @intake = :open }
-  if @intake is :open and heard.must_mute { @intake = :muting }
+  @intake = @intake.for_tick(heard.must_mute, is_in_phrase: @log.finder.is_in_phrase())
   prove (@intake is not :open) == is_silenced
-  part = @log.note_tick(
-    if @intake is :closed { Heard {} } else { heard },
-    is_muted: @intake is not :open,
-  )
-  slot = slot_for(frame, part, @log.now, is_muted: @intake is not :open)
-  left = @countdown.map(before => before.after_tick())
+  part = @log.note_tick(@intake.filter(heard), is_muted: @intake is not :open)
+  @countdown = @countdown.map(before => before.after_tick())
+  pacing = choose_pacing(part, @intake, @held.size, @full_delay, @countdown)
+  take_in(edit @held, slot_for(frame, part, @log.now, @intake), pacing)
 
-  // What a dump mutes airs as a pause, though the phrase goes on.
-  aired_as: Part = if @intake is :muting { :pause } else { part }
-  take_in(edit @held, slot, choose_pacing(aired_as, @held.size, @full_delay, left))
-
-  aired = @held.remove(0)
+  aired = take_out(edit @held, edit @log)
   @last_out = proof_only(aired)
-  if aired.phrase is some(start) {
-    @log.note_aired(start, aired.said_at)
-    @aired_speech = proof_only(@aired_speech + [aired])
-  }
-
-  if left?.ticks_left == 0 {
-    @countdown = none
-    @intake = :closed
-  } else {
-    @countdown = left
-  }
-
+  @aired_speech = proof_only(@aired_speech + if aired.phrase is none { [] } else { [aired] })
+  if @countdown?.ticks_left == 0 { (@countdown, @intake) = (none, :closed) }
   aired.frame
 }
 
-fn slot_for(frame: Frame, part: Part, now: Size, is_muted: Bool) -> Slot {
-  if is_muted { return filler(now) }
+fn slot_for(frame: Frame, part: Part, now: Size, intake: Intake) -> Slot {
+  if intake is not :open { return filler(now) }
   phrase = if part is :speech(start) { start } else { none }
   Slot { frame, said_at: now, phrase, ends_at: proof_only(now) }
+}
+
+// Returns the next frame to air, and tells the log if it's a word.
+fn take_out(edit held: Deque<Slot>, edit log: PhraseLog) -> Slot {
+  proved require held.first() is some(next) and (next.phrase else 0) <= next.said_at <= log.now
+
+  aired = held.remove(0)
+  if aired.phrase is some(start) { log.note_aired(start, aired.said_at) }
+  aired
 }
 
 // Stops muting, after the news or without waiting for a pause. What's said from now on is a new

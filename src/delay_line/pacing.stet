@@ -9,9 +9,18 @@ fn wanted_delay(full_delay: Delay, news: Countdown?) -> Size {
   min(news?.wanted_delay() else full_delay, full_delay)
 }
 
-fn choose_pacing(part: Part, delay: Size, full_delay: Delay, news: Countdown?) -> Pacing {
+fn choose_pacing(
+  part: Part,
+  intake: Intake,
+  delay: Size,
+  full_delay: Delay,
+  news: Countdown?,
+) -> Pacing {
   wanted = wanted_delay(full_delay, news)
-  match part {
+
+  // What a dump or a cut mutes airs as a pause, though the phrase goes on.
+  airs_as: Part = if intake is :muting { :pause } else { part }
+  match airs_as {
     :pause if delay < wanted => :repeat
     :pause if delay > wanted => :skip
     :speech(_) | :gap if news is some(left) and delay > left.max_delay() => :merge

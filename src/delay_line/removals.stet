@@ -41,7 +41,7 @@ pub fn DelayLine.dump(edit self) -> Removal {
   prove @log.transcript.phrase_at(start) == start
   prove every gone in before[@held.size..] { @log.transcript.phrase_at(gone.said_at) >= start }
   @removed_ticks = proof_only(@removed_ticks + before[@held.size..].map(slot => slot.said_at))
-  if @intake is not :closed { @intake = :muting }
+  @intake = @intake.after_removal()
 
   aired = if @log.last_aired is some(last) and last.start == phrase { last.length } else { 0 }
   Removal { removed: delay_before - @held.size, aired }
@@ -72,7 +72,7 @@ pub fn DelayLine.dump_last(edit self, ticks: Reach) -> Removal {
     }
   }
 
-  if @intake is not :closed { @intake = :muting }
+  @intake = @intake.after_removal()
   Removal { removed: @remove_said(start, @log.now), aired }
 }
 
@@ -103,7 +103,7 @@ pub fn DelayLine.cut(edit self, number: PhraseNumber) -> Removal? {
   }
 
   is_under_way = @log.finder.is_in_phrase() and @log.finder.start == phrase.start
-  if is_under_way and @intake is :open { @intake = :muting }
+  if is_under_way { @intake = @intake.after_removal() }
   proof cut_keeps_other_words(phrase.start, number, @held.items(), @log.transcript)
   Removal { removed: @remove_said(phrase.start, phrase.end), aired: phrase.aired }
 }
