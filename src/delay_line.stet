@@ -203,11 +203,22 @@ pub fn DelayLine.tick(edit self, frame: Frame, heard: Heard) -> Frame {
   @intake = @intake.for_tick(heard.must_mute, is_in_phrase: @log.finder.is_in_phrase())
   prove (@intake is not :open) == is_silenced
   part = @log.note_tick(@intake.filter(heard), is_muted: @intake is not :open)
+  prove (part is :pause) == is_pause
+  prove @log.transcript.is_word(@log.now) == (part is :speech(_) and not is_silenced)
+  prove if part is :gap and not is_silenced and @held.last() is some(last) {
+    @log.transcript.is_part_of(@log.transcript.phrase_at(last.said_at), @log.now)
+  }
+
   @countdown = @countdown.map(before => before.after_tick())
   pacing = choose_pacing(part, @intake, @held.size, @full_delay, @countdown)
   take_in(edit @held, slot_for(frame, part, @log.now, @intake), pacing)
+  prove every slot in @held { is_marked_truly(slot, @log.transcript) }
+  prove every slot in @held { slot.is_filler or ends_in_same_phrase(slot, @log.transcript) }
+  prove is_timed(before: old @held.items(), after: @held.items(), transcript: @log.transcript)
+  spec lengthened = @held.items()
 
   aired = take_out(edit @held, edit @log)
+  prove [aired] + @held.items() == lengthened
   @last_out = proof_only(aired)
   @aired_speech = proof_only(@aired_speech + if aired.phrase is none { [] } else { [aired] })
   if @countdown?.ticks_left == 0 { (@countdown, @intake) = (none, :closed) }

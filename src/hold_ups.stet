@@ -66,9 +66,7 @@ pub type Time { pub readonly ticks_due: Size, ticks_run: Size }
 
 pub fn Time.new() -> Time { Time { ticks_due: 0, ticks_run: 0 } }
 
-pub fn Time.note_due(edit self, ticks_due: Int) {
-  if ticks_due > @ticks_due { @ticks_due = ticks_due }
-}
+pub fn Time.note_due(edit self, ticks_due: Size) { @ticks_due = max(@ticks_due, ticks_due) }
 
 pub fn Time.note_tick(edit self) {
   @ticks_run += 1

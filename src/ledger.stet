@@ -49,7 +49,7 @@ pub fn Ledger.note_tick(edit self, kind: TickKind) {
   if not kind.counts_toward_stall { return }
   @accounts.retain((_, account) => account.stall?.is_waited_for() else true)
   for _, edit account in @accounts {
-    account.stall = account.stall?.after_missed_tick() else Stall()
+    account.stall = if account.stall is some(timed) { timed.after_missed_tick() } else { Stall() }
   }
 }
 

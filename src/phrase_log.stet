@@ -72,14 +72,24 @@ pub fn PhraseLog.new() -> PhraseLog { PhraseLog {} }
 // Records the next tick, and returns which part of the conversation it is.
 pub fn PhraseLog.note_tick(edit self, heard: Heard, is_muted: Bool) -> Part {
   claim @transcript == (old @transcript).after_tick(heard, is_muted)
+  claim result
+    == if @transcript.entries[@now].is_speech {
+      :speech(@finder.start)
+    } else if old @transcript.is_in_phrase() {
+      :gap
+    } else {
+      :pause
+    }
+
+  claim if result is :speech(start) { start == @transcript.phrase_at(@now) }
   claim every phrase in @recent {
     (phrase.start == @now and phrase.aired == 0) or any before in old @recent {
       before.start == phrase.start and before.aired == phrase.aired
     }
   }
 
-  now = @now + 1
-  @now = now
+  @now += 1
+  now = @now
   @transcript = proof_only(@transcript.after_tick(heard, is_muted))
   part = @finder.hear(now, heard)
   if part == :speech(now) {

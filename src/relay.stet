@@ -17,7 +17,8 @@ pub fn LiveStudio.new(take studio: Studio, start: MonotonicTime) -> LiveStudio {
 }
 
 fn LiveStudio.tell_time(edit self) {
-  @studio.note_time(ticks_due: (Clock.monotonic() - @start).ms() / sound.tick_ms)
+  elapsed = max(Clock.monotonic() - @start, 0s)
+  @studio.note_time(ticks_due: elapsed.ms() / sound.tick_ms)
 }
 
 pub fn LiveStudio.join(edit self, arrival: Arrival) -> ClientId? {

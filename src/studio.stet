@@ -72,6 +72,7 @@ pub type Studio {
     identical(@line, old @line)
   }
   claim every method { @line.full_delay == old @line.full_delay }
+  claim every method { @mixer.speech_level == old @mixer.speech_level }
 
   // Only these change who is speaking or lined up, and each claims how.
   claim every method except [join, leave] { @host == old @host }
@@ -243,7 +244,7 @@ pub fn Studio.hear(edit self, speaker: ClientId, frame: Frame) {
 }
 
 // Speakers owe frames for the ticks that have fallen due, even if those have yet to run.
-pub fn Studio.note_time(edit self, ticks_due: Int) { @time.note_due(ticks_due) }
+pub fn Studio.note_time(edit self, ticks_due: Size) { @time.note_due(ticks_due) }
 
 pub fn Studio.tick(edit self, kind: TickKind) {
   // The delay moves on once, and each transmitter is given the frame that left it, and nothing
