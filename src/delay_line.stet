@@ -192,11 +192,8 @@ pub fn DelayLine.tick(edit self, frame: Frame, heard: Heard) -> Frame {
 
   claim @is_muted() == (is_silenced or old @ticks_to_news() == 1)
   claim @is_closed() == (old @is_closed() or old @ticks_to_news() == 1)
-  spec is_held_up_word = heard.kind is :held_up and old @log.finder.is_in_phrase()
-  claim if not (heard.is_speech
-      or is_held_up_word
-      or heard.is_missing
-      or heard.precedes_lost_words) {
+  spec is_quiet = not (heard.is_speech or heard.is_missing or heard.precedes_lost_words)
+  claim if is_quiet and not (heard.kind is :held_up and old @log.finder.is_in_phrase()) {
     @log.finder.ticks_to_pause() == max(old @log.finder.ticks_to_pause() - 1, 0)
   }
 
@@ -204,21 +201,17 @@ pub fn DelayLine.tick(edit self, frame: Frame, heard: Heard) -> Frame {
   prove (@intake is not :open) == is_silenced
   part = @log.note_tick(@intake.filter(heard), is_muted: @intake is not :open)
   prove (part is :pause) == is_pause
-  prove @log.transcript.is_word(@log.now) == (part is :speech(_) and not is_silenced)
-  prove if part is :gap and not is_silenced and @held.last() is some(last) {
-    @log.transcript.is_part_of(@log.transcript.phrase_at(last.said_at), @log.now)
-  }
+    and is_heard_truly(part, is_silenced, @held.items(), @log.transcript)
 
   @countdown = @countdown.map(before => before.after_tick())
   pacing = choose_pacing(part, @intake, @held.size, @full_delay, @countdown)
   take_in(edit @held, slot_for(frame, part, @log.now, @intake), pacing)
-  prove every slot in @held { is_marked_truly(slot, @log.transcript) }
-  prove every slot in @held { slot.is_filler or ends_in_same_phrase(slot, @log.transcript) }
-  prove is_timed(before: old @held.items(), after: @held.items(), transcript: @log.transcript)
-  spec lengthened = @held.items()
+  spec paced = @held.items()
+  prove is_taken_in_truly(old @held.items(), paced, @log.transcript)
+    and every slot in paced { @is_past(slot) }
 
-  aired = take_out(edit @held, edit @log)
-  prove [aired] + @held.items() == lengthened
+  aired = air_next(edit @held, edit @log)
+  prove [aired] + @held.items() == paced
   @last_out = proof_only(aired)
   @aired_speech = proof_only(@aired_speech + if aired.phrase is none { [] } else { [aired] })
   if @countdown?.ticks_left == 0 { (@countdown, @intake) = (none, :closed) }
@@ -232,7 +225,7 @@ fn slot_for(frame: Frame, part: Part, now: Size, intake: Intake) -> Slot {
 }
 
 // Returns the next frame to air, and tells the log if it's a word.
-fn take_out(edit held: Deque<Slot>, edit log: PhraseLog) -> Slot {
+fn air_next(edit held: Deque<Slot>, edit log: PhraseLog) -> Slot {
   proved require held.first() is some(next) and (next.phrase else 0) <= next.said_at <= log.now
 
   aired = held.remove(0)

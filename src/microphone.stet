@@ -78,7 +78,11 @@ pub fn Microphone.next_frame(
     return next
   }
 
-  must_mute = if @is_missing(speaker) { @phrase.must_mute } else { @phrase.add(false, false) }
+  must_mute = if @is_missing(speaker) {
+    @phrase.must_mute
+  } else {
+    @phrase.add(is_word: false, precedes_dump: false)
+  }
 
   if kind.counts_toward_stall { @stall = @stall.after_missed_tick() }
   Received { frame: sound.silence, must_mute }

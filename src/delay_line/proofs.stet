@@ -30,3 +30,20 @@ proof fn cut_keeps_other_words(start: Int, number: Int, slots: [Slot], transcrip
     cut_keeps_other_words(start, number, slots[..slots.size - 1], transcript)
   }
 }
+
+// The two steps in the proof of a tick. First, the transcript agrees with the finder, and a gap is
+// in the same phrase as the frame that it may be merged with.
+spec fn is_heard_truly(part: Part, is_muted: Bool, held: [Slot], transcript: Transcript) -> Bool {
+  now = transcript.now()
+  transcript.is_word(now) == (part is :speech(_) and not is_muted)
+    and if part is :gap and not is_muted and held.last() is some(last) {
+      transcript.is_part_of(transcript.phrase_at(last.said_at), now)
+    }
+}
+
+// Then, however the new frame was paced, all that's held is marked and timed as it should be.
+spec fn is_taken_in_truly(before: [Slot], after: [Slot], transcript: Transcript) -> Bool {
+  (every slot in after { is_marked_truly(slot, transcript) })
+    and (every slot in after { slot.is_filler or ends_in_same_phrase(slot, transcript) })
+    and is_timed(before, after, transcript)
+}
