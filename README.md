@@ -1,48 +1,114 @@
 # Seven Seconds to Air
 
-A phone-in relay for live radio. Host and caller hear each other at once, and the transmitter gets their conversation seven seconds late. The producer can dump or cut a remark before it airs, and the relay then lengthens pauses, and the silence that replaces the rest of the remark, until the delay is back. Before the news it winds the delay down, so that the show ends on time.
+This is a relay for a live phone-in radio show. The host and a caller hear each other at once, but the transmitter gets their conversation seven seconds late. That gives the producer time to *dump* a remark, which takes it out before it airs. The relay then quietly rebuilds the delay, and it runs the delay down before the news, so that the show ends on time.
+
+## How it works
+
+Sound travels in *frames* of 20 ms, and the relay sends the transmitter one frame at each *tick* of its clock. A *word* is a frame that's loud enough to count as speech.
+
+- A **phrase** is a stretch of talk, by either speaker or both, that ends when there's no word for 300 ms. Any quiet beyond that is a *pause*. The producer takes out whole phrases: `dump` takes the latest, and `cut` takes one by its number. If the phrase is still going on, its rest is *muted*, so silence airs in its place.
+- The **margin** is the whole delay, which the relay starts with, filled with silence. Taking out a phrase shortens the delay, so the margin is lost, and no new caller may go on air. The relay wins it back by playing each frame of a pause, or of muted silence, twice.
+- The **wind-down** brings the delay to nothing by the time of the news. It starts 20 times the delay plus ten seconds before the news, which is 150 s by default, and no new caller goes on air from then on. It drops pauses and muted silence first, and speeds speech up only if those aren't enough.
+- A **stall** is a time when a speaker's network holds back their frames. A **hold-up** is a time when the relay itself can't run.
 
 ## Running it
 
-Build it with `stet build`. Each role signs in with a token of its own, which should be 16 random bytes or more. A role may be left out of `TOKENS`, but a name that isn't a role stops the relay from starting, with exit code 2. The refusal lists the four roles, and quotes nothing from `TOKENS`.
+Each role signs in with a token of its own, which should be 16 random bytes or more. Build the relay with `stet build`, and start it like this:
 
 ```bash
 export TOKENS=host:change-this-host-token,caller:change-this-caller-token,producer:change-this-producer-token,transmitter:change-this-transmitter-token
 tmp/main --listen 127.0.0.1:7000
 ```
 
-`--delay` sets the delay, from 1 to 60 seconds. `--speech-level` is the mean sample size from which a frame counts as speech (200 by default). Set it above the noise on your lines, or the relay will find no pauses. Nothing is encrypted, so keep it on the station's own network.
-
-To be the producer, in another bash:
+Now paste this into another bash. It plays the host, the producer and the transmitter, and takes 16 seconds. The host says three things, and the producer dumps the second when it's half over. Text stands in for sound, since its bytes are loud enough to count as speech.
 
 ```bash
-exec 3<>/dev/tcp/127.0.0.1/7000
-printf 'producer change-this-producer-token\nstatus\n' >&3
-head -n 3 <&3
+exec 3<>/dev/tcp/127.0.0.1/7000 4<>/dev/tcp/127.0.0.1/7000 5<>/dev/tcp/127.0.0.1/7000
+echo 'host change-this-host-token' >&3
+echo 'producer change-this-producer-token' >&4
+echo 'transmitter change-this-transmitter-token' >&5
+for client in 3 4 5; do read -r answer <&$client; done
+
+# For one second, the host repeats some text, or is silent. This prints what airs meanwhile.
+say() {
+  for frame in {1..50}; do
+    if [ "$1" ]; then yes "$1"; else cat /dev/zero; fi | head -c 320 >&3
+    head -c 320 <&5 | tr -d '\0'
+  done
+}
+
+{
+  say morning; say
+  say rubbish; echo dump >&4; say rubbish; say
+  say goodbye; for second in {1..10}; do say; done
+} | uniq
+head -n 4 <&4
+exec 3>&- 4>&- 5>&-
 ```
+
+The first two lines are what the transmitter got, and the rest are what the producer was told. The milliseconds that were `removed` may differ a little from run to run.
+
 ```text
+morning
+goodbye
+dumped removed=1000 aired=0
+margin lost
 ok
-status delay=7000 full=7000 muted=no news=off
-ok
+margin restored
 ```
+
+`--delay` sets the delay, from 1 to 60 seconds. `--speech-level` is the mean sample size from which a frame counts as speech, from 1 to 32767, and is 200 by default. Set it above the noise on your lines, or the relay will find no pauses.
+
+A role may be left out of `TOKENS`. A name that isn't a role stops the relay from starting, and the refusal lists the four roles and quotes nothing from `TOKENS`. The exit code is 2 for that or a bad option, and 1 if the port is taken.
+
+## Limits that a station must know
+
+**A dump can miss, or take too much.**
+- A plain `dump` takes the latest phrase. So it misses a caller who swears and hangs up, if the next caller has said hello, and `dump SECONDS` is safer. A repeat takes the phrase before, and can cost all of the delay that was rebuilt.
+- Speech below `--speech-level` isn't listed or reported, and a dump can leave a remark's soft start.
+- A stall of over 3 s can split a remark, and let out what was dumped, or said on hold or during the news.
+- A caller can be almost live after a long dump, and just before the news. There's also less time to dump what's said in a hold-up, and none if that's as long as the delay.
+
+**Muting can last too long, or not long enough.**
+- It lasts until both speakers pause, so it can swallow an apology and go on into the next call. A phone that sends few frames while it's silent prolongs it. `resume` ends it.
+- A host who reconnects can escape it.
+
+**The producer isn't told everything.**
+- No notice says that muting has ended, that words were lost, that the host or a transmitter has gone, or that the news was moved. So a caller can air with no host to hear them. `status` shows the muting and the time to the news.
+
+**Sound can be damaged.**
+- A frame that's late leaves silence in its place, and airs after that, so jitter puts holes in words. Only the first half second of what's said in a stall or a hold-up is kept.
+- A speaker who sends nothing while they're silent gets longer phrases and fewer pauses, and may lose some words.
+- News at short notice can speed speech up to double, even where less would have done.
+
+**The show can run over the news.**
+- A transmitter that stalls for under ten seconds, or waits through a hold-up, may stay that late. The relay can't see what the transmitter's own machine has accepted, which on Linux may be minutes of sound. So give its socket a small receive buffer, such as 16 KB (`SO_RCVBUF`).
+- A `resume` that was meant to end a dump's muting puts the host on air if the news has just started.
+- A restart discards what's in the delay, forgets the news, and comes back unmuted.
+
+**It trusts its network.**
+- Nothing is encrypted, so keep the relay on the station's own network. One caller can take all 100 lines.
+- A token that has spaces, or is too long for the sign-in line, can never sign in, though the relay starts with it.
+
+It hasn't been tried on real voices.
 
 ## The protocol
 
-A client connects over TCP and sends one line: `host TOKEN`, `caller TOKEN NAME`, `producer TOKEN` or `transmitter TOKEN`. The answer is `ok`, or else `error bad-sign-in`, `error denied` or `error lines-full`, and the connection is closed. A line may be up to 256 bytes, not counting its ending. A longer sign-in gets `error bad-sign-in`, so choose tokens that fit, and a longer command gets `error bad-command`.
+A client connects over TCP and sends one line: `host TOKEN`, `caller TOKEN NAME`, `producer TOKEN` or `transmitter TOKEN`. The answer is `ok`, or else `error bad-sign-in`, `error denied` or `error lines-full`, and the connection is closed. A line may be up to 256 bytes, not counting its ending. A longer sign-in gets `error bad-sign-in`, and a longer command gets `error bad-command`.
+
+There's one host, and a new host connection replaces the old one. There may be several producers and transmitters, and 100 callers. One of those may be on air, and the others are on hold. A caller's name is 1 to 32 printable ASCII characters, with no spaces.
 
 **Host, callers and transmitters** then carry nothing but sound: mono, 8,000 samples a second, signed 16-bit little-endian. A frame is 320 bytes, which is one tick of 20 ms. Speakers send a frame for every tick, in real time, and silent ones too. The host and the caller on air each get the other's frames as they arrive. A transmitter gets one frame per tick.
 
-A frame that hasn't come isn't quiet, so a phrase lasts through a stall on a speaker's network. After 3 s the speaker counts as silent, so **a stall of over 3 s can still split a remark,** and a plain dump or a cut then takes only one half. A speaker who sends nothing while silent gets longer phrases and fewer pauses.
+A frame that hasn't come isn't quiet, so a phrase lasts through a stall on a speaker's network. After 3 s the speaker counts as silent, until they send again.
 
-Frames don't say when they were spoken, so the relay counts. A speaker, on hold or on air, **owes** one frame for each tick since their last one arrived. One who has sent nothing yet, or nothing for 3 s, or who has left, owes none. Nor does one who is on time, with just one tick since their last frame.
+Frames don't say when they were spoken, so the relay counts. A speaker, on hold or on air, **owes** one frame for each tick since their last one arrived. One who has sent nothing yet, or nothing for 3 s, or who has left, owes none. A speaker who is on time, with just one tick since their last frame, owes nothing either.
 - Either kind of dump keeps the line muted until the frames that the host and the caller on air owe at that moment have come through, and to the end of any phrase that begins in them, even if its first words are lost.
 - The frames that a caller owes on going on air, or that a speaker owes at a `resume`, are heard by nobody, and take no room from those that follow.
 
-**That doesn't cover a stall of over 3 s,** after which a dumped remark, or what was said on hold or during the news, can still air. And **a speaker who sends nothing while silent may lose some words to it,** since their next frames are taken for the ones that they owed.
-
 A stall also leaves its speaker up to half a second behind the other. They catch up in their next pause, losing no word and keeping the 300 ms that end their phrase. After 2 s of quiet they're within 100 ms of their proper place.
 
-A listener that falls ten seconds behind is cut off, and is on time again when it reconnects. A transmitter doesn't report what it has played, so the relay can't see sound that the listener's own machine has accepted. Linux may accept minutes of it, which would run over the news. So give a transmitter's socket a small receive buffer, such as 16 KB (`SO_RCVBUF`).
+A listener that falls ten seconds behind is cut off, and is on time again when it reconnects.
 
 **A producer** sends lines. Each is answered by `ok` or `error REASON`, after the notices that it causes. An unknown line gets `error bad-command`.
 
@@ -56,16 +122,18 @@ A listener that falls ten seconds behind is cut off, and is on time again when i
 | `cut N` | Removes what's held of phrase N, and nothing else. If it's still under way, its rest is muted | `no-such-phrase`, if that number hasn't been given or its phrase ended over two minutes ago |
 | `dump` | Removes everything from the start of the latest phrase, and mutes the rest of that phrase. Each further `dump` goes back one more | |
 | `dump SECONDS` | Removes everything that was said in the last 1 to 60 seconds, going back to the start of a phrase that was under way when they began. It mutes as `dump` does, and `aired` is the total for the phrases that it reached | |
-| `news SECONDS` | Ends the show that long from now, up to a day | `too-soon`, if that's 0 or under twice the present delay |
+| `news SECONDS` | Ends the show that long from now, up to a day, in place of any earlier `news` | `too-soon`, if that's 0 or under twice the present delay |
 | `news off` | Cancels that | |
 | `resume` | Stops muting, after the news or in the middle of a phrase that was dumped or cut | `not-muted` |
-| `status` | Gives the `status` line above, and a `waiting`, `next` or `on-air` line for each caller | |
+| `status` | Gives a line such as `status delay=7000 full=7000 muted=no news=off`, and a `waiting`, `next` or `on-air` line for each caller | |
 
 **A lined-up caller** is on hold until the call on air ends, and then goes on air straight away, with `on-air` after the `gone`. If nobody is on air, `on-air` follows the `next` notice. Once they've gone on air or left, nobody is lined up, and that has no notice of its own.
 
 No new caller goes on air without the margin, though. So after a dump or a cut, and in the wind-down, they stay lined up, and go on air just after `margin restored`. From `news started` they also wait for `resume`, though `take` still works during the news. To dump a remark and drop its caller, **dump first**. Otherwise the next caller is already on air, and a plain `dump` may take their hello instead.
 
-Phrases are numbered from 1 as they begin, except those that begin while muted. A phrase *lasts* from its first word to the end of the 300 ms that close it, stalls included. In a `phrase` line, `who` is `host`, `caller` or `both`, `length` runs from the first word to the latest, and `airs-in` is how much is held ahead of the first word, or 0 once that has aired.
+**When the news starts,** the caller on air is hung up on. Those on hold stay, and so does the line-up. Silence then airs until a `resume`. The delay is rebuilt during the news, so send `resume` that long before the show should be heard again.
+
+Phrases are numbered from 1 as they begin, except those that begin while muted. A phrase *lasts* from its first word to the end of the 300 ms that close it, stalls included, or to a `resume`. In a `phrase` line, `who` is `host`, `caller` or `both`, `length` runs from the first word to the latest, and `airs-in` is how much is held ahead of the first word, or 0 once that has aired.
 
 **Which to use**
 - **`held`, then `cut N`,** when there's time to look. It takes just the remark that you mean, and whoever has spoken since goes on unbroken.
@@ -89,7 +157,7 @@ Every producer gets these notices as they happen. Times in notices, in `held` an
 
 ## What's proved
 
-Here a *word* is a frame that counts as speech, and a phrase runs on until there's 300 ms without one, or a `resume`. A *microphone* is the relay's queue for the host's frames, or for those of the caller on air. It holds half a second. A *hold-up* is a time when the relay itself couldn't run.
+The compiler proves the rules in this section for every input. A *microphone* is the relay's queue for the host's frames, or for those of the caller on air, and it holds half a second. Here a hold-up is one of 300 ms or more, and each of its ticks counts as a word of any phrase that's under way.
 
 All of these rules have two limits:
 - They're about clients that aren't ten seconds behind, and that the relay isn't hanging up on.
@@ -139,6 +207,8 @@ No input can make the shared state panic, short of overflowing a counter of tick
 
 ## What's only tested
 
+Tests check the following, but nothing proves them.
+
 - Telling speech from quiet, and noticing that the relay was held up. The proofs take both as given.
 - That those rules for ticks add up to one dump or cut taking a whole remark, as it was spoken, through any stalls of up to 3 s, even if it began in one.
 - How many frames a speaker owes, in a stall or a hold-up, and so that nothing said on hold or during the news gets out through one.
@@ -151,4 +221,6 @@ No input can make the shared state panic, short of overflowing a counter of tick
 - How evenly speech is sped up, and that a speaker who is behind catches up in time, and stays in step with the other.
 - That a refused sign-in, or a refusal to start, gives away nothing about the tokens. How long it takes isn't tested.
 
-The tests play generated shows, and compare all that every client is sent with a plain model. They also run the whole server on a simulated network and clock, and run the built program with all 100 phone lines taken, with each of those callers lined up in turn, with speakers who stall, with a remark cut from the middle of the delay, with dumps and cuts sent while it's stopped, with listeners who fall behind, and stopped for 11 seconds. They use made-up frames, and no recorded voices.
+The tests play generated shows, and compare all that every client is sent with a plain model. They also run the whole server on a simulated network and clock, and run the built program with all 100 phone lines taken, with each of those callers lined up in turn, with speakers who stall, with a remark cut from the middle of the delay, with dumps and cuts sent while it's stopped, with listeners who fall behind, and stopped for 11 seconds. They run the example above too. They use made-up frames, and no recorded voices.
+
+To check it all yourself, run `stet prove --thorough` and then `stet test --thorough --scripts`.
